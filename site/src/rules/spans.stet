@@ -1,0 +1,80 @@
+// Stretches of time, and which parts of them nobody watched. A time is a count of whole minutes
+// since 1970 began in UTC.
+
+// The minutes from `from` up to `to`, but not `to` itself. It's empty unless `from` is the earlier.
+pub data Span { from: Int, to: Int }
+
+pub fn Span.has(self, minute: Int) -> Bool { @from <= minute < @to }
+
+pub fn Span.is_empty(self) -> Bool { @to <= @from }
+
+pub fn Span.minutes(self) -> Int { max(@to - @from, 0) }
+
+pub fn Span.overlap(self, other: Span) -> Span {
+  Span { from: max(@from, other.from), to: min(@to, other.to) }
+}
+
+pub fn Span.meets(self, other: Span) -> Bool { not @overlap(other).is_empty() }
+
+// This is what "watched" means in every claim: some watch takes in that minute.
+pub fn covers(spans: [Span], minute: Int) -> Bool {
+  spans.any(span => span.from <= minute and minute < span.to)
+}
+
+// The parts of `span` that none of the watches cover. The watches may overlap, and be in any order.
+pub fn unwatched(span: Span, watches: [Span]) -> List<Span> {
+  claim every minute: Int {
+    covers(result, minute) == (span.has(minute) and not covers(watches, minute))
+  }
+
+  claim every part in result { part.from < part.to }
+
+  var parts = List<Span>()
+  if not span.is_empty() { parts.push(span) }
+  for index, watch in watches {
+    invariant every minute: Int {
+      covers(parts, minute) == (span.has(minute) and not covers(watches[..index], minute))
+    }
+
+    invariant every part in parts { part.from < part.to }
+
+    if watch.meets(span) { parts = without(parts, watch) }
+  }
+
+  parts
+}
+
+pub fn is_watched(span: Span, watches: [Span]) -> Bool {
+  claim result == every minute in span.from..span.to { covers(watches, minute) }
+
+  parts = unwatched(span, watches)
+  if parts.first() is some(part) {
+    prove covers(parts, part.from)
+  }
+
+  parts.is_empty()
+}
+
+fn without(parts: [Span], watch: Span) -> List<Span> {
+  claim every minute: Int {
+    covers(result, minute) == (covers(parts, minute) and not watch.has(minute))
+  }
+
+  claim every part in result { part.from < part.to }
+
+  var left = List<Span>()
+  for index, part in parts {
+    invariant every minute: Int {
+      covers(left, minute) == (covers(parts[..index], minute) and not watch.has(minute))
+    }
+
+    invariant every kept in left { kept.from < kept.to }
+
+    earlier = Span { from: part.from, to: min(part.to, watch.from) }
+    later = Span { from: max(part.from, watch.to), to: part.to }
+    if not earlier.is_empty() { left.push(earlier) }
+    if not later.is_empty() { left.push(later) }
+  }
+
+  left
+}
