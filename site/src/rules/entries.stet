@@ -1,0 +1,52 @@
+// What volunteers write down: the eruptions that they saw, and the hours when they were there.
+import json { Json }
+import ./spans { Span }
+
+// This is the last minute of the year 9999, after which a date can't be shown.
+const last_minute = 4_223_371_679
+
+pub type Minute = Int where 0 <= it <= last_minute
+pub type Leeway = Int where 0 <= it <= 60
+pub type Seconds = Int where 1 <= it <= 86_400
+
+// An eruption began at `start`, give or take some minutes. Its length is none if nobody timed it.
+pub data Eruption { start: Minute, give_or_take: Leeway = 0, length: Seconds? = none }
+
+// A watch is open while its volunteer is still at the geyser. Even then it counts only as far as
+// `to`, which is when they last said so.
+pub data Watch { from: Minute, to: Minute, is_open: Bool = false } where from <= to
+
+pub type Fact = eruption(Eruption) | watch(Watch)
+
+pub data Entry { fact: Fact, observer: Text = "", note: Text = "" }
+pub Entry is Json
+
+pub fn Eruption.earliest(self) -> Int { @start - @give_or_take }
+
+pub fn Eruption.latest(self) -> Int { @start + @give_or_take }
+
+pub fn Watch.span(self) -> Span { Span { from: @from, to: @to } }
+
+pub fn Entry.eruption(self) -> Eruption? {
+  if @fact is :eruption(eruption) { eruption } else { none }
+}
+
+pub fn Entry.watch(self) -> Watch? {
+  if @fact is :watch(watch) { watch } else { none }
+}
+
+// The entries as the rest of the rules read them, with the eruptions in the order they happened.
+pub type Evidence { pub readonly eruptions: List<Eruption>, pub readonly watches: List<Span> }
+  claim every later in 0..@eruptions.size {
+    every earlier in 0..later { @eruptions[earlier].start <= @eruptions[later].start }
+  }
+
+pub fn Evidence.of(entries: [Entry]) -> Evidence {
+  claim is_permutation(result.eruptions, entries.filter_map(entry => entry.eruption()))
+  claim result.watches == entries.filter_map(entry => entry.watch()).map(watch => watch.span())
+
+  var eruptions = entries.filter_map(entry => entry.eruption())
+  eruptions.sort_by(eruption => eruption.start)
+  watches = entries.filter_map(entry => entry.watch()).map(watch => watch.span())
+  Evidence { eruptions, watches }
+}
