@@ -6,3 +6,20 @@ pub fn seen(start: Minute, length: Seconds? = none, give_or_take: Leeway = 0) ->
 }
 
 pub fn watched(from: Minute, to: Minute) -> Entry { Entry { fact: :watch(Watch { from, to }) } }
+
+// Nine watched eruptions. The waits after the short ones are 58, 60, 62 and 60 minutes, and those
+// after the long ones are 88, 90, 92 and 90. The last is a long one, at minute 1600.
+pub fn steady_day() -> List<Entry> {
+  [
+    watched(1000, 1600),
+    seen(1000, length: 120),
+    seen(1058, length: 250),
+    seen(1146, length: 110),
+    seen(1206, length: 260),
+    seen(1296, length: 130),
+    seen(1358, length: 240),
+    seen(1450, length: 120),
+    seen(1510, length: 250),
+    seen(1600, length: 255),
+  ]
+}

@@ -1,0 +1,91 @@
+// What the notebook has learned about a geyser: where short ends and long begins, and the wait that
+// follows each.
+import ./entries { Eruption, Evidence }
+import ./gaps { Gap }
+import ./kinds { Kind }
+
+pub const waits_needed = 3
+
+// A geyser's habits drift, so only this many of the latest waits of each kind are used.
+pub const waits_remembered = 60
+
+// The wait that follows one kind of eruption, in minutes, and how many waits it was learned from.
+pub data Rhythm { shortest: Int, usual: Int, longest: Int, waits: Int }
+  where 1 <= shortest <= usual <= longest
+
+// The range takes in the middle nine tenths of the waits, and a margin on each side. A few waits
+// say little about the extremes, so the margin starts wide and narrows as more are seen.
+pub fn Rhythm.of(waits: [Int]) -> Rhythm? {
+  proved require every wait in waits { wait >= 1 }
+  claim (result is none) == (waits.size < 3)
+  claim if result is some(rhythm) { waits.has(rhythm.usual) and rhythm.waits == waits.size }
+  tested claim if result is some(rhythm) {
+    10 * waits.count(wait => rhythm.shortest <= wait <= rhythm.longest) >= 9 * waits.size
+  }
+
+  if waits.size < waits_needed { return none }
+  sorted = waits.sorted()
+  outliers = sorted.size / 20
+  (low, high) = (sorted[outliers], sorted[sorted.size - 1 - outliers])
+  margin = max((2 * (high - low)).ceil_div(sorted.size), 2)
+  Rhythm {
+    shortest: max(low - margin, 1),
+    usual: sorted[sorted.size / 2],
+    longest: high + margin,
+    waits: sorted.size,
+  }
+}
+
+pub type Pattern {
+  pub readonly cut: Int?,
+  pub readonly waits: List<Gap>,
+  after_short: Rhythm?,
+  after_long: Rhythm?,
+  after_any: Rhythm?,
+}
+
+pub fn Pattern.learn(evidence: Evidence) -> Pattern {
+  claim every gap in result.waits { gaps.is_single_wait(gap, evidence) }
+
+  // Each rhythm is a function of those waits, and of nothing else but the cut.
+  claim every kind: Kind {
+    result.rhythm(kind) == rhythm_after(kind, result.waits, result.cut)
+  }
+
+  cut = kinds.find_cut(evidence.eruptions)
+  waits = gaps.certain_waits(evidence)
+  Pattern {
+    cut,
+    after_short: rhythm_after(:short, waits, cut),
+    after_long: rhythm_after(:long, waits, cut),
+    after_any: rhythm_after(:unsorted, waits, cut),
+    waits,
+  }
+}
+
+pub fn Pattern.kind_of(self, eruption: Eruption) -> Kind { kinds.kind_of(eruption, @cut) }
+
+pub fn Pattern.rhythm(self, kind: Kind) -> Rhythm? {
+  match kind {
+    :short => @after_short
+    :long => @after_long
+    :unsorted => @after_any
+  }
+}
+
+// How many more certain waits it will take to predict after this kind of eruption.
+pub fn Pattern.waits_missing(self, kind: Kind) -> Int {
+  max(waits_needed - @waits.count(gap => follows(gap, kind, @cut)), 0)
+}
+
+// An unsorted eruption could have been of either kind, so every wait says something about it.
+fn follows(gap: Gap, kind: Kind, cut: Int?) -> Bool {
+  kind == :unsorted or kinds.kind_of(gap.before, cut) == kind
+}
+
+fn rhythm_after(kind: Kind, waits: [Gap], cut: Int?) -> Rhythm? {
+  proved require every gap in waits { gap.minutes() >= 1 }
+
+  minutes = waits.filter(gap => follows(gap, kind, cut)).map(gap => gap.minutes())
+  Rhythm.of(minutes[max(minutes.size - waits_remembered, 0)..])
+}
