@@ -73,6 +73,12 @@ pub fn Pattern.rhythm(self, kind: Kind) -> Rhythm? {
   }
 }
 
+// The mean of the latest waits, whatever they followed. It's 0 if there are none.
+pub fn Pattern.average_wait(self) -> Int {
+  latest = @waits[max(@waits.size - waits_remembered, 0)..]
+  latest.sum(gap => gap.minutes()) / max(latest.size, 1)
+}
+
 // How many more certain waits it will take to predict after this kind of eruption.
 pub fn Pattern.waits_missing(self, kind: Kind) -> Int {
   max(waits_needed - @waits.count(gap => follows(gap, kind, @cut)), 0)

@@ -16,6 +16,11 @@ pub fn Span.overlap(self, other: Span) -> Span {
 
 pub fn Span.meets(self, other: Span) -> Bool { not @overlap(other).is_empty() }
 
+// Every minute that can be reached by starting in this span and waiting for one of `waits`.
+pub fn Span.delayed_by(self, waits: Span) -> Span {
+  Span { from: @from + waits.from, to: @to + waits.to - 1 }
+}
+
 // This is what "watched" means in every claim: some watch takes in that minute.
 pub fn covers(spans: [Span], minute: Int) -> Bool {
   spans.any(span => span.from <= minute and minute < span.to)
@@ -53,6 +58,23 @@ pub fn is_watched(span: Span, watches: [Span]) -> Bool {
   }
 
   parts.is_empty()
+}
+
+// The parts of `span` that both lists cover.
+pub fn shared(span: Span, these: [Span], those: [Span]) -> List<Span> {
+  claim every minute: Int {
+    covers(result, minute) == (span.has(minute) and covers(these, minute) and covers(those, minute))
+  }
+
+  unwatched(span, unwatched(span, these) + unwatched(span, those))
+}
+
+// The minute closest to `ideal` that's in one of the spans and is also allowed.
+pub fn nearest(ideal: Int, spans: [Span], allowed: Span) -> Int? {
+  claim if result is some(minute) { covers(spans, minute) and allowed.has(minute) }
+
+  parts = spans.map(span => span.overlap(allowed)).filter(part => not part.is_empty())
+  parts.map(part => ideal.clamp(part.from, part.to - 1)).min_by(minute => (minute - ideal).abs())
 }
 
 fn without(parts: [Span], watch: Span) -> List<Span> {

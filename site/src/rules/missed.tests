@@ -1,0 +1,68 @@
+import ./entries { Entry, Minute }
+import ./helpers { seen, steady_day, watched }
+
+// Reads the gap that follows the steady day's last eruption, which is a long one at minute 1600.
+// One wait is believable from 77 to 103 minutes after it, and later ones from 44 to 111.
+fn next_gap(entries: [Entry]) -> ReadGap {
+  evidence = Evidence.of(steady_day() + entries)
+  read_all(evidence, Pattern.learn(evidence)).last() else panic("the steady day has gaps")
+}
+
+test "a watched gap is certain, however long it is" {
+  expect next_gap([seen(1780), watched(1600, 1780)]).reading == :certain
+}
+
+test "a watched gap with very approximate times is rough" {
+  expect next_gap([seen(1690, give_or_take: 30), watched(1600, 1720)]).reading == :rough
+}
+
+test "an unwatched gap of the usual length is only probably one wait" {
+  read = next_gap([seen(1690), watched(1650, 1690)])
+  expect (read.reading, read.unwatched_minutes) == (:probably_single, 50)
+  expect next_gap([seen(1703)]).reading == :probably_single
+}
+
+test "a gap of two waits hides an eruption at the usual time" {
+  expect next_gap([seen(1765)]).missed() == [1690]
+}
+
+test "the missed eruption is moved into the time when nobody was there" {
+  expect next_gap([seen(1765), watched(1600, 1697), watched(1720, 1765)]).missed() == [1697]
+  expect next_gap([seen(1765), watched(1600, 1670), watched(1685, 1765)]).missed() == [1684]
+}
+
+test "nothing is inferred if the watcher was only away when no eruption was due" {
+  expect next_gap([seen(1765), watched(1600, 1610), watched(1630, 1765)]).reading == :unexplained
+  expect next_gap([seen(1765), watched(1600, 1740), watched(1750, 1765)]).reading == :unexplained
+}
+
+test "a night is filled with evenly spaced eruptions" {
+  expect next_gap([seen(2065)]).missed() == [1690, 1765, 1840, 1915, 1990]
+}
+
+test "a visit in the night that saw nothing pushes the eruptions around it" {
+  expect next_gap([seen(2065), watched(1825, 1860)]).missed() == [1690, 1757, 1824, 1915, 1990]
+}
+
+test "an eruption that was overdue when the watcher left is put just afterward" {
+  expect next_gap([seen(1800), watched(1600, 1720)]).missed() == [1720]
+}
+
+test "no count is given for a break of days, or before the waits are known" {
+  expect next_gap([seen(9000)]).reading == :unknown
+  evidence = Evidence.of([seen(100), seen(300)])
+  expect read_all(evidence, Pattern.learn(evidence)).map(read => read.reading) == [:unknown]
+}
+
+type Offset = Int where 0 <= it <= 700
+
+test "missed eruptions are in order, and a believable wait apart" (
+  length: Offset,
+  visits: List<(Offset, u8)>,
+) {
+  end = Minute(1800 + length)
+  watches =
+    visits.map(((at, minutes)) => watched(Minute(1600 + at), Minute(1600 + at + minutes / 4)))
+  times = next_gap(watches + [seen(end)]).missed() + [end]
+  for index in 1..times.size { expect 44 <= times[index] - times[index - 1] <= 111 }
+}
