@@ -1,5 +1,6 @@
 // Short ways to write entries in the rules' tests.
 import ./entries { Entry, Eruption, Leeway, Minute, Seconds, Watch }
+import ./notebook { Notebook }
 
 pub fn seen(start: Minute, length: Seconds? = none, give_or_take: Leeway = 0) -> Entry {
   Entry { fact: :eruption(Eruption { start, give_or_take, length }) }
@@ -22,4 +23,11 @@ pub fn steady_day() -> List<Entry> {
     seen(1510, length: 250),
     seen(1600, length: 255),
   ]
+}
+
+// The steady day, all entered at minute 1604, which posts the window from 1686 to 1694.
+pub fn steady_notebook() -> Notebook {
+  var notebook = Notebook()
+  for entry in steady_day() { notebook.write(1604, notebook.next_id(), entry) }
+  notebook
 }

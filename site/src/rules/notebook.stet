@@ -1,0 +1,107 @@
+// One geyser's notebook. As on paper, nothing is ever rubbed out: a correction is a new line, and
+// each line records the window that was on the board once it had been written. That's what keeps
+// hindsight out of the score.
+import json { Json }
+import ./entries { Entry, Eruption, Evidence, Minute }
+import ./forecast { Forecast }
+
+pub data Post { posted_at: Minute, forecast: Forecast }
+
+// A line says what the entry with this id now is, or with none, that it's crossed out.
+pub data Line { written_at: Minute, id: Int, entry: Entry?, board: Post? }
+
+pub type Refusal = not_yet | still_playing | already_noted(start: Int)
+
+pub type Notebook { pub readonly lines: List<Line> }
+  // Lines are only ever added, so no later entry can change a window that was posted.
+  claim every method { begins_with(@lines, old @lines) }
+
+pub Notebook is Json
+
+spec fn begins_with(lines: [Line], earlier: [Line]) -> Bool {
+  lines.size >= earlier.size and every index, line in earlier { lines[index] == line }
+}
+
+pub fn Notebook.new() -> Notebook { Notebook { lines: [] } }
+
+// The entries that aren't crossed out, each as it was last corrected.
+pub fn Notebook.entries(self) -> Map<Int, Entry> {
+  claim identical(result, standing(@lines))
+
+  var entries = Map<Int, Entry>()
+  for index, line in @lines {
+    invariant identical(entries, standing(@lines[..index]))
+
+    entries = revised(entries, line.id, line.entry)
+  }
+
+  entries
+}
+
+pub fn Notebook.evidence(self) -> Evidence { Evidence.of(@entries().values()) }
+
+pub fn Notebook.board(self) -> Post? { (try @lines.last()).board }
+
+// An entry's id is the number of the line on which it was first written.
+pub fn Notebook.next_id(self) -> Int { @lines.size }
+
+// Adds an entry, corrects one, or with none crosses one out, and then brings the board up to date.
+pub fn Notebook.write(edit self, now: Minute, id: Int, entry: Entry?) {
+  claim if fails { identical(self, old self) } else { @lines.size == old @lines.size + 1 }
+  claim if succeeds { identical(@entries(), revised(old @entries(), id, entry)) }
+
+  // A new window is dated now, and is worked out from just the entries that are there now.
+  claim if @board() is some(post) and @board() != old @board() {
+    post.posted_at == now and post.forecast == Forecast.of(@evidence())
+  }
+
+  // Nobody can vouch for time that hasn't come yet.
+  claim if succeeds and entry?.fact is some(:watch(watch)) { watch.to <= now }
+
+  if entry is some(written) { check(written, revised(@entries(), id, none).values(), now) }
+  fresh = Forecast.of(Evidence.of(revised(@entries(), id, entry).values()))
+  @lines.push(Line { written_at: now, id, entry, board: next_board(@board(), fresh, now) })
+}
+
+spec fn standing(lines: [Line]) -> Map<Int, Entry> {
+  last = lines.last() else return Map<Int, Entry>()
+  revised(standing(lines[..lines.size - 1]), last.id, last.entry)
+}
+
+fn revised(take entries: Map<Int, Entry>, id: Int, entry: Entry?) -> Map<Int, Entry> {
+  if entry is some(written) { entries[id] = written } else { _ = entries.swap_remove(id) }
+  entries
+}
+
+// Visitors are relying on a window that has opened, so it stays until there's news of the eruption
+// that it counts from or of a later one.
+fn next_board(board: Post?, fresh: Forecast?, now: Minute) -> Post? {
+  forecast = try fresh
+  if board is some(post) and post.forecast.after == forecast.after {
+    window = post.forecast.window
+    if window == forecast.window or post.posted_at < window.opens <= now { return post }
+  }
+
+  Post { posted_at: now, forecast }
+}
+
+fn check(entry: Entry, others: [Entry], now: Minute) {
+  match entry.fact {
+    :watch(watch) => if watch.to > now { fail Refusal.not_yet }
+    :eruption(eruption) => {
+      if eruption.start > now { fail Refusal.not_yet }
+      if eruption.earliest() + whole_minutes(eruption) > now { fail Refusal.still_playing }
+      for other in others.filter_map(other => other.eruption()) {
+        if may_be_same(eruption, other) { fail Refusal.already_noted(other.start) }
+      }
+    }
+  }
+}
+
+// Two people who note one eruption would otherwise teach the notebook a wait of a minute or two.
+fn may_be_same(a: Eruption, b: Eruption) -> Bool {
+  a.earliest() <= b.latest() + max(whole_minutes(b), 2)
+    and b.earliest() <= a.latest() + max(whole_minutes(a), 2)
+}
+
+fn whole_minutes(eruption: Eruption) -> Int { Int(eruption.length else 0) / 60 }
