@@ -10,7 +10,10 @@ pub data Post { posted_at: Minute, forecast: Forecast }
 // A line says what the entry with this id now is, or with none, that it's crossed out.
 pub data Line { written_at: Minute, id: Int, entry: Entry?, board: Post? }
 
-pub type Refusal = not_yet | still_playing | already_noted(start: Int)
+pub type Refusal = not_yet | still_playing | already_noted(start: Int) | watch_too_long
+
+// A longer watch is almost surely a mistyped date, and would pass off whole nights as watched.
+pub const longest_watch = 24 * 60
 
 pub type Notebook { pub readonly lines: List<Line> }
   // Lines are only ever added, so no later entry can change a window that was posted.
@@ -87,7 +90,10 @@ fn next_board(board: Post?, fresh: Forecast?, now: Minute) -> Post? {
 
 fn check(entry: Entry, others: [Entry], now: Minute) {
   match entry.fact {
-    :watch(watch) => if watch.to > now { fail Refusal.not_yet }
+    :watch(watch) => {
+      if watch.to > now { fail Refusal.not_yet }
+      if watch.to - watch.from > longest_watch { fail Refusal.watch_too_long }
+    }
     :eruption(eruption) => {
       if eruption.start > now { fail Refusal.not_yet }
       if eruption.earliest() + whole_minutes(eruption) > now { fail Refusal.still_playing }

@@ -57,6 +57,12 @@ test "nothing can be written about the future" {
   notebook.add(100, watched(50, 100))
 }
 
+test "a watch lasts a day at most" {
+  var notebook = Notebook()
+  expect notebook.add(2000, watched(0, 1441)) fails Refusal.watch_too_long
+  notebook.add(2000, watched(0, 1440))
+}
+
 test "an eruption that's already there isn't noted twice" {
   var notebook = steady_notebook()
   expect notebook.add(1700, seen(1598)) fails Refusal.already_noted(1600)
