@@ -1,0 +1,108 @@
+// The prediction board, which is what visitors read.
+import ./clock
+import ./rules/entries { Eruption }
+import ./rules/kinds { Kind }
+import ./rules/notebook { Post }
+import ./rules/outlook { Outlook }
+import ./rules/park { Geyser }
+import ./scale { Scale }
+import ./scene { Activity, Scene }
+import ./words { length_text, minutes_text }
+
+pub view Board(geyser: Geyser) {
+  live outlook = Outlook.at(clock.now, geyser.notebook)
+  live is_playing = geyser.playing_since is not none
+
+  <section class="board" aria-label="Prediction for {geyser.name}">
+    <Scene activity={if @is_playing { :playing } else { activity_in(@outlook) }}/>
+    <div class="notice">
+      <h2>{geyser.name}</h2>
+      if geyser.playing_since is some(since) {
+        <p class="headline">"Erupting now"</p>
+        <p class="detail">"It began at {clock.when_text(clock.minute_of(since))}."</p>
+      } else {
+        <p class="headline">{headline(@outlook)}</p>
+        <p class="detail">{detail(@outlook)}</p>
+      }
+    </div>
+    if @outlook.post() is some(post) and @outlook is not :lost(_) and not @is_playing {
+      <WindowStrip post={post}/>
+    }
+  </section>
+}
+
+fn activity_in(outlook: Outlook) -> Activity {
+  if outlook is :open(_) | :overdue(_) { :splashing } else { :steaming }
+}
+
+fn headline(outlook: Outlook) -> Text {
+  match outlook {
+    :blank => "Nothing noted yet"
+    :learning(_, _) => "Still learning"
+    :upcoming(post) | :open(post) => window_text(post)
+    :overdue(_) => "Overdue"
+    :lost(_) => "No window just now"
+  }
+}
+
+pub fn window_text(post: Post) -> Text {
+  window = post.forecast.window
+  "{clock.time_text(window.opens)} – {clock.time_text(window.closes)}"
+}
+
+fn detail(outlook: Outlook) -> Text {
+  match outlook {
+    :blank => "Start a watch, and time the next eruption."
+    :learning(kind, missing) => {
+      needed = missing.with_noun("more wait", "more waits")
+      after = if kind == :unsorted { "" } else { " after a {kind.name} eruption" }
+      "It needs {needed}{after}, watched from start to finish, before it can post a window."
+    }
+    :upcoming(post) => {
+      window = post.forecast.window
+      "The next window opens in {minutes_text(window.opens - clock.now)}. {best_guess(post)}"
+    }
+    :open(post) => "The window is open, so stay close. {best_guess(post)}"
+    :overdue(post) => "The window closed at {clock.when_text(post.forecast.window.closes)}, and it hasn’t played yet."
+    :lost(post) => {
+      closed = clock.when_text(post.forecast.window.closes)
+      "The last window closed at {closed}, and it may have played unseen. The next eruption that’s noted will post a new one."
+    }
+  }
+}
+
+fn best_guess(post: Post) -> Text {
+  "The best guess is {clock.when_text(post.forecast.window.likely)}."
+}
+
+// A line from the last eruption to a little past the window, with the present marked on it.
+view WindowStrip(post: Post) {
+  forecast = post.forecast
+  (start, window) = (forecast.after.start, forecast.window)
+  scale = Scale.between(start, max(window.closes + 1, clock.now) + (window.closes - start) / 12)
+  now = scale.at(max(clock.now, start))
+
+  <div class="strip">
+    <div class="track" aria-hidden="true">
+      <div class="elapsed" style.width="{now}%"></div>
+      <div
+        class="window"
+        style.left="{scale.at(window.opens)}%"
+        style.width="{scale.distance(window.opens, window.closes + 1)}%"
+      ></div>
+      <div class="now" style.left="{now}%"><span>"now"</span></div>
+    </div>
+    <p class="basis">
+      <span>{last_eruption_text(forecast.after, forecast.kind)}</span>
+      <span>"Learned from {forecast.waits} watched waits"</span>
+    </p>
+  </div>
+}
+
+fn last_eruption_text(eruption: Eruption, kind: Kind) -> Text {
+  about = if eruption.give_or_take > 0 { "about " } else { "" }
+  seen = "Last seen at {about}{clock.when_text(eruption.start)}"
+  length = eruption.length else return "{seen}, not timed"
+  sort = if kind == :unsorted { "" } else { ", a {kind.name} one" }
+  "{seen}{sort}, lasting {length_text(length)}"
+}

@@ -1,0 +1,60 @@
+import test_tabs { BrowserTab, css, open_tab, wait }
+import ./fixtures { add, beehive, open_with, today }
+import ./rules/helpers { seen, watched }
+import ./rules/notebook { Notebook }
+
+with test_tabs
+
+fn board(tab: BrowserTab) -> List<Text> { tab.texts(css(".notice p")) }
+
+test "the board gives the window, and what it's based on" {
+  tab = open_with(beehive())
+  expect board(tab)
+    == ["9:56 AM – 10:04 AM", "The next window opens in 56 min. The best guess is 10:00 AM."]
+  expect tab.texts(css(".basis span"))
+    == ["Last seen at 8:30 AM, a long one, lasting 4:05", "Learned from 5 watched waits"]
+}
+
+test "the strip runs from the last eruption to past the window" {
+  // It's 102 minutes long, with now at 30 and the window from 86 to 95.
+  tab = open_with(beehive())
+  expect tab.attribute(css(".now"), "style") == "left: 29.41%;"
+  expect tab.attribute(css(".window"), "style") == "left: 84.31%; width: 8.82%;"
+}
+
+test "the window opens and closes by the clock, and isn't called overdue if nobody was there" {
+  tab = open_with(beehive())
+  wait(55m)
+  expect board(tab)[1].starts_with("The next window opens in 1 min.")
+  wait(1m)
+  expect board(tab)[1].starts_with("The window is open")
+  wait(8m)
+  expect board(tab)[1].starts_with("The window is open")
+  wait(1m)
+  expect board(tab)[0] == "No window just now" and board(tab)[1].contains("closed at 10:04 AM")
+}
+
+test "times are shown on the device's clock" {
+  tab = open_with(beehive(), zone: "America/Denver")
+  expect board(tab)[0] == "2:56 AM – 3:04 AM"
+}
+
+test "a new notebook says what it still needs" {
+  expect board(open_with(Notebook()))[0] == "Nothing noted yet"
+  var notebook = Notebook()
+  add(edit notebook, today(9, 0), [watched(today(7, 0), today(9, 0))])
+  add(edit notebook, today(9, 0), [seen(today(5, 0)), seen(today(7, 0)), seen(today(8, 0))])
+  expect board(open_with(notebook)) == [
+    "Still learning",
+    "It needs 2 more waits, watched from start to finish, before it can post a window.",
+  ]
+}
+
+test "a first visit has two examples, each with a window to come" {
+  tab = open_tab("/")
+  expect tab.texts(css(".notice h2")) == ["Old Kettle"]
+    and board(tab)[1].starts_with("The next window")
+  tab.click("Piper")
+  tab.reload()
+  expect tab.texts(css(".notice h2")) == ["Piper"] and board(tab)[1].starts_with("The next window")
+}

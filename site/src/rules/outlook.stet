@@ -1,0 +1,45 @@
+// What the board should tell visitors at this minute.
+import ./entries { Minute }
+import ./kinds { Kind }
+import ./notebook { Notebook, Post }
+import ./pattern { Pattern }
+import ./shift
+import ./spans { Span }
+
+pub type Outlook =
+  | blank  // No eruption has been noted.
+  | learning(kind: Kind, waits_missing: Int)
+  | upcoming(Post)
+  | open(Post)
+  | overdue(Post)  // The window has closed, and somebody has been there since it opened.
+  | lost(Post)     // The window has closed, and the eruption may have gone unseen.
+
+pub fn Outlook.at(now: Minute, notebook: Notebook) -> Outlook {
+  evidence = notebook.evidence()
+  post = notebook.board() else {
+    last = evidence.eruptions.last() else return :blank
+    pattern = Pattern.learn(evidence)
+    kind = pattern.kind_of(last)
+    return :learning(kind, pattern.waits_missing(kind))
+  }
+
+  window = post.forecast.window
+  if now < window.opens { return :upcoming(post) }
+  if now <= window.closes { return :open(post) }
+
+  // For the board alone, a volunteer who is on shift is taken to be there still.
+  var watches = copy evidence.watches
+  if shift.current(notebook) is some(on_duty) and not on_duty.has_lapsed(now) {
+    watches.push(Span { from: on_duty.watch.to, to: now })
+  }
+
+  since_opening = Span { from: window.opens, to: now }
+  if spans.is_watched(since_opening, watches) { :overdue(post) } else { :lost(post) }
+}
+
+pub fn Outlook.post(self) -> Post? {
+  match self {
+    :upcoming(post) | :open(post) | :overdue(post) | :lost(post) => post
+    :blank | :learning(_, _) => none
+  }
+}
