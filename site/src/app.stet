@@ -1,6 +1,9 @@
 // A log of geyser eruptions that learns the wait after each kind, and posts a window for the next.
 import icons { Icon }
+import widgets/toasts
 import ./board { Board }
+import ./desk { Desk }
+import ./rules/park { Geyser }
 import ./saved
 
 // The geyser that's open is kept in the address, so that it outlasts a reload.
@@ -20,7 +23,15 @@ view Page(geyser: Int = 0) at "/" {
       </nav>
     </header>
     <main>
-      if @chosen is some(open) { <Board geyser={open}/> }
+      if @chosen is some(open) { <GeyserPage key={open.id} geyser={open}/> }
     </main>
+    <toasts.ToastList/>
+  </div>
+}
+
+view GeyserPage(geyser: Geyser) {
+  <div class="lookout">
+    <Board geyser={geyser}/>
+    <Desk geyser={geyser}/>
   </div>
 }

@@ -1,15 +1,78 @@
 // The park as it's saved in the browser. Every change to it is made here.
 import storage
 import ./clock
-import ./rules/entries { Minute }
+import ./rules/entries { Entry, Eruption, Minute, Seconds }
 import ./rules/example
-import ./rules/park { Park }
+import ./rules/park { Geyser, Park }
+import ./rules/shift
 
 var opened_at = clock.minute_of(Clock.now())
 
 // Until something is saved, each visit gets a new example that leads up to the present.
 live store = storage.slot("park", example_at(@opened_at), area: :unsent)
 
+live signature = storage.slot("observer", Text())
+
 pub live park = @store.value
 
+// The name that goes on new entries.
+pub live observer = @signature.value
+
+pub fn sign_as(name: Str) { @signature.set(name) }
+
 fn example_at(now: Minute) -> Park { example.example_park(now, now - clock.on_wall(now) % 1440) }
+
+// Another tab may have removed the geyser, and then there's nothing to change.
+fn change_geyser<R: Owned, E>(id: Int, change: pure fn(edit Geyser, Minute) -> R fails E) -> R? {
+  now = clock.read()
+  @store.change(it => if edit it.find(id) is some(geyser) {
+    some(change(edit geyser, now))
+  } else {
+    none
+  })
+}
+
+pub fn begin_shift(geyser_id: Int) {
+  name = @observer.trim()
+  _ = change_geyser(geyser_id, (geyser, now) => shift.begin(edit geyser.notebook, now, name))
+}
+
+pub fn vouch(geyser_id: Int) {
+  _ = change_geyser(geyser_id, (geyser, now) => shift.vouch(edit geyser.notebook, now))
+}
+
+pub fn end_shift(geyser_id: Int) {
+  _ = change_geyser(geyser_id, (geyser, now) => shift.end(edit geyser.notebook, now))
+}
+
+// Corrects an entry, or with none crosses it out.
+pub fn revise(geyser_id: Int, id: Int, entry: Entry?) {
+  _ = change_geyser(geyser_id, (geyser, now) => geyser.notebook.write(now, id, entry))
+}
+
+pub fn start_stopwatch(geyser_id: Int) {
+  began = Clock.now()
+  _ = change_geyser(geyser_id, (geyser, now) => {
+    geyser.playing_since = geyser.playing_since else began
+    shift.saw_eruption(edit geyser.notebook, now, now)
+  })
+}
+
+pub fn cancel_stopwatch(geyser_id: Int) {
+  _ = change_geyser(geyser_id, (geyser, _) => geyser.playing_since = none)
+}
+
+// Notes the eruption that was being timed, and returns its entry's id.
+pub fn stop_stopwatch(geyser_id: Int, saw_the_end: Bool) -> Int? {
+  (ended, name) = (Clock.now(), @observer.trim())
+  try change_geyser(geyser_id, (geyser, now) => {
+    began = try geyser.playing_since.take()
+    length = if saw_the_end { Seconds.of((ended - began).ms() / 1000) } else { none }
+    eruption = Eruption { start: clock.minute_of(began), length }
+    watcher = shift.current(geyser.notebook)?.entry.observer else name
+    some(shift.note(edit geyser.notebook, now, Entry {
+      fact: :eruption(eruption),
+      observer: watcher,
+    }))
+  })
+}

@@ -1,0 +1,122 @@
+// The controls for a volunteer who is at the geyser.
+import icons { Icon }
+import ./clock
+import ./notices
+import ./rules/park { Geyser }
+import ./rules/shift { Shift }
+import ./saved
+import ./words { length_text }
+
+pub view Desk(geyser: Geyser) {
+  <section class="panel desk" aria-label="Field desk">
+    <div class="shift" tabindex="-1">
+      if shift.current(geyser.notebook) is some(on_duty) {
+        if on_duty.has_lapsed(clock.now) {
+          <LapsedShift geyser_id={geyser.id} on_duty={on_duty}/>
+        } else {
+          <LiveShift geyser_id={geyser.id} on_duty={on_duty}/>
+        }
+      } else {
+        <NoShift geyser_id={geyser.id}/>
+      }
+    </div>
+    <Stopwatch geyser={geyser}/>
+  </section>
+}
+
+view NoShift(geyser_id: Int) {
+  <h2 class="status">"Nobody is on watch"</h2>
+  <p class="muted">"Waits are only learned while someone is."</p>
+  <form
+    class="buttons"
+    on.submit={saved.begin_shift(geyser_id) catch e { notices.show_refusal(e) }}
+  >
+    <input
+      aria-label="Your name"
+      placeholder="Your name"
+      value={saved.observer}
+      on.input={saved.sign_as(value)}
+    />
+    <button>"Start watching"</button>
+  </form>
+}
+
+fn who(on_duty: Shift) -> Text {
+  if on_duty.entry.observer.is_blank() { "Someone" } else { on_duty.entry.observer }
+}
+
+view LiveShift(geyser_id: Int, on_duty: Shift) {
+  <h2 class="status success">"{who(on_duty)} is on watch"</h2>
+  <p class="muted">
+    "Watched from {clock.when_text(on_duty.watch.from)} to {clock.when_text(on_duty.watch.to)} so far."
+  </p>
+  <div class="buttons">
+    <button on.click={saved.vouch(geyser_id) catch e { notices.show_refusal(e) }}>
+      "Still here"
+    </button>
+    <button on.click={saved.end_shift(geyser_id) catch e { notices.show_refusal(e) }}>
+      "End watch"
+    </button>
+  </div>
+}
+
+view LapsedShift(geyser_id: Int, on_duty: Shift) {
+  <h2 class="status warning">"{who(on_duty)} left a watch open"</h2>
+  <p class="muted">"Nothing after {clock.when_text(on_duty.watch.to)} counts as watched yet."</p>
+  <div class="buttons">
+    if on_duty.can_reach(clock.now) {
+      <button on.click={saved.vouch(geyser_id) catch e { notices.show_refusal(e) }}>
+        "I never left"
+      </button>
+    }
+    <button on.click={saved.end_shift(geyser_id) catch e { notices.show_refusal(e) }}>
+      "End it there"
+    </button>
+  </div>
+}
+
+// The buttons that stop it aren't where the one that starts it was, so a double tap does no harm.
+view Stopwatch(geyser: Geyser) {
+  fn start() {
+    saved.start_stopwatch(geyser.id) catch e { return notices.show_refusal(e) }
+    Window.focus("stop")
+  }
+
+  fn stop(saw_the_end: Bool) {
+    noted = saved.stop_stopwatch(geyser.id, saw_the_end) catch e { return notices.show_refusal(e) }
+    if noted is some(id) { notices.offer_undo("Eruption noted.", geyser.id, id, none) }
+  }
+
+  <div class="stopwatch" tabindex="-1">
+    if geyser.playing_since is some(since) {
+      <div class="running">
+        <Elapsed since={since}/>
+        <button class="ghost small" on.click={stop(false)}>"Missed the end"</button>
+        <button class="ghost small" on.click={saved.cancel_stopwatch(geyser.id)}>
+          "False alarm"
+        </button>
+      </div>
+      <button id="stop" class="primary stop" on.click={stop(true)}>"It has stopped"</button>
+    } else {
+      <button class="primary start" on.click={start()}>
+        <Icon name={icons.timer}/>"It’s erupting!"
+      </button>
+      <p class="muted">
+        "Press as it starts and again as it stops. Its length sets the next wait."
+      </p>
+    }
+  </div>
+}
+
+view Elapsed(since: Moment) {
+  var now = Clock.now()
+
+  task tick {
+    loop {
+      await sleep(250ms)
+      @now = Clock.now()
+    }
+  }
+
+  <div role="timer" class="elapsed">{length_text(max((@now - since).ms() / 1000, 0))}</div>
+}

@@ -1,0 +1,103 @@
+import test_tabs { BrowserTab, css, open_tab, role, wait }
+import ./fixtures { beehive, open_with }
+
+with test_tabs
+
+fn headline(tab: BrowserTab) -> Text { tab.texts(css(".headline"))[0] }
+
+fn shift_text(tab: BrowserTab) -> List<Text> { tab.texts(css(".shift h2, .shift p")) }
+
+fn on_watch() -> BrowserTab {
+  tab = open_with(beehive())
+  tab.type("Your name", "Ada")
+  tab.click("Start watching")
+  tab
+}
+
+test "timing a short eruption posts the short wait, and extends the watch" {
+  tab = on_watch()
+  wait(1h)
+  tab.click("It’s erupting!")
+  wait(125s)
+  expect headline(tab) == "Erupting now" and tab.texts(role(:timer)) == ["2:05"]
+  tab.click("It has stopped")
+  expect headline(tab) == "10:56 AM – 11:04 AM"
+  expect tab.is_visible("Last seen at 10:00 AM, a short one, lasting 2:05")
+  expect shift_text(tab) == ["Ada is on watch", "Watched from 9:00 AM to 10:02 AM so far."]
+}
+
+test "the stopwatch keeps running through a reload" {
+  tab = open_with(beehive())
+  tab.click("It’s erupting!")
+  wait(2m)
+  tab.reload()
+  wait(2m)
+  tab.click("It has stopped")
+  expect tab.is_visible("Last seen at 9:00 AM, a long one, lasting 4:00")
+}
+
+test "an eruption whose end was missed gets the window for either kind" {
+  tab = open_with(beehive())
+  tab.click("It’s erupting!")
+  wait(10m)
+  tab.click("Missed the end")
+  expect headline(tab) == "9:50 AM – 10:40 AM" and tab.is_visible("Last seen at 9:00 AM, not timed")
+}
+
+test "a false alarm and an undone eruption both leave the window as it was" {
+  tab = open_with(beehive())
+  tab.click("It’s erupting!")
+  tab.click("False alarm")
+  expect headline(tab) == "9:56 AM – 10:04 AM"
+  tab.click("It’s erupting!")
+  wait(2m)
+  tab.click("It has stopped")
+  expect headline(tab) == "9:56 AM – 10:04 AM" and tab.is_visible("Learned from 4 watched waits")
+  tab.click("Undo")
+  expect tab.is_visible("Last seen at 8:30 AM, a long one, lasting 4:05")
+}
+
+test "timing one eruption twice is refused, and the stopwatch is left to cancel" {
+  tab = open_with(beehive())
+  for _ in 0..2 {
+    tab.click("It’s erupting!")
+    wait(30s)
+    tab.click("It has stopped")
+  }
+
+  expect tab.has_text(css(".toasts"), "already noted at 9:00 AM") and tab.is_visible("False alarm")
+}
+
+test "the board says overdue while someone is there to know it" {
+  tab = on_watch()
+  wait(65m)
+  expect headline(tab) == "Overdue"
+  tab.click("End watch")
+  wait(1m)
+  expect headline(tab) == "No window just now" and tab.is_visible("Nobody is on watch")
+}
+
+test "a silent watch asks whether its volunteer stayed" {
+  tab = on_watch()
+  wait(10m)
+  tab.click("Still here")
+  wait(121m)
+  expect shift_text(tab)
+    == ["Ada left a watch open", "Nothing after 9:10 AM counts as watched yet."]
+  expect headline(tab) == "No window just now"
+  tab.click("I never left")
+  expect shift_text(tab)[1] == "Watched from 9:00 AM to 11:11 AM so far."
+  wait(24h)
+  expect not tab.is_visible("I never left")
+  tab.click("End it there")
+  expect tab.is_visible("Nobody is on watch")
+}
+
+test "two tabs share one stopwatch, and note its eruption once" {
+  first = on_watch()
+  second = open_tab("/")
+  first.click("It’s erupting!")
+  wait(4m)
+  second.click("It has stopped")
+  expect headline(first) == "10:26 AM – 10:34 AM" and first.is_visible("It’s erupting!")
+}

@@ -1,0 +1,27 @@
+// What the page says after an entry has been made, or refused.
+import widgets/toasts
+import ./clock
+import ./rules/entries { Entry }
+import ./rules/notebook { Refusal }
+import ./saved
+
+pub fn explain(refusal: Refusal) -> Text {
+  match refusal {
+    :not_yet => "That time hasn’t come yet."
+    :still_playing =>
+      "It would still be playing. Give the time when it began, and not when it ended."
+    :already_noted(start) => "That may be the eruption that’s already noted at {clock.when_text(start)}. If so, correct that entry in the logbook."
+    :watch_too_long => "A watch can’t be longer than 24 hours. Check the dates."
+  }
+}
+
+// Undoing a change writes the entry as it was before, which is none if it's new.
+pub action offer_undo(message: Text, geyser_id: Int, id: Int, before: Entry?) {
+  overlap if running
+
+  if await toasts.show_with_button(message, "Undo") {
+    saved.revise(geyser_id, id, before) catch refusal { show_refusal(refusal) }
+  }
+}
+
+pub fn show_refusal(refusal: Refusal) { toasts.show(explain(refusal), kind: :error, duration: 10s) }
