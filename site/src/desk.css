@@ -12,3 +12,4 @@ p { margin: 0.25rem 0 0; }
 .start { font-size: 1.35rem; }
 .running { display: grid; grid-template-columns: 1fr auto; align-items: center; }
 .elapsed { grid-row: span 2; font: 400 3rem / 1 var(--font-heading); font-variant-numeric: tabular-nums; }
+.paper p { margin: 0; }

@@ -1,6 +1,7 @@
 // The controls for a volunteer who is at the geyser.
 import icons { Icon }
 import ./clock
+import ./forms { EruptionForm, WatchForm }
 import ./notices
 import ./rules/park { Geyser }
 import ./rules/shift { Shift }
@@ -21,7 +22,23 @@ pub view Desk(geyser: Geyser) {
       }
     </div>
     <Stopwatch geyser={geyser}/>
+    <PaperNotes geyser_id={geyser.id}/>
   </section>
+}
+
+view PaperNotes(geyser_id: Int) {
+  var is_adding_eruption = false
+  var is_adding_watch = false
+
+  <div class="paper">
+    <p class="muted">"Add something from earlier"</p>
+    <div class="buttons">
+      <button aria-label="Add an eruption" on.click={@is_adding_eruption = true}><Icon name={icons.plus}/>"Eruption"</button>
+      <button aria-label="Add watch hours" on.click={@is_adding_watch = true}><Icon name={icons.plus}/>"Watch hours"</button>
+    </div>
+    if @is_adding_eruption { <EruptionForm geyser_id={geyser_id} on.close={@is_adding_eruption = false}/> }
+    if @is_adding_watch { <WatchForm geyser_id={geyser_id} on.close={@is_adding_watch = false}/> }
+  </div>
 }
 
 view NoShift(geyser_id: Int) {

@@ -45,6 +45,11 @@ pub fn end_shift(geyser_id: Int) {
   _ = change_geyser(geyser_id, (geyser, now) => shift.end(edit geyser.notebook, now))
 }
 
+// Writes a new entry, and returns its id.
+pub fn note(geyser_id: Int, entry: Entry) -> Int? {
+  change_geyser(geyser_id, (geyser, now) => shift.note(edit geyser.notebook, now, entry))
+}
+
 // Corrects an entry, or with none crosses it out.
 pub fn revise(geyser_id: Int, id: Int, entry: Entry?) {
   _ = change_geyser(geyser_id, (geyser, now) => geyser.notebook.write(now, id, entry))
