@@ -34,3 +34,15 @@ h1, h2, h3 { font-family: var(--font-heading); }
 @media (max-width: 54rem) {
   .lookout { grid-template-columns: minmax(0, 1fr); }
 }
+
+/* These are shared by the charts. */
+.kind-short { --kind: var(--short); }
+.kind-long { --kind: var(--long); }
+.kind-unsorted { --kind: var(--unsorted); }
+
+.intro { display: flex; flex-wrap: wrap; justify-content: space-between; align-items: start; gap: 0.5rem 1rem; margin-bottom: 1.1rem; }
+.intro h2 { margin: 0; font-size: 1.45rem; }
+.intro p { max-width: 48rem; margin: 0.2rem 0 0; color: var(--muted-foreground); }
+
+.legend { display: flex; flex-wrap: wrap; gap: 0.4rem 1.3rem; margin: 1rem 0 0; padding: 0; list-style: none; font-size: 0.82rem; color: var(--muted-foreground); }
+.legend li { display: flex; align-items: center; gap: 0.4rem; margin: 0; }

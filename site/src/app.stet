@@ -1,9 +1,12 @@
 // A log of geyser eruptions that learns the wait after each kind, and posts a window for the next.
 import icons { Icon }
 import widgets/toasts
+import widgets/tooltips
 import ./board { Board }
+import ./days { Days }
 import ./desk { Desk }
 import ./rules/park { Geyser }
+import ./rules/study { Study }
 import ./saved
 
 // The geyser that's open is kept in the address, so that it outlasts a reload.
@@ -26,12 +29,16 @@ view Page(geyser: Int = 0) at "/" {
       if @chosen is some(open) { <GeyserPage key={open.id} geyser={open}/> }
     </main>
     <toasts.ToastList/>
+    <tooltips.Tooltips delay={80ms}/>
   </div>
 }
 
 view GeyserPage(geyser: Geyser) {
+  live study = Study.of(geyser.notebook)
+
   <div class="lookout">
     <Board geyser={geyser}/>
     <Desk geyser={geyser}/>
   </div>
+  <section class="panel"><Days study={@study}/></section>
 }

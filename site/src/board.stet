@@ -1,13 +1,11 @@
 // The prediction board, which is what visitors read.
 import ./clock
-import ./rules/entries { Eruption }
-import ./rules/kinds { Kind }
 import ./rules/notebook { Post }
 import ./rules/outlook { Outlook }
 import ./rules/park { Geyser }
 import ./scale { Scale }
 import ./scene { Activity, Scene }
-import ./words { length_text, minutes_text }
+import ./words { eruption_text, minutes_text, window_text }
 
 pub view Board(geyser: Geyser) {
   live outlook = Outlook.at(clock.now, geyser.notebook)
@@ -39,15 +37,10 @@ fn headline(outlook: Outlook) -> Text {
   match outlook {
     :blank => "Nothing noted yet"
     :learning(_, _) => "Still learning"
-    :upcoming(post) | :open(post) => window_text(post)
+    :upcoming(post) | :open(post) => window_text(post.forecast.window)
     :overdue(_) => "Overdue"
     :lost(_) => "No window just now"
   }
-}
-
-pub fn window_text(post: Post) -> Text {
-  window = post.forecast.window
-  "{clock.time_text(window.opens)} – {clock.time_text(window.closes)}"
 }
 
 fn detail(outlook: Outlook) -> Text {
@@ -93,16 +86,8 @@ view WindowStrip(post: Post) {
       <div class="now" style.left="{now}%"><span>"now"</span></div>
     </div>
     <p class="basis">
-      <span>{last_eruption_text(forecast.after, forecast.kind)}</span>
+      <span>"Last seen at {eruption_text(forecast.after, forecast.kind)}"</span>
       <span>"Learned from {forecast.waits} watched waits"</span>
     </p>
   </div>
-}
-
-fn last_eruption_text(eruption: Eruption, kind: Kind) -> Text {
-  about = if eruption.give_or_take > 0 { "about " } else { "" }
-  seen = "Last seen at {about}{clock.when_text(eruption.start)}"
-  length = eruption.length else return "{seen}, not timed"
-  sort = if kind == :unsorted { "" } else { ", a {kind.name} one" }
-  "{seen}{sort}, lasting {length_text(length)}"
 }

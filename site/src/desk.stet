@@ -33,11 +33,19 @@ view PaperNotes(geyser_id: Int) {
   <div class="paper">
     <p class="muted">"Add something from earlier"</p>
     <div class="buttons">
-      <button aria-label="Add an eruption" on.click={@is_adding_eruption = true}><Icon name={icons.plus}/>"Eruption"</button>
-      <button aria-label="Add watch hours" on.click={@is_adding_watch = true}><Icon name={icons.plus}/>"Watch hours"</button>
+      <button aria-label="Add an eruption" on.click={@is_adding_eruption = true}>
+        <Icon name={icons.plus}/>"Eruption"
+      </button>
+      <button aria-label="Add watch hours" on.click={@is_adding_watch = true}>
+        <Icon name={icons.plus}/>"Watch hours"
+      </button>
     </div>
-    if @is_adding_eruption { <EruptionForm geyser_id={geyser_id} on.close={@is_adding_eruption = false}/> }
-    if @is_adding_watch { <WatchForm geyser_id={geyser_id} on.close={@is_adding_watch = false}/> }
+    if @is_adding_eruption {
+      <EruptionForm geyser_id={geyser_id} on.close={@is_adding_eruption = false}/>
+    }
+    if @is_adding_watch {
+      <WatchForm geyser_id={geyser_id} on.close={@is_adding_watch = false}/>
+    }
   </div>
 }
 

@@ -20,7 +20,9 @@ pub live observer = @signature.value
 
 pub fn sign_as(name: Str) { @signature.set(name) }
 
-fn example_at(now: Minute) -> Park { example.example_park(now, now - clock.on_wall(now) % 1440) }
+fn example_at(now: Minute) -> Park {
+  example.example_park(now, clock.span_of_day(clock.day_of(now)).from)
+}
 
 // Another tab may have removed the geyser, and then there's nothing to change.
 fn change_geyser<R: Owned, E>(id: Int, change: pure fn(edit Geyser, Minute) -> R fails E) -> R? {

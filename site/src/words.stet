@@ -1,4 +1,8 @@
-// How lengths of time are written.
+// How lengths of time, eruptions and windows are written.
+import ./clock
+import ./rules/entries { Eruption }
+import ./rules/forecast { Window }
+import ./rules/kinds { Kind }
 
 pub fn minutes_text(minutes: Int) -> Text {
   if minutes < 120 { return "{minutes} min" }
@@ -8,6 +12,18 @@ pub fn minutes_text(minutes: Int) -> Text {
 
 // A length as a stopwatch shows it.
 pub fn length_text(seconds: Int) -> Text { "{seconds / 60}:{(seconds % 60).zero_pad(2)}" }
+
+pub fn eruption_text(eruption: Eruption, kind: Kind) -> Text {
+  about = if eruption.give_or_take > 0 { "about " } else { "" }
+  began = "{about}{clock.when_text(eruption.start)}"
+  length = eruption.length else return "{began}, not timed"
+  sort = if kind == :unsorted { "" } else { ", a {kind.name} one" }
+  "{began}{sort}, lasting {length_text(length)}"
+}
+
+pub fn window_text(window: Window) -> Text {
+  "{clock.time_text(window.opens)} – {clock.time_text(window.closes)}"
+}
 
 expect [0, 119, 120, 135, 4400].map(minutes_text)
   == ["0 min", "119 min", "2 h", "2 h 15 min", "3 days"]
