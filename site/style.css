@@ -12,6 +12,9 @@
   --long: light-dark(#0f7183, #5cc6d6);
   --unsorted: light-dark(#5b6468, #b4bec2);
   --missed: light-dark(#7a4bb0, #c6a2f0);
+  --watched: light-dark(#fdeec4, #453c24);
+  --unwatched: light-dark(#efedf3, #1b1a24);
+  --unwatched-line: light-dark(#e3e0ea, #262433);
 }
 
 html, body { background: var(--paper); }
@@ -46,3 +49,7 @@ h1, h2, h3 { font-family: var(--font-heading); }
 
 .legend { display: flex; flex-wrap: wrap; gap: 0.4rem 1.3rem; margin: 1rem 0 0; padding: 0; list-style: none; font-size: 0.82rem; color: var(--muted-foreground); }
 .legend li { display: flex; align-items: center; gap: 0.4rem; margin: 0; }
+
+.sections { padding-top: 0.5rem; }
+.sections [role="tab"] { font-size: 1rem; }
+.sections [role="tabpanel"] { padding-top: 1.2rem; }

@@ -1,5 +1,6 @@
 // A log of geyser eruptions that learns the wait after each kind, and posts a window for the next.
 import icons { Icon }
+import widgets/tabs
 import widgets/toasts
 import widgets/tooltips
 import ./board { Board }
@@ -8,9 +9,15 @@ import ./desk { Desk }
 import ./rules/park { Geyser }
 import ./rules/study { Study }
 import ./saved
+import ./waits { Waits }
 
-// The geyser that's open is kept in the address, so that it outlasts a reload.
-view Page(geyser: Int = 0) at "/" {
+table Section | label: Str {
+  days        | "Days"
+  waits       | "Waits"
+}
+
+// The geyser and the section that are open are kept in the address, so that they outlast a reload.
+view Page(geyser: Int = 0, edit section: Section = :days) at "/" {
   live chosen = saved.park.find(geyser) else saved.park.geysers.first()
 
   <title>"Geyser Watcher’s Notebook"</title>
@@ -26,19 +33,37 @@ view Page(geyser: Int = 0) at "/" {
       </nav>
     </header>
     <main>
-      if @chosen is some(open) { <GeyserPage key={open.id} geyser={open}/> }
+      if @chosen is some(open) {
+        <GeyserPage key={open.id} geyser={open} section={edit @section}/>
+      }
     </main>
     <toasts.ToastList/>
     <tooltips.Tooltips delay={80ms}/>
   </div>
 }
 
-view GeyserPage(geyser: Geyser) {
+view GeyserPage(geyser: Geyser, edit section: Section) {
   live study = Study.of(geyser.notebook)
 
   <div class="lookout">
     <Board geyser={geyser}/>
     <Desk geyser={geyser}/>
   </div>
-  <section class="panel"><Days study={@study}/></section>
+  <section class="panel sections">
+    <tabs.Tabs
+      id="sections"
+      aria-label="Sections"
+      items={Section.all}
+      selected={@section}
+      on.select={@section = value}
+    >
+      view label(each) { {each.label} }
+    </tabs.Tabs>
+    <tabs.Panel id="sections">
+      match @section {
+        :days => <Days study={@study}/>
+        :waits => <Waits study={@study}/>
+      }
+    </tabs.Panel>
+  </section>
 }

@@ -1,4 +1,4 @@
-.days { container-type: inline-size; display: grid; gap: 0.4rem; --label: 8.25rem; }
+.days { display: grid; gap: 0.4rem; --label: 8.25rem; }
 .day { display: grid; grid-template-columns: var(--label) 1fr; align-items: center; }
 .date { display: grid; line-height: 1.3; }
 .date small { color: var(--muted-foreground); }
@@ -11,11 +11,11 @@
   height: 2.7rem;
   overflow: hidden;
   border-radius: 0.4rem;
-  background: repeating-linear-gradient(-45deg, light-dark(#e3e0ea, #262433) 0 2px, light-dark(#efedf3, #1b1a24) 2px 7px);
+  background: repeating-linear-gradient(-45deg, var(--unwatched-line) 0 2px, var(--unwatched) 2px 7px);
 }
 
 .track > * { position: absolute; }
-.watched { inset-block: 0; background: light-dark(#fdeec4, #453c24); }
+.watched { inset-block: 0; background: var(--watched); }
 .to-come { inset-block: 0; right: 0; border-left: 2px solid var(--foreground); background: var(--muted); }
 
 /* An eruption is drawn as a plume, which is taller for a long one. */
@@ -32,19 +32,15 @@
 .legend .mark.kind-short { height: 0.75rem; }
 .legend .swatch { width: 1.4rem; height: 1rem; border-radius: 0.2rem; }
 
-@container (max-width: 52rem) {
-  .wait { display: none; }
+@media (max-width: 59rem) {
+  .wait, .legend .numbers { display: none; }
 }
 
-@container (max-width: 36rem) {
+@media (max-width: 44rem) {
   .day { grid-template-columns: 1fr; }
   .date { display: flex; justify-content: space-between; align-items: baseline; margin-block: 0.3rem 0.15rem; }
   .hours { margin-left: 0; }
   .hours span:nth-child(even) { display: none; }
   .track { height: 2rem; }
   .track .mark { width: 6px; border-width: 1px; }
-}
-
-@media (max-width: 59rem) {
-  .numbers { display: none; }
 }
