@@ -32,7 +32,7 @@ h1, h2, h3 { font-family: var(--font-heading); }
 .masthead nav a[aria-current] { background: var(--foreground); color: var(--paper); }
 
 .lookout { display: grid; grid-template-columns: minmax(0, 1fr) 20.5rem; gap: 1.25rem; }
-.panel { padding: clamp(0.9rem, 2.5vw, 1.4rem); border: 1px solid var(--border); border-radius: 1rem; background: var(--card); }
+.panel { --background: var(--card); padding: clamp(0.9rem, 2.5vw, 1.4rem); border: 1px solid var(--border); border-radius: 1rem; background: var(--card); }
 
 @media (max-width: 54rem) {
   .lookout { grid-template-columns: minmax(0, 1fr); }

@@ -9,11 +9,13 @@ import ./desk { Desk }
 import ./rules/park { Geyser }
 import ./rules/study { Study }
 import ./saved
+import ./scorecard { Scorecard }
 import ./waits { Waits }
 
 table Section | label: Str {
   days        | "Days"
   waits       | "Waits"
+  score       | "Score"
 }
 
 // The geyser and the section that are open are kept in the address, so that they outlast a reload.
@@ -63,6 +65,7 @@ view GeyserPage(geyser: Geyser, edit section: Section) {
       match @section {
         :days => <Days study={@study}/>
         :waits => <Waits study={@study}/>
+        :score => <Scorecard scores={@study.scores}/>
       }
     </tabs.Panel>
   </section>

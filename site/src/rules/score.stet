@@ -15,8 +15,8 @@ pub table Verdict | label: Str {
   waiting         | "Waiting"
 }
 
-// `line` is the number of the line that posted the window, and `next` is the first eruption that
-// was seen after that.
+// `line` is the number of the line that posted the window. `next` is the eruption that followed,
+// and is none unless it was watched for all the way.
 pub data Score { line: Int, post: Post, next: Eruption?, verdict: Verdict }
 
 pub data Tally { hits: Int, early: Int, late: Int }
@@ -52,7 +52,9 @@ pub fn all(lines: [Line], evidence: Evidence) -> List<Score> {
     next = evidence.eruptions.first_where(eruption => eruption.start > post.posted_at)
     taken_down = lines[number..].first_where(later => later.board != post)?.written_at
     verdict = judge(post, taken_down, next, evidence.watches)
-    scores.push(Score { line: number, post, next, verdict })
+    is_its_own =
+      verdict != :replaced and is_watched_until(post, next?.start else 0, evidence.watches)
+    scores.push(Score { line: number, post, next: if is_its_own { next } else { none }, verdict })
   }
 
   scores
@@ -86,11 +88,15 @@ fn judge(post: Post, taken_down: Int?, next: Eruption?, watches: [Span]) -> Verd
 
   // Misses need a watcher just as hits do, or the score would depend on when people turn up.
   settled_at = min(next?.latest() else window.closes + 1, window.closes + 1)
-  if not spans.is_watched(Span { from: post.forecast.after.earliest(), to: settled_at }, watches) {
+  if not is_watched_until(post, settled_at, watches) {
     return if next is none { :waiting } else { :unwatched }
   }
 
   place_in(window, next else return :late)
+}
+
+fn is_watched_until(post: Post, minute: Int, watches: [Span]) -> Bool {
+  spans.is_watched(Span { from: post.forecast.after.earliest(), to: minute }, watches)
 }
 
 fn place_in(window: Window, eruption: Eruption) -> Verdict {

@@ -1,0 +1,56 @@
+import test_tabs { BrowserTab, css }
+import ./fixtures { add, beehive, open_with, today, yesterday }
+import ./rules/helpers { seen, watched }
+import ./rules/notebook { Notebook }
+
+with test_tabs
+
+fn open_score(notebook: Notebook) -> BrowserTab { open_with(notebook, "/?section=score") }
+
+// The window from 9:56 to 10:04 is missed by an eruption at 8:55.
+fn with_a_miss() -> Notebook {
+  var notebook = beehive()
+  add(edit notebook, today(9, 0), [
+    seen(today(8, 55), length: 120),
+    watched(today(8, 35), today(9, 0)),
+  ])
+  notebook
+}
+
+test "each window is listed with what was known then, and what came of it" {
+  tab = open_score(beehive())
+  expect tab.texts(css("tbody td")) == [
+    "Mar 1, 8:35 AM", "9:56 AM – 10:04 AM", "5", "Nothing noted yet", "Waiting",
+    "Mar 1, 7:05 AM", "8:26 AM – 8:34 AM", "4", "8:30 AM", "Hit",
+    "Feb 28, 6:05 PM", "7:26 PM – 7:34 PM", "4", "Part of the wait was unwatched", "Unwatched",
+  ]
+  expect tab.is_visible("1 of 1 window caught the eruption")
+}
+
+test "the tally and the chart count hits and misses, and nothing else" {
+  tab = open_score(with_a_miss())
+  expect tab.is_visible("1 of 2 windows caught the eruption")
+  expect tab.texts(css(".tally dd")) == ["1", "1", "0", "2"]
+
+  // The chart reaches 14 minutes each way, and the miss is at its edge.
+  expect tab.attribute(css(".outcome.hit"), "style") == "bottom: 50%;"
+  expect tab.attribute(css(".outcome.early"), "style") == "bottom: 0%;"
+  expect tab.attribute(css(".bar:has(+ .hit)"), "style") == "bottom: 35.71%; height: 28.57%;"
+}
+
+test "notes that turn up later change the next window, but not the earlier ones" {
+  var notebook = beehive()
+  add(edit notebook, today(9, 0), [
+    seen(yesterday(6, 10), length: 250),
+    watched(yesterday(6, 0), yesterday(8, 0)),
+  ])
+  tab = open_score(notebook)
+  expect tab.texts(css("tbody td:nth-child(2)"))
+    == ["9:50 AM – 10:28 AM", "9:56 AM – 10:04 AM", "8:26 AM – 8:34 AM", "7:26 PM – 7:34 PM"]
+  expect tab.texts(css("tbody .badge")) == ["Waiting", "Replaced", "Hit", "Unwatched"]
+}
+
+test "a notebook with no windows says so" {
+  tab = open_score(Notebook())
+  expect tab.is_visible("No window has been scored yet") and tab.count(css(".chart")) == 0
+}
