@@ -6,6 +6,7 @@ import widgets/tooltips
 import ./board { Board }
 import ./days { Days }
 import ./desk { Desk }
+import ./logbook { Logbook }
 import ./rules/park { Geyser }
 import ./rules/study { Study }
 import ./saved
@@ -16,6 +17,7 @@ table Section | label: Str {
   days        | "Days"
   waits       | "Waits"
   score       | "Score"
+  logbook | "Logbook"
 }
 
 // The geyser and the section that are open are kept in the address, so that they outlast a reload.
@@ -66,6 +68,7 @@ view GeyserPage(geyser: Geyser, edit section: Section) {
         :days => <Days study={@study}/>
         :waits => <Waits study={@study}/>
         :score => <Scorecard scores={@study.scores}/>
+        :logbook => <Logbook geyser={geyser} study={@study}/>
       }
     </tabs.Panel>
   </section>

@@ -41,6 +41,17 @@ pub fn Notebook.entries(self) -> Map<Int, Entry> {
   entries
 }
 
+// The other entries, each as it was before it was crossed out.
+pub fn Notebook.crossed_out(self) -> Map<Int, Entry> {
+  kept = @entries()
+  var gone = Map<Int, Entry>()
+  for line in @lines {
+    if line.entry is some(entry) and not kept.has(line.id) { gone[line.id] = entry }
+  }
+
+  gone
+}
+
 pub fn Notebook.evidence(self) -> Evidence { Evidence.of(@entries().values()) }
 
 pub fn Notebook.board(self) -> Post? { (try @lines.last()).board }

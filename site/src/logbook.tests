@@ -1,0 +1,83 @@
+import test_tabs { BrowserTab, css, in_row, wait }
+import ./fixtures { add, beehive, open_with, today, yesterday }
+import ./rules/helpers { seen, watched }
+
+with test_tabs
+
+fn open_logbook() -> BrowserTab { open_with(beehive(), "/?section=logbook") }
+
+fn headline(tab: BrowserTab) -> Text { tab.texts(css(".headline"))[0] }
+
+fn column(tab: BrowserTab, number: Int) -> List<Text> {
+  tab.texts(css("tbody td:nth-child({number})"))
+}
+
+test "entries are listed from the newest, each with the gap before it" {
+  tab = open_logbook()
+  expect column(tab, 1)[..4]
+    == ["Mar 1, 8:30 AM", "Mar 1, 7:00 AM", "Mar 1, 7:00 AM", "Feb 28, 6:00 PM"]
+  expect column(tab, 2)[..4] == ["Long eruption", "Long eruption", "Watch", "Long eruption"]
+  expect column(tab, 3)[..4] == ["4:05", "4:10", "95 min, to 8:35 AM", "4:15"]
+  expect column(tab, 4)[..3] == ["90 min, a certain wait", "13 h, probably hiding 9 eruptions", ""]
+}
+
+test "a gap that no missed eruption can explain says so" {
+  var notebook = beehive()
+  add(edit notebook, today(9, 0), [
+    seen(yesterday(5, 0), length: 250),
+    watched(yesterday(5, 10), yesterday(8, 0)),
+  ])
+  tab = open_with(notebook, "/?section=logbook")
+  tab.type("Search", "too long")
+  expect column(tab, 4) == ["3 h, too long for one wait, but none fits the 10 min unwatched"]
+}
+
+test "correcting a length moves the window, and can be undone" {
+  tab = open_logbook()
+  tab.click(in_row("Mar 1, 8:30 AM", "Correct"))
+  expect (tab.value("Minutes it played"), tab.value("And seconds")) == ("4", "5")
+  tab.type("Minutes it played", "2")
+  tab.type("Note", "Misread my watch")
+  tab.click("Save")
+  expect headline(tab) == "9:26 AM – 9:34 AM" and column(tab, 6)[0] == "Misread my watch"
+  tab.click("Undo")
+  expect headline(tab) == "9:56 AM – 10:04 AM" and column(tab, 3)[0] == "4:05"
+}
+
+test "shortening a watch makes its wait uncertain" {
+  tab = open_logbook()
+  tab.click(in_row("95 min, to 8:35 AM", "Correct"))
+  tab.type("Arrived at", "2027-03-01T07:20")
+  tab.click("Save")
+  expect column(tab, 4)[0] == "90 min, probably one wait, with 20 min unwatched"
+}
+
+test "a crossed-out entry stays in the logbook, and can be restored" {
+  tab = open_logbook()
+  tab.click(in_row("Mar 1, 8:30 AM", "Cross out"))
+  expect tab.texts(css("del")) == ["Mar 1, 8:30 AM"] and headline(tab) == "No window just now"
+  tab.reload()
+  tab.click("Restore")
+  expect tab.count(css("del")) == 0 and headline(tab) == "9:56 AM – 10:04 AM"
+}
+
+test "an eruption can't be restored on top of the one that replaced it" {
+  tab = open_logbook()
+  tab.click(in_row("Mar 1, 8:30 AM", "Cross out"))
+  tab.click("Add an eruption")
+  tab.type("Began at", "2027-03-01T08:31")
+  tab.click("Save")
+  tab.click("Restore")
+  expect tab.has_text(css(".toasts"), "already noted at 8:31 AM") and tab.count(css("del")) == 1
+}
+
+test "the watch that's going on can be given an earlier start, and goes on" {
+  tab = open_logbook()
+  tab.click("Start watching")
+  wait(5m)
+  tab.click(in_row("0 min so far", "Correct"))
+  tab.type("Arrived at", "2027-03-01T08:40")
+  tab.click("Save")
+  tab.click("Still here")
+  expect tab.is_visible("Watched from 8:40 AM to 9:05 AM so far.")
+}
