@@ -23,16 +23,8 @@ h1, h2, h3 { font-family: var(--font-heading); }
 .page { max-width: 76rem; margin-inline: auto; padding: 0 clamp(0.75rem, 3vw, 2rem) 3rem; }
 .page > main { display: grid; grid-template-columns: minmax(0, 1fr); gap: 1.25rem; }
 
-.masthead { display: flex; flex-wrap: wrap; align-items: center; gap: 0.6rem 1.75rem; padding-block: 1.1rem; }
-.masthead h1 { display: flex; align-items: center; gap: 0.55rem; margin: 0; font-size: 1.4rem; }
-.masthead h1 svg { color: var(--short); }
-.masthead nav { display: flex; flex-wrap: wrap; align-items: center; gap: 0.25rem; }
-.masthead nav a { padding: 0.35rem 0.9rem; border-radius: 2rem; color: inherit; text-decoration: none; overflow-wrap: anywhere; }
-.masthead nav a:hover { background: var(--accent); }
-.masthead nav a[aria-current] { background: var(--foreground); color: var(--paper); }
-
 .lookout { display: grid; grid-template-columns: minmax(0, 1fr) 20.5rem; gap: 1.25rem; }
-.panel { --background: var(--card); padding: clamp(0.9rem, 2.5vw, 1.4rem); border: 1px solid var(--border); border-radius: 1rem; background: var(--card); }
+.panel { padding: clamp(0.9rem, 2.5vw, 1.4rem); border: 1px solid var(--border); border-radius: 1rem; background: var(--card); }
 
 @media (max-width: 54rem) {
   .lookout { grid-template-columns: minmax(0, 1fr); }
@@ -53,3 +45,4 @@ h1, h2, h3 { font-family: var(--font-heading); }
 .sections { padding-top: 0.5rem; }
 .sections [role="tab"] { font-size: 1rem; }
 .sections [role="tabpanel"] { padding-top: 1.2rem; }
+.sections tr { --row-background: var(--card); }

@@ -1,11 +1,12 @@
 // A log of geyser eruptions that learns the wait after each kind, and posts a window for the next.
-import icons { Icon }
+import widgets/dialog
 import widgets/tabs
 import widgets/toasts
 import widgets/tooltips
 import ./board { Board }
 import ./days { Days }
 import ./desk { Desk }
+import ./geysers { ExampleNotice, Masthead, NoGeysers }
 import ./logbook { Logbook }
 import ./rules/park { Geyser }
 import ./rules/study { Study }
@@ -13,11 +14,14 @@ import ./saved
 import ./scorecard { Scorecard }
 import ./waits { Waits }
 
+// A notebook can't be brought back, so none is removed without a yes.
+claim before saved.remove_geysers(_) { dialog.confirm returned true }
+
 table Section | label: Str {
   days        | "Days"
   waits       | "Waits"
   score       | "Score"
-  logbook | "Logbook"
+  logbook     | "Logbook"
 }
 
 // The geyser and the section that are open are kept in the address, so that they outlast a reload.
@@ -26,21 +30,16 @@ view Page(geyser: Int = 0, edit section: Section = :days) at "/" {
 
   <title>"Geyser Watcher’s Notebook"</title>
   <div class="page">
-    <header class="masthead">
-      <h1><Icon name={icons.notebook_pen}/>"Geyser Watcher’s Notebook"</h1>
-      <nav aria-label="Geysers">
-        for each in saved.park.geysers {
-          <a href="/?geyser={each.id}" aria-current={if each.id == @chosen?.id { "page" }}>
-            {each.name}
-          </a>
-        }
-      </nav>
-    </header>
+    <Masthead chosen={@chosen}/>
     <main>
       if @chosen is some(open) {
+        if open.is_example { <ExampleNotice/> }
         <GeyserPage key={open.id} geyser={open} section={edit @section}/>
+      } else {
+        <NoGeysers/>
       }
     </main>
+    <dialog.ConfirmDialog/>
     <toasts.ToastList/>
     <tooltips.Tooltips delay={80ms}/>
   </div>

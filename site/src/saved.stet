@@ -3,6 +3,7 @@ import storage
 import ./clock
 import ./rules/entries { Entry, Eruption, Minute, Seconds }
 import ./rules/example
+import ./rules/notebook { Notebook }
 import ./rules/park { Geyser, Park }
 import ./rules/shift
 
@@ -22,6 +23,16 @@ pub fn sign_as(name: Str) { @signature.set(name) }
 
 fn example_at(now: Minute) -> Park {
   example.example_park(now, clock.span_of_day(clock.day_of(now)).from)
+}
+
+pub fn add_geyser(name: Str) -> Int { @store.change(it => it.add(name, Notebook())) }
+
+pub fn rename_geyser(id: Int, name: Str) { @store.change(it => it.rename(id, name)) }
+
+pub fn remove_geysers(ids: [Int]) {
+  @store.change(it => {
+    for id in ids { it.remove(id) }
+  })
 }
 
 // Another tab may have removed the geyser, and then there's nothing to change.
