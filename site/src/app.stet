@@ -12,6 +12,7 @@ import ./rules/park { Geyser }
 import ./rules/study { Study }
 import ./saved
 import ./scorecard { Scorecard }
+import ./sign { Sign }
 import ./waits { Waits }
 
 // A notebook can't be brought back, so none is removed without a yes.
@@ -25,10 +26,14 @@ table Section | label: Str {
 }
 
 // The geyser and the section that are open are kept in the address, so that they outlast a reload.
-view Page(geyser: Int = 0, edit section: Section = :days) at "/" {
+view Page(geyser: Int = 0, edit section: Section = :days, as_sign: Bool = false) at "/" {
   live chosen = saved.park.find(geyser) else saved.park.geysers.first()
 
   <title>"Geyser Watcher’s Notebook"</title>
+  if as_sign {
+    <Sign back_to={geyser}/>
+    return
+  }
   <div class="page">
     <Masthead chosen={@chosen}/>
     <main>

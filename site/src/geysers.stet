@@ -30,6 +30,11 @@ pub view Masthead(chosen: Geyser?) {
       </button>
     </nav>
     <div class="tools">
+      if chosen is some(geyser) {
+        <a class="button ghost" aria-label="Visitor sign" href="/?geyser={geyser.id}&as_sign=true">
+          <Icon name={icons.signpost}/><span class="wide-only">"Visitor sign"</span>
+        </a>
+      }
       <menus.Menu class="ghost icon" aria-label="More">
         view label() { <Icon name={icons.ellipsis}/> }
         if chosen is some(geyser) {
