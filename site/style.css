@@ -46,3 +46,5 @@ h1, h2, h3 { font-family: var(--font-heading); }
 .sections [role="tab"] { font-size: 1rem; }
 .sections [role="tabpanel"] { padding-top: 1.2rem; }
 .sections tr { --row-background: var(--card); }
+
+.backup { justify-content: center; margin-top: 1.5rem; }

@@ -15,6 +15,7 @@ live store = storage.slot("park", example_at(@opened_at), area: :unsent)
 live signature = storage.slot("observer", Text())
 
 pub live park = @store.value
+pub live is_unreadable = @store.is_unreadable
 
 // The name that goes on new entries.
 pub live observer = @signature.value
@@ -34,6 +35,8 @@ pub fn remove_geysers(ids: [Int]) {
     for id in ids { it.remove(id) }
   })
 }
+
+pub fn take_in(backup: Park) -> List<Text> { @store.change(it => it.take_in(backup)) }
 
 // Another tab may have removed the geyser, and then there's nothing to change.
 fn change_geyser<R: Owned, E>(id: Int, change: pure fn(edit Geyser, Minute) -> R fails E) -> R? {

@@ -1,10 +1,10 @@
 // The window in which the next eruption is expected.
-import ./entries { Eruption, Evidence }
+import ./entries { Eruption, Evidence, Minute }
 import ./kinds { Kind }
 import ./pattern { Pattern }
 
 // An eruption that starts in the minute `opens`, the minute `closes` or any between is a hit.
-pub data Window { opens: Int, likely: Int, closes: Int } where opens <= likely <= closes
+pub data Window { opens: Minute, likely: Minute, closes: Minute } where opens <= likely <= closes
 
 // `after` is the eruption that the window counts from, and `waits` is how many it was learned from.
 pub data Forecast { window: Window, after: Eruption, kind: Kind, waits: Int }

@@ -21,7 +21,7 @@ pub type Notebook { pub readonly lines: List<Line> }
 
 pub Notebook is Json
 
-spec fn begins_with(lines: [Line], earlier: [Line]) -> Bool {
+pub spec fn begins_with(lines: [Line], earlier: [Line]) -> Bool {
   lines.size >= earlier.size and every index, line in earlier { lines[index] == line }
 }
 
@@ -55,6 +55,13 @@ pub fn Notebook.crossed_out(self) -> Map<Int, Entry> {
 pub fn Notebook.evidence(self) -> Evidence { Evidence.of(@entries().values()) }
 
 pub fn Notebook.board(self) -> Post? { (try @lines.last()).board }
+
+// Whether this is the other notebook, perhaps with more lines added.
+pub fn Notebook.continues(self, other: Notebook) -> Bool {
+  claim result == begins_with(@lines, other.lines)
+
+  @lines.size >= other.lines.size and @lines[..other.lines.size] == other.lines
+}
 
 // An entry's id is the number of the line on which it was first written.
 pub fn Notebook.next_id(self) -> Int { @lines.size }

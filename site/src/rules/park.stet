@@ -38,6 +38,61 @@ pub fn Park.rename(edit self, id: Int, name: Str) {
 
 pub fn Park.remove(edit self, id: Int) { @geysers.retain(geyser => geyser.id != id) }
 
+// Takes in what a backup has that the park doesn't, and returns the names of the geysers that
+// gained something. If two copies of a notebook have gone different ways, both are kept, since
+// weaving their lines together would rewrite what was known when.
+pub fn Park.take_in(edit self, backup: Park) -> List<Text> {
+  // No line that the park had is lost or changed.
+  claim keeps(@geysers, old @geysers)
+
+  var gained = List<Text>()
+  for geyser in backup.geysers {
+    invariant keeps(@geysers, old @geysers)
+
+    if @geysers.any(ours => has_all_of(ours, geyser)) { continue }
+    if @geysers.find_where(ours => ours.name == geyser.name and has_all_of(geyser, ours))
+        is some(index) {
+      @geysers[index].notebook = geyser.notebook
+      gained.push(geyser.name)
+    } else {
+      name = @free_name(geyser.name)
+      @geysers.push(Geyser {
+        id: @next_id,
+        name,
+        notebook: geyser.notebook,
+        is_example: geyser.is_example,
+      })
+
+      @next_id += 1
+      gained.push(name)
+    }
+  }
+
+  gained
+}
+
+spec fn keeps(geysers: [Geyser], earlier: [Geyser]) -> Bool {
+  geysers.size >= earlier.size and every index, was in earlier {
+    geysers[index].id == was.id
+      and notebook.begins_with(geysers[index].notebook.lines, was.notebook.lines)
+  }
+}
+
+fn has_all_of(geyser: Geyser, other: Geyser) -> Bool {
+  if other.notebook.lines.is_empty() { return geyser.name == other.name }
+  geyser.notebook.continues(other.notebook)
+}
+
+fn Park.free_name(self, wanted: Str) -> Text {
+  var name: Text = wanted, number = 1
+  while name.is_blank() or @has_other_named(name, @next_id) {
+    number += 1
+    name = "{wanted} ({number})"
+  }
+
+  name
+}
+
 fn Park.checked_name(self, name: Str, id: Int) -> Text {
   trimmed = unicode.trim(name)
   if trimmed.is_empty() { fail NameProblem.blank }

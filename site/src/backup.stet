@@ -1,0 +1,48 @@
+// The notebooks live only in this browser, so they can be saved to a file and carried to another.
+import browser
+import icons { Icon }
+import json
+import locale
+import uploads
+import widgets/toasts
+import ./rules/park { Park }
+import ./saved
+
+fn download() {
+  day = locale.local_date(Clock.now()) else panic("today has a date")
+  Files.download(File([json.encode(saved.park)], "geyser-notebook-{day}.json"))
+}
+
+action open(file: File) {
+  queue if running
+
+  text = await Files.read_text(file) else ""
+  backup = json.try_decode<Park>(text) else return toasts.show(
+    "That isn’t a backup of these notebooks. Nothing was changed.",
+    kind: :error,
+  )
+
+  gained = saved.take_in(backup)
+  if gained.is_empty() {
+    toasts.show("Everything in that backup is here already.")
+  } else {
+    toasts.show("Brought in {locale.list(gained)}.", kind: :success)
+  }
+}
+
+pub view Backup() {
+  <footer class="row backup">
+    <span class="muted">"Notes are kept in this browser, and nowhere else."</span>
+    <button class="ghost small" on.click={download()}>
+      <Icon name={icons.download}/>"Download a backup"
+    </button>
+    <uploads.FileButton
+      class="ghost small"
+      accept=".json"
+      multiple={false}
+      on.files={for file in value { open(file) }}
+    >
+      <Icon name={icons.folder_open}/>"Open a backup"
+    </uploads.FileButton>
+  </footer>
+}

@@ -1,0 +1,66 @@
+import json
+import test_tabs { BrowserTab, css, open_tab, role }
+import ./fixtures { add, beehive, open_with, park_of, today }
+import ./rules/helpers { seen }
+import ./rules/notebook { Notebook }
+
+with test_tabs
+
+fn open_file(tab: BrowserTab, text: Str) {
+  tab.add_file("backup.json", "application/json", text.bytes)
+  tab.type(css("input[type=file]"), "backup.json")
+}
+
+fn names(tab: BrowserTab) -> List<Text> { tab.texts(css("nav[aria-label=Geysers] a")) }
+
+fn beehive_and_one_at(minute: Int) -> Notebook {
+  var notebook = beehive()
+  add(edit notebook, today(9, 0), [seen(today(8, minute), length: 120)])
+  notebook
+}
+
+test "a backup carries a notebook and its score to another browser" {
+  first = open_with(beehive())
+  first.click("Download a backup")
+  file = first.downloads()[0]
+  expect file.name == "geyser-notebook-2027-03-01.json"
+  second = open_tab("/", browser: "phone")
+  open_file(second, file.text())
+  second.click("Beehive")
+  second.click("Score")
+  expect second.is_visible("1 of 1 window caught the eruption")
+}
+
+test "a newer backup brings a notebook up to date, and an older one takes nothing away" {
+  tab = open_with(beehive())
+  open_file(tab, json.encode(park_of(beehive_and_one_at(50))))
+  expect tab.is_visible("Brought in Beehive.")
+  open_file(tab, json.encode(park_of(beehive())))
+  expect tab.is_visible("Everything in that backup is here already.")
+  expect names(tab) == ["Beehive"] and tab.texts(css(".headline")) == ["9:46 AM – 9:54 AM"]
+}
+
+test "copies that have gone different ways are both kept, once" {
+  tab = open_with(beehive_and_one_at(50))
+  for _ in 0..2 { open_file(tab, json.encode(park_of(beehive_and_one_at(55)))) }
+  expect names(tab) == ["Beehive", "Beehive (2)"]
+  expect tab.texts(css(".headline")) == ["9:46 AM – 9:54 AM"]
+}
+
+test "a file that isn't a sound backup changes nothing" {
+  sound = json.encode(park_of(beehive_and_one_at(50)))
+  tab = open_with(beehive())
+  open_file(
+    tab,
+    each("", "[1, 2]", sound[..500].utf8_lossy(), sound.replace(`"closes":`, `"closes":999`)),
+  )
+  expect tab.has_text(css(".toasts"), "That isn’t a backup")
+  expect tab.texts(css(".headline")) == ["9:56 AM – 10:04 AM"]
+}
+
+test "saved notes that can't be read aren't passed over in silence" {
+  tab = open_tab("/")
+  tab.store(:unsent, "park", "damaged")
+  tab.reload()
+  expect tab.has_text(css("main .alert"), "couldn’t be read")
+}
