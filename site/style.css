@@ -5,7 +5,7 @@
 :root {
   --font-heading: "Iowan Old Style", "Palatino Linotype", Palatino, Georgia, "Liberation Serif", serif;
   --radius: 0.55rem;
-  --paper: light-dark(#f6f1e6, #151a1b);
+  --paper: light-dark(#f6f1e6, #110f0d);
 
   /* The colors of a hot spring: orange at its rim for short eruptions, and teal for long ones. */
   --short: light-dark(#cf6414, #f5a05a);

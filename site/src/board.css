@@ -26,7 +26,9 @@ h2 { font: 600 clamp(0.85rem, 2cqi, 1.6rem) var(--font-sans); letter-spacing: 0.
 .now span { position: absolute; bottom: 100%; translate: -50%; font-size: 0.75rem; }
 .basis { display: flex; flex-wrap: wrap; justify-content: space-between; gap: 0 1.5rem; margin-top: 0.9rem; font-size: clamp(0.85rem, 1.5cqi, 1.3rem); color: #d5e2e0; }
 
-@container (max-width: 30rem) {
+@media (max-width: 34rem) {
+  .board { gap: 6.5rem; background: linear-gradient(to top, #c99a6b 8rem, #3f7178 10.5rem, #174a5a 14rem, #0d2b3a); }
+  .headline { font-size: 8.6cqi; }
   .notice, .strip { padding-inline: 1.1rem; }
   .detail { max-width: none; }
 }

@@ -10,6 +10,6 @@ p { margin: 0.25rem 0 0; }
 .stopwatch p { margin: 0; text-align: center; }
 .start, .stop { height: 100%; font-size: 1.1rem; }
 .start { font-size: 1.35rem; }
-.running { display: grid; grid-template-columns: 1fr auto; align-items: center; }
-.elapsed { grid-row: span 2; font: 400 3rem / 1 var(--font-heading); font-variant-numeric: tabular-nums; }
+.stopwatch .buttons { margin: 0; }
+.elapsed { place-self: center; font: 400 3.4rem / 1 var(--font-heading); font-variant-numeric: tabular-nums; }
 .paper p { margin: 0; }

@@ -114,14 +114,12 @@ view Stopwatch(geyser: Geyser) {
 
   <div class="stopwatch" tabindex="-1">
     if geyser.playing_since is some(since) {
-      <div class="running">
-        <Elapsed since={since}/>
-        <button class="ghost small" on.click={stop(false)}>"Missed the end"</button>
-        <button class="ghost small" on.click={saved.cancel_stopwatch(geyser.id)}>
-          "False alarm"
-        </button>
-      </div>
+      <Elapsed since={since}/>
       <button id="stop" class="primary stop" on.click={stop(true)}>"It has stopped"</button>
+      <div class="buttons">
+        <button on.click={stop(false)}>"Missed the end"</button>
+        <button on.click={saved.cancel_stopwatch(geyser.id)}>"False alarm"</button>
+      </div>
     } else {
       <button class="primary start" on.click={start()}>
         <Icon name={icons.timer}/>"It’s erupting!"

@@ -34,7 +34,7 @@ pub view Logbook(geyser: Geyser, study: Study) {
     data_table.column("when", "When"),
     data_table.column("what", "Entry", filter: true, cell_class: "card-top"),
     data_table.column("length", "Lasted", sortable: false),
-    data_table.column("gap", "Since the one before", sortable: false, cell_class: "wrap"),
+    data_table.column("gap", "Gap before it", sortable: false, cell_class: "wrap"),
     data_table.column("who", "Who"),
     data_table.column("note", "Note", sortable: false, cell_class: "wrap"),
     data_table.actions_column("Change", 88),
@@ -98,28 +98,30 @@ view Buttons(geyser: Geyser, row: Row, on.correct) {
     saved.revise(geyser.id, row.id, entry) catch refusal { notices.show_refusal(refusal) }
   }
 
-  if row.is_crossed_out {
-    <button class="ghost icon small" aria-label="Restore" data-tip="Restore" on.click={restore()}>
-      <Icon name={icons.undo_2}/>
-    </button>
-  } else {
-    <button
-      class="ghost icon small"
-      aria-label="Correct"
-      data-tip="Correct"
-      on.click={on.correct()}
-    >
-      <Icon name={icons.pencil}/>
-    </button>
-    <button
-      class="ghost icon small"
-      aria-label="Cross out"
-      data-tip="Cross out"
-      on.click={cross_out()}
-    >
-      <Icon name={icons.x}/>
-    </button>
-  }
+  <div class="buttons">
+    if row.is_crossed_out {
+      <button class="ghost icon small" aria-label="Restore" data-tip="Restore" on.click={restore()}>
+        <Icon name={icons.undo_2}/>
+      </button>
+    } else {
+      <button
+        class="ghost icon small"
+        aria-label="Correct"
+        data-tip="Correct"
+        on.click={on.correct()}
+      >
+        <Icon name={icons.pencil}/>
+      </button>
+      <button
+        class="ghost icon small"
+        aria-label="Cross out"
+        data-tip="Cross out"
+        on.click={cross_out()}
+      >
+        <Icon name={icons.x}/>
+      </button>
+    }
+  </div>
 }
 
 fn when_text(row: Row) -> Text {

@@ -1,4 +1,4 @@
-.scene { position: absolute; inset: 0; z-index: -1; width: 100%; height: 100%; }
+.scene { position: absolute; inset: 0; z-index: -1; width: 100%; height: 100%; overflow: visible; }
 
 .plume, .water { transition: scale 1.5s ease-out; }
 .plume { scale: 0.8; }
@@ -23,4 +23,9 @@
 
 @media (prefers-reduced-motion: reduce) {
   .puff, .jet { animation-play-state: paused; }
+}
+
+/* On a phone the words take the full width, so the picture shrinks to fit under them. */
+@media (max-width: 34rem) {
+  .scene { inset-block: auto 3rem; height: 15rem; }
 }

@@ -28,16 +28,16 @@ pub view Scene(activity: Activity) {
     </defs>
     <path
       fill="#35626b"
-      d="M0 270 110 246 210 268 340 240 470 274 590 252 680 266 790 228 850 244 930 214 1040 256 1120 238 1200 252V440H0Z"
+      d="M0 270 110 246 210 268 340 240 470 274 590 252 680 266 790 228 850 244 930 214 1040 256 1120 238 1200 252V600H0Z"
     />
-    <path fill="#1f4650" d="M0 298Q160 276 330 296T690 292T1010 288T1200 286V440H0Z"/>
+    <path fill="#1f4650" d="M0 298Q160 276 330 296T690 292T1010 288T1200 286V600H0Z"/>
     for index, (x, height) in pines key index {
       <path
         fill="#12323b"
         d="M{x} {318 - height}l{height / 6} {height / 2}h-5l{height / 7 + 4} {height / 2}H{x - height / 3}l{height / 7 + 4} -{height / 2}h-5Z"
       />
     }
-    <path fill="#16363f" d="M0 312Q300 304 600 314T1200 310V440H0Z"/>
+    <path fill="#16363f" d="M0 312Q300 304 600 314T1200 310V600H0Z"/>
     <ellipse cx="1030" cy="330" rx="170" ry="17" fill="#b9692f" opacity="0.8"/>
     <ellipse cx="1030" cy="328" rx="128" ry="12" fill="#e0b568"/>
     <ellipse cx="1030" cy="327" rx="100" ry="9" fill="#5fb9b8"/>

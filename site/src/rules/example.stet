@@ -52,7 +52,8 @@ fn simulate_geyser(last_start: Int, usual: Mood, other: Mood) -> List<Eruption> 
     mood = if eruptions.is_empty() or rng.chance(0.6) { usual } else { other }
     swing = rng.normal()
     if not eruptions.is_empty() {
-      start -= (mood.wait * (1.0 + 0.02 * swing + 0.045 * rng.normal())).to_int_clamped(30, 300)
+      whim = rng.normal() * if rng.chance(0.2) { 0.1 } else { 0.04 }
+      start -= (mood.wait * (1.0 + 0.02 * swing + whim)).to_int_clamped(30, 300)
     }
 
     length = Seconds((mood.length + 16.0 * swing).to_int_clamped(30, 900))

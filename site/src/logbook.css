@@ -1,0 +1,2 @@
+.buttons { display: flex; justify-content: end; gap: 0.25rem; }
+.buttons button { margin: 0; }
