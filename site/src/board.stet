@@ -8,36 +8,34 @@ import ./scene { Activity, Scene }
 import ./words { eruption_text, minutes_text, window_text }
 
 pub view Board(geyser: Geyser) {
-  live outlook = Outlook.at(clock.now, geyser.notebook)
-  live is_playing = geyser.playing_since is not none
+  live playing_since = geyser.playing_since.map(moment => Int(clock.minute_of(moment)))
+  live outlook = Outlook.at(clock.now, geyser.notebook, @playing_since)
 
   <section class="board" aria-label="Prediction for {geyser.name}">
-    <Scene activity={if @is_playing { :playing } else { activity_in(@outlook) }}/>
+    <Scene activity={activity_in(@outlook)}/>
     <div class="notice">
       <h2>{geyser.name}</h2>
-      if geyser.playing_since is some(since) {
-        <p class="headline">"Erupting now"</p>
-        <p class="detail">"It began at {clock.when_text(clock.minute_of(since))}."</p>
-      } else {
-        <p class="headline">{headline(@outlook)}</p>
-        <p class="detail">{detail(@outlook)}</p>
-      }
+      <p class="headline">{headline(@outlook)}</p>
+      <p class="detail">{detail(@outlook)}</p>
     </div>
-    if @outlook.post() is some(post) and @outlook is not :lost(_) and not @is_playing {
-      <WindowStrip post={post}/>
-    }
+    if @outlook is :upcoming(post) | :open(post) | :overdue(post) { <WindowStrip post={post}/> }
   </section>
 }
 
 fn activity_in(outlook: Outlook) -> Activity {
-  if outlook is :open(_) | :overdue(_) { :splashing } else { :steaming }
+  match outlook {
+    :playing(_) => :playing
+    :open(_) | :overdue(_) => :splashing
+    else => :steaming
+  }
 }
 
 fn headline(outlook: Outlook) -> Text {
   match outlook {
     :blank => "Nothing noted yet"
     :learning(_, _) => "Still learning"
-    :upcoming(post) | :open(post) => window_text(post.forecast.window)
+    :playing(_) => "Erupting now"
+    :upcoming(post) | :open(post) => window_text(post)
     :overdue(_) => "Overdue"
     :lost(_) => "No window just now"
   }
@@ -51,6 +49,7 @@ fn detail(outlook: Outlook) -> Text {
       after = if kind == :unsorted { "" } else { " after a {kind.name} eruption" }
       "It needs {needed}{after}, watched from start to finish, before it can post a window."
     }
+    :playing(since) => "It began at {clock.when_text(since)}."
     :upcoming(post) => {
       window = post.forecast.window
       "The next window opens in {minutes_text(window.opens - clock.now)}. {best_guess(post)}"

@@ -58,3 +58,13 @@ test "a first visit has two examples, each with a window to come" {
   tab.reload()
   expect tab.texts(css(".notice h2")) == ["Piper"] and board(tab)[1].starts_with("The next window")
 }
+
+test "a window that's more than a day away has its dates" {
+  var notebook = Notebook()
+  for day in 1..=4 {
+    add(edit notebook, today(9, 0), [watched(today(9 - 24 * day, 0), today(33 - 24 * day, 0))])
+  }
+
+  add(edit notebook, today(9, 0), List.filled_by(4, index => seen(today(8 - 30 * index, 0))))
+  expect board(open_with(notebook))[0] == "Mar 2, 1:58 PM – Mar 2, 2:02 PM"
+}

@@ -101,3 +101,14 @@ test "two tabs share one stopwatch, and note its eruption once" {
   second.click("It has stopped")
   expect headline(first) == "10:26 AM – 10:34 AM" and first.is_visible("It’s erupting!")
 }
+
+test "a forgotten stopwatch doesn't tell visitors all day that it's erupting" {
+  desk = open_with(beehive())
+  desk.click("It’s erupting!")
+  desk.close()
+  sign = open_tab("/?as_sign=true")
+  wait(60m)
+  expect headline(sign) == "Erupting now"
+  wait(10m)
+  expect headline(sign) == "No window just now"
+}

@@ -58,7 +58,7 @@ view Chart(scores: List<Score>) {
         window = each.post.forecast.window
         <div
           class="column kind-{each.post.forecast.kind.name}"
-          data-tip="{clock.date_text(window.opens)}, {window_text(window)}: {each.verdict.label}"
+          data-tip="{clock.date_text(window.opens)}, {window_text(each.post)}: {each.verdict.label}"
         >
           <div
             class="bar"
@@ -94,7 +94,7 @@ fn row_for(scored: Score) -> Row {
   Row {
     line: scored.line,
     posted: clock.moment_of(scored.post.posted_at),
-    window: window_text(scored.post.forecast.window),
+    window: window_text(scored.post),
     waits: scored.post.forecast.waits,
     erupted: outcome_text(scored),
     result: scored.verdict.label,

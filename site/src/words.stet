@@ -1,8 +1,8 @@
 // How lengths of time, eruptions and windows are written.
 import ./clock
 import ./rules/entries { Eruption }
-import ./rules/forecast { Window }
 import ./rules/kinds { Kind }
+import ./rules/notebook { Post }
 
 pub fn minutes_text(minutes: Int) -> Text {
   if minutes < 120 { return "{minutes} min" }
@@ -21,7 +21,13 @@ pub fn eruption_text(eruption: Eruption, kind: Kind) -> Text {
   "{began}{sort}, lasting {length_text(length)}"
 }
 
-pub fn window_text(window: Window) -> Text {
+// Some geysers rest for a day or more, and then the times alone would mislead.
+pub fn window_text(post: Post) -> Text {
+  window = post.forecast.window
+  if window.closes - post.posted_at > 18 * 60 {
+    return "{clock.date_and_time_text(window.opens)} – {clock.date_and_time_text(window.closes)}"
+  }
+
   "{clock.time_text(window.opens)} – {clock.time_text(window.closes)}"
 }
 

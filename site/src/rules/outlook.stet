@@ -1,5 +1,5 @@
 // What the board should tell visitors at this minute.
-import ./entries { Minute }
+import ./entries { Evidence, Minute }
 import ./kinds { Kind }
 import ./notebook { Notebook, Post }
 import ./pattern { Pattern }
@@ -9,13 +9,19 @@ import ./spans { Span }
 pub type Outlook =
   | blank  // No eruption has been noted.
   | learning(kind: Kind, waits_missing: Int)
+  | playing(since: Int)
   | upcoming(Post)
   | open(Post)
   | overdue(Post)  // The window has closed, and somebody has been there since it opened.
   | lost(Post)     // The window has closed, and the eruption may have gone unseen.
 
-pub fn Outlook.at(now: Minute, notebook: Notebook) -> Outlook {
+// `playing_since` is the minute when the stopwatch was started, if it's running.
+pub fn Outlook.at(now: Minute, notebook: Notebook, playing_since: Int?) -> Outlook {
   evidence = notebook.evidence()
+  if playing_since is some(since) and now - since <= longest_play(evidence) {
+    return :playing(since)
+  }
+
   post = notebook.board() else {
     last = evidence.eruptions.last() else return :blank
     pattern = Pattern.learn(evidence)
@@ -37,9 +43,8 @@ pub fn Outlook.at(now: Minute, notebook: Notebook) -> Outlook {
   if spans.is_watched(since_opening, watches) { :overdue(post) } else { :lost(post) }
 }
 
-pub fn Outlook.post(self) -> Post? {
-  match self {
-    :upcoming(post) | :open(post) | :overdue(post) | :lost(post) => post
-    :blank | :learning(_, _) => none
-  }
+// A stopwatch that has run for more minutes than this has probably been forgotten.
+fn longest_play(evidence: Evidence) -> Int {
+  seconds: Int = evidence.eruptions.filter_map(eruption => eruption.length).max() else 0
+  max(2 * seconds / 60, 60)
 }
