@@ -69,7 +69,11 @@ fn summary(study: Study, missed: Int) -> Text {
   }
 
   counts = "{seen.with_noun("eruption", "eruptions")} seen, with {study.pattern.waits.size.with_noun("certain wait", "certain waits")} between them."
-  if missed == 0 { counts } else { "{counts} About {missed} more probably went unseen." }
+  if missed == 0 {
+    counts
+  } else {
+    "{counts} About {missed.with_commas()} more probably went unseen."
+  }
 }
 
 view Hours() {

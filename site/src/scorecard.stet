@@ -20,10 +20,10 @@ pub view Scorecard(scores: List<Score>) {
       </p>
     </div>
     <dl class="tally">
-      <div><dt>"Hit"</dt><dd class="hit">"{@tally.hits}"</dd></div>
-      <div><dt>"Early"</dt><dd>"{@tally.early}"</dd></div>
-      <div><dt>"Late"</dt><dd>"{@tally.late}"</dd></div>
-      <div><dt>"Not scored"</dt><dd>"{scores.size - @tally.scored()}"</dd></div>
+      <div><dt>"Hit"</dt><dd class="hit">{@tally.hits.with_commas()}</dd></div>
+      <div><dt>"Early"</dt><dd>{@tally.early.with_commas()}</dd></div>
+      <div><dt>"Late"</dt><dd>{@tally.late.with_commas()}</dd></div>
+      <div><dt>"Not scored"</dt><dd>{(scores.size - @tally.scored()).with_commas()}</dd></div>
     </dl>
   </header>
   if not @scored.is_empty() {
@@ -34,7 +34,7 @@ pub view Scorecard(scores: List<Score>) {
 
 fn headline(tally: Tally) -> Text {
   if tally.scored() == 0 { return "No window has been scored yet" }
-  "{tally.hits} of {tally.scored().with_noun("window", "windows")} caught the eruption"
+  "{tally.hits.with_commas()} of {tally.scored().with_noun("window", "windows")} caught the eruption"
 }
 
 // How many minutes after the best guess it erupted.

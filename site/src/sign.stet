@@ -34,7 +34,7 @@ view Record(geyser: Geyser) {
 
   <p class="record">
     if @tally.scored() > 0 {
-      "Right {@tally.hits} of {@tally.scored().with_noun("time", "times")} so far. "
+      "Right {@tally.hits.with_commas()} of {@tally.scored().with_noun("time", "times")} so far. "
     }
     "Geysers keep their own time, so come early."
   </p>

@@ -1,0 +1,82 @@
+// Tests of the whole page.
+import json { Json }
+import test_tabs { css, open_tab, wait }
+import ./fixtures { beehive, open_with, today }
+import ./rules/entries { Eruption, Minute }
+import ./rules/forecast { Forecast, Window }
+import ./rules/helpers { seen, watched }
+import ./rules/notebook { Line, Notebook, Post }
+
+with test_tabs
+
+test "pressing and typing at random breaks nothing" {
+  set_time_limit(120s)
+  tab = open_with(beehive(), each("/", "/?section=logbook"))
+  tab.run_random_steps(80)
+}
+
+test "every section fits a phone" {
+  set_time_limit(120s)
+  tab = open_tab("/")
+  tab.resize(360, 740)
+  for section in ["Days", "Waits", "Score", "Logbook", "Visitor sign"] {
+    tab.click(section)
+    expect not tab.overflows_horizontally(css("html"))
+  }
+}
+
+data Pages { lines: List<Line> }
+Pages is Json
+
+// Half a year of twelve eruptions a day, an hour apart, each noted on a watch and each with its
+// window. The lines are put together directly, since writing them one by one would take too long.
+fn whole_season() -> Notebook {
+  var lines = List<Line>(), board: Post? = none
+  for days_ago in reverse 1..=180 {
+    (arrived, watch_id) = (today(8 - 24 * days_ago, 0), lines.size)
+    for hour in 0..12 {
+      start = Minute(arrived + 60 * hour)
+      lines.push(Line {
+        written_at: start + 4,
+        id: watch_id,
+        entry: watched(arrived, start + 4),
+        board,
+      })
+
+      window = Window { opens: start + 58, likely: start + 60, closes: start + 62 }
+      forecast = Forecast {
+        window,
+        after: Eruption { start, length: 240 },
+        kind: :unsorted,
+        waits: 60,
+      }
+
+      board = Post { posted_at: start + 4, forecast }
+      lines.push(Line {
+        written_at: start + 4,
+        id: lines.size,
+        entry: seen(start, length: 240),
+        board,
+      })
+    }
+  }
+
+  json.decode<Notebook>(json.encode(Pages { lines }))
+}
+
+test "a whole season's notebook can still be read and added to" {
+  set_time_limit(180s)
+  tab = open_with(whole_season())
+  expect tab.has_text(
+    css(".intro"),
+    "2,160 eruptions seen, with 1,980 certain waits between them. About 2,148 more",
+  )
+  tab.click("It’s erupting!")
+  wait(4s)
+  tab.click("It has stopped")
+  tab.click("Score")
+  expect tab.is_visible("1,980 of 1,980 windows caught the eruption")
+  tab.click("Waits")
+  tab.click("Logbook")
+  expect tab.texts(css(".headline")) == ["9:58 AM – 10:02 AM"]
+}
