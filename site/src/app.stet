@@ -3,7 +3,7 @@ import widgets/dialog
 import widgets/tabs
 import widgets/toasts
 import widgets/tooltips
-import ./backup { Backup }
+import ./backup { Backup, StorageTrouble }
 import ./board { Board }
 import ./days { Days }
 import ./desk { Desk }
@@ -38,11 +38,7 @@ view Page(geyser: Int = 0, edit section: Section = :days, as_sign: Bool = false)
   <div class="page">
     <Masthead chosen={@chosen}/>
     <main>
-      if saved.is_unreadable {
-        <p class="alert danger" role="alert">
-          "The notebooks that were saved in this browser couldn’t be read. Open a backup to get them back."
-        </p>
-      }
+      <StorageTrouble/>
       if @chosen is some(open) {
         if open.is_example { <ExampleNotice/> }
         <GeyserPage key={open.id} geyser={open} section={edit @section}/>

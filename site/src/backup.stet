@@ -46,3 +46,15 @@ pub view Backup() {
     </uploads.FileButton>
   </footer>
 }
+
+pub view StorageTrouble() {
+  if saved.has_save_failed {
+    <p class="alert danger" role="alert">
+      "This browser couldn’t save the last change, and may be full. Download a backup before you close the page."
+    </p>
+  } else if saved.is_unreadable {
+    <p class="alert danger" role="alert">
+      "The notebooks that were saved in this browser couldn’t be read. Open a backup to get them back."
+    </p>
+  }
+}

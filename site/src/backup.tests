@@ -64,3 +64,13 @@ test "saved notes that can't be read aren't passed over in silence" {
   tab.reload()
   expect tab.has_text(css("main .alert"), "couldn’t be read")
 }
+
+test "if the browser is full, the page says so, and a backup has what couldn't be saved" {
+  tab = open_with(beehive())
+  tab.set_storage_full(true)
+  tab.type("Your name", "Ada")
+  tab.click("Start watching")
+  expect tab.has_text(css("main .alert"), "couldn’t save")
+  tab.click("Download a backup")
+  expect tab.downloads()[0].text().contains("Ada")
+}

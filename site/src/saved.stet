@@ -10,11 +10,12 @@ import ./rules/shift
 var opened_at = clock.minute_of(Clock.now())
 
 // Until something is saved, each visit gets a new example that leads up to the present.
-live store = storage.slot("park", example_at(@opened_at), area: :unsent)
+live store = storage.slot("park", example_at(@opened_at), area: :unsent, shows_notice: false)
 
 live signature = storage.slot("observer", Text())
 
 pub live park = @store.value
+pub live has_save_failed = @store.has_failed
 pub live is_unreadable = @store.is_unreadable
 
 // The name that goes on new entries.
