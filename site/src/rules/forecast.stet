@@ -1,5 +1,6 @@
 // The window in which the next eruption is expected.
 import ./entries { Eruption, Evidence, Minute }
+import ./gaps
 import ./kinds { Kind }
 import ./pattern { Pattern }
 
@@ -15,6 +16,13 @@ pub fn Forecast.of(evidence: Evidence) -> Forecast? {
     evidence.eruptions.has(forecast.after)
       and forecast.waits >= 3
       and every other in evidence.eruptions { other.start <= forecast.after.start }
+  }
+
+  // The best guess is a wait that somebody really watched from start to finish.
+  claim if result is some(forecast) {
+    any gap in gaps.certain_waits(evidence) {
+      forecast.window.likely == forecast.after.start + gap.minutes()
+    }
   }
 
   after = try evidence.eruptions.last()

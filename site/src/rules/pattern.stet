@@ -19,7 +19,7 @@ pub fn Rhythm.of(waits: [Int]) -> Rhythm? {
   proved require every wait in waits { wait >= 1 }
   claim (result is none) == (waits.size < 3)
   claim if result is some(rhythm) { waits.has(rhythm.usual) and rhythm.waits == waits.size }
-  tested claim if result is some(rhythm) {
+  claim if result is some(rhythm) {
     10 * waits.count(wait => rhythm.shortest <= wait <= rhythm.longest) >= 9 * waits.size
   }
 
@@ -46,6 +46,8 @@ pub type Pattern {
 
 pub fn Pattern.learn(evidence: Evidence) -> Pattern {
   claim every gap in result.waits { gaps.is_single_wait(gap, evidence) }
+
+  claim result.waits == gaps.certain_waits(evidence)
 
   // Each rhythm is a function of those waits, and of nothing else but the cut.
   claim every kind: Kind {
@@ -91,6 +93,9 @@ fn follows(gap: Gap, kind: Kind, cut: Int?) -> Bool {
 
 fn rhythm_after(kind: Kind, waits: [Gap], cut: Int?) -> Rhythm? {
   proved require every gap in waits { gap.minutes() >= 1 }
+  claim if result is some(rhythm) {
+    any gap in waits { follows(gap, kind, cut) and rhythm.usual == gap.minutes() }
+  }
 
   minutes = waits.filter(gap => follows(gap, kind, cut)).map(gap => gap.minutes())
   Rhythm.of(minutes[max(minutes.size - waits_remembered, 0)..])

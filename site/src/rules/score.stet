@@ -39,11 +39,21 @@ pub fn all(lines: [Line], evidence: Evidence) -> List<Score> {
     if score.verdict == :hit { is_earned(score, evidence) }
   }
 
+  // A miss is as certain as a hit: the geyser played too soon, or was watched and didn't play in
+  // time.
+  claim every score in result {
+    if score.verdict is :early | :late { is_missed(score, evidence) }
+  }
+
   var scores = List<Score>()
   for number, line in lines {
     invariant every score in scores { is_as_posted(score, lines) }
     invariant every score in scores {
       if score.verdict == :hit { is_earned(score, evidence) }
+    }
+
+    invariant every score in scores {
+      if score.verdict is :early | :late { is_missed(score, evidence) }
     }
 
     post = line.board else continue
@@ -76,6 +86,18 @@ spec fn is_earned(score: Score, evidence: Evidence) -> Bool {
     and (every minute in score.post.forecast.after.start..next.start {
       covers(evidence.watches, minute)
     })
+}
+
+spec fn is_missed(score: Score, evidence: Evidence) -> Bool {
+  (posted_at, window) = (score.post.posted_at, score.post.forecast.window)
+  if score.verdict == :early {
+    return any seen in evidence.eruptions { posted_at < seen.start < window.opens }
+  }
+
+  (every seen in evidence.eruptions { not (posted_at < seen.start <= window.closes) })
+    and every minute in score.post.forecast.after.start..=window.closes {
+      covers(evidence.watches, minute)
+    }
 }
 
 fn judge(post: Post, taken_down: Int?, next: Eruption?, watches: [Span]) -> Verdict {
