@@ -26,6 +26,14 @@ test "marks and watches are drawn at their time of day" {
   expect style_of(tab, "Feb 28, 6:00 PM, a long one, lasting 4:15") == "left: 75%;"
   expect style_of(tab, "Probably missed at about 7:30 PM") == "left: 81.25%;"
   expect style_of(tab, "Watched from 8:00 AM to 6:00 PM") == "left: 33.33%; width: 41.66%;"
+  expect style_of(tab, "A certain wait of 58 min") == "left: 35.34%;"
+  expect tab.attribute(css(".to-come"), "style") == "left: 37.5%;"
+}
+
+test "an approximate time is drawn as wide as it could be" {
+  var notebook = Notebook()
+  add(edit notebook, today(9, 0), [seen(today(6, 0), give_or_take: 30)])
+  expect open_with(notebook).attribute(css(".leeway"), "style") == "left: 25%; width: 4.16%;"
 }
 
 test "adding a night watch takes away the eruptions that were inferred in it" {

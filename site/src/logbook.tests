@@ -81,3 +81,34 @@ test "the watch that's going on can be given an earlier start, and goes on" {
   tab.click("Still here")
   expect tab.is_visible("Watched from 8:40 AM to 9:05 AM so far.")
 }
+
+test "giving the watch that's going on an earlier end closes it" {
+  tab = open_logbook()
+  tab.click("Start watching")
+  wait(30m)
+  tab.click("Still here")
+  tab.click(in_row("30 min so far", "Correct"))
+  tab.type("Left at", "2027-03-01T09:20")
+  tab.click("Save")
+  expect tab.is_visible("Nobody is on watch") and column(tab, 3)[0] == "20 min, to 9:20 AM"
+}
+
+test "adding a note to an approximate eruption leaves it approximate" {
+  var notebook = beehive()
+  add(edit notebook, today(9, 0), [seen(today(8, 50), give_or_take: 5)])
+  tab = open_with(notebook, "/?section=logbook")
+  tab.click(in_row("Mar 1, 8:50 AM ± 5 min", "Correct"))
+  tab.type("Note", "Seen from the road")
+  tab.click("Save")
+  expect (column(tab, 1)[0], column(tab, 3)[0]) == ("Mar 1, 8:50 AM ± 5 min", "Not timed")
+}
+
+test "a timed eruption is credited to whoever is on watch" {
+  tab = open_logbook()
+  tab.type("Your name", "Ada")
+  tab.click("Start watching")
+  wait(1m)
+  tab.click("It’s erupting!")
+  tab.click("Missed the end")
+  expect column(tab, 5)[..2] == ["Ada", "Ada"]
+}

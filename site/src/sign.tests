@@ -1,5 +1,6 @@
 import test_tabs { css, open_tab, wait }
-import ./fixtures { beehive, open_with }
+import ./fixtures { add, beehive, open_with, today }
+import ./rules/helpers { seen, watched }
 
 with test_tabs
 
@@ -19,6 +20,12 @@ test "the sign shows the window and its record, and follows the volunteer's tab"
   expect sign.texts(css(".time, .headline")) == ["9:04 AM", "10:26 AM – 10:34 AM"]
   sign.click("Back to the notebook")
   expect sign.is_visible("It’s erupting!")
+}
+
+test "the sign owns up to a miss" {
+  var notebook = beehive()
+  add(edit notebook, today(9, 0), [watched(today(8, 35), today(9, 0)), seen(today(8, 55))])
+  expect open_with(notebook, "/?as_sign=true").has_text(css(".record"), "Right 1 of 2 times")
 }
 
 test "the examples leave the sign once there's a real geyser" {

@@ -21,6 +21,7 @@ test "dots and bands are where the axes say" {
   expect tab.texts(css(".level")) == ["60", "70", "80", "90"]
   expect tab.texts(css(".length")) == ["2:00", "2:30", "3:00", "3:30", "4:00", "4:30"]
   dot = css(".kind-short[data-tip='Feb 28, 12:56 PM: played 2:10, then 62 min']")
+  expect tab.attribute(css(".cut"), "style") == "left: 50%;"
   expect tab.attribute(dot, "style") == "left: 18.39%; bottom: 20.45%;"
   expect tab.attribute(css(".plot .band.kind-long"), "style")
     == "left: 50%; width: 50%; bottom: 75%; height: 18.18%;"
