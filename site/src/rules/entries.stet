@@ -25,7 +25,11 @@ pub fn Eruption.earliest(self) -> Int { @start - @give_or_take }
 
 pub fn Eruption.latest(self) -> Int { @start + @give_or_take }
 
-pub fn Watch.span(self) -> Span { Span { from: @from, to: @to } }
+pub fn Watch.span(self) -> Span {
+  claim result.from == @from and result.to == @to
+
+  Span { from: @from, to: @to }
+}
 
 pub fn Entry.eruption(self) -> Eruption? {
   if @fact is :eruption(eruption) { eruption } else { none }

@@ -51,7 +51,9 @@ pub fn certain_waits(evidence: Evidence) -> List<Gap> {
 
   // No good wait is thrown away.
   claim every gap in all(evidence) {
-    if is_single_wait(gap, evidence) and not gap.is_rough() { result.has(gap) }
+    leeway = gap.before.give_or_take + gap.after.give_or_take
+    is_sharp = 4 * leeway <= gap.after.start - gap.before.start
+    if is_single_wait(gap, evidence) and is_sharp { result.has(gap) }
   }
 
   all(evidence).filter(gap => gap.is_watched(evidence.watches) and not gap.is_rough())

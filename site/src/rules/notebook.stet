@@ -90,6 +90,9 @@ spec fn standing(lines: [Line]) -> Map<Int, Entry> {
 }
 
 fn revised(take entries: Map<Int, Entry>, id: Int, entry: Entry?) -> Map<Int, Entry> {
+  claim result.get(id) == entry
+  claim every other: Int { other == id or result.get(other) == (old entries).get(other) }
+
   if entry is some(written) { entries[id] = written } else { _ = entries.swap_remove(id) }
   entries
 }
