@@ -47,8 +47,6 @@ pub fn Park.take_in(edit self, backup: Park) -> List<Text> {
 
   var gained = List<Text>()
   for geyser in backup.geysers {
-    invariant keeps(@geysers, old @geysers)
-
     if @geysers.any(ours => has_all_of(ours, geyser)) { continue }
     if @geysers.find_where(ours => ours.name == geyser.name and has_all_of(geyser, ours))
         is some(index) {

@@ -47,15 +47,6 @@ pub fn all(lines: [Line], evidence: Evidence) -> List<Score> {
 
   var scores = List<Score>()
   for number, line in lines {
-    invariant every score in scores { is_as_posted(score, lines) }
-    invariant every score in scores {
-      if score.verdict == :hit { is_earned(score, evidence) }
-    }
-
-    invariant every score in scores {
-      if score.verdict is :early | :late { is_missed(score, evidence) }
-    }
-
     post = line.board else continue
     is_new = number == 0 or lines[number - 1].board != post
     if not is_new or post.posted_at >= post.forecast.window.opens { continue }

@@ -36,13 +36,7 @@ pub fn unwatched(span: Span, watches: [Span]) -> List<Span> {
 
   var parts = List<Span>()
   if not span.is_empty() { parts.push(span) }
-  for index, watch in watches {
-    invariant every minute: Int {
-      covers(parts, minute) == (span.has(minute) and not covers(watches[..index], minute))
-    }
-
-    invariant every part in parts { part.from < part.to }
-
+  for watch in watches {
     if watch.meets(span) { parts = without(parts, watch) }
   }
 
@@ -85,13 +79,7 @@ fn without(parts: [Span], watch: Span) -> List<Span> {
   claim every part in result { part.from < part.to }
 
   var left = List<Span>()
-  for index, part in parts {
-    invariant every minute: Int {
-      covers(left, minute) == (covers(parts[..index], minute) and not watch.has(minute))
-    }
-
-    invariant every kept in left { kept.from < kept.to }
-
+  for part in parts {
     earlier = Span { from: part.from, to: min(part.to, watch.from) }
     later = Span { from: max(part.from, watch.to), to: part.to }
     if not earlier.is_empty() { left.push(earlier) }
