@@ -15,6 +15,14 @@ test "at any hour, the example has a watcher, a window to come and a record to s
   }
 }
 
+// The example is made on every visit, so a time at which it panicked would lock everyone out.
+test "the example can be made at any time of day" {
+  set_time_limit(120s)
+  for minute in 0..1500 by 7 {
+    expect example_park(Minute(midnight + minute), midnight).geysers.size == 2
+  }
+}
+
 test "the notebook learns the habits that the example was given" {
   park = example_park(Minute(midnight + 800), midnight)
   kettle = Pattern.learn(park.geysers[0].notebook.evidence())
