@@ -5,6 +5,7 @@
 h2 { margin: 0; font-size: 1.2rem; overflow-wrap: anywhere; }
 p { margin: 0.25rem 0 0; }
 .buttons { display: grid; grid-auto-flow: column; grid-auto-columns: minmax(0, 1fr); gap: 0.5rem; margin-top: 0.7rem; }
+.buttons button { width: 100%; }
 
 .stopwatch { display: grid; grid-template-rows: 4.25rem minmax(2.75rem, auto); gap: 0.5rem; }
 .stopwatch p { margin: 0; text-align: center; }
