@@ -24,7 +24,7 @@ pub fn Park.find(self, id: Int) -> edit Geyser? {
 
 // Returns the new geyser's id. An id is never used again, so an old link can't lead to the wrong
 // geyser.
-pub fn Park.add(edit self, name: Str, notebook: Notebook, is_example: Bool = false) -> Int {
+pub fn Park.add(edit self, name: Str, take notebook: Notebook, is_example: Bool = false) -> Int {
   id = @next_id
   @geysers.push(Geyser { id, name: @checked_name(name, id), notebook, is_example })
   @next_id += 1
