@@ -5,6 +5,8 @@ fn cut_for(lengths: [Seconds]) -> Int? {
   find_cut(lengths.map(length => Eruption { start: 0, length }))
 }
 
+fn times(count: Int, length: Seconds) -> List<Seconds> { List.filled(count, length) }
+
 test "the cut is halfway between the longest short eruption and the shortest long one" {
   expect cut_for([250, 110, 270, 120, 240, 130]) == 185
 }
@@ -27,6 +29,14 @@ test "a length that was typed ten times too long doesn't move the cut" {
 test "a few short eruptions are found among many long ones" {
   long = List.filled_by(60, index => Seconds(220 + index))
   expect cut_for(long + [110, 115, 120]) == 170
+}
+
+test "three late presses don't take the cut from as many short eruptions, or more" {
+  expect cut_for(times(each(3, 5), 120) + times(40, 240) + [600, 660, 720]) == 180
+}
+
+test "beside a single bunch, three late presses pass for a rare long kind" {
+  expect cut_for(times(40, 240) + [600, 660, 720]) == 420
 }
 
 test "a bell curve of lengths isn't split" {

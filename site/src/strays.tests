@@ -1,0 +1,101 @@
+// What the page makes of a day on which a few eruptions were given odd lengths.
+import test_tabs { BrowserTab, css, wait }
+import ./fixtures { add, open_with, today }
+import ./rules/entries { Entry, Minute, Seconds }
+import ./rules/helpers { seen, watched }
+import ./rules/notebook { Notebook }
+
+with test_tabs
+
+// The minute at which an eruption began, and the length that it was noted with.
+type Slip = (Minute, Seconds)
+
+fn stopped_late() -> List<Slip> {
+  [(today(9, 20), 600), (today(12, 20), 660), (today(15, 20), 720)]
+}
+
+// From 8 AM to 7 PM it plays for 2:00 on the hour, and for 4:00 at twenty past.
+fn day_with(slips: [Slip]) -> Notebook {
+  var entries: List<Entry> = [watched(today(8, 0), today(19, 25))]
+  for hour in 8..=19 {
+    for (start, length) in [(today(hour, 0), Seconds(120)), (today(hour, 20), Seconds(240))] {
+      entries.push(seen(start, length: slips.first_where(slip => slip.0 == start)?.1 else length))
+    }
+  }
+
+  var notebook = Notebook()
+  add(edit notebook, today(19, 25), entries)
+  notebook
+}
+
+// A test starts at 9:00 AM, and this waits until 7:25 PM.
+fn open_that_evening(notebook: Notebook) -> BrowserTab {
+  tab = open_with(notebook)
+  wait(10h + 25m)
+  tab
+}
+
+fn board(tab: BrowserTab) -> List<Text> { tab.texts(css(".notice p, .basis span")) }
+
+test "odd lengths leave the line between the ordinary short and long eruptions" {
+  others: List<Slip> =
+    each([], [(today(9, 0), 3), (today(12, 0), 4), (today(15, 0), 5)], [(today(17, 20), 780)])
+  tab = open_that_evening(day_with(stopped_late() + others))
+  expect board(tab) == [
+    "7:58 PM – 8:02 PM",
+    "The next window opens in 33 min. The best guess is 8:00 PM.",
+    "Last seen at 7:20 PM, a long one, lasting 4:00",
+    "Learned from 11 watched waits",
+  ]
+
+  tab.click("Waits")
+  expect tab.texts(css(".lesson > *"))[..6] == [
+    "After a short one, under 3:00", "20 min", "18 min to 22 min, from 12 waits",
+    "After a long one, 3:00 or more", "40 min", "38 min to 42 min, from 11 waits",
+  ]
+
+  tab.click("Logbook")
+  var kinds = List<Text>()
+  for page in 1..=3 {
+    if page > 1 { tab.click("Next page") }
+    kinds += tab.texts(css("tbody td:nth-child(2)"))
+  }
+
+  an_hour: List<Text> = ["Long eruption", "Short eruption"]
+  expect kinds.filter(kind => kind != "Watch") == an_hour.repeat(12)
+}
+
+test "the window after a day with odd lengths is a hit, and the next one follows from it" {
+  tab = open_that_evening(day_with(stopped_late()))
+  wait(37m)
+  tab.click("Add watch hours")
+  tab.type("Arrived at", "2027-03-01T19:25")
+  tab.type("Left at", "2027-03-01T20:02")
+  tab.click("Save")
+  tab.click("Add an eruption")
+  tab.type("Began at", "2027-03-01T20:00")
+  tab.type("Minutes it played", "2")
+  tab.click("Save")
+  expect (board(tab)[0], board(tab)[3]) == ("8:18 PM – 8:22 PM", "Learned from 12 watched waits")
+  tab.click("Score")
+  expect tab.texts(css("tbody td:nth-child(2)")) == ["8:18 PM – 8:22 PM", "7:58 PM – 8:02 PM"]
+  expect tab.texts(css("tbody .badge")) == ["Waiting", "Hit"]
+}
+
+// The same day, as it was saved by a page that put the line at 7:00.
+const saved_with_another_line: Str = embed "golden/stopped_late.json"
+
+test "a window that was posted from another line stays on the scorecard as it was" {
+  tab = open_that_evening(Notebook())
+  tab.store(:unsent, "park", saved_with_another_line)
+  tab.reload()
+  tab.click("Waits")
+  expect tab.is_visible("After a short one, under 3:00")
+  tab.click("Score")
+  expect tab.texts(css("tbody td:nth-child(2)")) == ["7:38 PM – 8:02 PM"]
+
+  // It hasn't opened, so the next entry takes it off the board, but not off the scorecard.
+  tab.click("Start watching")
+  expect tab.texts(css("tbody td:nth-child(2)")) == ["7:58 PM – 8:02 PM", "7:38 PM – 8:02 PM"]
+  expect tab.texts(css("tbody .badge")) == ["Waiting", "Replaced"]
+}
