@@ -39,6 +39,30 @@ test "beside a single bunch, three late presses pass for a rare long kind" {
   expect cut_for(times(40, 240) + [600, 660, 720]) == 420
 }
 
+test "a wide bunch that's lumpy by chance is still one, beside a rare kind" {
+  short: List<Seconds> = [
+    20, 20, 23, 25, 25, 28, 28, 29, 30, 32, 33, 34, 34, 35, 35, 35, 36, 36, 36, 36,
+    36, 37, 37, 38, 39, 39, 40, 41, 42, 42, 43, 43, 45, 46, 48, 48, 49, 49, 52, 54,
+  ]
+  expect cut_for(short + [222, 239, 248, 252, 257]) == 138
+}
+
+test "two bunches that almost run together are cut at the biggest jump between them" {
+  var rng = random.new(each(0..20))
+  lengths = List.filled_by(700, index => {
+    played = if index < 300 { 122.0 + 16.0 * rng.normal() } else { 257.0 + 25.0 * rng.normal() }
+    Seconds(played.to_int_clamped(1, 900))
+  })
+
+  between = lengths.filter(length => 122 <= length <= 257).sorted()
+  var widest = 1
+  for at in 1..between.size {
+    if between[at] - between[at - 1] > between[widest] - between[widest - 1] { widest = at }
+  }
+
+  expect cut_for(lengths) == halfway(between[..widest], between[widest..])
+}
+
 test "a bell curve of lengths isn't split" {
   var rng = random.new(each(0..50))
   lengths = List.filled_by(80, _ => Seconds((240.0 + 30.0 * rng.normal()).to_int_clamped(1, 900)))
@@ -50,4 +74,100 @@ test "an eruption is long from the cut on, and unsorted without a length or a cu
   expect kind_of(Eruption { start: 0, length: 185 }, 185) == :long
   expect kind_of(Eruption { start: 0 }, 185) == :unsorted
   expect kind_of(Eruption { start: 0, length: 184 }, none) == :unsorted
+}
+
+// The tests below build their lengths from bunches, so they know where the cut belongs.
+
+type Count = Int where 3 <= it <= 40
+type FewOrNone = Int where 0 <= it <= 8
+type Usual = Int where 20 <= it <= 600
+type Percent = Int where 170 <= it <= 300
+
+// Lengths that are within a twentieth of the usual one.
+fn bunch(count: Int, usual: Int, edit rng: random.Rng) -> List<Seconds> {
+  List.filled_by(count, _ => Seconds(usual - usual / 20 + rng.below(usual / 10 + 1)))
+}
+
+fn halfway(short: [Seconds], long: [Seconds]) -> Int {
+  (Int(short.sorted()[short.size - 1]) + long.sorted()[0]).ceil_div(2)
+}
+
+test "a few odd lengths, of any size and at either end, leave the cut where it was" (
+  counts: (Count, Count),
+  usual: Usual,
+  ratio: Percent,
+  seed: u16,
+) {
+  var rng = random.new(seed)
+  usual_long = usual * ratio / 100
+  (short, long) = (bunch(counts.0, usual, edit rng), bunch(counts.1, usual_long, edit rng))
+  var lengths = short + long
+  for _ in 0..min(counts.0, counts.1) {
+    expect cut_for(lengths) == halfway(short, long)
+    lengths.push(match rng.below(4) {
+      0 => Seconds(1 + rng.below(usual * 2 / 5))
+      1 => Seconds(usual_long * 3 / 2 + rng.below(86_400 - 2 * usual_long))
+      else => Seconds(usual_long * 3 / 2 + rng.below(usual_long))
+    })
+  }
+}
+
+test "the cut parts the two fullest bunches, and of those that tie, the shorter" (
+  counts: (FewOrNone, FewOrNone, FewOrNone, FewOrNone, FewOrNone),
+  usual: Usual,
+  ratio: Percent,
+  seed: u16,
+) {
+  var rng = random.new(seed), bunches = List<List<Seconds>>(), length: Int = usual
+  for count in [counts.0, counts.1, counts.2, counts.3, counts.4] {
+    bunches.push(bunch(count, length, edit rng))
+    length = length * ratio / 100
+  }
+
+  fullest = bunches.sorted_by(each => -each.size)[..2].sorted()
+  (short, long) = (fullest[0], fullest[1])
+  if min(short.size, long.size) < 3 { return }
+  cut = cut_for(bunches.flatten()) else 0
+  expect short.all(each => each < cut) and long.all(each => each >= cut)
+}
+
+test "scattered lengths aren't a bunch, even if they outnumber one" {
+  (short, long) = each((3, 40), (40, 3), (3, 3))
+  minutes: List<Int> = each(
+    [6, 8, 10, 12, 14],
+    [8, 10, 12, 14, 16],
+    [10, 15, 20, 25, 30],
+    [7, 14, 28, 56, 112, 224, 448],
+  )
+  strays = minutes.map(minute => Seconds(60 * minute))
+  expect cut_for(times(short, 120) + times(long, 240) + strays) == 180
+}
+
+test "strays that are only a minute or two late don't take the cut away" {
+  expect cut_for(times(12, 120) + times(8, 240) + times(4, each(270, 300, 330, 360))) == 180
+}
+
+test "a season in which one press in fifty is late has the cut of one in which none is" {
+  var rng = random.new(each(0..20)), lengths = List<Seconds>(), noted = List<Seconds>()
+  for _ in 0..700 {
+    played = if rng.chance(0.6) { 255.0 + 22.0 * rng.normal() } else { 120.0 + 16.0 * rng.normal() }
+    length = Seconds(played.to_int_clamped(1, 900))
+    is_late = rng.chance(0.02)
+    noted.push(if is_late { Seconds(length + 240 + rng.below(361)) } else { length })
+    if not is_late { lengths.push(length) }
+  }
+
+  expect 150 <= (cut_for(noted) else 0) <= 210
+  expect cut_for(noted) == cut_for(lengths)
+}
+
+test "one bunch has no cut, even with an odd length or two" (
+  count: Count,
+  usual: Usual,
+  seed: u16,
+) {
+  var rng = random.new(seed)
+  lengths = bunch(count, usual, edit rng)
+  expect cut_for(lengths) is none
+  expect cut_for(lengths + bunch(1 + rng.below(2), 3 * usual, edit rng)) is none
 }
