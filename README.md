@@ -33,9 +33,23 @@ Notes stay in the browser, which has room for about 5,000 eruptions. **Download 
 - Proved: a hit means that the window went up before it opened, and that the next eruption was watched for and certainly fell inside it. "Early" means that one was seen before it opened, and "late" that it was watched to its end and none came.
 - Only tested: that every window reaches the scorecard, and which ones are left unscored.
 
+**A few odd lengths never make a geyser's ordinary short and long eruptions count as one kind.**
+- Only tested, on drawn bunches with strays at both ends, and on simulated seasons with late presses. "Short and long", below, gives its limits.
+
 It's also proved that a geyser isn't removed without a yes, which rests on Stet's experimental model of a page.
 
-Everything else is only tested: sorting short from long, how wide a window is, the live watch, the forms, and all that the page draws. Nothing can check that a volunteer was really there, or that a backup wasn't edited by hand.
+Everything else is only tested: how wide a window is, the live watch, the forms, and all that the page draws. Nothing can check that a volunteer was really there, or that a backup wasn't edited by hand.
+
+## Short and long
+
+- The line between short and long goes at the biggest jump in length that leaves two clear groups of three or more. A geyser whose lengths make one bunch has no line.
+- Where there are more than two bunches, it goes between the two that hold the most eruptions. Of bunches that tie, the shorter lengths are taken. Two that are too close to tell apart count as one.
+- Stray lengths beyond those two, bunched or scattered, neither move the line nor take it away. They count as short or long by their side of it, and their waits are still learned from.
+- When the line moves, a window that was already posted stays on the scorecard as it was. The board changes only when an entry is written.
+
+It has two limits, and correcting the odd lengths in the **Logbook** gets past both.
+- **Lengths alone can't tell slips from a rare kind.** With just two bunches, the line goes between them even if one has only three eruptions. So forty of 4:00 and three stopped late, at 10:00, 11:00 and 12:00, put it at 7:00. Likewise, a bunch of slips wins over a real kind that has fewer eruptions.
+- **A handful of lengths may not show their bunch.** While a kind has only a few, spread widely, some may be taken for strays, and chance gaps in one wide bunch may be taken for a line.
 
 ## Where the brief was silent
 
@@ -43,7 +57,6 @@ Everything else is only tested: sorting short from long, how wide a window is, t
 - **A window is scored** only if it went up before it opened, and someone watched from the previous eruption until it was settled. It isn't scored if an approximate time straddles its edge, or if a correction replaced it before it opened.
 - **A window that has opened stays on the board** until its own eruption is corrected, a later one is noted, or too few waits are left to support it.
 - **A window** takes in the middle nine tenths of the last 60 waits of its kind, with a margin that narrows as more are seen. After an untimed eruption, it uses the waits of both kinds.
-- **Short and long** are told apart only when the lengths fall into two clear groups of three or more.
 - **A live watch** counts up to its volunteer's last press: **Still here**, **End watch** or an eruption. After two silent hours it asks whether they stayed, so a forgotten watch doesn't cover the night. No watch may pass 24 hours.
 - **An eruption is refused** if it may be one that's already noted, because the two overlap or are within two minutes.
 - **A gap of more than about 25 waits** gets no count of missed eruptions.

@@ -1,5 +1,5 @@
 // Sorts eruptions into short and long ones. Nothing is assumed about a geyser: the line between the
-// two comes from its own lengths, and there's no line unless they fall into two clear groups.
+// two comes from its own lengths, and there's no line unless two clear groups stand out among them.
 import ./entries { Eruption }
 
 // An eruption is unsorted if nobody timed it, or if its geyser has only one kind.
@@ -7,25 +7,116 @@ pub type Kind = short | long | unsorted
 
 const smallest_group = 3
 
+// It takes about this many lengths to show how wide a bunch really is.
+const sure_of_width = 30
+
 // `cut` is the length in seconds from which an eruption is long.
 pub fn kind_of(eruption: Eruption, cut: Int?) -> Kind {
   length = eruption.length else return :unsorted
   if length < (cut else return :unsorted) { :short } else { :long }
 }
 
-// Of the places that leave two clear groups, this picks the one with the biggest jump in length.
+// The cut goes between the two bunches that hold the most eruptions, and a tie goes to the shorter.
 pub fn find_cut(eruptions: [Eruption]) -> Int? {
   lengths = eruptions.filter_map(eruption => eruption.length).map(length => Int(length)).sorted()
+  var fullest = List<Int>()
+  for bunch in find_bunches(lengths).sorted_by(bunch => -bunch.size) {
+    if not fullest.is_empty() and cut_between(fullest, bunch, lengths) is some(cut) { return cut }
+
+    // Bunches that can't be told apart are one kind.
+    fullest = (fullest + bunch).sorted()
+  }
+
+  // A few lengths can be too loose to make a bunch, and still be clearly apart from the rest.
+  cut_at_biggest_jump(lengths, are_clear_groups)
+}
+
+// The lengths beyond the two bunches are left out, so they have no say in the cut.
+fn cut_between(one: [Int], other: [Int], lengths: [Int]) -> Int? {
+  (short, long) = if middle(one) < middle(other) { (one, other) } else { (other, one) }
+  kept = lengths.filter(length => short[0] <= length <= longest(long))
+
+  // With nothing between two bunches, a length at the edge of one may belong to the other.
+  is_empty_between = kept.size == short.size + long.size
+  (low, high) = if is_empty_between {
+    (middle(short), middle(long))
+  } else {
+    (longest(short), long[0])
+  }
+
+  cut = cut_at_biggest_jump(
+    kept,
+    (below, above) => low < above[0] <= high and are_clear_groups(below, above),
+  )
+  if cut is not none or not are_clear_groups(short, long) { return cut }
+
+  // The two are clear, and it's only what lies between them, such as a third bunch, that isn't.
+  cut_at_biggest_jump(kept, (_, above) => low < above[0] <= high)
+}
+
+// Of the places that `may_cut` allows, this picks the one with the biggest jump in length.
+fn cut_at_biggest_jump(lengths: [Int], may_cut: fn([Int], [Int]) -> Bool) -> Int? {
   var cut: Int? = none, biggest_jump = 0
   for first_long in smallest_group..=lengths.size - smallest_group {
     jump = lengths[first_long] - lengths[first_long - 1]
-    if jump > biggest_jump and are_clear_groups(lengths[..first_long], lengths[first_long..]) {
+    if jump > biggest_jump and may_cut(lengths[..first_long], lengths[first_long..]) {
       biggest_jump = jump
       cut = lengths[first_long] - jump / 2
     }
   }
 
   cut
+}
+
+// Gathers sorted lengths into bunches, from the shortest to the longest, and leaves out strays.
+// Each pass joins neighbors from twice as far apart, so that a bunch is whole before it's compared
+// with the next.
+fn find_bunches(lengths: [Int]) -> List<List<Int>> {
+  if lengths.is_empty() { return [] }
+  typical = middle(lengths)
+  var groups = lengths.chunks_by(length => length).map(same => same.list()), reach = 1
+  while reach <= longest(lengths) {
+    var joined = List<List<Int>>()
+    for next in take groups {
+      var group = next
+      while joined.last() is some(before)
+          and middle(group) - middle(before) <= reach
+          and belong_together(before, group, typical) {
+        group = joined.remove(joined.size - 1) + group
+      }
+
+      joined.push(group)
+    }
+
+    groups = joined
+    reach *= 2
+  }
+
+  groups.filter(group => group.size >= smallest_group and not is_scattered(group, typical))
+}
+
+// Whether two neighboring groups are parts of one bunch.
+fn belong_together(short: [Int], long: [Int], typical: Int) -> Bool {
+  distance = middle(long) - middle(short)
+  (bigger, smaller) = if short.size >= long.size { (short, long) } else { (long, short) }
+
+  // Twice as long is another bunch, or else a wide spread of strays would swallow a real one.
+  if distance >= middle(short) { return false }
+  if distance <= 3 * width(bigger) or 7 * distance < middle(long) { return true }
+
+  // Small groups can look narrow by chance, so they also need a gap between them.
+  if bigger.size < sure_of_width and 12 * (long[0] - longest(short)) < long[0] { return true }
+
+  // A length or two show no width at all, so they get more room.
+  smaller.size < smallest_group and distance < min(typical / 4, middle(short) / 2)
+}
+
+// Late presses can trail out beyond the typical length, in a group that's wide for its own length
+// and isn't clear of the typical one. That's no bunch, however many it holds.
+fn is_scattered(group: [Int], typical: Int) -> Bool {
+  group[0] > typical
+    and 4 * width(group) >= middle(group)
+    and 3 * width(group) > middle(group) - typical
 }
 
 // The groups have to be much further apart than either is wide, and by enough for a watcher to
@@ -36,6 +127,8 @@ fn are_clear_groups(short: [Int], long: [Int]) -> Bool {
 }
 
 fn middle(sorted: [Int]) -> Int { sorted[sorted.size / 2] }
+
+fn longest(sorted: [Int]) -> Int { sorted[sorted.size - 1] }
 
 // The distance across the middle half of a group.
 fn width(sorted: [Int]) -> Int {
