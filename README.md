@@ -47,9 +47,9 @@ Everything else is only tested: how wide a window is, the live watch, the forms,
 - Stray lengths beyond those two, bunched or scattered, neither move the line nor take it away. They count as short or long by their side of it, and their waits are still learned from.
 - When the line moves, a window that was already posted stays on the scorecard as it was. The board changes only when an entry is written.
 
-It has two limits, and correcting the odd lengths in the **Logbook** gets past both.
-- **Lengths alone can't tell slips from a rare kind.** With just two bunches, the line goes between them even if one has only three eruptions. So forty of 4:00 and three stopped late, at 10:00, 11:00 and 12:00, put it at 7:00. Likewise, a bunch of slips wins over a real kind that has fewer eruptions.
-- **A handful of lengths may not show their bunch.** While a kind has only a few, spread widely, some may be taken for strays, and chance gaps in one wide bunch may be taken for a line.
+It has two limits.
+- **Lengths alone can't tell slips from a rare kind.** With just two bunches, the line goes between them even if one has only three eruptions. So forty of 4:00 and three stopped late, at 10:00, 11:00 and 12:00, put it at 7:00. Likewise, a bunch of slips wins over a real kind that has fewer eruptions. Correct the slips in the **Logbook** to put that right.
+- **A handful of lengths may not show their bunch.** While a kind has only a few, spread widely, some may be taken for strays, and chance gaps in one wide bunch may be taken for a line. Both get rarer as more are timed.
 
 ## Where the brief was silent
 
