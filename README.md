@@ -55,6 +55,7 @@ It has two limits.
 
 - **What happened is judged by today's entries.** The third rule is taken to freeze the window, since the eruption that settles it can only be entered later. So correcting that eruption can change a verdict, but never the window.
 - **A window is scored** only if it went up before it opened, and someone watched from the previous eruption until it was settled. It isn't scored if an approximate time straddles its edge, or if a correction replaced it before it opened.
+- **A window is out of date,** and isn't scored, if another eruption turns out to have come before it went up, or if it went up on a clock that was set back to before its own eruption. Correcting its own eruption's time doesn't make that another, unless it's moved to after the window went up.
 - **A window that has opened stays on the board** until its own eruption is corrected, a later one is noted, or too few waits are left to support it.
 - **A window** takes in the middle nine tenths of the last 60 waits of its kind, with a margin that narrows as more are seen. After an untimed eruption, it uses the waits of both kinds.
 - **A live watch** counts up to its volunteer's last press: **Still here**, **End watch** or an eruption. After two silent hours it asks whether they stayed, so a forgotten watch doesn't cover the night. No watch may pass 24 hours.

@@ -111,6 +111,7 @@ fn outcome_text(scored: Score) -> Text {
   match scored.verdict {
     :late => "Not while it was watched"
     :replaced => "A new window went up first"
+    :out_of_date => "It didn’t count from the latest eruption"
     else => "Nothing noted yet"
   }
 }

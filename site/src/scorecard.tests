@@ -50,6 +50,19 @@ test "notes that turn up later change the next window, but not the earlier ones"
   expect tab.texts(css("tbody .badge")) == ["Waiting", "Replaced", "Hit", "Unwatched"]
 }
 
+test "a window that went up after an eruption that's noted later is listed, but not scored" {
+  var notebook = beehive()
+  add(edit notebook, today(10, 5), [
+    watched(today(8, 35), today(10, 5)),
+    seen(today(10, 0), length: 250),
+    seen(today(8, 35), length: 20),
+  ])
+  tab = open_score(notebook)
+  expect tab.texts(css("tbody tr:nth-last-child(3) td"))[1..]
+    == ["9:56 AM – 10:04 AM", "5", "It didn’t count from the latest eruption", "Out of date"]
+  expect tab.is_visible("1 of 1 window caught the eruption")
+}
+
 test "a notebook with no windows says so" {
   tab = open_score(Notebook())
   expect tab.is_visible("No window has been scored yet") and tab.count(css(".chart")) == 0

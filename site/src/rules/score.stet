@@ -12,6 +12,7 @@ pub table Verdict | label: Str {
   too_close       | "Too close to call"
   unwatched       | "Unwatched"
   replaced        | "Replaced"
+  out_of_date     | "Out of date"
   waiting         | "Waiting"
 }
 
@@ -36,13 +37,13 @@ pub fn tally(scores: [Score]) -> Tally {
 pub fn all(lines: [Line], evidence: Evidence) -> List<Score> {
   claim every score in result { is_as_posted(score, lines) }
   claim every score in result {
-    if score.verdict == :hit { is_earned(score, evidence) }
+    if score.verdict == :hit { is_earned(score, lines, evidence) }
   }
 
   // A miss is as certain as a hit: the geyser played too soon, or was watched and didn't play in
   // time.
   claim every score in result {
-    if score.verdict is :early | :late { is_missed(score, evidence) }
+    if score.verdict is :early | :late { is_missed(score, lines, evidence) }
   }
 
   var scores = List<Score>()
@@ -50,12 +51,7 @@ pub fn all(lines: [Line], evidence: Evidence) -> List<Score> {
     post = line.board else continue
     is_new = number == 0 or lines[number - 1].board != post
     if not is_new or post.posted_at >= post.forecast.window.opens { continue }
-    next = evidence.eruptions.first_where(eruption => eruption.start > post.posted_at)
-    taken_down = lines[number..].first_where(later => later.board != post)?.written_at
-    verdict = judge(post, taken_down, next, evidence.watches)
-    is_its_own =
-      verdict != :replaced and is_watched_until(post, next?.start else 0, evidence.watches)
-    scores.push(Score { line: number, post, next: if is_its_own { next } else { none }, verdict })
+    scores.push(score_of(number, post, lines, evidence))
   }
 
   scores
@@ -65,39 +61,111 @@ spec fn is_as_posted(score: Score, lines: [Line]) -> Bool {
   0 <= score.line < lines.size and lines[score.line].board == score.post
 }
 
-// The next eruption came after the window was posted, and certainly fell inside it, and none could
-// have gone unseen in the meantime.
-spec fn is_earned(score: Score, evidence: Evidence) -> Bool {
-  next = score.next else return false
-  (posted_at, window) = (score.post.posted_at, score.post.forecast.window)
-  evidence.eruptions.has(next)
-    and posted_at < window.opens <= next.start - next.give_or_take
-    and next.start + next.give_or_take <= window.closes
-    and (every other in evidence.eruptions { not (posted_at < other.start < next.start) })
-    and (every minute in score.post.forecast.after.start..next.start {
-      covers(evidence.watches, minute)
-    })
-}
-
-spec fn is_missed(score: Score, evidence: Evidence) -> Bool {
-  (posted_at, window) = (score.post.posted_at, score.post.forecast.window)
-  if score.verdict == :early {
-    return any seen in evidence.eruptions { posted_at < seen.start < window.opens }
-  }
-
-  (every seen in evidence.eruptions { not (posted_at < seen.start <= window.closes) })
-    and every minute in score.post.forecast.after.start..=window.closes {
-      covers(evidence.watches, minute)
+// `seen` is the eruption that the window counts from, as its entry has since been corrected.
+spec fn is_correction(seen: Eruption, post: Post, lines: [Line]) -> Bool {
+  any first in lines {
+    first.entry?.eruption() == post.forecast.after and any last in 0..lines.size {
+      lines[last].id == first.id
+        and lines[last].entry?.eruption() == seen
+        and every later in last + 1..lines.size { lines[later].id != first.id }
     }
+  }
 }
 
-fn judge(post: Post, taken_down: Int?, next: Eruption?, watches: [Span]) -> Verdict {
-  window = post.forecast.window
-
-  // A window that an early eruption brought down is a miss, and mustn't pass for a correction.
-  if taken_down is some(minute) and minute < window.opens {
-    if (next?.start else window.opens) > minute { return :replaced }
+// No other eruption was seen between the one that the window counts from and this minute.
+spec fn is_quiet_until(minute: Int, post: Post, lines: [Line], evidence: Evidence) -> Bool {
+  post.forecast.after.start <= post.posted_at and every seen in evidence.eruptions {
+    if post.forecast.after.start < seen.start < minute {
+      seen.start <= post.posted_at and is_correction(seen, post, lines)
+    }
   }
+}
+
+// Nor could one have gone unseen, however early the one that it counts from really began.
+spec fn is_covered_until(minute: Int, post: Post, evidence: Evidence) -> Bool {
+  after = post.forecast.after
+  every each in after.start - after.give_or_take..minute { covers(evidence.watches, each) }
+}
+
+// `next` is the very next eruption, and came after the window went up. It was watched for until it
+// had certainly begun.
+spec fn is_next(next: Eruption, post: Post, lines: [Line], evidence: Evidence) -> Bool {
+  evidence.eruptions.has(next)
+    and post.posted_at < next.start
+    and is_quiet_until(next.start, post, lines, evidence)
+    and is_covered_until(next.start + next.give_or_take, post, evidence)
+}
+
+// The window went up before it opened, and the next eruption certainly fell inside it.
+spec fn is_earned(score: Score, lines: [Line], evidence: Evidence) -> Bool {
+  next = score.next else return false
+  window = score.post.forecast.window
+  is_next(next, score.post, lines, evidence)
+    and score.post.posted_at < window.opens <= next.start - next.give_or_take
+    and next.start + next.give_or_take <= window.closes
+}
+
+spec fn is_missed(score: Score, lines: [Line], evidence: Evidence) -> Bool {
+  (post, window) = (score.post, score.post.forecast.window)
+  if score.verdict == :early {
+    next = score.next else return false
+    return is_next(next, post, lines, evidence) and next.start + next.give_or_take < window.opens
+  }
+
+  is_quiet_until(window.closes + 1, post, lines, evidence)
+    and is_covered_until(window.closes + 1, post, evidence)
+    and if score.next is some(next) { next.start - next.give_or_take > window.closes }
+}
+
+fn score_of(number: Int, post: Post, lines: [Line], evidence: Evidence) -> Score {
+  proved require 0 <= number < lines.size and post.posted_at < post.forecast.window.opens
+  claim result.line == number and result.post == post
+  claim if result.verdict == :hit { is_earned(result, lines, evidence) }
+  claim if result.verdict is :early | :late { is_missed(result, lines, evidence) }
+
+  eruptions = evidence.eruptions
+  known = eruptions.partition_point(eruption => eruption.start <= post.posted_at)
+  next = eruptions.get(known)
+  if is_replaced(post, lines[number..], next) {
+    return Score { line: number, post, next: none, verdict: :replaced }
+  }
+
+  if is_out_of_date(number, post, lines, eruptions[..known]) {
+    return Score { line: number, post, next: none, verdict: :out_of_date }
+  }
+
+  verdict = judge(post, next, evidence.watches)
+  is_its_own = is_watched_until(post, next?.start else 0, evidence.watches)
+  Score { line: number, post, next: if is_its_own { next } else { none }, verdict }
+}
+
+// A window that an early eruption brought down is a miss, and mustn't pass for a correction.
+fn is_replaced(post: Post, since: [Line], next: Eruption?) -> Bool {
+  taken_down = since.first_where(line => line.board != post)?.written_at else return false
+  opens = post.forecast.window.opens
+  taken_down < opens and taken_down < (next?.start else opens)
+}
+
+// Whether the window didn't count from the latest eruption when it went up, so that the next one
+// says nothing about it. `past` has the eruptions that had begun by then, as they're known today.
+fn is_out_of_date(number: Int, post: Post, lines: [Line], past: [Eruption]) -> Bool {
+  after = post.forecast.after
+
+  // The device's clock had been set back.
+  if post.posted_at < after.start { return true }
+
+  // Its own eruption may have been corrected to a later time, and is then not another.
+  past.any(seen => seen.start > after.start and seen != as_corrected(after, number, lines))
+}
+
+// What has become of an eruption that stood when the line `number` was written.
+fn as_corrected(eruption: Eruption, number: Int, lines: [Line]) -> Eruption? {
+  id = (try lines[..=number].last_where(line => line.entry?.eruption() == eruption)).id
+  lines.last_where(line => line.id == id)?.entry?.eruption()
+}
+
+fn judge(post: Post, next: Eruption?, watches: [Span]) -> Verdict {
+  window = post.forecast.window
 
   // Misses need a watcher just as hits do, or the score would depend on when people turn up.
   settled_at = min(next?.latest() else window.closes + 1, window.closes + 1)

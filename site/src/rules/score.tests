@@ -75,6 +75,50 @@ test "old notes that turn up later can't turn a miss into a hit" {
   expect (score.post.forecast.window.closes, score.verdict) == (1694, :late)
 }
 
+// The steady day is typed in an hour after its last eruption, which is entry 9.
+fn posted_at_1660() -> Notebook {
+  var notebook = Notebook()
+  for entry in steady_day() { notebook.write(1660, notebook.next_id(), entry) }
+  notebook
+}
+
+test "a window isn't scored if the geyser had already played again when it went up" {
+  later: List<Entry> = each([], [seen(1670)], [seen(1690)], [seen(1699)])
+  var notebook = posted_at_1660()
+  for entry in [watched(1600, 1700), seen(each(1605, 1650, 1660))] + later {
+    notebook.write(1700, notebook.next_id(), entry)
+  }
+
+  score = scores_of(notebook)[0]
+  expect score.verdict == :out_of_date and score.next is none
+}
+
+test "a window that was out of date is just replaced if that's noted before it opens" {
+  var notebook = posted_at_1660()
+  notebook.write(1661, notebook.next_id(), seen(1650))
+  expect scores_of(notebook)[0].verdict == :replaced
+}
+
+test "correcting the time of its own eruption neither takes back a window nor hides another" {
+  (start, verdict) = each((1690, Verdict.hit), (1699, Verdict.late))
+  var notebook = posted_at_1660()
+  notebook.write(1700, notebook.next_id(), watched(1600, 1700))
+  notebook.write(1700, notebook.next_id(), seen(Minute(start)))
+  notebook.write(1700, 9, seen(each(1590, 1601, 1630), length: 255))
+  expect scores_of(notebook)[0].verdict == verdict
+  notebook.write(1700, notebook.next_id(), seen(1650))
+  expect scores_of(notebook)[0].verdict == :out_of_date
+}
+
+test "a window that went up on a clock that was set back isn't missed by its own eruption" {
+  var notebook = steady_notebook()
+  for entry in [seen(900, length: 250), watched(900, 1000)] {
+    notebook.write(1590, notebook.next_id(), entry)
+  }
+
+  expect scores_of(notebook).map(score => score.verdict) == [:replaced, :out_of_date]
+}
+
 type Step = eruption(after: u8, length: u8) | watch(back: u8) | cross_out(line: u8)
 
 test "whatever is written later, each window that was posted stays on the scorecard" (
