@@ -36,6 +36,11 @@ pub fn tally(scores: [Score]) -> Tally {
 // any later, as when a day's notes are typed in that evening, wasn't a prediction.
 pub fn all(lines: [Line], evidence: Evidence) -> List<Score> {
   claim every score in result { is_as_posted(score, lines) }
+
+  // Each of those windows is listed, and just once.
+  claim result.map(score => score.line)
+    == range_list(0, lines.size).filter(number => posts_prediction(lines, number))
+
   claim every score in result {
     if score.verdict == :hit { is_earned(score, lines, evidence) }
   }
@@ -45,6 +50,9 @@ pub fn all(lines: [Line], evidence: Evidence) -> List<Score> {
   claim every score in result {
     if score.verdict is :early | :late { is_missed(score, lines, evidence) }
   }
+
+  // A window can't get out of its verdict, unless it was taken down before it opened.
+  claim every score in result { is_given_its_due(score, lines, evidence) }
 
   var scores = List<Score>()
   for number, line in lines {
@@ -59,6 +67,11 @@ pub fn all(lines: [Line], evidence: Evidence) -> List<Score> {
 
 spec fn is_as_posted(score: Score, lines: [Line]) -> Bool {
   0 <= score.line < lines.size and lines[score.line].board == score.post
+}
+
+spec fn posts_prediction(lines: [Line], number: Int) -> Bool {
+  post = lines.get(number)?.board else return false
+  post.posted_at < post.forecast.window.opens and lines.get(number - 1)?.board != post
 }
 
 // `seen` is the eruption that the window counts from, as its entry has since been corrected.
@@ -117,11 +130,41 @@ spec fn is_missed(score: Score, lines: [Line], evidence: Evidence) -> Bool {
     and if score.next is some(next) { next.start - next.give_or_take > window.closes }
 }
 
+// It came down before it opened, and before any eruption could have settled it.
+spec fn is_withdrawn(score: Score, lines: [Line], evidence: Evidence) -> Bool {
+  post = score.post
+  line = lines[score.line..].first_where(line => line.board != post) else return false
+  line.written_at < post.forecast.window.opens
+    and every seen in evidence.eruptions { not (post.posted_at < seen.start <= line.written_at) }
+}
+
+// The other way around: whenever a verdict is certain, the window gets it.
+spec fn is_given_its_due(score: Score, lines: [Line], evidence: Evidence) -> Bool {
+  (post, window) = (score.post, score.post.forecast.window)
+  if is_withdrawn(score, lines, evidence) { return score.verdict == :replaced }
+  if score.verdict == :replaced { return false }
+
+  if post.posted_at < post.forecast.after.start { return score.verdict == :out_of_date }
+  next = evidence.eruptions.first_where(seen => seen.start > post.forecast.after.start)
+    else return (score.verdict == :late) == is_covered_until(window.closes + 1, post, evidence)
+
+  // This may be a correction of the window's own eruption, whose verdict is only tested.
+  if next.start <= post.posted_at { return true }
+
+  (earliest, latest) = (next.start - next.give_or_take, next.start + next.give_or_take)
+  is_watched = is_covered_until(min(latest, window.closes + 1), post, evidence)
+  (score.verdict == :early) == (is_watched and latest < window.opens)
+    and (score.verdict == :hit)
+      == (is_watched and window.opens <= earliest and latest <= window.closes)
+    and (score.verdict == :late) == (is_watched and window.closes < earliest)
+}
+
 fn score_of(number: Int, post: Post, lines: [Line], evidence: Evidence) -> Score {
   proved require 0 <= number < lines.size and post.posted_at < post.forecast.window.opens
   claim result.line == number and result.post == post
   claim if result.verdict == :hit { is_earned(result, lines, evidence) }
   claim if result.verdict is :early | :late { is_missed(result, lines, evidence) }
+  claim is_given_its_due(result, lines, evidence)
 
   eruptions = evidence.eruptions
   known = eruptions.partition_point(eruption => eruption.start <= post.posted_at)
