@@ -2,7 +2,7 @@
 import ./entries { Eruption, Evidence, Minute }
 import ./gaps
 import ./kinds { Kind }
-import ./pattern { Pattern }
+import ./pattern { Pattern, Rhythm }
 
 // An eruption that starts in the minute `opens`, the minute `closes` or any between is a hit.
 pub data Window { opens: Minute, likely: Minute, closes: Minute } where opens <= likely <= closes
@@ -25,10 +25,23 @@ pub fn Forecast.of(evidence: Evidence) -> Forecast? {
     }
   }
 
+  // The whole window is the range of the certain waits after that kind of eruption.
+  claim if result is some(forecast) {
+    forecast.kind == kinds.kind_of(forecast.after, kinds.find_cut(evidence.eruptions))
+      and any rhythm: Rhythm {
+        pattern.is_range_of(rhythm, waits_after(forecast.after, evidence))
+          and is_laid_out_from(forecast, rhythm)
+      }
+  }
+
+  // Three such waits are enough.
+  claim (result is not none)
+    == (evidence.eruptions.last() is some(last) and waits_after(last, evidence).size >= 3)
+
   after = try evidence.eruptions.last()
-  pattern = Pattern.learn(evidence)
-  kind = pattern.kind_of(after)
-  rhythm = try pattern.rhythm(kind)
+  learned = Pattern.learn(evidence)
+  kind = learned.kind_of(after)
+  rhythm = try learned.rhythm(kind)
   window = Window {
     opens: max(after.earliest() + rhythm.shortest, after.start + 1),
     likely: after.start + rhythm.usual,
@@ -36,4 +49,18 @@ pub fn Forecast.of(evidence: Evidence) -> Forecast? {
   }
 
   Forecast { window, after, kind, waits: rhythm.waits }
+}
+
+spec fn waits_after(eruption: Eruption, evidence: Evidence) -> [Int] {
+  cut = kinds.find_cut(evidence.eruptions)
+  pattern.latest_after(kinds.kind_of(eruption, cut), gaps.certain_waits(evidence), cut)
+}
+
+// An approximate time widens the window on both sides, though never back to its own eruption.
+spec fn is_laid_out_from(forecast: Forecast, rhythm: Rhythm) -> Bool {
+  (start, leeway) = (forecast.after.start, forecast.after.give_or_take)
+  forecast.window.opens == start + max(rhythm.shortest - leeway, 1)
+    and forecast.window.likely == start + rhythm.usual
+    and forecast.window.closes == start + rhythm.longest + leeway
+    and forecast.waits == rhythm.waits
 }

@@ -32,3 +32,11 @@ test "there's no window after a kind whose wait has been seen fewer than three t
   expect Forecast.of(Evidence.of(steady_day()[1..] + [watched(1000, 1450)]))?.waits == 3
   expect Forecast.of(Evidence.of(steady_day()[1..] + [watched(1000, 1358)])) is none
 }
+
+type Earlier = Int where 0 <= it < 1000
+
+test "however many unwatched gaps came before, the window is the same" (starts: List<Earlier>) {
+  unwatched = starts.map(start => seen(Minute(start)))
+  last = seen(3000, length: each(100, 300))
+  expect window_after(unwatched + [last]) == window_after([last])
+}

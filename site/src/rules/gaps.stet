@@ -45,16 +45,21 @@ pub spec fn is_single_wait(gap: Gap, evidence: Evidence) -> Bool {
     and (every minute in from..to { covers(evidence.watches, minute) })
 }
 
+spec fn is_sharp(gap: Gap) -> Bool {
+  4 * (gap.before.give_or_take + gap.after.give_or_take) <= gap.after.start - gap.before.start
+}
+
 // The gaps that are certain to be single waits, from the oldest to the newest.
 pub fn certain_waits(evidence: Evidence) -> List<Gap> {
   claim every gap in result { is_single_wait(gap, evidence) }
 
   // No good wait is thrown away.
   claim every gap in all(evidence) {
-    leeway = gap.before.give_or_take + gap.after.give_or_take
-    is_sharp = 4 * leeway <= gap.after.start - gap.before.start
-    if is_single_wait(gap, evidence) and is_sharp { result.has(gap) }
+    if is_single_wait(gap, evidence) and is_sharp(gap) { result.has(gap) }
   }
+
+  // None is counted twice, and they stay in order, since only the latest are learned from.
+  claim result == all(evidence).filter(gap => is_single_wait(gap, evidence) and is_sharp(gap))
 
   all(evidence).filter(gap => gap.is_watched(evidence.watches) and not gap.is_rough())
 }

@@ -12,6 +12,12 @@ const sure_of_width = 30
 
 // `cut` is the length in seconds from which an eruption is long.
 pub fn kind_of(eruption: Eruption, cut: Int?) -> Kind {
+  claim if (eruption.length, cut) is (some(length), some(line)) {
+    result == if length >= line { :long } else { :short }
+  } else {
+    result == :unsorted
+  }
+
   length = eruption.length else return :unsorted
   if length < (cut else return :unsorted) { :short } else { :long }
 }

@@ -23,10 +23,15 @@ pub fn Rhythm.of(waits: [Int]) -> Rhythm? {
     10 * waits.count(wait => rhythm.shortest <= wait <= rhythm.longest) >= 9 * waits.size
   }
 
+  claim if result is some(rhythm) { is_range_of(rhythm, waits) }
+
   if waits.size < waits_needed { return none }
   sorted = waits.sorted()
   outliers = sorted.size / 20
   (low, high) = (sorted[outliers], sorted[sorted.size - 1 - outliers])
+  proof rank_is_place(waits, outliers)
+  proof rank_is_place(waits, sorted.size / 2)
+  proof rank_is_place(waits, sorted.size - 1 - outliers)
   margin = max((2 * (high - low)).ceil_div(sorted.size), 2)
   Rhythm {
     shortest: max(low - margin, 1),
@@ -34,6 +39,40 @@ pub fn Rhythm.of(waits: [Int]) -> Rhythm? {
     longest: high + margin,
     waits: sorted.size,
   }
+}
+
+// Each end is one of the waits, with a twentieth of them beyond it, and then the margin. The usual
+// wait has half of them on each side.
+pub spec fn is_range_of(rhythm: Rhythm, waits: [Int]) -> Bool {
+  twentieth = waits.size / 20
+  rhythm.waits == waits.size
+    and has_rank(rhythm.usual, waits.size / 2, waits)
+    and any low in waits {
+      has_rank(low, twentieth, waits) and any high in waits {
+        margin = max((2 * (high - low)).ceil_div(waits.size), 2)
+        has_rank(high, waits.size - 1 - twentieth, waits)
+          and rhythm.shortest == max(low - margin, 1)
+          and rhythm.longest == high + margin
+      }
+    }
+}
+
+// With the waits lined up from the shortest, this one could have `rank` of them ahead of it.
+spec fn has_rank(wait: Int, rank: Int, waits: [Int]) -> Bool {
+  waits.count(other => other < wait) <= rank < waits.count(other => other <= wait)
+}
+
+proof fn rank_is_place(waits: [Int], place: Int) {
+  require 0 <= place < waits.size
+  claim waits.has(waits.sorted()[place]) and has_rank(waits.sorted()[place], place, waits)
+}
+
+// The minutes in the last 60 of these waits that followed this kind of eruption.
+pub spec fn latest_after(kind: Kind, waits: [Gap], cut: Int?) -> [Int] {
+  minutes = waits
+    .filter(gap => kind == :unsorted or kinds.kind_of(gap.before, cut) == kind)
+    .map(gap => gap.after.start - gap.before.start)
+  minutes[max(minutes.size - 60, 0)..]
 }
 
 pub type Pattern {
@@ -48,6 +87,7 @@ pub fn Pattern.learn(evidence: Evidence) -> Pattern {
   claim every gap in result.waits { gaps.is_single_wait(gap, evidence) }
 
   claim result.waits == gaps.certain_waits(evidence)
+  claim result.cut == kinds.find_cut(evidence.eruptions)
 
   // Each rhythm is a function of those waits, and of nothing else but the cut.
   claim every kind: Kind {
@@ -96,6 +136,9 @@ fn rhythm_after(kind: Kind, waits: [Gap], cut: Int?) -> Rhythm? {
   claim if result is some(rhythm) {
     any gap in waits { follows(gap, kind, cut) and rhythm.usual == gap.minutes() }
   }
+
+  claim (result is none) == (latest_after(kind, waits, cut).size < 3)
+  claim if result is some(rhythm) { is_range_of(rhythm, latest_after(kind, waits, cut)) }
 
   minutes = waits.filter(gap => follows(gap, kind, cut)).map(gap => gap.minutes())
   Rhythm.of(minutes[max(minutes.size - waits_remembered, 0)..])
