@@ -4,6 +4,7 @@
 import json { Json }
 import ./entries { Entry, Eruption, Evidence, Minute }
 import ./forecast { Forecast }
+import ./spans
 
 pub data Post { posted_at: Minute, forecast: Forecast }
 
@@ -52,7 +53,22 @@ pub fn Notebook.crossed_out(self) -> Map<Int, Entry> {
   gone
 }
 
-pub fn Notebook.evidence(self) -> Evidence { Evidence.of(@entries().values()) }
+// Whether a watch that isn't crossed out takes in this minute.
+pub spec fn is_watched(entries: Map<Int, Entry>, minute: Int) -> Bool {
+  any _, entry in entries {
+    entry.fact is :watch(watch) and watch.from <= minute < watch.to
+  }
+}
+
+pub fn Notebook.evidence(self) -> Evidence {
+  claim every minute: Int {
+    spans.covers(result.watches, minute) == is_watched(@entries(), minute)
+  }
+
+  claim is_permutation(result.eruptions, @entries().values().filter_map(entry => entry.eruption()))
+
+  Evidence.of(@entries().values())
+}
 
 pub fn Notebook.board(self) -> Post? { (try @lines.last()).board }
 
@@ -76,12 +92,54 @@ pub fn Notebook.write(edit self, now: Minute, id: Int, entry: Entry?) {
     post.posted_at == now and post.forecast == Forecast.of(@evidence())
   }
 
+  claim if succeeds {
+    is_up_to_date(@board(), old @board(), Forecast.of(@evidence()), now)
+  }
+
   // Nobody can vouch for time that hasn't come yet.
   claim if succeeds and entry?.fact is some(:watch(watch)) { watch.to <= now }
+
+  // Whatever is allowed is accepted, and anything can be crossed out.
+  claim succeeds
+    == if entry is some(written) {
+      is_allowed(written, revised(old @entries(), id, none).values(), now)
+    }
 
   if entry is some(written) { check(written, revised(@entries(), id, none).values(), now) }
   fresh = Forecast.of(Evidence.of(revised(@entries(), id, entry).values()))
   @lines.push(Line { written_at: now, id, entry, board: next_board(@board(), fresh, now) })
+}
+
+// The board has the window that the entries now give, unless the one before had opened and counts
+// from the same eruption. That one stays.
+spec fn is_up_to_date(board: Post?, before: Post?, fresh: Forecast?, now: Minute) -> Bool {
+  forecast = fresh else return board is none
+  post = board else return false
+  if before is some(was) and was.forecast.after == forecast.after {
+    if was.posted_at < was.forecast.window.opens <= now { return post == was }
+  }
+
+  post.forecast.after == forecast.after and post.forecast.window == forecast.window
+}
+
+// A watch has to be past, and no longer than a day. An eruption has to be over, and well apart from
+// every other.
+spec fn is_allowed(entry: Entry, others: [Entry], now: Minute) -> Bool {
+  match entry.fact {
+    :watch(watch) => watch.to <= now and watch.to - watch.from <= 24 * 60
+    :eruption(eruption) => eruption.start <= now
+      and eruption.start - eruption.give_or_take + (eruption.length else 0) / 60 <= now
+      and every other in others {
+        if other.fact is :eruption(noted) {
+          is_well_before(eruption, noted) or is_well_before(noted, eruption)
+        }
+      }
+  }
+}
+
+spec fn is_well_before(first: Eruption, second: Eruption) -> Bool {
+  apart = (second.start - second.give_or_take) - (first.start + first.give_or_take)
+  apart > 2 and apart > (first.length else 0) / 60
 }
 
 spec fn standing(lines: [Line]) -> Map<Int, Entry> {
@@ -110,6 +168,8 @@ fn next_board(board: Post?, fresh: Forecast?, now: Minute) -> Post? {
 }
 
 fn check(entry: Entry, others: [Entry], now: Minute) {
+  claim succeeds == is_allowed(entry, others, now)
+
   match entry.fact {
     :watch(watch) => {
       if watch.to > now { fail Refusal.not_yet }
