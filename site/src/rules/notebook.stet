@@ -28,13 +28,23 @@ pub spec fn begins_with(lines: [Line], earlier: [Line]) -> Bool {
 
 pub fn Notebook.new() -> Notebook { Notebook { lines: [] } }
 
+// An entry is what the last line about it says.
+pub spec fn Notebook.entry(self, id: Int) -> Entry? { entry_in(@lines, id) }
+
+spec fn entry_in(lines: [Line], id: Int) -> Entry? {
+  last = lines.last() else return none
+  if last.id == id { last.entry } else { entry_in(lines[..lines.size - 1], id) }
+}
+
 // The entries that aren't crossed out, each as it was last corrected.
 pub fn Notebook.entries(self) -> Map<Int, Entry> {
   claim identical(result, standing(@lines))
+  claim every id: Int { result.get(id) == @entry(id) }
 
   var entries = Map<Int, Entry>()
   for index, line in @lines {
     invariant identical(entries, standing(@lines[..index]))
+    invariant every id: Int { entries.get(id) == entry_in(@lines[..index], id) }
 
     entries = revised(entries, line.id, line.entry)
   }
@@ -54,20 +64,24 @@ pub fn Notebook.crossed_out(self) -> Map<Int, Entry> {
 }
 
 // Whether a watch that isn't crossed out takes in this minute.
-pub spec fn is_watched(entries: Map<Int, Entry>, minute: Int) -> Bool {
-  any _, entry in entries {
-    entry.fact is :watch(watch) and watch.from <= minute < watch.to
+pub spec fn Notebook.is_watched(self, minute: Int) -> Bool {
+  any id: Int {
+    @entry(id)?.fact is some(:watch(watch)) and watch.from <= minute < watch.to
   }
 }
 
 pub fn Notebook.evidence(self) -> Evidence {
-  claim every minute: Int {
-    spans.covers(result.watches, minute) == is_watched(@entries(), minute)
-  }
+  claim every minute: Int { spans.covers(result.watches, minute) == @is_watched(minute) }
 
   claim is_permutation(result.eruptions, @entries().values().filter_map(entry => entry.eruption()))
 
-  Evidence.of(@entries().values())
+  entries = @entries()
+  evidence = Evidence.of(entries.values())
+  prove every _, entry in entries {
+    if entry.fact is :watch(watch) { evidence.watches.has(watch.span()) }
+  }
+
+  evidence
 }
 
 pub fn Notebook.board(self) -> Post? { (try @lines.last()).board }
@@ -86,6 +100,10 @@ pub fn Notebook.next_id(self) -> Int { @lines.size }
 pub fn Notebook.write(edit self, now: Minute, id: Int, entry: Entry?) {
   claim if fails { identical(self, old self) } else { @lines.size == old @lines.size + 1 }
   claim if succeeds { identical(@entries(), revised(old @entries(), id, entry)) }
+  claim if succeeds {
+    @entry(id) == entry
+      and every other: Int { other == id or @entry(other) == (old self).entry(other) }
+  }
 
   // A new window is dated now, and is worked out from just the entries that are there now.
   claim if @board() is some(post) and @board() != old @board() {

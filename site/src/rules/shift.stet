@@ -8,22 +8,61 @@ const longest_silence = 120
 
 pub data Shift { id: Int, entry: Entry, watch: Watch }
 
+// Restoring a watch that was crossed out can leave two open, and then it's the later that goes on.
 pub fn current(notebook: Notebook) -> Shift? {
+  claim if result is some(shift) {
+    notebook.entry(shift.id) == shift.entry
+      and shift.entry.fact == :watch(shift.watch)
+      and shift.watch.is_open
+  }
+
+  claim every id: Int {
+    if notebook.entry(id)?.fact is some(:watch(watch)) and watch.is_open {
+      result is some(shift) and watch.to <= shift.watch.to
+    }
+  }
+
   var shifts = List<Shift>()
-  for id, entry in notebook.entries() {
+  entries = notebook.entries()
+  for id, entry in entries {
+    invariant every done, seen in entries {
+      if not _rest.has(done) and seen.fact is :watch(watch) and watch.is_open {
+        shifts.has(Shift { id: done, entry: seen, watch })
+      }
+    }
+
     if entry.watch() is some(watch) and watch.is_open { shifts.push(Shift { id, entry, watch }) }
   }
 
   shifts.max_by(shift => shift.watch.to)
 }
 
-pub fn Shift.can_reach(self, now: Minute) -> Bool { now - @watch.from <= longest_watch }
+pub fn Shift.can_reach(self, now: Minute) -> Bool {
+  claim result == (now <= @watch.from + 24 * 60)
+
+  now - @watch.from <= longest_watch
+}
 
 pub fn Shift.has_lapsed(self, now: Minute) -> Bool {
+  claim result == not is_live(@watch, now)
+
   now - @watch.to > longest_silence or not @can_reach(now)
 }
 
 pub fn begin(edit notebook: Notebook, now: Minute, observer: Str) {
+  claim succeeds
+  claim if current(old notebook) is none {
+    notebook.entry(old notebook.lines.size) is some(entry)
+      and entry.fact == :watch(Watch { from: now, to: now, is_open: true })
+      and entry.observer == observer
+      and differs_only_in(old notebook.lines.size, notebook, old notebook)
+  } else {
+    identical(notebook, old notebook)
+  }
+
+  // Arriving says nothing about any minute, past or to come.
+  claim gains_only(notebook, old notebook, now, now)
+
   if current(notebook) is not none { return }
   watch = Watch { from: now, to: now, is_open: true }
   notebook.write(now, notebook.next_id(), Entry { fact: :watch(watch), observer })
@@ -31,6 +70,15 @@ pub fn begin(edit notebook: Notebook, now: Minute, observer: Str) {
 
 // The volunteer says that they've been there all along.
 pub fn vouch(edit notebook: Notebook, now: Minute) {
+  claim succeeds
+  claim if current(old notebook) is some(shift)
+      and shift.watch.to < now <= shift.watch.from + 24 * 60 {
+    becomes(shift, Watch { ..shift.watch, to: now }, notebook, old notebook)
+      and gains_only(notebook, old notebook, shift.watch.to, now)
+  } else {
+    identical(notebook, old notebook)
+  }
+
   shift = current(notebook) else return
   if shift.watch.to < now and shift.can_reach(now) {
     rewrite(edit notebook, now, shift, Watch { ..shift.watch, to: now })
@@ -39,6 +87,21 @@ pub fn vouch(edit notebook: Notebook, now: Minute) {
 
 // A shift that has lapsed ends at the last sign of its volunteer.
 pub fn end(edit notebook: Notebook, now: Minute) {
+  claim if succeeds and current(old notebook) is some(shift) {
+    to = if is_live(shift.watch, now) { now } else { shift.watch.to }
+    becomes(shift, Watch { from: shift.watch.from, to, is_open: false }, notebook, old notebook)
+  } else {
+    identical(notebook, old notebook)
+  }
+
+  // It's refused only if the clock has been set back, or the watch could never have been written.
+  claim if fails {
+    current(old notebook) is some(shift)
+      and (now < shift.watch.to or shift.watch.to - shift.watch.from > 24 * 60)
+  }
+
+  claim covers_no_silence(notebook, old notebook, now)
+
   shift = current(notebook) else return
   to = if shift.has_lapsed(now) { shift.watch.to } else { max(now, shift.watch.to) }
   rewrite(edit notebook, now, shift, Watch { from: shift.watch.from, to })
@@ -46,12 +109,39 @@ pub fn end(edit notebook: Notebook, now: Minute) {
 
 // Seeing an eruption shows that the volunteer is still there, unless their shift has lapsed.
 pub fn saw_eruption(edit notebook: Notebook, now: Minute, start: Minute) {
+  claim succeeds
+  claim if current(old notebook) is some(shift) and is_sign_of(shift.watch, start, now) {
+    becomes(shift, Watch { ..shift.watch, to: now }, notebook, old notebook)
+  } else {
+    identical(notebook, old notebook)
+  }
+
+  claim covers_no_silence(notebook, old notebook, now)
+
   shift = current(notebook) else return
   if start >= shift.watch.to and not shift.has_lapsed(now) { vouch(edit notebook, now) }
 }
 
 // Writes a new entry, and returns its id.
 pub fn note(edit notebook: Notebook, now: Minute, entry: Entry) -> Int {
+  claim if succeeds {
+    result == notebook.lines.size - 1 and notebook.entry(result) == entry
+  }
+
+  claim if entry.fact is :eruption(_) { covers_no_silence(notebook, old notebook, now) }
+
+  // Only an eruption since the volunteer's last press makes their watch grow.
+  claim if succeeds {
+    if entry.fact is :eruption(eruption)
+        and current(old notebook) is some(shift)
+        and is_sign_of(shift.watch, eruption.start, now) {
+      shift.id == result
+        or notebook.entry(shift.id)?.fact == :watch(Watch { ..shift.watch, to: now })
+    } else {
+      differs_only_in(result, notebook, old notebook)
+    }
+  }
+
   // The watch comes first, so that the eruption's window has learned from the wait that just ended.
   if entry.eruption() is some(eruption) { saw_eruption(edit notebook, now, eruption.start) }
   id = notebook.next_id()
@@ -61,4 +151,41 @@ pub fn note(edit notebook: Notebook, now: Minute, entry: Entry) -> Int {
 
 fn rewrite(edit notebook: Notebook, now: Minute, shift: Shift, watch: Watch) {
   notebook.write(now, shift.id, Entry { ..shift.entry, fact: :watch(watch) })
+}
+
+// Its volunteer has shown that they're there in the last two hours, and arrived within a day.
+pub spec fn is_live(watch: Watch, now: Minute) -> Bool {
+  now <= watch.to + 2 * 60 and now <= watch.from + 24 * 60
+}
+
+// An eruption at `start` shows that the volunteer has been there until now.
+spec fn is_sign_of(watch: Watch, start: Minute, now: Minute) -> Bool {
+  is_live(watch, now) and watch.to <= start and watch.to < now
+}
+
+spec fn differs_only_in(id: Int, after: Notebook, before: Notebook) -> Bool {
+  every other: Int { other == id or after.entry(other) == before.entry(other) }
+}
+
+// The shift's entry now has this watch, and nothing else is different.
+spec fn becomes(shift: Shift, watch: Watch, after: Notebook, before: Notebook) -> Bool {
+  after.entry(shift.id) == Entry { ..shift.entry, fact: :watch(watch) }
+    and differs_only_in(shift.id, after, before)
+}
+
+// No minute has become watched, apart from those from `from` up to `to`.
+spec fn gains_only(after: Notebook, before: Notebook, from: Int, to: Int) -> Bool {
+  every minute: Int {
+    if after.is_watched(minute) { before.is_watched(minute) or from <= minute < to }
+  }
+}
+
+// A minute becomes watched only if it lies between a press on an open watch and this one, and the
+// two are within two hours. So a watch that was forgotten never covers the night.
+spec fn covers_no_silence(after: Notebook, before: Notebook, now: Minute) -> Bool {
+  if current(before) is some(shift) and now - shift.watch.to <= 120 {
+    gains_only(after, before, shift.watch.to, now)
+  } else {
+    gains_only(after, before, now, now)
+  }
 }
