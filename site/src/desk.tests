@@ -112,3 +112,61 @@ test "a forgotten stopwatch doesn't tell visitors all day that it's erupting" {
   wait(10m)
   expect headline(sign) == "No window just now"
 }
+
+test "time passing, a reload and a correction don't make a watch grow" {
+  tab = on_watch()
+  wait(30m)
+  tab.reload()
+  tab.click("Logbook")
+  tab.click(css("tbody tr:nth-child(2) [aria-label=Correct]"))
+  tab.type("Note", "Windy")
+  tab.click("Save")
+  wait(30m)
+  expect shift_text(tab) == ["Ada is on watch", "Watched from 9:00 AM to 9:00 AM so far."]
+}
+
+test "starting the stopwatch is a sign of the volunteer, but not once their watch has lapsed" {
+  (silence, shown) = each(
+    (120m, "Watched from 9:00 AM to 11:00 AM so far."),
+    (121m, "Nothing after 9:00 AM counts as watched yet."),
+  )
+  tab = on_watch()
+  wait(silence)
+  tab.click("It’s erupting!")
+  expect shift_text(tab)[1] == shown
+}
+
+test "a stopwatch that's stopped the next morning doesn't make the night watched" {
+  evening = on_watch()
+  evening.click("It’s erupting!")
+  evening.close()
+  wait(22h)
+  tab = open_tab("/")
+  tab.click(each("It has stopped", "Missed the end"))
+  expect shift_text(tab)[1] == "Nothing after Mar 1, 9:00 AM counts as watched yet."
+}
+
+test "an eruption that's refused leaves the watch as it was" {
+  tab = on_watch()
+  wait(30m)
+  tab.click("Add an eruption")
+  tab.type("Began at", "2027-03-01T09:45")
+  tab.click("Save")
+  expect tab.is_visible("That time hasn’t come yet.")
+  tab.click("Cancel")
+  expect shift_text(tab)[1] == "Watched from 9:00 AM to 9:00 AM so far."
+}
+
+test "two tabs keep up one watch, and neither carries it on once the other has ended it" {
+  first = on_watch()
+  second = open_tab("/?section=logbook")
+  wait(10m)
+  first.click("Still here")
+  wait(10m)
+  second.click("Still here")
+  first.click("End watch")
+  wait(10m)
+  second.click("It’s erupting!")
+  expect second.texts(css("tbody tr:first-child td"))[..3]
+    == ["Mar 1, 9:00 AM", "Watch", "20 min, to 9:20 AM"]
+}

@@ -50,3 +50,95 @@ test "beginning or ending twice does no more than once" {
   end(edit notebook, 130)
   expect watches(notebook) == [(100, 120)]
 }
+
+test "an eruption or an end counts the silence before it, up to two hours exactly" {
+  (now, to) = each((220, 220), (221, 100))
+  var notebook = begun_at(100)
+  if each(true, false) {
+    _ = note(edit notebook, Minute(now), seen(Minute(now)))
+  } else {
+    end(edit notebook, Minute(now))
+  }
+
+  expect watches(notebook) == [(100, to)]
+}
+
+test "a shift that's kept up stops growing after a day, and can still be ended" {
+  var notebook = begun_at(100)
+  for hour in 1..=25 { vouch(edit notebook, Minute(100 + 60 * hour)) }
+  _ = note(edit notebook, 1601, seen(1601))
+  end(edit notebook, 1602)
+  expect watches(notebook) == [(100, 1540)] and current(notebook) is none
+}
+
+test "a clock that's set back takes nothing from a shift" {
+  var notebook = begun_at(100)
+  vouch(edit notebook, 200)
+  vouch(edit notebook, 150)
+  saw_eruption(edit notebook, 150, 150)
+  expect end(edit notebook, 150) fails _
+  expect watches(notebook) == [(100, 200)]
+}
+
+test "of two open watches, only the later grows" {
+  var notebook = begun_at(100)
+  first = notebook.entries().get(0)
+  notebook.write(110, 0, none)
+  begin(edit notebook, 120, "Bo")
+  notebook.write(130, 0, first)
+  vouch(edit notebook, 140)
+  expect watches(notebook).sorted() == [(100, 100), (120, 140)]
+}
+
+table Pause  | minutes: Int {
+  no_time    | 0
+  a_moment   | 5
+  two_hours  | 120
+  just_over  | 121
+  half_a_day | 720
+}
+
+type Press = arrive | still_here | leave | erupting | noted(minutes_ago: Pause)
+
+test "any day of presses leaves the watches that a plain list would have" (
+  presses: List<(Pause, Press)>,
+) {
+  var notebook = Notebook(), now = Minute(1000), model = List<(Int, Int)>(), is_open = false
+  for (pause, press) in presses {
+    now += pause.minutes
+    (arrived, last_sign) = model.last() else (0, 0)
+    may_grow = is_open and now - arrived <= 1440
+    is_there = may_grow and now - last_sign <= 120
+    grows = match press {
+      :arrive => {
+        begin(edit notebook, now, "Ada")
+        if not is_open { model.push((now, now)) }
+        is_open = true
+        false
+      }
+      :still_here => {
+        vouch(edit notebook, now)
+        may_grow
+      }
+      :leave => {
+        end(edit notebook, now)
+        is_open = false
+        is_there
+      }
+      :erupting => {
+        saw_eruption(edit notebook, now, now)
+        is_there
+      }
+      :noted(ago) => {
+        // As on the page, a change that's refused isn't kept.
+        var changed = copy notebook
+        _ = note(edit changed, now, seen(now - ago.minutes)) catch _ { continue }
+        notebook = changed
+        is_there and now - ago.minutes >= last_sign
+      }
+    }
+
+    if grows { model[model.size - 1] = (arrived, now) }
+    expect watches(notebook) == model and (current(notebook) is not none) == is_open
+  }
+}
