@@ -170,3 +170,45 @@ test "two tabs keep up one watch, and neither carries it on once the other has e
   expect second.texts(css("tbody tr:first-child td"))[..3]
     == ["Mar 1, 9:00 AM", "Watch", "20 min, to 9:20 AM"]
 }
+
+// The live watch is the logbook's newest entry.
+fn correct_the_watch(tab: BrowserTab) {
+  tab.click("Logbook")
+  tab.click(css("tbody tr:first-child [aria-label=Correct]"))
+  tab.type("Note", "Windy")
+}
+
+fn watch_row(tab: BrowserTab) -> List<Text> { tab.texts(css("tbody tr:first-child td"))[2..6] }
+
+test "an Undo that's pressed after a watch has ended doesn't open it again" {
+  tab = on_watch()
+  wait(10m)
+  correct_the_watch(tab)
+  tab.click("Save")
+  tab.click("End watch")
+  tab.click("Undo")
+  expect tab.is_visible("Nobody is on watch")
+  expect watch_row(tab) == ["10 min, to 9:10 AM", "", "Ada", ""]
+}
+
+test "a correction keeps what another tab has done to the watch in the meantime" {
+  (press, length) = each(("End watch", "10 min, to 9:10 AM"), ("Still here", "10 min so far"))
+  first = on_watch()
+  second = open_tab("/")
+  correct_the_watch(second)
+  wait(10m)
+  first.click(press)
+  second.click("Save")
+  expect watch_row(second) == [length, "", "Ada", "Windy"]
+}
+
+test "undoing the correction that ended a watch opens it again" {
+  tab = on_watch()
+  wait(10m)
+  correct_the_watch(tab)
+  tab.type("Left at", "2027-03-01T09:05")
+  tab.click("Save")
+  expect tab.is_visible("Nobody is on watch")
+  tab.click("Undo")
+  expect shift_text(tab) == ["Ada is on watch", "Watched from 9:00 AM to 9:00 AM so far."]
+}

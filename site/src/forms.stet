@@ -122,8 +122,8 @@ view EntryForm(
 
   fn save(entry: Entry) {
     if original is some(was) {
-      saved.revise(geyser_id, was.id, entry)
-      notices.offer_undo("{noun} corrected.", geyser_id, was.id, was.entry)
+      saved.revise(geyser_id, was.id, was.entry, entry)
+      notices.offer_undo("{noun} corrected.", geyser_id, was.id, was.entry, after: entry)
     } else if saved.note(geyser_id, entry) is some(id) {
       notices.offer_undo("{noun} noted.", geyser_id, id, none)
     }

@@ -89,13 +89,13 @@ pub view Logbook(geyser: Geyser, study: Study) {
 view Buttons(geyser: Geyser, row: Row, on.correct) {
   fn cross_out() {
     entry = geyser.notebook.entries().get(row.id) else return
-    saved.revise(geyser.id, row.id, none) catch refusal { return notices.show_refusal(refusal) }
+    saved.revise(geyser.id, row.id, entry, none) catch refusal { return notices.show_refusal(refusal) }
     notices.offer_undo("Entry crossed out.", geyser.id, row.id, entry)
   }
 
   fn restore() {
     entry = geyser.notebook.crossed_out().get(row.id) else return
-    saved.revise(geyser.id, row.id, entry) catch refusal { notices.show_refusal(refusal) }
+    saved.revise(geyser.id, row.id, none, entry) catch refusal { notices.show_refusal(refusal) }
   }
 
   <div class="buttons">

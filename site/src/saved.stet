@@ -67,9 +67,9 @@ pub fn note(geyser_id: Int, entry: Entry) -> Int? {
   change_geyser(geyser_id, (geyser, now) => shift.note(edit geyser.notebook, now, entry))
 }
 
-// Corrects an entry, or with none crosses it out.
-pub fn revise(geyser_id: Int, id: Int, entry: Entry?) {
-  _ = change_geyser(geyser_id, (geyser, now) => geyser.notebook.write(now, id, entry))
+// Corrects an entry, or with none crosses it out. `shown` is what the page last had for it.
+pub fn revise(geyser_id: Int, id: Int, shown: Entry?, entry: Entry?) {
+  _ = change_geyser(geyser_id, (geyser, now) => shift.revise(edit geyser.notebook, now, id, shown, entry))
 }
 
 pub fn start_stopwatch(geyser_id: Int) {

@@ -149,9 +149,38 @@ pub fn note(edit notebook: Notebook, now: Minute, entry: Entry) -> Int {
   id
 }
 
+// Corrects an entry, or with none crosses it out. `shown` is the entry as it was when the change was
+// drawn up. A watch that was open then may have grown or ended since, and a change that leaves it
+// open has no say in that.
+pub fn revise(edit notebook: Notebook, now: Minute, id: Int, shown: Entry?, entry: Entry?) {
+  claim if succeeds { differs_only_in(id, notebook, old notebook) }
+  claim if succeeds and not (is_open(shown) and is_open(entry)) { notebook.entry(id) == entry }
+
+  // A watch that has ended in the meantime isn't opened again, and keeps its end.
+  claim if succeeds and is_open(shown) and is_open(entry) {
+    is_open(notebook.entry(id)) == is_open((old notebook).entry(id))
+      and if (old notebook).entry(id)?.fact is some(:watch(latest)) {
+        notebook.entry(id)?.fact is some(:watch(watch)) and watch.to == latest.to
+      }
+  }
+
+  if shown?.watch()?.is_open == true
+      and entry is some(written)
+      and written.watch() is some(wanted)
+      and wanted.is_open {
+    latest = notebook.entries().get(id)?.watch() else Watch { ..wanted, is_open: false }
+    watch = Watch { ..latest, from: min(wanted.from, latest.to) }
+    notebook.write(now, id, Entry { ..written, fact: :watch(watch) })
+  } else {
+    notebook.write(now, id, entry)
+  }
+}
+
 fn rewrite(edit notebook: Notebook, now: Minute, shift: Shift, watch: Watch) {
   notebook.write(now, shift.id, Entry { ..shift.entry, fact: :watch(watch) })
 }
+
+spec fn is_open(entry: Entry?) -> Bool { entry?.fact is some(:watch(watch)) and watch.is_open }
 
 // Its volunteer has shown that they're there in the last two hours, and arrived within a day.
 pub spec fn is_live(watch: Watch, now: Minute) -> Bool {

@@ -142,3 +142,15 @@ test "any day of presses leaves the watches that a plain list would have" (
     expect watches(notebook) == model and (current(notebook) is not none) == is_open
   }
 }
+
+test "a correction can move an open watch's start, and brings back a crossed-out one as ended" {
+  var notebook = begun_at(100)
+  shown = notebook.entries().get(0)
+  corrected = Entry { fact: :watch(Watch { from: 90, to: 100, is_open: true }) }
+  vouch(edit notebook, 130)
+  revise(edit notebook, 131, 0, shown, corrected)
+  expect watches(notebook) == [(90, 130)] and current(notebook) is not none
+  notebook.write(132, 0, none)
+  revise(edit notebook, 133, 0, shown, corrected)
+  expect watches(notebook) == [(90, 100)] and current(notebook) is none
+}
