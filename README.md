@@ -45,11 +45,13 @@ Everything else is only tested: how wide a window is, the live watch, the forms,
 - The line between short and long goes at the biggest jump in length that leaves two clear groups of three or more. A geyser whose lengths make one bunch has no line.
 - Where there are more than two bunches, it goes between the two that hold the most eruptions. Of bunches that tie, the shorter lengths are taken. Two that are too close to tell apart count as one.
 - Stray lengths beyond those two, bunched or scattered, neither move the line nor take it away. They count as short or long by their side of it, and their waits are still learned from.
+- Lengths that were rounded to 10, 15 or 30 seconds are sorted as if each could be anywhere within its step, so the line goes where the fewest eruptions are. It takes two pairs of lengths that are a step apart to show rounding. Forty of 1:00 and forty of 1:30, with nothing else, are two kinds.
 - When the line moves, a window that was already posted stays on the scorecard as it was. The board changes only when an entry is written.
 
-It has two limits.
+It has three limits.
 - **Lengths alone can't tell slips from a rare kind.** With just two bunches, the line goes between them even if one has only three eruptions. So forty of 4:00 and three stopped late, at 10:00, 11:00 and 12:00, put it at 7:00. Likewise, a bunch of slips wins over a real kind that has fewer eruptions. Correct the slips in the **Logbook** to put that right.
 - **A handful of lengths may not show their bunch.** While a kind has only a few, spread widely, some may be taken for strays, and chance gaps in one wide bunch may be taken for a line. Both get rarer as more are timed.
+- **Coarse rounding can hide the bunches.** Whole minutes are taken as they're noted, so one kind that's noted as both 3:00 and 4:00 gets a line, which can take the place of the real one. And two kinds that are only about a minute apart can run together when they're rounded to the half minute. Timing to the second avoids both.
 
 ## Where the brief was silent
 

@@ -10,6 +10,10 @@ const smallest_group = 3
 // It takes about this many lengths to show how wide a bunch really is.
 const sure_of_width = 30
 
+// Lengths are often rounded to this many seconds. Whole minutes aren't here, since spreading those
+// out again runs real kinds together.
+const rounding_steps: List<Int> = [10, 15, 30]
+
 // `cut` is the length in seconds from which an eruption is long.
 pub fn kind_of(eruption: Eruption, cut: Int?) -> Kind {
   claim if (eruption.length, cut) is (some(length), some(line)) {
@@ -22,9 +26,61 @@ pub fn kind_of(eruption: Eruption, cut: Int?) -> Kind {
   if length < (cut else return :unsorted) { :short } else { :long }
 }
 
-// The cut goes between the two bunches that hold the most eruptions, and a tie goes to the shorter.
 pub fn find_cut(eruptions: [Eruption]) -> Int? {
-  lengths = eruptions.filter_map(eruption => eruption.length).map(length => Int(length)).sorted()
+  noted = eruptions.filter_map(eruption => eruption.length).map(length => Int(length)).sorted()
+  rough = try cut_among(unrounded(noted))
+
+  // It has to fall between two lengths as they were noted.
+  cut_at_biggest_jump(noted, (short, long) => longest(short) < rough <= long[0])
+}
+
+// Rounding piles lengths up, a step apart. Each pile would pass for a tight bunch, and every jump
+// would be the same. So this spreads the piles out again, and the biggest jump is then where the
+// fewest eruptions are.
+fn unrounded(lengths: [Int]) -> List<Int> {
+  runs = lengths.chunks_by(length => length).map(run => run.list())
+  (step, piles) = rounding_steps
+      .map(each => (each, find_piles(runs, each, lengths)))
+      .max_by(((each, found)) => signs_of_rounding(found, each))
+    else panic("there are steps")
+  if signs_of_rounding(piles, step) == 0 { return lengths.list() }
+  spread = runs.flat_map(run => {
+    room = if piles.has(run[0]) { step } else { 0 }
+    List.filled_by(run.size, index => run[0] + (index - run.size / 2) * room / run.size)
+  })
+
+  spread.sorted()
+}
+
+// How many eruptions there are of each length that's a multiple of `step`, and has at least six
+// times its share of those that would round to it. Each run holds all those of one length.
+fn find_piles(runs: [List<Int>], step: Int, lengths: [Int]) -> Map<Int, Int> {
+  var piles = Map<Int, Int>()
+  for run in runs {
+    if run[0] % step != 0 { continue }
+    lowest = run[0] - step / 2
+    nearby = lengths.partition_point(length => length < lowest + step)
+      - lengths.partition_point(length => length < lowest)
+    if step * run.size >= 6 * nearby { piles[run[0]] = run.size }
+  }
+
+  piles
+}
+
+// How many eruptions have a match in the pile that's one step longer. It takes two such pairs of
+// piles to show rounding, since one may well be two kinds. A pair of lone strays shows nothing.
+fn signs_of_rounding(piles: Map<Int, Int>, step: Int) -> Int {
+  var matches = List<Int>()
+  for length, count in piles {
+    next = piles.get(length + step) else continue
+    if count + next >= smallest_group { matches.push(min(count, next)) }
+  }
+
+  if matches.size < 2 { 0 } else { matches.sum() }
+}
+
+// The cut goes between the two bunches that hold the most eruptions, and a tie goes to the shorter.
+fn cut_among(lengths: [Int]) -> Int? {
   var fullest = List<Int>()
   for bunch in find_bunches(lengths).sorted_by(bunch => -bunch.size) {
     if not fullest.is_empty() and cut_between(fullest, bunch, lengths) is some(cut) { return cut }

@@ -171,3 +171,103 @@ test "one bunch has no cut, even with an odd length or two" (
   expect cut_for(lengths) is none
   expect cut_for(lengths + bunch(1 + rng.below(2), 3 * usual, edit rng)) is none
 }
+
+// The tests below round their lengths, most often to the half minute, so that the jumps between
+// them tie.
+
+data Habit { usual: F64, spread: F64 }
+
+fn play(habit: Habit, edit rng: random.Rng) -> Seconds {
+  Seconds((habit.usual + habit.spread * rng.normal()).to_int_clamped(1, 900))
+}
+
+// A volunteer rounds this share of the lengths to the nearest `step` seconds.
+data Rounding { step: Int, share: F64 = 1.0 }
+
+const roundings: List<Rounding> = [
+  Rounding { step: 30 },
+  Rounding { step: 30, share: 0.6 },
+  Rounding { step: 15 },
+  Rounding { step: 10 },
+]
+
+fn as_noted(length: Seconds, rounding: Rounding, edit rng: random.Rng) -> Seconds {
+  step = if rng.chance(rounding.share) { rounding.step } else { 1 }
+  Seconds(max((length + step / 2) / step * step, step))
+}
+
+test "where every jump is half a minute, the cut goes where the fewest eruptions are" {
+  short = times(20, 90) + times(150, 120) + times(40, 150)
+  long = times(15, 210) + times(160, 240) + times(150, 270) + times(15, 300)
+  expect cut_for(short + times(1, 180) + long) is some(165 | 195)
+  expect cut_for(short + long) == 180
+}
+
+test "short eruptions that were rounded both ways aren't two kinds, though they outnumber the long" {
+  short = times(5, 60) + times(60, 90) + times(60, 120)
+  expect cut_for(short + times(10, 240) + times(10, 270)) == 180
+  expect cut_for(short + times(5, 150)) is none
+}
+
+test "two lengths half a minute apart are two kinds, when nothing shows that they were rounded" {
+  short = each(30, 60, 90)
+  strays: List<Seconds> = each([], [600, 660, 720], [600, 630, 660])
+  expect cut_for(times(40, Seconds(short)) + times(40, Seconds(short + 30)) + strays) == short + 15
+}
+
+test "a season that's rounded, in whole or in part, is sorted as it was played" {
+  (short, long, share_long) = each(
+    (Habit { usual: 120.0, spread: 16.0 }, Habit { usual: 255.0, spread: 22.0 }, 0.6),
+    (Habit { usual: 120.0, spread: 16.0 }, Habit { usual: 255.0, spread: 22.0 }, 0.9),
+    (Habit { usual: 105.0, spread: 16.0 }, Habit { usual: 255.0, spread: 22.0 }, 0.2),
+    (Habit { usual: 100.0, spread: 12.0 }, Habit { usual: 200.0, spread: 15.0 }, 0.5),
+    (Habit { usual: 45.0, spread: 10.0 }, Habit { usual: 180.0, spread: 20.0 }, 0.3),
+  )
+  rounding = each(roundings + [Rounding { step: 30, share: 0.25 }])
+  share_late = each(0.0, 0.02)
+  var rng = random.new(each(0..5))
+  var shorts = List<Seconds>(), longs = List<Seconds>(), strays = List<Seconds>()
+  for _ in 0..700 {
+    is_long = rng.chance(share_long)
+    length = play(if is_long { long } else { short }, edit rng)
+    if rng.chance(share_late) {
+      strays.push(as_noted(Seconds(length + 240 + rng.below(361)), rounding, edit rng))
+    } else {
+      edit lengths = if is_long { longs } else { shorts }
+      lengths.push(as_noted(length, rounding, edit rng))
+    }
+  }
+
+  // A short one and a long one can be rounded to the same length, so no cut is right for them all.
+  cut = cut_for(shorts + longs + strays) else 0
+  expect 50 * shorts.count(length => length >= cut) <= shorts.size
+  expect 50 * longs.count(length => length < cut) <= longs.size
+}
+
+test "a season of one kind has no cut, though it's rounded" {
+  habit = each(
+    Habit { usual: 75.0, spread: 15.0 },
+    Habit { usual: 105.0, spread: 16.0 },
+    Habit { usual: 135.0, spread: 20.0 },
+    Habit { usual: 240.0, spread: 30.0 },
+  )
+  rounding = each(roundings)
+  var rng = random.new(each(0..5))
+  expect cut_for(List.filled_by(700, _ => as_noted(play(habit, edit rng), rounding, edit rng)))
+    is none
+}
+
+test "lengths in whole minutes are taken as they're noted" {
+  expect cut_for(times(20, 60) + times(20, 120) + times(3, 180)) == 90
+  expect cut_for(times(30, 120) + times(1, 180) + times(30, 240) + times(10, 300)) == 150
+}
+
+type Quarters = Int where 1 <= it <= 24
+
+test "any lengths can be sorted, and the order they came in doesn't matter" (
+  piles: List<(Quarters, FewOrNone)>,
+  others: List<Seconds>,
+) {
+  lengths = piles.flat_map(((quarters, count)) => times(count, Seconds(15 * quarters))) + others
+  expect cut_for(lengths) == cut_for(lengths.reversed())
+}
