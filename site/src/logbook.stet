@@ -89,7 +89,10 @@ pub view Logbook(geyser: Geyser, study: Study) {
 view Buttons(geyser: Geyser, row: Row, on.correct) {
   fn cross_out() {
     entry = geyser.notebook.entries().get(row.id) else return
-    saved.revise(geyser.id, row.id, entry, none) catch refusal { return notices.show_refusal(refusal) }
+    saved.revise(geyser.id, row.id, entry, none) catch refusal {
+      return notices.show_refusal(refusal)
+    }
+
     notices.offer_undo("Entry crossed out.", geyser.id, row.id, entry)
   }
 

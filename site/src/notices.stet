@@ -17,7 +17,13 @@ pub fn explain(refusal: Refusal) -> Text {
 
 // Undoing a change writes the entry as it was before, which is none if it's new. `after` is
 // what a correction made of it.
-pub action offer_undo(message: Text, geyser_id: Int, id: Int, before: Entry?, after: Entry? = none) {
+pub action offer_undo(
+  message: Text,
+  geyser_id: Int,
+  id: Int,
+  before: Entry?,
+  after: Entry? = none,
+) {
   overlap if running
 
   if await toasts.show_with_button(message, "Undo") {

@@ -69,7 +69,10 @@ pub fn note(geyser_id: Int, entry: Entry) -> Int? {
 
 // Corrects an entry, or with none crosses it out. `shown` is what the page last had for it.
 pub fn revise(geyser_id: Int, id: Int, shown: Entry?, entry: Entry?) {
-  _ = change_geyser(geyser_id, (geyser, now) => shift.revise(edit geyser.notebook, now, id, shown, entry))
+  _ = change_geyser(
+    geyser_id,
+    (geyser, now) => shift.revise(edit geyser.notebook, now, id, shown, entry),
+  )
 }
 
 pub fn start_stopwatch(geyser_id: Int) {

@@ -26,12 +26,73 @@ pub fn kind_of(eruption: Eruption, cut: Int?) -> Kind {
   if length < (cut else return :unsorted) { :short } else { :long }
 }
 
+// The length in seconds from which an eruption is long, if the geyser has two kinds.
 pub fn find_cut(eruptions: [Eruption]) -> Int? {
+  // An odd length or two are never a kind of their own.
+  claim if result is some(cut) {
+    lengths_of(eruptions).count(length => length < cut) >= 3
+      and lengths_of(eruptions).count(length => length >= cut) >= 3
+  }
+
+  claim if result is some(cut) { is_halfway(cut, lengths_of(eruptions)) }
+
   noted = eruptions.filter_map(eruption => eruption.length).map(length => Int(length)).sorted()
   rough = try cut_among(unrounded(noted))
 
   // It has to fall between two lengths as they were noted.
+  prove every at in 1..noted.size {
+    if noted[at - 1] < noted[at] {
+      is_split_at(noted[at] - jump_at(at, noted) / 2, at, lengths_of(eruptions))
+    }
+  } by {
+    splits_at_jump(lengths_of(eruptions), noted, at, noted[at] - jump_at(at, noted) / 2)
+  }
+
   cut_at_biggest_jump(noted, (short, long) => longest(short) < rough <= long[0])
+}
+
+spec fn lengths_of(eruptions: [Eruption]) -> [Int] {
+  eruptions.filter_map(eruption => eruption.length).map(length => Int(length))
+}
+
+// The cut is halfway from the longest short length to the shortest long one, rounded up.
+spec fn is_halfway(cut: Int, lengths: [Int]) -> Bool {
+  any short in lengths {
+    any long in lengths {
+      short < cut <= long
+        and cut == (short + long).ceil_div(2)
+        and every length in lengths { length <= short or long <= length }
+    }
+  }
+}
+
+spec fn is_split_at(cut: Int, at: Int, lengths: [Int]) -> Bool {
+  lengths.count(length => length < cut) == at
+    and lengths.count(length => length >= cut) == lengths.size - at
+    and is_halfway(cut, lengths)
+}
+
+proof fn splits_at_jump(lengths: [Int], sorted: [Int], at: Int, cut: Int) {
+  require sorted == lengths.sorted() and 1 <= at < sorted.size and sorted[at - 1] < sorted[at]
+  require cut == sorted[at] - jump_at(at, sorted) / 2
+  claim is_split_at(cut, at, lengths)
+
+  prove sorted[at - 1] < cut <= sorted[at]
+  prove sorted[..at].count(length => length < cut) == at
+  prove sorted[at..].count(length => length < cut) == 0
+  prove sorted.count(length => length < cut) == at
+  prove lengths.has(sorted[at - 1]) and lengths.has(sorted[at])
+  prove every length in sorted { length <= sorted[at - 1] or sorted[at] <= length }
+}
+
+// The cut depends on the lengths alone, and not on their order, their times or untimed eruptions.
+pub proof fn only_lengths_count(these: [Eruption], those: [Eruption]) {
+  require is_permutation(lengths_of(these), lengths_of(those))
+  claim if find_cut(these) returns one {
+    if find_cut(those) returns other { one == other }
+  }
+
+  prove lengths_of(these).sorted() == lengths_of(those).sorted()
 }
 
 // Rounding piles lengths up, a step apart. Each pile would pass for a tight bunch, and every jump
@@ -116,19 +177,53 @@ fn cut_between(one: [Int], other: [Int], lengths: [Int]) -> Int? {
   cut_at_biggest_jump(kept, (_, above) => low < above[0] <= high)
 }
 
-// Of the places that `may_cut` allows, this picks the one with the biggest jump in length.
+// Of the places that `may_cut` allows, this picks the one with the biggest jump in length. Of
+// jumps that tie, it takes the first.
 fn cut_at_biggest_jump(lengths: [Int], may_cut: fn([Int], [Int]) -> Bool) -> Int? {
+  claim if result is some(cut) {
+    any at in 3..=lengths.size - 3 {
+      jump_at(at, lengths) > 0
+        and may_cut(lengths[..at], lengths[at..])
+        and cut == lengths[at] - jump_at(at, lengths) / 2
+        and every other in 3..=lengths.size - 3 {
+          (jump_at(other, lengths), at) <= (jump_at(at, lengths), other)
+            or not may_cut(lengths[..other], lengths[other..])
+        }
+    }
+  } else {
+    every at in 3..=lengths.size - 3 {
+      jump_at(at, lengths) <= 0 or not may_cut(lengths[..at], lengths[at..])
+    }
+  }
+
   var cut: Int? = none, biggest_jump = 0
-  for first_long in smallest_group..=lengths.size - smallest_group {
+  spec var best = 0
+  for first_long in smallest_group..lengths.size - smallest_group + 1 {
+    invariant if cut is none { biggest_jump == 0 and best == 0 } else { biggest_jump > 0 }
+    invariant if cut is some(found) {
+      3 <= best < first_long
+        and biggest_jump == jump_at(best, lengths)
+        and may_cut(lengths[..best], lengths[best..])
+        and found == lengths[best] - biggest_jump / 2
+    }
+
+    invariant every at in 3..first_long {
+      (jump_at(at, lengths), best) <= (biggest_jump, at)
+        or not may_cut(lengths[..at], lengths[at..])
+    }
+
     jump = lengths[first_long] - lengths[first_long - 1]
     if jump > biggest_jump and may_cut(lengths[..first_long], lengths[first_long..]) {
       biggest_jump = jump
+      spec best = first_long
       cut = lengths[first_long] - jump / 2
     }
   }
 
   cut
 }
+
+spec fn jump_at(at: Int, lengths: [Int]) -> Int { lengths[at] - lengths[at - 1] }
 
 // Gathers sorted lengths into bunches, from the shortest to the longest, and leaves out strays.
 // Each pass joins neighbors from twice as far apart, so that a bunch is whole before it's compared

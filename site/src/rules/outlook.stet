@@ -20,8 +20,8 @@ pub fn Outlook.at(now: Minute, notebook: Notebook, playing_since: Int?) -> Outlo
   // Visitors are shown the window that's scored, and are told rightly where they stand in it.
   claim match result {
     :upcoming(post) => notebook.board() == post and now < post.forecast.window.opens
-    :open(post) => notebook.board() == post
-      and post.forecast.window.opens <= now <= post.forecast.window.closes
+    :open(post) =>
+      notebook.board() == post and post.forecast.window.opens <= now <= post.forecast.window.closes
     :overdue(post) | :lost(post) => notebook.board() == post and post.forecast.window.closes < now
     :playing(since) => playing_since == since
     :blank | :learning(_, _) => notebook.board() is none
@@ -30,9 +30,10 @@ pub fn Outlook.at(now: Minute, notebook: Notebook, playing_since: Int?) -> Outlo
   // They're told that it hasn't played yet just when somebody would have seen it.
   claim if result is :overdue(post) | :lost(post) {
     (result is :overdue(_)) == every minute in post.forecast.window.opens..now {
-      notebook.is_watched(minute) or shift.current(notebook) is some(on_duty)
-        and shift.is_live(on_duty.watch, now)
-        and on_duty.watch.to <= minute
+      notebook.is_watched(minute)
+        or shift.current(notebook) is some(on_duty)
+          and shift.is_live(on_duty.watch, now)
+          and on_duty.watch.to <= minute
     }
   }
 

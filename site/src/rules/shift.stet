@@ -149,9 +149,9 @@ pub fn note(edit notebook: Notebook, now: Minute, entry: Entry) -> Int {
   id
 }
 
-// Corrects an entry, or with none crosses it out. `shown` is the entry as it was when the change was
-// drawn up. A watch that was open then may have grown or ended since, and a change that leaves it
-// open has no say in that.
+// Corrects an entry, or with none crosses it out. `shown` is the entry as it was when the change
+// was drawn up. A watch that was open then may have grown or ended since, and a change that leaves
+// it open has no say in that.
 pub fn revise(edit notebook: Notebook, now: Minute, id: Int, shown: Entry?, entry: Entry?) {
   claim if succeeds { differs_only_in(id, notebook, old notebook) }
   claim if succeeds and not (is_open(shown) and is_open(entry)) { notebook.entry(id) == entry }
