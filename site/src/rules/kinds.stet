@@ -77,12 +77,8 @@ proof fn splits_at_jump(lengths: [Int], sorted: [Int], at: Int, cut: Int) {
   require cut == sorted[at] - jump_at(at, sorted) / 2
   claim is_split_at(cut, at, lengths)
 
-  prove sorted[at - 1] < cut <= sorted[at]
   prove sorted[..at].count(length => length < cut) == at
   prove sorted[at..].count(length => length < cut) == 0
-  prove sorted.count(length => length < cut) == at
-  prove lengths.has(sorted[at - 1]) and lengths.has(sorted[at])
-  prove every length in sorted { length <= sorted[at - 1] or sorted[at] <= length }
 }
 
 // The cut depends on the lengths alone, and not on their order, their times or untimed eruptions.

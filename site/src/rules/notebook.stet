@@ -44,6 +44,8 @@ pub fn Notebook.entries(self) -> Map<Int, Entry> {
   var entries = Map<Int, Entry>()
   for index, line in @lines {
     invariant identical(entries, standing(@lines[..index]))
+
+    // So far, each entry is what the last line about it says.
     invariant every id: Int { entries.get(id) == entry_in(@lines[..index], id) }
 
     entries = revised(entries, line.id, line.entry)
