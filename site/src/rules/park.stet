@@ -25,6 +25,8 @@ pub fn Park.find(self, id: Int) -> edit Geyser? {
 // Returns the new geyser's id. An id is never used again, so an old link can't lead to the wrong
 // geyser.
 pub fn Park.add(edit self, name: Str, take notebook: Notebook, is_example: Bool = false) -> Int {
+  claim keeps(@geysers, old @geysers)
+
   id = @next_id
   @geysers.push(Geyser { id, name: @checked_name(name, id), notebook, is_example })
   @next_id += 1
@@ -32,11 +34,17 @@ pub fn Park.add(edit self, name: Str, take notebook: Notebook, is_example: Bool 
 }
 
 pub fn Park.rename(edit self, id: Int, name: Str) {
+  claim keeps(@geysers, old @geysers)
+
   checked = @checked_name(name, id)
   if edit @find(id) is some(geyser) { geyser.name = checked }
 }
 
-pub fn Park.remove(edit self, id: Int) { @geysers.retain(geyser => geyser.id != id) }
+pub fn Park.remove(edit self, id: Int) {
+  claim every geyser in old @geysers { @geysers.has(geyser) == (geyser.id != id) }
+
+  @geysers.retain(geyser => geyser.id != id)
+}
 
 // Takes in what a backup has that the park doesn't, and returns the names of the geysers that
 // gained something. If two copies of a notebook have gone different ways, both are kept, since
@@ -44,6 +52,9 @@ pub fn Park.remove(edit self, id: Int) { @geysers.retain(geyser => geyser.id != 
 pub fn Park.take_in(edit self, backup: Park) -> List<Text> {
   // No line that the park had is lost or changed.
   claim keeps(@geysers, old @geysers)
+
+  // Every notebook in the backup is then in the park, perhaps with more lines.
+  claim every theirs in backup.geysers { is_among(theirs, @geysers) }
 
   var gained = List<Text>()
   for geyser in backup.geysers {
@@ -73,6 +84,12 @@ spec fn keeps(geysers: [Geyser], earlier: [Geyser]) -> Bool {
   geysers.size >= earlier.size and every index, was in earlier {
     geysers[index].id == was.id
       and notebook.begins_with(geysers[index].notebook.lines, was.notebook.lines)
+  }
+}
+
+spec fn is_among(geyser: Geyser, geysers: [Geyser]) -> Bool {
+  any ours in geysers {
+    notebook.begins_with(ours.notebook.lines, geyser.notebook.lines)
   }
 }
 
