@@ -21,24 +21,35 @@ Notes stay in the browser, which has room for about 5,000 eruptions. **Download 
 ## The rules that it keeps
 
 **An interval that includes unwatched time is never used as a certain single wait.**
-- Proved: every wait that's learned from, or called certain, lies between two neighboring eruptions, and every minute of it is covered by a watch. For approximate times, that's from the earliest that the first could have been to the latest for the second.
-- Proved: no such wait is left out of the certain ones, unless its times could be off by more than a quarter of it. A window's best guess is always one of those waits.
+- Proved: every wait that's learned from, or called certain, lies between two neighboring eruptions, and every minute of it is covered by a watch that isn't crossed out. For approximate times, that's from the earliest that the first could have been to the latest for the second.
+- Proved: each such wait is among the certain ones just once, unless its times could be off by more than a quarter of it.
+- Proved: a new window is exactly the range of the last 60 certain waits after its kind of eruption. Its best guess is the middle one. Each end is one of them, with a twentieth beyond it, plus the margin and any give or take. There's a window to post just when there are three such waits.
+- Only tested: that about nine in ten new waits fall in that range.
+
+**A live watch counts only time that its volunteer has answered for.**
+- Proved: starting one makes no minute watched. **Still here** and **I never left** carry it on to now, if it began within 24 hours. An eruption since its last press, or **End watch**, does so only if that press was also within two hours. None of these changes any other entry.
+- Proved: a correction that leaves a live watch open doesn't move its end, or open it again if it has ended in the meantime. No watch is accepted that ends in the future or passes 24 hours, and every other is.
+- Proved: the board says "Overdue" only if every minute since the window opened was watched, or comes after the last press on a live watch that hasn't lapsed.
+- Only tested: that each button does what its rule says, that the clock alone does nothing, and that an eruption which is refused leaves the watch as it was.
 
 **A missed eruption is inferred only within unwatched time.**
 - Proved: each inferred eruption is inside its gap, at a minute that no watch covers. A window always counts from the last eruption that was seen, and never from an inferred one.
 - Only tested: that missed eruptions are found at all, and that their number and times are sensible.
 
 **Past predictions are scored using only the entries that existed when they were made.**
-- Proved: a notebook's lines are only ever added to, and a correction is a new line. A new window is worked out from just the entries that stand at that moment, and is saved on its line. The score reads each window from that line. Opening a backup loses no line.
-- Proved: a hit means that the window went up before it opened, and that the next eruption was watched for and certainly fell inside it. "Early" means that one was seen before it opened, and "late" that it was watched to its end and none came.
-- Only tested: that every window reaches the scorecard, and which ones are left unscored.
+- Proved: a notebook's lines are only ever added to, and a correction is a new line. A new window is worked out from just the entries that stand at that moment, and is saved on its line. Opening a backup loses no line, from either side.
+- Proved: each window that went up before it opened is on the scorecard once, as its line has it.
+- Proved: a hit means that the very next eruption after the window's own came after it went up, was watched for all the way, and certainly fell inside it. "Early" means the same of one that was certainly before it opened. "Late" means that it was watched from its own eruption to its end, and none came. All three count from the time that the window gave for its own eruption, even if that's been corrected since.
+- Proved: whenever one of those is certain, the window gets that verdict, unless it was replaced before it opened. That leaves out a window whose own eruption has since been corrected to a later time, which is only tested.
+- Only tested: which reason is given for any other window that isn't scored, and the totals.
 
 **A few odd lengths never make a geyser's ordinary short and long eruptions count as one kind.**
-- Only tested, on drawn bunches with strays at both ends, and on simulated seasons with late presses. "Short and long", below, gives its limits.
+- Proved: a line has at least three timed eruptions on each side, lies halfway between the nearest two, and depends on the lengths alone. An eruption's kind is its side of the line.
+- Only tested: that a line is found at all, and between the right bunches, which is the rule itself. The tests use drawn bunches with strays at both ends, and simulated seasons with late presses and rounded lengths. "Short and long", below, gives its limits.
 
-It's also proved that a geyser isn't removed without a yes, which rests on Stet's experimental model of a page.
+It's also proved that an eruption is accepted just when it's over and can't be one that's already noted, and that a geyser isn't removed without a yes. That last rests on Stet's experimental model of a page.
 
-Everything else is only tested: how wide a window is, the live watch, the forms, and all that the page draws. Nothing can check that a volunteer was really there, or that a backup wasn't edited by hand.
+The proofs are about the functions in site/src/rules, for calls that return. It's only tested that the page gives them the right notebook and time, saves what they did, and draws what they say. So are the forms and the clock. Nothing can check that a volunteer was really there, or that a backup wasn't edited by hand.
 
 ## Short and long
 
@@ -69,7 +80,7 @@ It has three limits.
 
 ## The code
 
-The rules are in site/src/rules, which has no vars or views. Read spans, gaps, pattern, missed, notebook and score in that order. site/src/saved.stet makes every change to what's saved, and the views are beside it.
+The rules are in site/src/rules, which has no vars or views. Read spans, gaps, kinds, pattern, forecast, missed, notebook, shift and score in that order. site/src/saved.stet makes every change to what's saved, and the views are beside it.
 
     stet prove --thorough
     stet test --thorough --scripts
