@@ -130,6 +130,14 @@ pub fn note(edit notebook: Notebook, now: Minute, entry: Entry) -> Int {
 
   claim if entry.fact is :eruption(_) { covers_no_silence(notebook, old notebook, now) }
 
+  claim if succeeds {
+    every other: Int {
+      other == result
+        or other == current(old notebook)?.id
+        or notebook.entry(other) == (old notebook).entry(other)
+    }
+  }
+
   // Only an eruption since the volunteer's last press makes their watch grow.
   claim if succeeds {
     if entry.fact is :eruption(eruption)
