@@ -146,6 +146,25 @@ test "a stopwatch that's stopped the next morning doesn't make the night watched
   expect shift_text(tab)[1] == "Nothing after Mar 1, 9:00 AM counts as watched yet."
 }
 
+test "somebody else's eruption doesn't carry on the watch of a volunteer who may have left" {
+  tab = on_watch()
+  wait(115m)
+  tab.click("Add an eruption")
+  tab.type("Began at", "2027-03-01T09:10")
+  tab.type("Who was there", "Bo")
+  tab.click("Save")
+  expect shift_text(tab)[1] == "Watched from 9:00 AM to 9:00 AM so far."
+}
+
+test "missing the end of an eruption doesn't make the time since it began watched" {
+  tab = on_watch()
+  wait(5m)
+  tab.click("It’s erupting!")
+  wait(115m)
+  tab.click("Missed the end")
+  expect shift_text(tab)[1] == "Watched from 9:00 AM to 9:05 AM so far."
+}
+
 test "an eruption that's refused leaves the watch as it was" {
   tab = on_watch()
   wait(30m)
