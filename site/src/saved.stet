@@ -94,10 +94,6 @@ pub fn stop_stopwatch(geyser_id: Int, saw_the_end: Bool) -> Int? {
     began = try geyser.playing_since.take()
     length = if saw_the_end { Seconds.of((ended - began).ms() / 1000) } else { none }
     eruption = Eruption { start: clock.minute_of(began), length }
-    watcher = shift.current(geyser.notebook)?.entry.observer else name
-    some(shift.note(edit geyser.notebook, now, Entry {
-      fact: :eruption(eruption),
-      observer: watcher,
-    }))
+    some(shift.note_timed(edit geyser.notebook, now, eruption, name))
   })
 }

@@ -130,6 +130,13 @@ pub fn note(edit notebook: Notebook, now: Minute, entry: Entry) -> Int {
 
   claim if entry.fact is :eruption(_) { covers_no_silence(notebook, old notebook, now) }
 
+  // Nobody's entry is changed by what somebody else notes.
+  claim every id in 0..old notebook.lines.size {
+    if (old notebook).entry(id) is some(theirs) and theirs.observer != entry.observer {
+      notebook.entry(id) == theirs
+    }
+  }
+
   claim if succeeds {
     every other: Int {
       other == result
@@ -155,6 +162,19 @@ pub fn note(edit notebook: Notebook, now: Minute, entry: Entry) -> Int {
   id = notebook.next_id()
   notebook.write(now, id, entry)
   id
+}
+
+// Notes the eruption that the stopwatch was started for. It's credited to whoever is on watch, or
+// else to `name`, and has no length if its end was missed.
+pub fn note_timed(edit notebook: Notebook, now: Minute, eruption: Eruption, name: Str) -> Int {
+  claim if succeeds { notebook.entry(result)?.fact == :eruption(eruption) }
+  claim covers_no_silence(notebook, old notebook, now)
+
+  // Whoever missed the end wasn't looking, so no minute becomes watched.
+  claim if eruption.length is none { gains_only(notebook, old notebook, now, now) }
+
+  entry = Entry { fact: :eruption(eruption), observer: current(notebook)?.entry.observer else name }
+  note(edit notebook, now, entry)
 }
 
 // Corrects an entry, or with none crosses it out. `shown` is the entry as it was when the change
