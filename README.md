@@ -28,6 +28,7 @@ Notes stay in the browser, which has room for about 5,000 eruptions. **Download 
 
 **A live watch counts only time that its volunteer has answered for.**
 - Proved: starting one makes no minute watched. **Still here** and **I never left** carry it on to now, if it began within 24 hours. An eruption since its last press, or **End watch**, does so only if that press was also within two hours. None of these changes any other entry.
+- Proved: an entry in another name doesn't carry a watch on, and nor does **Missed the end**.
 - Proved: a correction that leaves a live watch open doesn't move its end, or open it again if it has ended in the meantime. No watch is accepted that ends in the future or passes 24 hours, and every other is.
 - Proved: the board says "Overdue" only if every minute since the window opened was watched, or comes after the last press on a live watch that hasn't lapsed.
 - Only tested: that each button does what its rule says, that the clock alone does nothing, and that an eruption which is refused leaves the watch as it was.
@@ -71,7 +72,7 @@ It has three limits.
 - **A window is out of date,** and isn't scored, if another eruption turns out to have come before it went up, or if it went up on a clock that was set back to before its own eruption. Correcting its own eruption's time doesn't make that another, unless it's moved to after the window went up.
 - **A window that has opened stays on the board** until its own eruption is corrected, a later one is noted, or too few waits are left to support it.
 - **A window** takes in the middle nine tenths of the last 60 waits of its kind, with a margin that narrows as more are seen. After an untimed eruption, it uses the waits of both kinds.
-- **A live watch** counts up to its volunteer's last press: **Still here**, **End watch** or an eruption. After two silent hours it asks whether they stayed, so a forgotten watch doesn't cover the night. No watch may pass 24 hours.
+- **A live watch** counts up to its volunteer's last press: **Still here**, **End watch**, starting or stopping the stopwatch, or an eruption that's typed in their name. After two silent hours it asks whether they stayed, so a forgotten watch doesn't cover the night. No watch may pass 24 hours.
 - **Correcting a live watch** leaves its end alone, unless it's given another, which ends it. If it has ended in the meantime, neither the correction nor its Undo opens it again. One that's crossed out while it's open is restored open, and of two open watches only the later grows.
 - **An eruption is refused** if it may be one that's already noted, because the two overlap or are within two minutes.
 - **A gap of more than about 25 waits** gets no count of missed eruptions.

@@ -145,10 +145,11 @@ pub fn note(edit notebook: Notebook, now: Minute, entry: Entry) -> Int {
     }
   }
 
-  // Only an eruption since the volunteer's last press makes their watch grow.
+  // Only an eruption in the volunteer's name, since their last press, makes their watch grow.
   claim if succeeds {
     if entry.fact is :eruption(eruption)
         and current(old notebook) is some(shift)
+        and shift.entry.observer == entry.observer
         and is_sign_of(shift.watch, eruption.start, now) {
       shift.id == result
         or notebook.entry(shift.id)?.fact == :watch(Watch { ..shift.watch, to: now })
@@ -158,10 +159,11 @@ pub fn note(edit notebook: Notebook, now: Minute, entry: Entry) -> Int {
   }
 
   // The watch comes first, so that the eruption's window has learned from the wait that just ended.
-  if entry.eruption() is some(eruption) { saw_eruption(edit notebook, now, eruption.start) }
-  id = notebook.next_id()
-  notebook.write(now, id, entry)
-  id
+  if entry.eruption() is some(eruption) and current(notebook)?.entry.observer == entry.observer {
+    saw_eruption(edit notebook, now, eruption.start)
+  }
+
+  append(edit notebook, now, entry)
 }
 
 // Notes the eruption that the stopwatch was started for. It's credited to whoever is on watch, or
@@ -174,7 +176,11 @@ pub fn note_timed(edit notebook: Notebook, now: Minute, eruption: Eruption, name
   claim if eruption.length is none { gains_only(notebook, old notebook, now, now) }
 
   entry = Entry { fact: :eruption(eruption), observer: current(notebook)?.entry.observer else name }
-  note(edit notebook, now, entry)
+  if eruption.length is none {
+    append(edit notebook, now, entry)
+  } else {
+    note(edit notebook, now, entry)
+  }
 }
 
 // Corrects an entry, or with none crosses it out. `shown` is the entry as it was when the change
@@ -202,6 +208,12 @@ pub fn revise(edit notebook: Notebook, now: Minute, id: Int, shown: Entry?, entr
   } else {
     notebook.write(now, id, entry)
   }
+}
+
+fn append(edit notebook: Notebook, now: Minute, entry: Entry) -> Int {
+  id = notebook.next_id()
+  notebook.write(now, id, entry)
+  id
 }
 
 fn rewrite(edit notebook: Notebook, now: Minute, shift: Shift, watch: Watch) {

@@ -1,5 +1,7 @@
 import ./helpers { seen }
 
+fn seen_by(observer: Str, start: Minute) -> Entry { Entry { ..seen(start), observer } }
+
 fn begun_at(now: Minute) -> Notebook {
   var notebook = Notebook()
   begin(edit notebook, now, "Ada")
@@ -13,7 +15,7 @@ fn watches(notebook: Notebook) -> List<(Int, Int)> {
 test "a shift grows as its volunteer notes eruptions, and is one watch when it ends" {
   var notebook = begun_at(100)
   expect watches(notebook) == [(100, 100)]
-  _ = note(edit notebook, 164, seen(160))
+  _ = note(edit notebook, 164, seen_by("Ada", 160))
   expect watches(notebook) == [(100, 164)]
   end(edit notebook, 200)
   expect watches(notebook) == [(100, 200)] and current(notebook) is none
@@ -22,7 +24,7 @@ test "a shift grows as its volunteer notes eruptions, and is one watch when it e
 test "a shift that was forgotten doesn't cover the night" {
   var notebook = begun_at(100)
   vouch(edit notebook, 150)
-  _ = note(edit notebook, 900, seen(900))
+  _ = note(edit notebook, 900, seen_by("Ada", 900))
   expect watches(notebook) == [(100, 150)]
   end(edit notebook, 905)
   expect watches(notebook) == [(100, 150)]
@@ -39,7 +41,7 @@ test "a shift lapses after two hours, but its volunteer can say that they stayed
 
 test "typing in an old eruption says nothing about being at the geyser now" {
   var notebook = begun_at(100)
-  _ = note(edit notebook, 150, seen(20))
+  _ = note(edit notebook, 150, seen_by("Ada", 20))
   expect watches(notebook) == [(100, 100)]
 }
 
@@ -55,7 +57,7 @@ test "an eruption or an end counts the silence before it, up to two hours exactl
   (now, to) = each((220, 220), (221, 100))
   var notebook = begun_at(100)
   if each(true, false) {
-    _ = note(edit notebook, Minute(now), seen(Minute(now)))
+    _ = note(edit notebook, Minute(now), seen_by("Ada", Minute(now)))
   } else {
     end(edit notebook, Minute(now))
   }
@@ -66,7 +68,7 @@ test "an eruption or an end counts the silence before it, up to two hours exactl
 test "a shift that's kept up stops growing after a day, and can still be ended" {
   var notebook = begun_at(100)
   for hour in 1..=25 { vouch(edit notebook, Minute(100 + 60 * hour)) }
-  _ = note(edit notebook, 1601, seen(1601))
+  _ = note(edit notebook, 1601, seen_by("Ada", 1601))
   end(edit notebook, 1602)
   expect watches(notebook) == [(100, 1540)] and current(notebook) is none
 }
@@ -98,7 +100,13 @@ table Pause  | minutes: Int {
   half_a_day | 720
 }
 
-type Press = arrive | still_here | leave | erupting | noted(minutes_ago: Pause)
+type Press =
+  | arrive
+  | still_here
+  | leave
+  | erupting
+  | noted(minutes_ago: Pause, is_own: Bool)
+  | stopped(saw_the_end: Bool)
 
 test "any day of presses leaves the watches that a plain list would have" (
   presses: List<(Pause, Press)>,
@@ -129,12 +137,20 @@ test "any day of presses leaves the watches that a plain list would have" (
         saw_eruption(edit notebook, now, now)
         is_there
       }
-      :noted(ago) => {
+      :noted(ago, is_own) => {
         // As on the page, a change that's refused isn't kept.
         var changed = copy notebook
-        _ = note(edit changed, now, seen(now - ago.minutes)) catch _ { continue }
+        entry = seen_by(if is_own { "Ada" } else { "Bo" }, now - ago.minutes)
+        _ = note(edit changed, now, entry) catch _ { continue }
         notebook = changed
-        is_there and now - ago.minutes >= last_sign
+        is_there and is_own and now - ago.minutes >= last_sign
+      }
+      :stopped(saw_the_end) => {
+        var changed = copy notebook
+        eruption = Eruption { start: now, length: if saw_the_end { 30 } else { none } }
+        _ = note_timed(edit changed, now, eruption, "Bo") catch _ { continue }
+        notebook = changed
+        is_there and saw_the_end
       }
     }
 
