@@ -1,4 +1,4 @@
-import test_tabs { BrowserTab, css, in_row, wait }
+import test_tabs { BrowserTab, css, in_row, open_tab, wait }
 import ./fixtures { add, beehive, open_with, today, yesterday }
 import ./rules/helpers { seen, watched }
 
@@ -50,6 +50,33 @@ test "shortening a watch makes its wait uncertain" {
   tab.type("Arrived at", "2027-03-01T07:20")
   tab.click("Save")
   expect column(tab, 4)[0] == "90 min, probably one wait, with 20 min unwatched"
+}
+
+test "a form that was left open doesn't take back another tab's correction" {
+  first = open_logbook()
+  second = open_tab("/?section=logbook")
+  for tab in [first, second] { tab.click(in_row("95 min, to 8:35 AM", "Correct")) }
+  first.type("Arrived at", "2027-03-01T07:20")
+  first.click("Save")
+  second.type("Note", "Windy")
+  second.click("Save")
+  expect column(first, 4)[0] == "90 min, probably one wait, with 20 min unwatched"
+  expect second.has_text(css("dialog .alert"), "has been changed")
+    and second.value("Note") == "Windy"
+}
+
+test "undoing a correction doesn't wipe out a later one" {
+  first = open_logbook()
+  second = open_tab("/?section=logbook")
+  for (tab, field, text) in [(first, "Minutes it played", "2"), (second, "Note", "Rainbow")] {
+    tab.click(in_row("Mar 1, 8:30 AM", "Correct"))
+    tab.type(field, text)
+    tab.click("Save")
+  }
+
+  first.click("Undo")
+  expect (column(first, 3)[0], column(first, 6)[0]) == ("2:05", "Rainbow")
+  expect first.has_text(css(".toasts"), "has been changed")
 }
 
 test "a crossed-out entry stays in the logbook, and can be restored" {
