@@ -190,6 +190,11 @@ pub fn revise(edit notebook: Notebook, now: Minute, id: Int, shown: Entry?, entr
   claim if succeeds { differs_only_in(id, notebook, old notebook) }
   claim if succeeds and not (is_open(shown) and is_open(entry)) { notebook.entry(id) == entry }
 
+  // Nothing is written over unseen. What's crossed out isn't lost, since it can be restored.
+  claim if succeeds and entry is not none {
+    (old notebook).entry(id) == shown or has_only_gone_on(shown, (old notebook).entry(id))
+  }
+
   // A watch that has ended in the meantime isn't opened again, and keeps its end.
   claim if succeeds and is_open(shown) and is_open(entry) {
     is_open(notebook.entry(id)) == is_open((old notebook).entry(id))
@@ -221,6 +226,13 @@ fn rewrite(edit notebook: Notebook, now: Minute, shift: Shift, watch: Watch) {
 }
 
 spec fn is_open(entry: Entry?) -> Bool { entry?.fact is some(:watch(watch)) and watch.is_open }
+
+// An open watch has grown or ended, and all that a person typed into it is as it was.
+spec fn has_only_gone_on(before: Entry?, after: Entry?) -> Bool {
+  (some(was), some(latest)) = (before, after) else return false
+  (:watch(open), :watch(watch)) = (was.fact, latest.fact) else return false
+  open.is_open and (watch.from, latest.observer, latest.note) == (open.from, was.observer, was.note)
+}
 
 // Its volunteer has shown that they're there in the last two hours, and arrived within a day.
 pub spec fn is_live(watch: Watch, now: Minute) -> Bool {
