@@ -48,7 +48,7 @@ Notes stay in the browser, which has room for about 5,000 eruptions. **Download 
 - Proved: a line has at least three timed eruptions on each side, lies halfway between the nearest two, and depends on the lengths alone. An eruption's kind is its side of the line.
 - Only tested: that a line is found at all, and between the right bunches, which is the rule itself. The tests use drawn bunches with strays at both ends, and simulated seasons with late presses and rounded lengths. "Short and long", below, gives its limits.
 
-It's also proved that an eruption is accepted just when it's over and can't be one that's already noted, and that a geyser isn't removed without a yes. That last rests on Stet's experimental model of a page.
+It's also proved that an eruption is accepted just when it's over and can't be one that's already noted, that no correction or Undo writes over a change that it wasn't shown, and that a geyser isn't removed without a yes. That last rests on Stet's experimental model of a page.
 
 The proofs are about the functions in site/src/rules, for calls that return. It's only tested that the page gives them the right notebook and time, saves what they did, and draws what they say. So are the forms and the clock. Nothing can check that a volunteer was really there, or that a backup wasn't edited by hand.
 
@@ -74,6 +74,7 @@ It has three limits.
 - **A window** takes in the middle nine tenths of the last 60 waits of its kind, with a margin that narrows as more are seen. After an untimed eruption, it uses the waits of both kinds.
 - **A live watch** counts up to its volunteer's last press: **Still here**, **End watch**, starting or stopping the stopwatch, or an eruption that's typed in their name. After two silent hours it asks whether they stayed, so a forgotten watch doesn't cover the night. No watch may pass 24 hours.
 - **Correcting a live watch** leaves its end alone, unless it's given another, which ends it. If it has ended in the meantime, neither the correction nor its Undo opens it again. One that's crossed out while it's open is restored open, and of two open watches only the later grows.
+- **A correction or an Undo is refused** if its entry has been corrected, crossed out or restored in the meantime, as from another tab. Crossing out, which is how a new entry is undone, is always allowed, since it can be taken back.
 - **An eruption is refused** if it may be one that's already noted, because the two overlap or are within two minutes.
 - **A gap of more than about 25 waits** gets no count of missed eruptions.
 - **A backup** brings a notebook up to date if it continues it. If the two have gone different ways, both are kept.

@@ -12,6 +12,7 @@ pub fn explain(refusal: Refusal) -> Text {
       "It would still be playing. Give the time when it began, and not when it ended."
     :already_noted(start) => "That may be the eruption that’s already noted at {clock.when_text(start)}. If so, correct that entry in the logbook."
     :watch_too_long => "A watch can’t be longer than 24 hours. Check the dates."
+    :changed_since => "This entry has been changed in the meantime, so it was left as it is. Look at it again in the logbook."
   }
 }
 

@@ -11,7 +11,7 @@ pub data Post { posted_at: Minute, forecast: Forecast }
 // A line says what the entry with this id now is, or with none, that it's crossed out.
 pub data Line { written_at: Minute, id: Int, entry: Entry?, board: Post? }
 
-pub type Refusal = not_yet | still_playing | already_noted(start: Int) | watch_too_long
+pub type Refusal = not_yet | still_playing | already_noted(start: Int) | watch_too_long | changed_since
 
 // A longer watch is almost surely a mistyped date, and would pass off whole nights as watched.
 pub const longest_watch = 24 * 60

@@ -1,7 +1,7 @@
 // A shift is the watch that's going on now. It grows each time that its volunteer shows they're
 // still there, and never by the clock alone, so one that's forgotten doesn't cover the night.
 import ./entries { Entry, Eruption, Minute, Watch }
-import ./notebook { Notebook, longest_watch }
+import ./notebook { Notebook, Refusal, longest_watch }
 
 // After this many minutes with no sign of the volunteer, they're asked whether they stayed.
 const longest_silence = 120
@@ -184,16 +184,16 @@ pub fn note_timed(edit notebook: Notebook, now: Minute, eruption: Eruption, name
 }
 
 // Corrects an entry, or with none crosses it out. `shown` is the entry as it was when the change
-// was drawn up. A watch that was open then may have grown or ended since, and a change that leaves
-// it open has no say in that.
+// was drawn up, and the change is refused if another has come first. A watch that was open then may
+// have grown or ended since, and a change that leaves it open has no say in that.
 pub fn revise(edit notebook: Notebook, now: Minute, id: Int, shown: Entry?, entry: Entry?) {
   claim if succeeds { differs_only_in(id, notebook, old notebook) }
   claim if succeeds and not (is_open(shown) and is_open(entry)) { notebook.entry(id) == entry }
 
   // Nothing is written over unseen. What's crossed out isn't lost, since it can be restored.
-  claim if succeeds and entry is not none {
-    (old notebook).entry(id) == shown or has_only_gone_on(shown, (old notebook).entry(id))
-  }
+  spec is_stale =
+    (old notebook).entry(id) != shown and not has_only_gone_on(shown, (old notebook).entry(id))
+  claim (fails Refusal.changed_since) == (entry is not none and is_stale)
 
   // A watch that has ended in the meantime isn't opened again, and keeps its end.
   claim if succeeds and is_open(shown) and is_open(entry) {
@@ -203,16 +203,30 @@ pub fn revise(edit notebook: Notebook, now: Minute, id: Int, shown: Entry?, entr
       }
   }
 
+  written = entry else return notebook.write(now, id, none)
+  standing = notebook.entries().get(id)
+  if not is_as_shown(standing, shown) { fail Refusal.changed_since }
   if shown?.watch()?.is_open == true
-      and entry is some(written)
       and written.watch() is some(wanted)
-      and wanted.is_open {
-    latest = notebook.entries().get(id)?.watch() else Watch { ..wanted, is_open: false }
+      and wanted.is_open
+      and standing?.watch() is some(latest) {
     watch = Watch { ..latest, from: min(wanted.from, latest.to) }
     notebook.write(now, id, Entry { ..written, fact: :watch(watch) })
   } else {
     notebook.write(now, id, entry)
   }
+}
+
+// An open watch's end moves by itself, so that doesn't count as a change.
+fn is_as_shown(standing: Entry?, shown: Entry?) -> Bool {
+  if shown is some(was)
+      and was.watch() is some(open)
+      and open.is_open
+      and standing?.watch() is some(latest) {
+    return latest.from == open.from and standing == Entry { ..was, fact: :watch(latest) }
+  }
+
+  standing == shown
 }
 
 fn append(edit notebook: Notebook, now: Minute, entry: Entry) -> Int {

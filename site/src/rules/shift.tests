@@ -159,7 +159,7 @@ test "any day of presses leaves the watches that a plain list would have" (
   }
 }
 
-test "a correction can move an open watch's start, and brings back a crossed-out one as ended" {
+test "a correction can move an open watch's start, but not bring back one that was crossed out" {
   var notebook = begun_at(100)
   shown = notebook.entries().get(0)
   corrected = Entry { fact: :watch(Watch { from: 90, to: 100, is_open: true }) }
@@ -167,6 +167,6 @@ test "a correction can move an open watch's start, and brings back a crossed-out
   revise(edit notebook, 131, 0, shown, corrected)
   expect watches(notebook) == [(90, 130)] and current(notebook) is not none
   notebook.write(132, 0, none)
-  revise(edit notebook, 133, 0, shown, corrected)
-  expect watches(notebook) == [(90, 100)] and current(notebook) is none
+  expect revise(edit notebook, 133, 0, corrected, corrected) fails Refusal.changed_since
+  expect watches(notebook).is_empty()
 }
