@@ -1,4 +1,4 @@
-import test_tabs { BrowserTab, css, open_tab, role, wait }
+import test_tabs { BrowserTab, css, in_row, open_tab, role, wait }
 import ./fixtures { beehive, open_with }
 
 with test_tabs
@@ -230,4 +230,21 @@ test "undoing the correction that ended a watch opens it again" {
   expect tab.is_visible("Nobody is on watch")
   tab.click("Undo")
   expect shift_text(tab) == ["Ada is on watch", "Watched from 9:00 AM to 9:00 AM so far."]
+}
+
+test "a watch that's restored during the next one doesn't take over when that ends" {
+  tab = on_watch()
+  tab.click("Logbook")
+  tab.click(in_row("0 min so far", "Cross out"))
+  wait(50m)
+  tab.type("Your name", "Bo")
+  tab.click("Start watching")
+  tab.click("Restore")
+  wait(10m)
+  tab.click("End watch")
+  wait(55m)
+  tab.click("It’s erupting!")
+  expect shift_text(tab)[0] == "Nobody is on watch"
+  expect tab.texts(css("tbody td:nth-child(3)"))[..2]
+    == ["10 min, to 10:00 AM", "0 min, to 9:00 AM"]
 }
