@@ -159,6 +159,33 @@ test "any day of presses leaves the watches that a plain list would have" (
   }
 }
 
+// `rewritten` is a Restore, or an Undo, that writes an entry as some earlier line had it.
+type Edit = arrive | still_here | leave | crossed_out(line: u8) | rewritten(line: u8)
+
+test "whatever is crossed out, restored or undone, only the last watch to begin can be open" (
+  edits: List<Edit>,
+) {
+  var notebook = begun_at(100), now = Minute(100), last_begun = 0
+  for change in edits {
+    now += 5
+    match change {
+      :arrive => {
+        if current(notebook) is none { last_begun = notebook.next_id() }
+        begin(edit notebook, now, "Bo")
+      }
+      :still_here => vouch(edit notebook, now)
+      :leave => end(edit notebook, now)
+      :crossed_out(number) | :rewritten(number) => {
+        line = copy notebook.lines[Int(number) % notebook.lines.size]
+        wanted = if change is :rewritten(_) { line.entry } else { none }
+        revise(edit notebook, now, line.id, notebook.entries().get(line.id), wanted)
+      }
+    }
+
+    expect notebook.entries().all((id, entry) => id == last_begun or entry.watch()?.is_open != true)
+  }
+}
+
 test "a correction can move an open watch's start, but not bring back one that was crossed out" {
   var notebook = begun_at(100)
   shown = notebook.entries().get(0)
