@@ -73,7 +73,7 @@ It has three limits.
 - **A window that has opened stays on the board** until its own eruption is corrected, a later one is noted, or too few waits are left to support it.
 - **A window** takes in the middle nine tenths of the last 60 waits of its kind, with a margin that narrows as more are seen. After an untimed eruption, it uses the waits of both kinds.
 - **A live watch** counts up to its volunteer's last press: **Still here**, **End watch**, starting or stopping the stopwatch, or an eruption that's typed in their name. After two silent hours it asks whether they stayed, so a forgotten watch doesn't cover the night. No watch may pass 24 hours.
-- **Correcting a live watch** leaves its end alone, unless it's given another, which ends it. If it has ended in the meantime, neither the correction nor its Undo opens it again. One that's crossed out while it's open is restored open, and of two open watches only the later grows.
+- **Correcting a live watch** leaves its end alone, unless it's given another, which ends it. If it has ended in the meantime, neither the correction nor its Undo opens it again. One that's crossed out while it's open is restored open, unless another has been started since.
 - **A correction or an Undo is refused** if its entry has been corrected, crossed out or restored in the meantime, as from another tab. Crossing out, which is how a new entry is undone, is always allowed, since it can be taken back.
 - **An eruption is refused** if it may be one that's already noted, because the two overlap or are within two minutes.
 - **A gap of more than about 25 waits** gets no count of missed eruptions.

@@ -8,7 +8,7 @@ const longest_silence = 120
 
 pub data Shift { id: Int, entry: Entry, watch: Watch }
 
-// Restoring a watch that was crossed out can leave two open, and then it's the later that goes on.
+// A notebook that was saved by an earlier version may have two open, and then the later goes on.
 pub fn current(notebook: Notebook) -> Shift? {
   claim if result is some(shift) {
     notebook.entry(shift.id) == shift.entry
@@ -188,7 +188,17 @@ pub fn note_timed(edit notebook: Notebook, now: Minute, eruption: Eruption, name
 // have grown or ended since, and a change that leaves it open has no say in that.
 pub fn revise(edit notebook: Notebook, now: Minute, id: Int, shown: Entry?, entry: Entry?) {
   claim if succeeds { differs_only_in(id, notebook, old notebook) }
-  claim if succeeds and not (is_open(shown) and is_open(entry)) { notebook.entry(id) == entry }
+  claim if succeeds and not is_open(entry) { notebook.entry(id) == entry }
+
+  // An open watch that's brought back is as it was, but has ended if a later one was started.
+  claim if succeeds
+      and not is_open(shown)
+      and entry is some(was)
+      and was.fact is :watch(watch)
+      and watch.is_open {
+    is_last = every line in old notebook.lines { line.id <= id or not is_open(line.entry) }
+    notebook.entry(id) == Entry { ..was, fact: :watch(Watch { ..watch, is_open: is_last }) }
+  }
 
   // Nothing is written over unseen. What's crossed out isn't lost, since it can be restored.
   spec is_stale =
@@ -206,15 +216,22 @@ pub fn revise(edit notebook: Notebook, now: Minute, id: Int, shown: Entry?, entr
   written = entry else return notebook.write(now, id, none)
   standing = notebook.entries().get(id)
   if not is_as_shown(standing, shown) { fail Refusal.changed_since }
-  if shown?.watch()?.is_open == true
-      and written.watch() is some(wanted)
-      and wanted.is_open
+  wanted = written.watch() else return notebook.write(now, id, entry)
+  watch = if wanted.is_open
+      and shown?.watch()?.is_open == true
       and standing?.watch() is some(latest) {
-    watch = Watch { ..latest, from: min(wanted.from, latest.to) }
-    notebook.write(now, id, Entry { ..written, fact: :watch(watch) })
+    Watch { ..latest, from: min(wanted.from, latest.to) }
   } else {
-    notebook.write(now, id, entry)
+    Watch { ..wanted, is_open: wanted.is_open and not is_relieved(id, notebook) }
   }
+
+  notebook.write(now, id, Entry { ..written, fact: :watch(watch) })
+}
+
+// Whether a later watch has been started. The earlier can't be opened again then, or it would take
+// over once the later one's volunteer had left.
+fn is_relieved(id: Int, notebook: Notebook) -> Bool {
+  notebook.lines.any(line => line.id > id and line.entry?.watch()?.is_open == true)
 }
 
 // An open watch's end moves by itself, so that doesn't count as a change.
