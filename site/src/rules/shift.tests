@@ -73,13 +73,14 @@ test "a shift that's kept up stops growing after a day, and can still be ended" 
   expect watches(notebook) == [(100, 1540)] and current(notebook) is none
 }
 
-test "a clock that's set back takes nothing from a shift" {
+test "a clock that's set back takes nothing from a shift, and doesn't keep it from ending" {
   var notebook = begun_at(100)
   vouch(edit notebook, 200)
   vouch(edit notebook, 150)
   saw_eruption(edit notebook, 150, 150)
-  expect end(edit notebook, 150) fails _
-  expect watches(notebook) == [(100, 200)]
+  end(edit notebook, 150)
+  _ = note(edit notebook, 310, seen_by("Ada", 310))
+  expect watches(notebook) == [(100, 200)] and current(notebook) is none
 }
 
 test "of two open watches, only the later grows" {
