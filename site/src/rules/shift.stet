@@ -94,11 +94,8 @@ pub fn end(edit notebook: Notebook, now: Minute) {
     identical(notebook, old notebook)
   }
 
-  // It's refused only if the clock has been set back, or the watch could never have been written.
-  claim if fails {
-    current(old notebook) is some(shift)
-      and (now < shift.watch.to or shift.watch.to - shift.watch.from > 24 * 60)
-  }
+  // A volunteer can always leave, whatever the clock says.
+  claim succeeds
 
   claim covers_no_silence(notebook, old notebook, now)
 
