@@ -29,7 +29,7 @@ Notes stay in the browser, which has room for about 5,000 eruptions. **Download 
 **A live watch counts only time that its volunteer has answered for.**
 - Proved: starting one makes no minute watched. **Still here** and **I never left** carry it on to now, if it began within 24 hours. An eruption since its last press, or **End watch**, does so only if that press was also within two hours. None of these changes any other entry.
 - Proved: an entry in another name doesn't carry a watch on, and nor does **Missed the end**.
-- Proved: a correction that leaves a live watch open doesn't move its end, or open it again if it has ended in the meantime. No watch is accepted that ends in the future or passes 24 hours, and every other is.
+- Proved: a correction that leaves a live watch open doesn't move its end, or open it again if it has ended in the meantime. No new hours are accepted for a watch that end in the future or pass 24 hours, and all others are. A watch can always be ended, even if the clock has been set back.
 - Proved: the board says "Overdue" only if every minute since the window opened was watched, or comes after the last press on a live watch that hasn't lapsed.
 - Only tested: that each button does what its rule says, that the clock alone does nothing, and that an eruption which is refused leaves the watch as it was.
 

@@ -11,7 +11,12 @@ pub data Post { posted_at: Minute, forecast: Forecast }
 // A line says what the entry with this id now is, or with none, that it's crossed out.
 pub data Line { written_at: Minute, id: Int, entry: Entry?, board: Post? }
 
-pub type Refusal = not_yet | still_playing | already_noted(start: Int) | watch_too_long | changed_since
+pub type Refusal =
+  | not_yet
+  | still_playing
+  | already_noted(start: Int)
+  | watch_too_long
+  | changed_since
 
 // A longer watch is almost surely a mistyped date, and would pass off whole nights as watched.
 pub const longest_watch = 24 * 60
@@ -117,15 +122,24 @@ pub fn Notebook.write(edit self, now: Minute, id: Int, entry: Entry?) {
   }
 
   // Nobody can vouch for time that hasn't come yet.
-  claim if succeeds and entry?.fact is some(:watch(watch)) { watch.to <= now }
+  claim every minute: Int {
+    if minute >= now and @is_watched(minute) { (old self).is_watched(minute) }
+  }
 
   // Whatever is allowed is accepted, and anything can be crossed out.
   claim succeeds
     == if entry is some(written) {
       is_allowed(written, revised(old @entries(), id, none).values(), now)
+        or (written.fact, (old self).entry(id)?.fact) is (:watch(watch), some(:watch(was)))
+          and (watch.from, watch.to) == (was.from, was.to)
     }
 
-  if entry is some(written) { check(written, revised(@entries(), id, none).values(), now) }
+  // A watch's hours aren't checked again, so it can still be ended once the clock has been set
+  // back.
+  if entry is some(written) and not has_same_hours(written, @entries().get(id)) {
+    check(written, revised(@entries(), id, none).values(), now)
+  }
+
   fresh = Forecast.of(Evidence.of(revised(@entries(), id, entry).values()))
   @lines.push(Line { written_at: now, id, entry, board: next_board(@board(), fresh, now) })
 }
@@ -185,6 +199,11 @@ fn next_board(board: Post?, fresh: Forecast?, now: Minute) -> Post? {
   }
 
   Post { posted_at: now, forecast }
+}
+
+fn has_same_hours(entry: Entry, before: Entry?) -> Bool {
+  (some(watch), some(was)) = (entry.watch(), before?.watch()) else return false
+  watch.from == was.from and watch.to == was.to
 }
 
 fn check(entry: Entry, others: [Entry], now: Minute) {

@@ -57,6 +57,13 @@ test "nothing can be written about the future" {
   notebook.add(100, watched(50, 100))
 }
 
+test "on a clock that's set back, a watch can keep its hours, but not gain any that are to come" {
+  var notebook = Notebook()
+  notebook.add(200, watched(150, 200))
+  notebook.write(100, 0, Entry { ..watched(150, 200), note: "Windy" })
+  expect notebook.write(100, 0, each(watched(149, 200), watched(150, 201))) fails Refusal.not_yet
+}
+
 test "a watch lasts a day at most" {
   var notebook = Notebook()
   expect notebook.add(2000, watched(0, 1441)) fails Refusal.watch_too_long

@@ -87,8 +87,8 @@ pub fn vouch(edit notebook: Notebook, now: Minute) {
 
 // A shift that has lapsed ends at the last sign of its volunteer.
 pub fn end(edit notebook: Notebook, now: Minute) {
-  claim if succeeds and current(old notebook) is some(shift) {
-    to = if is_live(shift.watch, now) { now } else { shift.watch.to }
+  claim if current(old notebook) is some(shift) {
+    to = if is_live(shift.watch, now) and shift.watch.to < now { now } else { shift.watch.to }
     becomes(shift, Watch { from: shift.watch.from, to, is_open: false }, notebook, old notebook)
   } else {
     identical(notebook, old notebook)
