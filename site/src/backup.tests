@@ -47,6 +47,30 @@ test "copies that have gone different ways are both kept, once" {
   expect tab.texts(css(".headline")) == ["9:46 AM – 9:54 AM"]
 }
 
+test "a copy that was kept is brought up to date by its device's next backup" {
+  tab = open_with(beehive_and_one_at(50))
+  var theirs = beehive_and_one_at(45)
+  open_file(tab, json.encode(park_of(theirs)))
+  add(edit theirs, today(9, 0), [seen(today(8, 55), length: 120)])
+  open_file(tab, json.encode(park_of(theirs)))
+  expect names(tab) == ["Beehive", "Beehive (2)"]
+  tab.click("Beehive (2)")
+  expect tab.texts(css(".headline")) == ["9:51 AM – 9:59 AM"]
+}
+
+test "a backup brings both of two geysers whose watches were started together" {
+  first = open_with(Notebook())
+  first.click("Start watching")
+  first.click("Add a geyser")
+  first.type("Name", "Daisy")
+  first.click("Save")
+  first.click("Start watching")
+  first.click("Download a backup")
+  second = open_tab("/", browser: "phone")
+  open_file(second, first.downloads()[0].text())
+  expect names(second) == ["Old Kettle", "Piper", "Beehive", "Daisy"]
+}
+
 test "a file that isn't a sound backup changes nothing" {
   sound = json.encode(park_of(beehive_and_one_at(50)))
   tab = open_with(beehive())

@@ -1,3 +1,5 @@
+import ./helpers { steady_notebook }
+
 test "a geyser needs a name of its own" {
   var park = Park()
   id = park.add("  Beehive ", Notebook())
@@ -7,6 +9,13 @@ test "a geyser needs a name of its own" {
   park.rename(id, "BeeHive")
   expect park.rename(park.add("Daisy", Notebook()), "beehive") fails NameProblem.taken
   expect park.geysers.map(geyser => geyser.name) == ["BeeHive", "Daisy"]
+}
+
+test "an example's made-up notes don't go into a real geyser of the same name" {
+  var park = Park(), backup = Park()
+  id = park.add("Piper", Notebook())
+  _ = backup.add("Piper", steady_notebook(), is_example: true)
+  expect park.take_in(backup) == ["Piper (2)"] and park.find(id)?.notebook == Notebook()
 }
 
 test "a removed geyser's id isn't given to the next" {
