@@ -1,4 +1,5 @@
-import ./helpers { steady_notebook }
+import ./entries { Entry, Minute }
+import ./helpers { seen, steady_notebook, watched }
 
 test "a geyser needs a name of its own" {
   var park = Park()
@@ -24,4 +25,70 @@ test "a removed geyser's id isn't given to the next" {
   park.remove(removed)
   _ = park.add("Daisy", Notebook())
   expect park.find(removed) is none
+}
+
+type Which = Int where 0 <= it <= 2
+
+// Backups are carried from the field to the office. Hours that are noted for several geysers at
+// once make the same line in each.
+type Event =
+  | hours(at_each: (Bool, Bool, Bool))
+  | seen_in_field(Which)
+  | seen_in_office(Which)
+  | backup
+
+fn write_in(edit park: Park, id: Int, now: Minute, entry: Entry) {
+  edit geyser = park.find(id) else panic("the geyser is there")
+  geyser.notebook.write(now, geyser.notebook.next_id(), entry)
+}
+
+test "backups keep one copy of each geyser up to date, and add another only when two have parted" (
+  events: List<Event>,
+) {
+  names: List<Text> = ["Daisy", "Lion", "Lion Cub"]
+  var field = Park(), office = Park(), now = Minute(1000)
+  ids = names.map(name => field.add(name, Notebook()))
+  _ = office.take_in(field)
+  var copies = copy ids, is_office_ahead = [false; 3], is_field_ahead = [false; 3], count = 3
+  for event in events + [Event.backup] {
+    now += 10
+    match event {
+      :hours((first, second, third)) => for which, is_noted in [first, second, third] {
+        if not is_noted { continue }
+        write_in(edit field, ids[which], now, watched(now - 5, now))
+        is_field_ahead[which] = true
+      }
+      :seen_in_field(which) => {
+        write_in(edit field, ids[which], now, seen(now))
+        is_field_ahead[which] = true
+      }
+      :seen_in_office(which) => {
+        write_in(edit office, copies[which], now, seen(now))
+        is_office_ahead[which] = true
+      }
+      :backup => {
+        _ = office.take_in(field)
+        for which in 0..3 {
+          if not is_field_ahead[which] { continue }
+          if is_office_ahead[which] {
+            count += 1
+            copies[which] = count
+          }
+
+          (is_office_ahead[which], is_field_ahead[which]) = (false, false)
+          expect office.find(copies[which])?.notebook == field.find(ids[which])?.notebook
+        }
+
+        expect office.geysers.size == count
+      }
+    }
+  }
+}
+
+test "a geyser that has been renamed is still known by its eruptions" {
+  var park = Park(), backup = Park(), longer = steady_notebook()
+  longer.write(1700, longer.next_id(), seen(1690))
+  id = park.add("Lion", steady_notebook())
+  _ = backup.add("Beehive", longer)
+  expect park.take_in(backup) == ["Lion"] and park.find(id)?.notebook == longer
 }
