@@ -77,7 +77,7 @@ It has three limits.
 - **A correction or an Undo is refused** if its entry has been corrected, crossed out or restored in the meantime, as from another tab. Crossing out, which is how a new entry is undone, is always allowed, since it can be taken back.
 - **An eruption is refused** if it may be one that's already noted, because the two overlap or are within two minutes.
 - **A gap of more than about 25 waits** gets no count of missed eruptions.
-- **A backup** brings a notebook up to date if it continues it. If the two have gone different ways, both are kept.
+- **A backup** brings a notebook up to date if it continues it. If the two have gone different ways, both are kept. A geyser is known by an eruption that both notebooks have, or else by its name.
 - Times are to the minute, on the device's clock.
 
 ## The code

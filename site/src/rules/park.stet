@@ -58,11 +58,15 @@ pub fn Park.take_in(edit self, backup: Park) -> List<Text> {
 
   var gained = List<Text>()
   for geyser in backup.geysers {
-    if @geysers.any(ours => has_all_of(ours, geyser)) { continue }
-    if @geysers.find_where(ours => ours.name == geyser.name and has_all_of(geyser, ours))
-        is some(index) {
+    if @geysers.any(ours => is_same(ours, geyser) and ours.notebook.continues(geyser.notebook)) {
+      continue
+    }
+
+    if @geysers.find_where(
+      ours => is_same(ours, geyser) and geyser.notebook.continues(ours.notebook)
+    ) is some(index) {
       @geysers[index].notebook = geyser.notebook
-      gained.push(geyser.name)
+      gained.push(@geysers[index].name)
     } else {
       name = @free_name(geyser.name)
       @geysers.push(Geyser {
@@ -93,9 +97,20 @@ spec fn is_among(geyser: Geyser, geysers: [Geyser]) -> Bool {
   }
 }
 
-fn has_all_of(geyser: Geyser, other: Geyser) -> Bool {
-  if other.notebook.lines.is_empty() { return geyser.name == other.name }
-  geyser.notebook.continues(other.notebook)
+// Whether two notebooks, of which one continues the other, are about one geyser. An eruption that
+// they share shows it. Watches don't, since a volunteer can watch two geysers at once.
+fn is_same(ours: Geyser, theirs: Geyser) -> Bool {
+  ours.is_example == theirs.is_example
+    and (is_named_after(ours.name, theirs.name) or has_eruption(ours) and has_eruption(theirs))
+}
+
+fn has_eruption(geyser: Geyser) -> Bool {
+  geyser.notebook.lines.any(line => line.entry?.eruption() is not none)
+}
+
+// It's the original name, or one that `free_name` could have made of it.
+fn is_named_after(name: Str, original: Str) -> Bool {
+  name == original or name.strip_prefix("{original} (")?.strip_suffix(")")?.to_int() is not none
 }
 
 fn Park.free_name(self, wanted: Str) -> Text {
