@@ -48,6 +48,14 @@ test "an eruption that was overdue when the watcher left is put just afterward" 
   expect next_gap([seen(1800), watched(1600, 1720)]).missed() == [1720]
 }
 
+test "a five-minute break hides one eruption at most, though few waits are known" {
+  evidence = Evidence.of(
+    [watched(1000, 1260), watched(1265, 1400)]
+      + [1000, 1030, 1120, 1150, 1400].map(start => seen(Minute(start)))
+  )
+  expect read_all(evidence, Pattern.learn(evidence)).last()?.missed() == [1260]
+}
+
 test "no count is given for a break of days, or before the waits are known" {
   expect next_gap([seen(9000)]).reading == :unknown
   evidence = Evidence.of([seen(100), seen(300)])
