@@ -33,6 +33,9 @@ pub fn read_all(evidence: Evidence, pattern: Pattern) -> List<ReadGap> {
     }
   }
 
+  // Two unseen eruptions are never put much closer together than any that were watched.
+  claim every read in result { is_spaced_like(read.missed(), pattern.waits) }
+
   gaps.all(evidence).map(gap => ReadGap {
     gap,
     unwatched_minutes: spans.unwatched(gap.widest(), evidence.watches).sum(part => part.minutes()),
@@ -71,6 +74,13 @@ fn read_gap(gap: Gap, watches: [Span], pattern: Pattern) -> Reading {
 
 spec fn is_hidden(minute: Int, gap: Gap, watches: [Span]) -> Bool {
   not covers(watches, minute) and gap.before.latest() < minute < gap.after.earliest()
+}
+
+spec fn is_spaced_like(minutes: [Int], waits: [Gap]) -> Bool {
+  every index in 1..minutes.size {
+    apart = minutes[index] - minutes[index - 1]
+    any wait in waits { 4 * apart >= 3 * (wait.after.start - wait.before.start) }
+  }
 }
 
 // The waits that wouldn't be a surprise, which is a little more than a posted window allows.
