@@ -34,7 +34,7 @@ Notes stay in the browser, which has room for about 5,000 eruptions. **Download 
 - Only tested: that each button does what its rule says, that the clock alone does nothing, and that an eruption which is refused leaves the watch as it was.
 
 **A missed eruption is inferred only within unwatched time.**
-- Proved: each inferred eruption is inside its gap, at a minute that no watch covers. A window always counts from the last eruption that was seen, and never from an inferred one.
+- Proved: each inferred eruption is inside its gap, at a minute that no watch covers. Two in a gap are at least three quarters of the shortest certain wait apart. A window always counts from the last eruption that was seen, and never from an inferred one.
 - Only tested: that missed eruptions are found at all, and that their number and times are sensible.
 
 **Past predictions are scored using only the entries that existed when they were made.**

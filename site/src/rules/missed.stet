@@ -49,22 +49,26 @@ fn read_gap(gap: Gap, watches: [Span], pattern: Pattern) -> Reading {
     not minutes.is_empty() and every minute in minutes { is_hidden(minute, gap, watches) }
   }
 
+  claim if result is :hides(minutes) { is_spaced_like(minutes, pattern.waits) }
+
   if gap.is_watched(watches) {
     return if gap.is_rough() { :rough } else { :certain }
   }
 
   later = pattern.rhythm(:unsorted) else return :unknown
   first = pattern.rhythm(pattern.kind_of(gap.before)) else later
-  if gap.after.earliest() - gap.before.latest() < believable(first).to { return :probably_single }
+  quickest = pattern.waits.map(wait => wait.minutes()).min() else panic("a rhythm has waits")
+  (first_wait, later_wait) = (believable(first, quickest), believable(later, quickest))
+  if gap.after.earliest() - gap.before.latest() < first_wait.to { return :probably_single }
 
   (rest, average) = (gap.minutes() - first.usual, pattern.average_wait())
   if rest > most_missed * average { return :unknown }
 
   // The count that best suits the gap's length is tried first.
-  chances = find_chances(gap, watches, believable(first), believable(later))
+  chances = find_chances(gap, watches, first_wait, later_wait)
   counts = List.filled_by(chances.size, index => index + 1)
   for count in counts.sorted_by(count => (rest - count * average).abs()) {
-    if trace_back(chances[..count], gap, first.usual, believable(later)) is some(minutes) {
+    if trace_back(chances[..count], gap, first.usual, later_wait) is some(minutes) {
       return :hides(minutes)
     }
   }
@@ -83,9 +87,13 @@ spec fn is_spaced_like(minutes: [Int], waits: [Gap]) -> Bool {
   }
 }
 
-// The waits that wouldn't be a surprise, which is a little more than a posted window allows.
-fn believable(rhythm: Rhythm) -> Span {
-  Span { from: rhythm.shortest * 9 / 10, to: rhythm.longest * 11 / 10 + 1 }
+// The waits that wouldn't be a surprise, which is a little more than a posted window allows. While
+// few are known, a window's margin can reach down to nothing, so the quickest sets a floor.
+fn believable(rhythm: Rhythm, quickest: Int) -> Span {
+  Span {
+    from: max(rhythm.shortest * 9 / 10, (3 * quickest).ceil_div(4)),
+    to: rhythm.longest * 11 / 10 + 1,
+  }
 }
 
 // The minutes at which the first unseen eruption could have come, then the second, and so on. Each
@@ -124,9 +132,16 @@ fn trace_back(chances: [List<Span>], gap: Gap, usual_first_wait: Int, wait: Span
     }
   }
 
+  claim if result is some(minutes) {
+    every index in 1..minutes.size { minutes[index] - minutes[index - 1] >= wait.from }
+  }
+
   first_due = gap.before.start + usual_first_wait
   var minutes = List<Int>(), next = gap.after.start, leeway: Int = gap.after.give_or_take
   for index, chance in reverse chances {
+    invariant if minutes.first() is some(minute) { next == minute and leeway == 0 }
+    invariant every at in 1..minutes.size { minutes[at] - minutes[at - 1] >= wait.from }
+
     allowed = Span { from: next - leeway - wait.to + 1, to: next + leeway - wait.from + 1 }
     ideal = first_due + (next - first_due) * index / (index + 1)
     (next, leeway) = (try spans.nearest(ideal, chance, allowed), 0)
