@@ -48,6 +48,13 @@ test "an eruption that was overdue when the watcher left is put just afterward" 
   expect next_gap([seen(1800), watched(1600, 1720)]).missed() == [1720]
 }
 
+test "a long wait that was watched doesn't empty the night beside it" {
+  evening = [watched(1600, 1610), watched(1615, 1720)]
+  expect next_gap(evening + [seen(2065)]).missed() == [1720, 1795, 1870, 1945, 2020]
+  expect next_gap([watched(1945, 2065), seen(2065)]).missed() == [1690, 1765, 1840, 1915]
+  expect next_gap([watched(1790, 1910), seen(2100)]).missed() == [1690, 1765, 1910, 1985]
+}
+
 test "a five-minute break hides one eruption at most, though few waits are known" {
   evidence = Evidence.of(
     [watched(1000, 1260), watched(1265, 1400)]
