@@ -81,3 +81,19 @@ test "missed eruptions are in order, and a believable wait apart" (
   times = next_gap(watches + [seen(end)]).missed() + [end]
   for index in 1..times.size { expect 44 <= times[index] - times[index - 1] <= 111 }
 }
+
+test "whatever else was watched, twice the longest wait never goes unwatched and hides nothing" (
+  length: Offset,
+  visits: List<(Offset, u8)>,
+) {
+  end = Minute(1800 + length)
+  watches = visits.map(((at, minutes)) => Span { from: 1600 + at, to: 1600 + at + minutes })
+  missed = next_gap(watches.map(span => watched(Minute(span.from), Minute(span.to))) + [seen(end)])
+    .missed()
+  var empty_minutes = 0
+  for minute in 1601..end {
+    is_empty = not covers(watches, minute) and not missed.has(minute)
+    empty_minutes = if is_empty { empty_minutes + 1 } else { 0 }
+    expect empty_minutes < 2 * 92
+  }
+}
