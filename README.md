@@ -76,6 +76,7 @@ It has three limits.
 - **Correcting a live watch** leaves its end alone, unless it's given another, which ends it. If it has ended in the meantime, neither the correction nor its Undo opens it again. One that's crossed out while it's open is restored open, unless another has been started since.
 - **A correction or an Undo is refused** if its entry has been corrected, crossed out or restored in the meantime, as from another tab. Crossing out, which is how a new entry is undone, is always allowed, since it can be taken back.
 - **An eruption is refused** if it may be one that's already noted, because the two overlap or are within two minutes.
+- **Missed eruptions are put a believable wait apart.** Where that can't be done, as beside an unusually long wait that was watched, each unwatched stretch of two waits or more is still given its eruptions.
 - **A gap of more than about 25 waits** gets no count of missed eruptions.
 - **A backup** brings a notebook up to date if it continues it. If the two have gone different ways, both are kept. A geyser is known by an eruption that both notebooks have, or else by its name.
 - Times are to the minute, on the device's clock.

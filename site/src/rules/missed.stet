@@ -73,7 +73,51 @@ fn read_gap(gap: Gap, watches: [Span], pattern: Pattern) -> Reading {
     }
   }
 
-  :unexplained
+  // No run of believable waits fits, as when a watcher sat through an unusually long one.
+  minutes = fill_long_holes(gap, watches, first.usual, average, later_wait.from)
+  if minutes.is_empty() { :unexplained } else { :hides(minutes) }
+}
+
+// Unwatched time that's two waits long hides eruptions, whatever happened on either side of it.
+// They're put an average wait apart, and one that's overdue comes as soon as nobody is looking.
+fn fill_long_holes(
+  gap: Gap,
+  watches: [Span],
+  usual_first_wait: Int,
+  average: Int,
+  shortest: Int,
+) -> List<Int> {
+  require shortest >= 1
+  claim every minute in result { is_hidden(minute, gap, watches) }
+  claim every index in 1..result.size { result[index] - result[index - 1] >= shortest }
+
+  var minutes = List<Int>(), due = gap.before.start + usual_first_wait
+  holes = spans.unwatched(inside_of(gap), watches)
+  for hole in holes {
+    invariant every minute in minutes { is_hidden(minute, gap, watches) }
+    invariant every at in 1..minutes.size { minutes[at] - minutes[at - 1] >= shortest }
+    invariant if minutes.last() is some(last) { last + shortest <= due }
+
+    if hole.minutes() < 2 * max(usual_first_wait, average) { continue }
+    due = max(due, hole.from)
+    while due < hole.to and due + shortest <= gap.after.start {
+      invariant hole.from <= due
+      invariant every minute in minutes { is_hidden(minute, gap, watches) }
+      invariant every at in 1..minutes.size { minutes[at] - minutes[at - 1] >= shortest }
+      invariant if minutes.last() is some(last) { last + shortest <= due }
+
+      prove covers(holes, due)
+      minutes.push(due)
+      due += max(average, shortest)
+    }
+  }
+
+  minutes
+}
+
+// The minutes that are certainly between the gap's two eruptions.
+fn inside_of(gap: Gap) -> Span {
+  Span { from: gap.before.latest() + 1, to: gap.after.earliest() }
 }
 
 spec fn is_hidden(minute: Int, gap: Gap, watches: [Span]) -> Bool {
@@ -105,7 +149,7 @@ fn find_chances(gap: Gap, watches: [Span], first_wait: Span, later_wait: Span) -
     }
   }
 
-  inside = Span { from: gap.before.latest() + 1, to: gap.after.earliest() }
+  inside = inside_of(gap)
   holes = spans.unwatched(inside, watches)
 
   // If it was overdue when the last watcher left, it most likely played soon afterward.

@@ -71,7 +71,24 @@ test "no count is given for a break of days, or before the waits are known" {
 
 type Offset = Int where 0 <= it <= 700
 
-test "missed eruptions are in order, and a believable wait apart" (
+// Whether unseen eruptions could lead from minute 1600 to `end` by believable waits. One that's
+// overdue when the first watcher leaves may come in the next 27 minutes.
+fn can_be_filled(end: Int, watches: [Span]) -> Bool {
+  var chances = List<Int>(), first_unwatched: Int? = none
+  for minute in 1601..end {
+    if covers(watches, minute) { continue }
+    left_at = first_unwatched else minute
+    first_unwatched = left_at
+    could_be_first = 1677 <= minute < max(1704, left_at + 27)
+    if could_be_first or chances.any(before => 44 <= minute - before <= 111) {
+      chances.push(minute)
+    }
+  }
+
+  chances.any(last => 44 <= end - last <= 111)
+}
+
+test "missed eruptions are in order, and a believable wait apart wherever they can be" (
   length: Offset,
   visits: List<(Offset, u8)>,
 ) {
@@ -79,7 +96,11 @@ test "missed eruptions are in order, and a believable wait apart" (
   watches =
     visits.map(((at, minutes)) => watched(Minute(1600 + at), Minute(1600 + at + minutes / 4)))
   times = next_gap(watches + [seen(end)]).missed() + [end]
-  for index in 1..times.size { expect 44 <= times[index] - times[index - 1] <= 111 }
+  waits = List.filled_by(times.size - 1, index => times[index + 1] - times[index])
+  expect waits.all(wait => wait >= 44)
+  if can_be_filled(end, Evidence.of(watches).watches) {
+    expect not waits.is_empty() and waits.all(wait => wait <= 111)
+  }
 }
 
 test "whatever else was watched, twice the longest wait never goes unwatched and hides nothing" (
