@@ -113,6 +113,30 @@ test "a forgotten stopwatch doesn't tell visitors all day that it's erupting" {
   expect headline(sign) == "No window just now"
 }
 
+test "a stopwatch that once ran all night doesn't keep the next forgotten one on the sign" {
+  evening = open_with(beehive())
+  evening.click("It’s erupting!")
+  evening.close()
+  wait(22h)
+  morning = open_tab("/")
+  morning.click("It has stopped")
+  wait(5m)
+  morning.click("It’s erupting!")
+  morning.close()
+  wait(40h)
+  expect headline(open_tab("/?as_sign=true")) == "No window just now"
+}
+
+test "the board doesn't say that it hasn't played, while the stopwatch says that it has" {
+  tab = on_watch()
+  wait(58m)
+  tab.click("It’s erupting!")
+  wait(61m)
+  expect headline(tab) == "No window just now"
+  tab.click("False alarm")
+  expect headline(tab) == "Overdue"
+}
+
 test "time passing, a reload and a correction don't make a watch grow" {
   tab = on_watch()
   wait(30m)
