@@ -37,6 +37,11 @@ pub fn Outlook.at(now: Minute, notebook: Notebook, playing_since: Int?) -> Outlo
     }
   }
 
+  // They're never told that while the stopwatch is timing a later eruption.
+  claim if result is :overdue(post) and playing_since is some(since) {
+    since <= post.forecast.after.start
+  }
+
   evidence = notebook.evidence()
   if playing_since is some(since) and now - since <= longest_play(evidence) {
     return :playing(since)
