@@ -30,7 +30,7 @@ Notes stay in the browser, which has room for about 5,000 eruptions. **Download 
 - Proved: starting one makes no minute watched. **Still here** and **I never left** carry it on to now, if it began within 24 hours. An eruption since its last press, or **End watch**, does so only if that press was also within two hours. None of these changes any other entry.
 - Proved: an entry in another name doesn't carry a watch on, and nor does **Missed the end**.
 - Proved: a correction that leaves a live watch open doesn't move its end, or open it again if it has ended in the meantime. No new hours are accepted for a watch that end in the future or pass 24 hours, and all others are. A watch can always be ended, even if the clock has been set back.
-- Proved: the board says "Overdue" only if every minute since the window opened was watched, or comes after the last press on a live watch that hasn't lapsed.
+- Proved: the board says "Overdue" only if every minute since the window opened was watched, or comes after the last press on a live watch that hasn't lapsed. It never does while the stopwatch is timing a later eruption.
 - Only tested: that each button does what its rule says, that the clock alone does nothing, and that an eruption which is refused leaves the watch as it was.
 
 **A missed eruption is inferred only within unwatched time.**
@@ -73,6 +73,7 @@ It has three limits.
 - **A window that has opened stays on the board** until its own eruption is corrected, a later one is noted, or too few waits are left to support it.
 - **A window** takes in the middle nine tenths of the last 60 waits of its kind, with a margin that narrows as more are seen. After an untimed eruption, it uses the waits of both kinds.
 - **A live watch** counts up to its volunteer's last press: **Still here**, **End watch**, starting or stopping the stopwatch, or an eruption that's typed in their name. After two silent hours it asks whether they stayed, so a forgotten watch doesn't cover the night. No watch may pass 24 hours.
+- **A stopwatch is taken to be forgotten** after an hour, or twice the geyser's third longest eruption if that's more. The board then stops saying "Erupting now". Its eruption isn't an entry until it's stopped, so until then it isn't learned from or scored.
 - **Correcting a live watch** leaves its end alone, unless it's given another, which ends it. If it has ended in the meantime, neither the correction nor its Undo opens it again. One that's crossed out while it's open is restored open, unless another has been started since.
 - **A correction or an Undo is refused** if its entry has been corrected, crossed out or restored in the meantime, as from another tab. Crossing out, which is how a new entry is undone, is always allowed, since it can be taken back.
 - **An eruption is refused** if it may be one that's already noted, because the two overlap or are within two minutes.

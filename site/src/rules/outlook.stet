@@ -27,19 +27,18 @@ pub fn Outlook.at(now: Minute, notebook: Notebook, playing_since: Int?) -> Outlo
     :blank | :learning(_, _) => notebook.board() is none
   }
 
-  // They're told that it hasn't played yet just when somebody would have seen it.
+  // They're told that it hasn't played yet just when somebody would have seen it, and nobody has
+  // started the stopwatch for it.
   claim if result is :overdue(post) | :lost(post) {
-    (result is :overdue(_)) == every minute in post.forecast.window.opens..now {
+    is_untimed = if playing_since is some(since) { since <= post.forecast.after.start }
+    is_watched = every minute in post.forecast.window.opens..now {
       notebook.is_watched(minute)
         or shift.current(notebook) is some(on_duty)
           and shift.is_live(on_duty.watch, now)
           and on_duty.watch.to <= minute
     }
-  }
 
-  // They're never told that while the stopwatch is timing a later eruption.
-  claim if result is :overdue(post) and playing_since is some(since) {
-    since <= post.forecast.after.start
+    (result is :overdue(_)) == (is_watched and is_untimed)
   }
 
   evidence = notebook.evidence()
@@ -57,6 +56,7 @@ pub fn Outlook.at(now: Minute, notebook: Notebook, playing_since: Int?) -> Outlo
   window = post.forecast.window
   if now < window.opens { return :upcoming(post) }
   if now <= window.closes { return :open(post) }
+  if playing_since is some(since) and since > post.forecast.after.start { return :lost(post) }
 
   // For the board alone, a volunteer who is on shift is taken to be there still.
   var watches = copy evidence.watches
@@ -68,8 +68,10 @@ pub fn Outlook.at(now: Minute, notebook: Notebook, playing_since: Int?) -> Outlo
   if spans.is_watched(since_opening, watches) { :overdue(post) } else { :lost(post) }
 }
 
-// A stopwatch that has run for more minutes than this has probably been forgotten.
+// A stopwatch that has run for more minutes than this has probably been forgotten. It goes by the
+// third longest eruption, since a longer one may be a stopwatch that was forgotten before.
 fn longest_play(evidence: Evidence) -> Int {
-  seconds: Int = evidence.eruptions.filter_map(eruption => eruption.length).max() else 0
+  lengths = evidence.eruptions.filter_map(eruption => eruption.length).sorted()
+  seconds: Int = lengths.get(lengths.size - 3) else 0
   max(2 * seconds / 60, 60)
 }
