@@ -1,4 +1,4 @@
-import test_tabs { BrowserTab, css }
+import test_tabs { BrowserTab, css, role }
 import ./fixtures { add, beehive, open_with, today, yesterday }
 import ./rules/helpers { seen, watched }
 import ./rules/notebook { Notebook }
@@ -28,6 +28,14 @@ test "marks and watches are drawn at their time of day" {
   expect style_of(tab, "Watched from 8:00 AM to 6:00 PM") == "left: 33.33%; width: 41.66%;"
   expect style_of(tab, "A certain wait of 58 min") == "left: 35.34%;"
   expect tab.attribute(css(".to-come"), "style") == "left: 37.5%;"
+}
+
+test "the keyboard can find out when a day's eruptions were missed" {
+  tab = open_with(beehive())
+  tab.focus(role(:tab, "Days"))
+  for _ in 0..3 { tab.press("tab") }
+  expect tab.texts(role(:tooltip))
+    == ["Probably missed at about 7:30 PM, 8:46 PM, 10:02 PM, and 11:18 PM"]
 }
 
 test "an approximate time is drawn as wide as it could be" {
