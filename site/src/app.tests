@@ -25,6 +25,27 @@ test "every section fits a phone" {
   }
 }
 
+test "every time that a chart gives under the pointer can be had from the keyboard too" {
+  set_time_limit(120s)
+  tab = open_with(beehive(), "/?section=logbook")
+  var tables = tab.screen()
+  tab.click("Next page")
+  tables += tab.screen()
+  tab.click("Score")
+  tables += tab.screen()
+  tab.click(each("Days", "Waits", "Score"))
+  var times_given = 0
+  for minute in 0..24 * 60 {
+    time = "{(minute / 60 + 11) % 12 + 1}:{(minute % 60).zero_pad(2)} {if minute < 720 { "AM" } else { "PM" }}"
+    tip = "[data-tip*='{time}']"
+    if tab.count(css(tip)) == 0 { continue }
+    times_given += 1
+    expect tables.contains(time) or tab.count(css("[tabindex='0']{tip}")) > 0
+  }
+
+  expect times_given > 0
+}
+
 data Pages { lines: List<Line> }
 Pages is Json
 
