@@ -95,7 +95,11 @@ view Day(span: Span, study: Study, missed: List<Int>) {
     <div class="date">
       <strong>"{clock.weekday_text(span.from)}, {clock.date_text(span.from)}"</strong>
       <small>
-        "{@seen.size} seen" if not @unseen.is_empty() { ", {@unseen.size} missed" }
+        "{@seen.size} seen"
+        if not @unseen.is_empty() {
+          // One stop for the keyboard gives the whole day's times.
+          ", " <span tabindex="0" data-tip={missed_text(@unseen)}>"{@unseen.size} missed"</span>
+        }
       </small>
     </div>
     <div class="track">
@@ -117,7 +121,7 @@ view Day(span: Span, study: Study, missed: List<Int>) {
         <Seen eruption={eruption} kind={study.pattern.kind_of(eruption)}/>
       }
       for minute in @unseen {
-        tip = "Probably missed at about {clock.time_text(minute)}"
+        tip = missed_text([minute])
         <div
           class="mark missed"
           role="img"
@@ -128,6 +132,10 @@ view Day(span: Span, study: Study, missed: List<Int>) {
       }
     </div>
   </div>
+}
+
+fn missed_text(minutes: [Int]) -> Text {
+  "Probably missed at about {locale.list(minutes.map(clock.time_text))}"
 }
 
 fn left(minute: Int) -> F64 { whole_day.at(clock.minute_of_day(minute)) }
