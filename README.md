@@ -7,6 +7,14 @@ It's a web page with no server, written in Stet, whose pages are experimental. I
     stet run --watch    # serves it at http://127.0.0.1:8080, and needs Node 22.15 or later
     stet release        # writes the site to site/dist, to be served from the top of a site
 
+## Questions for the owner
+
+1. **Should a live watch trust two silent hours?** The page can't tell who presses a button. If Ada leaves at 9:02 without ending her watch, and Bo presses **It’s erupting!** at 10:58, all that time counts as watched. At a geyser that waits an hour, that teaches a "certain" wait of 118 minutes, and a young notebook's window goes from 8 minutes wide to 108. This can break the first rule below. The alternative is to ask "Were you here all along?" whenever a silence is longer than the shortest wait, which costs a press on most waits.
+2. **May a later entry change a verdict?** A window is frozen, but what happened is judged by today's entries. So crossing out a watch takes a miss off the score, and so does crossing out the window's own eruption and typing it in again a minute later. Correcting that eruption while the window is open can post a second window, and one eruption can then be a hit for both. The alternative is to freeze each verdict once it's settled, typing mistakes and all, and to score one window for each eruption.
+3. **Should lengths have to be timed to the second?** Twenty of 1:00, thirty of 3:00 and thirty of 4:00 put the line at 3:30, so the short ones share a window with half of the long ones. "Short and long" has the other limits. The alternatives are to require seconds, or to let the waits help to place the line.
+4. **Should "Overdue" need a watcher since the last eruption?** It needs one only since the window opened, so the board can say that "it hasn’t played yet" after an early eruption that nobody saw. The alternative shows "No window just now" to more visitors.
+5. **Should the forms ask about the hour that repeats when the clocks go back?** A time that's typed in it is taken as the first of the two, so a watch that began in the second gains an hour. The form does show how long the watch is.
+
 ## Using it
 
 A first visit has two made-up geysers to play with. Add your own with **+**.
@@ -26,29 +34,29 @@ Notes stay in the browser, which has room for about 5,000 eruptions. **Download 
 - Proved: a new window is exactly the range of the last 60 certain waits after its kind of eruption. Its best guess is the middle one. Each end is one of them, with a twentieth beyond it, plus the margin and any give or take. There's a window to post just when there are three such waits.
 - Only tested: that about nine in ten new waits fall in that range.
 
-**A live watch counts only time that its volunteer has answered for.**
+**A live watch grows only by a press, and covers two silent hours at most unless someone says that they stayed.**
 - Proved: starting one makes no minute watched. **Still here** and **I never left** carry it on to now, if it began within 24 hours. An eruption since its last press, or **End watch**, does so only if that press was also within two hours. None of these changes any other entry.
 - Proved: an entry in another name doesn't carry a watch on, and nor does **Missed the end**.
-- Proved: a correction that leaves a live watch open doesn't move its end, or open it again if it has ended in the meantime. No new hours are accepted for a watch that end in the future or pass 24 hours, and all others are. A watch can always be ended, even if the clock has been set back.
+- Proved: a correction that leaves a live watch open doesn't move its end, or open it again if it has ended in the meantime. A watch's new hours are accepted just when they're past, and no more than 24. A watch can always be ended, even if the clock has been set back.
 - Proved: the board says "Overdue" only if every minute since the window opened was watched, or comes after the last press on a live watch that hasn't lapsed. It never does while the stopwatch is timing a later eruption.
 - Only tested: that each button does what its rule says, that the clock alone does nothing, and that an eruption which is refused leaves the watch as it was.
 
 **A missed eruption is inferred only within unwatched time.**
 - Proved: each inferred eruption is inside its gap, at a minute that no watch covers. Two in a gap are at least three quarters of the shortest certain wait apart. A window always counts from the last eruption that was seen, and never from an inferred one.
-- Only tested: that missed eruptions are found at all, and that their number and times are sensible.
+- Only tested: that missed eruptions are found at all, that no long unwatched stretch is left empty, and that their number and times are sensible.
 
 **Past predictions are scored using only the entries that existed when they were made.**
 - Proved: a notebook's lines are only ever added to, and a correction is a new line. A new window is worked out from just the entries that stand at that moment, and is saved on its line. Opening a backup loses no line, from either side.
 - Proved: each window that went up before it opened is on the scorecard once, as its line has it.
 - Proved: a hit means that the very next eruption after the window's own came after it went up, was watched for all the way, and certainly fell inside it. "Early" means the same of one that was certainly before it opened. "Late" means that it was watched from its own eruption to its end, and none came. All three count from the time that the window gave for its own eruption, even if that's been corrected since.
 - Proved: whenever one of those is certain, the window gets that verdict, unless it was replaced before it opened. That leaves out a window whose own eruption has since been corrected to a later time, which is only tested.
-- Only tested: which reason is given for any other window that isn't scored, and the totals.
+- Only tested: which reason is given for any other window that isn't scored, the totals, and which geyser a backup's lines go to.
 
 **A few odd lengths never make a geyser's ordinary short and long eruptions count as one kind.**
 - Proved: a line has at least three timed eruptions on each side, lies halfway between the nearest two, and depends on the lengths alone. An eruption's kind is its side of the line.
 - Only tested: that a line is found at all, and between the right bunches, which is the rule itself. The tests use drawn bunches with strays at both ends, and simulated seasons with late presses and rounded lengths. "Short and long", below, gives its limits.
 
-It's also proved that an eruption is accepted just when it's over and can't be one that's already noted, that no correction or Undo writes over a change that it wasn't shown, and that a geyser isn't removed without a yes. That last rests on Stet's experimental model of a page.
+It's also proved that an eruption is accepted just when it's over and can't be one that's already noted, that a correction, or its Undo, never writes over a change that it wasn't shown, and that a geyser isn't removed without a yes. That last rests on Stet's experimental model of a page.
 
 The proofs are about the functions in site/src/rules, for calls that return. It's only tested that the page gives them the right notebook and time, saves what they did, and draws what they say. So are the forms and the clock. Nothing can check that a volunteer was really there, or that a backup wasn't edited by hand.
 
@@ -70,7 +78,7 @@ It has three limits.
 - **What happened is judged by today's entries.** The third rule is taken to freeze the window, since the eruption that settles it can only be entered later. So correcting that eruption can change a verdict, but never the window.
 - **A window is scored** only if it went up before it opened, and someone watched from the previous eruption until it was settled. It isn't scored if an approximate time straddles its edge, or if a correction replaced it before it opened.
 - **A window is out of date,** and isn't scored, if another eruption turns out to have come before it went up, or if it went up on a clock that was set back to before its own eruption. Correcting its own eruption's time doesn't make that another, unless it's moved to after the window went up.
-- **A window that has opened stays on the board** until its own eruption is corrected, a later one is noted, or too few waits are left to support it.
+- **A window that has opened stays on the board** until its own eruption is corrected, a later one is noted, or too few waits are left to support it. One that went up only after it had opened follows the entries.
 - **A window** takes in the middle nine tenths of the last 60 waits of its kind, with a margin that narrows as more are seen. After an untimed eruption, it uses the waits of both kinds.
 - **A live watch** counts up to its volunteer's last press: **Still here**, **End watch**, starting or stopping the stopwatch, or an eruption that's typed in their name. After two silent hours it asks whether they stayed, so a forgotten watch doesn't cover the night. No watch may pass 24 hours.
 - **A stopwatch is taken to be forgotten** after an hour, or twice the geyser's third longest eruption if that's more. The board then stops saying "Erupting now". Its eruption isn't an entry until it's stopped, so until then it isn't learned from or scored.
