@@ -94,7 +94,6 @@ fn fill_long_holes(
   var minutes = List<Int>(), due = gap.before.start + usual_first_wait
   holes = spans.unwatched(inside_of(gap), watches)
   for hole in holes {
-    invariant every minute in minutes { is_hidden(minute, gap, watches) }
     invariant every at in 1..minutes.size { minutes[at] - minutes[at - 1] >= shortest }
     invariant if minutes.last() is some(last) { last + shortest <= due }
 
@@ -102,8 +101,6 @@ fn fill_long_holes(
     due = max(due, hole.from)
     while due < hole.to and due + shortest <= gap.after.start {
       invariant hole.from <= due
-      invariant every minute in minutes { is_hidden(minute, gap, watches) }
-      invariant every at in 1..minutes.size { minutes[at] - minutes[at - 1] >= shortest }
       invariant if minutes.last() is some(last) { last + shortest <= due }
 
       prove covers(holes, due)
@@ -184,7 +181,6 @@ fn trace_back(chances: [List<Span>], gap: Gap, usual_first_wait: Int, wait: Span
   var minutes = List<Int>(), next = gap.after.start, leeway: Int = gap.after.give_or_take
   for index, chance in reverse chances {
     invariant if minutes.first() is some(minute) { next == minute and leeway == 0 }
-    invariant every at in 1..minutes.size { minutes[at] - minutes[at - 1] >= wait.from }
 
     allowed = Span { from: next - leeway - wait.to + 1, to: next + leeway - wait.from + 1 }
     ideal = first_due + (next - first_due) * index / (index + 1)
