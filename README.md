@@ -9,7 +9,7 @@ It's a web page with no server, written in Stet, whose pages are experimental. I
 
 ## Questions for the owner
 
-1. **Should a live watch trust two silent hours?** The page can't tell who presses a button. If Ada leaves at 9:02 without ending her watch, and Bo presses **It’s erupting!** at 10:58, all that time counts as watched. At a geyser that waits an hour, that teaches a "certain" wait of 118 minutes, and a young notebook's window goes from 8 minutes wide to 108. This can break the first rule below. The alternative is to ask "Were you here all along?" whenever a silence is longer than the shortest wait, which costs a press on most waits.
+1. **Should a live watch trust two silent hours?** The page can't tell who presses a button. If Ada times an eruption at 9:00 and leaves without ending her watch, and Bo presses **It’s erupting!** at 10:58, all that time counts as watched. At a geyser that waits an hour, that teaches a "certain" wait of 118 minutes, and a young notebook's window goes from 8 minutes wide to 108. This can break the first rule below. The alternative is to ask "Were you here all along?" whenever a silence is longer than the shortest wait, which costs a press on most waits.
 2. **May a later entry change a verdict?** A window is frozen, but what happened is judged by today's entries. So crossing out a watch takes a miss off the score, and so does crossing out the window's own eruption and typing it in again a minute later. Correcting that eruption while the window is open can post a second window, and one eruption can then be a hit for both. The alternative is to freeze each verdict once it's settled, typing mistakes and all, and to score one window for each eruption.
 3. **Should lengths have to be timed to the second?** Twenty of 1:00, thirty of 3:00 and thirty of 4:00 put the line at 3:30, so the short ones share a window with half of the long ones. "Short and long" has the other limits. The alternatives are to require seconds, or to let the waits help to place the line.
 4. **Should "Overdue" need a watcher since the last eruption?** It needs one only since the window opened, so the board can say that "it hasn’t played yet" after an early eruption that nobody saw. The alternative shows "No window just now" to more visitors.
