@@ -1,7 +1,7 @@
 // Notebooks for the page tests, with figures that are easy to work out by hand. A test's clock
 // starts at 9:00 AM on March 1, 2027, in UTC.
 import json
-import test_tabs { BrowserTab, open_blank_tab }
+import test_tabs { BrowserTab, css, in_row, open_blank_tab, wait }
 import ./rules/entries { Entry, Minute }
 import ./rules/helpers { seen, watched }
 import ./rules/notebook { Notebook }
@@ -53,4 +53,47 @@ pub fn open_with(notebook: Notebook, address: Str = "/", zone: Str = "UTC") -> B
   tab.visit(address)
   tab.store(:unsent, "park", json.encode(park_of(notebook)))
   tab
+}
+
+// Opens a notebook at 9:02 AM whose geyser was watched from 5:00 until then, and last played at
+// 9:00. Its waits are 58, 62, 60 and 60 minutes, so the board says 9:56 to 10:04.
+pub fn open_hourly() -> BrowserTab {
+  var notebook = Notebook()
+  starts = [today(5, 0), today(5, 58), today(7, 0), today(8, 0), today(9, 0)]
+  add(edit notebook, today(9, 2), [watched(today(5, 0), today(9, 2))])
+  add(edit notebook, today(9, 2), starts.map(start => seen(start, length: 120)))
+  tab = open_with(notebook)
+  wait_until(9, 2)
+  tab
+}
+
+pub fn wait_until(hour: Int, minute: Int) {
+  wait(1m * (today(hour, minute) - Clock.now().ms() / 60_000))
+}
+
+pub fn start_watching(tab: BrowserTab, name: Str) {
+  tab.type("Your name", name)
+  tab.click("Start watching")
+}
+
+// The eruption begins at this time, and plays for two minutes.
+pub fn time_eruption(tab: BrowserTab, hour: Int, minute: Int) {
+  wait_until(hour, minute)
+  tab.click("It’s erupting!")
+  wait(2m)
+  tab.click("It has stopped")
+}
+
+// Moves the hourly geyser's last eruption from 9:00 to 9:02, which posts 9:58 to 10:06.
+pub fn correct_last_eruption(tab: BrowserTab) {
+  tab.click("Logbook")
+  tab.click(in_row("Mar 1, 9:00 AM", "Correct"))
+  tab.type("Began at", "2027-03-01T09:02")
+  tab.click("Save")
+}
+
+// Each window's result, from the oldest to the newest.
+pub fn results(tab: BrowserTab) -> List<Text> {
+  tab.click("Score")
+  tab.texts(css("tbody .badge")).reversed()
 }
