@@ -99,6 +99,13 @@ pub fn end(edit notebook: Notebook, now: Minute) {
 
   claim covers_no_silence(notebook, old notebook, now)
 
+  // Whoever ends a watch that has been silent since the window opened may have only just come.
+  claim if current(old notebook) is some(shift)
+      and (old notebook).board() is some(post)
+      and shift.watch.to < post.forecast.window.opens <= now {
+    gains_only(notebook, old notebook, now, now)
+  }
+
   shift = current(notebook) else return
   to = if shift.has_lapsed(now) { shift.watch.to } else { max(now, shift.watch.to) }
   rewrite(edit notebook, now, shift, Watch { from: shift.watch.from, to })
@@ -289,12 +296,25 @@ spec fn gains_only(after: Notebook, before: Notebook, from: Int, to: Int) -> Boo
   }
 }
 
-// A minute becomes watched only if it lies between a press on an open watch and this one, and the
-// two are within two hours. So a watch that was forgotten never covers the night.
+// A minute becomes watched only if it lies between a press on an open watch and this one, the two
+// are within two hours, and no window came and went between them. So a watch that was forgotten
+// never covers the night, or an eruption that was due.
 spec fn covers_no_silence(after: Notebook, before: Notebook, now: Minute) -> Bool {
-  if current(before) is some(shift) and now - shift.watch.to <= 120 {
+  if current(before) is some(shift)
+      and now - shift.watch.to <= 120
+      and not has_window_passed(before, shift.watch.to, now) {
     gains_only(after, before, shift.watch.to, now)
   } else {
     gains_only(after, before, now, now)
+  }
+}
+
+// A window that opened after `since` was on the board when it closed.
+spec fn has_window_passed(notebook: Notebook, since: Int, now: Minute) -> Bool {
+  any number, line in notebook.lines {
+    line.board?.forecast.window is some(window)
+      and since < window.opens
+      and window.closes < now
+      and window.closes < (notebook.lines.get(number + 1)?.written_at else now)
   }
 }

@@ -1,4 +1,5 @@
-import ./helpers { seen }
+import ./forecast { Window }
+import ./helpers { seen, steady_notebook }
 
 fn seen_by(observer: Str, start: Minute) -> Entry { Entry { ..seen(start), observer } }
 
@@ -93,9 +94,13 @@ test "of two open watches, only the later grows" {
   expect watches(notebook).sorted() == [(100, 100), (120, 140)]
 }
 
+// After an eruption of the steady geyser, the middle three end in or beside its windows.
 table Pause  | minutes: Int {
   no_time    | 0
   a_moment   | 5
+  an_hour    | 56
+  a_wait     | 82
+  a_bit_more | 91
   two_hours  | 120
   just_over  | 121
   half_a_day | 720
@@ -107,17 +112,39 @@ type Press =
   | leave
   | erupting
   | noted(minutes_ago: Pause, is_own: Bool)
-  | stopped(saw_the_end: Bool)
+  | stopped(minutes_ago: Pause, saw_the_end: Bool)
+
+fn on_board(notebook: Notebook) -> List<Window> {
+  if notebook.board() is some(post) { [post.forecast.window] } else { [] }
+}
+
+fn is_silent_through(windows: [Window], last_sign: Int, now: Int) -> Bool {
+  windows.any(window => last_sign < window.opens and window.closes < now)
+}
+
+// The window that this eruption posts by itself, if it's accepted.
+fn posted_by(entry: Entry, notebook: Notebook, now: Minute) -> List<Window>? {
+  var changed = copy notebook
+  changed.write(now, changed.next_id(), entry) catch _ { return none }
+  on_board(changed)
+}
 
 test "any day of presses leaves the watches that a plain list would have" (
+  has_window: Bool,
   presses: List<(Pause, Press)>,
 ) {
-  var notebook = Notebook(), now = Minute(1000), model = List<(Int, Int)>(), is_open = false
-  for (pause, press) in presses {
+  var notebook = if has_window { steady_notebook() } else { Notebook() }
+  var now = Minute(1604), model = watches(notebook), is_open = false
+
+  // These windows have left the board, either once they had closed or for a later eruption.
+  var gone = List<Window>()
+  for (pause, press) in [(Pause.no_time, Press.arrive)] + presses {
     now += pause.minutes
     (arrived, last_sign) = model.last() else (0, 0)
+    (board, windows) = (notebook.board(), gone + on_board(notebook))
     may_grow = is_open and now - arrived <= 1440
-    is_there = may_grow and now - last_sign <= 120
+    is_there =
+      may_grow and now - last_sign <= 120 and not is_silent_through(windows, last_sign, now)
     grows = match press {
       :arrive => {
         begin(edit notebook, now, "Ada")
@@ -132,27 +159,32 @@ test "any day of presses leaves the watches that a plain list would have" (
       :leave => {
         end(edit notebook, now)
         is_open = false
-        is_there
+        is_there and not windows.any(window => last_sign < window.opens <= now)
       }
       :erupting => {
         saw_eruption(edit notebook, now, now)
         is_there
       }
-      :noted(ago, is_own) => {
-        // As on the page, a change that's refused isn't kept.
-        var changed = copy notebook
-        entry = seen_by(if is_own { "Ada" } else { "Bo" }, now - ago.minutes)
-        _ = note(edit changed, now, entry) catch _ { continue }
-        notebook = changed
-        is_there and is_own and now - ago.minutes >= last_sign
+      :noted(ago, is_sign) | :stopped(ago, is_sign) => {
+        start = now - ago.minutes
+        is_timed = press is :stopped(_, true)
+        eruption = Eruption { start, length: if is_timed { 30 } else { none } }
+        entry = Entry { fact: :eruption(eruption), observer: if is_sign { "Ada" } else { "Bo" } }
+        next = posted_by(entry, notebook, now) else continue
+        _ = if press is :noted(_, _) {
+          note(edit notebook, now, entry)
+        } else {
+          note_timed(edit notebook, now, eruption, "Bo")
+        }
+
+        is_there and is_sign and start >= last_sign and not is_silent_through(next, last_sign, now)
       }
-      :stopped(saw_the_end) => {
-        var changed = copy notebook
-        eruption = Eruption { start: now, length: if saw_the_end { 30 } else { none } }
-        _ = note_timed(edit changed, now, eruption, "Bo") catch _ { continue }
-        notebook = changed
-        is_there and saw_the_end
-      }
+    }
+
+    if board is some(post) {
+      window = post.forecast.window
+      is_over = notebook.board()?.forecast.after != post.forecast.after
+      if window.closes < now or (window.opens <= now and is_over) { gone.push(window) }
     }
 
     if grows { model[model.size - 1] = (arrived, now) }
