@@ -9,7 +9,6 @@ It's a web page with no server, written in Stet, whose pages are experimental. I
 
 ## Questions for the owner
 
-1. **Should a live watch trust two silent hours?** The page can't tell who presses a button. If Ada times an eruption at 9:00 and leaves without ending her watch, and Bo presses **It’s erupting!** at 10:58, all that time counts as watched. At a geyser that waits an hour, that teaches a "certain" wait of 118 minutes, and a young notebook's window goes from 8 minutes wide to 108. This can break the first rule below. The alternative is to ask "Were you here all along?" whenever a silence is longer than the shortest wait, which costs a press on most waits.
 2. **May a later entry change a verdict?** A window is frozen, but what happened is judged by today's entries. So crossing out a watch takes a miss off the score, and so does crossing out the window's own eruption and typing it in again a minute later. Correcting that eruption while the window is open can post a second window, and one eruption can then be a hit for both. The alternative is to freeze each verdict once it's settled, typing mistakes and all, and to score one window for each eruption.
 3. **Should lengths have to be timed to the second?** Twenty of 1:00, thirty of 3:00 and thirty of 4:00 put the line at 3:30, so the short ones share a window with half of the long ones. "Short and long" has the other limits. The alternatives are to require seconds, or to let the waits help to place the line.
 4. **Should "Overdue" need a watcher since the last eruption?** It needs one only since the window opened, so the board can say that "it hasn’t played yet" after an early eruption that nobody saw. The alternative shows "No window just now" to more visitors.
@@ -34,12 +33,13 @@ Notes stay in the browser, which has room for about 5,000 eruptions. **Download 
 - Proved: a new window is exactly the range of the last 60 certain waits after its kind of eruption. Its best guess is the middle one. Each end is one of them, with a twentieth beyond it, plus the margin and any give or take. There's a window to post just when there are three such waits.
 - Only tested: that about nine in ten new waits fall in that range.
 
-**A live watch grows only by a press, and covers two silent hours at most unless someone says that they stayed.**
-- Proved: starting one makes no minute watched. **Still here** and **I never left** carry it on to now, if it began within 24 hours. An eruption since its last press, or **End watch**, does so only if that press was also within two hours. None of these changes any other entry.
+**A live watch grows only by a press. Unless someone says that they stayed, it never covers a window that passed in silence, or more than two silent hours.**
+- Proved: starting one makes no minute watched. **Still here** and **I never left** carry it on to now, if it began within 24 hours. An eruption since its last press, or **End watch**, does so only if that press was also within two hours, and no window that opened after it has closed on the board. **End watch** doesn't once the board's window has opened in silence, either. None of these changes any other entry.
+- Proved: a watch that has lapsed stays so whatever is written later, until its end is moved or the clock is set back.
 - Proved: an entry in another name doesn't carry a watch on, and nor does **Missed the end**.
 - Proved: a correction that leaves a live watch open doesn't move its end, or open it again if it has ended in the meantime. A watch's new hours are accepted just when they're past, and no more than 24. A watch can always be ended, even if the clock has been set back.
 - Proved: the board says "Overdue" only if every minute since the window opened was watched, or comes after the last press on a live watch that hasn't lapsed. It never does while the stopwatch is timing a later eruption.
-- Only tested: that each button does what its rule says, that the clock alone does nothing, and that an eruption which is refused leaves the watch as it was.
+- Only tested: that each button does what its rule says, that the desk asks, that the clock alone does nothing, and that an eruption which is refused leaves the watch as it was. So is what happens to a window that leaves the board before it closes, or that goes up after it has. "Live watches", below, gives what the rule misses.
 
 **A missed eruption is inferred only within unwatched time.**
 - Proved: each inferred eruption is inside its gap, at a minute that no watch covers. Two in a gap are at least three quarters of the shortest certain wait apart. A window always counts from the last eruption that was seen, and never from an inferred one.
@@ -59,6 +59,23 @@ Notes stay in the browser, which has room for about 5,000 eruptions. **Download 
 It's also proved that an eruption is accepted just when it's over and can't be one that's already noted, that a correction, or its Undo, never writes over a change that it wasn't shown, and that a geyser isn't removed without a yes. That last rests on Stet's experimental model of a page.
 
 The proofs are about the functions in site/src/rules, for calls that return. It's only tested that the page gives them the right notebook and time, saves what they did, and draws what they say. So are the forms and the clock. Nothing can check that a volunteer was really there, or that a backup wasn't edited by hand.
+
+## Live watches
+
+A live watch counts up to its last press: **Start watching**, **Still here**, **End watch**, starting or stopping the stopwatch, or an eruption that's typed in its volunteer's name. A correction isn't a press.
+
+- **It lapses** when the window on the board closes with no press since it opened, or after two silent hours. No watch may pass 24 hours.
+- **The desk then asks** whether they stayed, and goes on asking until someone answers, even if another window goes up. Eruptions are still noted meanwhile, and don't carry the watch on.
+- **End watch asks too,** if the window has opened with no press since. **I never left** then ends the watch now, and **End it there** ends it at its last press.
+- **A window that has opened still counts** if somebody else's entry brings it down, such as the eruption that it was for. If its own eruption is corrected, the corrected window counts in its place.
+- **A window that goes up after it has closed counts too.** So stopping a stopwatch that was left running through the next window doesn't carry the watch on.
+- **The stopwatch isn't a press while it runs.** If an early eruption plays right through its window, the desk asks.
+
+The page can't know who is there, so it still misses these. Each can teach a false wait, which correcting the watch's hours in the **Logbook** puts right.
+- **Someone leaves after a press in the window.** If Ada presses **Still here** as it opens and then goes, the next person's press within two hours carries her watch on.
+- **Someone else presses before the window closes.** Bo's **It’s erupting!** or **Still here** is taken for Ada's, and so is his **End watch** before it opens. An eruption that came while nobody was there goes unnoticed.
+- **There's no window on the board,** as before three waits are known, or after an eruption that hasn't been noted yet. Only the two hours apply then. A window that goes up later takes no hours from a watch.
+- **An answer is believed,** whoever gives it. So are hours that are typed in, and those that were saved before this rule.
 
 ## Short and long
 
@@ -80,7 +97,6 @@ It has three limits.
 - **A window is out of date,** and isn't scored, if another eruption turns out to have come before it went up, or if it went up on a clock that was set back to before its own eruption. Correcting its own eruption's time doesn't make that another, unless it's moved to after the window went up.
 - **A window that has opened stays on the board** until its own eruption is corrected, a later one is noted, or too few waits are left to support it. One that went up only after it had opened follows the entries.
 - **A window** takes in the middle nine tenths of the last 60 waits of its kind, with a margin that narrows as more are seen. After an untimed eruption, it uses the waits of both kinds.
-- **A live watch** counts up to its volunteer's last press: **Still here**, **End watch**, starting or stopping the stopwatch, or an eruption that's typed in their name. After two silent hours it asks whether they stayed, so a forgotten watch doesn't cover the night. No watch may pass 24 hours.
 - **A stopwatch is taken to be forgotten** after an hour, or twice the geyser's third longest eruption if that's more. The board then stops saying "Erupting now". Its eruption isn't an entry until it's stopped, so until then it isn't learned from or scored.
 - **Correcting a live watch** leaves its end alone, unless it's given another, which ends it. If it has ended in the meantime, neither the correction nor its Undo opens it again. One that's crossed out while it's open is restored open, unless another has been started since.
 - **A correction or an Undo is refused** if its entry has been corrected, crossed out or restored in the meantime, as from another tab. Crossing out, which is how a new entry is undone, is always allowed, since it can be taken back.

@@ -3,6 +3,7 @@ import icons { Icon }
 import ./clock
 import ./forms { EruptionForm, WatchForm }
 import ./notices
+import ./rules/entries { Watch }
 import ./rules/park { Geyser }
 import ./rules/shift { Shift }
 import ./saved
@@ -12,11 +13,7 @@ pub view Desk(geyser: Geyser) {
   <section class="panel desk" aria-label="Field desk">
     <div class="shift" tabindex="-1">
       if shift.current(geyser.notebook) is some(on_duty) {
-        if on_duty.has_lapsed(clock.now) {
-          <LapsedShift geyser_id={geyser.id} on_duty={on_duty}/>
-        } else {
-          <LiveShift geyser_id={geyser.id} on_duty={on_duty}/>
-        }
+        <OpenShift geyser={geyser} on_duty={on_duty}/>
       } else {
         <NoShift geyser_id={geyser.id}/>
       }
@@ -70,7 +67,33 @@ fn who(on_duty: Shift) -> Text {
   if on_duty.entry.observer.is_blank() { "Someone" } else { on_duty.entry.observer }
 }
 
-view LiveShift(geyser_id: Int, on_duty: Shift) {
+view OpenShift(geyser: Geyser, on_duty: Shift) {
+  // The watch as it was when End watch had to ask, so that any press since drops the question.
+  var asked_about: Watch? = none
+  live is_ending = @asked_about == on_duty.watch and on_duty.is_in_doubt(geyser.notebook, clock.now)
+  live has_lapsed = on_duty.has_lapsed(geyser.notebook, clock.now)
+
+  fn end() {
+    if on_duty.is_in_doubt(geyser.notebook, clock.read()) {
+      @asked_about = on_duty.watch
+    } else {
+      saved.end_shift(geyser.id) catch e { notices.show_refusal(e) }
+    }
+  }
+
+  if @has_lapsed or @is_ending {
+    <Question
+      geyser_id={geyser.id}
+      on_duty={on_duty}
+      has_lapsed={@has_lapsed}
+      is_ending={@is_ending}
+    />
+  } else {
+    <LiveShift geyser_id={geyser.id} on_duty={on_duty} on.end={end()}/>
+  }
+}
+
+view LiveShift(geyser_id: Int, on_duty: Shift, on.end) {
   <h2 class="status success">"{who(on_duty)} is on watch"</h2>
   <p class="muted">
     "Watched from {clock.when_text(on_duty.watch.from)} to {clock.when_text(on_duty.watch.to)} so far."
@@ -79,18 +102,26 @@ view LiveShift(geyser_id: Int, on_duty: Shift) {
     <button on.click={saved.vouch(geyser_id) catch e { notices.show_refusal(e) }}>
       "Still here"
     </button>
-    <button on.click={saved.end_shift(geyser_id) catch e { notices.show_refusal(e) }}>
-      "End watch"
-    </button>
+    <button on.click={on.end()}>"End watch"</button>
   </div>
 }
 
-view LapsedShift(geyser_id: Int, on_duty: Shift) {
-  <h2 class="status warning">"{who(on_duty)} left a watch open"</h2>
+// It isn't a dialog, since the geyser may play while it's being asked.
+view Question(geyser_id: Int, on_duty: Shift, has_lapsed: Bool, is_ending: Bool) {
+  fn stayed() {
+    if is_ending { saved.vouch_and_end_shift(geyser_id) } else { saved.vouch(geyser_id) }
+  }
+
+  <h2 class="status warning">
+    if has_lapsed { "{who(on_duty)} left a watch open" } else { "{who(on_duty)} may have left" }
+  </h2>
   <p class="muted">"Nothing after {clock.when_text(on_duty.watch.to)} counts as watched yet."</p>
+  if is_ending {
+    <p class="muted">"Did they stay? Either answer ends the watch."</p>
+  }
   <div class="buttons">
     if on_duty.can_reach(clock.now) {
-      <button on.click={saved.vouch(geyser_id) catch e { notices.show_refusal(e) }}>
+      <button on.click={stayed() catch e { notices.show_refusal(e) }}>
         "I never left"
       </button>
     }

@@ -1,5 +1,6 @@
 import test_tabs { BrowserTab, css, in_row, open_tab, role, wait }
-import ./fixtures { beehive, open_with }
+import ./fixtures { beehive, open_with, start_watching }
+import ./rules/notebook { Notebook }
 
 with test_tabs
 
@@ -7,12 +8,16 @@ fn headline(tab: BrowserTab) -> Text { tab.texts(css(".headline"))[0] }
 
 fn shift_text(tab: BrowserTab) -> List<Text> { tab.texts(css(".shift h2, .shift p")) }
 
-fn on_watch() -> BrowserTab {
-  tab = open_with(beehive())
-  tab.type("Your name", "Ada")
-  tab.click("Start watching")
+fn on_watch_with(notebook: Notebook) -> BrowserTab {
+  tab = open_with(notebook)
+  start_watching(tab, "Ada")
   tab
 }
+
+fn on_watch() -> BrowserTab { on_watch_with(beehive()) }
+
+// With no window on the board, only two hours of silence make a watch lapse.
+fn on_watch_without_window() -> BrowserTab { on_watch_with(Notebook()) }
 
 test "timing a short eruption posts the short wait, and extends the watch" {
   tab = on_watch()
@@ -70,7 +75,9 @@ test "timing one eruption twice is refused, and the stopwatch is left to cancel"
 
 test "the board says overdue while someone is there to know it" {
   tab = on_watch()
-  wait(65m)
+  wait(56m)
+  tab.click("Still here")
+  wait(9m)
   expect headline(tab) == "Overdue"
   tab.click("End watch")
   wait(1m)
@@ -154,7 +161,7 @@ test "starting the stopwatch is a sign of the volunteer, but not once their watc
     (120m, "Watched from 9:00 AM to 11:00 AM so far."),
     (121m, "Nothing after 9:00 AM counts as watched yet."),
   )
-  tab = on_watch()
+  tab = on_watch_without_window()
   wait(silence)
   tab.click("It’s erupting!")
   expect shift_text(tab)[1] == shown
@@ -171,7 +178,7 @@ test "a stopwatch that's stopped the next morning doesn't make the night watched
 }
 
 test "somebody else's eruption doesn't carry on the watch of a volunteer who may have left" {
-  tab = on_watch()
+  tab = on_watch_without_window()
   wait(115m)
   tab.click("Add an eruption")
   tab.type("Began at", "2027-03-01T09:10")
@@ -181,7 +188,7 @@ test "somebody else's eruption doesn't carry on the watch of a volunteer who may
 }
 
 test "missing the end of an eruption doesn't make the time since it began watched" {
-  tab = on_watch()
+  tab = on_watch_without_window()
   wait(5m)
   tab.click("It’s erupting!")
   wait(115m)
@@ -266,6 +273,7 @@ test "a watch that's restored during the next one doesn't take over when that en
   tab.click("Restore")
   wait(10m)
   tab.click("End watch")
+  tab.click("I never left")
   wait(55m)
   tab.click("It’s erupting!")
   expect shift_text(tab)[0] == "Nobody is on watch"

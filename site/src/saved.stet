@@ -62,6 +62,13 @@ pub fn end_shift(geyser_id: Int) {
   _ = change_geyser(geyser_id, (geyser, now) => shift.end(edit geyser.notebook, now))
 }
 
+pub fn vouch_and_end_shift(geyser_id: Int) {
+  _ = change_geyser(geyser_id, (geyser, now) => {
+    shift.vouch(edit geyser.notebook, now)
+    shift.end(edit geyser.notebook, now)
+  })
+}
+
 // Writes a new entry, and returns its id.
 pub fn note(geyser_id: Int, entry: Entry) -> Int? {
   change_geyser(geyser_id, (geyser, now) => shift.note(edit geyser.notebook, now, entry))

@@ -76,6 +76,8 @@ test "whoever ends a silent watch during the window can end it at its last press
   tab = on_watch()
   wait_until(10, 2)
   tab.click("End watch")
+  expect desk(tab)
+    == ["Ada may have left", lapsed[1], "Did they stay? Either answer ends the watch."]
   expect hours(tab) == "0 min so far"
   tab.click("End it there")
   expect hours(tab) == "0 min, to 9:02 AM"

@@ -34,7 +34,7 @@ pub fn Outlook.at(now: Minute, notebook: Notebook, playing_since: Int?) -> Outlo
     is_watched = every minute in post.forecast.window.opens..now {
       notebook.is_watched(minute)
         or shift.current(notebook) is some(on_duty)
-          and shift.is_live(on_duty.watch, now)
+          and shift.is_live(on_duty.watch, notebook, now)
           and on_duty.watch.to <= minute
     }
 
@@ -60,7 +60,7 @@ pub fn Outlook.at(now: Minute, notebook: Notebook, playing_since: Int?) -> Outlo
 
   // For the board alone, a volunteer who is on shift is taken to be there still.
   var watches = copy evidence.watches
-  if shift.current(notebook) is some(on_duty) and not on_duty.has_lapsed(now) {
+  if shift.current(notebook) is some(on_duty) and not on_duty.has_lapsed(notebook, now) {
     watches.push(Span { from: on_duty.watch.to, to: now })
   }
 

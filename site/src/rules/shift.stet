@@ -1,7 +1,8 @@
 // A shift is the watch that's going on now. It grows each time that its volunteer shows they're
 // still there, and never by the clock alone, so one that's forgotten doesn't cover the night.
 import ./entries { Entry, Eruption, Minute, Watch }
-import ./notebook { Notebook, Refusal, longest_watch }
+import ./forecast { Window }
+import ./notebook { Line, Notebook, Refusal, longest_watch }
 
 // After this many minutes with no sign of the volunteer, they're asked whether they stayed.
 const longest_silence = 120
@@ -43,10 +44,43 @@ pub fn Shift.can_reach(self, now: Minute) -> Bool {
   now - @watch.from <= longest_watch
 }
 
-pub fn Shift.has_lapsed(self, now: Minute) -> Bool {
-  claim result == not is_live(@watch, now)
+pub fn Shift.has_lapsed(self, notebook: Notebook, now: Minute) -> Bool {
+  claim result == not is_live(@watch, notebook, now)
 
-  now - @watch.to > longest_silence or not @can_reach(now)
+  now - @watch.to > longest_silence
+    or not @can_reach(now)
+    or @silent_windows(notebook).any(window => window.closes < now)
+}
+
+// Whether it takes somebody's word to end the shift now, and not at its last press. Once a window
+// has opened in silence, the geyser may have played before whoever is ending it came.
+pub fn Shift.is_in_doubt(self, notebook: Notebook, now: Minute) -> Bool {
+  claim result == not is_beyond_doubt(@watch, notebook, now)
+
+  @has_lapsed(notebook, now) or @silent_windows(notebook).any(window => window.opens <= now)
+}
+
+fn Shift.silent_windows(self, notebook: Notebook) -> List<Window> {
+  lines = notebook.lines
+  windows = List.filled_by(lines.size, number => window_after(@watch.to, number, lines))
+  windows.filter_map(window => window)
+}
+
+// The window on the line `number`, if it opens after the minute `press` and the next line didn't
+// take it back. It's read from the lines, so a later window can't undo a lapse.
+fn window_after(press: Minute, number: Int, lines: [Line]) -> Window? {
+  forecast = (try lines[number].board).forecast
+  window = forecast.window
+  if window.opens <= press { return none }
+  next = lines.get(number + 1) else return window
+  if window.closes < next.written_at { return window }
+
+  // One that has opened is still its wait's window when somebody else's entry brings it down,
+  // though not when the wait is given another, or its own eruption is corrected.
+  is_taken_back = next.written_at < window.opens
+    or next.board?.forecast.after == forecast.after
+    or lines[..=number].any(line => line.id == next.id and line.entry?.eruption() == forecast.after)
+  if is_taken_back { none } else { window }
 }
 
 pub fn begin(edit notebook: Notebook, now: Minute, observer: Str) {
@@ -85,10 +119,11 @@ pub fn vouch(edit notebook: Notebook, now: Minute) {
   }
 }
 
-// A shift that has lapsed ends at the last sign of its volunteer.
+// A shift that's in doubt ends at the last sign of its volunteer.
 pub fn end(edit notebook: Notebook, now: Minute) {
   claim if current(old notebook) is some(shift) {
-    to = if is_live(shift.watch, now) and shift.watch.to < now { now } else { shift.watch.to }
+    is_sure = is_beyond_doubt(shift.watch, old notebook, now)
+    to = if is_sure and shift.watch.to < now { now } else { shift.watch.to }
     becomes(shift, Watch { from: shift.watch.from, to, is_open: false }, notebook, old notebook)
   } else {
     identical(notebook, old notebook)
@@ -107,14 +142,15 @@ pub fn end(edit notebook: Notebook, now: Minute) {
   }
 
   shift = current(notebook) else return
-  to = if shift.has_lapsed(now) { shift.watch.to } else { max(now, shift.watch.to) }
+  to = if shift.is_in_doubt(notebook, now) { shift.watch.to } else { max(now, shift.watch.to) }
   rewrite(edit notebook, now, shift, Watch { from: shift.watch.from, to })
 }
 
 // Seeing an eruption shows that the volunteer is still there, unless their shift has lapsed.
 pub fn saw_eruption(edit notebook: Notebook, now: Minute, start: Minute) {
   claim succeeds
-  claim if current(old notebook) is some(shift) and is_sign_of(shift.watch, start, now) {
+  claim if current(old notebook) is some(shift)
+      and is_sign_of(shift.watch, start, old notebook, now) {
     becomes(shift, Watch { ..shift.watch, to: now }, notebook, old notebook)
   } else {
     identical(notebook, old notebook)
@@ -123,7 +159,7 @@ pub fn saw_eruption(edit notebook: Notebook, now: Minute, start: Minute) {
   claim covers_no_silence(notebook, old notebook, now)
 
   shift = current(notebook) else return
-  if start >= shift.watch.to and not shift.has_lapsed(now) { vouch(edit notebook, now) }
+  if start >= shift.watch.to and not shift.has_lapsed(notebook, now) { vouch(edit notebook, now) }
 }
 
 // Writes a new entry, and returns its id.
@@ -150,20 +186,27 @@ pub fn note(edit notebook: Notebook, now: Minute, entry: Entry) -> Int {
   }
 
   // Only an eruption in the volunteer's name, since their last press, makes their watch grow.
+  // It may lapse instead, by the window that the eruption posts.
   claim if succeeds {
     if entry.fact is :eruption(eruption)
         and current(old notebook) is some(shift)
         and shift.entry.observer == entry.observer
-        and is_sign_of(shift.watch, eruption.start, now) {
+        and is_sign_of(shift.watch, eruption.start, old notebook, now) {
       shift.id == result
         or notebook.entry(shift.id)?.fact == :watch(Watch { ..shift.watch, to: now })
+        or differs_only_in(result, notebook, old notebook)
+          and not is_live(shift.watch, notebook, now)
     } else {
       differs_only_in(result, notebook, old notebook)
     }
   }
 
   // The watch comes first, so that the eruption's window has learned from the wait that just ended.
-  if entry.eruption() is some(eruption) and current(notebook)?.entry.observer == entry.observer {
+  if entry.eruption() is some(eruption)
+      and current(notebook) is some(shift)
+      and shift.entry.observer == entry.observer
+      and shift.watch.to < now
+      and not shift.would_lapse_by(entry, notebook, now) {
     saw_eruption(edit notebook, now, eruption.start)
   }
 
@@ -250,6 +293,14 @@ fn is_as_shown(standing: Entry?, shown: Entry?) -> Bool {
   standing == shown
 }
 
+// An eruption can be noted so late that its own window has already passed in silence, as when the
+// next volunteer finds the stopwatch running.
+fn Shift.would_lapse_by(self, entry: Entry, notebook: Notebook, now: Minute) -> Bool {
+  var trial = copy notebook
+  _ = append(edit trial, now, entry)
+  @has_lapsed(trial, now)
+}
+
 fn append(edit notebook: Notebook, now: Minute, entry: Entry) -> Int {
   id = notebook.next_id()
   notebook.write(now, id, entry)
@@ -269,14 +320,42 @@ spec fn has_only_gone_on(before: Entry?, after: Entry?) -> Bool {
   open.is_open and (watch.from, latest.observer, latest.note) == (open.from, was.observer, was.note)
 }
 
-// Its volunteer has shown that they're there in the last two hours, and arrived within a day.
-pub spec fn is_live(watch: Watch, now: Minute) -> Bool {
-  now <= watch.to + 2 * 60 and now <= watch.from + 24 * 60
+// Its volunteer has shown that they're there in the last two hours, and arrived within a day. No
+// window has opened and closed since.
+pub spec fn is_live(watch: Watch, notebook: Notebook, now: Minute) -> Bool {
+  now <= watch.to + 2 * 60
+    and now <= watch.from + 24 * 60
+    and every number in 0..notebook.lines.size {
+      if window_after(watch.to, number, notebook.lines) is some(window) { now <= window.closes }
+    }
+}
+
+// Nor has one opened.
+spec fn is_beyond_doubt(watch: Watch, notebook: Notebook, now: Minute) -> Bool {
+  is_live(watch, notebook, now) and every number in 0..notebook.lines.size {
+    if window_after(watch.to, number, notebook.lines) is some(window) { now < window.opens }
+  }
+}
+
+// Whatever is written later, a watch stays lapsed until its end is moved.
+pub proof fn stays_lapsed(
+  watch: Watch,
+  before: Notebook,
+  now: Minute,
+  after: Notebook,
+  later: Minute,
+) {
+  require notebook.begins_with(after.lines, before.lines) and now <= later
+  require every number in before.lines.size..after.lines.size {
+    now <= after.lines[number].written_at
+  }
+
+  claim is_live(watch, before, now) or not is_live(watch, after, later)
 }
 
 // An eruption at `start` shows that the volunteer has been there until now.
-spec fn is_sign_of(watch: Watch, start: Minute, now: Minute) -> Bool {
-  is_live(watch, now) and watch.to <= start and watch.to < now
+spec fn is_sign_of(watch: Watch, start: Minute, notebook: Notebook, now: Minute) -> Bool {
+  is_live(watch, notebook, now) and watch.to <= start and watch.to < now
 }
 
 spec fn differs_only_in(id: Int, after: Notebook, before: Notebook) -> Bool {

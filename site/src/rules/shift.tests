@@ -33,7 +33,8 @@ test "a shift that was forgotten doesn't cover the night" {
 
 test "a shift lapses after two hours, but its volunteer can say that they stayed" {
   var notebook = begun_at(100)
-  expect current(notebook)?.has_lapsed(220) == false and current(notebook)?.has_lapsed(221) == true
+  expect current(notebook)?.has_lapsed(notebook, 220) == false
+    and current(notebook)?.has_lapsed(notebook, 221) == true
   vouch(edit notebook, 400)
   expect watches(notebook) == [(100, 400)]
   vouch(edit notebook, 1541)
