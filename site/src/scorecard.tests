@@ -1,5 +1,8 @@
 import test_tabs { BrowserTab, css }
-import ./fixtures { add, beehive, open_with, today, yesterday }
+import ./fixtures {
+  add, beehive, correct_last_eruption, open_hourly, open_with, results, start_watching,
+  time_eruption, today, wait_until, yesterday,
+}
 import ./rules/helpers { seen, watched }
 import ./rules/notebook { Notebook }
 
@@ -61,6 +64,35 @@ test "a window that went up after an eruption that's noted later is listed, but 
   expect tab.texts(css("tbody tr:nth-last-child(3) td"))[1..]
     == ["9:56 AM – 10:04 AM", "5", "It didn’t count from the latest eruption", "Out of date"]
   expect tab.is_visible("1 of 1 window caught the eruption")
+}
+
+test "of two windows for one wait, only the first is scored, and the board shows the second" {
+  (minute, verdict, hits) = each((0, "Hit", 1), (6, "Late", 0))
+  tab = open_hourly()
+  start_watching(tab, "Ada")
+  wait_until(9, 57)
+  tab.click("Still here")
+  correct_last_eruption(tab)
+  expect tab.texts(css(".headline")) == ["9:58 AM – 10:06 AM"]
+  time_eruption(tab, 10, minute)
+  expect results(tab) == [verdict, "Second window", "Waiting"]
+  expect tab.is_visible("{hits} of 1 window caught the eruption")
+  expect tab.texts(css(".tally dd")) == ["{hits}", "0", "{1 - hits}", "2"]
+  expect tab.count(css(".chart .column")) == 1
+  tab.click("Visitor sign")
+  expect tab.has_text(css(".record"), "Right {hits} of 1 time")
+}
+
+test "a saved wait that outlasted two windows is one miss" {
+  var notebook = beehive()
+  notebook.write(today(9, 57), notebook.next_id() - 1, seen(today(8, 32), length: 245))
+  add(edit notebook, today(10, 10), [watched(today(8, 35), today(10, 10))])
+  tab = open_score(notebook)
+  expect tab.texts(css("tbody td"))[..10] == [
+    "Mar 1, 9:57 AM", "9:58 AM – 10:06 AM", "5", "Not while it was watched", "Second window",
+    "Mar 1, 8:35 AM", "9:56 AM – 10:04 AM", "5", "Not while it was watched", "Late",
+  ]
+  expect tab.is_visible("1 of 2 windows caught the eruption")
 }
 
 test "a notebook with no windows says so" {
