@@ -54,6 +54,13 @@ pub fn all(lines: [Line], evidence: Evidence) -> List<Score> {
   // A window can't get out of its verdict, unless it was taken down before it opened.
   claim every score in result { is_given_its_due(score, lines, evidence) }
 
+  // No wait counts more than once.
+  claim every later, second in result {
+    every first in result[..later] {
+      not (is_counted(first) and is_counted(second) and share_a_wait(first, second, evidence))
+    }
+  }
+
   var scores = List<Score>()
   for number, line in lines {
     post = line.board else continue
@@ -63,6 +70,15 @@ pub fn all(lines: [Line], evidence: Evidence) -> List<Score> {
   }
 
   scores
+}
+
+spec fn is_counted(score: Score) -> Bool { score.verdict is :hit | :early | :late }
+
+// The geyser wasn't seen to play between the times when the two windows went up.
+spec fn share_a_wait(one: Score, other: Score, evidence: Evidence) -> Bool {
+  every seen in evidence.eruptions {
+    (seen.start <= one.post.posted_at) == (seen.start <= other.post.posted_at)
+  }
 }
 
 spec fn is_as_posted(score: Score, lines: [Line]) -> Bool {

@@ -140,3 +140,35 @@ test "whatever is written later, each window that was posted stays on the scorec
     expect scores_of(notebook).map(score => score.post)[..posted.size] == posted
   }
 }
+
+type Delay = Int where 0 <= it <= 12
+
+// `corrected` and `crossed_out` are done to the latest eruption.
+type Event = erupts | corrected(minutes: Delay, is_later: Bool) | crossed_out
+
+test "whatever is corrected as the windows open, no eruption settles more than one" (
+  events: List<(Delay, Event)>,
+) {
+  var notebook = steady_notebook(), now = Minute(1604)
+  for (delay, event) in events {
+    since = now
+    now = max(now, notebook.board()?.forecast.window.opens else now) + delay
+    notebook.write(now, notebook.next_id(), watched(since - 10, now))
+    (id, last) = notebook.entries()
+        .map((id, entry) => (id, entry.eruption()?.start else 0))
+        .max_by(each => each.1)
+      else return
+    _ = match event {
+      :erupts => notebook.write(now, notebook.next_id(), seen(now, length: 30))
+      :corrected(minutes, is_later) =>
+        notebook.write(now, id, seen(if is_later { last + minutes } else { last - minutes }))
+      :crossed_out => if last > 1600 { notebook.write(now, id, none) }
+    } catch _ {
+      continue
+    }
+
+    // A window that's late with no eruption yet is counted for the wait that's still going on.
+    counted = scores_of(notebook).filter(score => score.verdict is :hit | :early | :late)
+    expect Set.of(counted.map(score => score.next?.start else 0)).size == counted.size
+  }
+}
