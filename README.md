@@ -9,7 +9,6 @@ It's a web page with no server, written in Stet, whose pages are experimental. I
 
 ## Questions for the owner
 
-2. **May a later entry change a verdict?** A window is frozen, but what happened is judged by today's entries. So crossing out a watch takes a miss off the score, and so does crossing out the window's own eruption and typing it in again a minute later. Correcting that eruption while the window is open can post a second window, and one eruption can then be a hit for both. The alternative is to freeze each verdict once it's settled, typing mistakes and all, and to score one window for each eruption.
 3. **Should lengths have to be timed to the second?** Twenty of 1:00, thirty of 3:00 and thirty of 4:00 put the line at 3:30, so the short ones share a window with half of the long ones. "Short and long" has the other limits. The alternatives are to require seconds, or to let the waits help to place the line.
 4. **Should "Overdue" need a watcher since the last eruption?** It needs one only since the window opened, so the board can say that "it hasn’t played yet" after an early eruption that nobody saw. The alternative shows "No window just now" to more visitors.
 5. **Should the forms ask about the hour that repeats when the clocks go back?** A time that's typed in it is taken as the first of the two, so a watch that began in the second gains an hour. The form does show how long the watch is.
@@ -49,7 +48,8 @@ Notes stay in the browser, which has room for about 5,000 eruptions. **Download 
 - Proved: a notebook's lines are only ever added to, and a correction is a new line. A new window is worked out from just the entries that stand at that moment, and is saved on its line. Opening a backup loses no line, from either side.
 - Proved: each window that went up before it opened is on the scorecard once, as its line has it.
 - Proved: a hit means that the very next eruption after the window's own came after it went up, was watched for all the way, and certainly fell inside it. "Early" means the same of one that was certainly before it opened. "Late" means that it was watched from its own eruption to its end, and none came. All three count from the time that the window gave for its own eruption, even if that's been corrected since.
-- Proved: whenever one of those is certain, the window gets that verdict, unless it was replaced before it opened. That leaves out a window whose own eruption has since been corrected to a later time, which is only tested.
+- Proved: whenever one of those is certain, the window gets that verdict, unless it was replaced before it opened, or is a "Second window". That leaves out a window whose own eruption has since been corrected to a later time, which is only tested.
+- Proved: no wait counts more than once, since the geyser was seen to play between the times when any two scored windows went up. A "Second window" is one whose wait was scored on a window that was posted earlier.
 - Only tested: which reason is given for any other window that isn't scored, the totals, and which geyser a backup's lines go to.
 
 **A few odd lengths never make a geyser's ordinary short and long eruptions count as one kind.**
@@ -92,8 +92,9 @@ It has three limits.
 
 ## Where the brief was silent
 
-- **What happened is judged by today's entries.** The third rule is taken to freeze the window, since the eruption that settles it can only be entered later. So correcting that eruption can change a verdict, but never the window.
+- **What happened is judged by today's entries.** The third rule is taken to freeze the window, since the eruption that settles it can only be entered later. So correcting, crossing out or retyping an entry can change a verdict, but never the window. Crossing out a watch takes a miss off the score, and so does crossing out the window's own eruption and typing it in again a minute later.
 - **A window is scored** only if it went up before it opened, and someone watched from the previous eruption until it was settled. It isn't scored if an approximate time straddles its edge, or if a correction replaced it before it opened.
+- **A wait is scored once.** Correcting an eruption after its window has opened posts another, and crossing one out joins two waits. Of the windows that would then be scored on one wait, the first keeps its verdict, and the others are listed as "Second window". If the first isn't scored, the next can be. The board shows the latest.
 - **A window is out of date,** and isn't scored, if another eruption turns out to have come before it went up, or if it went up on a clock that was set back to before its own eruption. Correcting its own eruption's time doesn't make that another, unless it's moved to after the window went up.
 - **A window that has opened stays on the board** until its own eruption is corrected, a later one is noted, or too few waits are left to support it. One that went up only after it had opened follows the entries.
 - **A window** takes in the middle nine tenths of the last 60 waits of its kind, with a margin that narrows as more are seen. After an untimed eruption, it uses the waits of both kinds.

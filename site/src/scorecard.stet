@@ -10,13 +10,13 @@ const windows_drawn = 48
 
 pub view Scorecard(scores: List<Score>) {
   live tally = score.tally(scores)
-  live scored = scores.filter(each => each.verdict is :hit | :early | :late)
+  live scored = scores.filter(each => each.verdict.is_scored())
 
   <header class="intro">
     <div>
       <h2>{headline(@tally)}</h2>
       <p>
-        "Each window is judged as it was posted, from the entries that existed at the time. It counts only if it went up before it opened, and someone watched until it was settled."
+        "Each window is judged as it was posted, from the entries that existed at the time. It counts only if it went up before it opened, and someone watched until it was settled. Only the first window for a wait is scored."
       </p>
     </div>
     <dl class="tally">
@@ -109,7 +109,7 @@ fn outcome_text(scored: Score) -> Text {
   }
 
   match scored.verdict {
-    :late => "Not while it was watched"
+    :late | :second_window => "Not while it was watched"
     :replaced => "A new window went up first"
     :out_of_date => "It didn’t count from the latest eruption"
     else => "Nothing noted yet"

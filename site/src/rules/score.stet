@@ -13,8 +13,11 @@ pub table Verdict | label: Str {
   unwatched       | "Unwatched"
   replaced        | "Replaced"
   out_of_date     | "Out of date"
+  second_window   | "Second window"
   waiting         | "Waiting"
 }
+
+pub fn Verdict.is_scored(self) -> Bool { self is :hit | :early | :late }
 
 // `line` is the number of the line that posted the window. `next` is the eruption that followed,
 // and is none unless it was watched for all the way.
@@ -51,8 +54,15 @@ pub fn all(lines: [Line], evidence: Evidence) -> List<Score> {
     if score.verdict is :early | :late { is_missed(score, lines, evidence) }
   }
 
-  // A window can't get out of its verdict, unless it was taken down before it opened.
-  claim every score in result { is_given_its_due(score, lines, evidence) }
+  // A window can't get out of its verdict, unless it was taken down before it opened, or an earlier
+  // one was scored on the same wait.
+  claim every index, score in result {
+    if score.verdict == :second_window {
+      is_second(score, result[..index], lines, evidence)
+    } else {
+      is_given_its_due(score, lines, evidence)
+    }
+  }
 
   // No wait counts more than once.
   claim every later, second in result {
@@ -69,7 +79,51 @@ pub fn all(lines: [Line], evidence: Evidence) -> List<Score> {
     scores.push(score_of(number, post, lines, evidence))
   }
 
-  scores
+  once_for_each_wait(scores, evidence)
+}
+
+// Of the windows that would be scored on one wait, only the first keeps its verdict.
+fn once_for_each_wait(scores: [Score], evidence: Evidence) -> List<Score> {
+  claim result.size == scores.size
+  claim every index, score in scores {
+    is_repeat = is_counted(score) and has_scored_wait_of(score, result[..index], evidence)
+    result[index] == if is_repeat { Score { ..score, verdict: :second_window } } else { score }
+  }
+
+  var kept = List<Score>(), is_taken = List.filled(evidence.eruptions.size + 1, false)
+  for at, score in scores {
+    invariant kept.size == at and is_taken.size == evidence.eruptions.size + 1
+    invariant every wait, taken in is_taken {
+      taken == any first in kept { is_counted(first) and wait_of(first.post, evidence) == wait }
+    }
+
+    invariant every index, done in scores[..at] {
+      is_repeat = is_counted(done) and has_scored_wait_of(done, kept[..index], evidence)
+      kept[index] == if is_repeat { Score { ..done, verdict: :second_window } } else { done }
+    }
+
+    wait = wait_of(score.post, evidence)
+    prove every first in kept {
+      share_a_wait(first, score, evidence) == (wait_of(first.post, evidence) == wait)
+    } by {
+      same_count_same_wait(first, score, evidence)
+    }
+
+    is_repeat = score.verdict.is_scored() and is_taken[wait]
+    kept.push(if is_repeat { Score { ..score, verdict: :second_window } } else { score })
+    if score.verdict.is_scored() { is_taken[wait] = true }
+  }
+
+  kept
+}
+
+proof fn same_count_same_wait(one: Score, other: Score, evidence: Evidence) {
+  claim share_a_wait(one, other, evidence)
+    == (wait_of(one.post, evidence) == wait_of(other.post, evidence))
+}
+
+spec fn has_scored_wait_of(score: Score, earlier: [Score], evidence: Evidence) -> Bool {
+  any first in earlier { is_counted(first) and share_a_wait(first, score, evidence) }
 }
 
 spec fn is_counted(score: Score) -> Bool { score.verdict is :hit | :early | :late }
@@ -79,6 +133,14 @@ spec fn share_a_wait(one: Score, other: Score, evidence: Evidence) -> Bool {
   every seen in evidence.eruptions {
     (seen.start <= one.post.posted_at) == (seen.start <= other.post.posted_at)
   }
+}
+
+// It would have been scored, but one of the earlier windows was scored on its wait.
+spec fn is_second(score: Score, earlier: [Score], lines: [Line], evidence: Evidence) -> Bool {
+  has_scored_wait_of(score, earlier, evidence)
+    and (is_given_its_due(Score { ..score, verdict: :hit }, lines, evidence)
+      or is_given_its_due(Score { ..score, verdict: :early }, lines, evidence)
+      or is_given_its_due(Score { ..score, verdict: :late }, lines, evidence))
 }
 
 spec fn is_as_posted(score: Score, lines: [Line]) -> Bool {
@@ -177,13 +239,13 @@ spec fn is_given_its_due(score: Score, lines: [Line], evidence: Evidence) -> Boo
 
 fn score_of(number: Int, post: Post, lines: [Line], evidence: Evidence) -> Score {
   proved require 0 <= number < lines.size and post.posted_at < post.forecast.window.opens
-  claim result.line == number and result.post == post
+  claim result.line == number and result.post == post and result.verdict != :second_window
   claim if result.verdict == :hit { is_earned(result, lines, evidence) }
   claim if result.verdict is :early | :late { is_missed(result, lines, evidence) }
   claim is_given_its_due(result, lines, evidence)
 
   eruptions = evidence.eruptions
-  known = eruptions.partition_point(eruption => eruption.start <= post.posted_at)
+  known = wait_of(post, evidence)
   next = eruptions.get(known)
   if is_replaced(post, lines[number..], next) {
     return Score { line: number, post, next: none, verdict: :replaced }
@@ -196,6 +258,11 @@ fn score_of(number: Int, post: Post, lines: [Line], evidence: Evidence) -> Score
   verdict = judge(post, next, evidence.watches)
   is_its_own = is_watched_until(post, next?.start else 0, evidence.watches)
   Score { line: number, post, next: if is_its_own { next } else { none }, verdict }
+}
+
+// The wait in which a window went up, as a count of the eruptions that had begun by then.
+fn wait_of(post: Post, evidence: Evidence) -> Int {
+  evidence.eruptions.partition_point(eruption => eruption.start <= post.posted_at)
 }
 
 // A window that an early eruption brought down is a miss, and mustn't pass for a correction.

@@ -172,3 +172,17 @@ test "whatever is corrected as the windows open, no eruption settles more than o
     expect Set.of(counted.map(score => score.next?.start else 0)).size == counted.size
   }
 }
+
+test "a second window is scored if the first wasn't, and otherwise only keeps a reason not to be" {
+  (next, verdicts): (Entry, List<Verdict>) = each(
+    (seen(1690), [:hit, :second_window]),
+    (seen(1694, give_or_take: 1), [:too_close, :hit]),
+    (seen(1687, give_or_take: 1), [:hit, :too_close]),
+  )
+
+  // The first window is from 1686 to 1694, and the second from 1687 to 1697.
+  var notebook = steady_notebook()
+  notebook.write(1686, 9, seen(1602, length: 255))
+  for entry in [next, watched(1600, 1700)] { notebook.write(1700, notebook.next_id(), entry) }
+  expect scores_of(notebook)[..2].map(score => score.verdict) == verdicts
+}
