@@ -1,5 +1,5 @@
 import test_tabs { BrowserTab, css, open_tab, wait }
-import ./fixtures { add, beehive, open_with, today }
+import ./fixtures { add, beehive, open_hourly, open_with, start_watching, today, wait_until }
 import ./rules/helpers { seen, watched }
 import ./rules/notebook { Notebook }
 
@@ -32,6 +32,23 @@ test "the window opens and closes by the clock, and isn't called overdue if nobo
   expect board(tab)[1].starts_with("The window is open")
   wait(1m)
   expect board(tab)[0] == "No window just now" and board(tab)[1].contains("closed at 10:04 AM")
+}
+
+test "a watcher who came as the window opened can't say that it hasn't played" {
+  tab = open_hourly()
+  wait_until(9, 56)
+  start_watching(tab, "Bo")
+  wait_until(10, 5)
+  expect board(tab)[0] == "No window just now" and tab.is_visible("Bo is on watch")
+}
+
+test "a watcher who has been there since the last eruption can" {
+  tab = open_hourly()
+  start_watching(tab, "Bo")
+  wait_until(9, 56)
+  tab.click("Still here")
+  wait_until(10, 5)
+  expect board(tab) == ["Overdue", "The window closed at 10:04 AM, and it hasn’t played yet."]
 }
 
 test "times are shown on the device's clock" {

@@ -1,5 +1,5 @@
 import ./entries { Seconds }
-import ./helpers { seen, steady_notebook }
+import ./helpers { seen, steady_notebook, watched }
 
 // Whether the board says that it's erupting, this long after the stopwatch was started.
 fn is_believed(minutes: Int, lengths: [Seconds]) -> Bool {
@@ -20,4 +20,14 @@ test "an odd length or two don't change how long a stopwatch is believed" (
 
 test "a geyser that really plays for hours is believed for twice as long" {
   expect [240, 241].map(minutes => is_believed(minutes, [7200, 7200, 7200])) == [true, false]
+}
+
+test "it's overdue only if it was watched from the earliest that the last eruption could have begun" {
+  (arrived, is_overdue) = each((1995, true), (1996, false))
+  var notebook = steady_notebook()
+  for entry in [seen(2000, length: 250, give_or_take: 5), watched(Minute(arrived), 2110)] {
+    notebook.write(2110, notebook.next_id(), entry)
+  }
+
+  expect (Outlook.at(2110, notebook, none) is :overdue(_)) == is_overdue
 }
