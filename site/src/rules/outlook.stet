@@ -27,11 +27,12 @@ pub fn Outlook.at(now: Minute, notebook: Notebook, playing_since: Int?) -> Outlo
     :blank | :learning(_, _) => notebook.board() is none
   }
 
-  // They're told that it hasn't played yet just when somebody would have seen it, and nobody has
-  // started the stopwatch for it.
+  // They're told that it hasn't played yet just when somebody has watched since it last did,
+  // however early that began, and nobody has started the stopwatch for it.
   claim if result is :overdue(post) | :lost(post) {
-    is_untimed = if playing_since is some(since) { since <= post.forecast.after.start }
-    is_watched = every minute in post.forecast.window.opens..now {
+    last = post.forecast.after
+    is_untimed = if playing_since is some(since) { since <= last.start }
+    is_watched = every minute in last.start - last.give_or_take..now {
       notebook.is_watched(minute)
         or shift.current(notebook) is some(on_duty)
           and shift.is_live(on_duty.watch, notebook, now)
