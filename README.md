@@ -10,7 +10,6 @@ It's a web page with no server, written in Stet, whose pages are experimental. I
 ## Questions for the owner
 
 3. **Should lengths have to be timed to the second?** Twenty of 1:00, thirty of 3:00 and thirty of 4:00 put the line at 3:30, so the short ones share a window with half of the long ones. "Short and long" has the other limits. The alternatives are to require seconds, or to let the waits help to place the line.
-4. **Should "Overdue" need a watcher since the last eruption?** It needs one only since the window opened, so the board can say that "it hasn’t played yet" after an early eruption that nobody saw. The alternative shows "No window just now" to more visitors.
 5. **Should the forms ask about the hour that repeats when the clocks go back?** A time that's typed in it is taken as the first of the two, so a watch that began in the second gains an hour. The form does show how long the watch is.
 
 ## Using it
@@ -37,8 +36,11 @@ Notes stay in the browser, which has room for about 5,000 eruptions. **Download 
 - Proved: a watch that has lapsed stays so whatever is written later, until its end is moved or the clock is set back.
 - Proved: an entry in another name doesn't carry a watch on, and nor does **Missed the end**.
 - Proved: a correction that leaves a live watch open doesn't move its end, or open it again if it has ended in the meantime. A watch's new hours are accepted just when they're past, and no more than 24. A watch can always be ended, even if the clock has been set back.
-- Proved: the board says "Overdue" only if every minute since the window opened was watched, or comes after the last press on a live watch that hasn't lapsed. It never does while the stopwatch is timing a later eruption.
 - Only tested: that each button does what its rule says, that the desk asks, that the clock alone does nothing, and that an eruption which is refused leaves the watch as it was. So is what happens to a window that leaves the board before it closes, or that goes up after it has. "Live watches", below, gives what the rule misses.
+
+**Visitors are told that it hasn't played yet only if someone has watched since it last did.**
+- Proved: once the window has closed, the board says "Overdue" just when every minute since the window's own eruption was watched, or comes after the last press on a live watch that hasn't lapsed. That's from the earliest that the eruption could have begun. It never does while the stopwatch is timing a later eruption.
+- Only tested: that it otherwise says "No window just now".
 
 **A missed eruption is inferred only within unwatched time.**
 - Proved: each inferred eruption is inside its gap, at a minute that no watch covers. Two in a gap are at least three quarters of the shortest certain wait apart. A window always counts from the last eruption that was seen, and never from an inferred one.

@@ -1,5 +1,6 @@
 import test_tabs { BrowserTab, css, in_row, open_tab, role, wait }
-import ./fixtures { beehive, open_with, start_watching }
+import ./fixtures { add, beehive, open_with, start_watching, today }
+import ./rules/helpers { watched }
 import ./rules/notebook { Notebook }
 
 with test_tabs
@@ -15,6 +16,13 @@ fn on_watch_with(notebook: Notebook) -> BrowserTab {
 }
 
 fn on_watch() -> BrowserTab { on_watch_with(beehive()) }
+
+// Somebody has been there ever since the last eruption.
+fn on_unbroken_watch() -> BrowserTab {
+  var notebook = beehive()
+  add(edit notebook, today(9, 0), [watched(today(8, 35), today(9, 0))])
+  on_watch_with(notebook)
+}
 
 // With no window on the board, only two hours of silence make a watch lapse.
 fn on_watch_without_window() -> BrowserTab { on_watch_with(Notebook()) }
@@ -74,7 +82,7 @@ test "timing one eruption twice is refused, and the stopwatch is left to cancel"
 }
 
 test "the board says overdue while someone is there to know it" {
-  tab = on_watch()
+  tab = on_unbroken_watch()
   wait(56m)
   tab.click("Still here")
   wait(9m)
@@ -85,7 +93,7 @@ test "the board says overdue while someone is there to know it" {
 }
 
 test "a silent watch asks whether its volunteer stayed" {
-  tab = on_watch()
+  tab = on_unbroken_watch()
   wait(10m)
   tab.click("Still here")
   wait(121m)
@@ -135,7 +143,7 @@ test "a stopwatch that once ran all night doesn't keep the next forgotten one on
 }
 
 test "the board doesn't say that it hasn't played, while the stopwatch says that it has" {
-  tab = on_watch()
+  tab = on_unbroken_watch()
   wait(58m)
   tab.click("It’s erupting!")
   wait(61m)

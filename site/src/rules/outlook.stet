@@ -12,7 +12,7 @@ pub type Outlook =
   | playing(since: Int)
   | upcoming(Post)
   | open(Post)
-  | overdue(Post)  // The window has closed, and somebody has been there since it opened.
+  | overdue(Post)  // The window has closed, and somebody has watched since it last played.
   | lost(Post)     // The window has closed, and the eruption may have gone unseen.
 
 // `playing_since` is the minute when the stopwatch was started, if it's running.
@@ -65,8 +65,8 @@ pub fn Outlook.at(now: Minute, notebook: Notebook, playing_since: Int?) -> Outlo
     watches.push(Span { from: on_duty.watch.to, to: now })
   }
 
-  since_opening = Span { from: window.opens, to: now }
-  if spans.is_watched(since_opening, watches) { :overdue(post) } else { :lost(post) }
+  since_it_played = Span { from: post.forecast.after.earliest(), to: now }
+  if spans.is_watched(since_it_played, watches) { :overdue(post) } else { :lost(post) }
 }
 
 // A stopwatch that has run for more minutes than this has probably been forgotten. It goes by the
