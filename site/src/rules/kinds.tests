@@ -215,6 +215,17 @@ test "two lengths half a minute apart are two kinds, when nothing shows that the
   expect cut_for(times(40, Seconds(short)) + times(40, Seconds(short + 30)) + strays) == short + 15
 }
 
+// This many lengths at each half minute, from `first` on.
+fn piles_from(first: Int, counts: [Int]) -> List<Seconds> {
+  List.filled_by(counts.size, at => times(counts[at], Seconds(first + 30 * at))).flatten()
+}
+
+test "close kinds that are timed to the half minute have a line if they show two peaks" {
+  expect cut_for(piles_from(60, [18, 7, 15, 6])) is some(75 | 105)
+  expect cut_for(piles_from(30, [4, 12, 8, 18, 4])) is some(75 | 105)
+  expect cut_for(piles_from(60, [7, 18, 15, 6])) is none
+}
+
 test "a season that's rounded, in whole or in part, is sorted as it was played" {
   (short, long, share_long) = each(
     (Habit { usual: 120.0, spread: 16.0 }, Habit { usual: 255.0, spread: 22.0 }, 0.6),
