@@ -226,6 +226,26 @@ test "close kinds that are timed to the half minute have a line if they show two
   expect cut_for(piles_from(60, [7, 18, 15, 6])) is none
 }
 
+type Height = Int where 5 <= it <= 20
+type Scale = Int where 1 <= it <= 10
+type HalfMinutes = Int where 2 <= it <= 5
+
+test "two peaks have a line between them, whatever lies beside them or far beyond" (
+  heights: (Height, Height),
+  scale: Scale,
+  shorter: HalfMinutes,
+  seed: u16,
+) {
+  var rng = random.new(seed)
+  (short, long) = (heights.0 * scale, heights.1 * scale)
+  lower = min(short, long)
+  dip = List.filled_by(1 + rng.below(2), _ => rng.below(3 * lower / 4 + 1))
+  piles = [rng.below(lower / 2), short] + dip + [long, rng.below(lower / 2)]
+  strays = List.filled_by(rng.below(5), _ => Seconds(600 + rng.below(120)))
+  cut = cut_for(piles_from(30 * shorter - 30, piles) + strays) else 0
+  expect 30 * shorter < cut <= 30 * (shorter + dip.size + 1)
+}
+
 test "a season that's rounded, in whole or in part, is sorted as it was played" {
   (short, long, share_long) = each(
     (Habit { usual: 120.0, spread: 16.0 }, Habit { usual: 255.0, spread: 22.0 }, 0.6),
