@@ -7,12 +7,17 @@ pub type Kind = short | long | unsorted
 
 const smallest_group = 3
 
+const half_minute = 30
+
+// Fewer eruptions than this can stand above their neighbors by chance.
+const smallest_peak = 5
+
 // It takes about this many lengths to show how wide a bunch really is.
 const sure_of_width = 30
 
 // Lengths are often rounded to this many seconds. Whole minutes aren't here, since spreading those
 // out again runs real kinds together.
-const rounding_steps: List<Int> = [10, 15, 30]
+const rounding_steps: List<Int> = [10, 15, half_minute]
 
 // `cut` is the length in seconds from which an eruption is long.
 pub fn kind_of(eruption: Eruption, cut: Int?) -> Kind {
@@ -37,7 +42,7 @@ pub fn find_cut(eruptions: [Eruption]) -> Int? {
   claim if result is some(cut) { is_halfway(cut, lengths_of(eruptions)) }
 
   noted = eruptions.filter_map(eruption => eruption.length).map(length => Int(length)).sorted()
-  rough = try cut_among(unrounded(noted))
+  rough = try rough_cut(noted)
 
   // It has to fall between two lengths as they were noted.
   prove every at in 1..noted.size {
@@ -91,16 +96,51 @@ pub proof fn only_lengths_count(these: [Eruption], those: [Eruption]) {
   prove lengths_of(these).sorted() == lengths_of(those).sorted()
 }
 
-// Rounding piles lengths up, a step apart. Each pile would pass for a tight bunch, and every jump
-// would be the same. So this spreads the piles out again, and the biggest jump is then where the
-// fewest eruptions are.
-fn unrounded(lengths: [Int]) -> List<Int> {
+// A length that parts the two kinds, allowing for the way that the lengths were rounded.
+fn rough_cut(lengths: [Int]) -> Int? {
   runs = lengths.chunks_by(length => length).map(run => run.list())
   (step, piles) = rounding_steps
       .map(each => (each, find_piles(runs, each, lengths)))
       .max_by(((each, found)) => signs_of_rounding(found, each))
     else panic("there are steps")
-  if signs_of_rounding(piles, step) == 0 { return lengths.list() }
+  if signs_of_rounding(piles, step) == 0 { return cut_among(lengths) }
+  cut = cut_among(unrounded(runs, step, piles))
+  if step != half_minute { return cut }
+
+  // Two close kinds run together once they're spread out, and then any cut sets only strays apart.
+  // So a second peak wins if it has more eruptions than that.
+  below = lengths.count(length => length < (cut else 0))
+  set_apart = min(below, lengths.size - below)
+  cut_between_peaks(lengths, max(set_apart + 1, smallest_peak)) else cut
+}
+
+// Piles the lengths up by the half minute, and looks for a second peak of at least `fewest` that a
+// dip parts from the tallest pile. The dip's own eruptions go with the tallest.
+fn cut_between_peaks(lengths: [Int], fewest: Int) -> Int? {
+  var piles = List.filled(nearest_half_minute(longest(lengths)) + 1, 0)
+  for length in lengths { piles[nearest_half_minute(length)] += 1 }
+  by_height = List.filled_by(piles.size, at => at).sorted_by(at => -piles[at])
+  tallest = by_height[0]
+  for peak in by_height[1..] {
+    // A bump in the tail of one kind is no peak.
+    if piles[peak] < fewest or 4 * piles[peak] < piles[tallest] { break }
+    (short, long) = (min(tallest, peak), max(tallest, peak))
+    dip = List.filled_by(long - short - 1, at => short + 1 + at).min_by(at => piles[at])
+      else continue
+    if 4 * piles[dip] <= 3 * piles[peak] and is_noticeable(long - short, long) {
+      return half_minute * dip + if peak < tallest { -half_minute / 2 } else { half_minute / 2 }
+    }
+  }
+
+  none
+}
+
+fn nearest_half_minute(length: Int) -> Int { (length + half_minute / 2) / half_minute }
+
+// Rounding piles lengths up, a step apart. Each pile would pass for a tight bunch, and every jump
+// would be the same. So this spreads the piles out again, and the biggest jump is then where the
+// fewest eruptions are.
+fn unrounded(runs: [List<Int>], step: Int, piles: Map<Int, Int>) -> List<Int> {
   spread = runs.flat_map(run => {
     room = if piles.has(run[0]) { step } else { 0 }
     List.filled_by(run.size, index => run[0] + (index - run.size / 2) * room / run.size)
@@ -276,8 +316,10 @@ fn is_scattered(group: [Int], typical: Int) -> Bool {
 // notice. Going by the middle of each means that a mistyped length hardly counts.
 fn are_clear_groups(short: [Int], long: [Int]) -> Bool {
   distance = middle(long) - middle(short)
-  distance >= 3 * max(width(short), width(long)) and 4 * distance >= middle(long)
+  distance >= 3 * max(width(short), width(long)) and is_noticeable(distance, middle(long))
 }
+
+fn is_noticeable(difference: Int, long: Int) -> Bool { 4 * difference >= long }
 
 fn middle(sorted: [Int]) -> Int { sorted[sorted.size / 2] }
 

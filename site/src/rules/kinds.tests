@@ -246,6 +246,42 @@ test "two peaks have a line between them, whatever lies beside them or far beyon
   expect 30 * shorter < cut <= 30 * (shorter + dip.size + 1)
 }
 
+test "piles that rise to one peak and fall again never show a second" (
+  rising: List<Height>,
+  falling: List<Height>,
+  top: Height,
+  first: HalfMinutes,
+) {
+  piles = (rising + [top]).sorted() + falling.sorted().reversed()
+  lengths = piles_from(30 * first, piles.map(height => Int(height))).map(length => Int(length))
+  expect cut_between_peaks(lengths, 1) is none
+}
+
+test "a second peak needs five eruptions, a quarter of the first, and a dip to three quarters" {
+  (with_line, without): (List<Int>, List<Int>) = each(
+    ([18, 9, 12, 6], [18, 10, 12, 6]),
+    ([3, 6, 3, 5, 3], [3, 6, 3, 4, 3]),
+    ([30, 40, 25, 7, 10], [30, 41, 25, 7, 10]),
+  )
+  expect cut_for(piles_from(60, with_line)) is not none
+  expect cut_for(piles_from(60, without)) is none
+}
+
+test "peaks that are a minute apart are two kinds only up to four minutes" {
+  expect cut_for(piles_from(180, [18, 7, 15, 6])) == 225
+  expect cut_for(piles_from(210, [18, 7, 15, 6])) is none
+}
+
+test "two peaks keep their line beside odd lengths, but don't take it from a fuller kind" {
+  close = piles_from(60, [18, 7, 15, 6])
+  expect cut_for(close + [5, 118, 123, 600, 660, 720]) == 104
+  expect cut_for(close + times(15, 300)) == 225
+}
+
+test "a broad shoulder beside one peak can be a rarer kind" {
+  expect cut_for(piles_from(30, [12, 84, 24, 22, 8])) == 105
+}
+
 test "a season that's rounded, in whole or in part, is sorted as it was played" {
   (short, long, share_long) = each(
     (Habit { usual: 120.0, spread: 16.0 }, Habit { usual: 255.0, spread: 22.0 }, 0.6),
