@@ -7,15 +7,11 @@ It's a web page with no server, written in Stet, whose pages are experimental. I
     stet run --watch    # serves it at http://127.0.0.1:8080, and needs Node 22.15 or later
     stet release        # writes the site to site/dist, to be served from the top of a site
 
-## Questions for the owner
-
-5. **Should the forms ask about the hour that repeats when the clocks go back?** A time that's typed in it is taken as the first of the two, so a watch that began in the second gains an hour. The form does show how long the watch is.
-
 ## Using it
 
 A first visit has two made-up geysers to play with. Add your own with **+**.
 
-- At the geyser, press **Start watching**. Press **It’s erupting!** as it starts, and **It has stopped** as it ends. After three watched waits, the board posts a window.
+- At the geyser, press **Start watching**. Press **It’s erupting!** as it starts, and **It has stopped** as it ends. If a window opens and it doesn't play, press **Still here**. After three watched waits, the board posts a window.
 - Add earlier notes with **Eruption**, whose time may be approximate, and **Watch hours**.
 - **Days** shows what was seen and what was probably missed, **Waits** what's been learned, and **Score** how each window fared. Correct or cross out an entry in the **Logbook**.
 - **Visitor sign** shows only the boards, and follows what's noted in other tabs of the same browser.
@@ -108,6 +104,7 @@ It has four limits.
 - **Missed eruptions are put a believable wait apart.** Where that can't be done, as beside an unusually long wait that was watched, each unwatched stretch of two waits or more is still given its eruptions.
 - **A gap of more than about 25 waits** gets no count of missed eruptions.
 - **A backup** brings a notebook up to date if it continues it. If the two have gone different ways, both are kept. A geyser is known by an eruption that both notebooks have, or else by its name.
+- **A time that's typed in the hour that repeats,** when the clocks go back, is the first of the two. So a watch that began in the second gains an hour, though the form does show how long it is.
 - Times are to the minute, on the device's clock.
 
 ## The code
