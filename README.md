@@ -34,7 +34,7 @@ Notes stay in the browser, which has room for about 5,000 eruptions. **Download 
 - Only tested: that each button does what its rule says, that the desk asks, that the clock alone does nothing, and that an eruption which is refused leaves the watch as it was. So is what happens to a window that leaves the board before it closes, or that goes up after it has. "Live watches", below, gives what the rule misses.
 
 **Visitors are told that it hasn't played yet only if someone has watched since it last did.**
-- Proved: once the window has closed, the board says "Overdue" just when every minute since the window's own eruption was watched, or comes after the last press on a live watch that hasn't lapsed. That's from the earliest that the eruption could have begun. It never does while the stopwatch is timing a later eruption.
+- Proved: once the window has closed, the board says "Overdue" only if every minute since the window's own eruption was watched, or comes after the last press on a live watch that hasn't lapsed. That's from the earliest that the eruption could have begun. It always does then if the stopwatch isn't running, and never while that's timing a later eruption.
 - Only tested: that it otherwise says "No window just now".
 
 **A missed eruption is inferred only within unwatched time.**

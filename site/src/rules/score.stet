@@ -92,7 +92,6 @@ fn once_for_each_wait(scores: [Score], evidence: Evidence) -> List<Score> {
 
   var kept = List<Score>(), is_taken = List.filled(evidence.eruptions.size + 1, false)
   for at, score in scores {
-    invariant kept.size == at and is_taken.size == evidence.eruptions.size + 1
     invariant every wait, taken in is_taken {
       taken == any first in kept { is_counted(first) and wait_of(first.post, evidence) == wait }
     }
@@ -103,23 +102,12 @@ fn once_for_each_wait(scores: [Score], evidence: Evidence) -> List<Score> {
     }
 
     wait = wait_of(score.post, evidence)
-    prove every first in kept {
-      share_a_wait(first, score, evidence) == (wait_of(first.post, evidence) == wait)
-    } by {
-      same_count_same_wait(first, score, evidence)
-    }
-
     is_repeat = score.verdict.is_scored() and is_taken[wait]
     kept.push(if is_repeat { Score { ..score, verdict: :second_window } } else { score })
     if score.verdict.is_scored() { is_taken[wait] = true }
   }
 
   kept
-}
-
-proof fn same_count_same_wait(one: Score, other: Score, evidence: Evidence) {
-  claim share_a_wait(one, other, evidence)
-    == (wait_of(one.post, evidence) == wait_of(other.post, evidence))
 }
 
 spec fn has_scored_wait_of(score: Score, earlier: [Score], evidence: Evidence) -> Bool {
