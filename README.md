@@ -31,7 +31,7 @@ Notes stay in the browser, which has room for about 5,000 eruptions. **Download 
 - Proved: a watch that has lapsed stays so whatever is written later, until its end is moved or the clock is set back.
 - Proved: an entry in another name doesn't carry a watch on, and nor does **Missed the end**.
 - Proved: a correction that leaves a live watch open doesn't move its end, or open it again if it has ended in the meantime. A watch's new hours are accepted just when they're past, and no more than 24. A watch can always be ended, even if the clock has been set back.
-- Only tested: that each button does what its rule says, that the desk asks, that the clock alone does nothing, and that an eruption which is refused leaves the watch as it was. So is what happens to a window that leaves the board before it closes, or that goes up after it has. "Live watches", below, gives what the rule misses.
+- Only tested: that each button does what its rule says, that the desk asks, that a window doesn't make a watch lapse too soon, that the clock alone does nothing, and that an eruption which is refused leaves the watch as it was. So is what happens to a window that leaves the board before it closes, or that goes up after it has. "Live watches", below, gives what the rule misses.
 
 **Visitors are told that it hasn't played yet only if someone has watched since it last did.**
 - Proved: once the window has closed, the board says "Overdue" only if every minute since the window's own eruption was watched, or comes after the last press on a live watch that hasn't lapsed. That's from the earliest that the eruption could have begun. It always does then if the stopwatch isn't running, and never while that's timing a later eruption.
@@ -71,7 +71,7 @@ A live watch counts up to its last press: **Start watching**, **Still here**, **
 The page can't know who is there, so it still misses these. Each can teach a false wait, which correcting the watch's hours in the **Logbook** puts right.
 - **Someone leaves after a press in the window.** If Ada presses **Still here** as it opens and then goes, the next person's press within two hours carries her watch on.
 - **Someone else presses before the window closes.** Bo's **It’s erupting!** or **Still here** is taken for Ada's, and so is his **End watch** before it opens. An eruption that came while nobody was there goes unnoticed.
-- **There's no window on the board,** as before three waits are known, or after an eruption that hasn't been noted yet. Only the two hours apply then. A window that goes up later takes no hours from a watch.
+- **There's no window on the board,** as before three waits are known, or while the last eruption is still on the stopwatch or on paper. Only the two hours apply then. A window that goes up later takes no hours from a watch.
 - **An answer is believed,** whoever gives it. So are hours that are typed in, and those that were saved before this rule.
 
 ## Short and long
@@ -91,10 +91,10 @@ It has four limits.
 
 ## Where the brief was silent
 
-- **What happened is judged by today's entries.** The third rule is taken to freeze the window, since the eruption that settles it can only be entered later. So correcting, crossing out or retyping an entry can change a verdict, but never the window. Crossing out a watch takes a miss off the score, and so does crossing out the window's own eruption and typing it in again a minute later.
+- **What happened is judged by today's entries.** The brief's third rule is taken to freeze the window, since the eruption that settles it can only be entered later. So correcting, crossing out or retyping an entry can change a verdict, but never the window. Crossing out a watch takes a miss off the score, and so does crossing out the window's own eruption and typing it in again a minute later.
 - **A window is scored** only if it went up before it opened, and someone watched from the previous eruption until it was settled. It isn't scored if an approximate time straddles its edge, or if a correction replaced it before it opened.
 - **A wait is scored once.** Correcting an eruption after its window has opened posts another, and crossing one out joins two waits. Of the windows that would then be scored on one wait, the first keeps its verdict, and the others are listed as "Second window". If the first isn't scored, the next can be. The board shows the latest.
-- **A window is out of date,** and isn't scored, if another eruption turns out to have come before it went up, or if it went up on a clock that was set back to before its own eruption. Correcting its own eruption's time doesn't make that another, unless it's moved to after the window went up.
+- **A window is out of date,** and isn't scored, if another eruption turns out to have come before it went up, or if it went up on a clock that was set back to before its own eruption. Correcting its own eruption's time doesn't make that another, unless it's moved to after the window went up. The window then belongs to the wait that this eruption ended.
 - **A window that has opened stays on the board** until its own eruption is corrected, a later one is noted, or too few waits are left to support it. One that went up only after it had opened follows the entries.
 - **A window** takes in the middle nine tenths of the last 60 waits of its kind, with a margin that narrows as more are seen. After an untimed eruption, it uses the waits of both kinds.
 - **A stopwatch is taken to be forgotten** after an hour, or twice the geyser's third longest eruption if that's more. The board then stops saying "Erupting now". Its eruption isn't an entry until it's stopped, so until then it isn't learned from or scored.
