@@ -16,7 +16,7 @@ A first visit has two made-up geysers to play with. Add your own with **+**.
 - **Days** shows what was seen and what was probably missed, **Waits** what's been learned, and **Score** how each window fared. Correct or cross out an entry in the **Logbook**.
 - **Visitor sign** shows only the boards, and follows what's noted in other tabs of the same browser.
 
-Notes stay in the browser, which has room for about 5,000 eruptions. **Download a backup** to keep them, or to carry them to another device.
+Notes stay in the browser, which has room for about 5,000 eruptions. **Download a backup** to keep them, or to carry them to another device. **Open a backup** from another volunteer's phone to pool their notes with yours.
 
 ## The rules that it keeps
 
@@ -74,6 +74,34 @@ The page can't know who is there, so it still misses these. Each can teach a fal
 - **There's no window on the board,** as before three waits are known, or while the last eruption is still on the stopwatch or on paper. Only the two hours apply then. A window that goes up later takes no hours from a watch.
 - **An answer is believed,** whoever gives it. So are hours that are typed in, and those that were saved before this rule.
 
+## Pooling
+
+Where a backup has other notes on a geyser of the same name, ignoring capitals, the page shows what they'd add and change, and offers **Pool the notes** or **Keep both**. Closing the question leaves that geyser alone. If there's nothing new, it doesn't ask.
+
+- **What comes in** is their eruptions and watch hours, with their observers and notes. Watches that meet or overlap are unbroken, and a minute between them stays unwatched.
+- **Notes that run past this device's clock** can't be pooled until it gets there. That's any of theirs that would come in, and either isn't over or was last changed at a time still to come.
+- **The board** is brought up to date once, at the moment of pooling, and a new window is dated then. As with notes that are typed in late, one that has already opened isn't scored. Their windows don't come in.
+- **Made-up geysers** are never pooled. One isn't added if it's here already, by its name or its first line.
+
+**One eruption, two accounts.** Accounts that would be refused as already noted count as one. The one with the smaller give or take stands, then a timed one, then the earlier, then the shorter. The **Logbook** lists the rest as "Other account". Taking theirs counts as correcting ours.
+- Between accounts that are alike in all four, the choice is arbitrary, but the same on every device.
+- Two accounts that are well apart are never taken for one, even if a third overlaps both. The third goes with the earlier eruption, and can't stand if it overlaps the account that stands for the later.
+- Crossing out an eruption crosses out its other accounts too. So does a correction, for any that would otherwise stand beside it or in its place. They stay crossed out after an Undo.
+
+**Corrections travel.** An entry is the same entry on every device, and the later change to it wins, whole. That goes by the minute when it was made.
+- Within one minute, the entry that has been changed more often wins, then crossing out, and then an arbitrary choice that's the same on every device.
+- A change always wins over the one that it was made to, even on a clock that has been set back.
+- A press that makes a live watch grow is a change to it. Ending one at its last press isn't.
+
+**Live watches.** Theirs comes in as hours up to its last press. Ours stays on the desk, with its last press where it was. If they've since crossed ours out or given it another end, those hours are taken as they left them, and ours goes on as a new entry from its last press.
+
+Pooling can get these wrong. The question shows each before it's done, and the **Logbook** puts it right.
+- **Clocks that disagree** by more than an eruption's length, or two minutes, make two eruptions of one, and teach a false wait of a few minutes. Cross one out. They also shift watch hours, which can close a real break or open a false one, and can make the earlier of two changes win.
+- **Two eruptions can be taken for one,** if each was seen by just one volunteer and a time is vague or a stopwatch ran on. The wait across the lost one may then be learned. Correct the account that stands, or add the other again with a closer time.
+- **The account that stands may be the worse,** since an exact time that's wrong beats an honest give or take.
+- **Someone who hasn't pooled yet changes only their own account.** If they cross it out or move it away, ours stands again.
+- **A later change replaces all of an earlier one.** A note that's added to an old copy of a watch takes back the hours that it has gained since, and a later press takes back the note.
+
 ## Short and long
 
 - The line between short and long goes at the biggest jump in length that leaves two clear groups of three or more. A geyser whose lengths make one bunch has no line.
@@ -103,7 +131,7 @@ It has four limits.
 - **An eruption is refused** if it may be one that's already noted, because the two overlap or are within two minutes.
 - **Missed eruptions are put a believable wait apart.** Where that can't be done, as beside an unusually long wait that was watched, each unwatched stretch of two waits or more is still given its eruptions.
 - **A gap of more than about 25 waits** gets no count of missed eruptions.
-- **A backup** brings a notebook up to date if it continues it. If the two have gone different ways, both are kept. A geyser is known by an eruption that both notebooks have, or else by its name.
+- **A backup** brings a notebook up to date if it continues it. That takes its live watch too, and goes for a copy that **Keep both** made, so remove such a copy to be asked again. If the two have gone different ways, they can be pooled or both kept. A geyser is known by an eruption that both notebooks have, or else by its name. Only one of the same name is pooled.
 - **A time that's typed in the hour that repeats,** when the clocks go back, is the first of the two. So a watch that began in the second gains an hour, though the form does show how long it is.
 - Times are to the minute, on the device's clock.
 
