@@ -53,8 +53,8 @@ pub fn Park.take_in(edit self, backup: Park) -> List<Text> {
   // No line that the park had is lost or changed.
   claim keeps(@geysers, old @geysers)
 
-  // Every notebook in the backup is then in the park, perhaps with more lines.
-  claim every theirs in backup.geysers { is_among(theirs, @geysers) }
+  // Every real notebook in the backup is then in the park, perhaps with more lines.
+  claim every theirs in backup.geysers { theirs.is_example or is_among(theirs, @geysers) }
 
   var gained = List<Text>()
   for geyser in backup.geysers {
@@ -67,7 +67,7 @@ pub fn Park.take_in(edit self, backup: Park) -> List<Text> {
     ) is some(index) {
       @geysers[index].notebook = geyser.notebook
       gained.push(@geysers[index].name)
-    } else {
+    } else if not @geysers.any(ours => is_same_example(ours, geyser)) {
       name = @free_name(geyser.name)
       @geysers.push(Geyser {
         id: @next_id,
@@ -102,6 +102,15 @@ spec fn is_among(geyser: Geyser, geysers: [Geyser]) -> Bool {
 fn is_same(ours: Geyser, theirs: Geyser) -> Bool {
   ours.is_example == theirs.is_example
     and (is_named_after(ours.name, theirs.name) or has_eruption(ours) and has_eruption(theirs))
+}
+
+// Each device makes up its own examples, and may have given one a number to tell it from another.
+fn is_same_example(ours: Geyser, theirs: Geyser) -> Bool {
+  if not ours.is_example or not theirs.is_example { return false }
+  (our_name, their_name) = (unicode.name_key(ours.name), unicode.name_key(theirs.name))
+  is_named_after(our_name, their_name)
+    or is_named_after(their_name, our_name)
+    or ours.notebook.lines.first() == theirs.notebook.lines.first()
 }
 
 fn has_eruption(geyser: Geyser) -> Bool {

@@ -19,6 +19,31 @@ test "an example's made-up notes don't go into a real geyser of the same name" {
   expect park.take_in(backup) == ["Piper (2)"] and park.find(id)?.notebook == Notebook()
 }
 
+fn examples(names: [Str], first_seen: Minute) -> Park {
+  var park = Park()
+  for index, name in names {
+    var notebook = Notebook()
+    notebook.write(2000, 0, seen(first_seen + index))
+    _ = park.add(name, notebook, is_example: true)
+  }
+
+  park
+}
+
+test "a made-up geyser gets no second copy, even under a number" {
+  (our_name, their_name) = each(("Piper", "PIPER"), ("Piper (2)", "Piper"), ("Piper", "Piper (2)"))
+  var park = examples([our_name], 100)
+  expect park.take_in(examples([their_name], 200)).is_empty()
+  expect park.geysers == examples([our_name], 100).geysers
+}
+
+test "a made-up geyser that has been renamed gets no second copy, but one that was removed is back" {
+  var park = examples(["Pip"], 100), backup = examples(["Piper", "Old Kettle"], 100)
+  write_in(edit park, 1, 2000, seen(500))
+  write_in(edit backup, 1, 2000, seen(600))
+  expect park.take_in(backup) == ["Old Kettle"]
+}
+
 test "a removed geyser's id isn't given to the next" {
   var park = Park()
   removed = park.add("Beehive", Notebook())
