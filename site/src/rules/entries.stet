@@ -25,6 +25,16 @@ pub fn Eruption.earliest(self) -> Int { @start - @give_or_take }
 
 pub fn Eruption.latest(self) -> Int { @start + @give_or_take }
 
+pub fn Eruption.whole_minutes(self) -> Int { Int(@length else 0) / 60 }
+
+// Another account that could have begun by this minute may be of the same eruption.
+pub fn Eruption.reach(self) -> Int { @latest() + max(@whole_minutes(), 2) }
+
+// Two people who note one eruption would otherwise teach the notebook a wait of a minute or two.
+pub fn Eruption.may_be(self, other: Eruption) -> Bool {
+  @earliest() <= other.reach() and other.earliest() <= @reach()
+}
+
 pub fn Watch.span(self) -> Span {
   claim result.from == @from and result.to == @to
 

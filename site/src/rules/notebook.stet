@@ -216,18 +216,10 @@ fn check(entry: Entry, others: [Entry], now: Minute) {
     }
     :eruption(eruption) => {
       if eruption.start > now { fail Refusal.not_yet }
-      if eruption.earliest() + whole_minutes(eruption) > now { fail Refusal.still_playing }
+      if eruption.earliest() + eruption.whole_minutes() > now { fail Refusal.still_playing }
       for other in others.filter_map(other => other.eruption()) {
-        if may_be_same(eruption, other) { fail Refusal.already_noted(other.start) }
+        if eruption.may_be(other) { fail Refusal.already_noted(other.start) }
       }
     }
   }
 }
-
-// Two people who note one eruption would otherwise teach the notebook a wait of a minute or two.
-fn may_be_same(a: Eruption, b: Eruption) -> Bool {
-  a.earliest() <= b.latest() + max(whole_minutes(b), 2)
-    and b.earliest() <= a.latest() + max(whole_minutes(a), 2)
-}
-
-fn whole_minutes(eruption: Eruption) -> Int { Int(eruption.length else 0) / 60 }
