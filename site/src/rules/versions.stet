@@ -1,0 +1,74 @@
+// An entry as it travels between devices: what it's called everywhere, and when it last changed.
+// Both are read from a notebook's lines, so one that was saved before pooling has them too.
+import codec
+import sha256
+import ./entries { Entry, Minute, Watch }
+import ./notebook { Line, Notebook }
+
+// `made_at` is when the last change was made, and `changes` counts them, with the first writing.
+// `counts_from` is the latest `made_at` so far, so that a change outranks the one that it was made
+// to even if the clock has been set back.
+pub data Stamp { name: Text, made_at: Minute, counts_from: Minute, changes: Int }
+
+// `entry` is as it was last written, though a watch is never open, since only its hours travel.
+pub data Version { stamp: Stamp, entry: Entry, is_crossed_out: Bool }
+
+// The later of two versions of one entry. Ties go by nothing but the versions themselves.
+pub fn later(ours: Version, theirs: Version) -> Version {
+  if ours == theirs or precedence(theirs) < precedence(ours) { ours } else { theirs }
+}
+
+fn precedence(version: Version) -> (Int, Int, Bool, Int, Text) {
+  stamp = version.stamp
+  (stamp.counts_from, stamp.changes, version.is_crossed_out, stamp.made_at, spelled(version.entry))
+}
+
+// The version of every entry that the notebook has had, by its id there.
+pub fn all(notebook: Notebook) -> Map<Int, Version> {
+  var versions = Map<Int, Version>(), name = ""
+  for line in notebook.lines {
+    name = name_after(name, line)
+    if version_on(line, versions.get(line.id), name) is some(version) {
+      versions[line.id] = version
+    }
+  }
+
+  versions
+}
+
+fn version_on(line: Line, before: Version?, new_name: Str) -> Version? {
+  (made_at, is_crossed_out) = (line.written_at, line.entry is none)
+  entry = if line.entry is some(written) { as_hours(written) } else { (try before).entry }
+  was = before else {
+    stamp = Stamp { name: new_name, made_at, counts_from: made_at, changes: 1 }
+    return Version { stamp, entry, is_crossed_out }
+  }
+
+  // Ending a watch at its last press says nothing new about its hours.
+  if entry == was.entry and is_crossed_out == was.is_crossed_out { return was }
+  counts_from = max(made_at, was.stamp.counts_from)
+  stamp = Stamp { name: was.stamp.name, made_at, counts_from, changes: was.stamp.changes + 1 }
+  Version { stamp, entry, is_crossed_out }
+}
+
+fn as_hours(entry: Entry) -> Entry {
+  watch = entry.watch() else return entry
+  Entry { ..entry, fact: :watch(Watch { from: watch.from, to: watch.to }) }
+}
+
+// An entry is named for all the lines up to its first. So two copies of a notebook agree on the
+// entries that they had when they parted, and on no others. Names are saved on other devices, so
+// what goes into one must never change.
+fn name_after(earlier: Str, line: Line) -> Text {
+  entry = line.entry.map(written => spelled(written)) else ""
+  codec.base64(sha256.sha256("{earlier} {line.written_at} {line.id} {entry}")[..9])
+}
+
+fn spelled(entry: Entry) -> Text {
+  fact = match entry.fact {
+    :eruption(seen) => "eruption {seen.start} {seen.give_or_take} {seen.length else 0}"
+    :watch(watch) => "watch {watch.from} {watch.to}"
+  }
+
+  "{fact} {entry.observer.size} {entry.observer} {entry.note}"
+}
