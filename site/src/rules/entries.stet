@@ -49,6 +49,14 @@ pub fn Entry.watch(self) -> Watch? {
   if @fact is :watch(watch) { watch } else { none }
 }
 
+// The first minute at which it could have been noted, since an eruption has to be over by then.
+pub fn Entry.over_at(self) -> Int {
+  match @fact {
+    :eruption(eruption) => max(eruption.start, eruption.earliest() + eruption.whole_minutes())
+    :watch(watch) => watch.to
+  }
+}
+
 // The entries as the rest of the rules read them, with the eruptions in the order they happened.
 pub type Evidence { pub readonly eruptions: List<Eruption>, pub readonly watches: List<Span> }
   claim every later in 0..@eruptions.size {

@@ -5,11 +5,19 @@ import json { Json }
 import ./entries { Entry, Eruption, Evidence, Minute }
 import ./forecast { Forecast }
 import ./spans
+import ./versions { Stamp }
 
 pub data Post { posted_at: Minute, forecast: Forecast }
 
 // A line says what the entry with this id now is, or with none, that it's crossed out.
-pub data Line { written_at: Minute, id: Int, entry: Entry?, board: Post? }
+pub data Line { written_at: Minute, id: Int, entry: Entry?, board: Post?, pooled: Pooled? = none }
+
+// What pooling adds to the lines that it writes. An entry that doesn't stand is kept here, and its
+// line has none.
+pub type Pooled = stands(Stamp) | other_account(Stamp, Entry) | crossed_out(Stamp, Entry)
+
+// A line that pooling will write. It has no id if its entry needs a new one.
+pub data Draft { id: Int?, entry: Entry?, pooled: Pooled }
 
 pub type Refusal =
   | not_yet
@@ -59,12 +67,31 @@ pub fn Notebook.entries(self) -> Map<Int, Entry> {
   entries
 }
 
-// The other entries, each as it was before it was crossed out.
+// The accounts that pooling has set aside, because another of the same eruption stands.
+pub fn Notebook.other_accounts(self) -> Map<Int, Entry> {
+  var others = Map<Int, Entry>()
+  for line in @lines {
+    if line.pooled is some(:other_account(_, entry)) {
+      others[line.id] = entry
+    } else {
+      _ = others.swap_remove(line.id)
+    }
+  }
+
+  others
+}
+
+// The rest of the entries, each as it was before it was crossed out.
 pub fn Notebook.crossed_out(self) -> Map<Int, Entry> {
-  kept = @entries()
+  (kept, others) = (@entries(), @other_accounts())
   var gone = Map<Int, Entry>()
   for line in @lines {
-    if line.entry is some(entry) and not kept.has(line.id) { gone[line.id] = entry }
+    if kept.has(line.id) or others.has(line.id) { continue }
+    if line.entry is some(entry) {
+      gone[line.id] = entry
+    } else if line.pooled is some(:other_account(_, entry) | :crossed_out(_, entry)) {
+      gone[line.id] = entry
+    }
   }
 
   gone
@@ -142,6 +169,29 @@ pub fn Notebook.write(edit self, now: Minute, id: Int, entry: Entry?) {
 
   fresh = Forecast.of(Evidence.of(revised(@entries(), id, entry).values()))
   @lines.push(Line { written_at: now, id, entry, board: next_board(@board(), fresh, now) })
+}
+
+// Writes the lines that pool another notebook's entries. The board is brought up to date once, on
+// the last of them.
+pub fn Notebook.write_pooled(edit self, now: Minute, drafts: [Draft]) {
+  var entries = @entries()
+  board = @board()
+  for index, draft in drafts {
+    id = draft.id else @next_id()
+    entries = revised(entries, id, draft.entry)
+    is_last = index == drafts.size - 1
+    @lines.push(Line {
+      written_at: now,
+      id,
+      entry: draft.entry,
+      board: if is_last {
+        next_board(board, Forecast.of(Evidence.of(entries.values())), now)
+      } else {
+        board
+      },
+      pooled: draft.pooled,
+    })
+  }
 }
 
 // The board has the window that the entries now give, unless the one before had opened and counts

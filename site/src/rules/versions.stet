@@ -1,5 +1,6 @@
 // An entry as it travels between devices: what it's called everywhere, and when it last changed.
-// Both are read from a notebook's lines, so one that was saved before pooling has them too.
+// Only a pooled line saves those. For the rest they're worked out from the lines, so a notebook
+// that was saved before there was pooling has them too.
 import codec
 import sha256
 import ./entries { Entry, Minute, Watch }
@@ -37,8 +38,14 @@ pub fn all(notebook: Notebook) -> Map<Int, Version> {
 }
 
 fn version_on(line: Line, before: Version?, new_name: Str) -> Version? {
+  if line.entry is none and line.pooled is some(:other_account(stamp, entry) | :crossed_out(stamp, entry)) {
+    is_other = line.pooled is some(:other_account(_, _)) and entry.fact is :eruption(_)
+    return Version { stamp, entry, is_crossed_out: not is_other }
+  }
+
   (made_at, is_crossed_out) = (line.written_at, line.entry is none)
   entry = if line.entry is some(written) { as_hours(written) } else { (try before).entry }
+  if line.pooled is some(:stands(stamp)) { return Version { stamp, entry, is_crossed_out } }
   was = before else {
     stamp = Stamp { name: new_name, made_at, counts_from: made_at, changes: 1 }
     return Version { stamp, entry, is_crossed_out }

@@ -1,0 +1,130 @@
+// Pools another device's notes on a geyser with ours. Each entry takes the later of its two
+// versions, and which accounts then stand depends on those versions alone. So devices that have
+// the same versions have the same entries, in whatever order they came by them.
+import ./accounts { Account }
+import ./entries { Entry, Eruption, Minute }
+import ./notebook { Draft, Notebook }
+import ./versions { Version }
+
+// Their notes run past our clock, as far as this minute.
+pub data NotYet { until: Int }
+
+// An entry as our notebook has it. `standing` is none if it's crossed out, or another account.
+data Held { id: Int, version: Version, standing: Entry? }
+
+// What pooling does to one entry. `gives_way_to` names the account that stands in its place.
+pub data Change { was: Held?, version: Version, gives_way_to: Text? }
+
+pub fn Change.stands(self) -> Bool { not @version.is_crossed_out and @gives_way_to is none }
+
+// `until` is the last minute that the notes which would come in run to.
+pub data Plan { changes: List<Change>, until: Int }
+
+pub fn Plan.of(ours: Notebook, theirs: Notebook) -> Plan {
+  held = held_in(ours)
+  var latest = Map.of(held.values(), each => (each.version.stamp.name, each.version)), until = 0
+  for _, version in versions.all(theirs) {
+    name = version.stamp.name
+    if latest.get(name) is some(known) and versions.later(known, version) == known { continue }
+    latest[name] = version
+    until = max(until, version.stamp.made_at)
+    if not version.is_crossed_out { until = max(until, version.entry.over_at()) }
+  }
+
+  set_aside = set_aside_in(latest.values())
+  var changes = List<Change>()
+  for name, version in latest {
+    change = Change { was: held.get(name), version, gives_way_to: set_aside.get(name) }
+    is_known = change.was is some(was)
+      and was.version == version
+      and (was.standing is not none) == change.stands()
+    if not is_known { changes.push(change) }
+  }
+
+  Plan { changes, until }
+}
+
+pub fn pool(edit ours: Notebook, theirs: Notebook, now: Minute) {
+  plan = Plan.of(ours, theirs)
+  if plan.until > now { fail NotYet { until: plan.until } }
+  ours.write_pooled(now, drafts_for(plan.changes, ours.entries()))
+}
+
+fn held_in(notebook: Notebook) -> Map<Text, Held> {
+  entries = notebook.entries()
+  var held = Map<Text, Held>()
+  for id, version in versions.all(notebook) {
+    held[version.stamp.name] = Held { id, version, standing: entries.get(id) }
+  }
+
+  held
+}
+
+// For each account that doesn't stand, the name of the one that does.
+fn set_aside_in(latest: [Version]) -> Map<Text, Text> {
+  noted = latest.filter(version => not version.is_crossed_out).filter_map(version => Account {
+    name: version.stamp.name,
+    eruption: try version.entry.eruption(),
+  })
+
+  var set_aside = Map<Text, Text>()
+  for sighting in accounts.sort_out(noted) {
+    for account in sighting.accounts {
+      if account.name != sighting.standing.name { set_aside[account.name] = sighting.standing.name }
+    }
+  }
+
+  set_aside
+}
+
+fn drafts_for(changes: [Change], entries: Map<Int, Entry>) -> List<Draft> {
+  in_order = changes.sorted_by(change => change.version.entry.over_at())
+  ids = ids_for(in_order)
+  drafts = List.filled_by(in_order.size, index => in_order[index].draft(ids[index]))
+
+  // The line that moves the board is the last, and has to be about the latest eruption. That's how
+  // a live watch tells a window that was corrected from one that passed in silence.
+  drafts.sorted_by(draft => {
+    before = if draft.id is some(id) { entries.get(id)?.eruption() } else { none }
+    max(before?.start else 0, draft.entry?.eruption()?.start else 0)
+  })
+}
+
+// An account that comes to stand in place of one of ours trades ids with it. To the score and the
+// desk, ours has then been corrected.
+fn ids_for(changes: [Change]) -> List<Int?> {
+  var ids = changes.map(change => change.was?.id), fallen = List<(Int, Eruption)>()
+  for index, change in changes {
+    if change.eruption_before() is some(eruption) and not change.stands() {
+      fallen.push((index, eruption))
+    }
+  }
+
+  for index, change in changes {
+    if change.eruption_before() is not none { continue }
+    eruption = change.eruption_after() else continue
+    place = fallen.find_where(((_, ours)) => ours.may_be(eruption)) else continue
+    ids.swap(index, fallen.remove(place).0)
+  }
+
+  ids
+}
+
+fn Change.eruption_before(self) -> Eruption? { @was?.standing?.eruption() }
+
+fn Change.eruption_after(self) -> Eruption? {
+  if @stands() { @version.entry.eruption() } else { none }
+}
+
+fn Change.draft(self, id: Int?) -> Draft {
+  Version { stamp, entry, is_crossed_out } = @version
+  if is_crossed_out {
+    return Draft { id, entry: none, pooled: :crossed_out(stamp, entry) }
+  }
+
+  if not @stands() {
+    return Draft { id, entry: none, pooled: :other_account(stamp, entry) }
+  }
+
+  Draft { id, entry, pooled: :stands(stamp) }
+}

@@ -1,0 +1,107 @@
+import json
+import ./helpers { seen, steady_notebook, watched }
+import ./score
+
+fn noted(now: Minute, entries: [Entry]) -> Notebook {
+  var notebook = Notebook()
+  for entry in entries { notebook.write(now, notebook.next_id(), entry) }
+  notebook
+}
+
+fn swap(edit one: Notebook, edit other: Notebook, now: Minute) {
+  backup = copy one
+  pool(edit one, other, now)
+  pool(edit other, backup, now)
+}
+
+fn starts(notebook: Notebook) -> List<Int> { notebook.evidence().eruptions.map(each => each.start) }
+
+fn id_at(notebook: Notebook, start: Minute) -> Int {
+  entries = notebook.entries()
+  entries.keys().first_where(id => entries.get(id)?.eruption()?.start == start)
+    else panic("no eruption began then")
+}
+
+fn verdicts(notebook: Notebook) -> List<score.Verdict> {
+  score.all(notebook.lines, notebook.evidence()).map(each => each.verdict)
+}
+
+test "their entries come in whole, and the board is brought up to date once" {
+  theirs = Entry { ..seen(1690, length: 120), observer: "Bo", note: "Rainbow" }
+  var ours = steady_notebook()
+  pool(edit ours, noted(1760, [watched(1600, 1760), seen(1750, length: 250), theirs]), 1770)
+  expect ours.entries().values().has(theirs)
+  expect ours.lines[..10] == steady_notebook().lines
+  expect ours.lines[10..].map(line => (line.written_at, line.board?.posted_at))
+    == [(1770, some(1604)), (1770, some(1604)), (1770, some(1770))]
+  expect ours.board()?.forecast.after.start == 1750 and verdicts(ours) == [:hit, :waiting]
+  expect json.try_decode<Notebook>(json.encode(ours)) == ours
+}
+
+test "two copies of one notebook pool only what they've gained since they parted" {
+  var one = steady_notebook(), other = steady_notebook()
+  one.write(1700, 10, seen(1690))
+  other.write(1700, 1, seen(990))
+  swap(edit one, edit other, 1710)
+  expect (one.lines.size, other.lines.size) == (12, 12)
+  expect starts(one) == starts(other) and (starts(one)[0], starts(one)[9]) == (990, 1690)
+}
+
+test "crossing out and restoring travel by way of a third device" {
+  var ada = noted(100, [seen(50)]), bo = noted(100, [seen(60)]), cy = noted(100, [seen(70)])
+  first_backup = copy ada
+  ada.write(110, 0, none)
+  pool(edit bo, ada, 120)
+  pool(edit cy, bo, 130)
+  pool(edit cy, first_backup, 130)
+  expect starts(cy) == [60, 70] and cy.crossed_out().values() == [seen(50)]
+  cy.write(140, cy.crossed_out().keys()[0], seen(50))
+  pool(edit ada, cy, 150)
+  expect ada.entries().get(0) == seen(50) and starts(ada) == [50, 60, 70]
+}
+
+test "a change counts from when it was made, and not from when it was pooled" {
+  var ada = noted(100, [seen(50)]), bo = noted(100, [seen(60)]), cy = noted(100, [seen(70)])
+  pool(edit bo, ada, 105)
+  bo.write(110, id_at(bo, 50), seen(40))
+  ada.write(120, 0, seen(45))
+  pool(edit cy, bo, 130)
+  swap(edit ada, edit cy, 140)
+  expect starts(ada) == [45, 60, 70] and starts(cy) == [45, 60, 70]
+}
+
+test "taking their account is a correction of ours, so its window is still scored" {
+  var ours = steady_notebook()
+  ours.write(1605, 9, seen(1600, length: 255, give_or_take: 2))
+  theirs = noted(1700, [seen(1601, length: 250), watched(1590, 1700), seen(1690, length: 120)])
+  pool(edit ours, theirs, 1700)
+  expect ours.entries().get(9) == seen(1601, length: 250)
+  expect ours.other_accounts().values() == [seen(1600, length: 255, give_or_take: 2)]
+  expect ours.crossed_out().is_empty() and verdicts(ours) == [:replaced, :hit, :waiting]
+}
+
+test "our account stands again if they cross out theirs without having seen it" {
+  var ada = noted(100, [seen(51)]), bo = noted(100, [seen(50)])
+  pool(edit ada, bo, 100)
+  expect starts(ada) == [50]
+  bo.write(110, 0, none)
+  swap(edit ada, edit bo, 120)
+  expect starts(ada) == [51] and starts(bo) == [51] and ada.other_accounts().is_empty()
+}
+
+test "nothing is pooled while any of their notes runs past our clock" {
+  var theirs = noted(100, [seen(50)]), ours = noted(100, [seen(60)])
+  theirs.write(200, 1, each(seen(70), watched(10, 20)))
+  expect pool(edit ours, theirs, 199) fails NotYet { until: 200 }
+  expect ours == noted(100, [seen(60)])
+  pool(edit ours, theirs, 200)
+}
+
+test "a note from a clock that was far ahead stops holding the rest up once it's crossed out" {
+  var theirs = noted(9000, [watched(8000, 9000)]), ours = noted(100, [seen(60)])
+  theirs.write(100, 0, Entry { ..watched(8000, 9000), note: "Wrong date" })
+  expect pool(edit ours, theirs, 110) fails NotYet { until: 9000 }
+  theirs.write(105, 0, none)
+  pool(edit ours, theirs, 110)
+  expect ours.evidence().watches.is_empty()
+}
