@@ -49,6 +49,11 @@ pub fn Entry.watch(self) -> Watch? {
   if @fact is :watch(watch) { watch } else { none }
 }
 
+// It's none unless the entry is a live watch.
+pub fn Entry.last_press(self) -> Minute? {
+  if @fact is :watch(watch) and watch.is_open { watch.to } else { none }
+}
+
 // The first minute at which it could have been noted, since an eruption has to be over by then.
 pub fn Entry.over_at(self) -> Int {
   match @fact {

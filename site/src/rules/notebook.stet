@@ -14,7 +14,11 @@ pub data Line { written_at: Minute, id: Int, entry: Entry?, board: Post?, pooled
 
 // What pooling adds to the lines that it writes. An entry that doesn't stand is kept here, and its
 // line has none.
-pub type Pooled = stands(Stamp) | other_account(Stamp, Entry) | crossed_out(Stamp, Entry)
+pub type Pooled =
+  | stands(Stamp)
+  | other_account(Stamp, Entry)
+  | crossed_out(Stamp, Entry)
+  | carried_on  // Our live watch goes on as a new entry, since its hours were changed elsewhere.
 
 // A line that pooling will write. It has no id if its entry needs a new one.
 pub data Draft { id: Int?, entry: Entry?, pooled: Pooled }

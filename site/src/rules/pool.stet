@@ -2,7 +2,7 @@
 // versions, and which accounts then stand depends on those versions alone. So devices that have
 // the same versions have the same entries, in whatever order they came by them.
 import ./accounts { Account }
-import ./entries { Entry, Eruption, Minute }
+import ./entries { Entry, Eruption, Minute, Watch }
 import ./notebook { Draft, Notebook }
 import ./versions { Version }
 
@@ -25,6 +25,7 @@ pub fn Plan.of(ours: Notebook, theirs: Notebook) -> Plan {
   var latest = Map.of(held.values(), each => (each.version.stamp.name, each.version)), until = 0
   for _, version in versions.all(theirs) {
     name = version.stamp.name
+    if not version.travels() { continue }
     if latest.get(name) is some(known) and versions.later(known, version) == known { continue }
     latest[name] = version
     until = max(until, version.stamp.made_at)
@@ -80,7 +81,9 @@ fn set_aside_in(latest: [Version]) -> Map<Text, Text> {
 fn drafts_for(changes: [Change], entries: Map<Int, Entry>) -> List<Draft> {
   in_order = changes.sorted_by(change => change.version.entry.over_at())
   ids = ids_for(in_order)
-  drafts = List.filled_by(in_order.size, index => in_order[index].draft(ids[index]))
+  drafts = List
+    .filled_by(in_order.size, index => in_order[index].draft(ids[index]))
+    .flat_map(draft => sparing_the_desk(draft, entries))
 
   // The line that moves the board is the last, and has to be about the latest eruption. That's how
   // a live watch tells a window that was corrected from one that passed in silence.
@@ -88,6 +91,22 @@ fn drafts_for(changes: [Change], entries: Map<Int, Entry>) -> List<Draft> {
     before = if draft.id is some(id) { entries.get(id)?.eruption() } else { none }
     max(before?.start else 0, draft.entry?.eruption()?.start else 0)
   })
+}
+
+// Our live watch stays open, with its last press where it was. If their version of it ends anywhere
+// else, that's taken as hours, and ours goes on as a new entry.
+fn sparing_the_desk(draft: Draft, entries: Map<Int, Entry>) -> List<Draft> {
+  id = draft.id else return [draft]
+  ours = entries.get(id) else return [draft]
+  press = ours.last_press() else return [draft]
+  if draft.entry is some(theirs) and theirs.watch() is some(watch) and watch.to == press {
+    return [
+      Draft { ..draft, entry: Entry { ..theirs, fact: :watch(Watch { ..watch, is_open: true }) } },
+    ]
+  }
+
+  rest = Entry { ..ours, fact: :watch(Watch { from: press, to: press, is_open: true }) }
+  [Draft { ..draft, id: none }, Draft { id, entry: rest, pooled: :carried_on }]
 }
 
 // An account that comes to stand in place of one of ours trades ids with it. To the score and the

@@ -1,6 +1,7 @@
 import json
 import ./helpers { seen, steady_notebook, watched }
 import ./score
+import ./shift
 
 fn noted(now: Minute, entries: [Entry]) -> Notebook {
   var notebook = Notebook()
@@ -104,4 +105,85 @@ test "a note from a clock that was far ahead stops holding the rest up once it's
   theirs.write(105, 0, none)
   pool(edit ours, theirs, 110)
   expect ours.evidence().watches.is_empty()
+}
+
+fn hours(notebook: Notebook) -> List<(Int, Int)> {
+  notebook.evidence().watches.map(span => (span.from, span.to)).sorted()
+}
+
+// Ada has been on watch from 100 to 130, and Bo has pooled that.
+fn on_watch() -> (Notebook, Notebook) {
+  var ada = Notebook(), bo = noted(100, [seen(50)])
+  shift.begin(edit ada, 100, "Ada")
+  shift.vouch(edit ada, 130)
+  pool(edit bo, ada, 135)
+  (ada, bo)
+}
+
+test "their live watch comes in as hours, and grows as one entry" {
+  var (ada, bo) = on_watch()
+  expect hours(bo) == [(100, 130)] and shift.current(bo) is none
+  shift.vouch(edit ada, 150)
+  swap(edit ada, edit bo, 160)
+  expect hours(bo) == [(100, 150)] and shift.current(bo) is none
+  expect shift.current(ada)?.watch == Watch { from: 100, to: 150, is_open: true }
+}
+
+test "a correction of our live watch that leaves its end alone leaves it open" {
+  var (ada, bo) = on_watch()
+  bo.write(140, 1, Entry { ..watched(90, 130), observer: "Ada" })
+  swap(edit ada, edit bo, 145)
+  expect hours(ada) == [(90, 130)]
+  expect shift.current(ada)?.watch == Watch { from: 90, to: 130, is_open: true }
+}
+
+test "if they cross out our live watch or give it another end, it goes on from its last press" {
+  var (ada, bo) = on_watch()
+  changed: Entry? = each(none, some(watched(100, 120)), some(watched(100, 138)))
+  bo.write(140, 1, changed)
+  theirs = hours(bo)
+  swap(edit ada, edit bo, 145)
+  expect hours(bo) == theirs and hours(ada) == theirs + [(130, 130)]
+  expect shift.current(ada)?.watch == Watch { from: 130, to: 130, is_open: true }
+  expect shift.current(ada)?.entry.observer == "Ada"
+  expect Plan.of(ada, bo).changes.is_empty() and Plan.of(bo, ada).changes.is_empty()
+  shift.vouch(edit ada, 150)
+  swap(edit ada, edit bo, 155)
+  expect hours(bo) == theirs + [(130, 150)] and hours(ada) == hours(bo)
+}
+
+test "ending a copy of their live watch at its last press doesn't take back its later hours" {
+  var (ada, _) = on_watch()
+  var tablet = copy ada
+  shift.end(edit ada, 200)
+  shift.end(edit tablet, 400)
+  swap(edit ada, edit tablet, 400)
+  expect hours(ada) == [(100, 200)] and hours(tablet) == [(100, 200)]
+}
+
+// The window from 1686 to 1694 is on the board, and Ada's last press was before it opened.
+fn silent_since_1604() -> Notebook {
+  var notebook = steady_notebook()
+  shift.begin(edit notebook, 1604, "Ada")
+  notebook
+}
+
+fn has_lapsed(notebook: Notebook, now: Minute) -> Bool {
+  shift.current(notebook)?.has_lapsed(notebook, now) else panic("the watch is open")
+}
+
+test "a window that their eruption brings down still makes our silent watch lapse" {
+  var ours = silent_since_1604()
+  pool(edit ours, noted(1692, [seen(1688, length: 250), seen(1599, length: 250)]), 1692)
+  expect not has_lapsed(ours, 1694) and has_lapsed(ours, 1695)
+}
+
+test "a window that their account corrects doesn't, and the corrected one counts in its place" {
+  var ours = silent_since_1604()
+  ours.write(1604, 9, seen(1600, length: 255, give_or_take: 2))
+  start: Minute = each(1597, 1604)
+  pool(edit ours, noted(1690, [seen(start, length: 250, give_or_take: 1), seen(500)]), 1690)
+  closes = ours.board()?.forecast.window.closes else panic("there's a window")
+  expect closes == start + 96
+  expect not has_lapsed(ours, closes) and has_lapsed(ours, closes + 1)
 }

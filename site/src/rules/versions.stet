@@ -14,6 +14,9 @@ pub data Stamp { name: Text, made_at: Minute, counts_from: Minute, changes: Int 
 // `entry` is as it was last written, though a watch is never open, since only its hours travel.
 pub data Version { stamp: Stamp, entry: Entry, is_crossed_out: Bool }
 
+// A watch that pooling has carried on stays on its own device until somebody changes it.
+pub fn Version.travels(self) -> Bool { @stamp.changes > 0 }
+
 // The later of two versions of one entry. Ties go by nothing but the versions themselves.
 pub fn later(ours: Version, theirs: Version) -> Version {
   if ours == theirs or precedence(theirs) < precedence(ours) { ours } else { theirs }
@@ -46,6 +49,11 @@ fn version_on(line: Line, before: Version?, new_name: Str) -> Version? {
   (made_at, is_crossed_out) = (line.written_at, line.entry is none)
   entry = if line.entry is some(written) { as_hours(written) } else { (try before).entry }
   if line.pooled is some(:stands(stamp)) { return Version { stamp, entry, is_crossed_out } }
+  if line.pooled == :carried_on {
+    stamp = Stamp { name: new_name, made_at, counts_from: made_at, changes: 0 }
+    return Version { stamp, entry, is_crossed_out }
+  }
+
   was = before else {
     stamp = Stamp { name: new_name, made_at, counts_from: made_at, changes: 1 }
     return Version { stamp, entry, is_crossed_out }
