@@ -22,8 +22,10 @@ data Row {
   gap: Text = "",
   who: Text,
   note: Text,
-  is_crossed_out: Bool = false,
+  status: Status = :stands,
 }
+
+type Status = stands | other_account | crossed_out
 
 Row is fields.Fields
 
@@ -64,7 +66,11 @@ pub view Logbook(geyser: Geyser, study: Study) {
   <data_table.DataTable table={@table} label="Entries" empty="Nothing has been noted yet.">
     view cell(row, field) {
       match field {
-        "when" => if row.is_crossed_out { <del>{when_text(row)}</del> } else { "{when_text(row)}" }
+        "when" => if row.status == :crossed_out {
+          <del>{when_text(row)}</del>
+        } else {
+          "{when_text(row)}"
+        }
         "actions" => <Buttons geyser={geyser} row={row} on.correct={correct(row.id)}/>
         else => "{@table.cell_text(row, field)}"
       }
@@ -102,11 +108,11 @@ view Buttons(geyser: Geyser, row: Row, on.correct) {
   }
 
   <div class="buttons">
-    if row.is_crossed_out {
+    if row.status == :crossed_out {
       <button class="ghost icon small" aria-label="Restore" data-tip="Restore" on.click={restore()}>
         <Icon name={icons.undo_2}/>
       </button>
-    } else {
+    } else if row.status == :stands {
       <button
         class="ghost icon small"
         aria-label="Correct"
@@ -140,8 +146,12 @@ fn rows_for(notebook: Notebook, study: Study) -> List<Row> {
     rows.push(Row { ..row_for(id, entry, study), gap: gap else "" })
   }
 
+  for id, entry in notebook.other_accounts() {
+    rows.push(Row { ..row_for(id, entry, study), what: "Other account", status: :other_account })
+  }
+
   for id, entry in notebook.crossed_out() {
-    rows.push(Row { ..row_for(id, entry, study), what: "Crossed out", is_crossed_out: true })
+    rows.push(Row { ..row_for(id, entry, study), what: "Crossed out", status: :crossed_out })
   }
 
   rows

@@ -1,6 +1,9 @@
 import test_tabs { BrowserTab, css, in_row, open_tab, wait }
 import ./fixtures { add, beehive, open_with, today, yesterday }
+import ./rules/entries { Entry }
 import ./rules/helpers { seen, watched }
+import ./rules/notebook { Notebook }
+import ./rules/pool
 
 with test_tabs
 
@@ -138,4 +141,50 @@ test "a timed eruption is credited to whoever is on watch" {
   tab.click("It’s erupting!")
   tab.click("Missed the end")
   expect column(tab, 5)[..2] == ["Ada", "Ada"]
+}
+
+// Bo's account of the last eruption, at 8:31, has been pooled, and ours at 8:30 stands.
+fn open_with_two_accounts() -> BrowserTab {
+  var ours = beehive(), theirs = Notebook()
+  account = Entry { ..seen(today(8, 31), length: 250), observer: "Bo", note: "Windy" }
+  add(edit theirs, today(8, 40), [account])
+  pool.pool(edit ours, theirs, today(8, 40))
+  open_with(ours, "/?section=logbook")
+}
+
+fn latest_two(tab: BrowserTab) -> List<Text> {
+  List.filled_by(2, row => "{column(tab, 1)[row]}: {column(tab, 2)[row]}")
+}
+
+test "an eruption's other account can be read, and only the one that stands can be changed" {
+  tab = open_with_two_accounts()
+  expect tab.texts(css("tbody tr:first-child td"))
+    == ["Mar 1, 8:31 AM", "Other account", "4:10", "", "Bo", "Windy", ""]
+  expect tab.count(css("tbody tr:first-child button")) == 0
+  expect tab.count(css("tbody tr:nth-child(2) button")) == 2
+}
+
+test "a correction isn't refused for the other account, which stays while it would still give way" {
+  tab = open_with_two_accounts()
+  tab.click(in_row("Mar 1, 8:30 AM", "Correct"))
+  tab.type("Began at", "2027-03-01T08:29")
+  tab.click("Save")
+  expect latest_two(tab) == ["Mar 1, 8:31 AM: Other account", "Mar 1, 8:29 AM: Long eruption"]
+}
+
+test "a correction crosses out an account that would then stand beside it, or in its place" {
+  tab = open_with_two_accounts()
+  minute = each(32, 45)
+  tab.click(in_row("Mar 1, 8:30 AM", "Correct"))
+  tab.type("Began at", "2027-03-01T08:{minute}")
+  tab.click("Save")
+  expect latest_two(tab) == ["Mar 1, 8:{minute} AM: Long eruption", "Mar 1, 8:31 AM: Crossed out"]
+}
+
+test "crossing out an eruption crosses out both accounts, and either can be restored" {
+  tab = open_with_two_accounts()
+  tab.click(in_row("Mar 1, 8:30 AM", "Cross out"))
+  expect tab.texts(css("del")) == ["Mar 1, 8:31 AM", "Mar 1, 8:30 AM"]
+  tab.click(in_row("Mar 1, 8:31 AM", "Restore"))
+  expect latest_two(tab) == ["Mar 1, 8:31 AM: Long eruption", "Mar 1, 8:30 AM: Crossed out"]
 }

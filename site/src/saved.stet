@@ -5,6 +5,7 @@ import ./rules/entries { Entry, Eruption, Minute, Seconds }
 import ./rules/example
 import ./rules/notebook { Notebook }
 import ./rules/park { Geyser, Park }
+import ./rules/pool
 import ./rules/shift
 
 var opened_at = clock.minute_of(Clock.now())
@@ -76,10 +77,10 @@ pub fn note(geyser_id: Int, entry: Entry) -> Int? {
 
 // Corrects an entry, or with none crosses it out. `shown` is what the page last had for it.
 pub fn revise(geyser_id: Int, id: Int, shown: Entry?, entry: Entry?) {
-  _ = change_geyser(
-    geyser_id,
-    (geyser, now) => shift.revise(edit geyser.notebook, now, id, shown, entry),
-  )
+  _ = change_geyser(geyser_id, (geyser, now) => {
+    shift.revise(edit geyser.notebook, now, id, shown, entry)
+    pool.cross_out_loose_accounts(edit geyser.notebook, now)
+  })
 }
 
 pub fn start_stopwatch(geyser_id: Int) {
