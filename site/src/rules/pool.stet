@@ -10,10 +10,10 @@ import ./versions { Version }
 pub data NotYet { until: Int }
 
 // An entry as our notebook has it. `standing` is none if it's crossed out, or another account.
-data Held { id: Int, version: Version, standing: Entry? }
+pub data Held { id: Int, version: Version, standing: Entry? }
 
-// What pooling does to one entry. `gives_way_to` names the account that stands in its place.
-pub data Change { was: Held?, version: Version, gives_way_to: Text? }
+// What pooling does to one entry. `gives_way_to` is the account that stands in its place.
+pub data Change { was: Held?, version: Version, gives_way_to: Version? }
 
 pub fn Change.stands(self) -> Bool { not @version.is_crossed_out and @gives_way_to is none }
 
@@ -35,7 +35,8 @@ pub fn Plan.of(ours: Notebook, theirs: Notebook) -> Plan {
   set_aside = set_aside_in(latest.values())
   var changes = List<Change>()
   for name, version in latest {
-    change = Change { was: held.get(name), version, gives_way_to: set_aside.get(name) }
+    gives_way_to = if set_aside.get(name) is some(standing) { latest.get(standing) } else { none }
+    change = Change { was: held.get(name), version, gives_way_to }
     is_known = change.was is some(was)
       and was.version == version
       and (was.standing is not none) == change.stands()
