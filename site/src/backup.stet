@@ -5,6 +5,7 @@ import json
 import locale
 import uploads
 import widgets/toasts
+import ./pooling { PoolingQuestions }
 import ./rules/park { Park }
 import ./saved
 
@@ -22,11 +23,12 @@ action open(file: File) {
     kind: :error,
   )
 
-  gained = saved.take_in(backup)
-  if gained.is_empty() {
+  intake = saved.take_in(backup)
+  pooling.ask_about(intake.namesakes)
+  if not intake.gained.is_empty() {
+    toasts.show("Brought in {locale.list(intake.gained)}.", kind: :success)
+  } else if intake.namesakes.is_empty() {
     toasts.show("Everything in that backup is here already.")
-  } else {
-    toasts.show("Brought in {locale.list(gained)}.", kind: :success)
   }
 }
 
@@ -45,6 +47,7 @@ pub view Backup() {
       <Icon name={icons.folder_open}/>"Open a backup"
     </uploads.FileButton>
   </footer>
+  <PoolingQuestions/>
 }
 
 pub view StorageTrouble() {

@@ -1,17 +1,10 @@
 import json
-import test_tabs { BrowserTab, css, open_tab, role }
-import ./fixtures { add, beehive, open_with, park_of, today }
+import test_tabs { css, open_tab }
+import ./fixtures { add, beehive, names, open_file, open_with, park_of, today }
 import ./rules/helpers { seen }
 import ./rules/notebook { Notebook }
 
 with test_tabs
-
-fn open_file(tab: BrowserTab, text: Str) {
-  tab.add_file("backup.json", "application/json", text.bytes)
-  tab.type(css("input[type=file]"), "backup.json")
-}
-
-fn names(tab: BrowserTab) -> List<Text> { tab.texts(css("nav[aria-label=Geysers] a")) }
 
 fn beehive_and_one_at(minute: Int) -> Notebook {
   var notebook = beehive()
@@ -40,9 +33,12 @@ test "a newer backup brings a notebook up to date, and an older one takes nothin
   expect names(tab) == ["Beehive"] and tab.texts(css(".headline")) == ["9:46 AM – 9:54 AM"]
 }
 
-test "copies that have gone different ways are both kept, once" {
+test "copies that have gone different ways can both be kept, once" {
   tab = open_with(beehive_and_one_at(50))
-  for _ in 0..2 { open_file(tab, json.encode(park_of(beehive_and_one_at(55)))) }
+  open_file(tab, json.encode(park_of(beehive_and_one_at(55))))
+  tab.click("Keep both")
+  open_file(tab, json.encode(park_of(beehive_and_one_at(55))))
+  expect tab.is_visible("Everything in that backup is here already.")
   expect names(tab) == ["Beehive", "Beehive (2)"]
   expect tab.texts(css(".headline")) == ["9:46 AM – 9:54 AM"]
 }
@@ -51,6 +47,7 @@ test "a copy that was kept is brought up to date by its device's next backup" {
   tab = open_with(beehive_and_one_at(50))
   var theirs = beehive_and_one_at(45)
   open_file(tab, json.encode(park_of(theirs)))
+  tab.click("Keep both")
   add(edit theirs, today(9, 0), [seen(today(8, 55), length: 120)])
   open_file(tab, json.encode(park_of(theirs)))
   expect names(tab) == ["Beehive", "Beehive (2)"]

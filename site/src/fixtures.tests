@@ -97,3 +97,10 @@ pub fn results(tab: BrowserTab) -> List<Text> {
   tab.click("Score")
   tab.texts(css("tbody .badge")).reversed()
 }
+
+pub fn open_file(tab: BrowserTab, text: Str) {
+  tab.add_file("backup.json", "application/json", text.bytes)
+  tab.type(css("input[type=file]"), "backup.json")
+}
+
+pub fn names(tab: BrowserTab) -> List<Text> { tab.texts(css("nav[aria-label=Geysers] a")) }

@@ -4,7 +4,7 @@ import ./clock
 import ./rules/entries { Entry, Eruption, Minute, Seconds }
 import ./rules/example
 import ./rules/notebook { Notebook }
-import ./rules/park { Geyser, Park }
+import ./rules/park { Geyser, Intake, Namesake, Park }
 import ./rules/pool
 import ./rules/shift
 
@@ -38,7 +38,23 @@ pub fn remove_geysers(ids: [Int]) {
   })
 }
 
-pub fn take_in(backup: Park) -> List<Text> { @store.change(it => it.take_in(backup)) }
+// The namesakes that it returns are those with news.
+pub fn take_in(backup: Park) -> Intake {
+  now = clock.read()
+  @store.change(it => {
+    var intake = it.take_in(backup)
+    intake.namesakes.retain(namesake => not it.pool_if_no_news(namesake, now))
+    intake
+  })
+}
+
+pub fn pool_notes(namesake: Namesake) {
+  now = clock.read()
+  @store.change(it => it.pool(namesake, now))
+}
+
+// Returns the name that theirs was given.
+pub fn keep_both(namesake: Namesake) -> Text { @store.change(it => it.add_beside(namesake.theirs)) }
 
 // Another tab may have removed the geyser, and then there's nothing to change.
 fn change_geyser<R: Owned, E>(id: Int, change: pure fn(edit Geyser, Minute) -> R fails E) -> R? {

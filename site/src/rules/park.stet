@@ -1,7 +1,10 @@
 // The park's geysers, each with a notebook of its own. This is what's saved.
 import json { Json }
 import unicode
+import ./entries { Minute }
+import ./news { News }
 import ./notebook { Notebook }
+import ./pool { Plan }
 
 pub data Geyser {
   key id: Int,
@@ -46,17 +49,29 @@ pub fn Park.remove(edit self, id: Int) {
   @geysers.retain(geyser => geyser.id != id)
 }
 
-// Takes in what a backup has that the park doesn't, and returns the names of the geysers that
-// gained something. If two copies of a notebook have gone different ways, both are kept, since
-// weaving their lines together would rewrite what was known when.
-pub fn Park.take_in(edit self, backup: Park) -> List<Text> {
+// A backup's geyser that has gone its own way, and the id of ours that has its name.
+pub data Namesake { key id: Int, theirs: Geyser }
+
+// `gained` has the names of the geysers that gained something. The namesakes are left for someone
+// to decide on.
+pub data Intake { gained: List<Text> = [], namesakes: List<Namesake> = [] }
+
+// Takes in what a backup has that the park doesn't, as far as that needs no question.
+pub fn Park.take_in(edit self, backup: Park) -> Intake {
   // No line that the park had is lost or changed.
   claim keeps(@geysers, old @geysers)
 
-  // Every real notebook in the backup is then in the park, perhaps with more lines.
-  claim every theirs in backup.geysers { theirs.is_example or is_among(theirs, @geysers) }
+  // Every real notebook in the backup is then in the park, perhaps with more lines, or is left to
+  // be decided on.
+  claim every theirs in backup.geysers {
+    theirs.is_example
+      or is_among(theirs, @geysers)
+      or any namesake in result.namesakes { namesake.theirs == theirs }
+  }
 
-  var gained = List<Text>()
+  claim every namesake in result.namesakes { not namesake.theirs.is_example }
+
+  var gained = List<Text>(), namesakes = List<Namesake>()
   for geyser in backup.geysers {
     if @geysers.any(ours => is_same(ours, geyser) and ours.notebook.continues(geyser.notebook)) {
       continue
@@ -67,21 +82,51 @@ pub fn Park.take_in(edit self, backup: Park) -> List<Text> {
     ) is some(index) {
       @geysers[index].notebook = geyser.notebook
       gained.push(@geysers[index].name)
+    } else if @geysers.first_where(ours => can_pool(ours, geyser)) is some(ours) {
+      namesakes.push(Namesake { id: ours.id, theirs: geyser })
     } else if not @geysers.any(ours => is_same_example(ours, geyser)) {
-      name = @free_name(geyser.name)
-      @geysers.push(Geyser {
-        id: @next_id,
-        name,
-        notebook: geyser.notebook,
-        is_example: geyser.is_example,
-      })
-
-      @next_id += 1
-      gained.push(name)
+      gained.push(@add_beside(geyser))
     }
   }
 
-  gained
+  Intake { gained, namesakes }
+}
+
+// Adds a backup's geyser under a name that's free, and returns that.
+pub fn Park.add_beside(edit self, theirs: Geyser) -> Text {
+  claim keeps(@geysers, old @geysers) and is_among(theirs, @geysers)
+
+  name = @free_name(theirs.name)
+  @geysers.push(Geyser {
+    id: @next_id,
+    name,
+    notebook: theirs.notebook,
+    is_example: theirs.is_example,
+  })
+
+  @next_id += 1
+  name
+}
+
+pub fn Park.pool(edit self, namesake: Namesake, now: Minute) {
+  claim keeps(@geysers, old @geysers)
+
+  if edit @find(namesake.id) is some(ours) {
+    pool.pool(edit ours.notebook, namesake.theirs.notebook, now)
+  }
+}
+
+// Returns false if the namesake has news, which takes somebody's yes. Otherwise all that's taken is
+// when its entries last changed, so that an older change can't win later on.
+pub fn Park.pool_if_no_news(edit self, namesake: Namesake, now: Minute) -> Bool {
+  ours = @find(namesake.id) else return true
+  plan = Plan.of(ours.notebook, namesake.theirs.notebook)
+  if not News.of(plan.changes).is_empty() { return false }
+  if not plan.changes.is_empty() and plan.until <= now {
+    @pool(namesake, now) catch _ { panic("their notes don't run past now") }
+  }
+
+  true
 }
 
 spec fn keeps(geysers: [Geyser], earlier: [Geyser]) -> Bool {
@@ -102,6 +147,12 @@ spec fn is_among(geyser: Geyser, geysers: [Geyser]) -> Bool {
 fn is_same(ours: Geyser, theirs: Geyser) -> Bool {
   ours.is_example == theirs.is_example
     and (is_named_after(ours.name, theirs.name) or has_eruption(ours) and has_eruption(theirs))
+}
+
+fn can_pool(ours: Geyser, theirs: Geyser) -> Bool {
+  not ours.is_example
+    and not theirs.is_example
+    and unicode.name_key(ours.name) == unicode.name_key(theirs.name)
 }
 
 // Each device makes up its own examples, and may have given one a number to tell it from another.

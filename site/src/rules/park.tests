@@ -1,4 +1,4 @@
-import ./entries { Entry, Minute }
+import ./entries { Entry }
 import ./helpers { seen, steady_notebook, watched }
 
 test "a geyser needs a name of its own" {
@@ -16,7 +16,7 @@ test "an example's made-up notes don't go into a real geyser of the same name" {
   var park = Park(), backup = Park()
   id = park.add("Piper", Notebook())
   _ = backup.add("Piper", steady_notebook(), is_example: true)
-  expect park.take_in(backup) == ["Piper (2)"] and park.find(id)?.notebook == Notebook()
+  expect park.take_in(backup).gained == ["Piper (2)"] and park.find(id)?.notebook == Notebook()
 }
 
 fn examples(names: [Str], first_seen: Minute) -> Park {
@@ -33,7 +33,7 @@ fn examples(names: [Str], first_seen: Minute) -> Park {
 test "a made-up geyser gets no second copy, even under a number" {
   (our_name, their_name) = each(("Piper", "PIPER"), ("Piper (2)", "Piper"), ("Piper", "Piper (2)"))
   var park = examples([our_name], 100)
-  expect park.take_in(examples([their_name], 200)).is_empty()
+  expect park.take_in(examples([their_name], 200)) == Intake {}
   expect park.geysers == examples([our_name], 100).geysers
 }
 
@@ -41,7 +41,7 @@ test "a made-up geyser that has been renamed gets no second copy, but one that w
   var park = examples(["Pip"], 100), backup = examples(["Piper", "Old Kettle"], 100)
   write_in(edit park, 1, 2000, seen(500))
   write_in(edit backup, 1, 2000, seen(600))
-  expect park.take_in(backup) == ["Old Kettle"]
+  expect park.take_in(backup).gained == ["Old Kettle"]
 }
 
 test "a removed geyser's id isn't given to the next" {
@@ -92,7 +92,7 @@ test "backups keep one copy of each geyser up to date, and add another only when
         is_office_ahead[which] = true
       }
       :backup => {
-        _ = office.take_in(field)
+        for namesake in office.take_in(field).namesakes { _ = office.add_beside(namesake.theirs) }
         for which in 0..3 {
           if not is_field_ahead[which] { continue }
           if is_office_ahead[which] {
@@ -115,5 +115,40 @@ test "a geyser that has been renamed is still known by its eruptions" {
   longer.write(1700, longer.next_id(), seen(1690))
   id = park.add("Lion", steady_notebook())
   _ = backup.add("Beehive", longer)
-  expect park.take_in(backup) == ["Lion"] and park.find(id)?.notebook == longer
+  expect park.take_in(backup).gained == ["Lion"] and park.find(id)?.notebook == longer
+}
+
+fn park_with(name: Str, entry: Entry, is_example: Bool = false) -> Park {
+  var park = Park()
+  write_in(edit park, park.add(name, Notebook(), is_example: is_example), 100, entry)
+  park
+}
+
+test "only a real geyser of the same name, ignoring capitals, is offered for pooling" {
+  (name, is_example, gained, asked) = each(
+    ("BEEHIVE", false, "", 1),
+    ("Beehive", true, "Beehive (2)", 0),
+    ("Daisy", false, "Beehive", 0),
+  )
+  var park = park_with(name, seen(50), is_example: is_example)
+  intake = park.take_in(park_with("Beehive", seen(60)))
+  expect intake.gained.join(", ") == gained and intake.namesakes.size == asked
+  expect park.geysers[0] == park_with(name, seen(50), is_example: is_example).geysers[0]
+}
+
+fn corrected(now: Minute, entry: Entry) -> Park {
+  var park = park_with("Beehive", seen(50))
+  edit geyser = park.find(1) else panic("the geyser is there")
+  geyser.notebook.write(now, 0, entry)
+  park
+}
+
+test "a change that's no news is still taken, so that an older one can't undo it" {
+  var ada = corrected(110, seen(40))
+  for backup in [corrected(130, seen(40)), corrected(120, seen(45))] {
+    namesakes = ada.take_in(backup).namesakes
+    expect ada.pool_if_no_news(namesakes[0], 140)
+  }
+
+  expect ada.geysers[0].notebook.entries().values() == [seen(40)]
 }
