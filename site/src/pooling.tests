@@ -1,8 +1,8 @@
 // Ada and Bo each added Beehive on their own phone. Her watch is from 5:00 to 7:30 AM, and his from
 // then to 9:02, which is when each test begins.
 import json
-import test_tabs { BrowserTab, css, open_tab }
-import ./fixtures { add, names, open_file, today, wait_until }
+import test_tabs { BrowserTab, css, in_row, open_tab }
+import ./fixtures { add, names, open_file, start_watching, time_eruption, today, wait_until }
 import ./rules/entries { Minute }
 import ./rules/example
 import ./rules/helpers { seen, watched }
@@ -115,6 +115,156 @@ test "the question shows what would be added, and which accounts are taken for o
     "Stands Eruption at 8:00 AM, lasting 2:00 Bo",
     "Other Eruption at 8:02 AM ± 5 min, not timed Ada: From the car",
   ]
+}
+
+test "two accounts of one eruption count as one, and the other can be read on both phones" {
+  (hers, his, standing, other) = each(
+    (seen(today(8, 2), give_or_take: 5), played(8, 0), "8:00", "8:02 ± 5 min"),
+    (played(8, 1), played(8, 0), "8:00", "8:01"),
+    (played(8, 1), seen(today(8, 0)), "8:01", "8:00"),
+  )
+  (ada, bo) = phones(adas_notes(until: today(8, 10)) + [hers], [
+    watched(today(7, 30), today(9, 2)),
+    his,
+    played(9, 0),
+  ])
+  swap(ada, bo)
+  for tab in [ada, bo] {
+    expect listed(tab, "Eruption") == ["5:00", "5:58", "7:00", standing, "9:00"]
+    expect listed(tab, "Other account") == [other]
+    expect board(tab) == "9:56 AM – 10:04 AM. Learned from 4 watched waits"
+  }
+}
+
+fn pooled_phones() -> (BrowserTab, BrowserTab, Text) {
+  (ada, bo) = phones(adas_notes(), bos_notes())
+  his_first_backup = backup_of(bo)
+  swap(ada, bo)
+  (ada, bo, his_first_backup)
+}
+
+fn correct(tab: BrowserTab, time: Str, to: Str) {
+  tab.click("Logbook")
+  tab.click(in_row("Mar 1, {time} AM", "Correct"))
+  tab.type("Began at", "2027-03-01T{to}")
+  tab.click("Save")
+}
+
+test "corrections travel, the later one wins, and an older backup undoes nothing" {
+  (ada, bo, his_first_backup) = pooled_phones()
+  wait_until(9, 10)
+  correct(bo, "5:58", "05:50")
+  bo.click(css("tbody tr:last-child button[aria-label='Cross out']"))
+  expect listed(bo, "Eruption") == ["5:50", "7:00", "8:00", "9:00"]
+  wait_until(9, 12)
+  correct(ada, "5:58", "05:59")
+  wait_until(9, 20)
+  (hers, his) = (backup_of(ada), backup_of(bo))
+  open_file(ada, his)
+  expect ada.texts(css("dialog summary")) == ["Crosses out 1 eruption"]
+  open_file(bo, hers)
+  expect bo.texts(css("dialog summary, dialog .told")) == [
+    "Corrects 1 eruption",
+    "Now Eruption at 5:50 AM, lasting 2:00 Ada",
+    "Becomes Eruption at 5:59 AM, lasting 2:00 Ada",
+  ]
+
+  for tab in [ada, bo] {
+    tab.click("Pool the notes")
+    expect listed(tab, "Eruption") == ["5:59", "7:00", "8:00", "9:00"]
+    expect board(tab) == "9:58 AM – 10:03 AM. Learned from 3 watched waits"
+  }
+
+  expect changes_nothing(ada, his_first_backup)
+}
+
+test "their windows don't come in, and ours is judged by their entries" {
+  (ada, bo, _) = pooled_phones()
+  start_watching(bo, "Bo")
+  time_eruption(bo, 10, 0)
+  time_eruption(bo, 11, 0)
+  pool_into(ada, backup_of(bo))
+  expect board(ada) == "11:56 AM – 12:04 PM. Learned from 6 watched waits"
+  expect column(ada, "Score", 2) == ["11:56 AM – 12:04 PM", "9:56 AM – 10:04 AM"]
+  expect ada.is_visible("1 of 1 window caught the eruption")
+}
+
+test "their live watch comes in as hours that grow, and each desk stays its own" {
+  (ada, bo, _) = pooled_phones()
+  start_watching(ada, "Ada")
+  start_watching(bo, "Bo")
+  wait_until(9, 30)
+  bo.click("Still here")
+  wait_until(9, 45)
+  pool_into(ada, backup_of(bo))
+  expect ada.is_visible("Ada is on watch")
+    and ada.is_visible("Watched from 9:02 AM to 9:02 AM so far.")
+  expect column(ada, "Logbook", 3)[..2] == ["0 min so far", "28 min, to 9:30 AM"]
+  wait_until(9, 46)
+  pool_into(bo, backup_of(ada))
+  expect bo.is_visible("Bo is on watch")
+  wait_until(9, 50)
+  bo.click("End watch")
+  pool_into(ada, backup_of(bo))
+  expect column(ada, "Logbook", 3)[..3] == ["0 min so far", "48 min, to 9:50 AM", "2:00"]
+}
+
+test "pooling leaves our stopwatch running, and doesn't start it for theirs" {
+  (ada, bo) = phones(adas_notes(), bos_notes())
+  ada.click("It’s erupting!")
+  swap(ada, bo)
+  expect ada.is_visible("It has stopped") and bo.is_visible("It’s erupting!")
+}
+
+test "a third phone gets both shifts from either, and has no more to get from the other" {
+  (ada, _, bos_first_backup) = pooled_phones()
+  cy = phone("Cy", [watched(today(4, 0), today(5, 0)), played(4, 0)])
+  pool_into(cy, backup_of(ada))
+  expect board(cy) == "9:56 AM – 10:04 AM. Learned from 5 watched waits"
+  expect changes_nothing(cy, bos_first_backup)
+}
+
+test "each geyser gets a question of its own" {
+  (ada, bo) = phones(adas_notes(), bos_notes())
+  for (tab, owner, name) in [(ada, "Ada", "Daisy"), (bo, "Bo", "DAISY")] {
+    tab.click("Add a geyser")
+    tab.type("Name", name)
+    tab.click("Save")
+    start_watching(tab, owner)
+  }
+
+  open_file(ada, backup_of(bo))
+  expect ada.is_visible("Pool the notes on Beehive?")
+  ada.click("Close")
+  expect ada.is_visible("Pool the notes on Daisy?")
+  ada.click("Pool the notes")
+  expect column(ada, "Logbook", 5) == ["Ada", "Bo"]
+  ada.click("Beehive")
+  expect listed(ada, "Eruption") == ["5:00", "5:58", "7:00"]
+}
+
+test "what another tab notes while the question is open is kept, and shown in it" {
+  (ada, bo) = phones(adas_notes(), bos_notes())
+  open_file(ada, backup_of(bo))
+  second = open_tab("/?geyser=3&section=logbook", browser: "Ada")
+  second.click("Add an eruption")
+  second.type("Began at", "2027-03-01T08:01")
+  second.click("Save")
+  expect ada.is_visible("Takes 1 pair of accounts for one eruption")
+  ada.click("Pool the notes")
+  expect listed(second, "Other account") == ["8:01"]
+}
+
+test "a long question fits a phone, with its answers in reach" {
+  set_time_limit(120s)
+  earlier = List.filled_by(30, hours => Entry { ..played(-hours, 0), note: "x".repeat(80) })
+  (ada, bo) = phones(adas_notes(), bos_notes() + earlier)
+  ada.resize(360, 640)
+  open_file(ada, backup_of(bo))
+  ada.click(css("summary", text: "Adds 32 eruptions and 1 watch"))
+  expect not ada.overflows_horizontally(css("dialog .news"))
+  button = ada.bounding_box("Pool the notes")
+  expect button.x + button.width <= 360.0 and button.y + button.height <= 640.0
 }
 
 test "keeping both adds a second geyser, and leaves ours as it was" {
