@@ -98,10 +98,11 @@ fn drafts_for(changes: [Change], entries: Map<Int, Entry>) -> List<Draft> {
     .flat_map(draft => sparing_the_desk(draft, entries))
 
   // The line that moves the board is the last, and has to be about the latest eruption. That's how
-  // a live watch tells a window that was corrected from one that passed in silence.
+  // a live watch tells a window that was corrected from one that passed in silence. A watch
+  // that's carried on follows the other watches, so that it can't be given the name of one of them.
   drafts.sorted_by(draft => {
     before = if draft.id is some(id) { entries.get(id)?.eruption() } else { none }
-    max(before?.start else 0, draft.entry?.eruption()?.start else 0)
+    (max(before?.start else 0, draft.entry?.eruption()?.start else 0), draft.pooled == :carried_on)
   })
 }
 

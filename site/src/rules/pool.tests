@@ -187,3 +187,14 @@ test "a window that their account corrects doesn't, and the corrected one counts
   expect closes == start + 96
   expect not has_lapsed(ours, closes) and has_lapsed(ours, closes + 1)
 }
+
+test "two copies that carry one watch on in the same minute don't mix up its entries" {
+  var (ada, bo) = on_watch()
+  var tablet = copy ada
+  bo.write(140, 1, watched(100, 120))
+  pool(edit ada, bo, 145)
+  ada.write(145, 0, none)
+  pool(edit tablet, ada, 145)
+  names = versions.all(tablet).values().map(version => version.stamp.name)
+  expect names.size == 4 and Set.of(names).size == 4
+}

@@ -41,7 +41,8 @@ pub fn all(notebook: Notebook) -> Map<Int, Version> {
 }
 
 fn version_on(line: Line, before: Version?, new_name: Str) -> Version? {
-  if line.entry is none and line.pooled is some(:other_account(stamp, entry) | :crossed_out(stamp, entry)) {
+  if line.entry is none
+      and line.pooled is some(:other_account(stamp, entry) | :crossed_out(stamp, entry)) {
     is_other = line.pooled is some(:other_account(_, _)) and entry.fact is :eruption(_)
     return Version { stamp, entry, is_crossed_out: not is_other }
   }
@@ -76,7 +77,12 @@ fn as_hours(entry: Entry) -> Entry {
 // what goes into one must never change.
 fn name_after(earlier: Str, line: Line) -> Text {
   entry = line.entry.map(written => spelled(written)) else ""
-  codec.base64(sha256.sha256("{earlier} {line.written_at} {line.id} {entry}")[..9])
+  pooled = match line.pooled {
+    some(:stands(stamp) | :other_account(stamp, _) | :crossed_out(stamp, _)) => stamp.name
+    else => ""
+  }
+
+  codec.base64(sha256.sha256("{earlier}{pooled} {line.written_at} {line.id} {entry}")[..9])
 }
 
 fn spelled(entry: Entry) -> Text {
