@@ -1,7 +1,7 @@
 // Tests of the whole page.
 import json { Json }
 import test_tabs { css, open_tab, wait }
-import ./fixtures { beehive, open_with, today }
+import ./fixtures { beehive, open_file, open_with, park_of, today }
 import ./rules/entries { Eruption, Minute }
 import ./rules/forecast { Forecast, Window }
 import ./rules/helpers { seen, watched }
@@ -51,10 +51,10 @@ Pages is Json
 
 // Half a year of twelve eruptions a day, an hour apart, each noted on a watch and each with its
 // window. The lines are put together directly, since writing them one by one would take too long.
-fn whole_season() -> Notebook {
+fn whole_season(days: Int = 180, first_hour: Int = 8, minute: Int = 0) -> Notebook {
   var lines = List<Line>(), board: Post? = none
-  for days_ago in reverse 1..=180 {
-    (arrived, watch_id) = (today(8 - 24 * days_ago, 0), lines.size)
+  for days_ago in reverse 1..=days {
+    (arrived, watch_id) = (today(first_hour - 24 * days_ago, minute), lines.size)
     for hour in 0..12 {
       start = Minute(arrived + 60 * hour)
       lines.push(Line {
@@ -100,4 +100,17 @@ test "a whole season's notebook can still be read and added to" {
   tab.click("Waits")
   tab.click("Logbook")
   expect tab.texts(css(".headline")) == ["9:58 AM – 10:02 AM"]
+}
+
+test "a thousand eruptions can be pooled into a thousand, as others or as the same ones" {
+  set_time_limit(180s)
+  (first_hour, shown, seen_then) = each(
+    (20, "Adds 1,008 eruptions and 84 watches", "2,016 eruptions seen"),
+    (8, "Takes 1,008 pairs of accounts for one eruption each", "1,008 eruptions seen"),
+  )
+  tab = open_with(whole_season(days: 84, minute: 1))
+  open_file(tab, json.encode(park_of(whole_season(days: 84, first_hour: first_hour))))
+  expect tab.is_visible(shown)
+  tab.click("Pool the notes")
+  expect tab.has_text(css(".intro"), seen_then)
 }
