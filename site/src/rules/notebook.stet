@@ -48,7 +48,7 @@ pub fn Notebook.new() -> Notebook { Notebook { lines: [] } }
 // An entry is what the last line about it says.
 pub spec fn Notebook.entry(self, id: Int) -> Entry? { entry_in(@lines, id) }
 
-spec fn entry_in(lines: [Line], id: Int) -> Entry? {
+pub spec fn entry_in(lines: [Line], id: Int) -> Entry? {
   last = lines.last() else return none
   if last.id == id { last.entry } else { entry_in(lines[..lines.size - 1], id) }
 }
@@ -178,24 +178,55 @@ pub fn Notebook.write(edit self, now: Minute, id: Int, entry: Entry?) {
 // Writes the lines that pool another notebook's entries. The board is brought up to date once, on
 // the last of them.
 pub fn Notebook.write_pooled(edit self, now: Minute, drafts: [Draft]) {
-  var entries = @entries()
-  board = @board()
-  for index, draft in drafts {
-    id = draft.id else @next_id()
-    entries = revised(entries, id, draft.entry)
-    is_last = index == drafts.size - 1
-    @lines.push(Line {
-      written_at: now,
-      id,
-      entry: draft.entry,
-      board: if is_last {
-        next_board(board, Forecast.of(Evidence.of(entries.values())), now)
-      } else {
-        board
-      },
-      pooled: draft.pooled,
-    })
+  claim @lines.size == old @lines.size + drafts.size
+  claim posts_only_now(self, old self, now)
+  claim if @board() is some(post) and @board() != old @board() {
+    post.forecast == Forecast.of(@evidence())
   }
+
+  claim drafts.is_empty() or is_up_to_date(@board(), old @board(), Forecast.of(@evidence()), now)
+
+  claim every id: Int { is_as_drafted(id, self, old self, drafts) }
+
+  last = drafts.last() else return
+  board = @board()
+  for draft in drafts[..drafts.size - 1] {
+    invariant begins_with(@lines, old @lines) and @board() == board
+    invariant every number in old @lines.size..@lines.size {
+      @lines[number].written_at == now and @lines[number].board == board
+    }
+
+    invariant every id: Int { is_as_drafted(id, self, old self, drafts) }
+
+    @lines.push(draft.line(now, draft.id else @next_id(), board))
+  }
+
+  last_id = last.id else @next_id()
+  fresh = Forecast.of(Evidence.of(revised(@entries(), last_id, last.entry).values()))
+  @lines.push(last.line(now, last_id, next_board(board, fresh, now)))
+}
+
+fn Draft.line(self, now: Minute, id: Int, board: Post?) -> Line {
+  Line { written_at: now, id, entry: @entry, board, pooled: @pooled }
+}
+
+// The entry is as it was, or as one of the drafts has it.
+pub spec fn is_as_drafted(id: Int, after: Notebook, before: Notebook, drafts: [Draft]) -> Bool {
+  after.entry(id) == before.entry(id) or any draft in drafts {
+    draft.entry == after.entry(id)
+      and (draft.id == id or draft.id is none and id >= before.lines.size)
+  }
+}
+
+// The earlier lines are as they were, and the new ones are dated now. At most one window went up,
+// on the last of them, and that's dated now too.
+pub spec fn posts_only_now(after: Notebook, before: Notebook, now: Minute) -> Bool {
+  begins_with(after.lines, before.lines)
+    and (every number in before.lines.size..after.lines.size {
+      after.lines[number].written_at == now
+        and (number == after.lines.size - 1 or after.lines[number].board == before.board())
+    })
+    and if after.board() is some(post) and after.board() != before.board() { post.posted_at == now }
 }
 
 // The board has the window that the entries now give, unless the one before had opened and counts
@@ -225,7 +256,7 @@ spec fn is_allowed(entry: Entry, others: [Entry], now: Minute) -> Bool {
   }
 }
 
-spec fn is_well_before(first: Eruption, second: Eruption) -> Bool {
+pub spec fn is_well_before(first: Eruption, second: Eruption) -> Bool {
   apart = (second.start - second.give_or_take) - (first.start + first.give_or_take)
   apart > 2 and apart > (first.length else 0) / 60
 }

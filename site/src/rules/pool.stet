@@ -3,6 +3,7 @@
 // the same versions have the same entries, in whatever order they came by them.
 import ./accounts { Account }
 import ./entries { Entry, Eruption, Minute, Watch }
+import ./forecast { Forecast }
 import ./notebook { Draft, Notebook }
 import ./versions { Version }
 
@@ -21,9 +22,15 @@ pub fn Change.stands(self) -> Bool { not @version.is_crossed_out and @gives_way_
 pub data Plan { changes: List<Change>, until: Int }
 
 pub fn Plan.of(ours: Notebook, theirs: Notebook) -> Plan {
+  claim every change in result.changes {
+    is_vouched_for(change.version, ours, theirs, result.until)
+  }
+
   held = held_in(ours)
   var latest = Map.of(held.values(), each => (each.version.stamp.name, each.version)), until = 0
   for _, version in versions.all(theirs) {
+    invariant every _, each in latest { is_vouched_for(each, ours, theirs, until) }
+
     name = version.stamp.name
     if not version.travels() { continue }
     if latest.get(name) is some(known) and versions.later(known, version) == known { continue }
@@ -46,7 +53,38 @@ pub fn Plan.of(ours: Notebook, theirs: Notebook) -> Plan {
   Plan { changes, until }
 }
 
+// A watch that isn't crossed out isn't live, and one of the notebooks has all its minutes.
+spec fn is_vouched_for(version: Version, ours: Notebook, theirs: Notebook, until: Int) -> Bool {
+  if not version.is_crossed_out and version.entry.fact is :watch(watch) {
+    not watch.is_open and every minute in watch.from..watch.to {
+      ours.is_watched(minute) or theirs.is_watched(minute) and minute < until
+    }
+  }
+}
+
 pub fn pool(edit ours: Notebook, theirs: Notebook, now: Minute) {
+  claim if fails { identical(ours, old ours) }
+  claim notebook.posts_only_now(ours, old ours, now)
+  claim if ours.board() is some(post) and ours.board() != old ours.board() {
+    post.forecast == Forecast.of(ours.evidence())
+  }
+
+  // No minute becomes watched unless their notebook has it so, and it's past.
+  claim every minute: Int {
+    if ours.is_watched(minute) {
+      (old ours).is_watched(minute) or theirs.is_watched(minute) and minute < now
+    }
+  }
+
+  // Our live watch stays open, with its last press where it was, and none of theirs becomes live.
+  claim every id in 0..old ours.lines.size {
+    ours.entry(id)?.last_press() == (old ours).entry(id)?.last_press()
+  }
+
+  claim every id: Int {
+    if ours.entry(id)?.last_press() is some(press) { (old ours).entry(id)?.last_press() == press }
+  }
+
   plan = Plan.of(ours, theirs)
   if plan.until > now { fail NotYet { until: plan.until } }
   ours.write_pooled(now, drafts_for(plan.changes, ours.entries()))
@@ -64,6 +102,8 @@ fn loose_account(notebook: Notebook) -> Int? {
 }
 
 fn held_in(notebook: Notebook) -> Map<Text, Held> {
+  claim every _, each in result { versions.has_hours_of(notebook.entry(each.id), each.version) }
+
   entries = notebook.entries()
   var held = Map<Text, Held>()
   for id, version in versions.all(notebook) {
@@ -91,6 +131,21 @@ fn set_aside_in(latest: [Version]) -> Map<Text, Text> {
 }
 
 fn drafts_for(changes: [Change], entries: Map<Int, Entry>) -> List<Draft> {
+  proved require every change in changes {
+    change.version.is_crossed_out or change.version.entry.last_press() is none
+  }
+
+  claim every draft in result { keeps_the_desk(draft, entries) }
+  claim every draft in result {
+    every minute: Int {
+      if takes_in(draft.entry, minute) {
+        any change in changes {
+          not change.version.is_crossed_out and takes_in(change.version.entry, minute)
+        }
+      }
+    }
+  }
+
   in_order = changes.sorted_by(change => change.version.entry.over_at())
   ids = ids_for(in_order)
   drafts = List
@@ -109,6 +164,14 @@ fn drafts_for(changes: [Change], entries: Map<Int, Entry>) -> List<Draft> {
 // Our live watch stays open, with its last press where it was. If their version of it ends anywhere
 // else, that's taken as hours, and ours goes on as a new entry.
 fn sparing_the_desk(draft: Draft, entries: Map<Int, Entry>) -> List<Draft> {
+  proved require draft.entry?.last_press() is none
+  claim every each in result { keeps_the_desk(each, entries) }
+  claim every each in result {
+    every minute: Int {
+      if takes_in(each.entry, minute) { takes_in(draft.entry, minute) }
+    }
+  }
+
   id = draft.id else return [draft]
   ours = entries.get(id) else return [draft]
   press = ours.last_press() else return [draft]
@@ -120,6 +183,15 @@ fn sparing_the_desk(draft: Draft, entries: Map<Int, Entry>) -> List<Draft> {
 
   rest = Entry { ..ours, fact: :watch(Watch { from: press, to: press, is_open: true }) }
   [Draft { ..draft, id: none }, Draft { id, entry: rest, pooled: :carried_on }]
+}
+
+spec fn keeps_the_desk(draft: Draft, entries: Map<Int, Entry>) -> Bool {
+  draft.entry?.last_press()
+    == if draft.id is some(id) { entries.get(id)?.last_press() } else { none }
+}
+
+spec fn takes_in(entry: Entry?, minute: Int) -> Bool {
+  entry?.fact is some(:watch(watch)) and watch.from <= minute < watch.to
 }
 
 // An account that comes to stand in place of one of ours trades ids with it. To the score and the

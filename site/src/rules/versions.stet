@@ -4,7 +4,7 @@
 import codec
 import sha256
 import ./entries { Entry, Minute, Watch }
-import ./notebook { Line, Notebook }
+import ./notebook { Line, Notebook, entry_in }
 
 // `made_at` is when the last change was made, and `changes` counts them, with the first writing.
 // `counts_from` is the latest `made_at` so far, so that a change outranks the one that it was made
@@ -19,6 +19,9 @@ pub fn Version.travels(self) -> Bool { @stamp.changes > 0 }
 
 // The later of two versions of one entry. Ties go by nothing but the versions themselves.
 pub fn later(ours: Version, theirs: Version) -> Version {
+  claim result == ours or result == theirs
+  claim result.stamp.counts_from == max(ours.stamp.counts_from, theirs.stamp.counts_from)
+
   if ours == theirs or precedence(theirs) < precedence(ours) { ours } else { theirs }
 }
 
@@ -29,8 +32,14 @@ fn precedence(version: Version) -> (Int, Int, Bool, Int, Text) {
 
 // The version of every entry that the notebook has had, by its id there.
 pub fn all(notebook: Notebook) -> Map<Int, Version> {
+  claim every id, version in result { has_hours_of(notebook.entry(id), version) }
+
   var versions = Map<Int, Version>(), name = ""
-  for line in notebook.lines {
+  for index, line in notebook.lines {
+    invariant every id, version in versions {
+      has_hours_of(entry_in(notebook.lines[..index], id), version)
+    }
+
     name = name_after(name, line)
     if version_on(line, versions.get(line.id), name) is some(version) {
       versions[line.id] = version
@@ -40,7 +49,16 @@ pub fn all(notebook: Notebook) -> Map<Int, Version> {
   versions
 }
 
+// A watch that isn't crossed out has the hours that its entry has, and isn't live.
+pub spec fn has_hours_of(entry: Entry?, version: Version) -> Bool {
+  if not version.is_crossed_out and version.entry.fact is :watch(hours) {
+    entry?.fact is some(:watch(watch)) and hours == Watch { from: watch.from, to: watch.to }
+  }
+}
+
 fn version_on(line: Line, before: Version?, new_name: Str) -> Version? {
+  claim if result is some(version) { has_hours_of(line.entry, version) } else { before is none }
+
   if line.entry is none
       and line.pooled is some(:other_account(stamp, entry) | :crossed_out(stamp, entry)) {
     is_other = line.pooled is some(:other_account(_, _)) and entry.fact is :eruption(_)
