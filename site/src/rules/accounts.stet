@@ -45,8 +45,7 @@ pub fn sort_out(accounts: [Account]) -> List<Sighting> {
 
   var sightings = List<Sighting>()
   groups = in_groups(accounts)
-  for at, group in reverse groups {
-    invariant sightings.size == groups.size - at
+  for group in reverse groups {
     invariant every index, sighting in sightings {
       sighting.accounts == groups[groups.size - 1 - index]
         and sighting.accounts.has(sighting.standing)

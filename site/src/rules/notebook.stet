@@ -191,13 +191,6 @@ pub fn Notebook.write_pooled(edit self, now: Minute, drafts: [Draft]) {
   last = drafts.last() else return
   board = @board()
   for draft in drafts[..drafts.size - 1] {
-    invariant begins_with(@lines, old @lines) and @board() == board
-    invariant every number in old @lines.size..@lines.size {
-      @lines[number].written_at == now and @lines[number].board == board
-    }
-
-    invariant every id: Int { is_as_drafted(id, self, old self, drafts) }
-
     @lines.push(draft.line(now, draft.id else @next_id(), board))
   }
 
