@@ -152,3 +152,18 @@ test "a change that's no news is still taken, so that an older one can't undo it
 
   expect ada.geysers[0].notebook.entries().values() == [seen(40)]
 }
+
+const saved_before_pooling: Str = embed "../golden/stopped_late.json"
+
+test "two copies of a notebook that was saved before there was pooling can be pooled" {
+  var ours = json.decode<Park>(saved_before_pooling)
+  var theirs = copy ours
+  (before, now) = (copy ours.geysers[0].notebook, Minute(30_070_000))
+  write_in(edit ours, 1, now, seen(now - 100))
+  write_in(edit theirs, 1, now, seen(now - 50))
+  namesakes = ours.take_in(theirs).namesakes
+  ours.pool(namesakes[0], now)
+  after = ours.geysers[0].notebook
+  expect after.lines.size == before.lines.size + 2
+  expect after.entries().values() == before.entries().values() + [seen(now - 100), seen(now - 50)]
+}
