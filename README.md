@@ -16,7 +16,7 @@ A first visit has two made-up geysers to play with. Add your own with **+**.
 - **Days** shows what was seen and what was probably missed, **Waits** what's been learned, and **Score** how each window fared. Correct or cross out an entry in the **Logbook**.
 - **Visitor sign** shows only the boards, and follows what's noted in other tabs of the same browser.
 
-Notes stay in the browser, which has room for about 5,000 eruptions. **Download a backup** to keep them, or to carry them to another device. **Open a backup** from another volunteer's phone to pool their notes with yours.
+Notes stay in the browser, which has room for about 5,000 eruptions, counting every account that's pooled. **Download a backup** to keep them, or to carry them to another device. **Open a backup** from another volunteer's phone to pool their notes with yours.
 
 ## The rules that it keeps
 
@@ -42,12 +42,25 @@ Notes stay in the browser, which has room for about 5,000 eruptions. **Download 
 - Only tested: that missed eruptions are found at all, that no long unwatched stretch is left empty, and that their number and times are sensible.
 
 **Past predictions are scored using only the entries that existed when they were made.**
-- Proved: a notebook's lines are only ever added to, and a correction is a new line. A new window is worked out from just the entries that stand at that moment, and is saved on its line. Opening a backup loses no line, from either side.
+- Proved: a notebook's lines are only ever added to, and a correction is a new line. A new window is worked out from just the entries that stand at that moment, and is saved on its line. Opening a backup loses no line of ours, and each real notebook in it is either here in full or left for "Pooling", below.
 - Proved: each window that went up before it opened is on the scorecard once, as its line has it.
 - Proved: a hit means that the very next eruption after the window's own came after it went up, was watched for all the way, and certainly fell inside it. "Early" means the same of one that was certainly before it opened. "Late" means that it was watched from its own eruption to its end, and none came. All three count from the time that the window gave for its own eruption, even if that's been corrected since.
 - Proved: whenever one of those is certain, the window gets that verdict, unless it was replaced before it opened, or is a "Second window". That leaves out a window whose own eruption has since been corrected to a later time, which is only tested.
 - Proved: no wait counts more than once, since the geyser was seen to play between the times when any two scored windows went up. A "Second window" is one whose wait was scored on a window that was posted earlier.
 - Only tested: which reason is given for any other window that isn't scored, the totals, and which geyser a backup's lines go to.
+
+**Two devices that have pooled each other's latest notes have the same eruptions and watched hours, and pooling them again changes nothing.**
+- Only tested: three devices note, correct, cross out, restore and pool at random, from new backups and old ones. They're compared with a plain model after each step, and with each other after a swap.
+
+**Pooling never counts a minute as watched that nobody noted as watched, or brings someone's hours without the eruptions that they noted in them, unless those are crossed out.**
+- Proved: a minute becomes watched only if their notebook has it watched, and it's past. Pooling that's refused changes nothing.
+- Proved: when accounts are sorted into eruptions, none is lost, two that are well apart are never taken for one, and those that stand are well apart. A better account gives way only if it could also be the next eruption.
+- Proved: our live watch stays open, with its last press where it was, and none of theirs becomes live.
+- Only tested: that their entries do come in and are all given to that sorting, that an entry is known on every device, which change wins, and when pooling is refused. So is what the question shows, and that the stopwatch is left alone.
+
+**Pooling never changes a posted window, or posts one in the past.**
+- Proved: the earlier lines stay as they were, and the new ones are dated at the moment of pooling. At most one window goes up. It's dated then too, and is worked out from all the entries that then stand.
+- Only tested: that taking their account counts as a correction, for the score and for a live watch.
 
 **A few odd lengths never make a geyser's ordinary short and long eruptions count as one kind.**
 - Proved: a line has at least three timed eruptions on each side, lies halfway between the nearest two, and depends on the lengths alone. An eruption's kind is its side of the line.
@@ -95,12 +108,13 @@ Where a backup has other notes on a geyser of the same name, ignoring capitals, 
 
 **Live watches.** Theirs comes in as hours up to its last press. Ours stays on the desk, with its last press where it was. If they've since crossed ours out or given it another end, those hours are taken as they left them, and ours goes on as a new entry from its last press.
 
-Pooling can get these wrong. The question shows each before it's done, and the **Logbook** puts it right.
+Pooling can get these wrong, so read the question first. It can't be undone, but each entry can be corrected in the **Logbook**.
 - **Clocks that disagree** by more than an eruption's length, or two minutes, make two eruptions of one, and teach a false wait of a few minutes. Cross one out. They also shift watch hours, which can close a real break or open a false one, and can make the earlier of two changes win.
 - **Two eruptions can be taken for one,** if each was seen by just one volunteer and a time is vague or a stopwatch ran on. The wait across the lost one may then be learned. Correct the account that stands, or add the other again with a closer time.
 - **The account that stands may be the worse,** since an exact time that's wrong beats an honest give or take.
 - **Someone who hasn't pooled yet changes only their own account.** If they cross it out or move it away, ours stands again.
 - **A later change replaces all of an earlier one.** A note that's added to an old copy of a watch takes back the hours that it has gained since, and a later press takes back the note.
+- **Two notebooks that are alike from their first line are taken for copies** as far as they agree. If two people each add Beehive and press **Start watching** in the same minute, under one name or none, that's one watch, and crossing it out does so for both.
 
 ## Short and long
 
@@ -137,12 +151,13 @@ It has four limits.
 
 ## The code
 
-The rules are in site/src/rules, which has no vars or views. Read spans, gaps, kinds, pattern, forecast, missed, notebook, shift and score in that order. site/src/saved.stet makes every change to what's saved, and the views are beside it.
+The rules are in site/src/rules, which has no vars or views. Read spans, gaps, kinds, pattern, forecast, missed, notebook, shift and score in that order, and then versions, accounts, pool and news for pooling. site/src/saved.stet makes every change to what's saved, and the views are beside it.
 
     stet prove --thorough
     stet test --thorough --scripts
 
-It uses Stet's look, data table, tabs, dialogs, menus, toasts, tooltips, icons and file button. The charts are drawn by hand, since Stet has no part for them. Three parts were left out:
+It uses Stet's look, data table, tabs, dialogs, menus, toasts, tooltips, icons and file button. The charts are drawn by hand, since Stet has no part for them. The pooling question has plain lists, since they're only read, and have to fit a dialog on a phone. Four parts were left out:
 - extra/undo, because it rolls a value back, and here Undo has to add a line.
 - widgets/relative_time, because visitors need the exact minutes until a window, and not a rounded phrase.
+- extra/diff_view, because pooling compares entries, and not texts.
 - extra/zoomable, because the charts fit the page at every width.
