@@ -7,6 +7,11 @@ It's a web page with no server, written in Stet, whose pages are experimental. I
     stet run --watch    # serves it at http://127.0.0.1:8080, and needs Node 22.15 or later
     stet release        # writes the site to site/dist, to be served from the top of a site
 
+## Questions for the owner
+
+1. **May a better account give way, to save an eruption?** Say Ada's stopwatch ran from 7:59 for 70 minutes, and Bo timed 8:00 and 9:00. Hers is the earlier, but letting it stand would bring his hours without his 9:00. So both of his stand.
+2. **Does "posts one in the past" mean backdating?** It's taken so. Pooling old notes can still put up a window that has closed, as typing them in does. It's dated at the moment of pooling, and isn't scored.
+
 ## Using it
 
 A first visit has two made-up geysers to play with. Add your own with **+**.
@@ -89,7 +94,7 @@ The page can't know who is there, so it still misses these. Each can teach a fal
 
 ## Pooling
 
-Where a backup has other notes on a geyser of the same name, ignoring capitals, the page shows what they'd add and change, and offers **Pool the notes** or **Keep both**. Closing the question leaves that geyser alone. If there's nothing new, it doesn't ask.
+Where a backup has other notes on a geyser of the same name, ignoring capitals, the page shows what they'd add and change, and offers **Pool the notes** or **Keep both**. Closing the question leaves that geyser alone. If there's nothing new, it doesn't ask. It still notes when they last changed an entry that reads as ours does, so that an older change can't undo it.
 
 - **What comes in** is their eruptions and watch hours, with their observers and notes. Watches that meet or overlap are unbroken, and a minute between them stays unwatched.
 - **Notes that run past this device's clock** can't be pooled until it gets there. That's any of theirs that would come in, and either isn't over or was last changed at a time still to come.
