@@ -7,11 +7,6 @@ It's a web page with no server, written in Stet, whose pages are experimental. I
     stet run --watch    # serves it at http://127.0.0.1:8080, and needs Node 22.15 or later
     stet release        # writes the site to site/dist, to be served from the top of a site
 
-## Questions for the owner
-
-1. **May a better account give way, to save an eruption?** Say Ada's stopwatch ran from 7:59 for 70 minutes, and Bo timed 8:00 and 9:00. Hers is the earlier, but letting it stand would bring his hours without his 9:00. So both of his stand.
-2. **Does "posts one in the past" mean backdating?** It's taken so. Pooling old notes can still put up a window that has closed, as typing them in does. It's dated at the moment of pooling, and isn't scored.
-
 ## Using it
 
 A first visit has two made-up geysers to play with. Add your own with **+**.
@@ -98,12 +93,13 @@ Where a backup has other notes on a geyser of the same name, ignoring capitals, 
 
 - **What comes in** is their eruptions and watch hours, with their observers and notes. Watches that meet or overlap are unbroken, and a minute between them stays unwatched.
 - **Notes that run past this device's clock** can't be pooled until it gets there. That's any of theirs that would come in, and either isn't over or was last changed at a time still to come.
-- **The board** is brought up to date once, at the moment of pooling, and a new window is dated then. As with notes that are typed in late, one that has already opened isn't scored. Their windows don't come in.
+- **The board** is brought up to date once, at the moment of pooling, and a new window is dated then. A window is never backdated. As with notes that are typed in late, it may already have opened or closed, and then it isn't scored. Their windows don't come in.
 - **Made-up geysers** are never pooled. One isn't added if it's here already, by its name or its first line.
 
 **One eruption, two accounts.** Accounts that would be refused as already noted count as one. The one with the smaller give or take stands, then a timed one, then the earlier, then the shorter. The **Logbook** lists the rest as "Other account". Taking theirs counts as correcting ours.
 - Between accounts that are alike in all four, the choice is arbitrary, but the same on every device.
 - Two accounts that are well apart are never taken for one, even if a third overlaps both. The third goes with the earlier eruption, and can't stand if it overlaps the account that stands for the later.
+- So a better account gives way, to save an eruption. If Ada's stopwatch ran from 7:59 for 70 minutes, and Bo timed 8:00 and 9:00, both of his stand. Letting hers stand would bring his hours without his 9:00.
 - Crossing out an eruption crosses out its other accounts too. So does a correction, for any that would otherwise stand beside it or in its place. They stay crossed out after an Undo.
 
 **Corrections travel.** An entry is the same entry on every device, and the later change to it wins, whole. That goes by the minute when it was made.
@@ -113,7 +109,7 @@ Where a backup has other notes on a geyser of the same name, ignoring capitals, 
 
 **Live watches.** Theirs comes in as hours up to its last press. Ours stays on the desk, with its last press where it was. If they've since crossed ours out or given it another end, those hours are taken as they left them, and ours goes on as a new entry from its last press.
 
-Pooling can get these wrong, so read the question first. It can't be undone, but each entry can be corrected in the **Logbook**.
+Pooling can get these wrong, and the owner has accepted that. So read the question first. It can't be undone, but each entry can be corrected in the **Logbook**.
 - **Clocks that disagree** by more than an eruption's length, or two minutes, make two eruptions of one, and teach a false wait of a few minutes. Cross one out. They also shift watch hours, which can close a real break or open a false one, and can make the earlier of two changes win.
 - **Two eruptions can be taken for one,** if each was seen by just one volunteer and a time is vague or a stopwatch ran on. The wait across the lost one may then be learned. Correct the account that stands, or add the other again with a closer time.
 - **The account that stands may be the worse,** since an exact time that's wrong beats an honest give or take.
