@@ -7,11 +7,16 @@ It's a web page with no server, written in Stet, whose pages are experimental. I
     stet run --watch    # serves it at http://127.0.0.1:8080, and needs Node 22.15 or later
     stet release        # writes the site to site/dist, to be served from the top of a site
 
+## Questions for the owner
+
+1. **Is it right to give no rough time when somebody was watching at a time that it supposes?** Say Ada watches from 10:30, and nothing plays. At 11:16 the sum would tell visitors that it "probably played unseen" at 11:00, but the brief infers a missed eruption only within unwatched time. So the board says "No window just now". As for "Overdue", she's taken to be there until her watch ends or lapses.
+
 ## Using it
 
 A first visit has two made-up geysers to play with. Add your own with **+**.
 
 - At the geyser, press **Start watching**. Press **It’s erupting!** as it starts, and **It has stopped** as it ends. If a window opens and it doesn't play, press **Still here**. After three watched waits, the board posts a window.
+- If a window goes by with nobody there, the board gives a rough time for a while, such as "Perhaps around 11:00 AM".
 - Add earlier notes with **Eruption**, whose time may be approximate, and **Watch hours**.
 - **Days** shows what was seen and what was probably missed, **Waits** what's been learned, and **Score** how each window fared. Correct or cross out an entry in the **Logbook**.
 - **Visitor sign** shows only the boards, and follows what's noted in other tabs of the same browser.
@@ -69,6 +74,19 @@ Notes stay in the browser, which has room for about 5,000 eruptions, counting ev
 It's also proved that an eruption is accepted just when it's over and can't be one that's already noted, that a correction, or its Undo, never writes over a change that it wasn't shown, and that a geyser isn't removed without a yes. That last rests on Stet's experimental model of a page.
 
 The proofs are about the functions in site/src/rules, for calls that return. It's only tested that the page gives them the right notebook and time, saves what they did, and draws what they say. So are the forms and the clock. Nothing can check that a volunteer was really there, or that a backup wasn't edited by hand.
+
+## Rough times
+
+Once a window has closed and the geyser may have played unseen, the board and the **Visitor sign** suppose that it played at the best guess, and add a wait.
+
+- **The usual wait** is the middle one of the last 60 watched waits, of both kinds together. Of two in the middle, it's the longer.
+- **The rough time** is the closed window's best guess plus the usual wait. It stays up until a quarter of the usual wait has passed since that time, in whole minutes rounded down, and including that last minute. Then another usual wait is added, up to three in all. The board lists every eruption that the sum supposes, and a time on another day has its date.
+- **Each added wait makes it less sure,** since every real wait is a little longer or shorter than the usual one, and the errors add up. Where short and long eruptions have very different waits, even the first can be far out.
+- **There's none** while the stopwatch is running, even if it's been forgotten, or after the third has gone by. The board then says "No window just now".
+- **Nor is there one if somebody was watching** at the minute of any eruption that it supposes. That includes the time since the last press on a live watch that hasn't lapsed.
+- **It's only shown.** It follows the entries and the clock, and writes nothing in the notebook. It's never posted as a window, scored or learned from, and never makes a watch lapse.
+
+So with a best guess of 10:00 and a usual wait of an hour, it's 11:00 until 11:15, then 12:00 until 12:15, and then 1:00 until 1:15.
 
 ## Live watches
 
