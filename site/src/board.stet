@@ -1,4 +1,5 @@
 // The prediction board, which is what visitors read.
+import locale
 import ./clock
 import ./rules/notebook { Post }
 import ./rules/outlook { Outlook }
@@ -37,7 +38,8 @@ fn headline(outlook: Outlook) -> Text {
     :playing(_) => "Erupting now"
     :upcoming(post) | :open(post) => window_text(post)
     :overdue(_) => "Overdue"
-    :lost(_) => "No window just now"
+    :lost(_, some(rough)) => "Perhaps around {clock.when_text(rough.around)}"
+    :lost(_, none) => "No window just now"
   }
 }
 
@@ -56,7 +58,11 @@ fn detail(outlook: Outlook) -> Text {
     }
     :open(post) => "The window is open, so stay close. {best_guess(post)}"
     :overdue(post) => "The window closed at {clock.when_text(post.forecast.window.closes)}, and it hasn’t played yet."
-    :lost(post) => {
+    :lost(_, some(rough)) => {
+      unseen = locale.list(rough.unseen.map(minute => clock.when_text(minute)))
+      "It probably played unseen at about {unseen}. This is only a rough time, until an eruption is seen."
+    }
+    :lost(post, none) => {
       closed = clock.when_text(post.forecast.window.closes)
       "The last window closed at {closed}, and it may have played unseen. The next eruption that’s noted will post a new one."
     }

@@ -31,7 +31,8 @@ test "the window opens and closes by the clock, and isn't called overdue if nobo
   wait(8m)
   expect board(tab)[1].starts_with("The window is open")
   wait(1m)
-  expect board(tab)[0] == "No window just now" and board(tab)[1].contains("closed at 10:04 AM")
+  expect board(tab)[0] == "Perhaps around 11:28 AM"
+    and board(tab)[1].contains("unseen at about 10:00 AM")
 }
 
 test "a watcher who came as the window opened can't say that it hasn't played" {

@@ -99,7 +99,7 @@ test "a silent watch asks whether its volunteer stayed" {
   wait(121m)
   expect shift_text(tab)
     == ["Ada left a watch open", "Nothing after 9:10 AM counts as watched yet."]
-  expect headline(tab) == "No window just now"
+  expect headline(tab) == "Perhaps around 11:28 AM"
   tab.click("I never left")
   expect shift_text(tab)[1] == "Watched from 9:00 AM to 11:11 AM so far."
   wait(24h)

@@ -32,7 +32,7 @@ test "a watch that's silent through a window lapses, and stays so when the next 
   wait_until(10, 4)
   expect desk(tab)[0] == "Ada is on watch"
   wait_until(10, 5)
-  expect desk(tab) == lapsed and board(tab) == ["No window just now"]
+  expect desk(tab) == lapsed and board(tab) == ["Perhaps around 11:00 AM"]
   time_eruption(tab, 10, 58)
   tab.reload()
   expect desk(tab) == lapsed

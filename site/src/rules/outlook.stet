@@ -3,6 +3,7 @@ import ./entries { Evidence, Minute }
 import ./kinds { Kind }
 import ./notebook { Notebook, Post }
 import ./pattern { Pattern }
+import ./rough { RoughTime }
 import ./shift
 import ./spans { Span }
 
@@ -12,8 +13,8 @@ pub type Outlook =
   | playing(since: Int)
   | upcoming(Post)
   | open(Post)
-  | overdue(Post)  // The window has closed, and somebody has watched since it last played.
-  | lost(Post)     // The window has closed, and the eruption may have gone unseen.
+  | overdue(Post)           // The window has closed, and somebody has watched since it last played.
+  | lost(Post, RoughTime?)  // The window has closed, and the eruption may have gone unseen.
 
 // `playing_since` is the minute when the stopwatch was started, if it's running.
 pub fn Outlook.at(now: Minute, notebook: Notebook, playing_since: Int?) -> Outlook {
@@ -22,14 +23,15 @@ pub fn Outlook.at(now: Minute, notebook: Notebook, playing_since: Int?) -> Outlo
     :upcoming(post) => notebook.board() == post and now < post.forecast.window.opens
     :open(post) =>
       notebook.board() == post and post.forecast.window.opens <= now <= post.forecast.window.closes
-    :overdue(post) | :lost(post) => notebook.board() == post and post.forecast.window.closes < now
+    :overdue(post) | :lost(post, _) =>
+      notebook.board() == post and post.forecast.window.closes < now
     :playing(since) => playing_since == since
     :blank | :learning(_, _) => notebook.board() is none
   }
 
   // They're told that it hasn't played yet just when somebody has watched since it last did,
   // however early that began, and nobody has started the stopwatch for it.
-  claim if result is :overdue(post) | :lost(post) {
+  claim if result is :overdue(post) | :lost(post, _) {
     last = post.forecast.after
     is_untimed = if playing_since is some(since) { since <= last.start }
     is_watched = every minute in last.start - last.give_or_take..now {
@@ -57,7 +59,7 @@ pub fn Outlook.at(now: Minute, notebook: Notebook, playing_since: Int?) -> Outlo
   window = post.forecast.window
   if now < window.opens { return :upcoming(post) }
   if now <= window.closes { return :open(post) }
-  if playing_since is some(since) and since > post.forecast.after.start { return :lost(post) }
+  if playing_since is some(since) and since > post.forecast.after.start { return :lost(post, none) }
 
   // For the board alone, a volunteer who is on shift is taken to be there still.
   var watches = copy evidence.watches
@@ -66,7 +68,10 @@ pub fn Outlook.at(now: Minute, notebook: Notebook, playing_since: Int?) -> Outlo
   }
 
   since_it_played = Span { from: post.forecast.after.earliest(), to: now }
-  if spans.is_watched(since_it_played, watches) { :overdue(post) } else { :lost(post) }
+  if spans.is_watched(since_it_played, watches) { return :overdue(post) }
+  if playing_since is not none { return :lost(post, none) }
+  either_kind = Pattern.learn(evidence).rhythm(:unsorted) else return :lost(post, none)
+  :lost(post, RoughTime.at(now, window.likely, either_kind.usual, watches))
 }
 
 // A stopwatch that has run for more minutes than this has probably been forgotten. It goes by the

@@ -1,0 +1,106 @@
+// What the board and the sign say once a window has gone by unseen.
+import test_tabs { BrowserTab, css, open_tab }
+import ./fixtures {
+  add, open_hourly, open_with, results, start_watching, time_eruption, today, wait_until,
+}
+import ./rules/helpers { seen, watched }
+import ./rules/notebook { Notebook }
+
+with test_tabs
+
+fn board(tab: BrowserTab) -> List<Text> { tab.texts(css(".notice p")) }
+
+fn perhaps(around: Str, unseen: Str) -> List<Text> {
+  [
+    "Perhaps around {around}",
+    "It probably played unseen at about {unseen}. This is only a rough time, until an eruption is seen.",
+  ]
+}
+
+const no_window: List<Text> = [
+  "No window just now",
+  "The last window closed at 10:04 AM, and it may have played unseen. The next eruption that’s noted will post a new one.",
+]
+
+test "the board and the sign give a rough time once the window closes, and write nothing" {
+  tab = open_hourly()
+  sign = open_tab("/?as_sign=true")
+  saved = tab.stored(:unsent, "park") else panic("the park was stored")
+  wait_until(10, 4)
+  expect board(tab)[0] == "9:56 AM – 10:04 AM"
+  for (hour, minute) in [(10, 5), (11, 15)] {
+    wait_until(hour, minute)
+    expect board(tab) == perhaps("11:00 AM", "10:00 AM") and board(sign) == board(tab)
+  }
+
+  tab.click("Logbook")
+  expect tab.count(css("tbody tr")) == 6 and tab.stored(:unsent, "park") == saved
+}
+
+test "it adds up to three waits, and lists each eruption that it supposes" {
+  tab = open_hourly()
+  wait_until(11, 16)
+  expect board(tab) == perhaps("12:00 PM", "10:00 AM and 11:00 AM")
+  for (hour, minute) in [(12, 16), (13, 15)] {
+    wait_until(hour, minute)
+    expect board(tab) == perhaps("1:00 PM", "10:00 AM, 11:00 AM, and 12:00 PM")
+  }
+
+  wait_until(13, 16)
+  expect board(tab) == no_window
+}
+
+test "an eruption that's seen posts a window, and the rough time isn't scored or learned from" {
+  tab = open_hourly()
+  wait_until(10, 30)
+  start_watching(tab, "Ada")
+  expect board(tab) == perhaps("11:00 AM", "10:00 AM")
+  time_eruption(tab, 10, 58)
+  expect board(tab)[0] == "11:54 AM – 12:02 PM" and tab.is_visible("Learned from 4 watched waits")
+  expect results(tab) == ["Unwatched", "Waiting"]
+  expect tab.has_text(css("tbody"), "9:56 AM – 10:04 AM")
+    and tab.has_text(css("tbody"), "11:54 AM – 12:02 PM")
+}
+
+test "it counts from the window of an eruption that a visitor told of" {
+  tab = open_hourly()
+  wait_until(10, 30)
+  tab.click("Add an eruption")
+  tab.type("Began at", "2027-03-01T10:10")
+  tab.click("Save")
+  expect board(tab)[0] == "11:06 AM – 11:14 AM"
+  wait_until(11, 15)
+  expect board(tab) == perhaps("12:10 PM", "11:10 AM")
+}
+
+test "the usual wait is of both kinds together" {
+  var notebook = Notebook()
+  add(edit notebook, today(9, 2), [watched(today(1, 40), today(9, 2))])
+  for hour in [1, 3, 5, 7] {
+    add(edit notebook, today(9, 2), [
+      seen(today(hour, 40), length: 240),
+      seen(today(hour + 2, 0), length: 120),
+    ])
+  }
+
+  tab = open_with(notebook)
+  wait_until(9, 2)
+  expect board(tab)[0] == "9:38 AM – 9:42 AM"
+  for (hour, minute) in [(9, 43), (11, 20)] {
+    wait_until(hour, minute)
+    expect board(tab) == perhaps("11:00 AM", "9:40 AM")
+  }
+
+  wait_until(11, 21)
+  expect board(tab) == perhaps("12:20 PM", "9:40 AM and 11:00 AM")
+}
+
+test "there's no rough time while the stopwatch is running" {
+  tab = open_hourly()
+  wait_until(9, 58)
+  tab.click("It’s erupting!")
+  wait_until(11, 0)
+  expect board(tab) == no_window
+  tab.click("False alarm")
+  expect board(tab) == perhaps("11:00 AM", "10:00 AM")
+}
