@@ -57,12 +57,12 @@ pub fn open_with(notebook: Notebook, address: Str = "/", zone: Str = "UTC") -> B
 
 // Opens a notebook at 9:02 AM whose geyser was watched from 5:00 until then, and last played at
 // 9:00. Its waits are 58, 62, 60 and 60 minutes, so the board says 9:56 to 10:04.
-pub fn open_hourly() -> BrowserTab {
+pub fn open_hourly(zone: Str = "UTC") -> BrowserTab {
   var notebook = Notebook()
   starts = [today(5, 0), today(5, 58), today(7, 0), today(8, 0), today(9, 0)]
   add(edit notebook, today(9, 2), [watched(today(5, 0), today(9, 2))])
   add(edit notebook, today(9, 2), starts.map(start => seen(start, length: 120)))
-  tab = open_with(notebook)
+  tab = open_with(notebook, zone: zone)
   wait_until(9, 2)
   tab
 }

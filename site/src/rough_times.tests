@@ -1,5 +1,5 @@
 // What the board and the sign say once a window has gone by unseen.
-import test_tabs { BrowserTab, css, open_tab }
+import test_tabs { BrowserTab, css, in_row, open_tab }
 import ./fixtures {
   add, open_hourly, open_with, results, start_watching, time_eruption, today, wait_until,
 }
@@ -103,4 +103,59 @@ test "there's no rough time while the stopwatch is running" {
   expect board(tab) == no_window
   tab.click("False alarm")
   expect board(tab) == perhaps("11:00 AM", "10:00 AM")
+}
+
+test "it doesn't say that it played unseen while somebody is on watch" {
+  tab = open_hourly()
+  wait_until(10, 30)
+  start_watching(tab, "Ada")
+  wait_until(11, 15)
+  expect board(tab) == perhaps("11:00 AM", "10:00 AM")
+  wait_until(11, 16)
+  expect board(tab) == no_window and tab.is_visible("Ada is on watch")
+
+  // The rough time that went by in silence didn't make her watch lapse, so it ends unasked.
+  tab.click("End watch")
+  expect tab.is_visible("Nobody is on watch") and board(tab) == no_window
+  wait_until(12, 16)
+  expect board(tab) == no_window
+}
+
+test "a watch that has lapsed doesn't hold back a rough time, unless its volunteer never left" {
+  tab = open_hourly()
+  wait_until(10, 30)
+  start_watching(tab, "Ada")
+  wait_until(12, 30)
+  expect board(tab) == no_window and tab.is_visible("Ada is on watch")
+  wait_until(12, 31)
+  expect board(tab) == perhaps("1:00 PM", "10:00 AM, 11:00 AM, and 12:00 PM")
+  tab.click("I never left")
+  expect board(tab) == no_window
+}
+
+test "it follows the entries, though the window that closed stays as it was" {
+  tab = open_hourly()
+  sign = open_tab("/?as_sign=true")
+  wait_until(10, 30)
+  tab.click("Logbook")
+
+  // The waits become 58, 62, 65 and 55 minutes, and the longer of the middle two is 62.
+  tab.click(in_row("Mar 1, 8:00 AM", "Correct"))
+  tab.type("Began at", "2027-03-01T08:05")
+  tab.click("Save")
+  expect board(sign) == perhaps("11:02 AM", "10:00 AM")
+  tab.click("Add watch hours")
+  tab.type("Arrived at", "2027-03-01T09:50")
+  tab.type("Left at", "2027-03-01T10:10")
+  tab.click("Save")
+  expect board(sign) == no_window
+}
+
+test "a time on another day has its date" {
+  // Eleven hours on from UTC, the best guess is 9:00 PM.
+  tab = open_hourly(zone: "Pacific/Noumea")
+  wait_until(12, 16)
+  expect board(tab) == perhaps("Mar 2, 12:00 AM", "9:00 PM, 10:00 PM, and 11:00 PM")
+  wait_until(13, 0)
+  expect board(tab) == perhaps("12:00 AM", "Mar 1, 9:00 PM, Mar 1, 10:00 PM, and Mar 1, 11:00 PM")
 }

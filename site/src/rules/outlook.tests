@@ -31,3 +31,30 @@ test "it's overdue only if it was watched from the earliest that the last erupti
 
   expect (Outlook.at(2110, notebook, none) is :overdue(_)) == is_overdue
 }
+
+fn rough_time(now: Minute, notebook: Notebook, playing_since: Int? = none) -> Int? {
+  :lost(_, rough) = Outlook.at(now, notebook, playing_since) else panic("the window has gone by")
+  rough?.around
+}
+
+test "the usual wait is the longer of the two in the middle" {
+  // They're 62 and 88 minutes, and the best guess was minute 1690.
+  expect rough_time(1695, steady_notebook()) == 1778
+}
+
+test "the usual wait goes by the last 60 waits" {
+  // With the first wait too, the middle one would be 50 minutes.
+  var notebook = Notebook(), start = 0
+  for wait in List.filled(31, 50) + List.filled(30, 80) {
+    notebook.write(4000, notebook.next_id(), seen(Minute(start)))
+    notebook.write(4000, notebook.next_id(), watched(Minute(start), Minute(start + wait)))
+    start += wait
+  }
+
+  notebook.write(4000, notebook.next_id(), seen(3950))
+  expect rough_time(4040, notebook) == 3950 + 80 + 80
+}
+
+test "a forgotten stopwatch holds back a rough time, whichever eruption it was started for" {
+  expect rough_time(1780, steady_notebook(), playing_since: each(1500, 1600, 1700)) is none
+}
