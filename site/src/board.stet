@@ -1,5 +1,4 @@
 // The prediction board, which is what visitors read.
-import locale
 import ./clock
 import ./rules/notebook { Post }
 import ./rules/outlook { Outlook }
@@ -12,12 +11,16 @@ pub view Board(geyser: Geyser) {
   live playing_since = geyser.playing_since.map(moment => Int(clock.minute_of(moment)))
   live outlook = Outlook.at(clock.now, geyser.notebook, @playing_since)
 
-  <section class="board" aria-label="Prediction for {geyser.name}">
+  <section
+    class="board"
+    class.is-rough={@outlook is :lost(_, some(_))}
+    aria-label="Prediction for {geyser.name}"
+  >
     <Scene activity={activity_in(@outlook)}/>
     <div class="notice">
       <h2>{geyser.name}</h2>
-      <p class="headline">{headline(@outlook)}</p>
-      <p class="detail">{detail(@outlook)}</p>
+      <p class="headline"><Headline outlook={@outlook}/></p>
+      <p class="detail"><Detail outlook={@outlook}/></p>
     </div>
     if @outlook is :upcoming(post) | :open(post) | :overdue(post) { <WindowStrip post={post}/> }
   </section>
@@ -31,19 +34,21 @@ fn activity_in(outlook: Outlook) -> Activity {
   }
 }
 
-fn headline(outlook: Outlook) -> Text {
+view Headline(outlook: Outlook) {
   match outlook {
     :blank => "Nothing noted yet"
     :learning(_, _) => "Still learning"
     :playing(_) => "Erupting now"
-    :upcoming(post) | :open(post) => window_text(post)
+    :upcoming(post) | :open(post) => { {window_text(post)} }
     :overdue(_) => "Overdue"
-    :lost(_, some(rough)) => "Perhaps around {clock.when_text(rough.around)}"
+    :lost(_, some(rough)) => {
+      "Perhaps around " <span class="when">{clock.when_text(rough.around)}</span>
+    }
     :lost(_, none) => "No window just now"
   }
 }
 
-fn detail(outlook: Outlook) -> Text {
+view Detail(outlook: Outlook) {
   match outlook {
     :blank => "Start a watch, and time the next eruption."
     :learning(kind, missing) => {
@@ -57,10 +62,19 @@ fn detail(outlook: Outlook) -> Text {
       "The next window opens in {minutes_text(window.opens - clock.now)}. {best_guess(post)}"
     }
     :open(post) => "The window is open, so stay close. {best_guess(post)}"
-    :overdue(post) => "The window closed at {clock.when_text(post.forecast.window.closes)}, and it hasn’t played yet."
+    :overdue(post) => {
+      closed = clock.when_text(post.forecast.window.closes)
+      "The window closed at {closed}, and it hasn’t played yet."
+    }
     :lost(_, some(rough)) => {
-      unseen = locale.list(rough.unseen.map(minute => clock.when_text(minute)))
-      "It probably played unseen at about {unseen}. This is only a rough time, until an eruption is seen."
+      "It probably played unseen at about "
+      for index, minute in rough.unseen key index {
+        if index > 0 {
+          if index < rough.unseen.size - 1 { ", " } else { " and " }
+        }
+        <span class="when">{clock.when_text(minute)}</span>
+      }
+      ". This is only a rough time, until an eruption is seen."
     }
     :lost(post, none) => {
       closed = clock.when_text(post.forecast.window.closes)

@@ -43,7 +43,7 @@ test "it adds up to three waits, and lists each eruption that it supposes" {
   expect board(tab) == perhaps("12:00 PM", "10:00 AM and 11:00 AM")
   for (hour, minute) in [(12, 16), (13, 15)] {
     wait_until(hour, minute)
-    expect board(tab) == perhaps("1:00 PM", "10:00 AM, 11:00 AM, and 12:00 PM")
+    expect board(tab) == perhaps("1:00 PM", "10:00 AM, 11:00 AM and 12:00 PM")
   }
 
   wait_until(13, 16)
@@ -128,7 +128,7 @@ test "a watch that has lapsed doesn't hold back a rough time, unless its volunte
   wait_until(12, 30)
   expect board(tab) == no_window and tab.is_visible("Ada is on watch")
   wait_until(12, 31)
-  expect board(tab) == perhaps("1:00 PM", "10:00 AM, 11:00 AM, and 12:00 PM")
+  expect board(tab) == perhaps("1:00 PM", "10:00 AM, 11:00 AM and 12:00 PM")
   tab.click("I never left")
   expect board(tab) == no_window
 }
@@ -155,7 +155,20 @@ test "a time on another day has its date" {
   // Eleven hours on from UTC, the best guess is 9:00 PM.
   tab = open_hourly(zone: "Pacific/Noumea")
   wait_until(12, 16)
-  expect board(tab) == perhaps("Mar 2, 12:00 AM", "9:00 PM, 10:00 PM, and 11:00 PM")
+  expect board(tab) == perhaps("Mar 2, 12:00 AM", "9:00 PM, 10:00 PM and 11:00 PM")
   wait_until(13, 0)
-  expect board(tab) == perhaps("12:00 AM", "Mar 1, 9:00 PM, Mar 1, 10:00 PM, and Mar 1, 11:00 PM")
+  expect board(tab) == perhaps("12:00 AM", "Mar 1, 9:00 PM, Mar 1, 10:00 PM and Mar 1, 11:00 PM")
+}
+
+test "on a phone, each time is on one line, and the words are clear of the steam" {
+  set_time_limit(120s)
+  tab = open_hourly(zone: "Pacific/Noumea")
+  tab.resize(each(320, 390), 740)
+  wait_until(13, 0)
+  (words, steam) = (tab.bounding_box(css(".detail")), tab.bounding_box(css(".plume")))
+  expect words.y + words.height <= steam.y
+  expect not tab.overflows_horizontally(css(".notice"))
+  for place in 1..=3 {
+    expect tab.bounding_box(css(".detail .when:nth-of-type({place})")).height < 24.0
+  }
 }

@@ -27,5 +27,5 @@
 
 /* On a phone the words take the full width, so the picture shrinks to fit under them. */
 @media (max-width: 34rem) {
-  .scene { inset-block: auto 3rem; height: 15rem; }
+  .scene { inset-block: auto var(--ground); height: 15rem; }
 }
