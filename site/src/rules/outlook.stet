@@ -1,5 +1,6 @@
 // What the board should tell visitors at this minute.
 import ./entries { Evidence, Minute }
+import ./gaps
 import ./kinds { Kind }
 import ./notebook { Notebook, Post }
 import ./pattern { Pattern }
@@ -35,13 +36,24 @@ pub fn Outlook.at(now: Minute, notebook: Notebook, playing_since: Int?) -> Outlo
     last = post.forecast.after
     is_untimed = if playing_since is some(since) { since <= last.start }
     is_watched = every minute in last.start - last.give_or_take..now {
-      notebook.is_watched(minute)
-        or shift.current(notebook) is some(on_duty)
-          and shift.is_live(on_duty.watch, notebook, now)
-          and on_duty.watch.to <= minute
+      is_attended(minute, notebook, now)
     }
 
     (result is :overdue(_)) == (is_watched and is_untimed)
+  }
+
+  // They're never told that it played unseen while somebody was there, or while it's being timed.
+  claim if result is :lost(_, some(time)) {
+    playing_since is none
+      and every minute in time.unseen { minute < now and not is_attended(minute, notebook, now) }
+  }
+
+  // Otherwise they get the sum, from the closed window's best guess and the usual wait.
+  claim if result is :lost(post, found) and playing_since is none {
+    match usual_wait(notebook.evidence()) {
+      some(wait) => is_summed_from(found, post.forecast.window.likely, wait, notebook, now)
+      none => found is none
+    }
   }
 
   evidence = notebook.evidence()
@@ -70,8 +82,48 @@ pub fn Outlook.at(now: Minute, notebook: Notebook, playing_since: Int?) -> Outlo
   since_it_played = Span { from: post.forecast.after.earliest(), to: now }
   if spans.is_watched(since_it_played, watches) { return :overdue(post) }
   if playing_since is not none { return :lost(post, none) }
-  either_kind = Pattern.learn(evidence).rhythm(:unsorted) else return :lost(post, none)
-  :lost(post, RoughTime.at(now, window.likely, either_kind.usual, watches))
+  wait = usual_wait(evidence) else return :lost(post, none)
+  time = RoughTime.at(now, window.likely, wait, watches)
+  prove every minute in window.likely..now {
+    spans.covers(watches, minute) == is_attended(minute, notebook, now)
+  }
+
+  prove is_summed_from(time, window.likely, wait, notebook, now)
+  :lost(post, time)
+}
+
+// Nobody knows what kind an unseen eruption was, so this goes by the waits after both.
+fn usual_wait(evidence: Evidence) -> Int? {
+  // It's the middle one of the last 60 certain waits, or the longer of two in the middle.
+  spec waits = pattern.latest_after(:unsorted, gaps.certain_waits(evidence), none)
+  claim (result is none) == (waits.size < 3)
+  claim if result is some(wait) { wait >= 1 and pattern.has_rank(wait, waits.size / 2, waits) }
+
+  Pattern.learn(evidence).rhythm(:unsorted)?.usual
+}
+
+// The minute was watched, or comes after the last press on a live watch that hasn't lapsed.
+spec fn is_attended(minute: Int, notebook: Notebook, now: Minute) -> Bool {
+  notebook.is_watched(minute)
+    or shift.current(notebook) is some(on_duty)
+      and shift.is_live(on_duty.watch, notebook, now)
+      and on_duty.watch.to <= minute
+}
+
+// There's a rough time unless it would suppose more than three eruptions, or one that somebody
+// would have seen.
+spec fn is_summed_from(
+  found: RoughTime?,
+  best_guess: Int,
+  wait: Int,
+  notebook: Notebook,
+  now: Minute,
+) -> Bool {
+  unseen = rough.supposed(now, best_guess, wait)
+  is_possible = unseen.size <= 3
+    and every minute in unseen { not is_attended(minute, notebook, now) }
+  time = found else return not is_possible
+  is_possible and time.unseen == unseen and unseen.last() == time.around - wait
 }
 
 // A stopwatch that has run for more minutes than this has probably been forgotten. It goes by the

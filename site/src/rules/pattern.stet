@@ -58,7 +58,7 @@ pub spec fn is_range_of(rhythm: Rhythm, waits: [Int]) -> Bool {
 }
 
 // With the waits lined up from the shortest, this one could have `rank` of them ahead of it.
-spec fn has_rank(wait: Int, rank: Int, waits: [Int]) -> Bool {
+pub spec fn has_rank(wait: Int, rank: Int, waits: [Int]) -> Bool {
   waits.count(other => other < wait) <= rank < waits.count(other => other <= wait)
 }
 
