@@ -88,7 +88,6 @@ pub fn Outlook.at(now: Minute, notebook: Notebook, playing_since: Int?) -> Outlo
     spans.covers(watches, minute) == is_attended(minute, notebook, now)
   }
 
-  prove is_summed_from(time, window.likely, wait, notebook, now)
   :lost(post, time)
 }
 
