@@ -40,11 +40,16 @@ Notes stay in the browser, which has room for about 5,000 eruptions, counting ev
 
 **Visitors are told that it hasn't played yet only if someone has watched since it last did.**
 - Proved: once the window has closed, the board says "Overdue" only if every minute since the window's own eruption was watched, or comes after the last press on a live watch that hasn't lapsed. That's from the earliest that the eruption could have begun. It always does then if the stopwatch isn't running, and never while that's timing a later eruption.
-- Only tested: that it otherwise says "No window just now".
+- Only tested: that it otherwise gives a rough time, or says "No window just now".
 
 **A missed eruption is inferred only within unwatched time.**
 - Proved: each inferred eruption is inside its gap, at a minute that no watch covers. Two in a gap are at least three quarters of the shortest certain wait apart. A window always counts from the last eruption that was seen, and never from an inferred one.
+- Proved: each eruption that a rough time supposes is in the past, at a minute that no watch covers, and that doesn't come after the last press on a live watch that hasn't lapsed.
 - Only tested: that missed eruptions are found at all, that no long unwatched stretch is left empty, and that their number and times are sensible.
+
+**A rough time is never posted as a window, scored or learned from, and never makes a watch lapse. Showing one writes nothing in the notebook.**
+- Proved: there's one only after the board's window has closed, and never while the stopwatch is running. Unless it's overdue, there's then one just when "Rough times", below, says so, with just that time and those supposed eruptions.
+- Only tested: the rule itself, that the notebook, the score, what's learned and a live watch stay as they were. A rough time is worked out each time it's shown, and only the board reads it. Its words, its dates and how it fits a phone are only tested too.
 
 **Past predictions are scored using only the entries that existed when they were made.**
 - Proved: a notebook's lines are only ever added to, and a correction is a new line. A new window is worked out from just the entries that stand at that moment, and is saved on its line. Opening a backup loses no line of ours, and each real notebook in it is either here in full or left for "Pooling", below.
@@ -84,7 +89,7 @@ Once a window has closed and the geyser may have played unseen, the board and th
 - **Each added wait makes it less sure,** since every real wait is a little longer or shorter than the usual one, and the errors add up. Where short and long eruptions have very different waits, even the first can be far out.
 - **There's none** while the stopwatch is running, even if it's been forgotten, or after the third has gone by. The board then says "No window just now".
 - **Nor is there one if somebody was watching** at the minute of any eruption that it supposes. That includes the time since the last press on a live watch that hasn't lapsed.
-- **It's only shown.** It follows the entries and the clock, and writes nothing in the notebook. It's never posted as a window, scored or learned from, and never makes a watch lapse.
+- **It follows the entries and the clock,** so a correction can change the usual wait, even while the window that closed stays as it was.
 
 So with a best guess of 10:00 and a usual wait of an hour, it's 11:00 until 11:15, then 12:00 until 12:15, and then 1:00 until 1:15.
 
@@ -170,7 +175,7 @@ It has four limits.
 
 ## The code
 
-The rules are in site/src/rules, which has no vars or views. Read spans, gaps, kinds, pattern, forecast, missed, notebook, shift and score in that order, and then versions, accounts, pool and news for pooling. site/src/saved.stet makes every change to what's saved, and the views are beside it.
+The rules are in site/src/rules, which has no vars or views. Read spans, gaps, kinds, pattern, forecast, missed, notebook, shift and score in that order, then outlook and rough for the board, and versions, accounts, pool and news for pooling. site/src/saved.stet makes every change to what's saved, and the views are beside it.
 
     stet prove --thorough
     stet test --thorough --scripts
