@@ -25,16 +25,19 @@ Notes stay in the browser, which has room for about 5,000 eruptions, counting ev
 
 ## The rules that it keeps
 
+A wait runs from the start of one eruption to the start of the next. "Watched" means that a watch in the notebook covers that minute, and nothing can check that its volunteer was really there. REVIEWS.md has the known bugs.
+
 **An interval that includes unwatched time is never used as a certain single wait.**
 - Proved: every wait that's learned from, or called certain, lies between two neighboring eruptions, and every minute of it is covered by a watch that isn't crossed out. For approximate times, that's from the earliest that the first could have been to the latest for the second.
-- Proved: each such wait is among the certain ones just once, unless its times could be off by more than a quarter of it.
-- Proved: a new window is exactly the range of the last 60 certain waits after its kind of eruption. Its best guess is the middle one. Each end is one of them, with a twentieth beyond it, plus the margin and any give or take. There's a window to post just when there are three such waits.
-- Only tested: that about nine in ten new waits fall in that range.
+- Proved: every wait that was watched like that counts once, unless its times could be off by more than a quarter of it.
+- Proved: a new window comes from the last 60 certain waits after its kind of eruption. It spans their middle nine tenths, widened by a margin and any give or take, and its best guess is the middle one. There's a window to post just when there are three or more such waits.
+- Only tested: that about nine in ten new waits fall in their window.
 
 **A live watch grows only by a press. Unless someone says that they stayed, it never covers a window that passed in silence, or more than two silent hours.**
-- Proved: starting one makes no minute watched. **Still here** and **I never left** carry it on to now, if it began within 24 hours. An eruption since its last press, or **End watch**, does so only if that press was also within two hours, and no window that opened after it has closed on the board. **End watch** doesn't once the board's window has opened in silence, either. None of these changes any other entry.
+- Proved: starting one makes no minute watched. **Still here** and **I never left** carry it on to now, if it began within 24 hours.
+- Proved: noting an eruption, or pressing **End watch**, carries it on only if its last press was within two hours, and no window has opened and closed on the board since. **End watch** doesn't if the board's window has merely opened since, either. None of these presses changes any other entry.
 - Proved: a watch that has lapsed stays so whatever is written later, until its end is moved or the clock is set back.
-- Proved: an entry in another name doesn't carry a watch on, and nor does **Missed the end**.
+- Proved: an entry that's typed in another name doesn't carry a watch on, and nor does **Missed the end**. The buttons have no such check, so anyone's press counts as the watcher's.
 - Proved: a correction that leaves a live watch open doesn't move its end, or open it again if it has ended in the meantime. A watch's new hours are accepted just when they're past, and no more than 24. A watch can always be ended, even if the clock has been set back.
 - Only tested: that each button does what its rule says, that the desk asks, that a window doesn't make a watch lapse too soon, that the clock alone does nothing, and that an eruption which is refused leaves the watch as it was. So is what happens to a window that leaves the board before it closes, or that goes up after it has. "Live watches", below, gives what the rule misses.
 
@@ -48,15 +51,16 @@ Notes stay in the browser, which has room for about 5,000 eruptions, counting ev
 - Only tested: that missed eruptions are found at all, that no long unwatched stretch is left empty, and that their number and times are sensible.
 
 **A rough time is never posted as a window, scored or learned from, and never makes a watch lapse. Showing one writes nothing in the notebook.**
-- Proved: there's one only after the board's window has closed, and never while the stopwatch is running. Unless it's overdue, there's then one just when "Rough times", below, says so, with just that time and those supposed eruptions.
+- Proved: there's one only after the board's window has closed, and never while the stopwatch is running. Unless the board says "Overdue", it follows "Rough times", below: whether there's one, what time it is, and which eruptions it supposes.
 - Only tested: the rule itself, that the notebook, the score, what's learned and a live watch stay as they were. A rough time is worked out each time it's shown, and only the board reads it. Its words, its dates and how it fits a phone are only tested too.
 
 **Past predictions are scored using only the entries that existed when they were made.**
-- Proved: a notebook's lines are only ever added to, and a correction is a new line. A new window is worked out from just the entries that stand at that moment, and is saved on its line. Opening a backup loses no line of ours, and each real notebook in it is either here in full or left for "Pooling", below.
+- Proved: a notebook's lines are only ever added to, and a correction is a new line. A new window is worked out from just the entries that stand at that moment, and is saved on its line. It's the window that's frozen: its verdict follows today's entries, so a correction can change that.
+- Proved: opening a backup loses no line of ours, and each real notebook in it is either here in full or left for "Pooling", below.
 - Proved: each window that went up before it opened is on the scorecard once, as its line has it.
 - Proved: a hit means that the very next eruption after the window's own came after it went up, was watched for all the way, and certainly fell inside it. "Early" means the same of one that was certainly before it opened. "Late" means that it was watched from its own eruption to its end, and none came. All three count from the time that the window gave for its own eruption, even if that's been corrected since.
 - Proved: whenever one of those is certain, the window gets that verdict, unless it was replaced before it opened, or is a "Second window". That leaves out a window whose own eruption has since been corrected to a later time, which is only tested.
-- Proved: no wait counts more than once, since the geyser was seen to play between the times when any two scored windows went up. A "Second window" is one whose wait was scored on a window that was posted earlier.
+- Proved: no wait is scored more than once. A "Second window" is one whose wait was already scored on an earlier window.
 - Only tested: which reason is given for any other window that isn't scored, the totals, and which geyser a backup's lines go to.
 
 **Two devices that have pooled each other's latest notes have the same eruptions and watched hours, and pooling them again changes nothing.**
@@ -64,8 +68,10 @@ Notes stay in the browser, which has room for about 5,000 eruptions, counting ev
 
 **Pooling never counts a minute as watched that nobody noted as watched, or brings someone's hours without the eruptions that they noted in them, unless those are crossed out.**
 - Proved: a minute becomes watched only if their notebook has it watched, and it's past. Pooling that's refused changes nothing.
-- Proved: when accounts are sorted into eruptions, none is lost, two that are well apart are never taken for one, and those that stand are well apart. A better account gives way only if it could also be the next eruption.
+- Proved: when accounts are sorted into eruptions, none is lost. Two are taken for one only if their times, with any give or take, overlap or are within two minutes, and no two that stand are that close. A better account gives way only if it could also be the next eruption.
 - Proved: our live watch stays open, with its last press where it was, and none of theirs becomes live.
+- These proofs are about pooling alone. A backup that adds a geyser, or continues our notebook, is taken as it is. Its live watch comes onto our desk, and its times aren't checked against our clock.
+- Not proved: that their eruptions go on standing. A vague time or a stopwatch that ran on can swallow a real one, and correcting that account then crosses the real one out, until it's restored in the **Logbook** (bug 1 in REVIEWS.md).
 - Only tested: that their entries do come in and are all given to that sorting, that an entry is known on every device, which change wins, and when pooling is refused. So is what the question shows, and that the stopwatch is left alone.
 
 **Pooling never changes a posted window, or posts one in the past.**
@@ -73,12 +79,16 @@ Notes stay in the browser, which has room for about 5,000 eruptions, counting ev
 - Only tested: that taking their account counts as a correction, for the score and for a live watch.
 
 **A few odd lengths never make a geyser's ordinary short and long eruptions count as one kind.**
-- Proved: a line has at least three timed eruptions on each side, lies halfway between the nearest two, and depends on the lengths alone. An eruption's kind is its side of the line.
+- Proved: the line between short and long has at least three timed eruptions on each side, lies halfway between the nearest two, and depends on the lengths alone. An eruption's kind is its side of the line.
 - Only tested: that a line is found at all, and between the right bunches, which is the rule itself. The tests use drawn bunches with strays at both ends, drawn peaks at the half minute, and simulated seasons with late presses and rounded lengths. "Short and long", below, gives its limits.
+- The rule doesn't always hold. In a few notebooks, one to three late presses move the line or take it away (bug 2 in REVIEWS.md).
 
-It's also proved that an eruption is accepted just when it's over and can't be one that's already noted, that a correction, or its Undo, never writes over a change that it wasn't shown, and that a geyser isn't removed without a yes. That last rests on Stet's experimental model of a page.
+Three smaller rules are proved too.
+- An eruption that's timed or typed in is accepted just when it's over and can't be one that's already noted.
+- A correction, or its Undo, is refused if its entry has been changed in the meantime. That doesn't cover pooling, where the later change wins.
+- A geyser isn't removed without a yes. This rests on Stet's experimental model of a page.
 
-The proofs are about the functions in site/src/rules, for calls that return. It's only tested that the page gives them the right notebook and time, saves what they did, and draws what they say. So are the forms and the clock. Nothing can check that a volunteer was really there, or that a backup wasn't edited by hand.
+The proofs are about the functions in site/src/rules, for calls that return. It's only tested that the page gives them the right notebook and time, saves what they did, and draws what they say. So are the forms and the clock. Nothing can check that a backup wasn't edited by hand.
 
 ## Rough times
 
