@@ -45,3 +45,40 @@ I saw each of these. README.md allows them or is silent, but they could hurt.
 8. **Pooling a lost phone's backup leaves its score behind.** If Beehive has been added on the new phone and a watch started, **Pool the notes** brings the entries and no windows. The question doesn't say so.
 
 Two limits that the owner has accepted behave as README.md says. Pressing **Still here** at 9:56 and leaving gives "Overdue" at 10:50, and then a false wait of two hours. Pooling one account from a clock that's three minutes out turned "9:58 AM – 10:02 AM" into "9:01 AM – 10:23 AM".
+
+## January 9, 2027, at 4f2d0d8
+
+I looked where the review above didn't. In Chromium, I tried searching the tables, a stopwatch that's refused, handing over during an eruption, second taps on the other buttons, damaged storage, two tabs in a full browser, the days when clocks change in three zones, four other languages, a geyser that rests 16 hours, and crossing out among 2,400 pooled pairs. Through the rules, I tried brief eruptions, lengths rounded to five seconds, and simulated seasons whose unseen eruptions were known.
+
+I found two more bugs, and the second is small. The numbers go on from those above, and "the hourly notebook" is the same.
+
+### Bug 3. Lengths noted to five seconds can make a 20-second eruption and a 4-minute one the same kind
+
+**Input.** One watch runs from noon yesterday to 9:00 AM. It begins with 24 brief eruptions, each with a wait of 30 minutes: four of 0:10, twelve of 0:15 and eight of 0:20. Then come six with a wait of 90 minutes, lasting 3:50, 3:55, 4:00, 4:05, 4:10 and 4:15. At 9:05, add one at 9:00 that lasted 4:00.
+
+**Right answer.** The line falls between 0:20 and 3:50, and the board says "10:28 AM – 10:32 AM". The brief has the page sort short from long and learn the wait after each, and these two could hardly be further apart. It gives just that answer when the 24 are timed to the second, from 0:09 to 0:22. None of README.md's four limits covers this: there are no slips, and it warns only of whole minutes and of close kinds.
+
+**What it did.** **Waits** put the line at 0:18, with a usual wait of 30 minutes after both kinds. The board said "9:21 AM – 10:39 AM", with a best guess of 9:30, which is an hour early. With the last length corrected to 0:20, it said "a long one, lasting 0:20", and gave the same window.
+
+More notes don't cure it. I drew geysers where 85 in 100 eruptions last 20 seconds, varying by 4, and the rest about 4:00. Noted to five seconds, the line was misplaced in 88 of 200 notebooks of 50 eruptions, and in 71 of 200 with 1,000. Timed to the second, that was 2 and none. It's much rarer when 70 in 100 are brief, at 12 and 1.
+
+### Bug 4. The Logbook's search doesn't find an entry by its time
+
+**Input.** In the hourly notebook, open the **Logbook** and search for "5:58".
+
+**Right answer.** The row that reads "Mar 1, 5:58 AM". The page itself names an entry by its time when it sends someone to the Logbook to correct it.
+
+**What it did.** It said "No results", as it did for "7:00" and "9:00 AM". **Score** doesn't find a window by the time when it was posted either. A date can match the wrong rows: in the example on March 1, 2027, "Feb 27" gave a first page that was all February 28.
+
+### For the owner to decide
+
+I saw each of these. README.md allows them or is silent, but they could hurt.
+
+9. **When It has stopped is refused, the stopwatch runs on and the true length is lost.** In the hourly notebook, Ada adds a visitor's eruption at noon, give or take 60 minutes, and starts watching at 12:30. She times one from 1:00 to 1:02. The page refuses it, and tells her to correct the noon entry. She narrows that to 15 minutes, and presses again at 1:05. Her eruption is noted as lasting 5:01, and nothing says that it's wrong. Should the first press hold the length?
+10. **A backup that's made during an eruption carries the hours and not the eruption.** Ada watches from 9:02, presses **It’s erupting!** at 10:00, and ends her watch at 10:01. Bo starts his then, and pools her backup. At 10:30 his board says "Overdue" and "it hasn’t played yet". After he times 11:00, the gap from 9:00 is "2 h, a certain wait", the window is "Late", and the board says "11:33 AM – 1:25 PM". A new phone that takes her backup whole drops the stopwatch too. Neither downloading nor opening it mentions the stopwatch. Does the rule against bringing "someone's hours without the eruptions that they noted in them" cover this?
+11. **Two people who each follow "Cross one out" can lose the eruption.** Ada has it at 10:00 and Bo at 10:03, as with clocks that disagree. They swap, and each crosses out the other's. When she next pools his backup, both are gone, a wait of two hours is certain, and "11:56 AM – 12:04 PM" becomes "11:33 AM – 1:25 PM". The question does list the crossing out, but it reads like the removal of a duplicate.
+12. **A second tap, half a second later, lands on the button that has taken the first one's place.** This is item 4 again, elsewhere on a phone of 390 by 844 pixels. A quick double tap does no harm.
+    - On **End watch**, it starts a new watch in Ada's name as she leaves. She left at 10:10, somebody timed 11:00, and the 50 minutes between counted as watched, in "a certain wait".
+    - On **Start watching**, it ends the watch.
+    - On **Pool the notes**, with two geysers to ask about, it pools the second unread, which can't be undone.
+13. **Where watches are little longer than a wait, windows close too soon, and Score hides it.** A long wait seldom fits in a watch, so it's neither learned from nor scored. I simulated 20 months of a geyser that rests 105 minutes, varying by 15, with watches of two hours and breaks of half an hour. In each month's second half, 78 in 100 waits fell in their window and nearly all the rest were late, while the score was 88 in 100. With all-day watches both were about 90, which is what README.md expects. This follows from the brief's first rule, so it may only need saying.
