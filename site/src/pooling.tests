@@ -2,7 +2,10 @@
 // then to 9:02, which is when each test begins.
 import json
 import test_tabs { BrowserTab, css, in_row, open_tab }
-import ./fixtures { add, names, open_file, start_watching, time_eruption, today, wait_until }
+import ./fixtures {
+  add, backup_of, board, column, listed, names, open_file, start_watching, time_eruption, today,
+  wait_until,
+}
 import ./rules/entries { Minute }
 import ./rules/example
 import ./rules/helpers { seen, watched }
@@ -38,11 +41,6 @@ fn phones(adas: [Entry], bos: [Entry]) -> (BrowserTab, BrowserTab) {
   tabs
 }
 
-fn backup_of(tab: BrowserTab) -> Text {
-  tab.click("Download a backup")
-  tab.downloads().last()?.text() else panic("it was downloaded")
-}
-
 fn pool_into(tab: BrowserTab, backup: Str) {
   open_file(tab, backup)
   tab.click("Pool the notes")
@@ -60,26 +58,6 @@ fn changes_nothing(tab: BrowserTab, backup: Str) -> Bool {
   tab.is_visible(nothing_new)
     and tab.count(css("dialog")) == 0
     and tab.stored(:unsent, "park") == before
-}
-
-fn board(tab: BrowserTab) -> Text {
-  (tab.texts(css(".headline")) + tab.texts(css(".basis span:last-child"))).join(". ")
-}
-
-fn column(tab: BrowserTab, section: Str, number: Int) -> List<Text> {
-  tab.click(section)
-  tab.texts(css("tbody td:nth-child({number})"))
-}
-
-// The times of the logbook's entries of one sort, from the earliest.
-fn listed(tab: BrowserTab, sort: Str) -> List<Text> {
-  (times, sorts) = (column(tab, "Logbook", 1), column(tab, "Logbook", 2))
-  var found = List<Text>()
-  for row, time in reverse times {
-    if sorts[row] == sort { found.push(time.replace("Mar 1, ", "").replace(" AM", "")) }
-  }
-
-  found
 }
 
 test "two shifts that meet are learned from as one, and swapping again changes nothing" {

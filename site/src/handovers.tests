@@ -1,0 +1,108 @@
+// Ada has the hourly notebook, and hands over to Bo, whose phone has no Beehive to begin with.
+import test_tabs { BrowserTab, css, in_row, open_tab }
+import ./fixtures {
+  backup_of, board, column, open_file, open_hourly, start_watching, time_eruption, wait_until,
+}
+
+with test_tabs
+
+fn hand_over(from: BrowserTab, to: BrowserTab) {
+  open_file(to, backup_of(from))
+  if to.is_visible("Pool the notes") { to.click("Pool the notes") }
+}
+
+fn desk(tab: BrowserTab) -> Text { tab.texts(css(".shift h2"))[0] }
+
+// How long each watch in the logbook lasted, from the latest.
+fn watches(tab: BrowserTab) -> List<Text> {
+  column(tab, "Logbook", 3).filter(length => length.contains("min"))
+}
+
+// She has been on watch since 9:02, and he opens her backup at 9:05.
+fn handed_over() -> (BrowserTab, BrowserTab) {
+  (ada, bo) = (open_hourly(), open_tab("/", browser: "Bo"))
+  start_watching(ada, "Ada")
+  wait_until(9, 5)
+  hand_over(ada, bo)
+  bo.click("Beehive")
+  (ada, bo)
+}
+
+test "a new geyser comes with its score, and its live watch comes as hours" {
+  (ada, bo) = handed_over()
+  expect desk(bo) == "Nobody is on watch"
+  expect board(bo) == "9:56 AM – 10:04 AM. Learned from 4 watched waits"
+  expect column(bo, "Score", 2).has("9:56 AM – 10:04 AM")
+  wait_until(9, 10)
+  ada.click("End watch")
+  wait_until(9, 50)
+  start_watching(bo, "Bo")
+  time_eruption(bo, 10, 0)
+  expect column(bo, "Logbook", 4)[0] == "1 h, probably one wait, with 48 min unwatched"
+  hand_over(ada, bo)
+  expect column(bo, "Logbook", 4)[0] == "1 h, probably one wait, with 40 min unwatched"
+  hand_over(bo, ada)
+  expect watches(ada) == ["12 min, to 10:02 AM", "8 min, to 9:10 AM", "4 h 2 min, to 9:02 AM"]
+}
+
+test "her watch stays on her desk, and her later backups bring the rest of its hours" {
+  (ada, bo) = handed_over()
+  wait_until(9, 6)
+  hand_over(bo, ada)
+  expect desk(ada) == "Ada is on watch"
+  wait_until(9, 20)
+  ada.click("Still here")
+  hand_over(ada, bo)
+  expect watches(bo) == ["18 min, to 9:20 AM", "4 h 2 min, to 9:02 AM"]
+  expect desk(bo) == "Nobody is on watch"
+}
+
+test "a backup that continues her notebook doesn't put his watch in the place of hers" {
+  (ada, bo) = handed_over()
+  wait_until(9, 6)
+  start_watching(bo, "Bo")
+  wait_until(9, 20)
+  bo.click("Still here")
+  hand_over(bo, ada)
+  expect desk(ada) == "Ada is on watch"
+  expect watches(ada) == ["14 min, to 9:20 AM", "0 min so far", "4 h 2 min, to 9:02 AM"]
+}
+
+test "if he crosses out her watch, it goes on at her desk from its last press" {
+  (ada, bo) = handed_over()
+  wait_until(9, 20)
+  ada.click("Still here")
+  hand_over(ada, bo)
+  bo.click("Logbook")
+  bo.click(in_row("Mar 1, 9:02 AM", "Cross out"))
+  hand_over(bo, ada)
+  expect ada.is_visible("Watched from 9:20 AM to 9:20 AM so far.")
+  expect column(ada, "Logbook", 2)[..2] == ["Watch", "Crossed out"]
+}
+
+test "her crossed-out watch isn't live when he restores it" {
+  (ada, bo) = handed_over()
+  ada.click("Logbook")
+  ada.click(in_row("0 min so far", "Cross out"))
+  hand_over(ada, bo)
+  bo.click("Logbook")
+  bo.click("Restore")
+  expect desk(bo) == "Nobody is on watch"
+}
+
+test "a copy that's kept has her watch as hours, and her later backups add to them" {
+  (ada, bo) = (open_hourly(), open_tab("/", browser: "Bo"))
+  bo.click("Add a geyser")
+  bo.type("Name", "Beehive")
+  bo.click("Save")
+  start_watching(bo, "Bo")
+  start_watching(ada, "Ada")
+  open_file(bo, backup_of(ada))
+  bo.click("Keep both")
+  wait_until(9, 20)
+  ada.click("Still here")
+  open_file(bo, backup_of(ada))
+  expect desk(bo) == "Bo is on watch" and bo.count(css("dialog")) == 0
+  bo.click("Beehive (2)")
+  expect desk(bo) == "Nobody is on watch" and watches(bo)[0] == "18 min, to 9:20 AM"
+}
