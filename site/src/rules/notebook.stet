@@ -222,6 +222,16 @@ pub spec fn posts_only_now(after: Notebook, before: Notebook, now: Minute) -> Bo
     and if after.board() is some(post) and after.board() != before.board() { post.posted_at == now }
 }
 
+// Our live watch is still open, with its last press where it was, and no other has become live.
+pub spec fn has_same_desk(after: Notebook, before: Notebook) -> Bool {
+  (every id in 0..before.lines.size {
+    after.entry(id)?.last_press() == before.entry(id)?.last_press()
+  })
+    and every id: Int {
+      if after.entry(id)?.last_press() is some(press) { before.entry(id)?.last_press() == press }
+    }
+}
+
 // The board has the window that the entries now give, unless the one before had opened and counts
 // from the same eruption. That one stays.
 spec fn is_up_to_date(board: Post?, before: Post?, fresh: Forecast?, now: Minute) -> Bool {

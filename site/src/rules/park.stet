@@ -60,6 +60,7 @@ pub data Intake { gained: List<Text> = [], namesakes: List<Namesake> = [] }
 pub fn Park.take_in(edit self, backup: Park) -> Intake {
   // No line that the park had is lost or changed.
   claim keeps(@geysers, old @geysers)
+  claim keeps_the_desks(@geysers, old @geysers)
 
   // Every real notebook in the backup is then in the park, perhaps with more lines, or is left to
   // be decided on.
@@ -95,6 +96,7 @@ pub fn Park.take_in(edit self, backup: Park) -> Intake {
 // Adds a backup's geyser under a name that's free, and returns that.
 pub fn Park.add_beside(edit self, theirs: Geyser) -> Text {
   claim keeps(@geysers, old @geysers) and is_among(theirs, @geysers)
+  claim keeps_the_desks(@geysers, old @geysers)
 
   name = @free_name(theirs.name)
   @geysers.push(Geyser {
@@ -110,6 +112,7 @@ pub fn Park.add_beside(edit self, theirs: Geyser) -> Text {
 
 pub fn Park.pool(edit self, namesake: Namesake, now: Minute) {
   claim keeps(@geysers, old @geysers)
+  claim keeps_the_desks(@geysers, old @geysers)
 
   if edit @find(namesake.id) is some(ours) {
     pool.pool(edit ours.notebook, namesake.theirs.notebook, now)
@@ -133,6 +136,17 @@ spec fn keeps(geysers: [Geyser], earlier: [Geyser]) -> Bool {
   geysers.size >= earlier.size and every index, was in earlier {
     geysers[index].id == was.id
       and notebook.begins_with(geysers[index].notebook.lines, was.notebook.lines)
+  }
+}
+
+// A geyser that's new here has no live watch, and the rest have the ones that they had.
+spec fn keeps_the_desks(geysers: [Geyser], earlier: [Geyser]) -> Bool {
+  every index, geyser in geysers {
+    if index < earlier.size {
+      notebook.has_same_desk(geyser.notebook, earlier[index].notebook)
+    } else {
+      every id: Int { geyser.notebook.entry(id)?.last_press() is none }
+    }
   }
 }
 

@@ -76,14 +76,7 @@ pub fn pool(edit ours: Notebook, theirs: Notebook, now: Minute) {
     }
   }
 
-  // Our live watch stays open, with its last press where it was, and none of theirs becomes live.
-  claim every id in 0..old ours.lines.size {
-    ours.entry(id)?.last_press() == (old ours).entry(id)?.last_press()
-  }
-
-  claim every id: Int {
-    if ours.entry(id)?.last_press() is some(press) { (old ours).entry(id)?.last_press() == press }
-  }
+  claim notebook.has_same_desk(ours, old ours)
 
   plan = Plan.of(ours, theirs)
   if plan.until > now { fail NotYet { until: plan.until } }
