@@ -36,10 +36,15 @@ A wait runs from the start of one eruption to the start of the next. "Watched" m
 **A live watch grows only by a press. Unless someone says that they stayed, it never covers a window that passed in silence, or more than two silent hours.**
 - Proved: starting one makes no minute watched. **Still here** and **I never left** carry it on to now, if it began within 24 hours.
 - Proved: noting an eruption, or pressing **End watch**, carries it on only if its last press was within two hours, and no window has opened and closed on the board since. **End watch** doesn't if the board's window has merely opened since, either. None of these presses changes any other entry.
-- Proved: a watch that has lapsed stays so whatever is written later, until its end is moved or the clock is set back.
+- Proved: a watch that has lapsed stays so whatever is written later, until its end is moved, the clock is set back, or a backup continues the notebook with lines that were written before it lapsed.
 - Proved: an entry that's typed in another name doesn't carry a watch on, and nor does **Missed the end**. The buttons have no such check, so anyone's press counts as the watcher's.
 - Proved: a correction that leaves a live watch open doesn't move its end, or open it again if it has ended in the meantime. A watch's new hours are accepted just when they're past, and no more than 24. A watch can always be ended, even if the clock has been set back.
 - Only tested: that each button does what its rule says, that the desk asks, that a window doesn't make a watch lapse too soon, that the clock alone does nothing, and that an eruption which is refused leaves the watch as it was. So is what happens to a window that leaves the board before it closes, or that goes up after it has. "Live watches", below, gives what the rule misses.
+
+**A press on one device never lengthens a watch that was started on another.**
+- Proved: however a backup comes in, none of its watches becomes live, and our own live watch stays open, with its last press where it was.
+- Only tested: that restoring one of their watches doesn't make it live, and that their later backups bring the rest of its hours. Three devices keep watch and open each other's backups at random.
+- A watch that an earlier version put on the wrong desk is still there, since nothing says where it began. End it by correcting its hours in the **Logbook**.
 
 **Visitors are told that it hasn't played yet only if someone has watched since it last did.**
 - Proved: once the window has closed, the board says "Overdue" only if every minute since the window's own eruption was watched, or comes after the last press on a live watch that hasn't lapsed. That's from the earliest that the eruption could have begun. It always does then if the stopwatch isn't running, and never while that's timing a later eruption.
@@ -56,7 +61,7 @@ A wait runs from the start of one eruption to the start of the next. "Watched" m
 
 **Past predictions are scored using only the entries that existed when they were made.**
 - Proved: a notebook's lines are only ever added to, and a correction is a new line. A new window is worked out from just the entries that stand at that moment, and is saved on its line. It's the window that's frozen: its verdict follows today's entries, so a correction can change that.
-- Proved: opening a backup loses no line of ours, and each real notebook in it is either here in full or left for "Pooling", below.
+- Proved: opening a backup loses no line of ours, and each real notebook in it is either here in full, with its windows and with any live watch as hours, or left for "Pooling", below.
 - Proved: each window that went up before it opened is on the scorecard once, as its line has it.
 - Proved: a hit means that the very next eruption after the window's own came after it went up, was watched for all the way, and certainly fell inside it. "Early" means the same of one that was certainly before it opened. "Late" means that it was watched from its own eruption to its end, and none came. All three count from the time that the window gave for its own eruption, even if that's been corrected since.
 - Proved: whenever one of those is certain, the window gets that verdict, unless it was replaced before it opened, or is a "Second window". That leaves out a window whose own eruption has since been corrected to a later time, which is only tested.
@@ -69,8 +74,7 @@ A wait runs from the start of one eruption to the start of the next. "Watched" m
 **Pooling never counts a minute as watched that nobody noted as watched, or brings someone's hours without the eruptions that they noted in them, unless those are crossed out.**
 - Proved: a minute becomes watched only if their notebook has it watched, and it's past. Pooling that's refused changes nothing.
 - Proved: when accounts are sorted into eruptions, none is lost. Two are taken for one only if their times, with any give or take, overlap or are within two minutes, and no two that stand are that close. A better account gives way only if it could also be the next eruption.
-- Proved: our live watch stays open, with its last press where it was, and none of theirs becomes live.
-- These proofs are about pooling alone. A backup that adds a geyser, or continues our notebook, is taken as it is. Its live watch comes onto our desk, and its times aren't checked against our clock.
+- These proofs are about pooling alone. A backup that adds a geyser, or continues our notebook, is taken line for line, and its times aren't checked against our clock.
 - Not proved: that their eruptions go on standing. A vague time or a stopwatch that ran on can swallow a real one, and correcting that account then crosses the real one out, until it's restored in the **Logbook** (bug 1 in REVIEWS.md).
 - Only tested: that their entries do come in and are all given to that sorting, that an entry is known on every device, which change wins, and when pooling is refused. So is what the question shows, and that the stopwatch is left alone.
 
@@ -179,7 +183,7 @@ It has four limits.
 - **An eruption is refused** if it may be one that's already noted, because the two overlap or are within two minutes.
 - **Missed eruptions are put a believable wait apart.** Where that can't be done, as beside an unusually long wait that was watched, each unwatched stretch of two waits or more is still given its eruptions.
 - **A gap of more than about 25 waits** gets no count of missed eruptions.
-- **A backup** brings a notebook up to date if it continues it. That takes its live watch too, and goes for a copy that **Keep both** made, so remove such a copy to be asked again. If the two have gone different ways, they can be pooled or both kept. A geyser is known by an eruption that both notebooks have, or else by its name. Only one of the same name is pooled.
+- **A backup** brings a notebook up to date if it continues it. That goes for a copy that **Keep both** made, so remove such a copy to be asked again. If the two have gone different ways, or the backup changes our live watch, they can be pooled or both kept. Whichever way it comes in, its live watch arrives as hours up to its last press, even if the backup is our own. A geyser is known by an eruption that both notebooks have, or else by its name. Only one of the same name is pooled.
 - **A time that's typed in the hour that repeats,** when the clocks go back, is the first of the two. So a watch that began in the second gains an hour, though the form does show how long it is.
 - Times are to the minute, on the device's clock.
 

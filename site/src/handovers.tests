@@ -38,9 +38,9 @@ test "a new geyser comes with its score, and its live watch comes as hours" {
   wait_until(9, 50)
   start_watching(bo, "Bo")
   time_eruption(bo, 10, 0)
-  expect column(bo, "Logbook", 4)[0] == "1 h, probably one wait, with 48 min unwatched"
+  expect column(bo, "Logbook", 4)[0] == "60 min, probably one wait, with 48 min unwatched"
   hand_over(ada, bo)
-  expect column(bo, "Logbook", 4)[0] == "1 h, probably one wait, with 40 min unwatched"
+  expect column(bo, "Logbook", 4)[0] == "60 min, probably one wait, with 40 min unwatched"
   hand_over(bo, ada)
   expect watches(ada) == ["12 min, to 10:02 AM", "8 min, to 9:10 AM", "4 h 2 min, to 9:02 AM"]
 }

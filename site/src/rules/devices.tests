@@ -70,7 +70,7 @@ fn Phone.open(edit self, backup: Phone, now: Minute) {
     if theirs.at > (@heard.get(note)?.at else 0) { @heard[note] = theirs }
   }
 
-  expect @notebook.continues(before)
+  expect @notebook.lines[..before.lines.size] == before.lines
   expect @notebook.lines[before.lines.size..].all(line => {
     line.board == before.board() or (line.board?.posted_at else now) == now
   })

@@ -54,6 +54,12 @@ pub fn Entry.last_press(self) -> Minute? {
   if @fact is :watch(watch) and watch.is_open { watch.to } else { none }
 }
 
+// The entry as it goes to another device, where a live watch is just its hours so far.
+pub fn Entry.as_hours(self) -> Entry {
+  watch = @watch() else return self
+  Entry { ..self, fact: :watch(Watch { from: watch.from, to: watch.to }) }
+}
+
 // The first minute at which it could have been noted, since an eruption has to be over by then.
 pub fn Entry.over_at(self) -> Int {
   match @fact {

@@ -12,6 +12,10 @@ pub data Post { posted_at: Minute, forecast: Forecast }
 // A line says what the entry with this id now is, or with none, that it's crossed out.
 pub data Line { written_at: Minute, id: Int, entry: Entry?, board: Post?, pooled: Pooled? = none }
 
+fn Line.as_hours(self) -> Line {
+  Line { ..self, entry: @entry.map(entry => entry.as_hours()) }
+}
+
 // What pooling adds to the lines that it writes. An entry that doesn't stand is kept here, and its
 // line has none.
 pub type Pooled =
@@ -41,6 +45,12 @@ pub Notebook is Json
 
 pub spec fn begins_with(lines: [Line], earlier: [Line]) -> Bool {
   lines.size >= earlier.size and every index, line in earlier { lines[index] == line }
+}
+
+// It's the same as `begins_with`, except that a watch may be live in one and not in the other.
+pub spec fn begins_with_copy(lines: [Line], earlier: [Line]) -> Bool {
+  lines.size >= earlier.size
+    and every index, line in earlier { lines[index].as_hours() == line.as_hours() }
 }
 
 pub fn Notebook.new() -> Notebook { Notebook { lines: [] } }
@@ -124,11 +134,40 @@ pub fn Notebook.evidence(self) -> Evidence {
 
 pub fn Notebook.board(self) -> Post? { (try @lines.last()).board }
 
-// Whether this is the other notebook, perhaps with more lines added.
+// Whether this is a copy of the other notebook, perhaps with more lines added.
 pub fn Notebook.continues(self, other: Notebook) -> Bool {
-  claim result == begins_with(@lines, other.lines)
+  claim result == begins_with_copy(@lines, other.lines)
 
-  @lines.size >= other.lines.size and @lines[..other.lines.size] == other.lines
+  @lines.size >= other.lines.size
+    and every index, line in other.lines { @lines[index].as_hours() == line.as_hours() }
+}
+
+// Only pooling can take a change to our live watch and still leave it on the desk.
+pub fn Notebook.can_catch_up_with(self, theirs: Notebook) -> Bool {
+  claim result == adds_nothing_on_our_watch(theirs, self)
+
+  if not theirs.continues(self) { return false }
+  entries = @entries()
+  theirs.lines[@lines.size..].all(line => entries.get(line.id)?.last_press() is none)
+}
+
+// Takes the lines that their copy has added, with their windows. A watch is live on none of them,
+// so it can't be opened here by restoring it either.
+pub fn Notebook.catch_up_with(edit self, theirs: Notebook) {
+  proved require adds_nothing_on_our_watch(theirs, self)
+  claim @lines.size == theirs.lines.size and begins_with_copy(@lines, theirs.lines)
+  claim every line in @lines[old @lines.size..] { line.entry?.last_press() is none }
+  claim every id: Int {
+    @entry(id)?.last_press() == (old self).entry(id)?.last_press()
+  }
+
+  for line in theirs.lines[@lines.size..] { @lines.push(line.as_hours()) }
+}
+
+// Their notebook continues ours, and none of its new lines is about a watch that's live here.
+spec fn adds_nothing_on_our_watch(theirs: Notebook, ours: Notebook) -> Bool {
+  begins_with_copy(theirs.lines, ours.lines)
+    and every line in theirs.lines[ours.lines.size..] { ours.entry(line.id)?.last_press() is none }
 }
 
 // An entry's id is the number of the line on which it was first written.

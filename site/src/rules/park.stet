@@ -62,8 +62,8 @@ pub fn Park.take_in(edit self, backup: Park) -> Intake {
   claim keeps(@geysers, old @geysers)
   claim keeps_the_desks(@geysers, old @geysers)
 
-  // Every real notebook in the backup is then in the park, perhaps with more lines, or is left to
-  // be decided on.
+  // Every real notebook in the backup is then in the park, with its live watch as hours and perhaps
+  // with more lines, or is left to be decided on.
   claim every theirs in backup.geysers {
     theirs.is_example
       or is_among(theirs, @geysers)
@@ -79,9 +79,9 @@ pub fn Park.take_in(edit self, backup: Park) -> Intake {
     }
 
     if @geysers.find_where(
-      ours => is_same(ours, geyser) and geyser.notebook.continues(ours.notebook)
+      ours => is_same(ours, geyser) and ours.notebook.can_catch_up_with(geyser.notebook)
     ) is some(index) {
-      @geysers[index].notebook = geyser.notebook
+      @geysers[index].notebook.catch_up_with(geyser.notebook)
       gained.push(@geysers[index].name)
     } else if @geysers.first_where(ours => can_pool(ours, geyser)) is some(ours) {
       namesakes.push(Namesake { id: ours.id, theirs: geyser })
@@ -99,13 +99,9 @@ pub fn Park.add_beside(edit self, theirs: Geyser) -> Text {
   claim keeps_the_desks(@geysers, old @geysers)
 
   name = @free_name(theirs.name)
-  @geysers.push(Geyser {
-    id: @next_id,
-    name,
-    notebook: theirs.notebook,
-    is_example: theirs.is_example,
-  })
-
+  var notebook = Notebook()
+  notebook.catch_up_with(theirs.notebook)
+  @geysers.push(Geyser { id: @next_id, name, notebook, is_example: theirs.is_example })
   @next_id += 1
   name
 }
@@ -152,7 +148,7 @@ spec fn keeps_the_desks(geysers: [Geyser], earlier: [Geyser]) -> Bool {
 
 spec fn is_among(geyser: Geyser, geysers: [Geyser]) -> Bool {
   any ours in geysers {
-    notebook.begins_with(ours.notebook.lines, geyser.notebook.lines)
+    notebook.begins_with_copy(ours.notebook.lines, geyser.notebook.lines)
   }
 }
 

@@ -66,7 +66,7 @@ fn version_on(line: Line, before: Version?, new_name: Str) -> Version? {
   }
 
   (made_at, is_crossed_out) = (line.written_at, line.entry is none)
-  entry = if line.entry is some(written) { as_hours(written) } else { (try before).entry }
+  entry = if line.entry is some(written) { written.as_hours() } else { (try before).entry }
   if line.pooled is some(:stands(stamp)) { return Version { stamp, entry, is_crossed_out } }
   if line.pooled == :carried_on {
     stamp = Stamp { name: new_name, made_at, counts_from: made_at, changes: 0 }
@@ -83,11 +83,6 @@ fn version_on(line: Line, before: Version?, new_name: Str) -> Version? {
   counts_from = max(made_at, was.stamp.counts_from)
   stamp = Stamp { name: was.stamp.name, made_at, counts_from, changes: was.stamp.changes + 1 }
   Version { stamp, entry, is_crossed_out }
-}
-
-fn as_hours(entry: Entry) -> Entry {
-  watch = entry.watch() else return entry
-  Entry { ..entry, fact: :watch(Watch { from: watch.from, to: watch.to }) }
 }
 
 // An entry is named for all the lines up to its first. So two copies of a notebook agree on the
