@@ -11,6 +11,12 @@ fn hand_over(from: BrowserTab, to: BrowserTab) {
   if to.is_visible("Pool the notes") { to.click("Pool the notes") }
 }
 
+fn add_geyser(tab: BrowserTab, name: Str) {
+  tab.click("Add a geyser")
+  tab.type("Name", name)
+  tab.click("Save")
+}
+
 fn desk(tab: BrowserTab) -> Text { tab.texts(css(".shift h2"))[0] }
 
 // How long each watch in the logbook lasted, from the latest.
@@ -92,9 +98,7 @@ test "her crossed-out watch isn't live when he restores it" {
 
 test "a copy that's kept has her watch as hours, and her later backups add to them" {
   (ada, bo) = (open_hourly(), open_tab("/", browser: "Bo"))
-  bo.click("Add a geyser")
-  bo.type("Name", "Beehive")
-  bo.click("Save")
+  add_geyser(bo, "Beehive")
   start_watching(bo, "Bo")
   start_watching(ada, "Ada")
   open_file(bo, backup_of(ada))
@@ -105,4 +109,43 @@ test "a copy that's kept has her watch as hours, and her later backups add to th
   expect desk(bo) == "Bo is on watch" and bo.count(css("dialog")) == 0
   bo.click("Beehive (2)")
   expect desk(bo) == "Nobody is on watch" and watches(bo)[0] == "18 min, to 9:20 AM"
+}
+
+test "no backup is made during an eruption, and the one that's made after it has it" {
+  (ada, bo) = (open_hourly(), open_tab("/", browser: "Bo"))
+  start_watching(ada, "Ada")
+  wait_until(10, 0)
+  ada.click("It’s erupting!")
+  wait_until(10, 1)
+  ada.click("End watch")
+  add_geyser(bo, "Beehive")
+  start_watching(bo, "Bo")
+  ada.click("Download a backup")
+  expect ada.downloads().is_empty()
+  expect ada.has_text(css(".toasts"), "Stop the stopwatch for Beehive first.")
+  wait_until(10, 2)
+  ada.click("It has stopped")
+  hand_over(ada, bo)
+  expect board(bo) == "10:56 AM – 11:04 AM. Learned from 5 watched waits"
+}
+
+test "every real geyser's stopwatch holds a backup up, from any tab, and a made-up one's doesn't" {
+  tab = open_tab("/")
+  tab.click("It’s erupting!")
+  for name in ["Daisy", "Lion", "Grand"] {
+    add_geyser(tab, name)
+    if name != "Lion" { tab.click("It’s erupting!") }
+  }
+
+  second = open_tab("/")
+  second.click("Download a backup")
+  expect second.downloads().is_empty()
+  expect second.has_text(css(".toasts"), "Stop the stopwatches for Daisy and Grand first.")
+  for name in ["Daisy", "Grand"] {
+    tab.click(name)
+    tab.click("False alarm")
+  }
+
+  second.click("Download a backup")
+  expect second.downloads().size == 1 and second.is_visible("It has stopped")
 }
