@@ -9,7 +9,7 @@ import ./days { Days }
 import ./desk { Desk }
 import ./geysers { ExampleNotice, Masthead, NoGeysers }
 import ./logbook { Logbook }
-import ./rules/park { Geyser }
+import ./rules/park { Geyser, Park }
 import ./rules/study { Study }
 import ./saved
 import ./scorecard { Scorecard }
@@ -18,6 +18,9 @@ import ./waits { Waits }
 
 // A notebook can't be brought back, so none is removed without a yes.
 claim before saved.remove_geysers(_) { dialog.confirm returned true }
+
+// No file is made unless the park has agreed to a backup.
+claim before Files.download(_) { Park.backup returned _ }
 
 table Section | label: Str {
   days        | "Days"

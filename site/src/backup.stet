@@ -11,7 +11,7 @@ import ./saved
 
 fn download() {
   day = locale.local_date(Clock.now()) else panic("today has a date")
-  Files.download(File([json.encode(saved.park)], "geyser-notebook-{day}.json"))
+  Files.download(File([saved.park.backup()], "geyser-notebook-{day}.json"))
 }
 
 action open(file: File) {

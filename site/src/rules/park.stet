@@ -49,6 +49,14 @@ pub fn Park.remove(edit self, id: Int) {
   @geysers.retain(geyser => geyser.id != id)
 }
 
+// The text of a backup.
+pub fn Park.backup(self) -> Text {
+  // No hours leave the device without an eruption that was seen in them, and is still being timed.
+  claim succeeds == every geyser in @geysers { geyser.is_example or geyser.playing_since is none }
+
+  json.encode(self)
+}
+
 // A backup's geyser that has gone its own way, and the id of ours that has its name.
 pub data Namesake { key id: Int, theirs: Geyser }
 
