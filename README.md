@@ -21,7 +21,7 @@ A first visit has two made-up geysers to play with. Add your own with **+**.
 - **Days** shows what was seen and what was probably missed, **Waits** what's been learned, and **Score** how each window fared. Correct or cross out an entry in the **Logbook**.
 - **Visitor sign** shows only the boards, and follows what's noted in other tabs of the same browser.
 
-Notes stay in the browser, which has room for about 5,000 eruptions, counting every account that's pooled. **Download a backup** to keep them, or to carry them to another device. **Open a backup** from another volunteer's phone to pool their notes with yours.
+Notes stay in the browser, which has room for about 5,000 eruptions, counting every account that's pooled. **Download a backup** to keep them, or to carry them to another device. That's refused while a real geyser's stopwatch is running, so stop it first. **Open a backup** from another volunteer's phone to pool their notes with yours.
 
 ## The rules that it keeps
 
@@ -74,7 +74,8 @@ A wait runs from the start of one eruption to the start of the next. "Watched" m
 **Pooling never counts a minute as watched that nobody noted as watched, or brings someone's hours without the eruptions that they noted in them, unless those are crossed out.**
 - Proved: a minute becomes watched only if their notebook has it watched, and it's past. Pooling that's refused changes nothing.
 - Proved: when accounts are sorted into eruptions, none is lost. Two are taken for one only if their times, with any give or take, overlap or are within two minutes, and no two that stand are that close. A better account gives way only if it could also be the next eruption.
-- These proofs are about pooling alone. A backup that adds a geyser, or continues our notebook, is taken line for line, and its times aren't checked against our clock.
+- Proved: a backup is refused just when a real geyser's stopwatch is running, and the page downloads nothing unless one was allowed. One that an earlier version made during an eruption still lacks it, until a later backup brings it.
+- The proofs about what comes in are of pooling alone. A backup that adds a geyser, or continues our notebook, is taken line for line, and its times aren't checked against our clock.
 - Not proved: that their eruptions go on standing. A vague time or a stopwatch that ran on can swallow a real one, and correcting that account then crosses the real one out, until it's restored in the **Logbook** (bug 1 in REVIEWS.md).
 - Only tested: that their entries do come in and are all given to that sorting, that an entry is known on every device, which change wins, and when pooling is refused. So is what the question shows, and that the stopwatch is left alone.
 

@@ -10,8 +10,17 @@ import ./rules/park { Park }
 import ./saved
 
 fn download() {
+  text = saved.park.backup() catch timing {
+    stopwatch = if timing.names.size == 1 { "stopwatch" } else { "stopwatches" }
+    return toasts.show(
+      "Stop the {stopwatch} for {locale.list(timing.names)} first. A backup would leave out what’s being timed.",
+      kind: :error,
+      duration: 10s,
+    )
+  }
+
   day = locale.local_date(Clock.now()) else panic("today has a date")
-  Files.download(File([saved.park.backup()], "geyser-notebook-{day}.json"))
+  Files.download(File([text], "geyser-notebook-{day}.json"))
 }
 
 action open(file: File) {

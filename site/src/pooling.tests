@@ -190,7 +190,11 @@ test "their live watch comes in as hours that grow, and each desk stays its own"
 test "pooling leaves our stopwatch running, and doesn't start it for theirs" {
   (ada, bo) = phones(adas_notes(), bos_notes())
   ada.click("It’s erupting!")
-  swap(ada, bo)
+
+  // An earlier version would make a backup while its stopwatch ran.
+  hers = ada.stored(:unsent, "park") else panic("it's saved")
+  pool_into(ada, backup_of(bo))
+  pool_into(bo, hers)
   expect ada.is_visible("It has stopped") and bo.is_visible("It’s erupting!")
 }
 

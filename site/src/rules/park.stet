@@ -49,11 +49,16 @@ pub fn Park.remove(edit self, id: Int) {
   @geysers.retain(geyser => geyser.id != id)
 }
 
+// The stopwatch is running for each of these geysers.
+pub data StillTiming { names: List<Text> }
+
 // The text of a backup.
 pub fn Park.backup(self) -> Text {
   // No hours leave the device without an eruption that was seen in them, and is still being timed.
   claim succeeds == every geyser in @geysers { geyser.is_example or geyser.playing_since is none }
 
+  timed = @geysers.filter(geyser => not geyser.is_example and geyser.playing_since is not none)
+  if not timed.is_empty() { fail StillTiming { names: timed.map(geyser => geyser.name) } }
   json.encode(self)
 }
 
