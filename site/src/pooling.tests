@@ -156,6 +156,63 @@ test "corrections travel, the later one wins, and an older backup undoes nothing
   expect changes_nothing(ada, his_first_backup)
 }
 
+// Her stopwatch ran on from 7:00, so pooling takes his 8:00 for the same eruption.
+fn ran_on() -> (BrowserTab, BrowserTab) {
+  hers = [played(4, 0), played(5, 0), played(6, 0), seen(today(7, 0), length: 65 * 60)]
+  (ada, bo) = phones([watched(today(4, 0), today(7, 30))] + hers, bos_notes())
+  swap(ada, bo)
+  wait_until(9, 5)
+  (ada, bo)
+}
+
+fn shorten(tab: BrowserTab, began_at: Str) {
+  tab.click("Logbook")
+  tab.click(in_row("Mar 1, 7:00 AM", "Correct"))
+  tab.type("Began at", "2027-03-01T{began_at}")
+  tab.type("Minutes it played", "2")
+  tab.click("Save")
+}
+
+test "correcting a stopwatch that ran on lets the eruption that it swallowed stand" {
+  (ada, bo) = ran_on()
+  shorten(ada, "07:00")
+  pool_into(bo, backup_of(ada))
+  for tab in [ada, bo] {
+    expect listed(tab, "Eruption") == ["4:00", "5:00", "6:00", "7:00", "8:00", "9:00"]
+    expect listed(tab, "Crossed out").is_empty()
+    expect board(tab) == "9:58 AM – 10:02 AM. Learned from 5 watched waits"
+  }
+
+  expect changes_nothing(ada, backup_of(bo))
+}
+
+test "it stands too if the same correction moves the start" {
+  (ada, _) = ran_on()
+  shorten(ada, "07:01")
+  expect listed(ada, "Eruption") == ["4:00", "5:00", "6:00", "7:01", "8:00", "9:00"]
+}
+
+test "undoing that correction makes his eruption the other account again" {
+  (ada, bo) = ran_on()
+  shorten(ada, each("07:00", "07:01"))
+  ada.click("Undo")
+  expect listed(ada, "Other account") == ["8:00"] and listed(ada, "Crossed out").is_empty()
+  expect board(ada) == "9:30 AM – 11:30 AM. Learned from 4 watched waits"
+  expect ada.is_visible("65:00")
+  open_file(bo, backup_of(ada))
+  expect bo.is_visible(nothing_new)
+}
+
+test "moving an eruption away from its other account crosses that out" {
+  hers = adas_notes(until: today(9, 2)) + [played(8, 0), played(9, 0)]
+  (ada, bo) = phones(hers, [played(8, 1)])
+  pool_into(ada, backup_of(bo))
+  wait_until(9, 5)
+  correct(ada, "8:00", "08:10")
+  expect listed(ada, "Eruption") == ["5:00", "5:58", "7:00", "8:10", "9:00"]
+  expect listed(ada, "Crossed out") == ["8:01"]
+}
+
 test "their windows don't come in, and ours is judged by their entries" {
   (ada, bo, _) = pooled_phones()
   start_watching(bo, "Bo")
