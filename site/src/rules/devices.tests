@@ -15,6 +15,7 @@ type Act =
   | eruption(Times)
   | hours(Times)
   | correct(pick: u8, times: Times)
+  | retime(pick: u8, times: Times)  // It keeps its start.
   | cross_out(pick: u8)
   | restore(pick: u8)
   | arrive
@@ -54,13 +55,33 @@ fn Phone.hear(edit self, now: Minute, entry: Entry, is_crossed_out: Bool = false
 }
 
 fn Phone.revise(edit self, now: Minute, id: Int, before: Entry, after: Entry?) {
-  others = @notebook.other_accounts()
-  shift.revise(edit @notebook, now, id, @notebook.entries().get(id), after) catch _ { return }
+  (standing, others) = (@notebook.entries(), @notebook.other_accounts())
+  shift.revise(edit @notebook, now, id, standing.get(id), after) catch _ { return }
   pool.cross_out_loose_accounts(edit @notebook, now)
   @hear(now, after else before, is_crossed_out: after is none)
   for other_id, other in others {
-    if @notebook.crossed_out().has(other_id) { @hear(now, other, is_crossed_out: true) }
+    if not @notebook.crossed_out().has(other_id) { continue }
+    expect may_cross_out(other, before, after)
+    @hear(now, other, is_crossed_out: true)
   }
+
+  // Only a correction that keeps the start, or shortens the eruption, lets another stand.
+  if (before.eruption(), after?.eruption()) is (some(was), some(corrected))
+      and (corrected.start == was.start or corrected.whole_minutes() < was.whole_minutes()) {
+    return
+  }
+
+  expect @notebook.entries().all((each, _) => each == id or standing.has(each))
+}
+
+// An account goes with a correction only if it could still be that eruption, or if it took moving
+// the eruption to part them.
+fn may_cross_out(other: Entry, before: Entry, after: Entry?) -> Bool {
+  (some(account), some(was), some(corrected)) =
+    (other.eruption(), before.eruption(), after?.eruption()) else return true
+  if corrected.may_be(account) { return true }
+  corrected.start != was.start
+    and (not was.may_be(account) or Eruption { ..was, length: corrected.length }.may_be(account))
 }
 
 fn Phone.open(edit self, backup: Phone, now: Minute) {
@@ -90,6 +111,11 @@ fn Phone.act(edit self, act: Act, now: Minute, note: Str) {
     }
     :correct(pick, times) => if picked(@notebook.entries(), pick) is some((id, was)) {
       entry = drawn(times, was.fact is :eruption(_), was.note)
+      if entry != was { @revise(now, id, was, entry) }
+    }
+    :retime(pick, times) => if picked(@notebook.entries(), pick) is some((id, was))
+        and was.eruption() is some(eruption) {
+      entry = drawn(Times { ..times, start: eruption.start }, true, was.note)
       if entry != was { @revise(now, id, was, entry) }
     }
     :cross_out(pick) => if picked(@notebook.entries(), pick) is some((id, was)) {
@@ -182,4 +208,20 @@ test "devices agree after a swap, even if every change was made in the same minu
   are_copies: Bool,
 ) {
   play(acts, 0, are_copies)
+}
+
+type Accounts = List<Times> where it.size <= 12
+
+test "correcting one of many accounts loses none that's another eruption, and devices still agree" (
+  accounts: Accounts,
+  corrections: List<(u8, Times, Bool)>,
+) {
+  var acts = List<(Device, Act)>()
+  for number, times in accounts { acts.push((Device(number % 3), :eruption(times))) }
+  acts += [(0, :open_latest(1)), (0, :open_latest(2)), (1, :open_latest(0))]
+  for (pick, times, moves) in corrections[..min(corrections.size, 8)] {
+    acts.push((0, if moves { :correct(pick, times) } else { :retime(pick, times) }))
+  }
+
+  play(acts, 2, false)
 }
