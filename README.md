@@ -9,7 +9,7 @@ It's a web page with no server, written in Stet, whose pages are experimental. I
 
 ## Questions for the owner
 
-1. **Is it right to give no rough time when somebody was watching at a time that it supposes?** Say Ada watches from 10:30, and nothing plays. At 11:16 the sum would tell visitors that it "probably played unseen" at 11:00, but the brief infers a missed eruption only within unwatched time. So the board says "No window just now". As for "Overdue", she's taken to be there until her watch ends or lapses.
+1. **Is it right to treat a correction that both shortens an eruption and moves it as the one and then the other?** Shortening must never cross out another eruption, and a move does as it always has. So if Ada corrects her 65-minute 7:00 to 2:00 at 7:01, Bo's 8:00 stands. If she corrects her 8:00 to a slightly shorter one at 8:10, his 8:01 is crossed out, since it was the move that parted them.
 
 ## Using it
 
@@ -76,8 +76,11 @@ A wait runs from the start of one eruption to the start of the next. "Watched" m
 - Proved: when accounts are sorted into eruptions, none is lost. Two are taken for one only if their times, with any give or take, overlap or are within two minutes, and no two that stand are that close. A better account gives way only if it could also be the next eruption.
 - Proved: a backup is refused just when a real geyser's stopwatch is running, and the page downloads nothing unless one was allowed. One that an earlier version made during an eruption still lacks it, until a later backup brings it.
 - The proofs about what comes in are of pooling alone. A backup that adds a geyser, or continues our notebook, is taken line for line, and its times aren't checked against our clock.
-- Not proved: that their eruptions go on standing. A vague time or a stopwatch that ran on can swallow a real one, and correcting that account then crosses the real one out, until it's restored in the **Logbook** (bug 1 in REVIEWS.md).
+- Not proved: that their eruptions go on standing. A vague time or a stopwatch that ran on can swallow a real one, until that account is corrected.
 - Only tested: that their entries do come in and are all given to that sorting, that an entry is known on every device, which change wins, and when pooling is refused. So is what the question shows, and that the stopwatch is left alone.
+
+**Shortening an eruption never crosses out another that's then well apart from it.**
+- Only tested: devices pool many overlapping accounts and correct them at random, and each account that's crossed out is checked. So is the Undo. Moving an eruption still crosses out the accounts that it's moved away from, even if it's shortened too.
 
 **Pooling never changes a posted window, or posts one in the past.**
 - Proved: the earlier lines stay as they were, and the new ones are dated at the moment of pooling. At most one window goes up. It's dated then too, and is worked out from all the entries that then stand.
@@ -103,7 +106,7 @@ Once a window has closed and the geyser may have played unseen, the board and th
 - **The rough time** is the closed window's best guess plus the usual wait. It stays up until a quarter of the usual wait has passed since that time, in whole minutes rounded down, and including that last minute. Then another usual wait is added, up to three in all. The board lists every eruption that the sum supposes, and a time on another day has its date.
 - **Each added wait makes it less sure,** since every real wait is a little longer or shorter than the usual one, and the errors add up. Where short and long eruptions have very different waits, even the first can be far out.
 - **There's none** while the stopwatch is running, even if it's been forgotten, or after the third has gone by. The board then says "No window just now".
-- **Nor is there one if somebody was watching** at the minute of any eruption that it supposes. That includes the time since the last press on a live watch that hasn't lapsed.
+- **Nor is there one if somebody was watching** at the minute of any eruption that it supposes. That includes the time since the last press on a live watch that hasn't lapsed. Say Ada watches from 10:30, and nothing plays. At 11:16 the board says "No window just now", and not that it "probably played unseen" at 11:00. As for "Overdue", she's taken to be there until her watch ends or lapses.
 - **It follows the entries and the clock,** so a correction can change the usual wait, even while the window that closed stays as it was.
 
 So with a best guess of 10:00 and a usual wait of an hour, it's 11:00 until 11:15, then 12:00 until 12:15, and then 1:00 until 1:15.
@@ -138,7 +141,8 @@ Where a backup has other notes on a geyser of the same name, ignoring capitals, 
 - Between accounts that are alike in all four, the choice is arbitrary, but the same on every device.
 - Two accounts that are well apart are never taken for one, even if a third overlaps both. The third goes with the earlier eruption, and can't stand if it overlaps the account that stands for the later.
 - So a better account gives way, to save an eruption. If Ada's stopwatch ran from 7:59 for 70 minutes, and Bo timed 8:00 and 9:00, both of his stand. Letting hers stand would bring his hours without his 9:00.
-- Crossing out an eruption crosses out its other accounts too. So does a correction, for any that would otherwise stand beside it or in its place. They stay crossed out after an Undo.
+- Crossing out an eruption crosses out its other accounts too. So does a correction, for any that would otherwise stand in its place, or that it's moved away from. They stay crossed out after an Undo.
+- A correction that leaves the start as it was lets any account that can no longer be the same eruption stand as its own. So does one that moves the start, for an account that only the old length had reached. An Undo makes it an other account again.
 
 **Corrections travel.** An entry is the same entry on every device, and the later change to it wins, whole. That goes by the minute when it was made.
 - Within one minute, the entry that has been changed more often wins, then crossing out, and then an arbitrary choice that's the same on every device.
@@ -149,7 +153,7 @@ Where a backup has other notes on a geyser of the same name, ignoring capitals, 
 
 Pooling can get these wrong, and the owner has accepted that. So read the question first. It can't be undone, but each entry can be corrected in the **Logbook**.
 - **Clocks that disagree** by more than an eruption's length, or two minutes, make two eruptions of one, and teach a false wait of a few minutes. Cross one out. They also shift watch hours, which can close a real break or open a false one, and can make the earlier of two changes win.
-- **Two eruptions can be taken for one,** if each was seen by just one volunteer and a time is vague or a stopwatch ran on. The wait across the lost one may then be learned. Correct the account that stands, or add the other again with a closer time.
+- **Two eruptions can be taken for one,** if each was seen by just one volunteer and a time is vague or a stopwatch ran on. The wait across the lost one may then be learned. Correct the length or the give or take of the account that stands, or add the other again with a closer time.
 - **The account that stands may be the worse,** since an exact time that's wrong beats an honest give or take.
 - **Someone who hasn't pooled yet changes only their own account.** If they cross it out or move it away, ours stands again.
 - **A later change replaces all of an earlier one.** A note that's added to an old copy of a watch takes back the hours that it has gained since, and a later press takes back the note.
@@ -190,7 +194,7 @@ It has four limits.
 
 ## The code
 
-The rules are in site/src/rules, which has no vars or views. Read spans, gaps, kinds, pattern, forecast, missed, notebook, shift and score in that order, then outlook and rough for the board, and versions, accounts, pool and news for pooling. site/src/saved.stet makes every change to what's saved, and the views are beside it.
+The rules are in site/src/rules, which has no vars or views. Read spans, gaps, kinds, pattern, forecast, missed, notebook, shift and score in that order, then outlook and rough for the board, and versions, accounts, pool, corrections and news for pooling. site/src/saved.stet makes every change to what's saved, and the views are beside it.
 
     stet prove --thorough
     stet test --thorough --scripts

@@ -27,8 +27,11 @@ pub action offer_undo(
 ) {
   overlap if running
 
-  if await toasts.show_with_button(message, "Undo") {
-    saved.revise(geyser_id, id, after, before) catch refusal { show_refusal(refusal) }
+  if not await toasts.show_with_button(message, "Undo") { return }
+  if after is none {
+    saved.revise(geyser_id, id, none, before) catch refusal { show_refusal(refusal) }
+  } else {
+    saved.undo_correction(geyser_id, id, after, before) catch refusal { show_refusal(refusal) }
   }
 }
 

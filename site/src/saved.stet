@@ -1,11 +1,11 @@
 // The park as it's saved in the browser. Every change to it is made here.
 import storage
 import ./clock
+import ./rules/corrections
 import ./rules/entries { Entry, Eruption, Minute, Seconds }
 import ./rules/example
 import ./rules/notebook { Notebook }
 import ./rules/park { Geyser, Intake, Namesake, Park }
-import ./rules/pool
 import ./rules/shift
 
 var opened_at = clock.minute_of(Clock.now())
@@ -94,8 +94,14 @@ pub fn note(geyser_id: Int, entry: Entry) -> Int? {
 // Corrects an entry, or with none crosses it out. `shown` is what the page last had for it.
 pub fn revise(geyser_id: Int, id: Int, shown: Entry?, entry: Entry?) {
   _ = change_geyser(geyser_id, (geyser, now) => {
-    shift.revise(edit geyser.notebook, now, id, shown, entry)
-    pool.cross_out_loose_accounts(edit geyser.notebook, now)
+    corrections.revise(edit geyser.notebook, now, id, shown, entry)
+  })
+}
+
+// Puts `entry` back in place of the correction that's `shown`.
+pub fn undo_correction(geyser_id: Int, id: Int, shown: Entry?, entry: Entry?) {
+  _ = change_geyser(geyser_id, (geyser, now) => {
+    corrections.undo(edit geyser.notebook, now, id, shown, entry)
   })
 }
 

@@ -1,5 +1,6 @@
 // Three devices note, correct and pool at random, and are compared with a plain model. Each entry's
 // note is its number in the model, which has no names, stamps or lines.
+import ./corrections
 import ./entries { Entry, Eruption, Minute, Seconds }
 import ./helpers { seen, watched }
 import ./notebook { Notebook }
@@ -56,8 +57,7 @@ fn Phone.hear(edit self, now: Minute, entry: Entry, is_crossed_out: Bool = false
 
 fn Phone.revise(edit self, now: Minute, id: Int, before: Entry, after: Entry?) {
   (standing, others) = (@notebook.entries(), @notebook.other_accounts())
-  shift.revise(edit @notebook, now, id, standing.get(id), after) catch _ { return }
-  pool.cross_out_loose_accounts(edit @notebook, now)
+  corrections.revise(edit @notebook, now, id, standing.get(id), after) catch _ { return }
   @hear(now, after else before, is_crossed_out: after is none)
   for other_id, other in others {
     if not @notebook.crossed_out().has(other_id) { continue }

@@ -83,17 +83,6 @@ pub fn pool(edit ours: Notebook, theirs: Notebook, now: Minute) {
   ours.write_pooled(now, drafts_for(plan.changes, ours.entries()))
 }
 
-// An eruption's accounts count as one, so once it has been corrected or crossed out, none of the
-// others may come to stand at the next pooling. This crosses out those that would.
-pub fn cross_out_loose_accounts(edit notebook: Notebook, now: Minute) {
-  while loose_account(notebook) is some(id) { notebook.write(now, id, none) }
-}
-
-fn loose_account(notebook: Notebook) -> Int? {
-  if notebook.other_accounts().is_empty() { return none }
-  Plan.of(notebook, Notebook()).changes.first_where(change => change.stands())?.was?.id
-}
-
 fn held_in(notebook: Notebook) -> Map<Text, Held> {
   claim every _, each in result { versions.has_hours_of(notebook.entry(each.id), each.version) }
 
