@@ -1,6 +1,6 @@
 // What the page makes of a day on which a few eruptions were given odd lengths.
-import test_tabs { BrowserTab, css, wait }
-import ./fixtures { add, open_with, today }
+import test_tabs { BrowserTab, css, in_row, wait }
+import ./fixtures { add, open_with, today, yesterday }
 import ./rules/entries { Entry, Minute, Seconds }
 import ./rules/helpers { seen, watched }
 import ./rules/notebook { Notebook }
@@ -98,4 +98,34 @@ test "a window that was posted from another line stays on the scorecard as it wa
   tab.click("Start watching")
   expect tab.texts(css("tbody td:nth-child(2)")) == ["7:58 PM – 8:02 PM", "7:38 PM – 8:02 PM"]
   expect tab.texts(css("tbody .badge")) == ["Waiting", "Replaced"]
+}
+
+test "brief eruptions that were noted to five seconds are all one kind" {
+  brief: List<Seconds> =
+    List.filled(4, Seconds(10)) + List.filled(12, Seconds(15)) + List.filled(8, Seconds(20))
+  var entries: List<Entry> = [watched(yesterday(12, 0), today(9, 0))]
+  for number, length in brief {
+    entries.push(seen(yesterday(12, 30 * number), length: length))
+  }
+
+  for number in 0..6 {
+    entries.push(seen(today(0, 90 * number), length: Seconds(230 + 5 * number)))
+  }
+
+  var notebook = Notebook()
+  add(edit notebook, today(9, 0), entries)
+  tab = open_with(notebook, "/?section=waits")
+  wait(5m)
+  tab.click("Add an eruption")
+  tab.type("Began at", "2027-03-01T09:00")
+  tab.type("Minutes it played", "4")
+  tab.click("Save")
+  expect tab.is_visible("After a short one, under 2:05") and board(tab)[0] == "10:28 AM – 10:32 AM"
+  tab.click("Logbook")
+  tab.click(in_row("Mar 1, 9:00 AM", "Correct"))
+  tab.type("Minutes it played", "0")
+  tab.type("And seconds", "20")
+  tab.click("Save")
+  expect board(tab)[0] == "9:28 AM – 9:32 AM"
+  expect board(tab)[2] == "Last seen at 9:00 AM, a short one, lasting 0:20"
 }

@@ -63,6 +63,15 @@ test "two bunches that almost run together are cut at the biggest jump between t
   expect cut_for(lengths) == halfway(between[..widest], between[widest..])
 }
 
+test "the cut goes in the gap beyond a bunch, and not between two of its lengths" {
+  long = List.filled_by(10, index => Seconds(250 + index))
+  expect cut_for(times(4, 4) + [117, 120, 121, 125] + long + [627]) == 188
+}
+
+test "three scattered lengths don't take the longest of a bunch with them" {
+  expect cut_for([116, 117, 118, 119, 120, 121, 122, 125, 600, 700, 1300]) == 363
+}
+
 test "a bell curve of lengths isn't split" {
   var rng = random.new(each(0..50))
   lengths = List.filled_by(80, _ => Seconds((240.0 + 30.0 * rng.normal()).to_int_clamped(1, 900)))
