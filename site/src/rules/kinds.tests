@@ -140,6 +140,27 @@ test "the cut parts the two fullest bunches, and of those that tie, the shorter"
   expect short.all(each => each < cut) and long.all(each => each >= cut)
 }
 
+test "the cut never parts the lengths of one bunch, whatever lies on either side of it" (
+  counts: (FewOrNone, FewOrNone, Count, FewOrNone),
+  usual: Usual,
+  ratio: Percent,
+  seed: u16,
+) {
+  var rng = random.new(seed)
+  usual_long = usual * ratio / 100
+  bunches = [
+    bunch(counts.0, 4, edit rng),
+    bunch(counts.1, usual, edit rng),
+    bunch(counts.2, usual_long, edit rng),
+  ]
+
+  late = List.filled_by(counts.3, _ => Seconds(2 * usual_long + rng.below(4 * usual_long)))
+  cut = cut_for(bunches.flatten() + late) else return
+  for lengths in bunches {
+    expect lengths.size < 3 or lengths.all(each => each < cut) or lengths.all(each => each >= cut)
+  }
+}
+
 test "scattered lengths aren't a bunch, even if they outnumber one" {
   (short, long) = each((3, 40), (40, 3), (3, 3))
   minutes: List<Int> = each(
@@ -198,6 +219,7 @@ const roundings: List<Rounding> = [
   Rounding { step: 30, share: 0.6 },
   Rounding { step: 15 },
   Rounding { step: 10 },
+  Rounding { step: 5 },
 ]
 
 fn as_noted(length: Seconds, rounding: Rounding, edit rng: random.Rng) -> Seconds {
@@ -318,6 +340,27 @@ test "a season that's rounded, in whole or in part, is sorted as it was played" 
   cut = cut_for(shorts + longs + strays) else 0
   expect 50 * shorts.count(length => length >= cut) <= shorts.size
   expect 50 * longs.count(length => length < cut) <= longs.size
+}
+
+test "where most eruptions are brief, the line is hardly ever misplaced, at five seconds or one" {
+  brief = each(
+    Habit { usual: 11.0, spread: 3.0 },
+    Habit { usual: 15.0, spread: 3.0 },
+    Habit { usual: 20.0, spread: 4.0 },
+    Habit { usual: 30.0, spread: 5.0 },
+  )
+  rounding = Rounding { step: each(1, 5) }
+  var rng = random.new(0), misplaced = 0
+  for _ in 0..200 {
+    lengths = List.filled_by(50, index => {
+      habit = if index < 42 { brief } else { Habit { usual: 240.0, spread: 15.0 } }
+      as_noted(play(habit, edit rng), rounding, edit rng)
+    })
+
+    if cut_for(lengths) != halfway(lengths[..42], lengths[42..]) { misplaced += 1 }
+  }
+
+  expect misplaced <= 4
 }
 
 test "a season of one kind has no cut, though it's rounded" {
