@@ -88,7 +88,7 @@ A wait runs from the start of one eruption to the start of the next. "Watched" m
 
 **A few odd lengths never make a geyser's ordinary short and long eruptions count as one kind.**
 - Proved: the line between short and long has at least three timed eruptions on each side, lies halfway between the nearest two, and depends on the lengths alone. An eruption's kind is its side of the line.
-- Only tested: that a line is found at all, and between the right bunches, which is the rule itself. The tests use drawn bunches with strays at both ends, drawn peaks at the half minute, and simulated seasons with late presses and rounded lengths. "Short and long", below, gives its limits.
+- Only tested: that a line is found at all, and between the right bunches, which is the rule itself. The tests use drawn bunches with strays at both ends, drawn peaks at the half minute, drawn notebooks of mostly brief eruptions, and simulated seasons with late presses and rounded lengths. "Short and long", below, gives its limits.
 - The rule doesn't always hold. In a few notebooks, one to three late presses move the line or take it away (bug 2 in REVIEWS.md).
 
 Three smaller rules are proved too.
@@ -162,16 +162,17 @@ Pooling can get these wrong, and the owner has accepted that. So read the questi
 ## Short and long
 
 - The line between short and long goes at the biggest jump in length that leaves two clear groups of three or more. A geyser whose lengths make one bunch has no line.
+- It doesn't take the edge off a bunch when there's a bigger gap beside that bunch. It goes in that gap.
 - Where there are more than two bunches, it goes between the two that hold the most eruptions. Of bunches that tie, the shorter lengths are taken. Two that are too close to tell apart count as one.
 - Stray lengths beyond those two, bunched or scattered, neither move the line nor take it away. They count as short or long by their side of it, and their waits are still learned from.
-- Lengths that were rounded to 10, 15 or 30 seconds are sorted as if each could be anywhere within its step, so the line goes where the fewest eruptions are. It takes two pairs of lengths that are a step apart to show rounding. Forty of 1:00 and forty of 1:30, with nothing else, are two kinds.
+- Lengths that were rounded to 5, 10, 15 or 30 seconds are sorted as if each could be anywhere within its step, so the line goes where the fewest eruptions are. It takes two pairs of lengths that are a step apart to show rounding. Forty of 1:00 and forty of 1:30, with nothing else, are two kinds.
 - **Two peaks are two kinds,** where lengths were rounded to the half minute. Count the eruptions at each half minute. If the count dips between the tallest peak and another, to three quarters of the lower one or less, the line goes at the dip. So eighteen of 1:00, seven of 1:30, fifteen of 2:00 and six of 2:30 have a line at 1:45. A line that's found as above stays, unless it sets apart fewer eruptions than that lower peak has.
 - When the line moves, a window that was already posted stays on the scorecard as it was. The board changes only when an entry is written.
 
 It has four limits.
 - **Lengths alone can't tell slips from a rare kind.** With just two bunches, the line goes between them even if one has only three eruptions. So forty of 4:00 and three stopped late, at 10:00, 11:00 and 12:00, put it at 7:00. Likewise, a bunch of slips wins over a real kind that has fewer eruptions. Correct the slips in the **Logbook** to put that right.
 - **A handful of lengths may not show their bunch.** While a kind has only a few, spread widely, some may be taken for strays, and chance gaps in one wide bunch may be taken for a line. Both get rarer as more are timed.
-- **Coarse rounding can hide the bunches.** Whole minutes are taken as they're noted, so one kind that's noted as both 3:00 and 4:00 gets a line, which can take the place of the real one: twenty of 1:00, thirty of 3:00 and thirty of 4:00 put it at 3:30. Seconds aren't required, but timing to the second avoids this.
+- **Coarse rounding can hide the bunches.** Whole minutes are taken as they're noted, so one kind that's noted as both 3:00 and 4:00 gets a line, which can take the place of the real one: twenty of 1:00, thirty of 3:00 and thirty of 4:00 put it at 3:30. So can a kind that's only ever noted as two lengths, such as 0:15 and 0:20, if nothing else shows rounding. Seconds aren't required, but timing to the second avoids this.
 - **Close kinds need a clear dip.** The lower peak needs five eruptions, and a quarter as many as the tallest. The two must differ by a quarter of the longer length, so peaks a minute apart count only up to 3:00 and 4:00. With a shallower dip, or none, this rule gives no line. In simulated notebooks of 46 eruptions, kinds of 1:00 and 2:00 that vary by 13 seconds had their line 92 times in 100, and by 15 seconds, 80 times. One kind that varies by 35 seconds got a line by chance about 5 times in 100. One peak never gets a line by this rule, though a broad shoulder beside it can still be taken for a rarer kind's bunch.
 
 ## Where the brief was silent

@@ -8,6 +8,7 @@ pub type Kind = short | long | unsorted
 const smallest_group = 3
 
 const half_minute = 30
+const finest_step = 5
 
 // Fewer eruptions than this can stand above their neighbors by chance.
 const smallest_peak = 5
@@ -16,8 +17,8 @@ const smallest_peak = 5
 const sure_of_width = 30
 
 // Lengths are often rounded to this many seconds. Whole minutes aren't here, since spreading those
-// out again runs real kinds together.
-const rounding_steps: List<Int> = [10, 15, half_minute]
+// out again runs real kinds together. Of steps that show as many signs, the first is taken.
+const rounding_steps: List<Int> = [10, 15, half_minute, finest_step]
 
 // `cut` is the length in seconds from which an eruption is long.
 pub fn kind_of(eruption: Eruption, cut: Int?) -> Kind {
@@ -143,14 +144,22 @@ fn nearest_half_minute(length: Int) -> Int { (length + half_minute / 2) / half_m
 fn unrounded(runs: [List<Int>], step: Int, piles: Map<Int, Int>) -> List<Int> {
   spread = runs.flat_map(run => {
     room = if piles.has(run[0]) { step } else { 0 }
-    List.filled_by(run.size, index => run[0] + (index - run.size / 2) * room / run.size)
+    List.filled_by(run.size, index => run[0] + offset_in_pile(index, run.size, room))
   })
 
   spread.sorted()
 }
 
+// Dividing toward zero leaves a double share at the pile's own length. Over just five seconds that
+// would still pass for a tight bunch, so there each second gets the same.
+fn offset_in_pile(index: Int, count: Int, room: Int) -> Int {
+  if room == finest_step { return (2 * index + 1) * room / (2 * count) - room / 2 }
+  (index - count / 2) * room / count
+}
+
 // How many eruptions there are of each length that's a multiple of `step`, and has at least six
-// times its share of those that would round to it. Each run holds all those of one length.
+// times its share of those that would round to it. No length can at the finest step, where three
+// times will do. Each run holds all those of one length.
 fn find_piles(runs: [List<Int>], step: Int, lengths: [Int]) -> Map<Int, Int> {
   var piles = Map<Int, Int>()
   for run in runs {
@@ -158,7 +167,8 @@ fn find_piles(runs: [List<Int>], step: Int, lengths: [Int]) -> Map<Int, Int> {
     lowest = run[0] - step / 2
     nearby = lengths.partition_point(length => length < lowest + step)
       - lengths.partition_point(length => length < lowest)
-    if step * run.size >= 6 * nearby { piles[run[0]] = run.size }
+    shares = if step == finest_step { 3 } else { 6 }
+    if step * run.size >= shares * nearby { piles[run[0]] = run.size }
   }
 
   piles
@@ -178,20 +188,23 @@ fn signs_of_rounding(piles: Map<Int, Int>, step: Int) -> Int {
 
 // The cut goes between the two bunches that hold the most eruptions, and a tie goes to the shorter.
 fn cut_among(lengths: [Int]) -> Int? {
+  bunches = find_bunches(lengths)
   var fullest = List<Int>()
-  for bunch in find_bunches(lengths).sorted_by(bunch => -bunch.size) {
-    if not fullest.is_empty() and cut_between(fullest, bunch, lengths) is some(cut) { return cut }
+  for bunch in bunches.sorted_by(bunch => -bunch.size) {
+    if not fullest.is_empty() and cut_between(fullest, bunch, lengths, bunches) is some(cut) {
+      return cut
+    }
 
     // Bunches that can't be told apart are one kind.
     fullest = (fullest + bunch).sorted()
   }
 
   // A few lengths can be too loose to make a bunch, and still be clearly apart from the rest.
-  cut_at_biggest_jump(lengths, are_clear_groups)
+  cut_between_clear_groups(lengths, bunches, _ => true)
 }
 
 // The lengths beyond the two bunches are left out, so they have no say in the cut.
-fn cut_between(one: [Int], other: [Int], lengths: [Int]) -> Int? {
+fn cut_between(one: [Int], other: [Int], lengths: [Int], bunches: [List<Int>]) -> Int? {
   (short, long) = if middle(one) < middle(other) { (one, other) } else { (other, one) }
   kept = lengths.filter(length => short[0] <= length <= longest(long))
 
@@ -203,14 +216,37 @@ fn cut_between(one: [Int], other: [Int], lengths: [Int]) -> Int? {
     (longest(short), long[0])
   }
 
-  cut = cut_at_biggest_jump(
-    kept,
-    (below, above) => low < above[0] <= high and are_clear_groups(below, above),
-  )
+  cut = cut_between_clear_groups(kept, bunches, first_long => low < first_long <= high)
   if cut is not none or not are_clear_groups(short, long) { return cut }
 
   // The two are clear, and it's only what lies between them, such as a third bunch, that isn't.
   cut_at_biggest_jump(kept, (_, above) => low < above[0] <= high)
+}
+
+// The biggest jump that leaves two clear groups, of those up to a length that `may_begin_long`
+// allows.
+fn cut_between_clear_groups(
+  lengths: [Int],
+  bunches: [List<Int>],
+  may_begin_long: fn(Int) -> Bool,
+) -> Int? {
+  cut = try cut_at_biggest_jump(
+    lengths,
+    (below, above) => may_begin_long(above[0]) and are_clear_groups(below, above),
+  )
+
+  // A group's width leaves out a quarter at each end, so it can look narrower for taking in the
+  // edge of a bunch. That bunch is then kept whole, unless its own biggest jump beats the gaps
+  // beside it.
+  bunch = bunches.first_where(each => each[0] < cut <= longest(each)) else return cut
+  (short, short_in_bunch) = (lengths.count(each => each < cut), bunch.count(each => each < cut))
+  if 4 * short_in_bunch > short and 4 * (bunch.size - short_in_bunch) > lengths.size - short {
+    return cut
+  }
+
+  cut_at_biggest_jump(lengths, (below, above) => {
+    may_begin_long(above[0]) and bunch[0] <= above[0] and longest(below) <= longest(bunch)
+  })
 }
 
 // Of the places that `may_cut` allows, this picks the one with the biggest jump in length. Of
