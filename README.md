@@ -166,7 +166,7 @@ Pooling can get these wrong, and the owner has accepted that. So read the questi
 - Where there are more than two bunches, it goes between the two that hold the most eruptions. Of bunches that tie, the shorter lengths are taken. Two that are too close to tell apart count as one.
 - Stray lengths beyond those two, bunched or scattered, neither move the line nor take it away. They count as short or long by their side of it, and their waits are still learned from.
 - Lengths that were rounded to 5, 10, 15 or 30 seconds are sorted as if each could be anywhere within its step, so the line goes where the fewest eruptions are. It takes two pairs of lengths that are a step apart to show rounding. Forty of 1:00 and forty of 1:30, with nothing else, are two kinds.
-- **Two peaks are two kinds,** where lengths were rounded to the half minute. Count the eruptions at each half minute. If the count dips between the tallest peak and another, to three quarters of the lower one or less, the line goes at the dip. So eighteen of 1:00, seven of 1:30, fifteen of 2:00 and six of 2:30 have a line at 1:45. A line that's found as above stays, unless it sets apart fewer eruptions than that lower peak has.
+- **Two peaks are two kinds,** where lengths show that they were rounded to the half minute. Count the eruptions at each half minute. If the count dips between the tallest peak and another, to three quarters of the lower one or less, the line goes at the dip. So eighteen of 1:00, seven of 1:30, fifteen of 2:00 and six of 2:30 have a line at 1:45. A line that's found as above stays, unless it sets apart fewer eruptions than that lower peak has.
 - When the line moves, a window that was already posted stays on the scorecard as it was. The board changes only when an entry is written.
 
 It has four limits.

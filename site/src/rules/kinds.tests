@@ -272,6 +272,10 @@ test "two peaks have a line between them, whatever lies beside them or far beyon
   lower = min(short, long)
   dip = List.filled_by(1 + rng.below(2), _ => rng.below(3 * lower / 4 + 1))
   piles = [rng.below(lower / 2), short] + dip + [long, rng.below(lower / 2)]
+
+  // One pair of neighboring piles doesn't show that the lengths were rounded.
+  pairs = List.filled_by(piles.size - 1, at => (piles[at], piles[at + 1]))
+  if pairs.count(((one, next)) => min(one, next) > 0 and one + next >= 3) == 1 { return }
   strays = List.filled_by(rng.below(5), _ => Seconds(600 + rng.below(120)))
   cut = cut_for(piles_from(30 * shorter - 30, piles) + strays) else 0
   expect 30 * shorter < cut <= 30 * (shorter + dip.size + 1)
