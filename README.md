@@ -91,6 +91,10 @@ A wait runs from the start of one eruption to the start of the next. "Watched" m
 - Only tested: that a line is found at all, and between the right bunches, which is the rule itself. The tests use drawn bunches with strays at both ends, drawn peaks at the half minute, drawn notebooks of mostly brief eruptions, and simulated seasons with late presses and rounded lengths. "Short and long", below, gives its limits.
 - The rule doesn't always hold. In a few notebooks, one to three late presses move the line or take it away (bug 2 in REVIEWS.md).
 
+**Within one second, a second tap on the same spot doesn't press a different button.**
+- That's where either tap is on the desk, its two forms or the pooling question. The same spot is within 40 pixels each way, and a mouse counts too. Keys aren't held back, and nor is a second tap on the same button.
+- Only tested, in Chromium: each button of the desk and the question is tapped twice on a phone's screen.
+
 Three smaller rules are proved too.
 - An eruption that's timed or typed in is accepted just when it's over and can't be one that's already noted.
 - A correction, or its Undo, is refused if its entry has been changed in the meantime. That doesn't cover pooling, where the later change wins.
@@ -195,7 +199,7 @@ It has four limits.
 
 ## The code
 
-The rules are in site/src/rules, which has no vars or views. Read spans, gaps, kinds, pattern, forecast, missed, notebook, shift and score in that order, then outlook and rough for the board, and versions, accounts, pool, corrections and news for pooling. site/src/saved.stet makes every change to what's saved, and the views are beside it.
+The rules are in site/src/rules, which has no vars or views. Read spans, gaps, kinds, pattern, forecast, missed, notebook, shift and score in that order, then outlook and rough for the board, and versions, accounts, pool, corrections and news for pooling. site/src/saved.stet makes every change to what's saved, and the views are beside it. taps.stet drops second taps, since Stet's own guard against them lasts only half a second.
 
     stet prove --thorough
     stet test --thorough --scripts

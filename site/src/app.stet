@@ -14,6 +14,7 @@ import ./rules/study { Study }
 import ./saved
 import ./scorecard { Scorecard }
 import ./sign { Sign }
+import ./taps { TapGuard }
 import ./waits { Waits }
 
 // A notebook can't be brought back, so none is removed without a yes.
@@ -38,7 +39,7 @@ view Page(geyser: Int = 0, edit section: Section = :days, as_sign: Bool = false)
     <Sign back_to={geyser}/>
     return
   }
-  <div class="page">
+  <TapGuard class="page">
     <Masthead chosen={@chosen}/>
     <main>
       <StorageTrouble/>
@@ -53,7 +54,7 @@ view Page(geyser: Int = 0, edit section: Section = :days, as_sign: Bool = false)
     <dialog.ConfirmDialog/>
     <toasts.ToastList/>
     <tooltips.Tooltips delay={80ms}/>
-  </div>
+  </TapGuard>
 }
 
 view GeyserPage(geyser: Geyser, edit section: Section) {

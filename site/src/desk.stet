@@ -10,7 +10,7 @@ import ./saved
 import ./words { length_text }
 
 pub view Desk(geyser: Geyser) {
-  <section class="panel desk" aria-label="Field desk">
+  <section class="panel desk" aria-label="Field desk" data-guards-taps="">
     <div class="shift" tabindex="-1">
       if shift.current(geyser.notebook) is some(on_duty) {
         <OpenShift geyser={geyser} on_duty={on_duty}/>

@@ -50,7 +50,7 @@ view Question(ours: Geyser, namesake: Namesake, on.close) {
     on.close()
   }
 
-  <dialog.Dialog class="question" aria-label={@title} on.close={on.close()}>
+  <dialog.Dialog class="question" aria-label={@title} data-guards-taps="" on.close={on.close()}>
     <header>
       <h2>{@title}</h2>
       <button class="ghost icon" aria-label="Close" on.click={on.close()}>
