@@ -25,7 +25,7 @@ Notes stay in the browser, which has room for about 5,000 eruptions, counting ev
 
 ## The rules that it keeps
 
-A wait runs from the start of one eruption to the start of the next. "Watched" means that a watch in the notebook covers that minute, and nothing can check that its volunteer was really there. REVIEWS.md has the known bugs.
+A wait runs from the start of one eruption to the start of the next. "Watched" means that a watch in the notebook covers that minute, and nothing can check that its volunteer was really there. "Other limits", below, has what reviews have found that still holds.
 
 **An interval that includes unwatched time is never used as a certain single wait.**
 - Proved: every wait that's learned from, or called certain, lies between two neighboring eruptions, and every minute of it is covered by a watch that isn't crossed out. For approximate times, that's from the earliest that the first could have been to the latest for the second.
@@ -89,7 +89,7 @@ A wait runs from the start of one eruption to the start of the next. "Watched" m
 **A few odd lengths never make a geyser's ordinary short and long eruptions count as one kind.**
 - Proved: the line between short and long has at least three timed eruptions on each side, lies halfway between the nearest two, and depends on the lengths alone. An eruption's kind is its side of the line.
 - Only tested: that a line is found at all, and between the right bunches, which is the rule itself. The tests use drawn bunches with strays at both ends, drawn peaks at the half minute, drawn notebooks of mostly brief eruptions, and simulated seasons with late presses and rounded lengths. "Short and long", below, gives its limits.
-- The rule doesn't always hold. In a few notebooks, one to three late presses move the line or take it away (bug 2 in REVIEWS.md).
+- The rule doesn't always hold. In a few notebooks, one to three late presses move the line or take it away, as "Other limits" says.
 
 **Within one second, a second tap on the same spot doesn't press a different button.**
 - That's where either tap is on the desk, its two forms or the pooling question. The same spot is within 40 pixels each way, and a mouse counts too. Keys aren't held back, and nor is a second tap on the same button.
@@ -178,6 +178,22 @@ It has four limits.
 - **A handful of lengths may not show their bunch.** While a kind has only a few, spread widely, some may be taken for strays, and chance gaps in one wide bunch may be taken for a line. Both get rarer as more are timed.
 - **Coarse rounding can hide the bunches.** Whole minutes are taken as they're noted, so one kind that's noted as both 3:00 and 4:00 gets a line, which can take the place of the real one: twenty of 1:00, thirty of 3:00 and thirty of 4:00 put it at 3:30. So can a kind that's only ever noted as two lengths, such as 0:15 and 0:20, if nothing else shows rounding. Seconds aren't required, but timing to the second avoids this.
 - **Close kinds need a clear dip.** The lower peak needs five eruptions, and a quarter as many as the tallest. The two must differ by a quarter of the longer length, so peaks a minute apart count only up to 3:00 and 4:00. With a shallower dip, or none, this rule gives no line. In simulated notebooks of 46 eruptions, kinds of 1:00 and 2:00 that vary by 13 seconds had their line 92 times in 100, and by 15 seconds, 80 times. One kind that varies by 35 seconds got a line by chance about 5 times in 100. One peak never gets a line by this rule, though a broad shoulder beside it can still be taken for a rarer kind's bunch.
+
+## Other limits
+
+REVIEWS.md has inputs that show each of these.
+
+- **One to three late presses can move the line between short and long, or take it away.** It's rare, and mostly in notebooks of 50 eruptions or fewer. Correct those lengths in the **Logbook**, or leave them blank.
+- **Search doesn't find an entry or a window by its time,** and a date can match other days. Sort by time and turn the pages, or search the **Logbook** for a name or a note.
+- **The sign can give a rough time when the geyser is just late,** if the watch lapsed as the window closed. Press **Still here** once the window has opened, or **I never left** when the desk asks.
+- **There's no rough time if someone leaves after the best guess,** with the window still open, since they'd have seen it then. Stay until it plays if you can. The next eruption that's noted posts a window.
+- **A forgotten stopwatch teaches a false wait** if the next eruption is typed in, and **It has stopped** is then refused. Press **Missed the end**, which puts it right.
+- **When It has stopped is refused, the stopwatch runs on,** so a later press notes too long a length. Read the length off it at once, and correct the entry afterward.
+- **A timed eruption is credited to whoever's watch is open,** even if that has lapsed. End their watch and start your own first, or correct "Who was there".
+- **A backup that adds a geyser or continues a notebook isn't checked against the clock,** so it can bring times that are still to come. Check both clocks first, and correct or cross out any such entry.
+- **Pooling a lost phone's backup leaves its score behind.** Open the backup before you add that geyser on the new phone, or press **Keep both**.
+- **Two people who each cross out the other's account lose the eruption,** as when their clocks disagreed. Have one cross it out and the other pool that. If both are gone, **Restore** one.
+- **Where watches are little longer than a wait, windows close too soon, and Score doesn't show it.** A long wait seldom fits in a watch, so it's neither learned from nor scored. Watch for longer, or hand over with no break.
 
 ## Where the brief was silent
 
