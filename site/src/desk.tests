@@ -93,6 +93,7 @@ test "the board says overdue while someone is there to know it" {
 }
 
 test "a silent watch asks whether its volunteer stayed" {
+  set_time_limit(120s)
   tab = on_unbroken_watch()
   wait(10m)
   tab.click("Still here")
@@ -109,6 +110,7 @@ test "a silent watch asks whether its volunteer stayed" {
 }
 
 test "two tabs share one stopwatch, and note its eruption once" {
+  set_time_limit(120s)
   first = on_watch()
   second = open_tab("/")
   first.click("It’s erupting!")
@@ -143,6 +145,7 @@ test "a stopwatch that once ran all night doesn't keep the next forgotten one on
 }
 
 test "the board doesn't say that it hasn't played, while the stopwatch says that it has" {
+  set_time_limit(120s)
   tab = on_unbroken_watch()
   wait(58m)
   tab.click("It’s erupting!")
@@ -196,6 +199,7 @@ test "somebody else's eruption doesn't carry on the watch of a volunteer who may
 }
 
 test "missing the end of an eruption doesn't make the time since it began watched" {
+  set_time_limit(120s)
   tab = on_watch_without_window()
   wait(5m)
   tab.click("It’s erupting!")

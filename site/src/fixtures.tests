@@ -71,9 +71,13 @@ pub fn wait_until(hour: Int, minute: Int) {
   wait(1m * (today(hour, minute) - Clock.now().ms() / 60_000))
 }
 
+// A press within a second of one on the desk is checked for where it landed, which takes Chromium.
+pub fn pause() { wait(1100ms) }
+
 pub fn start_watching(tab: BrowserTab, name: Str) {
   tab.type("Your name", name)
   tab.click("Start watching")
+  pause()
 }
 
 // The eruption begins at this time, and plays for two minutes.
@@ -82,6 +86,7 @@ pub fn time_eruption(tab: BrowserTab, hour: Int, minute: Int) {
   tab.click("It’s erupting!")
   wait(2m)
   tab.click("It has stopped")
+  pause()
 }
 
 // Moves the hourly geyser's last eruption from 9:00 to 9:02, which posts 9:58 to 10:06.

@@ -35,6 +35,7 @@ fn handed_over() -> (BrowserTab, BrowserTab) {
 }
 
 test "a new geyser comes with its score, and its live watch comes as hours" {
+  set_time_limit(120s)
   (ada, bo) = handed_over()
   expect desk(bo) == "Nobody is on watch"
   expect board(bo) == "9:56 AM – 10:04 AM. Learned from 4 watched waits"
@@ -75,6 +76,7 @@ test "a backup that continues her notebook doesn't put his watch in the place of
 }
 
 test "if he crosses out her watch, it goes on at her desk from its last press" {
+  set_time_limit(120s)
   (ada, bo) = handed_over()
   wait_until(9, 20)
   ada.click("Still here")
@@ -112,6 +114,7 @@ test "a copy that's kept has her watch as hours, and her later backups add to th
 }
 
 test "no backup is made during an eruption, and the one that's made after it has it" {
+  set_time_limit(120s)
   (ada, bo) = (open_hourly(), open_tab("/", browser: "Bo"))
   start_watching(ada, "Ada")
   wait_until(10, 0)

@@ -96,6 +96,7 @@ test "the question shows what would be added, and which accounts are taken for o
 }
 
 test "two accounts of one eruption count as one, and the other can be read on both phones" {
+  set_time_limit(120s)
   (hers, his, standing, other) = each(
     (seen(today(8, 2), give_or_take: 5), played(8, 0), "8:00", "8:02 ± 5 min"),
     (played(8, 1), played(8, 0), "8:00", "8:01"),
@@ -129,6 +130,7 @@ fn correct(tab: BrowserTab, time: Str, to: Str) {
 }
 
 test "corrections travel, the later one wins, and an older backup undoes nothing" {
+  set_time_limit(120s)
   (ada, bo, his_first_backup) = pooled_phones()
   wait_until(9, 10)
   correct(bo, "5:58", "05:50")
@@ -193,6 +195,7 @@ test "it stands too if the same correction moves the start" {
 }
 
 test "undoing that correction makes his eruption the other account again" {
+  set_time_limit(120s)
   (ada, bo) = ran_on()
   shorten(ada, each("07:00", "07:01"))
   ada.click("Undo")
@@ -214,6 +217,7 @@ test "moving an eruption away from its other account crosses that out" {
 }
 
 test "their windows don't come in, and ours is judged by their entries" {
+  set_time_limit(120s)
   (ada, bo, _) = pooled_phones()
   start_watching(bo, "Bo")
   time_eruption(bo, 10, 0)
@@ -225,6 +229,7 @@ test "their windows don't come in, and ours is judged by their entries" {
 }
 
 test "their live watch comes in as hours that grow, and each desk stays its own" {
+  set_time_limit(120s)
   (ada, bo, _) = pooled_phones()
   start_watching(ada, "Ada")
   start_watching(bo, "Bo")
@@ -283,6 +288,7 @@ test "each geyser gets a question of its own" {
 }
 
 test "what another tab notes while the question is open is kept, and shown in it" {
+  set_time_limit(120s)
   (ada, bo) = phones(adas_notes(), bos_notes())
   open_file(ada, backup_of(bo))
   second = open_tab("/?geyser=3&section=logbook", browser: "Ada")
@@ -317,6 +323,7 @@ test "keeping both adds a second geyser, and leaves ours as it was" {
 }
 
 test "closing the question changes nothing" {
+  set_time_limit(120s)
   (ada, bo) = phones(adas_notes(), bos_notes())
   before = backup_of(ada)
   open_file(ada, backup_of(bo))

@@ -96,6 +96,7 @@ test "the usual wait is of both kinds together" {
 }
 
 test "there's no rough time while the stopwatch is running" {
+  set_time_limit(120s)
   tab = open_hourly()
   wait_until(9, 58)
   tab.click("It’s erupting!")
@@ -134,6 +135,7 @@ test "a watch that has lapsed doesn't hold back a rough time, unless its volunte
 }
 
 test "it follows the entries, though the window that closed stays as it was" {
+  set_time_limit(120s)
   tab = open_hourly()
   sign = open_tab("/?as_sign=true")
   wait_until(10, 30)

@@ -67,6 +67,7 @@ test "a window that went up after an eruption that's noted later is listed, but 
 }
 
 test "of two windows for one wait, only the first is scored, and the board shows the second" {
+  set_time_limit(120s)
   (minute, verdict, hits) = each((0, "Hit", 1), (6, "Late", 0))
   tab = open_hourly()
   start_watching(tab, "Ada")

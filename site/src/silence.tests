@@ -87,6 +87,7 @@ test "whoever ends a silent watch during the window can end it at its last press
 }
 
 test "a volunteer who ends a silent watch during the window can say that they stayed" {
+  set_time_limit(120s)
   (minute, kept) =
     each((2, "60 min, to 10:02 AM"), (4, "62 min, to 10:04 AM"), (5, "63 min, to 10:05 AM"))
   tab = on_watch()

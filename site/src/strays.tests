@@ -38,6 +38,7 @@ fn open_that_evening(notebook: Notebook) -> BrowserTab {
 fn board(tab: BrowserTab) -> List<Text> { tab.texts(css(".notice p, .basis span")) }
 
 test "odd lengths leave the line between the ordinary short and long eruptions" {
+  set_time_limit(120s)
   others: List<Slip> =
     each([], [(today(9, 0), 3), (today(12, 0), 4), (today(15, 0), 5)], [(today(17, 20), 780)])
   tab = open_that_evening(day_with(stopped_late() + others))
@@ -66,6 +67,7 @@ test "odd lengths leave the line between the ordinary short and long eruptions" 
 }
 
 test "the window after a day with odd lengths is a hit, and the next one follows from it" {
+  set_time_limit(120s)
   tab = open_that_evening(day_with(stopped_late()))
   wait(37m)
   tab.click("Add watch hours")
@@ -86,6 +88,7 @@ test "the window after a day with odd lengths is a hit, and the next one follows
 const saved_with_another_line: Str = embed "golden/stopped_late.json"
 
 test "a window that was posted from another line stays on the scorecard as it was" {
+  set_time_limit(120s)
   tab = open_that_evening(Notebook())
   tab.store(:unsent, "park", saved_with_another_line)
   tab.reload()
