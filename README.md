@@ -44,7 +44,8 @@ A wait runs from the start of one eruption to the start of the next. "Watched" m
 **A press on one device never lengthens a watch that was started on another.**
 - Proved: however a backup comes in, none of its watches becomes live, and our own live watch stays open, with its last press where it was.
 - Only tested: that restoring one of their watches doesn't make it live, and that their later backups bring the rest of its hours. Three devices keep watch and open each other's backups at random.
-- A watch that an earlier version put on the wrong desk is still there, since nothing says where it began. End it by correcting its hours in the **Logbook**.
+- A watch that an earlier version put on the wrong desk is still there, since nothing says where it began. Give it its true end in the **Logbook**.
+- Two watches that are alike from a notebook's first line are taken for one, as "Pooling" says.
 
 **Visitors are told that it hasn't played yet only if someone has watched since it last did.**
 - Proved: once the window has closed, the board says "Overdue" only if every minute since the window's own eruption was watched, or comes after the last press on a live watch that hasn't lapsed. That's from the earliest that the eruption could have begun. It always does then if the stopwatch isn't running, and never while that's timing a later eruption.
@@ -166,7 +167,7 @@ Pooling can get these wrong, and the owner has accepted that. So read the questi
 ## Short and long
 
 - The line between short and long goes at the biggest jump in length that leaves two clear groups of three or more. A geyser whose lengths make one bunch has no line.
-- It doesn't take the edge off a bunch when there's a bigger gap beside that bunch. It goes in that gap.
+- Where the line would take the edge off a bunch, and there's a bigger gap beside that bunch, it goes in the gap.
 - Where there are more than two bunches, it goes between the two that hold the most eruptions. Of bunches that tie, the shorter lengths are taken. Two that are too close to tell apart count as one.
 - Stray lengths beyond those two, bunched or scattered, neither move the line nor take it away. They count as short or long by their side of it, and their waits are still learned from.
 - Lengths that were rounded to 5, 10, 15 or 30 seconds are sorted as if each could be anywhere within its step, so the line goes where the fewest eruptions are. It takes two pairs of lengths that are a step apart to show rounding. Forty of 1:00 and forty of 1:30, with nothing else, are two kinds.

@@ -131,7 +131,6 @@ view Question(geyser_id: Int, on_duty: Shift, has_lapsed: Bool, is_ending: Bool)
   </div>
 }
 
-// The buttons that stop it aren't where the one that starts it was, so a double tap does no harm.
 view Stopwatch(geyser: Geyser) {
   fn start() {
     saved.start_stopwatch(geyser.id) catch e { return notices.show_refusal(e) }

@@ -56,6 +56,9 @@ pub fn Entry.last_press(self) -> Minute? {
 
 // The entry as it goes to another device, where a live watch is just its hours so far.
 pub fn Entry.as_hours(self) -> Entry {
+  claim result.last_press() is none and result.watch()?.span() == @watch()?.span()
+  claim (result.eruption(), result.observer, result.note) == (@eruption(), @observer, @note)
+
   watch = @watch() else return self
   Entry { ..self, fact: :watch(Watch { from: watch.from, to: watch.to }) }
 }

@@ -13,6 +13,8 @@ pub data Post { posted_at: Minute, forecast: Forecast }
 pub data Line { written_at: Minute, id: Int, entry: Entry?, board: Post?, pooled: Pooled? = none }
 
 fn Line.as_hours(self) -> Line {
+  claim Line { ..result, entry: @entry } == self and result.entry == @entry?.as_hours()
+
   Line { ..self, entry: @entry.map(entry => entry.as_hours()) }
 }
 

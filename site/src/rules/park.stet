@@ -131,6 +131,9 @@ pub fn Park.pool(edit self, namesake: Namesake, now: Minute) {
 // Returns false if the namesake has news, which takes somebody's yes. Otherwise all that's taken is
 // when its entries last changed, so that an older change can't win later on.
 pub fn Park.pool_if_no_news(edit self, namesake: Namesake, now: Minute) -> Bool {
+  claim keeps(@geysers, old @geysers)
+  claim keeps_the_desks(@geysers, old @geysers)
+
   ours = @find(namesake.id) else return true
   plan = Plan.of(ours.notebook, namesake.theirs.notebook)
   if not News.of(plan.changes).is_empty() { return false }
