@@ -240,6 +240,11 @@ test "short eruptions that were rounded both ways aren't two kinds, though they 
   expect cut_for(short + times(5, 150)) is none
 }
 
+test "a tight bunch around a round length isn't taken for rounding" {
+  short = times(4, 29) + times(6, 30) + times(5, 31) + times(4, 32)
+  expect cut_for(short + [55, 59, 60, 60] + [90, 120, 38_536]) == 44
+}
+
 test "two lengths half a minute apart are two kinds, when nothing shows that they were rounded" {
   short = each(30, 60, 90)
   strays: List<Seconds> = each([], [600, 660, 720], [600, 630, 660])
