@@ -164,14 +164,21 @@ fn find_piles(runs: [List<Int>], step: Int, lengths: [Int]) -> Map<Int, Int> {
   var piles = Map<Int, Int>()
   for run in runs {
     if run[0] % step != 0 { continue }
-    lowest = run[0] - step / 2
-    nearby = lengths.partition_point(length => length < lowest + step)
-      - lengths.partition_point(length => length < lowest)
+
+    // A tight bunch that was timed to the second has plenty of lengths just beside this one too.
+    beside = count_from(run[0] - 1, 3, lengths) - run.size
+    if beside >= max(run.size, smallest_group) { continue }
+    nearby = count_from(run[0] - step / 2, step, lengths)
     shares = if step == finest_step { 3 } else { 6 }
     if step * run.size >= shares * nearby { piles[run[0]] = run.size }
   }
 
   piles
+}
+
+fn count_from(lowest: Int, seconds: Int, lengths: [Int]) -> Int {
+  lengths.partition_point(length => length < lowest + seconds)
+    - lengths.partition_point(length => length < lowest)
 }
 
 // How many eruptions have a match in the pile that's one step longer. It takes two such pairs of
