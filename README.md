@@ -7,10 +7,6 @@ It's a web page with no server, written in Stet, whose pages are experimental. I
     stet run --watch    # serves it at http://127.0.0.1:8080, and needs Node 22.15 or later
     stet release        # writes the site to site/dist, to be served from the top of a site
 
-## Questions for the owner
-
-1. **Is it right to treat a correction that both shortens an eruption and moves it as the one and then the other?** Shortening must never cross out another eruption, and a move does as it always has. So if Ada corrects her 65-minute 7:00 to 2:00 at 7:01, Bo's 8:00 stands. If she corrects her 8:00 to a slightly shorter one at 8:10, his 8:01 is crossed out, since it was the move that parted them.
-
 ## Using it
 
 A first visit has two made-up geysers to play with. Add your own with **+**.
@@ -148,6 +144,7 @@ Where a backup has other notes on a geyser of the same name, ignoring capitals, 
 - So a better account gives way, to save an eruption. If Ada's stopwatch ran from 7:59 for 70 minutes, and Bo timed 8:00 and 9:00, both of his stand. Letting hers stand would bring his hours without his 9:00.
 - Crossing out an eruption crosses out its other accounts too. So does a correction, for any that would otherwise stand in its place, or that it's moved away from. They stay crossed out after an Undo.
 - A correction that leaves the start as it was lets any account that can no longer be the same eruption stand as its own. So does one that moves the start, for an account that only the old length had reached. An Undo makes it an other account again.
+- A correction that both shortens an eruption and moves it counts as the one and then the other. So if Ada corrects her 65-minute 7:00 to 2:00 at 7:01, Bo's 8:00 stands. If she corrects her 8:00 to a slightly shorter one at 8:10, his 8:01 is crossed out, since it was the move that parted them.
 
 **Corrections travel.** An entry is the same entry on every device, and the later change to it wins, whole. That goes by the minute when it was made.
 - Within one minute, the entry that has been changed more often wins, then crossing out, and then an arbitrary choice that's the same on every device.
@@ -185,6 +182,8 @@ It has four limits.
 REVIEWS.md has inputs that show each of these.
 
 - **One to three late presses can move the line between short and long, or take it away.** It's rare, and mostly in notebooks of 50 eruptions or fewer. Correct those lengths in the **Logbook**, or leave them blank.
+- **Two peaks can go without a line if only one pair of lengths is half a minute apart.** Fourteen of 2:30, fourteen of 3:30 and five of 4:00 have none. Time them to the second.
+- **Kinds as close as 0:10 and 0:25, noted to five seconds, often get a wrong line or none.** Time them to the second.
 - **Search doesn't find an entry or a window by its time,** and a date can match other days. Sort by time and turn the pages, or search the **Logbook** for a name or a note.
 - **The sign can give a rough time when the geyser is just late,** if the watch lapsed as the window closed. Press **Still here** once the window has opened, or **I never left** when the desk asks.
 - **There's no rough time if someone leaves after the best guess,** with the window still open, since they'd have seen it then. Stay until it plays if you can. The next eruption that's noted posts a window.
