@@ -6,6 +6,7 @@ import ./rules/entries { Eruption, Minute }
 import ./rules/forecast { Forecast, Window }
 import ./rules/helpers { seen, watched }
 import ./rules/notebook { Line, Notebook, Post }
+import ./screen { headline }
 
 with test_tabs
 
@@ -99,7 +100,7 @@ test "a whole season's notebook can still be read and added to" {
   expect tab.is_visible("1,980 of 1,980 windows caught the eruption")
   tab.click("Waits")
   tab.click("Logbook")
-  expect tab.texts(css(".headline")) == ["9:58 AM – 10:02 AM"]
+  expect headline(tab) == "9:58 AM – 10:02 AM"
 }
 
 test "a thousand eruptions can be pooled into a thousand, as others or as the same ones" {

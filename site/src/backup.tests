@@ -1,8 +1,9 @@
 import json
 import test_tabs { css, open_tab }
-import ./fixtures { add, beehive, names, open_file, open_with, park_of, today }
+import ./fixtures { add, beehive, open_file, open_with, park_of, today }
 import ./rules/helpers { seen }
 import ./rules/notebook { Notebook }
+import ./screen { headline, names }
 
 with test_tabs
 
@@ -30,7 +31,7 @@ test "a newer backup brings a notebook up to date, and an older one takes nothin
   expect tab.is_visible("Brought in Beehive.")
   open_file(tab, json.encode(park_of(beehive())))
   expect tab.is_visible("Everything in that backup is here already.")
-  expect names(tab) == ["Beehive"] and tab.texts(css(".headline")) == ["9:46 AM – 9:54 AM"]
+  expect names(tab) == ["Beehive"] and headline(tab) == "9:46 AM – 9:54 AM"
 }
 
 test "copies that have gone different ways can both be kept, once" {
@@ -40,7 +41,7 @@ test "copies that have gone different ways can both be kept, once" {
   open_file(tab, json.encode(park_of(beehive_and_one_at(55))))
   expect tab.is_visible("Everything in that backup is here already.")
   expect names(tab) == ["Beehive", "Beehive (2)"]
-  expect tab.texts(css(".headline")) == ["9:46 AM – 9:54 AM"]
+  expect headline(tab) == "9:46 AM – 9:54 AM"
 }
 
 test "a copy that was kept is brought up to date by its device's next backup" {
@@ -52,7 +53,7 @@ test "a copy that was kept is brought up to date by its device's next backup" {
   open_file(tab, json.encode(park_of(theirs)))
   expect names(tab) == ["Beehive", "Beehive (2)"]
   tab.click("Beehive (2)")
-  expect tab.texts(css(".headline")) == ["9:51 AM – 9:59 AM"]
+  expect headline(tab) == "9:51 AM – 9:59 AM"
 }
 
 test "a backup brings both of two geysers whose watches were started together" {
@@ -76,7 +77,7 @@ test "a file that isn't a sound backup changes nothing" {
     each("", "[1, 2]", sound[..500].utf8_lossy(), sound.replace(`"closes":`, `"closes":999`)),
   )
   expect tab.has_text(css(".toasts"), "That isn’t a backup")
-  expect tab.texts(css(".headline")) == ["9:56 AM – 10:04 AM"]
+  expect headline(tab) == "9:56 AM – 10:04 AM"
 }
 
 test "saved notes that can't be read aren't passed over in silence" {

@@ -1,17 +1,16 @@
-import test_tabs { BrowserTab, css, open_tab, wait }
+import test_tabs { css, open_tab, wait }
 import ./fixtures { add, beehive, open_hourly, open_with, start_watching, today, wait_until }
 import ./rules/helpers { seen, watched }
 import ./rules/notebook { Notebook }
+import ./screen { basis, headline, notice }
 
 with test_tabs
 
-fn board(tab: BrowserTab) -> List<Text> { tab.texts(css(".notice p")) }
-
 test "the board gives the window, and what it's based on" {
   tab = open_with(beehive())
-  expect board(tab)
+  expect notice(tab)
     == ["9:56 AM – 10:04 AM", "The next window opens in 56 min. The best guess is 10:00 AM."]
-  expect tab.texts(css(".basis span"))
+  expect basis(tab)
     == ["Last seen at 8:30 AM, a long one, lasting 4:05", "Learned from 5 watched waits"]
 }
 
@@ -25,14 +24,14 @@ test "the strip runs from the last eruption to past the window" {
 test "the window opens and closes by the clock, and isn't called overdue if nobody was there" {
   tab = open_with(beehive())
   wait(55m)
-  expect board(tab)[1].starts_with("The next window opens in 1 min.")
+  expect notice(tab)[1].starts_with("The next window opens in 1 min.")
   wait(1m)
-  expect board(tab)[1].starts_with("The window is open")
+  expect notice(tab)[1].starts_with("The window is open")
   wait(8m)
-  expect board(tab)[1].starts_with("The window is open")
+  expect notice(tab)[1].starts_with("The window is open")
   wait(1m)
-  expect board(tab)[0] == "Perhaps around 11:28 AM"
-    and board(tab)[1].contains("unseen at about 10:00 AM")
+  expect headline(tab) == "Perhaps around 11:28 AM"
+    and notice(tab)[1].contains("unseen at about 10:00 AM")
 }
 
 test "a watcher who came as the window opened can't say that it hasn't played" {
@@ -40,7 +39,7 @@ test "a watcher who came as the window opened can't say that it hasn't played" {
   wait_until(9, 56)
   start_watching(tab, "Bo")
   wait_until(10, 5)
-  expect board(tab)[0] == "No window just now" and tab.is_visible("Bo is on watch")
+  expect headline(tab) == "No window just now" and tab.is_visible("Bo is on watch")
 }
 
 test "a watcher who has been there since the last eruption can" {
@@ -49,20 +48,20 @@ test "a watcher who has been there since the last eruption can" {
   wait_until(9, 56)
   tab.click("Still here")
   wait_until(10, 5)
-  expect board(tab) == ["Overdue", "The window closed at 10:04 AM, and it hasn’t played yet."]
+  expect notice(tab) == ["Overdue", "The window closed at 10:04 AM, and it hasn’t played yet."]
 }
 
 test "times are shown on the device's clock" {
   tab = open_with(beehive(), zone: "America/Denver")
-  expect board(tab)[0] == "2:56 AM – 3:04 AM"
+  expect headline(tab) == "2:56 AM – 3:04 AM"
 }
 
 test "a new notebook says what it still needs" {
-  expect board(open_with(Notebook()))[0] == "Nothing noted yet"
+  expect headline(open_with(Notebook())) == "Nothing noted yet"
   var notebook = Notebook()
   add(edit notebook, today(9, 0), [watched(today(7, 0), today(9, 0))])
   add(edit notebook, today(9, 0), [seen(today(5, 0)), seen(today(7, 0)), seen(today(8, 0))])
-  expect board(open_with(notebook)) == [
+  expect notice(open_with(notebook)) == [
     "Still learning",
     "It needs 2 more waits, watched from start to finish, before it can post a window.",
   ]
@@ -71,10 +70,10 @@ test "a new notebook says what it still needs" {
 test "a first visit has two examples, each with a window to come" {
   tab = open_tab("/")
   expect tab.texts(css(".notice h2")) == ["Old Kettle"]
-    and board(tab)[1].starts_with("The next window")
+    and notice(tab)[1].starts_with("The next window")
   tab.click("Piper")
   tab.reload()
-  expect tab.texts(css(".notice h2")) == ["Piper"] and board(tab)[1].starts_with("The next window")
+  expect tab.texts(css(".notice h2")) == ["Piper"] and notice(tab)[1].starts_with("The next window")
 }
 
 test "a window that's more than a day away has its dates" {
@@ -84,5 +83,5 @@ test "a window that's more than a day away has its dates" {
   }
 
   add(edit notebook, today(9, 0), List.filled_by(4, index => seen(today(8 - 30 * index, 0))))
-  expect board(open_with(notebook))[0] == "Mar 2, 1:58 PM – Mar 2, 2:02 PM"
+  expect headline(open_with(notebook)) == "Mar 2, 1:58 PM – Mar 2, 2:02 PM"
 }

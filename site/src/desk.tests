@@ -2,12 +2,9 @@ import test_tabs { BrowserTab, css, in_row, open_tab, role, wait }
 import ./fixtures { add, beehive, open_with, start_watching, today }
 import ./rules/helpers { watched }
 import ./rules/notebook { Notebook }
+import ./screen { column, desk, headline }
 
 with test_tabs
-
-fn headline(tab: BrowserTab) -> Text { tab.texts(css(".headline"))[0] }
-
-fn shift_text(tab: BrowserTab) -> List<Text> { tab.texts(css(".shift h2, .shift p")) }
 
 fn on_watch_with(notebook: Notebook) -> BrowserTab {
   tab = open_with(notebook)
@@ -36,7 +33,7 @@ test "timing a short eruption posts the short wait, and extends the watch" {
   tab.click("It has stopped")
   expect headline(tab) == "10:56 AM – 11:04 AM"
   expect tab.is_visible("Last seen at 10:00 AM, a short one, lasting 2:05")
-  expect shift_text(tab) == ["Ada is on watch", "Watched from 9:00 AM to 10:02 AM so far."]
+  expect desk(tab) == ["Ada is on watch", "Watched from 9:00 AM to 10:02 AM so far."]
 }
 
 test "the stopwatch keeps running through a reload" {
@@ -98,11 +95,10 @@ test "a silent watch asks whether its volunteer stayed" {
   wait(10m)
   tab.click("Still here")
   wait(121m)
-  expect shift_text(tab)
-    == ["Ada left a watch open", "Nothing after 9:10 AM counts as watched yet."]
+  expect desk(tab) == ["Ada left a watch open", "Nothing after 9:10 AM counts as watched yet."]
   expect headline(tab) == "Perhaps around 11:28 AM"
   tab.click("I never left")
-  expect shift_text(tab)[1] == "Watched from 9:00 AM to 11:11 AM so far."
+  expect desk(tab)[1] == "Watched from 9:00 AM to 11:11 AM so far."
   wait(24h)
   expect not tab.is_visible("I never left")
   tab.click("End it there")
@@ -164,7 +160,7 @@ test "time passing, a reload and a correction don't make a watch grow" {
   tab.type("Note", "Windy")
   tab.click("Save")
   wait(30m)
-  expect shift_text(tab) == ["Ada is on watch", "Watched from 9:00 AM to 9:00 AM so far."]
+  expect desk(tab) == ["Ada is on watch", "Watched from 9:00 AM to 9:00 AM so far."]
 }
 
 test "starting the stopwatch is a sign of the volunteer, but not once their watch has lapsed" {
@@ -175,7 +171,7 @@ test "starting the stopwatch is a sign of the volunteer, but not once their watc
   tab = on_watch_without_window()
   wait(silence)
   tab.click("It’s erupting!")
-  expect shift_text(tab)[1] == shown
+  expect desk(tab)[1] == shown
 }
 
 test "a stopwatch that's stopped the next morning doesn't make the night watched" {
@@ -185,7 +181,7 @@ test "a stopwatch that's stopped the next morning doesn't make the night watched
   wait(22h)
   tab = open_tab("/")
   tab.click(each("It has stopped", "Missed the end"))
-  expect shift_text(tab)[1] == "Nothing after Mar 1, 9:00 AM counts as watched yet."
+  expect desk(tab)[1] == "Nothing after Mar 1, 9:00 AM counts as watched yet."
 }
 
 test "somebody else's eruption doesn't carry on the watch of a volunteer who may have left" {
@@ -195,7 +191,7 @@ test "somebody else's eruption doesn't carry on the watch of a volunteer who may
   tab.type("Began at", "2027-03-01T09:10")
   tab.type("Who was there", "Bo")
   tab.click("Save")
-  expect shift_text(tab)[1] == "Watched from 9:00 AM to 9:00 AM so far."
+  expect desk(tab)[1] == "Watched from 9:00 AM to 9:00 AM so far."
 }
 
 test "missing the end of an eruption doesn't make the time since it began watched" {
@@ -205,7 +201,7 @@ test "missing the end of an eruption doesn't make the time since it began watche
   tab.click("It’s erupting!")
   wait(115m)
   tab.click("Missed the end")
-  expect shift_text(tab)[1] == "Watched from 9:00 AM to 9:05 AM so far."
+  expect desk(tab)[1] == "Watched from 9:00 AM to 9:05 AM so far."
 }
 
 test "an eruption that's refused leaves the watch as it was" {
@@ -216,7 +212,7 @@ test "an eruption that's refused leaves the watch as it was" {
   tab.click("Save")
   expect tab.is_visible("That time hasn’t come yet.")
   tab.click("Cancel")
-  expect shift_text(tab)[1] == "Watched from 9:00 AM to 9:00 AM so far."
+  expect desk(tab)[1] == "Watched from 9:00 AM to 9:00 AM so far."
 }
 
 test "two tabs keep up one watch, and neither carries it on once the other has ended it" {
@@ -272,7 +268,7 @@ test "undoing the correction that ended a watch opens it again" {
   tab.click("Save")
   expect tab.is_visible("Nobody is on watch")
   tab.click("Undo")
-  expect shift_text(tab) == ["Ada is on watch", "Watched from 9:00 AM to 9:00 AM so far."]
+  expect desk(tab) == ["Ada is on watch", "Watched from 9:00 AM to 9:00 AM so far."]
 }
 
 test "a watch that's restored during the next one doesn't take over when that ends" {
@@ -288,7 +284,6 @@ test "a watch that's restored during the next one doesn't take over when that en
   tab.click("I never left")
   wait(55m)
   tab.click("It’s erupting!")
-  expect shift_text(tab)[0] == "Nobody is on watch"
-  expect tab.texts(css("tbody td:nth-child(3)"))[..2]
-    == ["10 min, to 10:00 AM", "0 min, to 9:00 AM"]
+  expect desk(tab)[0] == "Nobody is on watch"
+  expect column(tab, 3)[..2] == ["10 min, to 10:00 AM", "0 min, to 9:00 AM"]
 }

@@ -97,40 +97,12 @@ pub fn correct_last_eruption(tab: BrowserTab) {
   tab.click("Save")
 }
 
-// Each window's result, from the oldest to the newest.
-pub fn results(tab: BrowserTab) -> List<Text> {
-  tab.click("Score")
-  tab.texts(css("tbody .badge")).reversed()
-}
-
 pub fn open_file(tab: BrowserTab, text: Str) {
   tab.add_file("backup.json", "application/json", text.bytes)
   tab.type(css("input[type=file]"), "backup.json")
 }
 
-pub fn names(tab: BrowserTab) -> List<Text> { tab.texts(css("nav[aria-label=Geysers] a")) }
-
 pub fn backup_of(tab: BrowserTab) -> Text {
   tab.click("Download a backup")
   tab.downloads().last()?.text() else panic("it was downloaded")
-}
-
-pub fn board(tab: BrowserTab) -> Text {
-  (tab.texts(css(".headline")) + tab.texts(css(".basis span:last-child"))).join(". ")
-}
-
-pub fn column(tab: BrowserTab, section: Str, number: Int) -> List<Text> {
-  tab.click(section)
-  tab.texts(css("tbody td:nth-child({number})"))
-}
-
-// The times of the logbook's entries of one sort, from the earliest.
-pub fn listed(tab: BrowserTab, sort: Str) -> List<Text> {
-  (times, sorts) = (column(tab, "Logbook", 1), column(tab, "Logbook", 2))
-  var found = List<Text>()
-  for row, time in reverse times {
-    if sorts[row] == sort { found.push(time.replace("Mar 1, ", "").replace(" AM", "")) }
-  }
-
-  found
 }

@@ -1,10 +1,9 @@
 import test_tabs { BrowserTab, css, role }
 import ./fixtures { beehive, open_with }
 import ./rules/notebook { Notebook }
+import ./screen { headline }
 
 with test_tabs
-
-fn headline(tab: BrowserTab) -> Text { tab.texts(css(".headline"))[0] }
 
 fn problem(tab: BrowserTab) -> Text { tab.texts(css("dialog .alert")).join("") }
 

@@ -1,9 +1,8 @@
 import test_tabs { BrowserTab, css, open_tab, role, wait }
 import ./fixtures { beehive, open_with }
+import ./screen { headline, names }
 
 with test_tabs
-
-fn names(tab: BrowserTab) -> List<Text> { tab.texts(css("nav[aria-label=Geysers] a")) }
 
 fn give_name(tab: BrowserTab, name: Str) {
   tab.type("Name", name)
@@ -26,7 +25,7 @@ test "a newcomer clears the examples, and watches a geyser until it has a window
     tab.click("It has stopped")
   }
 
-  expect names(tab) == ["Daisy"] and tab.texts(css(".headline")) == ["11:25 AM – 11:29 AM"]
+  expect names(tab) == ["Daisy"] and headline(tab) == "11:25 AM – 11:29 AM"
 }
 
 test "each geyser has its own watch and stopwatch" {

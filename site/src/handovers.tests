@@ -1,8 +1,7 @@
 // Ada has the hourly notebook, and hands over to Bo, whose phone has no Beehive to begin with.
 import test_tabs { BrowserTab, css, in_row, open_tab }
-import ./fixtures {
-  backup_of, board, column, open_file, open_hourly, start_watching, time_eruption, wait_until,
-}
+import ./fixtures { backup_of, open_file, open_hourly, start_watching, time_eruption, wait_until }
+import ./screen { board, column_in, desk }
 
 with test_tabs
 
@@ -17,11 +16,9 @@ fn add_geyser(tab: BrowserTab, name: Str) {
   tab.click("Save")
 }
 
-fn desk(tab: BrowserTab) -> Text { tab.texts(css(".shift h2"))[0] }
-
 // How long each watch in the logbook lasted, from the latest.
 fn watches(tab: BrowserTab) -> List<Text> {
-  column(tab, "Logbook", 3).filter(length => length.contains("min"))
+  column_in(tab, "Logbook", 3).filter(length => length.contains("min"))
 }
 
 // She has been on watch since 9:02, and he opens her backup at 9:05.
@@ -37,17 +34,17 @@ fn handed_over() -> (BrowserTab, BrowserTab) {
 test "a new geyser comes with its score, and its live watch comes as hours" {
   set_time_limit(120s)
   (ada, bo) = handed_over()
-  expect desk(bo) == "Nobody is on watch"
+  expect desk(bo)[0] == "Nobody is on watch"
   expect board(bo) == "9:56 AM – 10:04 AM. Learned from 4 watched waits"
-  expect column(bo, "Score", 2).has("9:56 AM – 10:04 AM")
+  expect column_in(bo, "Score", 2).has("9:56 AM – 10:04 AM")
   wait_until(9, 10)
   ada.click("End watch")
   wait_until(9, 50)
   start_watching(bo, "Bo")
   time_eruption(bo, 10, 0)
-  expect column(bo, "Logbook", 4)[0] == "60 min, probably one wait, with 48 min unwatched"
+  expect column_in(bo, "Logbook", 4)[0] == "60 min, probably one wait, with 48 min unwatched"
   hand_over(ada, bo)
-  expect column(bo, "Logbook", 4)[0] == "60 min, probably one wait, with 40 min unwatched"
+  expect column_in(bo, "Logbook", 4)[0] == "60 min, probably one wait, with 40 min unwatched"
   hand_over(bo, ada)
   expect watches(ada) == ["12 min, to 10:02 AM", "8 min, to 9:10 AM", "4 h 2 min, to 9:02 AM"]
 }
@@ -56,12 +53,12 @@ test "her watch stays on her desk, and her later backups bring the rest of its h
   (ada, bo) = handed_over()
   wait_until(9, 6)
   hand_over(bo, ada)
-  expect desk(ada) == "Ada is on watch"
+  expect desk(ada)[0] == "Ada is on watch"
   wait_until(9, 20)
   ada.click("Still here")
   hand_over(ada, bo)
   expect watches(bo) == ["18 min, to 9:20 AM", "4 h 2 min, to 9:02 AM"]
-  expect desk(bo) == "Nobody is on watch"
+  expect desk(bo)[0] == "Nobody is on watch"
 }
 
 test "a backup that continues her notebook doesn't put his watch in the place of hers" {
@@ -71,7 +68,7 @@ test "a backup that continues her notebook doesn't put his watch in the place of
   wait_until(9, 20)
   bo.click("Still here")
   hand_over(bo, ada)
-  expect desk(ada) == "Ada is on watch"
+  expect desk(ada)[0] == "Ada is on watch"
   expect watches(ada) == ["14 min, to 9:20 AM", "0 min so far", "4 h 2 min, to 9:02 AM"]
 }
 
@@ -85,7 +82,7 @@ test "if he crosses out her watch, it goes on at her desk from its last press" {
   bo.click(in_row("Mar 1, 9:02 AM", "Cross out"))
   hand_over(bo, ada)
   expect ada.is_visible("Watched from 9:20 AM to 9:20 AM so far.")
-  expect column(ada, "Logbook", 2)[..2] == ["Watch", "Crossed out"]
+  expect column_in(ada, "Logbook", 2)[..2] == ["Watch", "Crossed out"]
 }
 
 test "her crossed-out watch isn't live when he restores it" {
@@ -95,7 +92,7 @@ test "her crossed-out watch isn't live when he restores it" {
   hand_over(ada, bo)
   bo.click("Logbook")
   bo.click("Restore")
-  expect desk(bo) == "Nobody is on watch"
+  expect desk(bo)[0] == "Nobody is on watch"
 }
 
 test "a copy that's kept has her watch as hours, and her later backups add to them" {
@@ -108,9 +105,9 @@ test "a copy that's kept has her watch as hours, and her later backups add to th
   wait_until(9, 20)
   ada.click("Still here")
   open_file(bo, backup_of(ada))
-  expect desk(bo) == "Bo is on watch" and bo.count(css("dialog")) == 0
+  expect desk(bo)[0] == "Bo is on watch" and bo.count(css("dialog")) == 0
   bo.click("Beehive (2)")
-  expect desk(bo) == "Nobody is on watch" and watches(bo)[0] == "18 min, to 9:20 AM"
+  expect desk(bo)[0] == "Nobody is on watch" and watches(bo)[0] == "18 min, to 9:20 AM"
 }
 
 test "no backup is made during an eruption, and the one that's made after it has it" {

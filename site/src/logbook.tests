@@ -4,16 +4,11 @@ import ./rules/entries { Entry }
 import ./rules/helpers { seen, watched }
 import ./rules/notebook { Notebook }
 import ./rules/pool
+import ./screen { column, headline }
 
 with test_tabs
 
 fn open_logbook() -> BrowserTab { open_with(beehive(), "/?section=logbook") }
-
-fn headline(tab: BrowserTab) -> Text { tab.texts(css(".headline"))[0] }
-
-fn column(tab: BrowserTab, number: Int) -> List<Text> {
-  tab.texts(css("tbody td:nth-child({number})"))
-}
 
 test "entries are listed from the newest, each with the gap before it" {
   tab = open_logbook()

@@ -2,14 +2,12 @@
 // then to 9:02, which is when each test begins.
 import json
 import test_tabs { BrowserTab, css, in_row, open_tab }
-import ./fixtures {
-  add, backup_of, board, column, listed, names, open_file, start_watching, time_eruption, today,
-  wait_until,
-}
+import ./fixtures { add, backup_of, open_file, start_watching, time_eruption, today, wait_until }
 import ./rules/entries { Minute }
 import ./rules/example
 import ./rules/helpers { seen, watched }
 import ./rules/notebook { Notebook }
+import ./screen { board, column_in, listed, names }
 
 with test_tabs
 
@@ -68,7 +66,7 @@ test "two shifts that meet are learned from as one, and swapping again changes n
   for (tab, other) in [(ada, his), (bo, hers)] {
     expect names(tab) == ["Old Kettle", "Piper", "Beehive"]
     expect board(tab) == "9:56 AM – 10:04 AM. Learned from 4 watched waits"
-    expect column(tab, "Score", 1) == ["Mar 1, 9:02 AM"]
+    expect column_in(tab, "Score", 1) == ["Mar 1, 9:02 AM"]
     expect changes_nothing(tab, other)
   }
 }
@@ -224,7 +222,7 @@ test "their windows don't come in, and ours is judged by their entries" {
   time_eruption(bo, 11, 0)
   pool_into(ada, backup_of(bo))
   expect board(ada) == "11:56 AM – 12:04 PM. Learned from 6 watched waits"
-  expect column(ada, "Score", 2) == ["11:56 AM – 12:04 PM", "9:56 AM – 10:04 AM"]
+  expect column_in(ada, "Score", 2) == ["11:56 AM – 12:04 PM", "9:56 AM – 10:04 AM"]
   expect ada.is_visible("1 of 1 window caught the eruption")
 }
 
@@ -239,14 +237,14 @@ test "their live watch comes in as hours that grow, and each desk stays its own"
   pool_into(ada, backup_of(bo))
   expect ada.is_visible("Ada is on watch")
     and ada.is_visible("Watched from 9:02 AM to 9:02 AM so far.")
-  expect column(ada, "Logbook", 3)[..2] == ["0 min so far", "28 min, to 9:30 AM"]
+  expect column_in(ada, "Logbook", 3)[..2] == ["0 min so far", "28 min, to 9:30 AM"]
   wait_until(9, 46)
   pool_into(bo, backup_of(ada))
   expect bo.is_visible("Bo is on watch")
   wait_until(9, 50)
   bo.click("End watch")
   pool_into(ada, backup_of(bo))
-  expect column(ada, "Logbook", 3)[..3] == ["0 min so far", "48 min, to 9:50 AM", "2:00"]
+  expect column_in(ada, "Logbook", 3)[..3] == ["0 min so far", "48 min, to 9:50 AM", "2:00"]
 }
 
 test "pooling leaves our stopwatch running, and doesn't start it for theirs" {
@@ -282,7 +280,7 @@ test "each geyser gets a question of its own" {
   ada.click("Close")
   expect ada.is_visible("Pool the notes on Daisy?")
   ada.click("Pool the notes")
-  expect column(ada, "Logbook", 5) == ["Ada", "Bo"]
+  expect column_in(ada, "Logbook", 5) == ["Ada", "Bo"]
   ada.click("Beehive")
   expect listed(ada, "Eruption") == ["5:00", "5:58", "7:00"]
 }

@@ -1,14 +1,11 @@
 // What the board and the sign say once a window has gone by unseen.
-import test_tabs { BrowserTab, css, in_row, open_tab }
-import ./fixtures {
-  add, open_hourly, open_with, results, start_watching, time_eruption, today, wait_until,
-}
+import test_tabs { css, in_row, open_tab }
+import ./fixtures { add, open_hourly, open_with, start_watching, time_eruption, today, wait_until }
 import ./rules/helpers { seen, watched }
 import ./rules/notebook { Notebook }
+import ./screen { headline, notice, results }
 
 with test_tabs
-
-fn board(tab: BrowserTab) -> List<Text> { tab.texts(css(".notice p")) }
 
 fn perhaps(around: Str, unseen: Str) -> List<Text> {
   [
@@ -27,10 +24,10 @@ test "the board and the sign give a rough time once the window closes, and write
   sign = open_tab("/?as_sign=true")
   saved = tab.stored(:unsent, "park") else panic("the park was stored")
   wait_until(10, 4)
-  expect board(tab)[0] == "9:56 AM – 10:04 AM"
+  expect headline(tab) == "9:56 AM – 10:04 AM"
   for (hour, minute) in [(10, 5), (11, 15)] {
     wait_until(hour, minute)
-    expect board(tab) == perhaps("11:00 AM", "10:00 AM") and board(sign) == board(tab)
+    expect notice(tab) == perhaps("11:00 AM", "10:00 AM") and notice(sign) == notice(tab)
   }
 
   tab.click("Logbook")
@@ -40,23 +37,23 @@ test "the board and the sign give a rough time once the window closes, and write
 test "it adds up to three waits, and lists each eruption that it supposes" {
   tab = open_hourly()
   wait_until(11, 16)
-  expect board(tab) == perhaps("12:00 PM", "10:00 AM and 11:00 AM")
+  expect notice(tab) == perhaps("12:00 PM", "10:00 AM and 11:00 AM")
   for (hour, minute) in [(12, 16), (13, 15)] {
     wait_until(hour, minute)
-    expect board(tab) == perhaps("1:00 PM", "10:00 AM, 11:00 AM and 12:00 PM")
+    expect notice(tab) == perhaps("1:00 PM", "10:00 AM, 11:00 AM and 12:00 PM")
   }
 
   wait_until(13, 16)
-  expect board(tab) == no_window
+  expect notice(tab) == no_window
 }
 
 test "an eruption that's seen posts a window, and the rough time isn't scored or learned from" {
   tab = open_hourly()
   wait_until(10, 30)
   start_watching(tab, "Ada")
-  expect board(tab) == perhaps("11:00 AM", "10:00 AM")
+  expect notice(tab) == perhaps("11:00 AM", "10:00 AM")
   time_eruption(tab, 10, 58)
-  expect board(tab)[0] == "11:54 AM – 12:02 PM" and tab.is_visible("Learned from 4 watched waits")
+  expect headline(tab) == "11:54 AM – 12:02 PM" and tab.is_visible("Learned from 4 watched waits")
   expect results(tab) == ["Unwatched", "Waiting"]
   expect tab.has_text(css("tbody"), "9:56 AM – 10:04 AM")
     and tab.has_text(css("tbody"), "11:54 AM – 12:02 PM")
@@ -68,9 +65,9 @@ test "it counts from the window of an eruption that a visitor told of" {
   tab.click("Add an eruption")
   tab.type("Began at", "2027-03-01T10:10")
   tab.click("Save")
-  expect board(tab)[0] == "11:06 AM – 11:14 AM"
+  expect headline(tab) == "11:06 AM – 11:14 AM"
   wait_until(11, 15)
-  expect board(tab) == perhaps("12:10 PM", "11:10 AM")
+  expect notice(tab) == perhaps("12:10 PM", "11:10 AM")
 }
 
 test "the usual wait is of both kinds together" {
@@ -85,14 +82,14 @@ test "the usual wait is of both kinds together" {
 
   tab = open_with(notebook)
   wait_until(9, 2)
-  expect board(tab)[0] == "9:38 AM – 9:42 AM"
+  expect headline(tab) == "9:38 AM – 9:42 AM"
   for (hour, minute) in [(9, 43), (11, 20)] {
     wait_until(hour, minute)
-    expect board(tab) == perhaps("11:00 AM", "9:40 AM")
+    expect notice(tab) == perhaps("11:00 AM", "9:40 AM")
   }
 
   wait_until(11, 21)
-  expect board(tab) == perhaps("12:20 PM", "9:40 AM and 11:00 AM")
+  expect notice(tab) == perhaps("12:20 PM", "9:40 AM and 11:00 AM")
 }
 
 test "there's no rough time while the stopwatch is running" {
@@ -101,9 +98,9 @@ test "there's no rough time while the stopwatch is running" {
   wait_until(9, 58)
   tab.click("It’s erupting!")
   wait_until(11, 0)
-  expect board(tab) == no_window
+  expect notice(tab) == no_window
   tab.click("False alarm")
-  expect board(tab) == perhaps("11:00 AM", "10:00 AM")
+  expect notice(tab) == perhaps("11:00 AM", "10:00 AM")
 }
 
 test "it doesn't say that it played unseen while somebody is on watch" {
@@ -111,15 +108,15 @@ test "it doesn't say that it played unseen while somebody is on watch" {
   wait_until(10, 30)
   start_watching(tab, "Ada")
   wait_until(11, 15)
-  expect board(tab) == perhaps("11:00 AM", "10:00 AM")
+  expect notice(tab) == perhaps("11:00 AM", "10:00 AM")
   wait_until(11, 16)
-  expect board(tab) == no_window and tab.is_visible("Ada is on watch")
+  expect notice(tab) == no_window and tab.is_visible("Ada is on watch")
 
   // The rough time that went by in silence didn't make her watch lapse, so it ends unasked.
   tab.click("End watch")
-  expect tab.is_visible("Nobody is on watch") and board(tab) == no_window
+  expect tab.is_visible("Nobody is on watch") and notice(tab) == no_window
   wait_until(12, 16)
-  expect board(tab) == no_window
+  expect notice(tab) == no_window
 }
 
 test "a watch that has lapsed doesn't hold back a rough time, unless its volunteer never left" {
@@ -127,11 +124,11 @@ test "a watch that has lapsed doesn't hold back a rough time, unless its volunte
   wait_until(10, 30)
   start_watching(tab, "Ada")
   wait_until(12, 30)
-  expect board(tab) == no_window and tab.is_visible("Ada is on watch")
+  expect notice(tab) == no_window and tab.is_visible("Ada is on watch")
   wait_until(12, 31)
-  expect board(tab) == perhaps("1:00 PM", "10:00 AM, 11:00 AM and 12:00 PM")
+  expect notice(tab) == perhaps("1:00 PM", "10:00 AM, 11:00 AM and 12:00 PM")
   tab.click("I never left")
-  expect board(tab) == no_window
+  expect notice(tab) == no_window
 }
 
 test "it follows the entries, though the window that closed stays as it was" {
@@ -145,21 +142,21 @@ test "it follows the entries, though the window that closed stays as it was" {
   tab.click(in_row("Mar 1, 8:00 AM", "Correct"))
   tab.type("Began at", "2027-03-01T08:05")
   tab.click("Save")
-  expect board(sign) == perhaps("11:02 AM", "10:00 AM")
+  expect notice(sign) == perhaps("11:02 AM", "10:00 AM")
   tab.click("Add watch hours")
   tab.type("Arrived at", "2027-03-01T09:50")
   tab.type("Left at", "2027-03-01T10:10")
   tab.click("Save")
-  expect board(sign) == no_window
+  expect notice(sign) == no_window
 }
 
 test "a time on another day has its date" {
   // Eleven hours on from UTC, the best guess is 9:00 PM.
   tab = open_hourly(zone: "Pacific/Noumea")
   wait_until(12, 16)
-  expect board(tab) == perhaps("Mar 2, 12:00 AM", "9:00 PM, 10:00 PM and 11:00 PM")
+  expect notice(tab) == perhaps("Mar 2, 12:00 AM", "9:00 PM, 10:00 PM and 11:00 PM")
   wait_until(13, 0)
-  expect board(tab) == perhaps("12:00 AM", "Mar 1, 9:00 PM, Mar 1, 10:00 PM and Mar 1, 11:00 PM")
+  expect notice(tab) == perhaps("12:00 AM", "Mar 1, 9:00 PM, Mar 1, 10:00 PM and Mar 1, 11:00 PM")
 }
 
 test "on a phone, each time is on one line, and the words are clear of the steam" {

@@ -1,10 +1,11 @@
 import test_tabs { BrowserTab, css }
 import ./fixtures {
-  add, beehive, correct_last_eruption, open_hourly, open_with, results, start_watching,
-  time_eruption, today, wait_until, yesterday,
+  add, beehive, correct_last_eruption, open_hourly, open_with, start_watching, time_eruption, today,
+  wait_until, yesterday,
 }
 import ./rules/helpers { seen, watched }
 import ./rules/notebook { Notebook }
+import ./screen { column, results }
 
 with test_tabs
 
@@ -48,7 +49,7 @@ test "notes that turn up later change the next window, but not the earlier ones"
     watched(yesterday(6, 0), yesterday(8, 0)),
   ])
   tab = open_score(notebook)
-  expect tab.texts(css("tbody td:nth-child(2)"))
+  expect column(tab, 2)
     == ["9:50 AM – 10:28 AM", "9:56 AM – 10:04 AM", "8:26 AM – 8:34 AM", "7:26 PM – 7:34 PM"]
   expect tab.texts(css("tbody .badge")) == ["Waiting", "Replaced", "Hit", "Unwatched"]
 }
@@ -74,7 +75,7 @@ test "of two windows for one wait, only the first is scored, and the board shows
   wait_until(9, 57)
   tab.click("Still here")
   correct_last_eruption(tab)
-  expect tab.texts(css(".headline")) == ["9:58 AM – 10:06 AM"]
+  expect screen.headline(tab) == "9:58 AM – 10:06 AM"
   time_eruption(tab, 10, minute)
   expect results(tab) == [verdict, "Second window", "Waiting"]
   expect tab.is_visible("{hits} of 1 window caught the eruption")

@@ -1,14 +1,9 @@
 // What the page makes of a watch that's silent while a window comes and goes.
-import test_tabs { BrowserTab, css, open_tab }
-import ./fixtures {
-  correct_last_eruption, open_hourly, results, start_watching, time_eruption, wait_until,
-}
+import test_tabs { BrowserTab, open_tab }
+import ./fixtures { correct_last_eruption, open_hourly, start_watching, time_eruption, wait_until }
+import ./screen { basis, board, column, column_in, desk, headline, results }
 
 with test_tabs
-
-fn board(tab: BrowserTab) -> List<Text> { tab.texts(css(".headline, .basis span:last-child")) }
-
-fn desk(tab: BrowserTab) -> List<Text> { tab.texts(css(".shift h2, .shift p")) }
 
 const lapsed: List<Text> = ["Ada left a watch open", "Nothing after 9:02 AM counts as watched yet."]
 
@@ -21,10 +16,8 @@ fn on_watch() -> BrowserTab {
 
 // How long Ada's watch lasted, as the logbook has it.
 fn hours(tab: BrowserTab) -> Text {
-  tab.click("Logbook")
-  tab.texts(css("tbody td:nth-child(3)"))[
-    tab.texts(css("tbody td:nth-child(1)")).find("Mar 1, 9:02 AM") else panic("it's listed")
-  ]
+  row = column_in(tab, "Logbook", 1).find("Mar 1, 9:02 AM") else panic("it's listed")
+  column(tab, 3)[row]
 }
 
 test "a watch that's silent through a window lapses, and stays so when the next goes up" {
@@ -32,11 +25,11 @@ test "a watch that's silent through a window lapses, and stays so when the next 
   wait_until(10, 4)
   expect desk(tab)[0] == "Ada is on watch"
   wait_until(10, 5)
-  expect desk(tab) == lapsed and board(tab) == ["Perhaps around 11:00 AM"]
+  expect desk(tab) == lapsed and board(tab) == "Perhaps around 11:00 AM"
   time_eruption(tab, 10, 58)
   tab.reload()
   expect desk(tab) == lapsed
-  expect board(tab) == ["11:54 AM – 12:02 PM", "Learned from 4 watched waits"]
+  expect board(tab) == "11:54 AM – 12:02 PM. Learned from 4 watched waits"
   expect results(tab) == ["Unwatched", "Waiting"]
 }
 
@@ -44,9 +37,9 @@ test "a volunteer who never left makes the long wait certain" {
   tab = on_watch()
   wait_until(10, 5)
   tab.click("I never left")
-  expect desk(tab)[0] == "Ada is on watch" and board(tab)[0] == "Overdue"
+  expect desk(tab)[0] == "Ada is on watch" and headline(tab) == "Overdue"
   time_eruption(tab, 10, 10)
-  expect board(tab) == ["11:03 AM – 11:25 AM", "Learned from 5 watched waits"]
+  expect board(tab) == "11:03 AM – 11:25 AM. Learned from 5 watched waits"
   expect results(tab) == ["Late", "Waiting"]
 }
 
@@ -59,7 +52,7 @@ test "an eruption in the window's last minute is press enough" {
   wait_until(10, 6)
   tab.click("It has stopped")
   expect desk(tab) == ["Ada is on watch", "Watched from 9:02 AM to 10:06 AM so far."]
-  expect board(tab) == ["10:59 AM – 11:11 AM", "Learned from 5 watched waits"]
+  expect board(tab) == "10:59 AM – 11:11 AM. Learned from 5 watched waits"
   expect results(tab) == ["Hit", "Waiting"]
 }
 
@@ -83,7 +76,7 @@ test "whoever ends a silent watch during the window can end it at its last press
   expect hours(tab) == "0 min, to 9:02 AM"
   start_watching(tab, "Bo")
   time_eruption(tab, 10, 58)
-  expect board(tab) == ["11:54 AM – 12:02 PM", "Learned from 4 watched waits"]
+  expect board(tab) == "11:54 AM – 12:02 PM. Learned from 4 watched waits"
 }
 
 test "a volunteer who ends a silent watch during the window can say that they stayed" {
@@ -139,7 +132,7 @@ test "a watch is still asked about a window that somebody else's eruption brough
   tab.type("Who was there", "Bo")
   tab.click("Save")
   time_eruption(tab, 10, 58)
-  expect desk(tab) == lapsed and board(tab)[1] == "Learned from 4 watched waits"
+  expect desk(tab) == lapsed and basis(tab)[1] == "Learned from 4 watched waits"
 }
 
 test "a stopwatch that's stopped after the next window would have closed doesn't carry a watch on" {
@@ -152,5 +145,5 @@ test "a stopwatch that's stopped after the next window would have closed doesn't
   tab.click("It has stopped")
   time_eruption(tab, 12, 0)
   expect desk(tab) == ["Ada left a watch open", "Nothing after 10:00 AM counts as watched yet."]
-  expect board(tab) == ["12:56 PM – 1:04 PM", "Learned from 5 watched waits"]
+  expect board(tab) == "12:56 PM – 1:04 PM. Learned from 5 watched waits"
 }

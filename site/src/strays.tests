@@ -4,6 +4,7 @@ import ./fixtures { add, open_with, today, yesterday }
 import ./rules/entries { Entry, Minute, Seconds }
 import ./rules/helpers { seen, watched }
 import ./rules/notebook { Notebook }
+import ./screen { basis, board, column, headline, notice }
 
 with test_tabs
 
@@ -35,14 +36,12 @@ fn open_that_evening(notebook: Notebook) -> BrowserTab {
   tab
 }
 
-fn board(tab: BrowserTab) -> List<Text> { tab.texts(css(".notice p, .basis span")) }
-
 test "odd lengths leave the line between the ordinary short and long eruptions" {
   set_time_limit(120s)
   others: List<Slip> =
     each([], [(today(9, 0), 3), (today(12, 0), 4), (today(15, 0), 5)], [(today(17, 20), 780)])
   tab = open_that_evening(day_with(stopped_late() + others))
-  expect board(tab) == [
+  expect notice(tab) + basis(tab) == [
     "7:58 PM – 8:02 PM",
     "The next window opens in 33 min. The best guess is 8:00 PM.",
     "Last seen at 7:20 PM, a long one, lasting 4:00",
@@ -59,7 +58,7 @@ test "odd lengths leave the line between the ordinary short and long eruptions" 
   var kinds = List<Text>()
   for page in 1..=3 {
     if page > 1 { tab.click("Next page") }
-    kinds += tab.texts(css("tbody td:nth-child(2)"))
+    kinds += column(tab, 2)
   }
 
   an_hour: List<Text> = ["Long eruption", "Short eruption"]
@@ -78,9 +77,9 @@ test "the window after a day with odd lengths is a hit, and the next one follows
   tab.type("Began at", "2027-03-01T20:00")
   tab.type("Minutes it played", "2")
   tab.click("Save")
-  expect (board(tab)[0], board(tab)[3]) == ("8:18 PM – 8:22 PM", "Learned from 12 watched waits")
+  expect board(tab) == "8:18 PM – 8:22 PM. Learned from 12 watched waits"
   tab.click("Score")
-  expect tab.texts(css("tbody td:nth-child(2)")) == ["8:18 PM – 8:22 PM", "7:58 PM – 8:02 PM"]
+  expect column(tab, 2) == ["8:18 PM – 8:22 PM", "7:58 PM – 8:02 PM"]
   expect tab.texts(css("tbody .badge")) == ["Waiting", "Hit"]
 }
 
@@ -95,11 +94,11 @@ test "a window that was posted from another line stays on the scorecard as it wa
   tab.click("Waits")
   expect tab.is_visible("After a short one, under 3:00")
   tab.click("Score")
-  expect tab.texts(css("tbody td:nth-child(2)")) == ["7:38 PM – 8:02 PM"]
+  expect column(tab, 2) == ["7:38 PM – 8:02 PM"]
 
   // It hasn't opened, so the next entry takes it off the board, but not off the scorecard.
   tab.click("Start watching")
-  expect tab.texts(css("tbody td:nth-child(2)")) == ["7:58 PM – 8:02 PM", "7:38 PM – 8:02 PM"]
+  expect column(tab, 2) == ["7:58 PM – 8:02 PM", "7:38 PM – 8:02 PM"]
   expect tab.texts(css("tbody .badge")) == ["Waiting", "Replaced"]
 }
 
@@ -123,12 +122,12 @@ test "brief eruptions that were noted to five seconds are all one kind" {
   tab.type("Began at", "2027-03-01T09:00")
   tab.type("Minutes it played", "4")
   tab.click("Save")
-  expect tab.is_visible("After a short one, under 2:05") and board(tab)[0] == "10:28 AM – 10:32 AM"
+  expect tab.is_visible("After a short one, under 2:05") and headline(tab) == "10:28 AM – 10:32 AM"
   tab.click("Logbook")
   tab.click(in_row("Mar 1, 9:00 AM", "Correct"))
   tab.type("Minutes it played", "0")
   tab.type("And seconds", "20")
   tab.click("Save")
-  expect board(tab)[0] == "9:28 AM – 9:32 AM"
-  expect board(tab)[2] == "Last seen at 9:00 AM, a short one, lasting 0:20"
+  expect headline(tab) == "9:28 AM – 9:32 AM"
+  expect basis(tab)[0] == "Last seen at 9:00 AM, a short one, lasting 0:20"
 }

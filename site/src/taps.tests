@@ -1,10 +1,11 @@
 // A finger comes down twice on one spot of a phone's screen, half a second apart.
 import json
 import test_tabs { BoundingBox, BrowserTab, css, wait }
-import ./fixtures { add, column, open_file, open_hourly, start_watching, today, wait_until }
+import ./fixtures { add, open_file, open_hourly, start_watching, today, wait_until }
 import ./rules/helpers { seen }
 import ./rules/notebook { Notebook }
 import ./rules/park { Park }
+import ./screen { column_in }
 
 with test_tabs
 
@@ -55,7 +56,7 @@ test "a second tap doesn't end a watch, start one, or stop the stopwatch" {
   wait(2s)
   tab.tap("It has stopped")
   expect tab.is_visible("Eruption noted.")
-  expect column(tab, "Logbook", 2).count(what => what == "Watch") == 3
+  expect column_in(tab, "Logbook", 2).count(what => what == "Watch") == 3
 }
 
 test "a press counts after a second, on another spot, by a key, or after a tap that missed" {
