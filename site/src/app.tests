@@ -1,12 +1,13 @@
 // Tests of the whole page.
 import json { Json }
 import test_tabs { css, open_tab, wait }
-import ./fixtures { beehive, open_file, open_with, park_of, today }
+import ./fixtures { beehive, open_with, park_of, today }
 import ./rules/entries { Eruption, Minute }
 import ./rules/forecast { Forecast, Window }
 import ./rules/helpers { seen, watched }
 import ./rules/notebook { Line, Notebook, Post }
 import ./screen { headline }
+import ./steps { open_file }
 
 with test_tabs
 

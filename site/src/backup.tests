@@ -1,9 +1,10 @@
 import json
 import test_tabs { css, open_tab }
-import ./fixtures { add, beehive, open_file, open_with, park_of, today }
+import ./fixtures { add, beehive, open_with, park_of, today }
 import ./rules/helpers { seen }
 import ./rules/notebook { Notebook }
 import ./screen { headline, names }
+import ./steps { add_geyser, open_file, start_watching }
 
 with test_tabs
 
@@ -59,9 +60,7 @@ test "a copy that was kept is brought up to date by its device's next backup" {
 test "a backup brings both of two geysers whose watches were started together" {
   first = open_with(Notebook())
   first.click("Start watching")
-  first.click("Add a geyser")
-  first.type("Name", "Daisy")
-  first.click("Save")
+  add_geyser(first, "Daisy")
   first.click("Start watching")
   first.click("Download a backup")
   second = open_tab("/", browser: "phone")
@@ -90,8 +89,7 @@ test "saved notes that can't be read aren't passed over in silence" {
 test "if the browser is full, the page says so, and a backup has what couldn't be saved" {
   tab = open_with(beehive())
   tab.set_storage_full(true)
-  tab.type("Your name", "Ada")
-  tab.click("Start watching")
+  start_watching(tab, "Ada")
   expect tab.has_text(css("main .alert"), "couldn’t save")
   tab.click("Download a backup")
   expect tab.downloads()[0].text().contains("Ada")

@@ -1,8 +1,9 @@
 import test_tabs { css, open_tab, wait }
-import ./fixtures { add, beehive, open_hourly, open_with, start_watching, today, wait_until }
+import ./fixtures { add, beehive, open_hourly, open_with, today, wait_until }
 import ./rules/helpers { seen, watched }
 import ./rules/notebook { Notebook }
 import ./screen { basis, headline, notice }
+import ./steps { start_watching }
 
 with test_tabs
 

@@ -1,8 +1,9 @@
-import test_tabs { BrowserTab, css, in_row, open_tab, role, wait }
-import ./fixtures { add, beehive, open_with, start_watching, today }
+import test_tabs { BrowserTab, css, open_tab, role, wait }
+import ./fixtures { add, beehive, open_with, today }
 import ./rules/helpers { watched }
 import ./rules/notebook { Notebook }
 import ./screen { column, desk, headline }
+import ./steps { add_eruption, begin_correcting, correct, press_in_logbook, start_watching }
 
 with test_tabs
 
@@ -155,10 +156,7 @@ test "time passing, a reload and a correction don't make a watch grow" {
   tab = on_watch()
   wait(30m)
   tab.reload()
-  tab.click("Logbook")
-  tab.click(css("tbody tr:nth-child(2) [aria-label=Correct]"))
-  tab.type("Note", "Windy")
-  tab.click("Save")
+  correct(tab, "Mar 1, 8:30 AM", [("Note", "Windy")])
   wait(30m)
   expect desk(tab) == ["Ada is on watch", "Watched from 9:00 AM to 9:00 AM so far."]
 }
@@ -187,10 +185,7 @@ test "a stopwatch that's stopped the next morning doesn't make the night watched
 test "somebody else's eruption doesn't carry on the watch of a volunteer who may have left" {
   tab = on_watch_without_window()
   wait(115m)
-  tab.click("Add an eruption")
-  tab.type("Began at", "2027-03-01T09:10")
-  tab.type("Who was there", "Bo")
-  tab.click("Save")
+  add_eruption(tab, "2027-03-01T09:10", [("Who was there", "Bo")])
   expect desk(tab)[1] == "Watched from 9:00 AM to 9:00 AM so far."
 }
 
@@ -207,9 +202,7 @@ test "missing the end of an eruption doesn't make the time since it began watche
 test "an eruption that's refused leaves the watch as it was" {
   tab = on_watch()
   wait(30m)
-  tab.click("Add an eruption")
-  tab.type("Began at", "2027-03-01T09:45")
-  tab.click("Save")
+  add_eruption(tab, "2027-03-01T09:45")
   expect tab.is_visible("That time hasn’t come yet.")
   tab.click("Cancel")
   expect desk(tab)[1] == "Watched from 9:00 AM to 9:00 AM so far."
@@ -230,19 +223,12 @@ test "two tabs keep up one watch, and neither carries it on once the other has e
 }
 
 // The live watch is the logbook's newest entry.
-fn correct_the_watch(tab: BrowserTab) {
-  tab.click("Logbook")
-  tab.click(css("tbody tr:first-child [aria-label=Correct]"))
-  tab.type("Note", "Windy")
-}
-
 fn watch_row(tab: BrowserTab) -> List<Text> { tab.texts(css("tbody tr:first-child td"))[2..6] }
 
 test "an Undo that's pressed after a watch has ended doesn't open it again" {
   tab = on_watch()
   wait(10m)
-  correct_the_watch(tab)
-  tab.click("Save")
+  correct(tab, "0 min so far", [("Note", "Windy")])
   tab.click("End watch")
   tab.click("Undo")
   expect tab.is_visible("Nobody is on watch")
@@ -250,12 +236,12 @@ test "an Undo that's pressed after a watch has ended doesn't open it again" {
 }
 
 test "a correction keeps what another tab has done to the watch in the meantime" {
-  (press, length) = each(("End watch", "10 min, to 9:10 AM"), ("Still here", "10 min so far"))
+  (button, length) = each(("End watch", "10 min, to 9:10 AM"), ("Still here", "10 min so far"))
   first = on_watch()
   second = open_tab("/")
-  correct_the_watch(second)
+  begin_correcting(second, "0 min so far", [("Note", "Windy")])
   wait(10m)
-  first.click(press)
+  first.click(button)
   second.click("Save")
   expect watch_row(second) == [length, "", "Ada", "Windy"]
 }
@@ -263,9 +249,7 @@ test "a correction keeps what another tab has done to the watch in the meantime"
 test "undoing the correction that ended a watch opens it again" {
   tab = on_watch()
   wait(10m)
-  correct_the_watch(tab)
-  tab.type("Left at", "2027-03-01T09:05")
-  tab.click("Save")
+  correct(tab, "0 min so far", [("Note", "Windy"), ("Left at", "2027-03-01T09:05")])
   expect tab.is_visible("Nobody is on watch")
   tab.click("Undo")
   expect desk(tab) == ["Ada is on watch", "Watched from 9:00 AM to 9:00 AM so far."]
@@ -273,11 +257,9 @@ test "undoing the correction that ended a watch opens it again" {
 
 test "a watch that's restored during the next one doesn't take over when that ends" {
   tab = on_watch()
-  tab.click("Logbook")
-  tab.click(in_row("0 min so far", "Cross out"))
+  press_in_logbook(tab, "0 min so far", "Cross out")
   wait(50m)
-  tab.type("Your name", "Bo")
-  tab.click("Start watching")
+  start_watching(tab, "Bo")
   tab.click("Restore")
   wait(10m)
   tab.click("End watch")

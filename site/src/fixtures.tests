@@ -1,7 +1,7 @@
 // Notebooks for the page tests, with figures that are easy to work out by hand. A test's clock
 // starts at 9:00 AM on March 1, 2027, in UTC.
 import json
-import test_tabs { BrowserTab, css, in_row, open_blank_tab, wait }
+import test_tabs { BrowserTab, open_blank_tab, wait }
 import ./rules/entries { Entry, Minute }
 import ./rules/helpers { seen, watched }
 import ./rules/notebook { Notebook }
@@ -69,40 +69,4 @@ pub fn open_hourly(zone: Str = "UTC") -> BrowserTab {
 
 pub fn wait_until(hour: Int, minute: Int) {
   wait(1m * (today(hour, minute) - Clock.now().ms() / 60_000))
-}
-
-// A press within a second of one on the desk is checked for where it landed, which takes Chromium.
-pub fn pause() { wait(1100ms) }
-
-pub fn start_watching(tab: BrowserTab, name: Str) {
-  tab.type("Your name", name)
-  tab.click("Start watching")
-  pause()
-}
-
-// The eruption begins at this time, and plays for two minutes.
-pub fn time_eruption(tab: BrowserTab, hour: Int, minute: Int) {
-  wait_until(hour, minute)
-  tab.click("It’s erupting!")
-  wait(2m)
-  tab.click("It has stopped")
-  pause()
-}
-
-// Moves the hourly geyser's last eruption from 9:00 to 9:02, which posts 9:58 to 10:06.
-pub fn correct_last_eruption(tab: BrowserTab) {
-  tab.click("Logbook")
-  tab.click(in_row("Mar 1, 9:00 AM", "Correct"))
-  tab.type("Began at", "2027-03-01T09:02")
-  tab.click("Save")
-}
-
-pub fn open_file(tab: BrowserTab, text: Str) {
-  tab.add_file("backup.json", "application/json", text.bytes)
-  tab.type(css("input[type=file]"), "backup.json")
-}
-
-pub fn backup_of(tab: BrowserTab) -> Text {
-  tab.click("Download a backup")
-  tab.downloads().last()?.text() else panic("it was downloaded")
 }

@@ -2,24 +2,11 @@ import test_tabs { BrowserTab, css, role }
 import ./fixtures { beehive, open_with }
 import ./rules/notebook { Notebook }
 import ./screen { headline }
+import ./steps { add_eruption, add_watch }
 
 with test_tabs
 
 fn problem(tab: BrowserTab) -> Text { tab.texts(css("dialog .alert")).join("") }
-
-fn add_eruption(tab: BrowserTab, began: Str, minutes: Str = "") {
-  tab.click("Add an eruption")
-  tab.type("Began at", began)
-  tab.type("Minutes it played", minutes)
-  tab.click("Save")
-}
-
-fn add_watch(tab: BrowserTab, arrived: Str, left: Str) {
-  tab.click("Add watch hours")
-  tab.type("Arrived at", arrived)
-  tab.type("Left at", left)
-  tab.click("Save")
-}
 
 test "eruptions give no window until the hours when someone was there are added" {
   tab = open_with(Notebook())
@@ -57,7 +44,7 @@ test "a mistaken eruption is explained, and the form stays open" {
     ("", "", "Give the date and time"),
   )
   tab = open_with(beehive())
-  add_eruption(tab, began, minutes)
+  add_eruption(tab, began, [("Minutes it played", minutes)])
   expect problem(tab).starts_with(reason)
   tab.click("Cancel")
   expect headline(tab) == "9:56 AM – 10:04 AM"

@@ -1,13 +1,9 @@
-import test_tabs { BrowserTab, css, open_tab, role, wait }
+import test_tabs { css, open_tab, role, wait }
 import ./fixtures { beehive, open_with }
 import ./screen { headline, names }
+import ./steps { add_geyser, give_name }
 
 with test_tabs
-
-fn give_name(tab: BrowserTab, name: Str) {
-  tab.type("Name", name)
-  tab.click("Save")
-}
 
 test "a newcomer clears the examples, and watches a geyser until it has a window" {
   tab = open_tab("/")
@@ -32,8 +28,7 @@ test "each geyser has its own watch and stopwatch" {
   tab = open_with(beehive())
   tab.click("Start watching")
   tab.click("It’s erupting!")
-  tab.click("Add a geyser")
-  give_name(tab, "Daisy")
+  add_geyser(tab, "Daisy")
   expect tab.is_visible("Nobody is on watch") and tab.is_visible("Nothing noted yet")
   tab.click("Beehive")
   expect tab.is_visible("Someone is on watch") and tab.is_visible("Erupting now")

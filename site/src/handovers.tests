@@ -1,20 +1,12 @@
 // Ada has the hourly notebook, and hands over to Bo, whose phone has no Beehive to begin with.
-import test_tabs { BrowserTab, css, in_row, open_tab }
-import ./fixtures { backup_of, open_file, open_hourly, start_watching, time_eruption, wait_until }
+import test_tabs { BrowserTab, css, open_tab }
+import ./fixtures { open_hourly, wait_until }
 import ./screen { board, column_in, desk }
+import ./steps {
+  add_geyser, backup_of, hand_over, open_file, press_in_logbook, start_watching, time_eruption,
+}
 
 with test_tabs
-
-fn hand_over(from: BrowserTab, to: BrowserTab) {
-  open_file(to, backup_of(from))
-  if to.is_visible("Pool the notes") { to.click("Pool the notes") }
-}
-
-fn add_geyser(tab: BrowserTab, name: Str) {
-  tab.click("Add a geyser")
-  tab.type("Name", name)
-  tab.click("Save")
-}
 
 // How long each watch in the logbook lasted, from the latest.
 fn watches(tab: BrowserTab) -> List<Text> {
@@ -78,8 +70,7 @@ test "if he crosses out her watch, it goes on at her desk from its last press" {
   wait_until(9, 20)
   ada.click("Still here")
   hand_over(ada, bo)
-  bo.click("Logbook")
-  bo.click(in_row("Mar 1, 9:02 AM", "Cross out"))
+  press_in_logbook(bo, "Mar 1, 9:02 AM", "Cross out")
   hand_over(bo, ada)
   expect ada.is_visible("Watched from 9:20 AM to 9:20 AM so far.")
   expect column_in(ada, "Logbook", 2)[..2] == ["Watch", "Crossed out"]
@@ -87,8 +78,7 @@ test "if he crosses out her watch, it goes on at her desk from its last press" {
 
 test "her crossed-out watch isn't live when he restores it" {
   (ada, bo) = handed_over()
-  ada.click("Logbook")
-  ada.click(in_row("0 min so far", "Cross out"))
+  press_in_logbook(ada, "0 min so far", "Cross out")
   hand_over(ada, bo)
   bo.click("Logbook")
   bo.click("Restore")

@@ -5,6 +5,7 @@ import ./rules/helpers { seen, watched }
 import ./rules/notebook { Notebook }
 import ./rules/pool
 import ./screen { column, headline }
+import ./steps { add_eruption, begin_correcting, correct, start_watching }
 
 with test_tabs
 
@@ -44,19 +45,15 @@ test "correcting a length moves the window, and can be undone" {
 
 test "shortening a watch makes its wait uncertain" {
   tab = open_logbook()
-  tab.click(in_row("95 min, to 8:35 AM", "Correct"))
-  tab.type("Arrived at", "2027-03-01T07:20")
-  tab.click("Save")
+  correct(tab, "95 min, to 8:35 AM", [("Arrived at", "2027-03-01T07:20")])
   expect column(tab, 4)[0] == "90 min, probably one wait, with 20 min unwatched"
 }
 
 test "a form that was left open doesn't take back another tab's correction" {
   first = open_logbook()
   second = open_tab("/?section=logbook")
-  for tab in [first, second] { tab.click(in_row("95 min, to 8:35 AM", "Correct")) }
-  first.type("Arrived at", "2027-03-01T07:20")
-  first.click("Save")
-  second.type("Note", "Windy")
+  begin_correcting(second, "95 min, to 8:35 AM", [("Note", "Windy")])
+  correct(first, "95 min, to 8:35 AM", [("Arrived at", "2027-03-01T07:20")])
   second.click("Save")
   expect column(first, 4)[0] == "90 min, probably one wait, with 20 min unwatched"
   expect second.has_text(css("dialog .alert"), "has been changed")
@@ -66,12 +63,8 @@ test "a form that was left open doesn't take back another tab's correction" {
 test "undoing a correction doesn't wipe out a later one" {
   first = open_logbook()
   second = open_tab("/?section=logbook")
-  for (tab, field, text) in [(first, "Minutes it played", "2"), (second, "Note", "Rainbow")] {
-    tab.click(in_row("Mar 1, 8:30 AM", "Correct"))
-    tab.type(field, text)
-    tab.click("Save")
-  }
-
+  correct(first, "Mar 1, 8:30 AM", [("Minutes it played", "2")])
+  correct(second, "Mar 1, 8:30 AM", [("Note", "Rainbow")])
   first.click("Undo")
   expect (column(first, 3)[0], column(first, 6)[0]) == ("2:05", "Rainbow")
   expect first.has_text(css(".toasts"), "has been changed")
@@ -89,9 +82,7 @@ test "a crossed-out entry stays in the logbook, and can be restored" {
 test "an eruption can't be restored on top of the one that replaced it" {
   tab = open_logbook()
   tab.click(in_row("Mar 1, 8:30 AM", "Cross out"))
-  tab.click("Add an eruption")
-  tab.type("Began at", "2027-03-01T08:31")
-  tab.click("Save")
+  add_eruption(tab, "2027-03-01T08:31")
   tab.click("Restore")
   expect tab.has_text(css(".toasts"), "already noted at 8:31 AM") and tab.count(css("del")) == 1
 }
@@ -100,9 +91,7 @@ test "the watch that's going on can be given an earlier start, and goes on" {
   tab = open_logbook()
   tab.click("Start watching")
   wait(5m)
-  tab.click(in_row("0 min so far", "Correct"))
-  tab.type("Arrived at", "2027-03-01T08:40")
-  tab.click("Save")
+  correct(tab, "0 min so far", [("Arrived at", "2027-03-01T08:40")])
   tab.click("Still here")
   expect tab.is_visible("Watched from 8:40 AM to 9:05 AM so far.")
 }
@@ -112,9 +101,7 @@ test "giving the watch that's going on an earlier end closes it" {
   tab.click("Start watching")
   wait(30m)
   tab.click("Still here")
-  tab.click(in_row("30 min so far", "Correct"))
-  tab.type("Left at", "2027-03-01T09:20")
-  tab.click("Save")
+  correct(tab, "30 min so far", [("Left at", "2027-03-01T09:20")])
   expect tab.is_visible("Nobody is on watch") and column(tab, 3)[0] == "20 min, to 9:20 AM"
 }
 
@@ -122,16 +109,13 @@ test "adding a note to an approximate eruption leaves it approximate" {
   var notebook = beehive()
   add(edit notebook, today(9, 0), [seen(today(8, 50), give_or_take: 5)])
   tab = open_with(notebook, "/?section=logbook")
-  tab.click(in_row("Mar 1, 8:50 AM ± 5 min", "Correct"))
-  tab.type("Note", "Seen from the road")
-  tab.click("Save")
+  correct(tab, "Mar 1, 8:50 AM ± 5 min", [("Note", "Seen from the road")])
   expect (column(tab, 1)[0], column(tab, 3)[0]) == ("Mar 1, 8:50 AM ± 5 min", "Not timed")
 }
 
 test "a timed eruption is credited to whoever is on watch" {
   tab = open_logbook()
-  tab.type("Your name", "Ada")
-  tab.click("Start watching")
+  start_watching(tab, "Ada")
   wait(1m)
   tab.click("It’s erupting!")
   tab.click("Missed the end")
@@ -161,18 +145,14 @@ test "an eruption's other account can be read, and only the one that stands can 
 
 test "a correction isn't refused for the other account, which stays while it would still give way" {
   tab = open_with_two_accounts()
-  tab.click(in_row("Mar 1, 8:30 AM", "Correct"))
-  tab.type("Began at", "2027-03-01T08:29")
-  tab.click("Save")
+  correct(tab, "Mar 1, 8:30 AM", [("Began at", "2027-03-01T08:29")])
   expect latest_two(tab) == ["Mar 1, 8:31 AM: Other account", "Mar 1, 8:29 AM: Long eruption"]
 }
 
 test "a correction crosses out an account that would then stand beside it, or in its place" {
   tab = open_with_two_accounts()
   minute = each(32, 45)
-  tab.click(in_row("Mar 1, 8:30 AM", "Correct"))
-  tab.type("Began at", "2027-03-01T08:{minute}")
-  tab.click("Save")
+  correct(tab, "Mar 1, 8:30 AM", [("Began at", "2027-03-01T08:{minute}")])
   expect latest_two(tab) == ["Mar 1, 8:{minute} AM: Long eruption", "Mar 1, 8:31 AM: Crossed out"]
 }
 

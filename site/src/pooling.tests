@@ -1,13 +1,16 @@
 // Ada and Bo each added Beehive on their own phone. Her watch is from 5:00 to 7:30 AM, and his from
 // then to 9:02, which is when each test begins.
 import json
-import test_tabs { BrowserTab, css, in_row, open_tab }
-import ./fixtures { add, backup_of, open_file, start_watching, time_eruption, today, wait_until }
+import test_tabs { BrowserTab, css, open_tab }
+import ./fixtures { add, today, wait_until }
 import ./rules/entries { Minute }
 import ./rules/example
 import ./rules/helpers { seen, watched }
 import ./rules/notebook { Notebook }
 import ./screen { board, column_in, listed, names }
+import ./steps {
+  add_eruption, add_geyser, backup_of, correct, open_file, pool_into, start_watching, time_eruption,
+}
 
 with test_tabs
 
@@ -37,11 +40,6 @@ fn phones(adas: [Entry], bos: [Entry]) -> (BrowserTab, BrowserTab) {
   tabs = (phone("Ada", adas), phone("Bo", bos))
   wait_until(9, 2)
   tabs
-}
-
-fn pool_into(tab: BrowserTab, backup: Str) {
-  open_file(tab, backup)
-  tab.click("Pool the notes")
 }
 
 fn swap(ada: BrowserTab, bo: BrowserTab) {
@@ -120,22 +118,15 @@ fn pooled_phones() -> (BrowserTab, BrowserTab, Text) {
   (ada, bo, his_first_backup)
 }
 
-fn correct(tab: BrowserTab, time: Str, to: Str) {
-  tab.click("Logbook")
-  tab.click(in_row("Mar 1, {time} AM", "Correct"))
-  tab.type("Began at", "2027-03-01T{to}")
-  tab.click("Save")
-}
-
 test "corrections travel, the later one wins, and an older backup undoes nothing" {
   set_time_limit(120s)
   (ada, bo, his_first_backup) = pooled_phones()
   wait_until(9, 10)
-  correct(bo, "5:58", "05:50")
+  correct(bo, "Mar 1, 5:58 AM", [("Began at", "2027-03-01T05:50")])
   bo.click(css("tbody tr:last-child button[aria-label='Cross out']"))
   expect listed(bo, "Eruption") == ["5:50", "7:00", "8:00", "9:00"]
   wait_until(9, 12)
-  correct(ada, "5:58", "05:59")
+  correct(ada, "Mar 1, 5:58 AM", [("Began at", "2027-03-01T05:59")])
   wait_until(9, 20)
   (hers, his) = (backup_of(ada), backup_of(bo))
   open_file(ada, his)
@@ -166,11 +157,10 @@ fn ran_on() -> (BrowserTab, BrowserTab) {
 }
 
 fn shorten(tab: BrowserTab, began_at: Str) {
-  tab.click("Logbook")
-  tab.click(in_row("Mar 1, 7:00 AM", "Correct"))
-  tab.type("Began at", "2027-03-01T{began_at}")
-  tab.type("Minutes it played", "2")
-  tab.click("Save")
+  correct(tab, "Mar 1, 7:00 AM", [
+    ("Began at", "2027-03-01T{began_at}"),
+    ("Minutes it played", "2"),
+  ])
 }
 
 test "correcting a stopwatch that ran on lets the eruption that it swallowed stand" {
@@ -209,7 +199,7 @@ test "moving an eruption away from its other account crosses that out" {
   (ada, bo) = phones(hers, [played(8, 1)])
   pool_into(ada, backup_of(bo))
   wait_until(9, 5)
-  correct(ada, "8:00", "08:10")
+  correct(ada, "Mar 1, 8:00 AM", [("Began at", "2027-03-01T08:10")])
   expect listed(ada, "Eruption") == ["5:00", "5:58", "7:00", "8:10", "9:00"]
   expect listed(ada, "Crossed out") == ["8:01"]
 }
@@ -269,9 +259,7 @@ test "a third phone gets both shifts from either, and has no more to get from th
 test "each geyser gets a question of its own" {
   (ada, bo) = phones(adas_notes(), bos_notes())
   for (tab, owner, name) in [(ada, "Ada", "Daisy"), (bo, "Bo", "DAISY")] {
-    tab.click("Add a geyser")
-    tab.type("Name", name)
-    tab.click("Save")
+    add_geyser(tab, name)
     start_watching(tab, owner)
   }
 
@@ -290,9 +278,7 @@ test "what another tab notes while the question is open is kept, and shown in it
   (ada, bo) = phones(adas_notes(), bos_notes())
   open_file(ada, backup_of(bo))
   second = open_tab("/?geyser=3&section=logbook", browser: "Ada")
-  second.click("Add an eruption")
-  second.type("Began at", "2027-03-01T08:01")
-  second.click("Save")
+  add_eruption(second, "2027-03-01T08:01")
   expect ada.is_visible("Takes 1 pair of accounts for one eruption")
   ada.click("Pool the notes")
   expect listed(second, "Other account") == ["8:01"]

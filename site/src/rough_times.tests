@@ -1,9 +1,10 @@
 // What the board and the sign say once a window has gone by unseen.
-import test_tabs { css, in_row, open_tab }
-import ./fixtures { add, open_hourly, open_with, start_watching, time_eruption, today, wait_until }
+import test_tabs { css, open_tab }
+import ./fixtures { add, open_hourly, open_with, today, wait_until }
 import ./rules/helpers { seen, watched }
 import ./rules/notebook { Notebook }
 import ./screen { headline, notice, results }
+import ./steps { add_eruption, add_watch, correct, start_watching, time_eruption }
 
 with test_tabs
 
@@ -62,9 +63,7 @@ test "an eruption that's seen posts a window, and the rough time isn't scored or
 test "it counts from the window of an eruption that a visitor told of" {
   tab = open_hourly()
   wait_until(10, 30)
-  tab.click("Add an eruption")
-  tab.type("Began at", "2027-03-01T10:10")
-  tab.click("Save")
+  add_eruption(tab, "2027-03-01T10:10")
   expect headline(tab) == "11:06 AM – 11:14 AM"
   wait_until(11, 15)
   expect notice(tab) == perhaps("12:10 PM", "11:10 AM")
@@ -136,17 +135,11 @@ test "it follows the entries, though the window that closed stays as it was" {
   tab = open_hourly()
   sign = open_tab("/?as_sign=true")
   wait_until(10, 30)
-  tab.click("Logbook")
 
   // The waits become 58, 62, 65 and 55 minutes, and the longer of the middle two is 62.
-  tab.click(in_row("Mar 1, 8:00 AM", "Correct"))
-  tab.type("Began at", "2027-03-01T08:05")
-  tab.click("Save")
+  correct(tab, "Mar 1, 8:00 AM", [("Began at", "2027-03-01T08:05")])
   expect notice(sign) == perhaps("11:02 AM", "10:00 AM")
-  tab.click("Add watch hours")
-  tab.type("Arrived at", "2027-03-01T09:50")
-  tab.type("Left at", "2027-03-01T10:10")
-  tab.click("Save")
+  add_watch(tab, "2027-03-01T09:50", "2027-03-01T10:10")
   expect notice(sign) == no_window
 }
 

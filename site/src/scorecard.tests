@@ -1,11 +1,9 @@
 import test_tabs { BrowserTab, css }
-import ./fixtures {
-  add, beehive, correct_last_eruption, open_hourly, open_with, start_watching, time_eruption, today,
-  wait_until, yesterday,
-}
+import ./fixtures { add, beehive, open_hourly, open_with, today, wait_until, yesterday }
 import ./rules/helpers { seen, watched }
 import ./rules/notebook { Notebook }
 import ./screen { column, results }
+import ./steps { correct_last_eruption, start_watching, time_eruption }
 
 with test_tabs
 

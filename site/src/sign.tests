@@ -1,6 +1,7 @@
 import test_tabs { css, open_tab, wait }
 import ./fixtures { add, beehive, open_with, today }
 import ./rules/helpers { seen, watched }
+import ./steps { give_name }
 
 with test_tabs
 
@@ -33,8 +34,7 @@ test "the examples leave the sign once there's a real geyser" {
   expect tab.texts(css("h1, h2")) == ["An example sign", "Old Kettle", "Piper"]
   tab.click("Back to the notebook")
   tab.click("Start your own")
-  tab.type("Name", "Daisy")
-  tab.click("Save")
+  give_name(tab, "Daisy")
   tab.click("Visitor sign")
   expect tab.texts(css("h1, h2")) == ["Next eruptions", "Daisy"]
 }

@@ -1,7 +1,8 @@
 // What the page makes of a watch that's silent while a window comes and goes.
 import test_tabs { BrowserTab, open_tab }
-import ./fixtures { correct_last_eruption, open_hourly, start_watching, time_eruption, wait_until }
+import ./fixtures { open_hourly, wait_until }
 import ./screen { basis, board, column, column_in, desk, headline, results }
+import ./steps { add_eruption, correct_last_eruption, start_watching, time_eruption }
 
 with test_tabs
 
@@ -127,10 +128,7 @@ test "a corrected window takes the place of the one that had opened" {
 test "a watch is still asked about a window that somebody else's eruption brought down" {
   tab = on_watch()
   wait_until(10, 2)
-  tab.click("Add an eruption")
-  tab.type("Began at", "2027-03-01T10:00")
-  tab.type("Who was there", "Bo")
-  tab.click("Save")
+  add_eruption(tab, "2027-03-01T10:00", [("Who was there", "Bo")])
   time_eruption(tab, 10, 58)
   expect desk(tab) == lapsed and basis(tab)[1] == "Learned from 4 watched waits"
 }

@@ -1,10 +1,11 @@
 // What the page makes of a day on which a few eruptions were given odd lengths.
-import test_tabs { BrowserTab, css, in_row, wait }
+import test_tabs { BrowserTab, css, wait }
 import ./fixtures { add, open_with, today, yesterday }
 import ./rules/entries { Entry, Minute, Seconds }
 import ./rules/helpers { seen, watched }
 import ./rules/notebook { Notebook }
 import ./screen { basis, board, column, headline, notice }
+import ./steps { add_eruption, add_watch, correct }
 
 with test_tabs
 
@@ -69,14 +70,8 @@ test "the window after a day with odd lengths is a hit, and the next one follows
   set_time_limit(120s)
   tab = open_that_evening(day_with(stopped_late()))
   wait(37m)
-  tab.click("Add watch hours")
-  tab.type("Arrived at", "2027-03-01T19:25")
-  tab.type("Left at", "2027-03-01T20:02")
-  tab.click("Save")
-  tab.click("Add an eruption")
-  tab.type("Began at", "2027-03-01T20:00")
-  tab.type("Minutes it played", "2")
-  tab.click("Save")
+  add_watch(tab, "2027-03-01T19:25", "2027-03-01T20:02")
+  add_eruption(tab, "2027-03-01T20:00", [("Minutes it played", "2")])
   expect board(tab) == "8:18 PM – 8:22 PM. Learned from 12 watched waits"
   tab.click("Score")
   expect column(tab, 2) == ["8:18 PM – 8:22 PM", "7:58 PM – 8:02 PM"]
@@ -118,16 +113,9 @@ test "brief eruptions that were noted to five seconds are all one kind" {
   add(edit notebook, today(9, 0), entries)
   tab = open_with(notebook, "/?section=waits")
   wait(5m)
-  tab.click("Add an eruption")
-  tab.type("Began at", "2027-03-01T09:00")
-  tab.type("Minutes it played", "4")
-  tab.click("Save")
+  add_eruption(tab, "2027-03-01T09:00", [("Minutes it played", "4")])
   expect tab.is_visible("After a short one, under 2:05") and headline(tab) == "10:28 AM – 10:32 AM"
-  tab.click("Logbook")
-  tab.click(in_row("Mar 1, 9:00 AM", "Correct"))
-  tab.type("Minutes it played", "0")
-  tab.type("And seconds", "20")
-  tab.click("Save")
+  correct(tab, "Mar 1, 9:00 AM", [("Minutes it played", "0"), ("And seconds", "20")])
   expect headline(tab) == "9:28 AM – 9:32 AM"
   expect basis(tab)[0] == "Last seen at 9:00 AM, a short one, lasting 0:20"
 }

@@ -1,11 +1,12 @@
 // A finger comes down twice on one spot of a phone's screen, half a second apart.
 import json
 import test_tabs { BoundingBox, BrowserTab, css, wait }
-import ./fixtures { add, open_file, open_hourly, start_watching, today, wait_until }
+import ./fixtures { add, open_hourly, today, wait_until }
 import ./rules/helpers { seen }
 import ./rules/notebook { Notebook }
 import ./rules/park { Park }
 import ./screen { column_in }
+import ./steps { open_file, start_watching }
 
 with test_tabs
 
