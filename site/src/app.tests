@@ -12,13 +12,12 @@ import ./steps { open_file }
 with test_tabs
 
 test "pressing and typing at random breaks nothing" {
-  set_time_limit(120s)
+  set_time_limit(120s)  // Its 80 steps are taken in Chromium.
   tab = open_with(beehive(), each("/", "/?section=logbook"))
   tab.run_random_steps(80)
 }
 
 test "every section fits a phone" {
-  set_time_limit(120s)
   tab = open_tab("/")
   tab.resize(360, 740)
   for section in ["Days", "Waits", "Score", "Logbook", "Visitor sign"] {
@@ -28,7 +27,7 @@ test "every section fits a phone" {
 }
 
 test "every time that a chart gives under the pointer can be had from the keyboard too" {
-  set_time_limit(120s)
+  set_time_limit(120s)  // It asks the page about each minute of a day.
   tab = open_with(beehive(), "/?section=logbook")
   var tables = tab.screen()
   tab.click("Next page")
@@ -88,7 +87,7 @@ fn whole_season(days: Int = 180, first_hour: Int = 8, minute: Int = 0) -> Notebo
 }
 
 test "a whole season's notebook can still be read and added to" {
-  set_time_limit(180s)
+  set_time_limit(180s)  // The page reads 2,160 eruptions for each press.
   tab = open_with(whole_season())
   expect tab.has_text(
     css(".intro"),
@@ -105,7 +104,7 @@ test "a whole season's notebook can still be read and added to" {
 }
 
 test "a thousand eruptions can be pooled into a thousand, as others or as the same ones" {
-  set_time_limit(180s)
+  set_time_limit(180s)  // The page compares two notebooks of 2,016 lines.
   (first_hour, shown, seen_then) = each(
     (20, "Adds 1,008 eruptions and 84 watches", "2,016 eruptions seen"),
     (8, "Takes 1,008 pairs of accounts for one eruption each", "1,008 eruptions seen"),

@@ -3,7 +3,7 @@ import ./fixtures { add, beehive, open_with, today }
 import ./rules/helpers { watched }
 import ./rules/notebook { Notebook }
 import ./screen { column, desk, headline }
-import ./steps { add_eruption, begin_correcting, correct, press_in_logbook, start_watching }
+import ./steps { add_eruption, begin_correcting, correct, press, press_in_logbook, start_watching }
 
 with test_tabs
 
@@ -91,7 +91,6 @@ test "the board says overdue while someone is there to know it" {
 }
 
 test "a silent watch asks whether its volunteer stayed" {
-  set_time_limit(120s)
   tab = on_unbroken_watch()
   wait(10m)
   tab.click("Still here")
@@ -107,7 +106,6 @@ test "a silent watch asks whether its volunteer stayed" {
 }
 
 test "two tabs share one stopwatch, and note its eruption once" {
-  set_time_limit(120s)
   first = on_watch()
   second = open_tab("/")
   first.click("It’s erupting!")
@@ -142,7 +140,7 @@ test "a stopwatch that once ran all night doesn't keep the next forgotten one on
 }
 
 test "the board doesn't say that it hasn't played, while the stopwatch says that it has" {
-  set_time_limit(120s)
+  set_time_limit(120s)  // The stopwatch is redrawn four times a second for an hour.
   tab = on_unbroken_watch()
   wait(58m)
   tab.click("It’s erupting!")
@@ -190,7 +188,7 @@ test "somebody else's eruption doesn't carry on the watch of a volunteer who may
 }
 
 test "missing the end of an eruption doesn't make the time since it began watched" {
-  set_time_limit(120s)
+  set_time_limit(120s)  // The stopwatch is redrawn four times a second for two hours.
   tab = on_watch_without_window()
   wait(5m)
   tab.click("It’s erupting!")
@@ -229,7 +227,7 @@ test "an Undo that's pressed after a watch has ended doesn't open it again" {
   tab = on_watch()
   wait(10m)
   correct(tab, "0 min so far", [("Note", "Windy")])
-  tab.click("End watch")
+  press(tab, "End watch")
   tab.click("Undo")
   expect tab.is_visible("Nobody is on watch")
   expect watch_row(tab) == ["10 min, to 9:10 AM", "", "Ada", ""]
@@ -262,8 +260,8 @@ test "a watch that's restored during the next one doesn't take over when that en
   start_watching(tab, "Bo")
   tab.click("Restore")
   wait(10m)
-  tab.click("End watch")
-  tab.click("I never left")
+  press(tab, "End watch")
+  press(tab, "I never left")
   wait(55m)
   tab.click("It’s erupting!")
   expect desk(tab)[0] == "Nobody is on watch"

@@ -32,7 +32,6 @@ test "an approximate time is read on the device's clock, and widens the window" 
 }
 
 test "a mistaken eruption is explained, and the form stays open" {
-  set_time_limit(120s)
   (began, minutes, reason) = each(
     ("2027-03-01T09:01", "", "That time hasn’t come yet."),
     ("2027-03-01T09:00", "4", "It would still be playing."),

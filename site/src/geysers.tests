@@ -1,7 +1,7 @@
 import test_tabs { css, open_tab, role, wait }
 import ./fixtures { beehive, open_with }
 import ./screen { headline, names }
-import ./steps { add_geyser, give_name }
+import ./steps { add_geyser, give_name, press }
 
 with test_tabs
 
@@ -12,7 +12,7 @@ test "a newcomer clears the examples, and watches a geyser until it has a window
   tab.reload()
   tab.click("Add your first geyser")
   give_name(tab, "Daisy")
-  tab.click("Start watching")
+  press(tab, "Start watching")
   for _ in 0..4 {
     expect tab.count(css(".strip")) == 0
     wait(27m)

@@ -3,7 +3,8 @@ import test_tabs { BrowserTab, css, open_tab }
 import ./fixtures { open_hourly, wait_until }
 import ./screen { board, column_in, desk }
 import ./steps {
-  add_geyser, backup_of, hand_over, open_file, press_in_logbook, start_watching, time_eruption,
+  add_geyser, backup_of, hand_over, open_file, press, press_in_logbook, start_watching,
+  time_eruption,
 }
 
 with test_tabs
@@ -24,7 +25,6 @@ fn handed_over() -> (BrowserTab, BrowserTab) {
 }
 
 test "a new geyser comes with its score, and its live watch comes as hours" {
-  set_time_limit(120s)
   (ada, bo) = handed_over()
   expect desk(bo)[0] == "Nobody is on watch"
   expect board(bo) == "9:56 AM – 10:04 AM. Learned from 4 watched waits"
@@ -47,7 +47,7 @@ test "her watch stays on her desk, and her later backups bring the rest of its h
   hand_over(bo, ada)
   expect desk(ada)[0] == "Ada is on watch"
   wait_until(9, 20)
-  ada.click("Still here")
+  press(ada, "Still here")
   hand_over(ada, bo)
   expect watches(bo) == ["18 min, to 9:20 AM", "4 h 2 min, to 9:02 AM"]
   expect desk(bo)[0] == "Nobody is on watch"
@@ -58,17 +58,16 @@ test "a backup that continues her notebook doesn't put his watch in the place of
   wait_until(9, 6)
   start_watching(bo, "Bo")
   wait_until(9, 20)
-  bo.click("Still here")
+  press(bo, "Still here")
   hand_over(bo, ada)
   expect desk(ada)[0] == "Ada is on watch"
   expect watches(ada) == ["14 min, to 9:20 AM", "0 min so far", "4 h 2 min, to 9:02 AM"]
 }
 
 test "if he crosses out her watch, it goes on at her desk from its last press" {
-  set_time_limit(120s)
   (ada, bo) = handed_over()
   wait_until(9, 20)
-  ada.click("Still here")
+  press(ada, "Still here")
   hand_over(ada, bo)
   press_in_logbook(bo, "Mar 1, 9:02 AM", "Cross out")
   hand_over(bo, ada)
@@ -91,9 +90,9 @@ test "a copy that's kept has her watch as hours, and her later backups add to th
   start_watching(bo, "Bo")
   start_watching(ada, "Ada")
   open_file(bo, backup_of(ada))
-  bo.click("Keep both")
+  press(bo, "Keep both")
   wait_until(9, 20)
-  ada.click("Still here")
+  press(ada, "Still here")
   open_file(bo, backup_of(ada))
   expect desk(bo)[0] == "Bo is on watch" and bo.count(css("dialog")) == 0
   bo.click("Beehive (2)")
@@ -101,20 +100,19 @@ test "a copy that's kept has her watch as hours, and her later backups add to th
 }
 
 test "no backup is made during an eruption, and the one that's made after it has it" {
-  set_time_limit(120s)
   (ada, bo) = (open_hourly(), open_tab("/", browser: "Bo"))
   start_watching(ada, "Ada")
   wait_until(10, 0)
   ada.click("It’s erupting!")
   wait_until(10, 1)
-  ada.click("End watch")
+  press(ada, "End watch")
   add_geyser(bo, "Beehive")
   start_watching(bo, "Bo")
   ada.click("Download a backup")
   expect ada.downloads().is_empty()
   expect ada.has_text(css(".toasts"), "Stop the stopwatch for Beehive first.")
   wait_until(10, 2)
-  ada.click("It has stopped")
+  press(ada, "It has stopped")
   hand_over(ada, bo)
   expect board(bo) == "10:56 AM – 11:04 AM. Learned from 5 watched waits"
 }

@@ -9,7 +9,8 @@ import ./rules/helpers { seen, watched }
 import ./rules/notebook { Notebook }
 import ./screen { board, column_in, listed, names }
 import ./steps {
-  add_eruption, add_geyser, backup_of, correct, open_file, pool_into, start_watching, time_eruption,
+  add_eruption, add_geyser, backup_of, correct, open_file, pool_into, press, start_watching,
+  time_eruption,
 }
 
 with test_tabs
@@ -92,7 +93,6 @@ test "the question shows what would be added, and which accounts are taken for o
 }
 
 test "two accounts of one eruption count as one, and the other can be read on both phones" {
-  set_time_limit(120s)
   (hers, his, standing, other) = each(
     (seen(today(8, 2), give_or_take: 5), played(8, 0), "8:00", "8:02 ± 5 min"),
     (played(8, 1), played(8, 0), "8:00", "8:01"),
@@ -119,7 +119,6 @@ fn pooled_phones() -> (BrowserTab, BrowserTab, Text) {
 }
 
 test "corrections travel, the later one wins, and an older backup undoes nothing" {
-  set_time_limit(120s)
   (ada, bo, his_first_backup) = pooled_phones()
   wait_until(9, 10)
   correct(bo, "Mar 1, 5:58 AM", [("Began at", "2027-03-01T05:50")])
@@ -139,7 +138,7 @@ test "corrections travel, the later one wins, and an older backup undoes nothing
   ]
 
   for tab in [ada, bo] {
-    tab.click("Pool the notes")
+    press(tab, "Pool the notes")
     expect listed(tab, "Eruption") == ["5:59", "7:00", "8:00", "9:00"]
     expect board(tab) == "9:58 AM – 10:03 AM. Learned from 3 watched waits"
   }
@@ -183,7 +182,6 @@ test "it stands too if the same correction moves the start" {
 }
 
 test "undoing that correction makes his eruption the other account again" {
-  set_time_limit(120s)
   (ada, bo) = ran_on()
   shorten(ada, each("07:00", "07:01"))
   ada.click("Undo")
@@ -205,7 +203,6 @@ test "moving an eruption away from its other account crosses that out" {
 }
 
 test "their windows don't come in, and ours is judged by their entries" {
-  set_time_limit(120s)
   (ada, bo, _) = pooled_phones()
   start_watching(bo, "Bo")
   time_eruption(bo, 10, 0)
@@ -217,12 +214,11 @@ test "their windows don't come in, and ours is judged by their entries" {
 }
 
 test "their live watch comes in as hours that grow, and each desk stays its own" {
-  set_time_limit(120s)
   (ada, bo, _) = pooled_phones()
   start_watching(ada, "Ada")
   start_watching(bo, "Bo")
   wait_until(9, 30)
-  bo.click("Still here")
+  press(bo, "Still here")
   wait_until(9, 45)
   pool_into(ada, backup_of(bo))
   expect ada.is_visible("Ada is on watch")
@@ -232,7 +228,7 @@ test "their live watch comes in as hours that grow, and each desk stays its own"
   pool_into(bo, backup_of(ada))
   expect bo.is_visible("Bo is on watch")
   wait_until(9, 50)
-  bo.click("End watch")
+  press(bo, "End watch")
   pool_into(ada, backup_of(bo))
   expect column_in(ada, "Logbook", 3)[..3] == ["0 min so far", "48 min, to 9:50 AM", "2:00"]
 }
@@ -265,16 +261,15 @@ test "each geyser gets a question of its own" {
 
   open_file(ada, backup_of(bo))
   expect ada.is_visible("Pool the notes on Beehive?")
-  ada.click("Close")
+  press(ada, "Close")
   expect ada.is_visible("Pool the notes on Daisy?")
-  ada.click("Pool the notes")
+  press(ada, "Pool the notes")
   expect column_in(ada, "Logbook", 5) == ["Ada", "Bo"]
   ada.click("Beehive")
   expect listed(ada, "Eruption") == ["5:00", "5:58", "7:00"]
 }
 
 test "what another tab notes while the question is open is kept, and shown in it" {
-  set_time_limit(120s)
   (ada, bo) = phones(adas_notes(), bos_notes())
   open_file(ada, backup_of(bo))
   second = open_tab("/?geyser=3&section=logbook", browser: "Ada")
@@ -285,7 +280,6 @@ test "what another tab notes while the question is open is kept, and shown in it
 }
 
 test "a long question fits a phone, with its answers in reach" {
-  set_time_limit(120s)
   earlier = List.filled_by(30, hours => Entry { ..played(-hours, 0), note: "x".repeat(80) })
   (ada, bo) = phones(adas_notes(), bos_notes() + earlier)
   ada.resize(360, 640)
@@ -299,7 +293,7 @@ test "a long question fits a phone, with its answers in reach" {
 test "keeping both adds a second geyser, and leaves ours as it was" {
   (ada, bo) = phones(adas_notes(), bos_notes())
   open_file(ada, backup_of(bo))
-  ada.click("Keep both")
+  press(ada, "Keep both")
   expect names(ada) == ["Old Kettle", "Piper", "Beehive", "Beehive (2)"]
   expect listed(ada, "Eruption") == ["5:00", "5:58", "7:00"]
   ada.click("Beehive (2)")
@@ -307,7 +301,6 @@ test "keeping both adds a second geyser, and leaves ours as it was" {
 }
 
 test "closing the question changes nothing" {
-  set_time_limit(120s)
   (ada, bo) = phones(adas_notes(), bos_notes())
   before = backup_of(ada)
   open_file(ada, backup_of(bo))

@@ -92,7 +92,7 @@ test "the usual wait is of both kinds together" {
 }
 
 test "there's no rough time while the stopwatch is running" {
-  set_time_limit(120s)
+  set_time_limit(120s)  // The stopwatch is redrawn four times a second for an hour.
   tab = open_hourly()
   wait_until(9, 58)
   tab.click("It’s erupting!")
@@ -131,7 +131,6 @@ test "a watch that has lapsed doesn't hold back a rough time, unless its volunte
 }
 
 test "it follows the entries, though the window that closed stays as it was" {
-  set_time_limit(120s)
   tab = open_hourly()
   sign = open_tab("/?as_sign=true")
   wait_until(10, 30)
@@ -153,7 +152,6 @@ test "a time on another day has its date" {
 }
 
 test "on a phone, each time is on one line, and the words are clear of the steam" {
-  set_time_limit(120s)
   tab = open_hourly(zone: "Pacific/Noumea")
   tab.resize(each(320, 390), 740)
   wait_until(13, 0)

@@ -3,7 +3,7 @@ import ./fixtures { add, beehive, open_hourly, open_with, today, wait_until, yes
 import ./rules/helpers { seen, watched }
 import ./rules/notebook { Notebook }
 import ./screen { column, results }
-import ./steps { correct_last_eruption, start_watching, time_eruption }
+import ./steps { correct_last_eruption, press, start_watching, time_eruption }
 
 with test_tabs
 
@@ -66,12 +66,11 @@ test "a window that went up after an eruption that's noted later is listed, but 
 }
 
 test "of two windows for one wait, only the first is scored, and the board shows the second" {
-  set_time_limit(120s)
   (minute, verdict, hits) = each((0, "Hit", 1), (6, "Late", 0))
   tab = open_hourly()
   start_watching(tab, "Ada")
   wait_until(9, 57)
-  tab.click("Still here")
+  press(tab, "Still here")
   correct_last_eruption(tab)
   expect screen.headline(tab) == "9:58 AM – 10:06 AM"
   time_eruption(tab, 10, minute)

@@ -2,7 +2,7 @@
 import test_tabs { BrowserTab, open_tab }
 import ./fixtures { open_hourly, wait_until }
 import ./screen { basis, board, column, column_in, desk, headline, results }
-import ./steps { add_eruption, correct_last_eruption, start_watching, time_eruption }
+import ./steps { add_eruption, correct_last_eruption, press, start_watching, time_eruption }
 
 with test_tabs
 
@@ -51,7 +51,7 @@ test "an eruption in the window's last minute is press enough" {
   wait_until(10, 5)
   expect desk(tab)[0] == "Ada is on watch"
   wait_until(10, 6)
-  tab.click("It has stopped")
+  press(tab, "It has stopped")
   expect desk(tab) == ["Ada is on watch", "Watched from 9:02 AM to 10:06 AM so far."]
   expect board(tab) == "10:59 AM – 11:11 AM. Learned from 5 watched waits"
   expect results(tab) == ["Hit", "Waiting"]
@@ -69,11 +69,11 @@ test "a press counts from the window's first minute" {
 test "whoever ends a silent watch during the window can end it at its last press" {
   tab = on_watch()
   wait_until(10, 2)
-  tab.click("End watch")
+  press(tab, "End watch")
   expect desk(tab)
     == ["Ada may have left", lapsed[1], "Did they stay? Either answer ends the watch."]
   expect hours(tab) == "0 min so far"
-  tab.click("End it there")
+  press(tab, "End it there")
   expect hours(tab) == "0 min, to 9:02 AM"
   start_watching(tab, "Bo")
   time_eruption(tab, 10, 58)
@@ -81,14 +81,13 @@ test "whoever ends a silent watch during the window can end it at its last press
 }
 
 test "a volunteer who ends a silent watch during the window can say that they stayed" {
-  set_time_limit(120s)
   (minute, kept) =
     each((2, "60 min, to 10:02 AM"), (4, "62 min, to 10:04 AM"), (5, "63 min, to 10:05 AM"))
   tab = on_watch()
   wait_until(10, 2)
-  tab.click("End watch")
+  press(tab, "End watch")
   wait_until(10, minute)
-  tab.click("I never left")
+  press(tab, "I never left")
   expect desk(tab)[0] == "Nobody is on watch" and hours(tab) == kept
 }
 
@@ -97,11 +96,11 @@ test "ending a watch asks nothing before the window opens, or after a press in i
   tab = on_watch()
   if minute > 56 {
     wait_until(9, 56)
-    tab.click("Still here")
+    press(tab, "Still here")
   }
 
   wait_until(9, minute)
-  tab.click("End watch")
+  press(tab, "End watch")
   expect desk(tab)[0] == "Nobody is on watch" and hours(tab) == kept
 }
 

@@ -5,7 +5,7 @@ import ./rules/entries { Entry, Minute, Seconds }
 import ./rules/helpers { seen, watched }
 import ./rules/notebook { Notebook }
 import ./screen { basis, board, column, headline, notice }
-import ./steps { add_eruption, add_watch, correct }
+import ./steps { add_eruption, add_watch, correct, press }
 
 with test_tabs
 
@@ -38,7 +38,6 @@ fn open_that_evening(notebook: Notebook) -> BrowserTab {
 }
 
 test "odd lengths leave the line between the ordinary short and long eruptions" {
-  set_time_limit(120s)
   others: List<Slip> =
     each([], [(today(9, 0), 3), (today(12, 0), 4), (today(15, 0), 5)], [(today(17, 20), 780)])
   tab = open_that_evening(day_with(stopped_late() + others))
@@ -67,7 +66,6 @@ test "odd lengths leave the line between the ordinary short and long eruptions" 
 }
 
 test "the window after a day with odd lengths is a hit, and the next one follows from it" {
-  set_time_limit(120s)
   tab = open_that_evening(day_with(stopped_late()))
   wait(37m)
   add_watch(tab, "2027-03-01T19:25", "2027-03-01T20:02")
@@ -82,7 +80,6 @@ test "the window after a day with odd lengths is a hit, and the next one follows
 const saved_with_another_line: Str = embed "golden/stopped_late.json"
 
 test "a window that was posted from another line stays on the scorecard as it was" {
-  set_time_limit(120s)
   tab = open_that_evening(Notebook())
   tab.store(:unsent, "park", saved_with_another_line)
   tab.reload()
@@ -92,7 +89,7 @@ test "a window that was posted from another line stays on the scorecard as it wa
   expect column(tab, 2) == ["7:38 PM – 8:02 PM"]
 
   // It hasn't opened, so the next entry takes it off the board, but not off the scorecard.
-  tab.click("Start watching")
+  press(tab, "Start watching")
   expect column(tab, 2) == ["7:58 PM – 8:02 PM", "7:38 PM – 8:02 PM"]
   expect tab.texts(css("tbody .badge")) == ["Waiting", "Replaced"]
 }

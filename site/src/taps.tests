@@ -40,7 +40,6 @@ fn tap_twice(tab: BrowserTab, button: Str, down: F64 = 0.5) {
 }
 
 test "a second tap doesn't end a watch, start one, or stop the stopwatch" {
-  set_time_limit(120s)
   tab = open_phone()
   tab.type("Your name", "Ada")
   tap_twice(tab, "Start watching")
@@ -61,7 +60,6 @@ test "a second tap doesn't end a watch, start one, or stop the stopwatch" {
 }
 
 test "a press counts after a second, on another spot, by a key, or after a tap that missed" {
-  set_time_limit(120s)
   tab = open_phone()
   tab.tap("Start watching")
   wait(1100ms)
@@ -79,7 +77,6 @@ test "a press counts after a second, on another spot, by a key, or after a tap t
 }
 
 test "a mouse's second click is dropped too" {
-  set_time_limit(120s)
   tab = open_hourly()
   tab.click("Start watching")
   wait(600ms)
@@ -145,7 +142,7 @@ fn state(tab: BrowserTab) -> (Text?, List<Text>) {
 }
 
 test "whichever button is tapped, a second tap within a second does nothing more" {
-  set_time_limit(180s)
+  set_time_limit(180s)  // Chromium reloads the page twice for each button.
   (tab, scene) = (open_phone(), each(Scene.all))
   saved = set_up(tab, scene)
   for number in 0..show(tab, scene, saved).size {

@@ -17,7 +17,6 @@ test "at any hour, the example has a watcher, a window to come and a record to s
 
 // The example is made on every visit, so a time at which it panicked would lock everyone out.
 test "the example can be made at any time of day" {
-  set_time_limit(120s)
   for minute in 0..1500 by 7 {
     expect example_park(Minute(midnight + minute), midnight).geysers.size == 2
   }
