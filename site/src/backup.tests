@@ -1,7 +1,7 @@
 import json
 import test_tabs { css, open_tab }
-import ./fixtures { add, beehive, open_with, park_of, today }
-import ./rules/helpers { seen }
+import ./fixtures { beehive, open_with, park_of, today }
+import ./rules/helpers { add, seen }
 import ./rules/notebook { Notebook }
 import ./screen { headline, names }
 import ./steps { add_geyser, open_file, start_watching }

@@ -1,6 +1,6 @@
 import test_tabs { css, open_tab, wait }
-import ./fixtures { add, beehive, open_hourly, open_with, today, wait_until }
-import ./rules/helpers { seen, watched }
+import ./fixtures { beehive, open_hourly, open_with, today, wait_until }
+import ./rules/helpers { add, seen, watched }
 import ./rules/notebook { Notebook }
 import ./screen { basis, headline, notice }
 import ./steps { start_watching }

@@ -1,6 +1,6 @@
 import test_tabs { BrowserTab, css, role }
-import ./fixtures { add, beehive, open_with, today, yesterday }
-import ./rules/helpers { seen, watched }
+import ./fixtures { beehive, open_with, today, yesterday }
+import ./rules/helpers { add, seen, watched }
 import ./rules/notebook { Notebook }
 
 with test_tabs

@@ -1,6 +1,7 @@
+// The field desk on one device: its watch, its stopwatch and its buttons.
 import test_tabs { BrowserTab, css, open_tab, role, wait }
-import ./fixtures { add, beehive, open_with, today }
-import ./rules/helpers { watched }
+import ./fixtures { beehive, open_with, today }
+import ./rules/helpers { add, watched }
 import ./rules/notebook { Notebook }
 import ./screen { column, desk, headline }
 import ./steps { add_eruption, begin_correcting, correct, press, press_in_logbook, start_watching }

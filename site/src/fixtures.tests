@@ -3,7 +3,7 @@
 import json
 import test_tabs { BrowserTab, open_blank_tab, wait }
 import ./rules/entries { Entry, Minute }
-import ./rules/helpers { seen, watched }
+import ./rules/helpers { add, seen, watched }
 import ./rules/notebook { Notebook }
 import ./rules/park { Park }
 
@@ -12,10 +12,6 @@ const midnight = 30_064_320
 pub fn today(hour: Int, minute: Int) -> Minute { Minute(midnight + hour * 60 + minute) }
 
 pub fn yesterday(hour: Int, minute: Int) -> Minute { today(hour - 24, minute) }
-
-pub fn add(edit notebook: Notebook, now: Minute, entries: [Entry]) {
-  for entry in entries { notebook.write(now, notebook.next_id(), entry) }
-}
 
 // The waits after short eruptions are 58, 62, 60 and 60 minutes, and those after long ones are 88,
 // 90, 92, 90 and 90. Nobody watched the night. The board says 9:56 to 10:04.

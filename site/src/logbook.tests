@@ -1,7 +1,7 @@
 import test_tabs { BrowserTab, css, in_row, open_tab, wait }
-import ./fixtures { add, beehive, open_with, today, yesterday }
+import ./fixtures { beehive, open_with, today, yesterday }
 import ./rules/entries { Entry }
-import ./rules/helpers { seen, watched }
+import ./rules/helpers { add, seen, watched }
 import ./rules/notebook { Notebook }
 import ./rules/pool
 import ./screen { column, headline }

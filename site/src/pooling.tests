@@ -2,10 +2,10 @@
 // then to 9:02, which is when each test begins.
 import json
 import test_tabs { BrowserTab, css, open_tab }
-import ./fixtures { add, today, wait_until }
+import ./fixtures { today, wait_until }
 import ./rules/entries { Minute }
 import ./rules/example
-import ./rules/helpers { seen, watched }
+import ./rules/helpers { add, seen, watched }
 import ./rules/notebook { Notebook }
 import ./screen { board, column_in, listed, names }
 import ./steps {

@@ -1,7 +1,7 @@
 // What the board and the sign say once a window has gone by unseen.
 import test_tabs { css, open_tab }
-import ./fixtures { add, open_hourly, open_with, today, wait_until }
-import ./rules/helpers { seen, watched }
+import ./fixtures { open_hourly, open_with, today, wait_until }
+import ./rules/helpers { add, seen, watched }
 import ./rules/notebook { Notebook }
 import ./screen { headline, notice, results }
 import ./steps { add_eruption, add_watch, correct, start_watching, time_eruption }

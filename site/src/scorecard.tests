@@ -1,6 +1,6 @@
 import test_tabs { BrowserTab, css }
-import ./fixtures { add, beehive, open_hourly, open_with, today, wait_until, yesterday }
-import ./rules/helpers { seen, watched }
+import ./fixtures { beehive, open_hourly, open_with, today, wait_until, yesterday }
+import ./rules/helpers { add, seen, watched }
 import ./rules/notebook { Notebook }
 import ./screen { column, results }
 import ./steps { correct_last_eruption, press, start_watching, time_eruption }

@@ -1,6 +1,6 @@
 import test_tabs { css, open_tab, wait }
-import ./fixtures { add, beehive, open_with, today }
-import ./rules/helpers { seen, watched }
+import ./fixtures { beehive, open_with, today }
+import ./rules/helpers { add, seen, watched }
 import ./steps { give_name }
 
 with test_tabs

@@ -1,8 +1,8 @@
 // A finger comes down twice on one spot of a phone's screen, half a second apart.
 import json
 import test_tabs { BoundingBox, BrowserTab, css, wait }
-import ./fixtures { add, open_hourly, today, wait_until }
-import ./rules/helpers { seen }
+import ./fixtures { open_hourly, today, wait_until }
+import ./rules/helpers { add, seen }
 import ./rules/notebook { Notebook }
 import ./rules/park { Park }
 import ./screen { column_in }

@@ -1,6 +1,6 @@
 import test_tabs { css }
-import ./fixtures { add, beehive, open_with, today, yesterday }
-import ./rules/helpers { seen }
+import ./fixtures { beehive, open_with, today, yesterday }
+import ./rules/helpers { add, seen }
 import ./rules/notebook { Notebook }
 
 with test_tabs

@@ -1,5 +1,5 @@
 import ./entries { Seconds }
-import ./helpers { seen }
+import ./helpers { seen, starts }
 import ./notebook { Refusal }
 
 data Played { start: Int where 100 <= it <= 125, minutes: Int where 0 <= it <= 20 }
@@ -19,8 +19,6 @@ fn pooled(accounts: [Entry]) -> Notebook {
 
   ours
 }
-
-fn starts(notebook: Notebook) -> List<Int> { notebook.evidence().eruptions.map(each => each.start) }
 
 test "a closer give or take lets another eruption stand, on either side" {
   other: Minute = each(80, 120)

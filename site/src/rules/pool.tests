@@ -1,21 +1,13 @@
 import json
-import ./helpers { seen, steady_notebook, watched }
+import ./helpers { hours, noted, seen, starts, steady_notebook, watched }
 import ./score
 import ./shift
-
-fn noted(now: Minute, entries: [Entry]) -> Notebook {
-  var notebook = Notebook()
-  for entry in entries { notebook.write(now, notebook.next_id(), entry) }
-  notebook
-}
 
 fn swap(edit one: Notebook, edit other: Notebook, now: Minute) {
   backup = copy one
   pool(edit one, other, now)
   pool(edit other, backup, now)
 }
-
-fn starts(notebook: Notebook) -> List<Int> { notebook.evidence().eruptions.map(each => each.start) }
 
 fn id_at(notebook: Notebook, start: Minute) -> Int {
   entries = notebook.entries()
@@ -105,10 +97,6 @@ test "a note from a clock that was far ahead stops holding the rest up once it's
   theirs.write(105, 0, none)
   pool(edit ours, theirs, 110)
   expect ours.evidence().watches.is_empty()
-}
-
-fn hours(notebook: Notebook) -> List<(Int, Int)> {
-  notebook.evidence().watches.map(span => (span.from, span.to)).sorted()
 }
 
 // Ada has been on watch from 100 to 130, and Bo has pooled that.

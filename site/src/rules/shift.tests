@@ -1,5 +1,5 @@
 import ./forecast { Window }
-import ./helpers { seen, steady_notebook }
+import ./helpers { hours, seen, steady_notebook }
 
 fn seen_by(observer: Str, start: Minute) -> Entry { Entry { ..seen(start), observer } }
 
@@ -9,26 +9,22 @@ fn begun_at(now: Minute) -> Notebook {
   notebook
 }
 
-fn watches(notebook: Notebook) -> List<(Int, Int)> {
-  notebook.evidence().watches.map(span => (span.from, span.to))
-}
-
 test "a shift grows as its volunteer notes eruptions, and is one watch when it ends" {
   var notebook = begun_at(100)
-  expect watches(notebook) == [(100, 100)]
+  expect hours(notebook) == [(100, 100)]
   _ = note(edit notebook, 164, seen_by("Ada", 160))
-  expect watches(notebook) == [(100, 164)]
+  expect hours(notebook) == [(100, 164)]
   end(edit notebook, 200)
-  expect watches(notebook) == [(100, 200)] and current(notebook) is none
+  expect hours(notebook) == [(100, 200)] and current(notebook) is none
 }
 
 test "a shift that was forgotten doesn't cover the night" {
   var notebook = begun_at(100)
   vouch(edit notebook, 150)
   _ = note(edit notebook, 900, seen_by("Ada", 900))
-  expect watches(notebook) == [(100, 150)]
+  expect hours(notebook) == [(100, 150)]
   end(edit notebook, 905)
-  expect watches(notebook) == [(100, 150)]
+  expect hours(notebook) == [(100, 150)]
 }
 
 test "a shift lapses after two hours, but its volunteer can say that they stayed" {
@@ -36,15 +32,15 @@ test "a shift lapses after two hours, but its volunteer can say that they stayed
   expect current(notebook)?.has_lapsed(notebook, 220) == false
     and current(notebook)?.has_lapsed(notebook, 221) == true
   vouch(edit notebook, 400)
-  expect watches(notebook) == [(100, 400)]
+  expect hours(notebook) == [(100, 400)]
   vouch(edit notebook, 1541)
-  expect watches(notebook) == [(100, 400)]
+  expect hours(notebook) == [(100, 400)]
 }
 
 test "typing in an old eruption says nothing about being at the geyser now" {
   var notebook = begun_at(100)
   _ = note(edit notebook, 150, seen_by("Ada", 20))
-  expect watches(notebook) == [(100, 100)]
+  expect hours(notebook) == [(100, 100)]
 }
 
 test "beginning or ending twice does no more than once" {
@@ -52,7 +48,7 @@ test "beginning or ending twice does no more than once" {
   begin(edit notebook, 110, "Bo")
   end(edit notebook, 120)
   end(edit notebook, 130)
-  expect watches(notebook) == [(100, 120)]
+  expect hours(notebook) == [(100, 120)]
 }
 
 test "an eruption or an end counts the silence before it, up to two hours exactly" {
@@ -64,7 +60,7 @@ test "an eruption or an end counts the silence before it, up to two hours exactl
     end(edit notebook, Minute(now))
   }
 
-  expect watches(notebook) == [(100, to)]
+  expect hours(notebook) == [(100, to)]
 }
 
 test "a shift that's kept up stops growing after a day, and can still be ended" {
@@ -72,7 +68,7 @@ test "a shift that's kept up stops growing after a day, and can still be ended" 
   for hour in 1..=25 { vouch(edit notebook, Minute(100 + 60 * hour)) }
   _ = note(edit notebook, 1601, seen_by("Ada", 1601))
   end(edit notebook, 1602)
-  expect watches(notebook) == [(100, 1540)] and current(notebook) is none
+  expect hours(notebook) == [(100, 1540)] and current(notebook) is none
 }
 
 test "a clock that's set back takes nothing from a shift, and doesn't keep it from ending" {
@@ -82,7 +78,7 @@ test "a clock that's set back takes nothing from a shift, and doesn't keep it fr
   saw_eruption(edit notebook, 150, 150)
   end(edit notebook, 150)
   _ = note(edit notebook, 310, seen_by("Ada", 310))
-  expect watches(notebook) == [(100, 200)] and current(notebook) is none
+  expect hours(notebook) == [(100, 200)] and current(notebook) is none
 }
 
 test "of two open watches, only the later grows" {
@@ -92,7 +88,7 @@ test "of two open watches, only the later grows" {
   begin(edit notebook, 120, "Bo")
   notebook.write(130, 0, first)
   vouch(edit notebook, 140)
-  expect watches(notebook).sorted() == [(100, 100), (120, 140)]
+  expect hours(notebook) == [(100, 100), (120, 140)]
 }
 
 // After an eruption of the steady geyser, the middle three end in or beside its windows.
@@ -135,7 +131,7 @@ test "any day of presses leaves the watches that a plain list would have" (
   presses: List<(Pause, Press)>,
 ) {
   var notebook = if has_window { steady_notebook() } else { Notebook() }
-  var now = Minute(1604), model = watches(notebook), is_open = false
+  var now = Minute(1604), model = hours(notebook), is_open = false
 
   // These windows have left the board, either once they had closed or for a later eruption.
   var gone = List<Window>()
@@ -189,7 +185,7 @@ test "any day of presses leaves the watches that a plain list would have" (
     }
 
     if grows { model[model.size - 1] = (arrived, now) }
-    expect watches(notebook) == model and (current(notebook) is not none) == is_open
+    expect hours(notebook) == model and (current(notebook) is not none) == is_open
   }
 }
 
@@ -226,8 +222,8 @@ test "a correction can move an open watch's start, but not bring back one that w
   corrected = Entry { fact: :watch(Watch { from: 90, to: 100, is_open: true }) }
   vouch(edit notebook, 130)
   revise(edit notebook, 131, 0, shown, corrected)
-  expect watches(notebook) == [(90, 130)] and current(notebook) is not none
+  expect hours(notebook) == [(90, 130)] and current(notebook) is not none
   notebook.write(132, 0, none)
   expect revise(edit notebook, 133, 0, corrected, corrected) fails Refusal.changed_since
-  expect watches(notebook).is_empty()
+  expect hours(notebook).is_empty()
 }

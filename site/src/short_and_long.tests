@@ -1,8 +1,8 @@
-// What the page makes of a day on which a few eruptions were given odd lengths.
+// Where the page puts the line between short and long, when lengths are odd or rounded.
 import test_tabs { BrowserTab, css, wait }
-import ./fixtures { add, open_with, today, yesterday }
+import ./fixtures { open_with, today, yesterday }
 import ./rules/entries { Entry, Minute, Seconds }
-import ./rules/helpers { seen, watched }
+import ./rules/helpers { add, seen, watched }
 import ./rules/notebook { Notebook }
 import ./screen { basis, board, column, headline, notice }
 import ./steps { add_eruption, add_watch, correct, press }

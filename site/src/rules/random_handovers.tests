@@ -2,7 +2,7 @@
 // every way that there is. Each watch is in the name of the volunteer whose phone it was started
 // on.
 import ./entries { Entry, Minute, Watch }
-import ./helpers { seen }
+import ./helpers { picked, seen }
 import ./news { News }
 import ./notebook { Notebook }
 import ./park { Park }
@@ -28,11 +28,6 @@ type Step =
   | open_older(pick: u8, keeps_both: Bool)
 
 type Steps = List<(Volunteer, Step)> where it.size <= 40
-
-fn picked(entries: Map<Int, Entry>, pick: u8) -> (Int, Entry)? {
-  id = try entries.keys().get(Int(pick) % max(entries.size, 1))
-  (id, try entries.get(id))
-}
 
 fn act_on(edit notebook: Notebook, act: Act, who: Volunteer, now: Minute) {
   match act {

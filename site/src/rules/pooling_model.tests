@@ -2,7 +2,7 @@
 // note is its number in the model, which has no names, stamps or lines.
 import ./corrections
 import ./entries { Entry, Eruption, Minute, Seconds }
-import ./helpers { seen, watched }
+import ./helpers { picked, seen, watched }
 import ./notebook { Notebook }
 import ./pool { Plan }
 import ./shift
@@ -41,11 +41,6 @@ fn drawn(times: Times, is_eruption: Bool, note: Str) -> Entry {
   }
 
   Entry { ..entry, note }
-}
-
-fn picked(entries: Map<Int, Entry>, pick: u8) -> (Int, Entry)? {
-  id = try entries.keys().get(Int(pick) % max(entries.size, 1))
-  (id, try entries.get(id))
 }
 
 // Live watches have no note, and aren't in the model.
