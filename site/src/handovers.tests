@@ -1,10 +1,10 @@
 // Ada has the hourly notebook, and hands over to Bo, whose phone has no Beehive to begin with.
 import test_tabs { BrowserTab, css, open_tab }
 import ./fixtures { open_hourly, wait_until }
-import ./screen { board, column_in, desk }
+import ./screen { board, column_in, desk, headline, question }
 import ./steps {
-  add_geyser, backup_of, hand_over, open_file, press, press_in_logbook, start_watching,
-  time_eruption,
+  add_eruption, add_geyser, backup_of, correct, hand_over, open_file, press, press_in_logbook,
+  start_watching, time_eruption,
 }
 
 with test_tabs
@@ -73,6 +73,39 @@ test "if he crosses out her watch, it goes on at her desk from its last press" {
   hand_over(bo, ada)
   expect ada.is_visible("Watched from 9:20 AM to 9:20 AM so far.")
   expect column_in(ada, "Logbook", 2)[..2] == ["Watch", "Crossed out"]
+}
+
+test "if he moves the start of her watch, she's asked, and it stays live on her desk alone" {
+  (ada, bo) = (open_hourly(), open_tab("/", browser: "Bo"))
+  start_watching(ada, "Ada")
+  wait_until(9, 20)
+  press(ada, "Still here")
+  hand_over(ada, bo)
+  bo.click("Beehive")
+  wait_until(9, 25)
+  correct(bo, "Mar 1, 9:02 AM", [("Arrived at", "2027-03-01T09:05")])
+  open_file(ada, backup_of(bo))
+  expect question(ada) == ["Corrects 1 watch"]
+  press(ada, "Pool the notes")
+  expect desk(ada) == ["Ada is on watch", "Watched from 9:05 AM to 9:20 AM so far."]
+  expect desk(bo)[0] == "Nobody is on watch"
+}
+
+test "the question tells an entry that he restored from one that he crossed out" {
+  (ada, bo) = (open_hourly(), open_tab("/", browser: "Bo"))
+  press_in_logbook(ada, "Mar 1, 7:00 AM", "Cross out")
+  hand_over(ada, bo)
+  bo.click("Beehive")
+  wait_until(9, 5)
+  press_in_logbook(bo, "Mar 1, 7:00 AM", "Restore")
+  add_eruption(bo, "2027-03-01T04:00")
+  press_in_logbook(bo, "Mar 1, 4:00 AM", "Cross out")
+  start_watching(ada, "Ada")
+  wait_until(9, 6)
+  open_file(ada, backup_of(bo))
+  expect question(ada) == ["Restores 1 eruption", "Lists as crossed out 1 eruption"]
+  press(ada, "Pool the notes")
+  expect headline(ada) == "9:56 AM – 10:04 AM" and desk(ada)[0] == "Ada is on watch"
 }
 
 test "her crossed-out watch isn't live when he restores it" {

@@ -1,11 +1,11 @@
 import test_tabs { BrowserTab, css, in_row, open_tab, wait }
-import ./fixtures { beehive, open_with, today, yesterday }
+import ./fixtures { beehive, open_hourly, open_with, today, wait_until, yesterday }
 import ./rules/entries { Entry }
 import ./rules/helpers { add, seen, watched }
 import ./rules/notebook { Notebook }
 import ./rules/pool
-import ./screen { column, headline }
-import ./steps { add_eruption, begin_correcting, correct, start_watching }
+import ./screen { board, column, column_in, headline }
+import ./steps { add_eruption, add_watch, begin_correcting, correct, start_watching }
 
 with test_tabs
 
@@ -162,4 +162,15 @@ test "crossing out an eruption crosses out both accounts, and either can be rest
   expect tab.texts(css("del")) == ["Mar 1, 8:31 AM", "Mar 1, 8:30 AM"]
   tab.click(in_row("Mar 1, 8:31 AM", "Restore"))
   expect latest_two(tab) == ["Mar 1, 8:31 AM: Long eruption", "Mar 1, 8:30 AM: Crossed out"]
+}
+
+test "a wait whose time is too rough says so, and isn't learned from" {
+  tab = open_hourly()
+  wait_until(10, 40)
+  add_watch(tab, "2027-03-01T09:02", "2027-03-01T10:40")
+  add_eruption(tab, "2027-03-01T10:00", [
+    ("Give or take", "30 minutes"), ("Minutes it played", "2"),
+  ])
+  expect column_in(tab, "Logbook", 4)[0] == "60 min, too rough to learn from"
+  expect board(tab) == "10:26 AM – 11:34 AM. Learned from 4 watched waits"
 }

@@ -7,10 +7,10 @@ import ./rules/entries { Minute }
 import ./rules/example
 import ./rules/helpers { add, seen, watched }
 import ./rules/notebook { Notebook }
-import ./screen { board, column_in, listed, names }
+import ./screen { board, column_in, headline, listed, names, question }
 import ./steps {
-  add_eruption, add_geyser, backup_of, correct, open_file, pool_into, press, start_watching,
-  time_eruption,
+  add_eruption, add_geyser, backup_of, correct, open_file, pool_into, press, press_in_logbook,
+  start_watching, time_eruption,
 }
 
 with test_tabs
@@ -82,7 +82,7 @@ test "the question shows what would be added, and which accounts are taken for o
   hers = Entry { ..seen(today(8, 2), give_or_take: 5), note: "From the car" }
   (ada, bo) = phones(adas_notes(until: today(8, 10)) + [hers], bos_notes())
   open_file(ada, backup_of(bo))
-  expect ada.texts(css("dialog summary"))
+  expect question(ada)
     == ["Adds 1 eruption and 1 watch", "Takes 1 pair of accounts for one eruption"]
   expect ada.texts(css("dialog .told")) == [
     "Watch from 7:30 AM to 9:02 AM Bo",
@@ -129,7 +129,7 @@ test "corrections travel, the later one wins, and an older backup undoes nothing
   wait_until(9, 20)
   (hers, his) = (backup_of(ada), backup_of(bo))
   open_file(ada, his)
-  expect ada.texts(css("dialog summary")) == ["Crosses out 1 eruption"]
+  expect question(ada) == ["Crosses out 1 eruption"]
   open_file(bo, hers)
   expect bo.texts(css("dialog summary, dialog .told")) == [
     "Corrects 1 eruption",
@@ -192,11 +192,26 @@ test "undoing that correction makes his eruption the other account again" {
   expect bo.is_visible(nothing_new)
 }
 
-test "moving an eruption away from its other account crosses that out" {
+// She has the whole morning, and has pooled his 8:01 as another account of her 8:00.
+fn with_his_account() -> BrowserTab {
   hers = adas_notes(until: today(9, 2)) + [played(8, 0), played(9, 0)]
   (ada, bo) = phones(hers, [played(8, 1)])
   pool_into(ada, backup_of(bo))
   wait_until(9, 5)
+  ada
+}
+
+test "undoing a crossing out brings back the eruption, and not its other account" {
+  ada = with_his_account()
+  press_in_logbook(ada, "Mar 1, 8:00 AM", "Cross out")
+  expect headline(ada) == "9:16 AM – 11:42 AM"
+  ada.click("Undo")
+  expect listed(ada, "Eruption") == ["5:00", "5:58", "7:00", "8:00", "9:00"]
+  expect listed(ada, "Crossed out") == ["8:01"] and headline(ada) == "9:56 AM – 10:04 AM"
+}
+
+test "moving an eruption away from its other account crosses that out" {
+  ada = with_his_account()
   correct(ada, "Mar 1, 8:00 AM", [("Began at", "2027-03-01T08:10")])
   expect listed(ada, "Eruption") == ["5:00", "5:58", "7:00", "8:10", "9:00"]
   expect listed(ada, "Crossed out") == ["8:01"]

@@ -2,8 +2,10 @@ import test_tabs { BrowserTab, css }
 import ./fixtures { beehive, open_hourly, open_with, today, wait_until, yesterday }
 import ./rules/helpers { add, seen, watched }
 import ./rules/notebook { Notebook }
-import ./screen { column, results }
-import ./steps { correct_last_eruption, press, start_watching, time_eruption }
+import ./screen { board, column, results }
+import ./steps {
+  add_eruption, add_watch, correct_last_eruption, press, start_watching, time_eruption,
+}
 
 with test_tabs
 
@@ -97,4 +99,16 @@ test "a saved wait that outlasted two windows is one miss" {
 test "a notebook with no windows says so" {
   tab = open_score(Notebook())
   expect tab.is_visible("No window has been scored yet") and tab.count(css(".chart")) == 0
+}
+
+test "an approximate time at a window's edge is too close to call, and is still learned from" {
+  tab = open_hourly()
+  wait_until(10, 10)
+  add_watch(tab, "2027-03-01T09:02", "2027-03-01T10:10")
+  add_eruption(tab, "2027-03-01T10:03", [("Give or take", "2 minutes"), ("Minutes it played", "2")])
+  tab.click("Score")
+  expect tab.texts(css("tbody tr:last-child td"))[1..]
+    == ["9:56 AM – 10:04 AM", "4", "10:03 AM ± 2 min", "Too close to call"]
+  expect tab.is_visible("No window has been scored yet")
+  expect board(tab) == "10:57 AM – 11:10 AM. Learned from 5 watched waits"
 }

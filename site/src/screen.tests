@@ -20,6 +20,9 @@ pub fn board(tab: BrowserTab) -> Text {
 // Who is on watch, and the sentences under that.
 pub fn desk(tab: BrowserTab) -> List<Text> { tab.texts(css(".shift h2, .shift p")) }
 
+// The heading of each list in the pooling question.
+pub fn question(tab: BrowserTab) -> List<Text> { tab.texts(css("dialog summary")) }
+
 // A column of the table that's showing, counting from 1.
 pub fn column(tab: BrowserTab, number: Int) -> List<Text> {
   tab.texts(css("tbody td:nth-child({number})"))

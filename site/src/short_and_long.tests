@@ -1,8 +1,8 @@
 // Where the page puts the line between short and long, when lengths are odd or rounded.
 import test_tabs { BrowserTab, css, wait }
-import ./fixtures { open_with, today, yesterday }
+import ./fixtures { open_with, today, wait_until, yesterday }
 import ./rules/entries { Entry, Minute, Seconds }
-import ./rules/helpers { add, seen, watched }
+import ./rules/helpers { noted, seen, watched }
 import ./rules/notebook { Notebook }
 import ./screen { basis, board, column, headline, notice }
 import ./steps { add_eruption, add_watch, correct, press }
@@ -25,9 +25,7 @@ fn day_with(slips: [Slip]) -> Notebook {
     }
   }
 
-  var notebook = Notebook()
-  add(edit notebook, today(19, 25), entries)
-  notebook
+  noted(today(19, 25), entries)
 }
 
 // A test starts at 9:00 AM, and this waits until 7:25 PM.
@@ -106,13 +104,26 @@ test "brief eruptions that were noted to five seconds are all one kind" {
     entries.push(seen(today(0, 90 * number), length: Seconds(230 + 5 * number)))
   }
 
-  var notebook = Notebook()
-  add(edit notebook, today(9, 0), entries)
-  tab = open_with(notebook, "/?section=waits")
+  tab = open_with(noted(today(9, 0), entries), "/?section=waits")
   wait(5m)
   add_eruption(tab, "2027-03-01T09:00", [("Minutes it played", "4")])
   expect tab.is_visible("After a short one, under 2:05") and headline(tab) == "10:28 AM – 10:32 AM"
   correct(tab, "Mar 1, 9:00 AM", [("Minutes it played", "0"), ("And seconds", "20")])
   expect headline(tab) == "9:28 AM – 9:32 AM"
   expect basis(tab)[0] == "Last seen at 9:00 AM, a short one, lasting 0:20"
+}
+
+test "a kind with too few waits has no window, though the other has enough" {
+  short = [3, 4, 5].map(hour => seen(today(hour, 0), length: 120))
+  long = [today(6, 0), today(7, 25), today(8, 55)].map(start => seen(start, length: 240))
+  tab = open_with(noted(today(9, 2), [watched(today(3, 0), today(9, 2))] + short + long))
+  wait_until(9, 2)
+  expect notice(tab) == [
+    "Still learning",
+    "It needs 1 more wait after a long eruption, watched from start to finish, before it can post a window.",
+  ]
+
+  tab.click("Waits")
+  expect tab.texts(css(".lesson.kind-long > *"))
+    == ["After a long one, 3:00 or more", "Needs 1 more watched wait"]
 }

@@ -262,6 +262,16 @@ test "close kinds that are timed to the half minute have a line if they show two
   expect cut_for(piles_from(60, [7, 18, 15, 6])) is none
 }
 
+test "with just one pair of neighboring piles, peaks at 2:30 and 3:30 have no line" {
+  expect cut_for(piles_from(60, [14, 0, 14, 5])) == 90
+  expect cut_for(piles_from(150, [14, 0, 14, 5])) is none
+}
+
+test "two kinds that are noted to fifteen seconds have their line in the gap between them" {
+  short = times(8, 15) + times(14, 30) + times(6, 45)
+  expect cut_for(short + times(3, 225) + times(5, 240) + times(3, 255)) == 135
+}
+
 type Height = Int where 5 <= it <= 20
 type Scale = Int where 1 <= it <= 10
 type HalfMinutes = Int where 2 <= it <= 5
