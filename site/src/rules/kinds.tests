@@ -267,6 +267,12 @@ test "with just one pair of neighboring piles, peaks at 2:30 and 3:30 have no li
   expect cut_for(piles_from(150, [14, 0, 14, 5])) is none
 }
 
+// The test of two peaks, below, draws such a notebook about twice in a million.
+test "with just one pair of neighboring piles, late presses can take the line from two peaks" {
+  peaks = piles_from(120, [10, 0, 0, 10, 4])
+  expect cut_for(peaks) == 165 and cut_for(peaks + [600, 660, 720]) == 420
+}
+
 test "two kinds that are noted to fifteen seconds have their line in the gap between them" {
   short = times(8, 15) + times(14, 30) + times(6, 45)
   expect cut_for(short + times(3, 225) + times(5, 240) + times(3, 255)) == 135
@@ -288,9 +294,11 @@ test "two peaks have a line between them, whatever lies beside them or far beyon
   dip = List.filled_by(1 + rng.below(2), _ => rng.below(3 * lower / 4 + 1))
   piles = [rng.below(lower / 2), short] + dip + [long, rng.below(lower / 2)]
 
-  // One pair of neighboring piles doesn't show that the lengths were rounded.
+  // One pair of neighboring piles doesn't show rounding. From 2:30 on, the peaks are too close to
+  // be sure of a line without that, which is a limit in README.md.
   pairs = List.filled_by(piles.size - 1, at => (piles[at], piles[at + 1]))
-  if pairs.count(((one, next)) => min(one, next) > 0 and one + next >= 3) == 1 { return }
+  has_one_pair = pairs.count(((one, next)) => min(one, next) > 0 and one + next >= 3) == 1
+  if has_one_pair and 30 * shorter >= 150 { return }
   strays = List.filled_by(rng.below(5), _ => Seconds(600 + rng.below(120)))
   cut = cut_for(piles_from(30 * shorter - 30, piles) + strays) else 0
   expect 30 * shorter < cut <= 30 * (shorter + dip.size + 1)
