@@ -167,3 +167,17 @@ test "two copies of a notebook that was saved before there was pooling can be po
   expect after.lines.size == before.lines.size + 2
   expect after.entries().values() == before.entries().values() + [seen(now - 100), seen(now - 50)]
 }
+
+// The program wrote these before its rules were tidied. Ada's has a live watch, and every kind of
+// line that pooling writes.
+const adas_backup: Str = embed "../golden/adas_backup.json"
+const bos_backup: Str = embed "../golden/bos_backup.json"
+const adas_after_pooling: Str = embed "../golden/adas_after_pooling.json"
+
+test "notebooks that were pooled before are saved in the same form, and pool to the same lines" {
+  var ada = json.decode<Park>(adas_backup)
+  expect ada.backup() == adas_backup.replace("\n", "")
+  namesakes = ada.take_in(json.decode<Park>(bos_backup)).namesakes
+  ada.pool(namesakes[0], 170)
+  expect ada.backup() == adas_after_pooling.replace("\n", "")
+}
