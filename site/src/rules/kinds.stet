@@ -1,20 +1,16 @@
 // Sorts eruptions into short and long ones. Nothing is assumed about a geyser: the line between the
 // two comes from its own lengths, and there's no line unless two clear groups stand out among them.
+import ./bunches { are_clear_groups, fringe, is_noticeable, longest, middle, smallest_group }
 import ./entries { Eruption }
 
 // An eruption is unsorted if nobody timed it, or if its geyser has only one kind.
 pub type Kind = short | long | unsorted
-
-const smallest_group = 3
 
 const half_minute = 30
 const finest_step = 5
 
 // Fewer eruptions than this can stand above their neighbors by chance.
 const smallest_peak = 5
-
-// It takes about this many lengths to show how wide a bunch really is.
-const sure_of_width = 30
 
 // Lengths are often rounded to this many seconds. Whole minutes aren't here, since spreading those
 // out again runs real kinds together. Of steps that show as many signs, the first is taken.
@@ -195,10 +191,10 @@ fn signs_of_rounding(piles: Map<Int, Int>, step: Int) -> Int {
 
 // The cut goes between the two bunches that hold the most eruptions, and a tie goes to the shorter.
 fn cut_among(lengths: [Int]) -> Int? {
-  bunches = find_bunches(lengths)
+  found = bunches.find(lengths)
   var fullest = List<Int>()
-  for bunch in bunches.sorted_by(bunch => -bunch.size) {
-    if not fullest.is_empty() and cut_between(fullest, bunch, lengths, bunches) is some(cut) {
+  for bunch in found.sorted_by(bunch => -bunch.size) {
+    if not fullest.is_empty() and cut_between(fullest, bunch, lengths, found) is some(cut) {
       return cut
     }
 
@@ -207,7 +203,7 @@ fn cut_among(lengths: [Int]) -> Int? {
   }
 
   // A few lengths can be too loose to make a bunch, and still be clearly apart from the rest.
-  cut_between_clear_groups(lengths, bunches, _ => true)
+  cut_between_clear_groups(lengths, found, _ => true)
 }
 
 // The lengths beyond the two bunches are left out, so they have no say in the cut.
@@ -247,7 +243,7 @@ fn cut_between_clear_groups(
   // beside it.
   bunch = bunches.first_where(each => each[0] < cut <= longest(each)) else return cut
   (short, short_in_bunch) = (lengths.count(each => each < cut), bunch.count(each => each < cut))
-  if 4 * short_in_bunch > short and 4 * (bunch.size - short_in_bunch) > lengths.size - short {
+  if short_in_bunch > fringe(short) and bunch.size - short_in_bunch > fringe(lengths.size - short) {
     return cut
   }
 
@@ -303,73 +299,3 @@ fn cut_at_biggest_jump(lengths: [Int], may_cut: fn([Int], [Int]) -> Bool) -> Int
 }
 
 spec fn jump_at(at: Int, lengths: [Int]) -> Int { lengths[at] - lengths[at - 1] }
-
-// Gathers sorted lengths into bunches, from the shortest to the longest, and leaves out strays.
-// Each pass joins neighbors from twice as far apart, so that a bunch is whole before it's compared
-// with the next.
-fn find_bunches(lengths: [Int]) -> List<List<Int>> {
-  if lengths.is_empty() { return [] }
-  typical = middle(lengths)
-  var groups = lengths.chunks_by(length => length).map(same => same.list()), reach = 1
-  while reach <= longest(lengths) {
-    var joined = List<List<Int>>()
-    for next in take groups {
-      var group = next
-      while joined.last() is some(before)
-          and middle(group) - middle(before) <= reach
-          and belong_together(before, group, typical) {
-        group = joined.remove(joined.size - 1) + group
-      }
-
-      joined.push(group)
-    }
-
-    groups = joined
-    reach *= 2
-  }
-
-  groups.filter(group => group.size >= smallest_group and not is_scattered(group, typical))
-}
-
-// Whether two neighboring groups are parts of one bunch.
-fn belong_together(short: [Int], long: [Int], typical: Int) -> Bool {
-  distance = middle(long) - middle(short)
-  (bigger, smaller) = if short.size >= long.size { (short, long) } else { (long, short) }
-
-  // Twice as long is another bunch, or else a wide spread of strays would swallow a real one.
-  if distance >= middle(short) { return false }
-  if distance <= 3 * width(bigger) or 7 * distance < middle(long) { return true }
-
-  // Small groups can look narrow by chance, so they also need a gap between them.
-  if bigger.size < sure_of_width and 12 * (long[0] - longest(short)) < long[0] { return true }
-
-  // A length or two show no width at all, so they get more room.
-  smaller.size < smallest_group and distance < min(typical / 4, middle(short) / 2)
-}
-
-// Late presses can trail out beyond the typical length, in a group that's wide for its own length
-// and isn't clear of the typical one. That's no bunch, however many it holds.
-fn is_scattered(group: [Int], typical: Int) -> Bool {
-  group[0] > typical
-    and 4 * width(group) >= middle(group)
-    and 3 * width(group) > middle(group) - typical
-}
-
-// The groups have to be much further apart than either is wide, and by enough for a watcher to
-// notice. Going by the middle of each means that a mistyped length hardly counts.
-fn are_clear_groups(short: [Int], long: [Int]) -> Bool {
-  distance = middle(long) - middle(short)
-  distance >= 3 * max(width(short), width(long)) and is_noticeable(distance, middle(long))
-}
-
-fn is_noticeable(difference: Int, long: Int) -> Bool { 4 * difference >= long }
-
-fn middle(sorted: [Int]) -> Int { sorted[sorted.size / 2] }
-
-fn longest(sorted: [Int]) -> Int { sorted[sorted.size - 1] }
-
-// The distance across the middle half of a group.
-fn width(sorted: [Int]) -> Int {
-  quarter = sorted.size / 4
-  sorted[sorted.size - 1 - quarter] - sorted[quarter]
-}
