@@ -1,20 +1,12 @@
 // Sorts eruptions into short and long ones. Nothing is assumed about a geyser: the line between the
 // two comes from its own lengths, and there's no line unless two clear groups stand out among them.
-import ./bunches { are_clear_groups, fringe, is_noticeable, longest, middle, smallest_group }
+import ./bunches { are_clear_groups, fringe, longest, middle, smallest_group }
 import ./entries { Eruption }
+import ./peaks
+import ./rounding { Rounding }
 
 // An eruption is unsorted if nobody timed it, or if its geyser has only one kind.
 pub type Kind = short | long | unsorted
-
-const half_minute = 30
-const finest_step = 5
-
-// Fewer eruptions than this can stand above their neighbors by chance.
-const smallest_peak = 5
-
-// Lengths are often rounded to this many seconds. Whole minutes aren't here, since spreading those
-// out again runs real kinds together. Of steps that show as many signs, the first is taken.
-const rounding_steps: List<Int> = [10, 15, half_minute, finest_step]
 
 // `cut` is the length in seconds from which an eruption is long.
 pub fn kind_of(eruption: Eruption, cut: Int?) -> Kind {
@@ -94,99 +86,11 @@ pub proof fn only_lengths_count(these: [Eruption], those: [Eruption]) {
 }
 
 // A length that parts the two kinds, allowing for the way that the lengths were rounded.
-fn rough_cut(lengths: [Int]) -> Int? {
-  runs = lengths.chunks_by(length => length).map(run => run.list())
-  (step, piles) = rounding_steps
-      .map(each => (each, find_piles(runs, each, lengths)))
-      .max_by(((each, found)) => signs_of_rounding(found, each))
-    else panic("there are steps")
-  if signs_of_rounding(piles, step) == 0 { return cut_among(lengths) }
-  cut = cut_among(unrounded(runs, step, piles))
-  if step != half_minute { return cut }
-
-  // Two close kinds run together once they're spread out, and then any cut sets only strays apart.
-  // So a second peak wins if it has more eruptions than that.
-  below = lengths.count(length => length < (cut else 0))
-  set_apart = min(below, lengths.size - below)
-  cut_between_peaks(lengths, max(set_apart + 1, smallest_peak)) else cut
-}
-
-// Piles the lengths up by the half minute, and looks for a second peak of at least `fewest` that a
-// dip parts from the tallest pile. The dip's own eruptions go with the tallest.
-fn cut_between_peaks(lengths: [Int], fewest: Int) -> Int? {
-  var piles = List.filled(nearest_half_minute(longest(lengths)) + 1, 0)
-  for length in lengths { piles[nearest_half_minute(length)] += 1 }
-  by_height = List.filled_by(piles.size, at => at).sorted_by(at => -piles[at])
-  tallest = by_height[0]
-  for peak in by_height[1..] {
-    // A bump in the tail of one kind is no peak.
-    if piles[peak] < fewest or 4 * piles[peak] < piles[tallest] { break }
-    (short, long) = (min(tallest, peak), max(tallest, peak))
-    dip = List.filled_by(long - short - 1, at => short + 1 + at).min_by(at => piles[at])
-      else continue
-    if 4 * piles[dip] <= 3 * piles[peak] and is_noticeable(long - short, long) {
-      return half_minute * dip + if peak < tallest { -half_minute / 2 } else { half_minute / 2 }
-    }
-  }
-
-  none
-}
-
-fn nearest_half_minute(length: Int) -> Int { (length + half_minute / 2) / half_minute }
-
-// Rounding piles lengths up, a step apart. Each pile would pass for a tight bunch, and every jump
-// would be the same. So this spreads the piles out again, and the biggest jump is then where the
-// fewest eruptions are.
-fn unrounded(runs: [List<Int>], step: Int, piles: Map<Int, Int>) -> List<Int> {
-  spread = runs.flat_map(run => {
-    room = if piles.has(run[0]) { step } else { 0 }
-    List.filled_by(run.size, index => run[0] + offset_in_pile(index, run.size, room))
-  })
-
-  spread.sorted()
-}
-
-// Dividing toward zero leaves a double share at the pile's own length. Over just five seconds that
-// would still pass for a tight bunch, so there each second gets the same.
-fn offset_in_pile(index: Int, count: Int, room: Int) -> Int {
-  if room == finest_step { return (2 * index + 1) * room / (2 * count) - room / 2 }
-  (index - count / 2) * room / count
-}
-
-// How many eruptions there are of each length that's a multiple of `step`, and has at least six
-// times its share of those that would round to it. No length can at the finest step, where three
-// times will do. Each run holds all those of one length.
-fn find_piles(runs: [List<Int>], step: Int, lengths: [Int]) -> Map<Int, Int> {
-  var piles = Map<Int, Int>()
-  for run in runs {
-    if run[0] % step != 0 { continue }
-
-    // A tight bunch that was timed to the second has plenty of lengths just beside this one too.
-    beside = count_from(run[0] - 1, 3, lengths) - run.size
-    if beside >= max(run.size, smallest_group) { continue }
-    nearby = count_from(run[0] - step / 2, step, lengths)
-    shares = if step == finest_step { 3 } else { 6 }
-    if step * run.size >= shares * nearby { piles[run[0]] = run.size }
-  }
-
-  piles
-}
-
-fn count_from(lowest: Int, seconds: Int, lengths: [Int]) -> Int {
-  lengths.partition_point(length => length < lowest + seconds)
-    - lengths.partition_point(length => length < lowest)
-}
-
-// How many eruptions have a match in the pile that's one step longer. It takes two such pairs of
-// piles to show rounding, since one may well be two kinds. A pair of lone strays shows nothing.
-fn signs_of_rounding(piles: Map<Int, Int>, step: Int) -> Int {
-  var matches = List<Int>()
-  for length, count in piles {
-    next = piles.get(length + step) else continue
-    if count + next >= smallest_group { matches.push(min(count, next)) }
-  }
-
-  if matches.size < 2 { 0 } else { matches.sum() }
+fn rough_cut(noted: [Int]) -> Int? {
+  rounding = Rounding.shown_by(noted) else return cut_among(noted)
+  cut = cut_among(rounding.undo(noted))
+  if not rounding.step.blurs_peaks { return cut }
+  peaks.better_cut(noted, rounding.step.seconds, cut) else cut
 }
 
 // The cut goes between the two bunches that hold the most eruptions, and a tie goes to the shorter.

@@ -212,18 +212,18 @@ fn play(habit: Habit, edit rng: random.Rng) -> Seconds {
 }
 
 // A volunteer rounds this share of the lengths to the nearest `step` seconds.
-data Rounding { step: Int, share: F64 = 1.0 }
+data Rounder { step: Int, share: F64 = 1.0 }
 
-const roundings: List<Rounding> = [
-  Rounding { step: 30 },
-  Rounding { step: 30, share: 0.6 },
-  Rounding { step: 15 },
-  Rounding { step: 10 },
-  Rounding { step: 5 },
+const rounders: List<Rounder> = [
+  Rounder { step: 30 },
+  Rounder { step: 30, share: 0.6 },
+  Rounder { step: 15 },
+  Rounder { step: 10 },
+  Rounder { step: 5 },
 ]
 
-fn as_noted(length: Seconds, rounding: Rounding, edit rng: random.Rng) -> Seconds {
-  step = if rng.chance(rounding.share) { rounding.step } else { 1 }
+fn as_noted(length: Seconds, rounder: Rounder, edit rng: random.Rng) -> Seconds {
+  step = if rng.chance(rounder.share) { rounder.step } else { 1 }
   Seconds(max((length + step / 2) / step * step, step))
 }
 
@@ -304,17 +304,6 @@ test "two peaks have a line between them, whatever lies beside them or far beyon
   expect 30 * shorter < cut <= 30 * (shorter + dip.size + 1)
 }
 
-test "piles that rise to one peak and fall again never show a second" (
-  rising: List<Height>,
-  falling: List<Height>,
-  top: Height,
-  first: HalfMinutes,
-) {
-  piles = (rising + [top]).sorted() + falling.sorted().reversed()
-  lengths = piles_from(30 * first, piles.map(height => Int(height))).map(length => Int(length))
-  expect cut_between_peaks(lengths, 1) is none
-}
-
 test "a second peak needs five eruptions, a quarter of the first, and a dip to three quarters" {
   (with_line, without): (List<Int>, List<Int>) = each(
     ([18, 9, 12, 6], [18, 10, 12, 6]),
@@ -348,7 +337,7 @@ test "a season that's rounded, in whole or in part, is sorted as it was played" 
     (Habit { usual: 100.0, spread: 12.0 }, Habit { usual: 200.0, spread: 15.0 }, 0.5),
     (Habit { usual: 45.0, spread: 10.0 }, Habit { usual: 180.0, spread: 20.0 }, 0.3),
   )
-  rounding = each(roundings + [Rounding { step: 30, share: 0.25 }])
+  rounder = each(rounders + [Rounder { step: 30, share: 0.25 }])
   share_late = each(0.0, 0.02)
   var rng = random.new(each(0..5))
   var shorts = List<Seconds>(), longs = List<Seconds>(), strays = List<Seconds>()
@@ -356,10 +345,10 @@ test "a season that's rounded, in whole or in part, is sorted as it was played" 
     is_long = rng.chance(share_long)
     length = play(if is_long { long } else { short }, edit rng)
     if rng.chance(share_late) {
-      strays.push(as_noted(Seconds(length + 240 + rng.below(361)), rounding, edit rng))
+      strays.push(as_noted(Seconds(length + 240 + rng.below(361)), rounder, edit rng))
     } else {
       edit lengths = if is_long { longs } else { shorts }
-      lengths.push(as_noted(length, rounding, edit rng))
+      lengths.push(as_noted(length, rounder, edit rng))
     }
   }
 
@@ -376,12 +365,12 @@ test "where most eruptions are brief, the line is hardly ever misplaced, at five
     Habit { usual: 20.0, spread: 4.0 },
     Habit { usual: 30.0, spread: 5.0 },
   )
-  rounding = Rounding { step: each(1, 5) }
+  rounder = Rounder { step: each(1, 5) }
   var rng = random.new(0), misplaced = 0
   for _ in 0..200 {
     lengths = List.filled_by(50, index => {
       habit = if index < 42 { brief } else { Habit { usual: 240.0, spread: 15.0 } }
-      as_noted(play(habit, edit rng), rounding, edit rng)
+      as_noted(play(habit, edit rng), rounder, edit rng)
     })
 
     if cut_for(lengths) != halfway(lengths[..42], lengths[42..]) { misplaced += 1 }
@@ -397,9 +386,9 @@ test "a season of one kind has no cut, though it's rounded" {
     Habit { usual: 135.0, spread: 20.0 },
     Habit { usual: 240.0, spread: 30.0 },
   )
-  rounding = each(roundings)
+  rounder = each(rounders)
   var rng = random.new(each(0..5))
-  expect cut_for(List.filled_by(700, _ => as_noted(play(habit, edit rng), rounding, edit rng)))
+  expect cut_for(List.filled_by(700, _ => as_noted(play(habit, edit rng), rounder, edit rng)))
     is none
 }
 
