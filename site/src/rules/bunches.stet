@@ -90,6 +90,10 @@ pub fn middle(group: [Int]) -> Int { group[group.size / 2] }
 
 pub fn longest(group: [Int]) -> Int { group[group.size - 1] }
 
+pub fn count_under(limit: Int, lengths: [Int]) -> Int {
+  lengths.partition_point(length => length < limit)
+}
+
 // How many of a group's lengths its width leaves out at each end, which is a quarter of them.
 pub fn fringe(size: Int) -> Int { size / 4 }
 

@@ -1,6 +1,6 @@
 // Two close kinds run together once widely rounded lengths are spread out. They can still show as
 // two peaks among the lengths as they were noted. Every list of lengths here is sorted.
-import ./bunches { is_noticeable, longest }
+import ./bunches { count_under, is_noticeable, longest }
 
 // Fewer eruptions than this can stand above their neighbors by chance.
 const smallest_peak = 5
@@ -16,7 +16,7 @@ const highest_dip = 75
 // ran together, that sets only strays apart, so a second peak wins if it has more eruptions than
 // those.
 pub fn better_cut(lengths: [Int], step: Int, cut: Int?) -> Int? {
-  below = lengths.count(length => length < (cut else 0))
+  below = count_under(cut else 0, lengths)
   set_apart = min(below, lengths.size - below)
   cut_at_dip(lengths, step, max(set_apart + 1, smallest_peak))
 }

@@ -1,7 +1,7 @@
 // Volunteers often round their lengths, which piles them up a step apart. Each pile would pass for
 // a tight bunch, and every jump would be the same. This finds the piles, and spreads them out
 // again. Every list of lengths here is sorted.
-import ./bunches { smallest_group }
+import ./bunches { count_under, smallest_group }
 
 // How a pile is spread over its step. A heaped one keeps a double share at its own length.
 pub type Spread = even | heaped
@@ -82,6 +82,5 @@ fn find_piles(lengths: [Int], step: Step) -> Map<Int, Int> {
 }
 
 fn count_from(lowest: Int, seconds: Int, lengths: [Int]) -> Int {
-  lengths.partition_point(length => length < lowest + seconds)
-    - lengths.partition_point(length => length < lowest)
+  count_under(lowest + seconds, lengths) - count_under(lowest, lengths)
 }
