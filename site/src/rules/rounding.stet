@@ -25,8 +25,9 @@ pub type Rounding { pub readonly step: Step, piles: Map<Int, Int> }
 // The rounding that the lengths show most signs of, if any. A tie goes to the step that asks more
 // of a pile, and then to the finer.
 pub fn Rounding.shown_by(lengths: [Int]) -> Rounding? {
+  runs = lengths.chunks_by(length => length)
   Step.all
-    .map(step => Rounding { step, piles: find_piles(lengths, step) })
+    .map(step => Rounding { step, piles: find_piles(runs, step, lengths) })
     .filter(rounding => rounding.signs() > 0)
     .max_by(rounding => (rounding.signs(), rounding.step.shares, -rounding.step.seconds))
 }
@@ -34,10 +35,10 @@ pub fn Rounding.shown_by(lengths: [Int]) -> Rounding? {
 // The lengths with each pile spread out, so that the biggest jump is where the fewest are.
 pub fn Rounding.undo(self, lengths: [Int]) -> List<Int> {
   var spread = List<Int>()
-  for same in lengths.chunks_by(length => length) {
-    is_pile = @piles.has(same[0])
-    for index, length in same {
-      spread.push(if is_pile { length + @step.offset(index, same.size) } else { length })
+  for run in lengths.chunks_by(length => length) {
+    is_pile = @piles.has(run[0])
+    for index, length in run {
+      spread.push(if is_pile { length + @step.offset(index, run.size) } else { length })
     }
   }
 
@@ -65,10 +66,11 @@ fn Rounding.signs(self) -> Int {
   if matches.size < 2 { 0 } else { matches.sum() }
 }
 
-fn find_piles(lengths: [Int], step: Step) -> Map<Int, Int> {
+// Each run holds all the lengths that are the same.
+fn find_piles(runs: [[Int]], step: Step, lengths: [Int]) -> Map<Int, Int> {
   var piles = Map<Int, Int>()
-  for same in lengths.chunks_by(length => length) {
-    (length, count) = (same[0], same.size)
+  for run in runs {
+    (length, count) = (run[0], run.size)
     if length % step.seconds != 0 { continue }
 
     // A tight bunch that was timed to the second has plenty of lengths just beside this one too.
