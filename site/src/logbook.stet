@@ -7,7 +7,7 @@ import ./forms { EruptionForm, Original, WatchForm }
 import ./notices
 import ./rules/entries { Entry, Eruption }
 import ./rules/missed { ReadGap }
-import ./rules/notebook { Notebook }
+import ./rules/notebook { Notebook, Status }
 import ./rules/park { Geyser }
 import ./rules/study { Study }
 import ./saved
@@ -24,8 +24,6 @@ data Row {
   note: Text,
   status: Status = :stands,
 }
-
-type Status = stands | other_account | crossed_out
 
 Row is fields.Fields
 

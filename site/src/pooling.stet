@@ -32,7 +32,7 @@ pub view PoolingQuestions() {
 
 view Question(ours: Geyser, namesake: Namesake, on.close) {
   live plan = Plan.of(ours.notebook, namesake.theirs.notebook)
-  live news = News.of(@plan.changes)
+  live news = News.of(@plan)
   live is_too_soon = @plan.until > clock.now
   live title = "Pool the notes on {ours.name}?"
 

@@ -24,7 +24,7 @@ pub fn undo(edit notebook: Notebook, now: Minute, id: Int, shown: Entry?, entry:
 // turned out to be of another eruption. Pooling with an empty notebook then lets them stand now.
 fn settle_accounts(edit notebook: Notebook, now: Minute, is_another: fn(Eruption) -> Bool) {
   while not notebook.other_accounts().is_empty() {
-    loose = Plan.of(notebook, Notebook()).changes.filter(change => change.stands())
+    loose = Plan.of(notebook, Notebook()).changes.filter(change => change.version.status == :stands)
     if loose.is_empty() { return }
     same = loose.first_where(change => change.version.entry.eruption().map(is_another) != true)
     id = same?.was?.id

@@ -1,6 +1,7 @@
 // What pooling would add and change, as a volunteer would see it in the logbook.
 import ./entries { Entry }
-import ./pool { Change }
+import ./pool { Plan }
+import ./versions { Version }
 
 pub data Correction { before: Entry, after: Entry }
 
@@ -21,43 +22,33 @@ pub data News {
 // There can be changes and no news, as when both sides have made the same correction.
 pub fn News.is_empty(self) -> Bool { self == News {} }
 
-pub fn News.of(changes: [Change]) -> News {
+pub fn News.of(plan: Plan) -> News {
   // An account that takes the place of one of ours isn't one more eruption.
   replacements = Set.of(
-    changes
-      .filter(change => change.was?.standing is not none)
-      .filter_map(change => change.gives_way_to?.stamp.name)
+    plan.changes
+      .filter(change => change.was?.version.status == :stands)
+      .filter_map(change => plan.stand_ins.get(change.version.stamp.name)?.stamp.name)
   )
   var news = News {}
-  for change in changes.sorted_by(change => -change.version.entry.over_at()) {
-    (entry, was) = (change.version.entry, change.was)
-    if is_alike(change) { continue }
-    if change.gives_way_to is some(standing) {
-      news.pairs.push(Pair { standing: standing.entry, other: entry })
-    } else if change.version.is_crossed_out {
-      if was is some(held) and not held.version.is_crossed_out {
-        news.crossed_out.push(held.version.entry)
-      } else {
-        news.already_crossed_out.push(entry)
+  for change in plan.changes.sorted_by(change => -change.version.entry.over_at()) {
+    Version { stamp, entry, status } = change.version
+    was = change.was?.version
+
+    // All that differs is when it was last changed.
+    if was?.entry == entry and was?.status == status { continue }
+    match (status, was) {
+      (:stands, none) => if not replacements.has(stamp.name) { news.added.push(entry) }
+      (:stands, some(ours)) if ours.status == :stands =>
+        news.corrected.push(Correction { before: ours.entry, after: entry })
+      (:stands, some(_)) => news.restored.push(entry)
+      (:other_account, _) => {
+        standing = plan.stand_ins.get(stamp.name) else panic("another account stands for it")
+        news.pairs.push(Pair { standing: standing.entry, other: entry })
       }
-    } else if was is some(held) {
-      if held.standing is none {
-        news.restored.push(entry)
-      } else {
-        news.corrected.push(Correction { before: held.version.entry, after: entry })
-      }
-    } else if not replacements.has(change.version.stamp.name) {
-      news.added.push(entry)
+      (:crossed_out, some(ours)) if ours.status != :crossed_out => news.crossed_out.push(ours.entry)
+      (:crossed_out, _) => news.already_crossed_out.push(entry)
     }
   }
 
   news
-}
-
-// All that differs is when it was last changed.
-fn is_alike(change: Change) -> Bool {
-  held = change.was else return false
-  held.version.entry == change.version.entry
-    and held.version.is_crossed_out == change.version.is_crossed_out
-    and (held.standing is not none) == change.stands()
 }

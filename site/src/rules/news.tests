@@ -1,8 +1,7 @@
 import ./helpers { seen, steady_day, steady_notebook, watched }
 import ./notebook { Notebook }
-import ./pool { Plan }
 
-fn news(ours: Notebook, theirs: Notebook) -> News { News.of(Plan.of(ours, theirs).changes) }
+fn news(ours: Notebook, theirs: Notebook) -> News { News.of(Plan.of(ours, theirs)) }
 
 test "each kind of change is told apart" {
   var ours = steady_notebook(), theirs = steady_notebook()

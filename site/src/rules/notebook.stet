@@ -5,11 +5,15 @@ import json { Json }
 import ./entries { Entry, Eruption, Evidence, Minute }
 import ./forecast { Forecast }
 import ./spans
-import ./versions { Stamp }
+import ./versions { Stamp, Version }
 
 pub data Post { posted_at: Minute, forecast: Forecast }
 
-// A line says what the entry with this id now is, or with none, that it's crossed out.
+// Only an entry that stands counts. An other account is one that pooling has set aside, because a
+// better account of the same eruption stands.
+pub type Status = stands | other_account | crossed_out
+
+// A line says what the entry with this id now is, or with none, that it doesn't stand.
 pub data Line { written_at: Minute, id: Int, entry: Entry?, board: Post?, pooled: Pooled? = none }
 
 fn Line.as_hours(self) -> Line {
@@ -18,16 +22,47 @@ fn Line.as_hours(self) -> Line {
   Line { ..self, entry: @entry.map(entry => entry.as_hours()) }
 }
 
-// What pooling adds to the lines that it writes. An entry that doesn't stand is kept here, and its
-// line has none.
+// What pooling adds to the lines that it writes, in the form that's saved. An entry that doesn't
+// stand is kept here, and its line has none. The three methods below read it back.
 pub type Pooled =
   | stands(Stamp)
   | other_account(Stamp, Entry)
   | crossed_out(Stamp, Entry)
   | carried_on  // Our live watch goes on as a new entry, since its hours were changed elsewhere.
 
+pub fn Line.status(self) -> Status {
+  if @entry is not none { return :stands }
+  if @pooled is some(:other_account(_, _)) { :other_account } else { :crossed_out }
+}
+
+// The entry as this line has it, whatever its status. A volunteer's crossing out doesn't repeat it.
+pub fn Line.wording(self) -> Entry? {
+  if @entry is none and @pooled is some(:other_account(_, entry) | :crossed_out(_, entry)) {
+    return entry
+  }
+
+  @entry
+}
+
+// The stamp that the entry came with, if pooling wrote this line.
+pub fn Line.stamp(self) -> Stamp? {
+  match @pooled {
+    some(:stands(stamp) | :other_account(stamp, _) | :crossed_out(stamp, _)) => stamp
+    else => none
+  }
+}
+
 // A line that pooling will write. It has no id if its entry needs a new one.
 pub data Draft { id: Int?, entry: Entry?, pooled: Pooled }
+
+pub fn Draft.of(id: Int?, version: Version) -> Draft {
+  Version { stamp, entry, status } = version
+  match status {
+    :stands => Draft { id, entry, pooled: :stands(stamp) }
+    :other_account => Draft { id, entry: none, pooled: :other_account(stamp, entry) }
+    :crossed_out => Draft { id, entry: none, pooled: :crossed_out(stamp, entry) }
+  }
+}
 
 pub type Refusal =
   | not_yet
@@ -65,7 +100,7 @@ pub spec fn entry_in(lines: [Line], id: Int) -> Entry? {
   if last.id == id { last.entry } else { entry_in(lines[..lines.size - 1], id) }
 }
 
-// The entries that aren't crossed out, each as it was last corrected.
+// The entries that stand, each as it was last corrected.
 pub fn Notebook.entries(self) -> Map<Int, Entry> {
   claim identical(result, standing(@lines))
   claim every id: Int { result.get(id) == @entry(id) }
@@ -83,11 +118,10 @@ pub fn Notebook.entries(self) -> Map<Int, Entry> {
   entries
 }
 
-// The accounts that pooling has set aside, because another of the same eruption stands.
 pub fn Notebook.other_accounts(self) -> Map<Int, Entry> {
   var others = Map<Int, Entry>()
   for line in @lines {
-    if line.pooled is some(:other_account(_, entry)) {
+    if line.status() == :other_account and line.wording() is some(entry) {
       others[line.id] = entry
     } else {
       _ = others.swap_remove(line.id)
@@ -103,11 +137,7 @@ pub fn Notebook.crossed_out(self) -> Map<Int, Entry> {
   var gone = Map<Int, Entry>()
   for line in @lines {
     if kept.has(line.id) or others.has(line.id) { continue }
-    if line.entry is some(entry) {
-      gone[line.id] = entry
-    } else if line.pooled is some(:other_account(_, entry) | :crossed_out(_, entry)) {
-      gone[line.id] = entry
-    }
+    if line.wording() is some(entry) { gone[line.id] = entry }
   }
 
   gone

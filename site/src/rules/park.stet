@@ -136,7 +136,7 @@ pub fn Park.pool_if_no_news(edit self, namesake: Namesake, now: Minute) -> Bool 
 
   ours = @find(namesake.id) else return true
   plan = Plan.of(ours.notebook, namesake.theirs.notebook)
-  if not News.of(plan.changes).is_empty() { return false }
+  if not News.of(plan).is_empty() { return false }
   if not plan.changes.is_empty() and plan.until <= now {
     @pool(namesake, now) catch _ { panic("their notes don't run past now") }
   }

@@ -10,16 +10,18 @@ import ./versions { Version }
 // Their notes run past our clock, as far as this minute.
 pub data NotYet { until: Int }
 
-// An entry as our notebook has it. `standing` is none if it's crossed out, or another account.
-pub data Held { id: Int, version: Version, standing: Entry? }
+// An entry as our notebook has it.
+pub data Held { id: Int, version: Version }
 
-// What pooling does to one entry. `gives_way_to` is the account that stands in its place.
-pub data Change { was: Held?, version: Version, gives_way_to: Version? }
+// What pooling does to one entry.
+pub data Change { was: Held?, version: Version }
 
-pub fn Change.stands(self) -> Bool { not @version.is_crossed_out and @gives_way_to is none }
+// The entry's eruption, if it stood before the change.
+fn Change.eruption_before(self) -> Eruption? { @was?.version.standing_eruption() }
 
+// `stand_ins` has the account that will stand in place of each other account, by the other's name.
 // `until` is the last minute that the notes which would come in run to.
-pub data Plan { changes: List<Change>, until: Int }
+pub data Plan { changes: List<Change>, stand_ins: Map<Text, Version>, until: Int }
 
 pub fn Plan.of(ours: Notebook, theirs: Notebook) -> Plan {
   claim every change in result.changes {
@@ -36,26 +38,22 @@ pub fn Plan.of(ours: Notebook, theirs: Notebook) -> Plan {
     if latest.get(name) is some(known) and versions.later(known, version) == known { continue }
     latest[name] = version
     until = max(until, version.stamp.made_at)
-    if not version.is_crossed_out { until = max(until, version.entry.over_at()) }
+    if version.status != :crossed_out { until = max(until, version.entry.over_at()) }
   }
 
-  set_aside = set_aside_in(latest.values())
+  stand_ins = stand_ins_among(latest)
   var changes = List<Change>()
   for name, version in latest {
-    gives_way_to = if set_aside.get(name) is some(standing) { latest.get(standing) } else { none }
-    change = Change { was: held.get(name), version, gives_way_to }
-    is_known = change.was is some(was)
-      and was.version == version
-      and (was.standing is not none) == change.stands()
-    if not is_known { changes.push(change) }
+    change = Change { was: held.get(name), version: sorted_out(version, stand_ins) }
+    if change.was?.version != change.version { changes.push(change) }
   }
 
-  Plan { changes, until }
+  Plan { changes, stand_ins, until }
 }
 
 // A watch that isn't crossed out isn't live, and one of the notebooks has all its minutes.
 spec fn is_vouched_for(version: Version, ours: Notebook, theirs: Notebook, until: Int) -> Bool {
-  if not version.is_crossed_out and version.entry.fact is :watch(watch) {
+  if version.status != :crossed_out and version.entry.fact is :watch(watch) {
     not watch.is_open and every minute in watch.from..watch.to {
       ours.is_watched(minute) or theirs.is_watched(minute) and minute < until
     }
@@ -86,35 +84,44 @@ pub fn pool(edit ours: Notebook, theirs: Notebook, now: Minute) {
 fn held_in(notebook: Notebook) -> Map<Text, Held> {
   claim every _, each in result { versions.has_hours_of(notebook.entry(each.id), each.version) }
 
-  entries = notebook.entries()
   var held = Map<Text, Held>()
-  for id, version in versions.all(notebook) {
-    held[version.stamp.name] = Held { id, version, standing: entries.get(id) }
-  }
+  for id, version in versions.all(notebook) { held[version.stamp.name] = Held { id, version } }
 
   held
 }
 
-// For each account that doesn't stand, the name of the one that does.
-fn set_aside_in(latest: [Version]) -> Map<Text, Text> {
-  noted = latest.filter(version => not version.is_crossed_out).filter_map(version => Account {
-    name: version.stamp.name,
-    eruption: try version.entry.eruption(),
-  })
-
-  var set_aside = Map<Text, Text>()
-  for sighting in accounts.sort_out(noted) {
-    for account in sighting.accounts {
-      if account.name != sighting.standing.name { set_aside[account.name] = sighting.standing.name }
+// For each account that doesn't stand, by its name, the one that does.
+fn stand_ins_among(latest: Map<Text, Version>) -> Map<Text, Version> {
+  var noted = List<Account>()
+  for name, version in latest {
+    if version.status != :crossed_out and version.entry.eruption() is some(eruption) {
+      noted.push(Account { name, eruption })
     }
   }
 
-  set_aside
+  var stand_ins = Map<Text, Version>()
+  for sighting in accounts.sort_out(noted) {
+    for account in sighting.accounts {
+      if account.name == sighting.standing.name { continue }
+      stand_ins[account.name] = latest.get(sighting.standing.name) else panic("it's one of them")
+    }
+  }
+
+  stand_ins
+}
+
+// The version with the status that it has once the accounts are sorted out.
+fn sorted_out(version: Version, stand_ins: Map<Text, Version>) -> Version {
+  if version.status == :crossed_out { return version }
+  Version {
+    ..version,
+    status: if stand_ins.has(version.stamp.name) { :other_account } else { :stands },
+  }
 }
 
 fn drafts_for(changes: [Change], entries: Map<Int, Entry>) -> List<Draft> {
   proved require every change in changes {
-    change.version.is_crossed_out or change.version.entry.last_press() is none
+    change.version.status == :crossed_out or change.version.entry.last_press() is none
   }
 
   claim every draft in result { keeps_the_desk(draft, entries) }
@@ -122,7 +129,7 @@ fn drafts_for(changes: [Change], entries: Map<Int, Entry>) -> List<Draft> {
     every minute: Int {
       if takes_in(draft.entry, minute) {
         any change in changes {
-          not change.version.is_crossed_out and takes_in(change.version.entry, minute)
+          change.version.status != :crossed_out and takes_in(change.version.entry, minute)
         }
       }
     }
@@ -131,7 +138,7 @@ fn drafts_for(changes: [Change], entries: Map<Int, Entry>) -> List<Draft> {
   in_order = changes.sorted_by(change => change.version.entry.over_at())
   ids = ids_for(in_order)
   drafts = List
-    .filled_by(in_order.size, index => in_order[index].draft(ids[index]))
+    .filled_by(in_order.size, index => Draft.of(ids[index], in_order[index].version))
     .flat_map(draft => sparing_the_desk(draft, entries))
 
   // The line that moves the board is the last, and has to be about the latest eruption. That's how
@@ -181,36 +188,17 @@ spec fn takes_in(entry: Entry?, minute: Int) -> Bool {
 fn ids_for(changes: [Change]) -> List<Int?> {
   var ids = changes.map(change => change.was?.id), fallen = List<(Int, Eruption)>()
   for index, change in changes {
-    if change.eruption_before() is some(eruption) and not change.stands() {
+    if change.eruption_before() is some(eruption) and change.version.status != :stands {
       fallen.push((index, eruption))
     }
   }
 
   for index, change in changes {
     if change.eruption_before() is not none { continue }
-    eruption = change.eruption_after() else continue
+    eruption = change.version.standing_eruption() else continue
     place = fallen.find_where(((_, ours)) => ours.may_be(eruption)) else continue
     ids.swap(index, fallen.remove(place).0)
   }
 
   ids
-}
-
-fn Change.eruption_before(self) -> Eruption? { @was?.standing?.eruption() }
-
-fn Change.eruption_after(self) -> Eruption? {
-  if @stands() { @version.entry.eruption() } else { none }
-}
-
-fn Change.draft(self, id: Int?) -> Draft {
-  Version { stamp, entry, is_crossed_out } = @version
-  if is_crossed_out {
-    return Draft { id, entry: none, pooled: :crossed_out(stamp, entry) }
-  }
-
-  if not @stands() {
-    return Draft { id, entry: none, pooled: :other_account(stamp, entry) }
-  }
-
-  Draft { id, entry, pooled: :stands(stamp) }
 }

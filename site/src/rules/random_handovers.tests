@@ -67,9 +67,7 @@ fn open(edit park: Park, backup: Park, keeps_both: Bool, now: Minute) {
 
   // All of their hours have come, up to the last press.
   for theirs in backup.geysers {
-    expect park.geysers.any(
-      ours => News.of(Plan.of(ours.notebook, theirs.notebook).changes).is_empty()
-    )
+    expect park.geysers.any(ours => News.of(Plan.of(ours.notebook, theirs.notebook)).is_empty())
   }
 }
 
