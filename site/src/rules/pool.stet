@@ -29,7 +29,7 @@ pub fn Plan.of(ours: Notebook, theirs: Notebook) -> Plan {
   }
 
   held = held_in(ours)
-  var latest = Map.of(held.values(), each => (each.version.stamp.name, each.version)), until = 0
+  var latest = versions_of(held), until = 0
   for _, version in versions.all(theirs) {
     invariant every _, each in latest { is_vouched_for(each, ours, theirs, until) }
 
@@ -41,6 +41,19 @@ pub fn Plan.of(ours: Notebook, theirs: Notebook) -> Plan {
     if version.status != :crossed_out { until = max(until, version.entry.over_at()) }
   }
 
+  Plan.reaching(latest, held, until)
+}
+
+// What it takes for our accounts to stand as they should, once one has been corrected.
+pub fn Plan.to_settle(ours: Notebook) -> Plan {
+  claim every change in result.changes { is_vouched_for(change.version, ours, ours, 0) }
+
+  held = held_in(ours)
+  Plan.reaching(versions_of(held), held, 0)
+}
+
+// The plan that takes a notebook from what it holds to the latest versions, sorted out.
+fn Plan.reaching(latest: Map<Text, Version>, held: Map<Text, Held>, until: Int) -> Plan {
   stand_ins = stand_ins_among(latest)
   var changes = List<Change>()
   for name, version in latest {
@@ -79,6 +92,26 @@ pub fn pool(edit ours: Notebook, theirs: Notebook, now: Minute) {
   plan = Plan.of(ours, theirs)
   if plan.until > now { fail NotYet { until: plan.until } }
   ours.write_pooled(now, drafts_for(plan.changes, ours.entries()))
+}
+
+// Lets each of our accounts stand, or sets it aside, as the next pooling would.
+pub fn settle(edit ours: Notebook, now: Minute) {
+  claim notebook.posts_only_now(ours, old ours, now)
+  claim if ours.board() is some(post) and ours.board() != old ours.board() {
+    post.forecast == Forecast.of(ours.evidence())
+  }
+
+  claim every minute: Int {
+    if ours.is_watched(minute) { (old ours).is_watched(minute) }
+  }
+
+  claim notebook.has_same_desk(ours, old ours)
+
+  ours.write_pooled(now, drafts_for(Plan.to_settle(ours).changes, ours.entries()))
+}
+
+fn versions_of(held: Map<Text, Held>) -> Map<Text, Version> {
+  Map.of(held.values(), each => (each.version.stamp.name, each.version))
 }
 
 fn held_in(notebook: Notebook) -> Map<Text, Held> {
