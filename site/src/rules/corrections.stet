@@ -1,13 +1,14 @@
-// What a correction does to the other accounts of its eruption, in a notebook that has been pooled.
-import ./entries { Entry, Eruption, Minute }
-import ./notebook { Draft, Notebook }
+// Correcting, crossing out and restoring an entry, and undoing a correction. In a notebook that has
+// been pooled, each can also affect the other accounts of its eruption.
+import ./entries { Entry, Eruption, Minute, Watch }
+import ./notebook { Draft, Notebook, Refusal, differs_only_in }
 import ./pool { Plan }
-import ./shift
 import ./versions { Version }
 
-// Corrects an entry, or with none crosses it out. `shown` is as for `shift.revise`.
+// Corrects an entry, or with none crosses it out. `shown` is the entry as it was when the change
+// was drawn up, and the change is refused if another has come first.
 pub fn revise(edit notebook: Notebook, now: Minute, id: Int, shown: Entry?, entry: Entry?) {
-  shift.revise(edit notebook, now, id, shown, entry)
+  write_change(edit notebook, now, id, shown, entry)
   settle_accounts(edit notebook, now, other => is_another_eruption(other, shown, entry))
 }
 
@@ -15,8 +16,79 @@ pub fn revise(edit notebook: Notebook, now: Minute, id: Int, shown: Entry?, entr
 pub fn undo(edit notebook: Notebook, now: Minute, id: Int, shown: Entry?, entry: Entry?) {
   eruption = entry?.eruption() else return revise(edit notebook, now, id, shown, entry)
   set_aside_again(edit notebook, now, id, eruption)
-  shift.revise(edit notebook, now, id, shown, entry)
+  write_change(edit notebook, now, id, shown, entry)
   settle_accounts(edit notebook, now, other => not other.may_be(eruption))
+}
+
+// Writes the change itself. A watch that was open when it was `shown` may have grown or ended
+// since, and a change that leaves it open has no say in that.
+fn write_change(edit notebook: Notebook, now: Minute, id: Int, shown: Entry?, entry: Entry?) {
+  claim if succeeds { differs_only_in(id, notebook, old notebook) }
+  claim if succeeds and not is_open(entry) { notebook.entry(id) == entry }
+
+  // An open watch that's brought back is as it was, but has ended if a later one was started.
+  claim if succeeds
+      and not is_open(shown)
+      and entry is some(was)
+      and was.fact is :watch(watch)
+      and watch.is_open {
+    is_last = every line in old notebook.lines { line.id <= id or not is_open(line.entry) }
+    notebook.entry(id) == Entry { ..was, fact: :watch(Watch { ..watch, is_open: is_last }) }
+  }
+
+  // Nothing is written over unseen. What's crossed out isn't lost, since it can be restored.
+  spec is_stale =
+    (old notebook).entry(id) != shown and not has_only_gone_on(shown, (old notebook).entry(id))
+  claim (fails Refusal.changed_since) == (entry is not none and is_stale)
+
+  // A watch that has ended in the meantime isn't opened again, and keeps its end.
+  claim if succeeds and is_open(shown) and is_open(entry) {
+    is_open(notebook.entry(id)) == is_open((old notebook).entry(id))
+      and if (old notebook).entry(id)?.fact is some(:watch(latest)) {
+        notebook.entry(id)?.fact is some(:watch(watch)) and watch.to == latest.to
+      }
+  }
+
+  written = entry else return notebook.write(now, id, none)
+  standing = notebook.entries().get(id)
+  if not is_as_shown(standing, shown) { fail Refusal.changed_since }
+  wanted = written.watch() else return notebook.write(now, id, entry)
+  watch = if wanted.is_open
+      and shown?.watch()?.is_open == true
+      and standing?.watch() is some(latest) {
+    Watch { ..latest, from: min(wanted.from, latest.to) }
+  } else {
+    Watch { ..wanted, is_open: wanted.is_open and not is_relieved(id, notebook) }
+  }
+
+  notebook.write(now, id, Entry { ..written, fact: :watch(watch) })
+}
+
+// Whether a later watch has been started. The earlier can't be opened again then, or it would take
+// over once the later one's volunteer had left.
+fn is_relieved(id: Int, notebook: Notebook) -> Bool {
+  notebook.lines.any(line => line.id > id and line.entry?.watch()?.is_open == true)
+}
+
+// An open watch's end moves by itself, so that doesn't count as a change.
+fn is_as_shown(standing: Entry?, shown: Entry?) -> Bool {
+  if shown is some(was)
+      and was.watch() is some(open)
+      and open.is_open
+      and standing?.watch() is some(latest) {
+    return latest.from == open.from and standing == Entry { ..was, fact: :watch(latest) }
+  }
+
+  standing == shown
+}
+
+spec fn is_open(entry: Entry?) -> Bool { entry?.fact is some(:watch(watch)) and watch.is_open }
+
+// An open watch has grown or ended, and all that a person typed into it is as it was.
+spec fn has_only_gone_on(before: Entry?, after: Entry?) -> Bool {
+  (some(was), some(latest)) = (before, after) else return false
+  (:watch(open), :watch(watch)) = (was.fact, latest.fact) else return false
+  open.is_open and (watch.from, latest.observer, latest.note) == (open.from, was.observer, was.note)
 }
 
 // An eruption's accounts count as one, so once it has been corrected or crossed out, none of the

@@ -1,6 +1,7 @@
 // Short ways for tests to write a notebook's entries, and to read them back.
 import ./entries { Entry, Eruption, Leeway, Minute, Seconds, Watch }
 import ./notebook { Notebook }
+import ./shift
 
 pub fn seen(start: Minute, length: Seconds? = none, give_or_take: Leeway = 0) -> Entry {
   Entry { fact: :eruption(Eruption { start, give_or_take, length }) }
@@ -16,6 +17,13 @@ pub fn add(edit notebook: Notebook, now: Minute, entries: [Entry]) {
 pub fn noted(now: Minute, entries: [Entry]) -> Notebook {
   var notebook = Notebook()
   add(edit notebook, now, entries)
+  notebook
+}
+
+// Ada has just started watching.
+pub fn begun_at(now: Minute) -> Notebook {
+  var notebook = Notebook()
+  shift.begin(edit notebook, now, "Ada")
   notebook
 }
 

@@ -293,6 +293,10 @@ pub spec fn posts_only_now(after: Notebook, before: Notebook, now: Minute) -> Bo
     and if after.board() is some(post) and after.board() != before.board() { post.posted_at == now }
 }
 
+pub spec fn differs_only_in(id: Int, after: Notebook, before: Notebook) -> Bool {
+  every other: Int { other == id or after.entry(other) == before.entry(other) }
+}
+
 // Our live watch is still open, with its last press where it was, and no other has become live.
 pub spec fn has_same_desk(after: Notebook, before: Notebook) -> Bool {
   (every id in 0..before.lines.size {

@@ -1,6 +1,7 @@
 // Three volunteers keep watch and open each other's backups at random, so that notebooks come in by
 // every way that there is. Each watch is in the name of the volunteer whose phone it was started
 // on.
+import ./corrections
 import ./entries { Entry, Minute, Watch }
 import ./helpers { picked, seen }
 import ./news { News }
@@ -36,18 +37,18 @@ fn act_on(edit notebook: Notebook, act: Act, who: Volunteer, now: Minute) {
     :leave => shift.end(edit notebook, now)
     :eruption => _ = shift.note(edit notebook, now, Entry { ..seen(now), observer: who.name })
     :add_note(pick) => if picked(notebook.entries(), pick) is some((id, was)) {
-      shift.revise(edit notebook, now, id, was, Entry { ..was, note: "{now}" })
+      corrections.revise(edit notebook, now, id, was, Entry { ..was, note: "{now}" })
     }
     :move_end(pick) => if picked(notebook.entries(), pick) is some((id, was))
         and was.watch() is some(watch) {
       fact = entries.Fact.watch(Watch { from: watch.from, to: watch.to + 1 })
-      shift.revise(edit notebook, now, id, was, Entry { ..was, fact })
+      corrections.revise(edit notebook, now, id, was, Entry { ..was, fact })
     }
     :cross_out(pick) => if picked(notebook.entries(), pick) is some((id, was)) {
-      shift.revise(edit notebook, now, id, was, none)
+      corrections.revise(edit notebook, now, id, was, none)
     }
     :restore(pick) => if picked(notebook.crossed_out(), pick) is some((id, was)) {
-      shift.revise(edit notebook, now, id, none, was)
+      corrections.revise(edit notebook, now, id, none, was)
     }
   }
 }

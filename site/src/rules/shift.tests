@@ -1,13 +1,7 @@
 import ./forecast { Window }
-import ./helpers { hours, seen, steady_notebook }
+import ./helpers { begun_at, hours, seen, steady_notebook }
 
 fn seen_by(observer: Str, start: Minute) -> Entry { Entry { ..seen(start), observer } }
-
-fn begun_at(now: Minute) -> Notebook {
-  var notebook = Notebook()
-  begin(edit notebook, now, "Ada")
-  notebook
-}
 
 test "a shift grows as its volunteer notes eruptions, and is one watch when it ends" {
   var notebook = begun_at(100)
@@ -187,43 +181,4 @@ test "any day of presses leaves the watches that a plain list would have" (
     if grows { model[model.size - 1] = (arrived, now) }
     expect hours(notebook) == model and (current(notebook) is not none) == is_open
   }
-}
-
-// `rewritten` is a Restore, or an Undo, that writes an entry as some earlier line had it.
-type Edit = arrive | still_here | leave | crossed_out(line: u8) | rewritten(line: u8)
-
-test "whatever is crossed out, restored or undone, only the last watch to begin can be open" (
-  edits: List<Edit>,
-) {
-  var notebook = begun_at(100), now = Minute(100), last_begun = 0
-  for change in edits {
-    now += 5
-    match change {
-      :arrive => {
-        if current(notebook) is none { last_begun = notebook.next_id() }
-        begin(edit notebook, now, "Bo")
-      }
-      :still_here => vouch(edit notebook, now)
-      :leave => end(edit notebook, now)
-      :crossed_out(number) | :rewritten(number) => {
-        line = copy notebook.lines[Int(number) % notebook.lines.size]
-        wanted = if change is :rewritten(_) { line.entry } else { none }
-        revise(edit notebook, now, line.id, notebook.entries().get(line.id), wanted)
-      }
-    }
-
-    expect notebook.entries().all((id, entry) => id == last_begun or entry.watch()?.is_open != true)
-  }
-}
-
-test "a correction can move an open watch's start, but not bring back one that was crossed out" {
-  var notebook = begun_at(100)
-  shown = notebook.entries().get(0)
-  corrected = Entry { fact: :watch(Watch { from: 90, to: 100, is_open: true }) }
-  vouch(edit notebook, 130)
-  revise(edit notebook, 131, 0, shown, corrected)
-  expect hours(notebook) == [(90, 130)] and current(notebook) is not none
-  notebook.write(132, 0, none)
-  expect revise(edit notebook, 133, 0, corrected, corrected) fails Refusal.changed_since
-  expect hours(notebook).is_empty()
 }
