@@ -5,17 +5,17 @@ import ./forms { EruptionForm, WatchForm }
 import ./notices
 import ./rules/entries { Watch }
 import ./rules/park { Geyser }
-import ./rules/shift { Shift }
+import ./rules/live_watch { LiveWatch }
 import ./saved
 import ./words { length_text }
 
 pub view Desk(geyser: Geyser) {
   <section class="panel desk" aria-label="Field desk" data-guards-taps="">
     <div class="shift" tabindex="-1">
-      if shift.current(geyser.notebook) is some(on_duty) {
-        <OpenShift geyser={geyser} on_duty={on_duty}/>
+      if live_watch.current(geyser.notebook) is some(current) {
+        <OnWatch geyser={geyser} current={current}/>
       } else {
-        <NoShift geyser_id={geyser.id}/>
+        <NoWatch geyser_id={geyser.id}/>
       }
     </div>
     <Stopwatch geyser={geyser}/>
@@ -46,12 +46,12 @@ view PaperNotes(geyser_id: Int) {
   </div>
 }
 
-view NoShift(geyser_id: Int) {
+view NoWatch(geyser_id: Int) {
   <h2 class="status">"Nobody is on watch"</h2>
   <p class="muted">"Waits are only learned while someone is."</p>
   <form
     class="buttons"
-    on.submit={saved.begin_shift(geyser_id) catch e { notices.show_refusal(e) }}
+    on.submit={saved.begin_watch(geyser_id) catch e { notices.show_refusal(e) }}
   >
     <input
       aria-label="Your name"
@@ -63,40 +63,40 @@ view NoShift(geyser_id: Int) {
   </form>
 }
 
-fn who(on_duty: Shift) -> Text {
-  if on_duty.entry.observer.is_blank() { "Someone" } else { on_duty.entry.observer }
+fn who(current: LiveWatch) -> Text {
+  if current.entry.observer.is_blank() { "Someone" } else { current.entry.observer }
 }
 
-view OpenShift(geyser: Geyser, on_duty: Shift) {
+view OnWatch(geyser: Geyser, current: LiveWatch) {
   // The watch as it was when End watch had to ask, so that any press since drops the question.
   var asked_about: Watch? = none
-  live is_ending = @asked_about == on_duty.watch and on_duty.is_in_doubt(geyser.notebook, clock.now)
-  live has_lapsed = on_duty.has_lapsed(geyser.notebook, clock.now)
+  live is_ending = @asked_about == current.watch and current.is_in_doubt(geyser.notebook, clock.now)
+  live has_lapsed = current.has_lapsed(geyser.notebook, clock.now)
 
   fn end() {
-    if on_duty.is_in_doubt(geyser.notebook, clock.read()) {
-      @asked_about = on_duty.watch
+    if current.is_in_doubt(geyser.notebook, clock.read()) {
+      @asked_about = current.watch
     } else {
-      saved.end_shift(geyser.id) catch e { notices.show_refusal(e) }
+      saved.end_watch(geyser.id) catch e { notices.show_refusal(e) }
     }
   }
 
   if @has_lapsed or @is_ending {
     <Question
       geyser_id={geyser.id}
-      on_duty={on_duty}
+      current={current}
       has_lapsed={@has_lapsed}
       is_ending={@is_ending}
     />
   } else {
-    <LiveShift geyser_id={geyser.id} on_duty={on_duty} on.end={end()}/>
+    <Watching geyser_id={geyser.id} current={current} on.end={end()}/>
   }
 }
 
-view LiveShift(geyser_id: Int, on_duty: Shift, on.end) {
-  <h2 class="status success">"{who(on_duty)} is on watch"</h2>
+view Watching(geyser_id: Int, current: LiveWatch, on.end) {
+  <h2 class="status success">"{who(current)} is on watch"</h2>
   <p class="muted">
-    "Watched from {clock.when_text(on_duty.watch.from)} to {clock.when_text(on_duty.watch.to)} so far."
+    "Watched from {clock.when_text(current.watch.from)} to {clock.when_text(current.watch.to)} so far."
   </p>
   <div class="buttons">
     <button on.click={saved.vouch(geyser_id) catch e { notices.show_refusal(e) }}>
@@ -107,25 +107,25 @@ view LiveShift(geyser_id: Int, on_duty: Shift, on.end) {
 }
 
 // It isn't a dialog, since the geyser may play while it's being asked.
-view Question(geyser_id: Int, on_duty: Shift, has_lapsed: Bool, is_ending: Bool) {
+view Question(geyser_id: Int, current: LiveWatch, has_lapsed: Bool, is_ending: Bool) {
   fn stayed() {
-    if is_ending { saved.vouch_and_end_shift(geyser_id) } else { saved.vouch(geyser_id) }
+    if is_ending { saved.vouch_and_end_watch(geyser_id) } else { saved.vouch(geyser_id) }
   }
 
   <h2 class="status warning">
-    if has_lapsed { "{who(on_duty)} left a watch open" } else { "{who(on_duty)} may have left" }
+    if has_lapsed { "{who(current)} left a watch open" } else { "{who(current)} may have left" }
   </h2>
-  <p class="muted">"Nothing after {clock.when_text(on_duty.watch.to)} counts as watched yet."</p>
+  <p class="muted">"Nothing after {clock.when_text(current.watch.to)} counts as watched yet."</p>
   if is_ending {
     <p class="muted">"Did they stay? Either answer ends the watch."</p>
   }
   <div class="buttons">
-    if on_duty.can_reach(clock.now) {
+    if current.can_reach(clock.now) {
       <button on.click={stayed() catch e { notices.show_refusal(e) }}>
         "I never left"
       </button>
     }
-    <button on.click={saved.end_shift(geyser_id) catch e { notices.show_refusal(e) }}>
+    <button on.click={saved.end_watch(geyser_id) catch e { notices.show_refusal(e) }}>
       "End it there"
     </button>
   </div>

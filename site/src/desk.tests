@@ -224,7 +224,7 @@ test "two tabs keep up one watch, and neither carries it on once the other has e
 // The live watch is the logbook's newest entry.
 fn watch_row(tab: BrowserTab) -> List<Text> { tab.texts(css("tbody tr:first-child td"))[2..6] }
 
-test "an Undo that's pressed after a watch has ended doesn't open it again" {
+test "an Undo that's pressed after a watch has ended doesn't make it live again" {
   tab = on_watch()
   wait(10m)
   correct(tab, "0 min so far", [("Note", "Windy")])
@@ -245,7 +245,7 @@ test "a correction keeps what another tab has done to the watch in the meantime"
   expect watch_row(second) == [length, "", "Ada", "Windy"]
 }
 
-test "undoing the correction that ended a watch opens it again" {
+test "undoing the correction that ended a watch makes it live again" {
   tab = on_watch()
   wait(10m)
   correct(tab, "0 min so far", [("Note", "Windy"), ("Left at", "2027-03-01T09:05")])

@@ -95,13 +95,13 @@ fn draft_watch(arrived: Moment?, left: Moment?, original: Watch?) -> Draft {
   (some(from), some(to)) = (minute_in(arrived), minute_in(left))
     else return :faulty("Give both dates and times, from 1970 on.")
 
-  // A watch that's going on stays open, unless it's given another end.
-  is_open = original is some(watch) and watch.is_open and watch.to == to
-  if to < from or (to == from and not is_open) {
+  // A live watch stays so, unless it's given another end.
+  is_live = original is some(watch) and watch.is_live and watch.to == to
+  if to < from or (to == from and not is_live) {
     return :faulty("The watch has to end after it begins.")
   }
 
-  :ready(:watch(Watch { from, to, is_open }))
+  :ready(:watch(Watch { from, to, is_live }))
 }
 
 fn minute_in(field: Moment?) -> Minute? { Minute.of((try field).ms().floor_div(60_000)) }

@@ -168,7 +168,7 @@ fn row_for(id: Int, entry: Entry, study: Study) -> Row {
       note,
     }
     :watch(watch) => {
-      until = if watch.is_open { " so far" } else { ", to {clock.time_text(watch.to)}" }
+      until = if watch.is_live { " so far" } else { ", to {clock.time_text(watch.to)}" }
       length = "{minutes_text(watch.to - watch.from)}{until}"
       Row { id, when: clock.moment_of(watch.from), what: "Watch", length, who, note }
     }

@@ -57,7 +57,7 @@ fn changes_nothing(tab: BrowserTab, backup: Str) -> Bool {
     and tab.stored(:unsent, "park") == before
 }
 
-test "two shifts that meet are learned from as one, and swapping again changes nothing" {
+test "two watches that meet are learned from as one, and swapping again changes nothing" {
   (ada, bo) = phones(adas_notes(), bos_notes())
   expect board(ada) == "Still learning" and board(bo) == "Still learning"
   swap(ada, bo)
@@ -259,7 +259,7 @@ test "pooling leaves our stopwatch running, and doesn't start it for theirs" {
   expect ada.is_visible("It has stopped") and bo.is_visible("It’s erupting!")
 }
 
-test "a third phone gets both shifts from either, and has no more to get from the other" {
+test "a third phone gets both watches from either, and has no more to get from the other" {
   (ada, _, bos_first_backup) = pooled_phones()
   cy = phone("Cy", [watched(today(4, 0), today(5, 0)), played(4, 0)])
   pool_into(cy, backup_of(ada))

@@ -6,7 +6,7 @@ import ./rules/entries { Entry, Eruption, Minute, Seconds }
 import ./rules/example
 import ./rules/notebook { Notebook }
 import ./rules/park { Geyser, Intake, Namesake, Park }
-import ./rules/shift
+import ./rules/live_watch
 
 var opened_at = clock.minute_of(Clock.now())
 
@@ -66,29 +66,29 @@ fn change_geyser<R: Owned, E>(id: Int, change: pure fn(edit Geyser, Minute) -> R
   })
 }
 
-pub fn begin_shift(geyser_id: Int) {
+pub fn begin_watch(geyser_id: Int) {
   name = @observer.trim()
-  _ = change_geyser(geyser_id, (geyser, now) => shift.begin(edit geyser.notebook, now, name))
+  _ = change_geyser(geyser_id, (geyser, now) => live_watch.begin(edit geyser.notebook, now, name))
 }
 
 pub fn vouch(geyser_id: Int) {
-  _ = change_geyser(geyser_id, (geyser, now) => shift.vouch(edit geyser.notebook, now))
+  _ = change_geyser(geyser_id, (geyser, now) => live_watch.vouch(edit geyser.notebook, now))
 }
 
-pub fn end_shift(geyser_id: Int) {
-  _ = change_geyser(geyser_id, (geyser, now) => shift.end(edit geyser.notebook, now))
+pub fn end_watch(geyser_id: Int) {
+  _ = change_geyser(geyser_id, (geyser, now) => live_watch.end(edit geyser.notebook, now))
 }
 
-pub fn vouch_and_end_shift(geyser_id: Int) {
+pub fn vouch_and_end_watch(geyser_id: Int) {
   _ = change_geyser(geyser_id, (geyser, now) => {
-    shift.vouch(edit geyser.notebook, now)
-    shift.end(edit geyser.notebook, now)
+    live_watch.vouch(edit geyser.notebook, now)
+    live_watch.end(edit geyser.notebook, now)
   })
 }
 
 // Writes a new entry, and returns its id.
 pub fn note(geyser_id: Int, entry: Entry) -> Int? {
-  change_geyser(geyser_id, (geyser, now) => shift.note(edit geyser.notebook, now, entry))
+  change_geyser(geyser_id, (geyser, now) => live_watch.note(edit geyser.notebook, now, entry))
 }
 
 // Corrects an entry, or with none crosses it out. `shown` is what the page last had for it.
@@ -109,7 +109,7 @@ pub fn start_stopwatch(geyser_id: Int) {
   began = Clock.now()
   _ = change_geyser(geyser_id, (geyser, now) => {
     geyser.playing_since = geyser.playing_since else began
-    shift.saw_eruption(edit geyser.notebook, now, now)
+    live_watch.saw_eruption(edit geyser.notebook, now, now)
   })
 }
 
@@ -124,6 +124,6 @@ pub fn stop_stopwatch(geyser_id: Int, saw_the_end: Bool) -> Int? {
     began = try geyser.playing_since.take()
     length = if saw_the_end { Seconds.of((ended - began).ms() / 1000) } else { none }
     eruption = Eruption { start: clock.minute_of(began), length }
-    some(shift.note_timed(edit geyser.notebook, now, eruption, name))
+    some(live_watch.note_timed(edit geyser.notebook, now, eruption, name))
   })
 }

@@ -1,6 +1,6 @@
 // Correcting, crossing out and restoring an entry, and undoing a correction. In a notebook that has
 // been pooled, each can also affect the other accounts of its eruption.
-import ./entries { Entry, Eruption, Minute, Watch }
+import ./entries { Entry, Eruption, Minute, Watch, is_live }
 import ./notebook { Draft, Notebook, Refusal, differs_only_in }
 import ./pool { Plan }
 import ./versions { Version }
@@ -20,20 +20,20 @@ pub fn undo(edit notebook: Notebook, now: Minute, id: Int, shown: Entry?, entry:
   settle_accounts(edit notebook, now, other => not other.may_be(eruption))
 }
 
-// Writes the change itself. A watch that was open when it was `shown` may have grown or ended
-// since, and a change that leaves it open has no say in that.
+// Writes the change itself. A watch that was live when it was `shown` may have grown or ended
+// since, and a change that leaves it live has no say in that.
 fn write_change(edit notebook: Notebook, now: Minute, id: Int, shown: Entry?, entry: Entry?) {
   claim if succeeds { differs_only_in(id, notebook, old notebook) }
-  claim if succeeds and not is_open(entry) { notebook.entry(id) == entry }
+  claim if succeeds and not is_live_watch(entry) { notebook.entry(id) == entry }
 
-  // An open watch that's brought back is as it was, but has ended if a later one was started.
+  // A live watch that's brought back is as it was, but has ended if a later one was started.
   claim if succeeds
-      and not is_open(shown)
+      and not is_live_watch(shown)
       and entry is some(was)
       and was.fact is :watch(watch)
-      and watch.is_open {
-    is_last = every line in old notebook.lines { line.id <= id or not is_open(line.entry) }
-    notebook.entry(id) == Entry { ..was, fact: :watch(Watch { ..watch, is_open: is_last }) }
+      and watch.is_live {
+    is_last = every line in old notebook.lines { line.id <= id or not is_live_watch(line.entry) }
+    notebook.entry(id) == Entry { ..was, fact: :watch(Watch { ..watch, is_live: is_last }) }
   }
 
   // Nothing is written over unseen. What's crossed out isn't lost, since it can be restored.
@@ -41,9 +41,9 @@ fn write_change(edit notebook: Notebook, now: Minute, id: Int, shown: Entry?, en
     (old notebook).entry(id) != shown and not has_only_gone_on(shown, (old notebook).entry(id))
   claim (fails Refusal.changed_since) == (entry is not none and is_stale)
 
-  // A watch that has ended in the meantime isn't opened again, and keeps its end.
-  claim if succeeds and is_open(shown) and is_open(entry) {
-    is_open(notebook.entry(id)) == is_open((old notebook).entry(id))
+  // A watch that has ended in the meantime isn't live again, and keeps its end.
+  claim if succeeds and is_live_watch(shown) and is_live_watch(entry) {
+    is_live_watch(notebook.entry(id)) == is_live_watch((old notebook).entry(id))
       and if (old notebook).entry(id)?.fact is some(:watch(latest)) {
         notebook.entry(id)?.fact is some(:watch(watch)) and watch.to == latest.to
       }
@@ -53,42 +53,40 @@ fn write_change(edit notebook: Notebook, now: Minute, id: Int, shown: Entry?, en
   standing = notebook.entries().get(id)
   if not is_as_shown(standing, shown) { fail Refusal.changed_since }
   wanted = written.watch() else return notebook.write(now, id, entry)
-  watch = if wanted.is_open
-      and shown?.watch()?.is_open == true
-      and standing?.watch() is some(latest) {
+  watch = if wanted.is_live and is_live(shown) and standing?.watch() is some(latest) {
     Watch { ..latest, from: min(wanted.from, latest.to) }
   } else {
-    Watch { ..wanted, is_open: wanted.is_open and not is_relieved(id, notebook) }
+    Watch { ..wanted, is_live: wanted.is_live and not is_relieved(id, notebook) }
   }
 
   notebook.write(now, id, Entry { ..written, fact: :watch(watch) })
 }
 
-// Whether a later watch has been started. The earlier can't be opened again then, or it would take
+// Whether a later watch has been started. The earlier can't be live again then, or it would take
 // over once the later one's volunteer had left.
 fn is_relieved(id: Int, notebook: Notebook) -> Bool {
-  notebook.lines.any(line => line.id > id and line.entry?.watch()?.is_open == true)
+  notebook.lines.any(line => line.id > id and is_live(line.entry))
 }
 
-// An open watch's end moves by itself, so that doesn't count as a change.
+// A live watch's end moves by itself, so that doesn't count as a change.
 fn is_as_shown(standing: Entry?, shown: Entry?) -> Bool {
-  if shown is some(was)
-      and was.watch() is some(open)
-      and open.is_open
-      and standing?.watch() is some(latest) {
-    return latest.from == open.from and standing == Entry { ..was, fact: :watch(latest) }
+  if shown is some(was) and is_live(was) and standing?.watch() is some(latest) {
+    return latest.from == was.watch()?.from and standing == Entry { ..was, fact: :watch(latest) }
   }
 
   standing == shown
 }
 
-spec fn is_open(entry: Entry?) -> Bool { entry?.fact is some(:watch(watch)) and watch.is_open }
+// This is written out again, so that the claims share no mistake with `is_live`.
+spec fn is_live_watch(entry: Entry?) -> Bool {
+  entry?.fact is some(:watch(watch)) and watch.is_live
+}
 
-// An open watch has grown or ended, and all that a person typed into it is as it was.
+// A live watch has grown or ended, and all that a person typed into it is as it was.
 spec fn has_only_gone_on(before: Entry?, after: Entry?) -> Bool {
   (some(was), some(latest)) = (before, after) else return false
-  (:watch(open), :watch(watch)) = (was.fact, latest.fact) else return false
-  open.is_open and (watch.from, latest.observer, latest.note) == (open.from, was.observer, was.note)
+  (:watch(live), :watch(watch)) = (was.fact, latest.fact) else return false
+  live.is_live and (watch.from, latest.observer, latest.note) == (live.from, was.observer, was.note)
 }
 
 // An eruption's accounts count as one, so once it has been corrected or crossed out, none of the

@@ -1,6 +1,6 @@
 import ./entries { Seconds }
 import ./helpers { begun_at, hours, seen, starts }
-import ./shift
+import ./live_watch
 
 data Played { start: Int where 100 <= it <= 125, minutes: Int where 0 <= it <= 20 }
 
@@ -75,7 +75,7 @@ test "undoing a correction that crossed nothing out leaves the accounts as they 
 // `rewritten` is a Restore, or an Undo, that writes an entry as some earlier line had it.
 type Edit = arrive | still_here | leave | crossed_out(line: u8) | rewritten(line: u8)
 
-test "whatever is crossed out, restored or undone, only the last watch to begin can be open" (
+test "whatever is crossed out, restored or undone, only the last watch to begin can be live" (
   edits: List<Edit>,
 ) {
   var notebook = begun_at(100), now = Minute(100), last_begun = 0
@@ -83,11 +83,11 @@ test "whatever is crossed out, restored or undone, only the last watch to begin 
     now += 5
     match change {
       :arrive => {
-        if shift.current(notebook) is none { last_begun = notebook.next_id() }
-        shift.begin(edit notebook, now, "Bo")
+        if live_watch.current(notebook) is none { last_begun = notebook.next_id() }
+        live_watch.begin(edit notebook, now, "Bo")
       }
-      :still_here => shift.vouch(edit notebook, now)
-      :leave => shift.end(edit notebook, now)
+      :still_here => live_watch.vouch(edit notebook, now)
+      :leave => live_watch.end(edit notebook, now)
       :crossed_out(number) | :rewritten(number) => {
         line = copy notebook.lines[Int(number) % notebook.lines.size]
         wanted = if change is :rewritten(_) { line.entry } else { none }
@@ -95,17 +95,17 @@ test "whatever is crossed out, restored or undone, only the last watch to begin 
       }
     }
 
-    expect notebook.entries().all((id, entry) => id == last_begun or entry.watch()?.is_open != true)
+    expect notebook.entries().all((id, entry) => id == last_begun or not is_live(entry))
   }
 }
 
-test "a correction can move an open watch's start, but not bring back one that was crossed out" {
+test "a correction can move a live watch's start, but not bring back one that was crossed out" {
   var notebook = begun_at(100)
   shown = notebook.entries().get(0)
-  corrected = Entry { fact: :watch(Watch { from: 90, to: 100, is_open: true }) }
-  shift.vouch(edit notebook, 130)
+  corrected = Entry { fact: :watch(Watch { from: 90, to: 100, is_live: true }) }
+  live_watch.vouch(edit notebook, 130)
   revise(edit notebook, 131, 0, shown, corrected)
-  expect hours(notebook) == [(90, 130)] and shift.current(notebook) is not none
+  expect hours(notebook) == [(90, 130)] and live_watch.current(notebook) is not none
   notebook.write(132, 0, none)
   expect revise(edit notebook, 133, 0, corrected, corrected) fails Refusal.changed_since
   expect hours(notebook).is_empty()

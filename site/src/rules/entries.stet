@@ -12,9 +12,10 @@ pub type Seconds = Int where 1 <= it <= 86_400
 // An eruption began at `start`, give or take some minutes. Its length is none if nobody timed it.
 pub data Eruption { start: Minute, give_or_take: Leeway = 0, length: Seconds? = none }
 
-// A watch is open while its volunteer is still at the geyser. Even then it counts only as far as
-// `to`, which is when they last said so.
-pub data Watch { from: Minute, to: Minute, is_open: Bool = false } where from <= to
+// A watch is live from Start watching until it's ended, even if it has lapsed. It counts only as
+// far as `to`, which is its last press.
+pub data Watch { from: Minute, to: Minute, is_live: Bool = false } where from <= to
+pub Watch is Json { is_live as "is_open" }  // That's its name in what's saved.
 
 pub type Fact = eruption(Eruption) | watch(Watch)
 
@@ -49,14 +50,16 @@ pub fn Entry.watch(self) -> Watch? {
   if @fact is :watch(watch) { watch } else { none }
 }
 
-// It's none unless the entry is a live watch.
+pub fn is_live(entry: Entry?) -> Bool { entry?.fact is some(:watch(watch)) and watch.is_live }
+
+// The minute of a live watch's last press. Other entries have none.
 pub fn Entry.last_press(self) -> Minute? {
-  if @fact is :watch(watch) and watch.is_open { watch.to } else { none }
+  if @fact is :watch(watch) and watch.is_live { watch.to } else { none }
 }
 
 // The entry as it goes to another device, where a live watch is just its hours so far.
 pub fn Entry.as_hours(self) -> Entry {
-  claim result.last_press() is none and result.watch()?.span() == @watch()?.span()
+  claim not is_live(result) and result.watch()?.span() == @watch()?.span()
   claim (result.eruption(), result.observer, result.note) == (@eruption(), @observer, @note)
 
   watch = @watch() else return self

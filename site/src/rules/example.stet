@@ -1,10 +1,10 @@
 // Two made-up geysers for a first visit. Their eruptions are simulated, and then volunteers note
-// the ones that fall on their shifts, by the same functions that the page uses.
+// the ones that fall on their watches, by the same functions that the page uses.
 import random
 import ./entries { Entry, Eruption, Leeway, Minute, Seconds }
 import ./notebook { Notebook }
 import ./park { Park }
-import ./shift
+import ./live_watch
 import ./spans { Span }
 
 const days = 7
@@ -63,37 +63,37 @@ fn simulate_geyser(last_start: Int, usual: Mood, other: Mood) -> List<Eruption> 
   eruptions.reversed()
 }
 
-// A morning and an afternoon shift each day, with a break between, and one that's going on now.
+// A morning and an afternoon watch each day, with a break between, and one that's going on now.
 fn rota(now: Minute, midnight: Int, seed: Int) -> List<Span> {
-  var rng = random.new(seed), shifts = List<Span>()
+  var rng = random.new(seed), watches = List<Span>()
   current = Span { from: now - 290, to: now }
   for days_ago in reverse 0..days {
     day = midnight - days_ago * minutes_a_day
     lunch = day + 12 * 60 + 15 * rng.below(4)
-    shifts.push(Span { from: day + 6 * 60 + 15 * rng.below(6), to: lunch })
-    shifts.push(Span {
+    watches.push(Span { from: day + 6 * 60 + 15 * rng.below(6), to: lunch })
+    watches.push(Span {
       from: lunch + 45 + 15 * rng.below(4),
       to: day + 20 * 60 + 15 * rng.below(6),
     })
   }
 
   earlier = Span { from: 0, to: current.from - 75 }
-  shifts.map(span => span.overlap(earlier)).filter(span => span.minutes() >= 60) + [current]
+  watches.map(span => span.overlap(earlier)).filter(span => span.minutes() >= 60) + [current]
 }
 
-fn keep_notebook(eruptions: [Eruption], shifts: [Span]) -> Notebook {
+fn keep_notebook(eruptions: [Eruption], watches: [Span]) -> Notebook {
   var rng = random.new(5), notebook = Notebook()
-  for index, span in shifts {
+  for index, span in watches {
     observer = volunteers[index % volunteers.size]
-    is_current = index == shifts.size - 1
-    shift.begin(edit notebook, Minute(span.from), observer)
+    is_current = index == watches.size - 1
+    live_watch.begin(edit notebook, Minute(span.from), observer)
     for eruption in eruptions {
       noted_at = eruption.start + Int(eruption.length else 0) / 60 + 1
       if not span.has(eruption.start) or not span.has(noted_at) { continue }
       seen = if is_current { eruption } else { blur(eruption, edit rng) }
       note = if rng.chance(0.1) { remarks[rng.below(remarks.size)] } else { "" }
-      shift.vouch(edit notebook, Minute(noted_at))
-      _ = shift.note(edit notebook, Minute(noted_at), Entry {
+      live_watch.vouch(edit notebook, Minute(noted_at))
+      _ = live_watch.note(edit notebook, Minute(noted_at), Entry {
         fact: :eruption(seen),
         observer,
         note,
@@ -101,8 +101,8 @@ fn keep_notebook(eruptions: [Eruption], shifts: [Span]) -> Notebook {
     }
 
     if not is_current {
-      shift.vouch(edit notebook, Minute(span.to))
-      shift.end(edit notebook, Minute(span.to))
+      live_watch.vouch(edit notebook, Minute(span.to))
+      live_watch.end(edit notebook, Minute(span.to))
     }
   }
 

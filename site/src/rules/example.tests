@@ -9,7 +9,7 @@ test "at any hour, the example has a watcher, a window to come and a record to s
   for geyser in example_park(now, midnight).geysers {
     notebook = geyser.notebook
     expect notebook.lines.all(line => line.written_at <= now)
-    expect shift.current(notebook)?.has_lapsed(notebook, now) == false
+    expect live_watch.current(notebook)?.has_lapsed(notebook, now) == false
     expect (notebook.board()?.forecast.window.opens else 0) > now
     expect score.tally(score.all(notebook.lines, notebook.evidence())).hits >= 5
   }

@@ -1,7 +1,7 @@
 // Short ways for tests to write a notebook's entries, and to read them back.
 import ./entries { Entry, Eruption, Leeway, Minute, Seconds, Watch }
 import ./notebook { Notebook }
-import ./shift
+import ./live_watch
 
 pub fn seen(start: Minute, length: Seconds? = none, give_or_take: Leeway = 0) -> Entry {
   Entry { fact: :eruption(Eruption { start, give_or_take, length }) }
@@ -23,7 +23,7 @@ pub fn noted(now: Minute, entries: [Entry]) -> Notebook {
 // Ada has just started watching.
 pub fn begun_at(now: Minute) -> Notebook {
   var notebook = Notebook()
-  shift.begin(edit notebook, now, "Ada")
+  live_watch.begin(edit notebook, now, "Ada")
   notebook
 }
 

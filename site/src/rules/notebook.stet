@@ -2,7 +2,7 @@
 // each line records the window that was on the board once it had been written. That's what keeps
 // hindsight out of the score.
 import json { Json }
-import ./entries { Entry, Eruption, Evidence, Minute }
+import ./entries { Entry, Eruption, Evidence, Minute, is_live }
 import ./forecast { Forecast }
 import ./spans
 import ./versions { Stamp, Version }
@@ -180,15 +180,15 @@ pub fn Notebook.can_catch_up_with(self, theirs: Notebook) -> Bool {
 
   if not theirs.continues(self) { return false }
   entries = @entries()
-  theirs.lines[@lines.size..].all(line => entries.get(line.id)?.last_press() is none)
+  theirs.lines[@lines.size..].all(line => not is_live(entries.get(line.id)))
 }
 
 // Takes the lines that their copy has added, with their windows. A watch is live on none of them,
-// so it can't be opened here by restoring it either.
+// so restoring it here can't make it live either.
 pub fn Notebook.catch_up_with(edit self, theirs: Notebook) {
   proved require adds_nothing_on_our_watch(theirs, self)
   claim @lines.size == theirs.lines.size and begins_with_copy(@lines, theirs.lines)
-  claim every line in @lines[old @lines.size..] { line.entry?.last_press() is none }
+  claim every line in @lines[old @lines.size..] { not is_live(line.entry) }
   claim every id: Int {
     @entry(id)?.last_press() == (old self).entry(id)?.last_press()
   }
@@ -199,7 +199,7 @@ pub fn Notebook.catch_up_with(edit self, theirs: Notebook) {
 // Their notebook continues ours, and none of its new lines is about a watch that's live here.
 spec fn adds_nothing_on_our_watch(theirs: Notebook, ours: Notebook) -> Bool {
   begins_with_copy(theirs.lines, ours.lines)
-    and every line in theirs.lines[ours.lines.size..] { ours.entry(line.id)?.last_press() is none }
+    and every line in theirs.lines[ours.lines.size..] { not is_live(ours.entry(line.id)) }
 }
 
 // An entry's id is the number of the line on which it was first written.
@@ -297,7 +297,7 @@ pub spec fn differs_only_in(id: Int, after: Notebook, before: Notebook) -> Bool 
   every other: Int { other == id or after.entry(other) == before.entry(other) }
 }
 
-// Our live watch is still open, with its last press where it was, and no other has become live.
+// Our watch is still live, with its last press where it was, and no other has become live.
 pub spec fn has_same_desk(after: Notebook, before: Notebook) -> Bool {
   (every id in 0..before.lines.size {
     after.entry(id)?.last_press() == before.entry(id)?.last_press()

@@ -5,7 +5,7 @@ import ./kinds { Kind }
 import ./notebook { Notebook, Post }
 import ./pattern { Pattern }
 import ./rough { RoughTime }
-import ./shift
+import ./live_watch
 import ./spans { Span }
 
 pub type Outlook =
@@ -73,10 +73,10 @@ pub fn Outlook.at(now: Minute, notebook: Notebook, playing_since: Int?) -> Outlo
   if now <= window.closes { return :open(post) }
   if playing_since is some(since) and since > post.forecast.after.start { return :lost(post, none) }
 
-  // For the board alone, a volunteer who is on shift is taken to be there still.
+  // For the board alone, a volunteer who is on watch is taken to be there still.
   var watches = copy evidence.watches
-  if shift.current(notebook) is some(on_duty) and not on_duty.has_lapsed(notebook, now) {
-    watches.push(Span { from: on_duty.watch.to, to: now })
+  if live_watch.current(notebook) is some(live) and not live.has_lapsed(notebook, now) {
+    watches.push(Span { from: live.watch.to, to: now })
   }
 
   since_it_played = Span { from: post.forecast.after.earliest(), to: now }
@@ -104,9 +104,9 @@ fn usual_wait(evidence: Evidence) -> Int? {
 // The minute was watched, or comes after the last press on a live watch that hasn't lapsed.
 spec fn is_attended(minute: Int, notebook: Notebook, now: Minute) -> Bool {
   notebook.is_watched(minute)
-    or shift.current(notebook) is some(on_duty)
-      and shift.is_live(on_duty.watch, notebook, now)
-      and on_duty.watch.to <= minute
+    or live_watch.current(notebook) is some(live)
+      and not live_watch.is_lapsed(live.watch, notebook, now)
+      and live.watch.to <= minute
 }
 
 // There's a rough time unless it would suppose more than three eruptions, or one that somebody

@@ -1,7 +1,7 @@
 // The park's geysers, each with a notebook of its own. This is what's saved.
 import json { Json }
 import unicode
-import ./entries { Minute }
+import ./entries { Minute, is_live }
 import ./news { News }
 import ./notebook { Notebook }
 import ./pool { Plan }
@@ -157,7 +157,7 @@ spec fn keeps_the_desks(geysers: [Geyser], earlier: [Geyser]) -> Bool {
     if index < earlier.size {
       notebook.has_same_desk(geyser.notebook, earlier[index].notebook)
     } else {
-      every id: Int { geyser.notebook.entry(id)?.last_press() is none }
+      every id: Int { not is_live(geyser.notebook.entry(id)) }
     }
   }
 }

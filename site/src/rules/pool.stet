@@ -2,7 +2,7 @@
 // versions, and which accounts then stand depends on those versions alone. So devices that have
 // the same versions have the same entries, in whatever order they came by them.
 import ./accounts { Account }
-import ./entries { Entry, Eruption, Minute, Watch }
+import ./entries { Entry, Eruption, Minute, Watch, is_live }
 import ./forecast { Forecast }
 import ./notebook { Draft, Notebook }
 import ./versions { Version }
@@ -67,7 +67,7 @@ fn Plan.reaching(latest: Map<Text, Version>, held: Map<Text, Held>, until: Int) 
 // A watch that isn't crossed out isn't live, and one of the notebooks has all its minutes.
 spec fn is_vouched_for(version: Version, ours: Notebook, theirs: Notebook, until: Int) -> Bool {
   if version.status != :crossed_out and version.entry.fact is :watch(watch) {
-    not watch.is_open and every minute in watch.from..watch.to {
+    not watch.is_live and every minute in watch.from..watch.to {
       ours.is_watched(minute) or theirs.is_watched(minute) and minute < until
     }
   }
@@ -154,7 +154,7 @@ fn sorted_out(version: Version, stand_ins: Map<Text, Version>) -> Version {
 
 fn drafts_for(changes: [Change], entries: Map<Int, Entry>) -> List<Draft> {
   proved require every change in changes {
-    change.version.status == :crossed_out or change.version.entry.last_press() is none
+    change.version.status == :crossed_out or not is_live(change.version.entry)
   }
 
   claim every draft in result { keeps_the_desk(draft, entries) }
@@ -183,10 +183,10 @@ fn drafts_for(changes: [Change], entries: Map<Int, Entry>) -> List<Draft> {
   })
 }
 
-// Our live watch stays open, with its last press where it was. If their version of it ends anywhere
+// Our watch stays live, with its last press where it was. If their version of it ends anywhere
 // else, that's taken as hours, and ours goes on as a new entry.
 fn sparing_the_desk(draft: Draft, entries: Map<Int, Entry>) -> List<Draft> {
-  proved require draft.entry?.last_press() is none
+  proved require not is_live(draft.entry)
   claim every each in result { keeps_the_desk(each, entries) }
   claim every each in result {
     every minute: Int {
@@ -199,11 +199,11 @@ fn sparing_the_desk(draft: Draft, entries: Map<Int, Entry>) -> List<Draft> {
   press = ours.last_press() else return [draft]
   if draft.entry is some(theirs) and theirs.watch() is some(watch) and watch.to == press {
     return [
-      Draft { ..draft, entry: Entry { ..theirs, fact: :watch(Watch { ..watch, is_open: true }) } },
+      Draft { ..draft, entry: Entry { ..theirs, fact: :watch(Watch { ..watch, is_live: true }) } },
     ]
   }
 
-  rest = Entry { ..ours, fact: :watch(Watch { from: press, to: press, is_open: true }) }
+  rest = Entry { ..ours, fact: :watch(Watch { from: press, to: press, is_live: true }) }
   [Draft { ..draft, id: none }, Draft { id, entry: rest, pooled: :carried_on }]
 }
 

@@ -1,7 +1,7 @@
 import json
 import ./helpers { hours, noted, seen, starts, steady_notebook, watched }
 import ./score
-import ./shift
+import ./live_watch
 
 fn swap(edit one: Notebook, edit other: Notebook, now: Minute) {
   backup = copy one
@@ -102,27 +102,27 @@ test "a note from a clock that was far ahead stops holding the rest up once it's
 // Ada has been on watch from 100 to 130, and Bo has pooled that.
 fn on_watch() -> (Notebook, Notebook) {
   var ada = Notebook(), bo = noted(100, [seen(50)])
-  shift.begin(edit ada, 100, "Ada")
-  shift.vouch(edit ada, 130)
+  live_watch.begin(edit ada, 100, "Ada")
+  live_watch.vouch(edit ada, 130)
   pool(edit bo, ada, 135)
   (ada, bo)
 }
 
 test "their live watch comes in as hours, and grows as one entry" {
   var (ada, bo) = on_watch()
-  expect hours(bo) == [(100, 130)] and shift.current(bo) is none
-  shift.vouch(edit ada, 150)
+  expect hours(bo) == [(100, 130)] and live_watch.current(bo) is none
+  live_watch.vouch(edit ada, 150)
   swap(edit ada, edit bo, 160)
-  expect hours(bo) == [(100, 150)] and shift.current(bo) is none
-  expect shift.current(ada)?.watch == Watch { from: 100, to: 150, is_open: true }
+  expect hours(bo) == [(100, 150)] and live_watch.current(bo) is none
+  expect live_watch.current(ada)?.watch == Watch { from: 100, to: 150, is_live: true }
 }
 
-test "a correction of our live watch that leaves its end alone leaves it open" {
+test "a correction of our live watch that leaves its end alone leaves it live" {
   var (ada, bo) = on_watch()
   bo.write(140, 1, Entry { ..watched(90, 130), observer: "Ada" })
   swap(edit ada, edit bo, 145)
   expect hours(ada) == [(90, 130)]
-  expect shift.current(ada)?.watch == Watch { from: 90, to: 130, is_open: true }
+  expect live_watch.current(ada)?.watch == Watch { from: 90, to: 130, is_live: true }
 }
 
 test "if they cross out our live watch or give it another end, it goes on from its last press" {
@@ -132,10 +132,10 @@ test "if they cross out our live watch or give it another end, it goes on from i
   theirs = hours(bo)
   swap(edit ada, edit bo, 145)
   expect hours(bo) == theirs and hours(ada) == theirs + [(130, 130)]
-  expect shift.current(ada)?.watch == Watch { from: 130, to: 130, is_open: true }
-  expect shift.current(ada)?.entry.observer == "Ada"
+  expect live_watch.current(ada)?.watch == Watch { from: 130, to: 130, is_live: true }
+  expect live_watch.current(ada)?.entry.observer == "Ada"
   expect Plan.of(ada, bo).changes.is_empty() and Plan.of(bo, ada).changes.is_empty()
-  shift.vouch(edit ada, 150)
+  live_watch.vouch(edit ada, 150)
   swap(edit ada, edit bo, 155)
   expect hours(bo) == theirs + [(130, 150)] and hours(ada) == hours(bo)
 }
@@ -143,8 +143,8 @@ test "if they cross out our live watch or give it another end, it goes on from i
 test "ending a copy of their live watch at its last press doesn't take back its later hours" {
   var (ada, _) = on_watch()
   var tablet = copy ada
-  shift.end(edit ada, 200)
-  shift.end(edit tablet, 400)
+  live_watch.end(edit ada, 200)
+  live_watch.end(edit tablet, 400)
   swap(edit ada, edit tablet, 400)
   expect hours(ada) == [(100, 200)] and hours(tablet) == [(100, 200)]
 }
@@ -152,12 +152,12 @@ test "ending a copy of their live watch at its last press doesn't take back its 
 // The window from 1686 to 1694 is on the board, and Ada's last press was before it opened.
 fn silent_since_1604() -> Notebook {
   var notebook = steady_notebook()
-  shift.begin(edit notebook, 1604, "Ada")
+  live_watch.begin(edit notebook, 1604, "Ada")
   notebook
 }
 
 fn has_lapsed(notebook: Notebook, now: Minute) -> Bool {
-  shift.current(notebook)?.has_lapsed(notebook, now) else panic("the watch is open")
+  live_watch.current(notebook)?.has_lapsed(notebook, now) else panic("the watch is live")
 }
 
 test "a window that their eruption brings down still makes our silent watch lapse" {

@@ -5,7 +5,7 @@ import ./entries { Entry, Eruption, Minute, Seconds }
 import ./helpers { picked, seen, watched }
 import ./notebook { Notebook }
 import ./pool { Plan }
-import ./shift
+import ./live_watch
 
 type Device = Int where 0 <= it <= 2
 
@@ -91,7 +91,7 @@ fn Phone.open(edit self, backup: Phone, now: Minute) {
     line.board == before.board() or (line.board?.posted_at else now) == now
   })
 
-  expect shift.current(@notebook)?.watch.to == shift.current(before)?.watch.to
+  expect live_watch.current(@notebook)?.watch.to == live_watch.current(before)?.watch.to
   noted = minutes_watched(before) + minutes_watched(backup.notebook)
   expect minutes_watched(@notebook).all(minute => noted.has(minute))
   expect Plan.of(@notebook, backup.notebook).changes.is_empty()
@@ -101,7 +101,7 @@ fn Phone.act(edit self, act: Act, now: Minute, note: Str) {
   match act {
     :eruption(times) | :hours(times) => {
       entry = drawn(times, act is :eruption(_), note)
-      _ = shift.note(edit @notebook, now, entry) catch _ { return }
+      _ = live_watch.note(edit @notebook, now, entry) catch _ { return }
       @hear(now, entry)
     }
     :correct(pick, times) => if picked(@notebook.entries(), pick) is some((id, was)) {
@@ -119,9 +119,9 @@ fn Phone.act(edit self, act: Act, now: Minute, note: Str) {
     :restore(pick) => if picked(@notebook.crossed_out(), pick) is some((id, was)) {
       @revise(now, id, was, was)
     }
-    :arrive => shift.begin(edit @notebook, now, "Ada")
-    :still_here => shift.vouch(edit @notebook, now)
-    :leave => shift.end(edit @notebook, now)
+    :arrive => live_watch.begin(edit @notebook, now, "Ada")
+    :still_here => live_watch.vouch(edit @notebook, now)
+    :leave => live_watch.end(edit @notebook, now)
     :open_latest(_) | :open_older(_) => panic("that takes a backup")
   }
 }

@@ -2,13 +2,13 @@
 // every way that there is. Each watch is in the name of the volunteer whose phone it was started
 // on.
 import ./corrections
-import ./entries { Entry, Minute, Watch }
+import ./entries { Entry, Minute, Watch, is_live }
 import ./helpers { picked, seen }
 import ./news { News }
 import ./notebook { Notebook }
 import ./park { Park }
 import ./pool { Plan }
-import ./shift
+import ./live_watch
 
 type Volunteer = ada | bo | cy
 
@@ -32,10 +32,10 @@ type Steps = List<(Volunteer, Step)> where it.size <= 40
 
 fn act_on(edit notebook: Notebook, act: Act, who: Volunteer, now: Minute) {
   match act {
-    :arrive => shift.begin(edit notebook, now, who.name)
-    :still_here => shift.vouch(edit notebook, now)
-    :leave => shift.end(edit notebook, now)
-    :eruption => _ = shift.note(edit notebook, now, Entry { ..seen(now), observer: who.name })
+    :arrive => live_watch.begin(edit notebook, now, who.name)
+    :still_here => live_watch.vouch(edit notebook, now)
+    :leave => live_watch.end(edit notebook, now)
+    :eruption => _ = live_watch.note(edit notebook, now, Entry { ..seen(now), observer: who.name })
     :add_note(pick) => if picked(notebook.entries(), pick) is some((id, was)) {
       corrections.revise(edit notebook, now, id, was, Entry { ..was, note: "{now}" })
     }
@@ -55,7 +55,7 @@ fn act_on(edit notebook: Notebook, act: Act, who: Volunteer, now: Minute) {
 
 // The last press of each live watch, with its geyser's id.
 fn desks(park: Park) -> List<(Int, Minute)> {
-  park.geysers.filter_map(geyser => (geyser.id, (try shift.current(geyser.notebook)).watch.to))
+  park.geysers.filter_map(geyser => (geyser.id, (try live_watch.current(geyser.notebook)).watch.to))
 }
 
 fn open(edit park: Park, backup: Park, keeps_both: Bool, now: Minute) {
@@ -106,7 +106,7 @@ test "a desk only ever has its own volunteer's watch, and no backup disturbs it"
 
     for geyser in park.geysers {
       expect geyser.notebook.entries()
-        .all((_, entry) => entry.last_press() is none or entry.observer == who.name)
+        .all((_, entry) => not is_live(entry) or entry.observer == who.name)
     }
 
     phones[Int(who)] = park

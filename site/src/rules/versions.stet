@@ -11,7 +11,7 @@ import ./notebook { Line, Notebook, Status, entry_in }
 // to even if the clock has been set back.
 pub data Stamp { name: Text, made_at: Minute, counts_from: Minute, changes: Int }
 
-// `entry` is as it was last written, though a watch is never open, since only its hours travel.
+// `entry` is as it was last written, though a watch is never live, since only its hours travel.
 // A crossing out travels too, but each device works out for itself which accounts stand.
 pub data Version { stamp: Stamp, entry: Entry, status: Status }
 

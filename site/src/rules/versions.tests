@@ -1,5 +1,5 @@
 import ./helpers { seen, steady_notebook, watched }
-import ./shift
+import ./live_watch
 
 fn version(notebook: Notebook, id: Int) -> Version {
   all(notebook).get(id) else panic("it's there")
@@ -46,12 +46,12 @@ test "a change wins over the one that it was made to, on a clock that has been s
 
 test "a press changes a live watch, and ending it at its last press doesn't" {
   var notebook = Notebook()
-  shift.begin(edit notebook, 100, "Ada")
+  live_watch.begin(edit notebook, 100, "Ada")
   begun = version(notebook, 0)
-  shift.vouch(edit notebook, 130)
+  live_watch.vouch(edit notebook, 130)
   pressed = version(notebook, 0)
   expect wins(pressed, begun) and pressed.entry.fact == watched(100, 130).fact
-  shift.end(edit notebook, 500)
+  live_watch.end(edit notebook, 500)
   expect version(notebook, 0) == pressed
 }
 

@@ -3,7 +3,7 @@ import ./helpers { begun_at, hours, seen, steady_notebook }
 
 fn seen_by(observer: Str, start: Minute) -> Entry { Entry { ..seen(start), observer } }
 
-test "a shift grows as its volunteer notes eruptions, and is one watch when it ends" {
+test "a live watch grows as its volunteer notes eruptions, and is one watch when it ends" {
   var notebook = begun_at(100)
   expect hours(notebook) == [(100, 100)]
   _ = note(edit notebook, 164, seen_by("Ada", 160))
@@ -12,7 +12,7 @@ test "a shift grows as its volunteer notes eruptions, and is one watch when it e
   expect hours(notebook) == [(100, 200)] and current(notebook) is none
 }
 
-test "a shift that was forgotten doesn't cover the night" {
+test "a live watch that was forgotten doesn't cover the night" {
   var notebook = begun_at(100)
   vouch(edit notebook, 150)
   _ = note(edit notebook, 900, seen_by("Ada", 900))
@@ -21,7 +21,7 @@ test "a shift that was forgotten doesn't cover the night" {
   expect hours(notebook) == [(100, 150)]
 }
 
-test "a shift lapses after two hours, but its volunteer can say that they stayed" {
+test "a live watch lapses after two hours, but its volunteer can say that they stayed" {
   var notebook = begun_at(100)
   expect current(notebook)?.has_lapsed(notebook, 220) == false
     and current(notebook)?.has_lapsed(notebook, 221) == true
@@ -57,7 +57,7 @@ test "an eruption or an end counts the silence before it, up to two hours exactl
   expect hours(notebook) == [(100, to)]
 }
 
-test "a shift that's kept up stops growing after a day, and can still be ended" {
+test "a live watch that's kept up stops growing after a day, and can still be ended" {
   var notebook = begun_at(100)
   for hour in 1..=25 { vouch(edit notebook, Minute(100 + 60 * hour)) }
   _ = note(edit notebook, 1601, seen_by("Ada", 1601))
@@ -65,7 +65,7 @@ test "a shift that's kept up stops growing after a day, and can still be ended" 
   expect hours(notebook) == [(100, 1540)] and current(notebook) is none
 }
 
-test "a clock that's set back takes nothing from a shift, and doesn't keep it from ending" {
+test "a clock that's set back takes nothing from a live watch, and doesn't keep it from ending" {
   var notebook = begun_at(100)
   vouch(edit notebook, 200)
   vouch(edit notebook, 150)
@@ -75,7 +75,7 @@ test "a clock that's set back takes nothing from a shift, and doesn't keep it fr
   expect hours(notebook) == [(100, 200)] and current(notebook) is none
 }
 
-test "of two open watches, only the later grows" {
+test "of two live watches, only the later grows" {
   var notebook = begun_at(100)
   first = notebook.entries().get(0)
   notebook.write(110, 0, none)
@@ -125,7 +125,7 @@ test "any day of presses leaves the watches that a plain list would have" (
   presses: List<(Pause, Press)>,
 ) {
   var notebook = if has_window { steady_notebook() } else { Notebook() }
-  var now = Minute(1604), model = hours(notebook), is_open = false
+  var now = Minute(1604), model = hours(notebook), is_live = false
 
   // These windows have left the board, either once they had closed or for a later eruption.
   var gone = List<Window>()
@@ -133,14 +133,14 @@ test "any day of presses leaves the watches that a plain list would have" (
     now += pause.minutes
     (arrived, last_sign) = model.last() else (0, 0)
     (board, windows) = (notebook.board(), gone + on_board(notebook))
-    may_grow = is_open and now - arrived <= 1440
+    may_grow = is_live and now - arrived <= 1440
     is_there =
       may_grow and now - last_sign <= 120 and not is_silent_through(windows, last_sign, now)
     grows = match press {
       :arrive => {
         begin(edit notebook, now, "Ada")
-        if not is_open { model.push((now, now)) }
-        is_open = true
+        if not is_live { model.push((now, now)) }
+        is_live = true
         false
       }
       :still_here => {
@@ -149,7 +149,7 @@ test "any day of presses leaves the watches that a plain list would have" (
       }
       :leave => {
         end(edit notebook, now)
-        is_open = false
+        is_live = false
         is_there and not windows.any(window => last_sign < window.opens <= now)
       }
       :erupting => {
@@ -179,6 +179,6 @@ test "any day of presses leaves the watches that a plain list would have" (
     }
 
     if grows { model[model.size - 1] = (arrived, now) }
-    expect hours(notebook) == model and (current(notebook) is not none) == is_open
+    expect hours(notebook) == model and (current(notebook) is not none) == is_live
   }
 }

@@ -1,5 +1,6 @@
-// A shift is the watch that's going on now. It grows each time that its volunteer shows they're
-// still there, and never by the clock alone, so one that's forgotten doesn't cover the night.
+// The live watch is the one that's going on now. It grows each time that its volunteer shows
+// they're still there, and never by the clock alone, so one that's forgotten doesn't cover the
+// night.
 import ./entries { Entry, Eruption, Minute, Watch }
 import ./forecast { Window }
 import ./notebook { Line, Notebook, differs_only_in, longest_watch }
@@ -7,60 +8,61 @@ import ./notebook { Line, Notebook, differs_only_in, longest_watch }
 // After this many minutes with no sign of the volunteer, they're asked whether they stayed.
 const longest_silence = 120
 
-pub data Shift { id: Int, entry: Entry, watch: Watch }
+pub data LiveWatch { id: Int, entry: Entry, watch: Watch }
 
-// A notebook that was saved by an earlier version may have two open, and then the later goes on.
-pub fn current(notebook: Notebook) -> Shift? {
-  claim if result is some(shift) {
-    notebook.entry(shift.id) == shift.entry
-      and shift.entry.fact == :watch(shift.watch)
-      and shift.watch.is_open
+// A notebook that was saved by an earlier version may have two that are live, and then the later
+// goes on.
+pub fn current(notebook: Notebook) -> LiveWatch? {
+  claim if result is some(live) {
+    notebook.entry(live.id) == live.entry
+      and live.entry.fact == :watch(live.watch)
+      and live.watch.is_live
   }
 
   claim every id: Int {
-    if notebook.entry(id)?.fact is some(:watch(watch)) and watch.is_open {
-      result is some(shift) and watch.to <= shift.watch.to
+    if notebook.entry(id)?.fact is some(:watch(watch)) and watch.is_live {
+      result is some(live) and watch.to <= live.watch.to
     }
   }
 
-  var shifts = List<Shift>()
+  var found = List<LiveWatch>()
   entries = notebook.entries()
   for id, entry in entries {
     invariant every done, seen in entries {
-      if not _rest.has(done) and seen.fact is :watch(watch) and watch.is_open {
-        shifts.has(Shift { id: done, entry: seen, watch })
+      if not _rest.has(done) and seen.fact is :watch(watch) and watch.is_live {
+        found.has(LiveWatch { id: done, entry: seen, watch })
       }
     }
 
-    if entry.watch() is some(watch) and watch.is_open { shifts.push(Shift { id, entry, watch }) }
+    if entry.watch() is some(watch) and watch.is_live { found.push(LiveWatch { id, entry, watch }) }
   }
 
-  shifts.max_by(shift => shift.watch.to)
+  found.max_by(live => live.watch.to)
 }
 
-pub fn Shift.can_reach(self, now: Minute) -> Bool {
+pub fn LiveWatch.can_reach(self, now: Minute) -> Bool {
   claim result == (now <= @watch.from + 24 * 60)
 
   now - @watch.from <= longest_watch
 }
 
-pub fn Shift.has_lapsed(self, notebook: Notebook, now: Minute) -> Bool {
-  claim result == not is_live(@watch, notebook, now)
+pub fn LiveWatch.has_lapsed(self, notebook: Notebook, now: Minute) -> Bool {
+  claim result == is_lapsed(@watch, notebook, now)
 
   now - @watch.to > longest_silence
     or not @can_reach(now)
     or @silent_windows(notebook).any(window => window.closes < now)
 }
 
-// Whether it takes somebody's word to end the shift now, and not at its last press. Once a window
+// Whether it takes somebody's word to end the watch now, and not at its last press. Once a window
 // has opened in silence, the geyser may have played before whoever is ending it came.
-pub fn Shift.is_in_doubt(self, notebook: Notebook, now: Minute) -> Bool {
+pub fn LiveWatch.is_in_doubt(self, notebook: Notebook, now: Minute) -> Bool {
   claim result == not is_beyond_doubt(@watch, notebook, now)
 
   @has_lapsed(notebook, now) or @silent_windows(notebook).any(window => window.opens <= now)
 }
 
-fn Shift.silent_windows(self, notebook: Notebook) -> List<Window> {
+fn LiveWatch.silent_windows(self, notebook: Notebook) -> List<Window> {
   lines = notebook.lines
   windows = List.filled_by(lines.size, number => window_after(@watch.to, number, lines))
   windows.filter_map(window => window)
@@ -87,7 +89,7 @@ pub fn begin(edit notebook: Notebook, now: Minute, observer: Str) {
   claim succeeds
   claim if current(old notebook) is none {
     notebook.entry(old notebook.lines.size) is some(entry)
-      and entry.fact == :watch(Watch { from: now, to: now, is_open: true })
+      and entry.fact == :watch(Watch { from: now, to: now, is_live: true })
       and entry.observer == observer
       and differs_only_in(old notebook.lines.size, notebook, old notebook)
   } else {
@@ -98,33 +100,33 @@ pub fn begin(edit notebook: Notebook, now: Minute, observer: Str) {
   claim gains_only(notebook, old notebook, now, now)
 
   if current(notebook) is not none { return }
-  watch = Watch { from: now, to: now, is_open: true }
+  watch = Watch { from: now, to: now, is_live: true }
   notebook.write(now, notebook.next_id(), Entry { fact: :watch(watch), observer })
 }
 
 // The volunteer says that they've been there all along.
 pub fn vouch(edit notebook: Notebook, now: Minute) {
   claim succeeds
-  claim if current(old notebook) is some(shift)
-      and shift.watch.to < now <= shift.watch.from + 24 * 60 {
-    becomes(shift, Watch { ..shift.watch, to: now }, notebook, old notebook)
-      and gains_only(notebook, old notebook, shift.watch.to, now)
+  claim if current(old notebook) is some(live)
+      and live.watch.to < now <= live.watch.from + 24 * 60 {
+    becomes(live, Watch { ..live.watch, to: now }, notebook, old notebook)
+      and gains_only(notebook, old notebook, live.watch.to, now)
   } else {
     identical(notebook, old notebook)
   }
 
-  shift = current(notebook) else return
-  if shift.watch.to < now and shift.can_reach(now) {
-    rewrite(edit notebook, now, shift, Watch { ..shift.watch, to: now })
+  live = current(notebook) else return
+  if live.watch.to < now and live.can_reach(now) {
+    rewrite(edit notebook, now, live, Watch { ..live.watch, to: now })
   }
 }
 
-// A shift that's in doubt ends at the last sign of its volunteer.
+// A watch that's in doubt ends at the last sign of its volunteer.
 pub fn end(edit notebook: Notebook, now: Minute) {
-  claim if current(old notebook) is some(shift) {
-    is_sure = is_beyond_doubt(shift.watch, old notebook, now)
-    to = if is_sure and shift.watch.to < now { now } else { shift.watch.to }
-    becomes(shift, Watch { from: shift.watch.from, to, is_open: false }, notebook, old notebook)
+  claim if current(old notebook) is some(live) {
+    is_sure = is_beyond_doubt(live.watch, old notebook, now)
+    to = if is_sure and live.watch.to < now { now } else { live.watch.to }
+    becomes(live, Watch { from: live.watch.from, to, is_live: false }, notebook, old notebook)
   } else {
     identical(notebook, old notebook)
   }
@@ -135,31 +137,31 @@ pub fn end(edit notebook: Notebook, now: Minute) {
   claim covers_no_silence(notebook, old notebook, now)
 
   // Whoever ends a watch that has been silent since the window opened may have only just come.
-  claim if current(old notebook) is some(shift)
+  claim if current(old notebook) is some(live)
       and (old notebook).board() is some(post)
-      and shift.watch.to < post.forecast.window.opens <= now {
+      and live.watch.to < post.forecast.window.opens <= now {
     gains_only(notebook, old notebook, now, now)
   }
 
-  shift = current(notebook) else return
-  to = if shift.is_in_doubt(notebook, now) { shift.watch.to } else { max(now, shift.watch.to) }
-  rewrite(edit notebook, now, shift, Watch { from: shift.watch.from, to })
+  live = current(notebook) else return
+  to = if live.is_in_doubt(notebook, now) { live.watch.to } else { max(now, live.watch.to) }
+  rewrite(edit notebook, now, live, Watch { from: live.watch.from, to })
 }
 
-// Seeing an eruption shows that the volunteer is still there, unless their shift has lapsed.
+// Seeing an eruption shows that the volunteer is still there, unless their watch has lapsed.
 pub fn saw_eruption(edit notebook: Notebook, now: Minute, start: Minute) {
   claim succeeds
-  claim if current(old notebook) is some(shift)
-      and is_sign_of(shift.watch, start, old notebook, now) {
-    becomes(shift, Watch { ..shift.watch, to: now }, notebook, old notebook)
+  claim if current(old notebook) is some(live)
+      and is_sign_of(live.watch, start, old notebook, now) {
+    becomes(live, Watch { ..live.watch, to: now }, notebook, old notebook)
   } else {
     identical(notebook, old notebook)
   }
 
   claim covers_no_silence(notebook, old notebook, now)
 
-  shift = current(notebook) else return
-  if start >= shift.watch.to and not shift.has_lapsed(notebook, now) { vouch(edit notebook, now) }
+  live = current(notebook) else return
+  if start >= live.watch.to and not live.has_lapsed(notebook, now) { vouch(edit notebook, now) }
 }
 
 // Writes a new entry, and returns its id.
@@ -189,13 +191,12 @@ pub fn note(edit notebook: Notebook, now: Minute, entry: Entry) -> Int {
   // It may lapse instead, by the window that the eruption posts.
   claim if succeeds {
     if entry.fact is :eruption(eruption)
-        and current(old notebook) is some(shift)
-        and shift.entry.observer == entry.observer
-        and is_sign_of(shift.watch, eruption.start, old notebook, now) {
-      shift.id == result
-        or notebook.entry(shift.id)?.fact == :watch(Watch { ..shift.watch, to: now })
-        or differs_only_in(result, notebook, old notebook)
-          and not is_live(shift.watch, notebook, now)
+        and current(old notebook) is some(live)
+        and live.entry.observer == entry.observer
+        and is_sign_of(live.watch, eruption.start, old notebook, now) {
+      live.id == result
+        or notebook.entry(live.id)?.fact == :watch(Watch { ..live.watch, to: now })
+        or differs_only_in(result, notebook, old notebook) and is_lapsed(live.watch, notebook, now)
     } else {
       differs_only_in(result, notebook, old notebook)
     }
@@ -203,10 +204,10 @@ pub fn note(edit notebook: Notebook, now: Minute, entry: Entry) -> Int {
 
   // The watch comes first, so that the eruption's window has learned from the wait that just ended.
   if entry.eruption() is some(eruption)
-      and current(notebook) is some(shift)
-      and shift.entry.observer == entry.observer
-      and shift.watch.to < now
-      and not shift.would_lapse_by(entry, notebook, now) {
+      and current(notebook) is some(live)
+      and live.entry.observer == entry.observer
+      and live.watch.to < now
+      and not live.would_lapse_by(entry, notebook, now) {
     saw_eruption(edit notebook, now, eruption.start)
   }
 
@@ -232,7 +233,7 @@ pub fn note_timed(edit notebook: Notebook, now: Minute, eruption: Eruption, name
 
 // An eruption can be noted so late that its own window has already passed in silence, as when the
 // next volunteer finds the stopwatch running.
-fn Shift.would_lapse_by(self, entry: Entry, notebook: Notebook, now: Minute) -> Bool {
+fn LiveWatch.would_lapse_by(self, entry: Entry, notebook: Notebook, now: Minute) -> Bool {
   var trial = copy notebook
   _ = append(edit trial, now, entry)
   @has_lapsed(trial, now)
@@ -244,23 +245,21 @@ fn append(edit notebook: Notebook, now: Minute, entry: Entry) -> Int {
   id
 }
 
-fn rewrite(edit notebook: Notebook, now: Minute, shift: Shift, watch: Watch) {
-  notebook.write(now, shift.id, Entry { ..shift.entry, fact: :watch(watch) })
+fn rewrite(edit notebook: Notebook, now: Minute, live: LiveWatch, watch: Watch) {
+  notebook.write(now, live.id, Entry { ..live.entry, fact: :watch(watch) })
 }
 
-// Its volunteer has shown that they're there in the last two hours, and arrived within a day. No
-// window has opened and closed since.
-pub spec fn is_live(watch: Watch, notebook: Notebook, now: Minute) -> Bool {
-  now <= watch.to + 2 * 60
-    and now <= watch.from + 24 * 60
-    and every number in 0..notebook.lines.size {
-      if window_after(watch.to, number, notebook.lines) is some(window) { now <= window.closes }
-    }
+// Its last press was over two hours ago, or it began over a day ago, or a window has opened and
+// closed since that press.
+pub spec fn is_lapsed(watch: Watch, notebook: Notebook, now: Minute) -> Bool {
+  now > watch.to + 2 * 60 or now > watch.from + 24 * 60 or any number in 0..notebook.lines.size {
+    window_after(watch.to, number, notebook.lines) is some(window) and window.closes < now
+  }
 }
 
-// Nor has one opened.
+// It hasn't lapsed, and no window has even opened since its last press.
 spec fn is_beyond_doubt(watch: Watch, notebook: Notebook, now: Minute) -> Bool {
-  is_live(watch, notebook, now) and every number in 0..notebook.lines.size {
+  not is_lapsed(watch, notebook, now) and every number in 0..notebook.lines.size {
     if window_after(watch.to, number, notebook.lines) is some(window) { now < window.opens }
   }
 }
@@ -278,18 +277,18 @@ pub proof fn stays_lapsed(
     now <= after.lines[number].written_at
   }
 
-  claim is_live(watch, before, now) or not is_live(watch, after, later)
+  claim if is_lapsed(watch, before, now) { is_lapsed(watch, after, later) }
 }
 
 // An eruption at `start` shows that the volunteer has been there until now.
 spec fn is_sign_of(watch: Watch, start: Minute, notebook: Notebook, now: Minute) -> Bool {
-  is_live(watch, notebook, now) and watch.to <= start and watch.to < now
+  not is_lapsed(watch, notebook, now) and watch.to <= start and watch.to < now
 }
 
-// The shift's entry now has this watch, and nothing else is different.
-spec fn becomes(shift: Shift, watch: Watch, after: Notebook, before: Notebook) -> Bool {
-  after.entry(shift.id) == Entry { ..shift.entry, fact: :watch(watch) }
-    and differs_only_in(shift.id, after, before)
+// The live watch's entry now has these hours, and nothing else is different.
+spec fn becomes(live: LiveWatch, watch: Watch, after: Notebook, before: Notebook) -> Bool {
+  after.entry(live.id) == Entry { ..live.entry, fact: :watch(watch) }
+    and differs_only_in(live.id, after, before)
 }
 
 // No minute has become watched, apart from those from `from` up to `to`.
@@ -299,14 +298,14 @@ spec fn gains_only(after: Notebook, before: Notebook, from: Int, to: Int) -> Boo
   }
 }
 
-// A minute becomes watched only if it lies between a press on an open watch and this one, the two
+// A minute becomes watched only if it lies between a press on a live watch and this one, the two
 // are within two hours, and no window came and went between them. So a watch that was forgotten
 // never covers the night, or an eruption that was due.
 spec fn covers_no_silence(after: Notebook, before: Notebook, now: Minute) -> Bool {
-  if current(before) is some(shift)
-      and now - shift.watch.to <= 120
-      and not has_window_passed(before, shift.watch.to, now) {
-    gains_only(after, before, shift.watch.to, now)
+  if current(before) is some(live)
+      and now - live.watch.to <= 120
+      and not has_window_passed(before, live.watch.to, now) {
+    gains_only(after, before, live.watch.to, now)
   } else {
     gains_only(after, before, now, now)
   }
