@@ -32,7 +32,7 @@ action open(file: File) {
     kind: :error,
   )
 
-  intake = saved.take_in(backup)
+  intake = saved.open_backup(backup)
   pooling.ask_about(intake.namesakes)
   if not intake.gained.is_empty() {
     toasts.show("Brought in {locale.list(intake.gained)}.", kind: :success)

@@ -4,8 +4,8 @@ import ./clock
 import ./forms { EruptionForm, WatchForm }
 import ./notices
 import ./rules/entries { Watch }
-import ./rules/park { Geyser }
 import ./rules/live_watch { LiveWatch }
+import ./rules/park { Geyser }
 import ./saved
 import ./words { length_text }
 

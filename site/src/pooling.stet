@@ -4,8 +4,9 @@ import widgets/dialog
 import widgets/toasts
 import ./clock
 import ./rules/entries { Entry }
+import ./rules/intake { Namesake }
 import ./rules/news { News }
-import ./rules/park { Geyser, Namesake }
+import ./rules/park { Geyser }
 import ./rules/pool { Plan }
 import ./saved
 import ./words { length_text }

@@ -4,9 +4,10 @@ import ./clock
 import ./rules/corrections
 import ./rules/entries { Entry, Eruption, Minute, Seconds }
 import ./rules/example
-import ./rules/notebook { Notebook }
-import ./rules/park { Geyser, Intake, Namesake, Park }
+import ./rules/intake { Intake, Namesake }
 import ./rules/live_watch
+import ./rules/notebook { Notebook }
+import ./rules/park { Geyser, Park }
 
 var opened_at = clock.minute_of(Clock.now())
 
@@ -38,23 +39,18 @@ pub fn remove_geysers(ids: [Int]) {
   })
 }
 
-// The namesakes that it returns are those with news.
-pub fn take_in(backup: Park) -> Intake {
+pub fn open_backup(backup: Park) -> Intake {
   now = clock.read()
-  @store.change(it => {
-    var intake = it.take_in(backup)
-    intake.namesakes.retain(namesake => not it.pool_if_no_news(namesake, now))
-    intake
-  })
+  @store.change(it => intake.open(edit it, backup, now))
 }
 
 pub fn pool_notes(namesake: Namesake) {
   now = clock.read()
-  @store.change(it => it.pool(namesake, now))
+  @store.change(it => intake.pool_notes(edit it, namesake, now))
 }
 
 // Returns the name that theirs was given.
-pub fn keep_both(namesake: Namesake) -> Text { @store.change(it => it.add_beside(namesake.theirs)) }
+pub fn keep_both(namesake: Namesake) -> Text { @store.change(it => intake.add_beside(edit it, namesake.theirs)) }
 
 // Another tab may have removed the geyser, and then there's nothing to change.
 fn change_geyser<R: Owned, E>(id: Int, change: pure fn(edit Geyser, Minute) -> R fails E) -> R? {

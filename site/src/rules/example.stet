@@ -2,9 +2,9 @@
 // the ones that fall on their watches, by the same functions that the page uses.
 import random
 import ./entries { Entry, Eruption, Leeway, Minute, Seconds }
+import ./live_watch
 import ./notebook { Notebook }
 import ./park { Park }
-import ./live_watch
 import ./spans { Span }
 
 const days = 7

@@ -1,7 +1,7 @@
 // Short ways for tests to write a notebook's entries, and to read them back.
 import ./entries { Entry, Eruption, Leeway, Minute, Seconds, Watch }
-import ./notebook { Notebook }
 import ./live_watch
+import ./notebook { Notebook }
 
 pub fn seen(start: Minute, length: Seconds? = none, give_or_take: Leeway = 0) -> Entry {
   Entry { fact: :eruption(Eruption { start, give_or_take, length }) }

@@ -2,10 +2,10 @@
 import ./entries { Evidence, Minute }
 import ./gaps
 import ./kinds { Kind }
+import ./live_watch
 import ./notebook { Notebook, Post }
 import ./pattern { Pattern }
 import ./rough { RoughTime }
-import ./live_watch
 import ./spans { Span }
 
 pub type Outlook =

@@ -1,7 +1,7 @@
 import json
 import ./helpers { hours, noted, seen, starts, steady_notebook, watched }
-import ./score
 import ./live_watch
+import ./score
 
 fn swap(edit one: Notebook, edit other: Notebook, now: Minute) {
   backup = copy one

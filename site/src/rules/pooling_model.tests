@@ -3,9 +3,9 @@
 import ./corrections
 import ./entries { Entry, Eruption, Minute, Seconds }
 import ./helpers { picked, seen, watched }
+import ./live_watch
 import ./notebook { Notebook }
 import ./pool { Plan }
-import ./live_watch
 
 type Device = Int where 0 <= it <= 2
 

@@ -4,11 +4,12 @@
 import ./corrections
 import ./entries { Entry, Minute, Watch, is_live }
 import ./helpers { picked, seen }
+import ./intake
+import ./live_watch
 import ./news { News }
 import ./notebook { Notebook }
 import ./park { Park }
 import ./pool { Plan }
-import ./live_watch
 
 type Volunteer = ada | bo | cy
 
@@ -60,8 +61,12 @@ fn desks(park: Park) -> List<(Int, Minute)> {
 
 fn open(edit park: Park, backup: Park, keeps_both: Bool, now: Minute) {
   before = desks(park)
-  for namesake in park.take_in(backup).namesakes {
-    if keeps_both { _ = park.add_beside(namesake.theirs) } else { park.pool(namesake, now) }
+  for namesake in intake.open(edit park, backup, now).namesakes {
+    if keeps_both {
+      _ = intake.add_beside(edit park, namesake.theirs)
+    } else {
+      intake.pool_notes(edit park, namesake, now)
+    }
   }
 
   expect desks(park) == before
