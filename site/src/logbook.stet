@@ -11,7 +11,7 @@ import ./rules/notebook { Notebook, Status }
 import ./rules/park { Geyser }
 import ./rules/study { Study }
 import ./saved
-import ./words { length_text, minutes_text }
+import ./words { length_text, minutes_text, with_leeway }
 
 data Row {
   id: Int,
@@ -132,8 +132,7 @@ view Buttons(geyser: Geyser, row: Row, on.correct) {
 }
 
 fn when_text(row: Row) -> Text {
-  began = clock.date_and_time_text(clock.minute_of(row.when))
-  if row.give_or_take > 0 { "{began} ± {row.give_or_take} min" } else { began }
+  with_leeway(clock.date_and_time_text(clock.minute_of(row.when)), row.give_or_take)
 }
 
 fn rows_for(notebook: Notebook, study: Study) -> List<Row> {

@@ -9,7 +9,7 @@ import ./rules/news { News }
 import ./rules/park { Geyser }
 import ./rules/pool { Plan }
 import ./saved
-import ./words { length_text }
+import ./words { length_text, with_leeway }
 
 // A longer list starts folded, so that the question still fits a phone.
 const most_unfolded = 4
@@ -133,9 +133,9 @@ view Told(entry: Entry, label: Str = "") {
 fn fact_text(entry: Entry) -> Text {
   match entry.fact {
     :eruption(eruption) => {
-      leeway = if eruption.give_or_take > 0 { " ± {eruption.give_or_take} min" } else { "" }
+      began = with_leeway(clock.when_text(eruption.start), eruption.give_or_take)
       length = eruption.length.map(seconds => "lasting {length_text(seconds)}") else "not timed"
-      "Eruption at {clock.when_text(eruption.start)}{leeway}, {length}"
+      "Eruption at {began}, {length}"
     }
     :watch(watch) => "Watch from {clock.when_text(watch.from)} to {clock.when_text(watch.to)}"
   }

@@ -4,7 +4,7 @@ import extra/data_table { Query }
 import ./clock
 import ./rules/score { Score, Tally, Verdict }
 import ./scale { Scale }
-import ./words { window_text }
+import ./words { window_text, with_leeway }
 
 const windows_drawn = 48
 
@@ -104,8 +104,7 @@ fn row_for(scored: Score) -> Row {
 fn outcome_text(scored: Score) -> Text {
   if scored.verdict == :unwatched { return "Part of the wait was unwatched" }
   if scored.next is some(eruption) {
-    leeway = if eruption.give_or_take > 0 { " ± {eruption.give_or_take} min" } else { "" }
-    return "{clock.time_text(eruption.start)}{leeway}"
+    return with_leeway(clock.time_text(eruption.start), eruption.give_or_take)
   }
 
   match scored.verdict {

@@ -13,6 +13,11 @@ pub fn minutes_text(minutes: Int) -> Text {
 // A length as a stopwatch shows it.
 pub fn length_text(seconds: Int) -> Text { "{seconds / 60}:{(seconds % 60).zero_pad(2)}" }
 
+// A time, with its give or take if it has one.
+pub fn with_leeway(time: Str, give_or_take: Int) -> Text {
+  if give_or_take > 0 { "{time} ± {give_or_take} min" } else { time }
+}
+
 pub fn eruption_text(eruption: Eruption, kind: Kind) -> Text {
   about = if eruption.give_or_take > 0 { "about " } else { "" }
   began = "{about}{clock.when_text(eruption.start)}"
@@ -35,3 +40,5 @@ expect [0, 119, 120, 135, 4400].map(minutes_text)
   == ["0 min", "119 min", "2 h", "2 h 15 min", "3 days"]
 
 expect [5, 60, 255].map(length_text) == ["0:05", "1:00", "4:15"]
+
+expect [0, 5].map(minutes => with_leeway("8:02", minutes)) == ["8:02", "8:02 ± 5 min"]
