@@ -50,7 +50,9 @@ pub fn pool_notes(namesake: Namesake) {
 }
 
 // Returns the name that theirs was given.
-pub fn keep_both(namesake: Namesake) -> Text { @store.change(it => intake.add_beside(edit it, namesake.theirs)) }
+pub fn keep_both(namesake: Namesake) -> Text {
+  @store.change(it => intake.add_beside(edit it, namesake.theirs))
+}
 
 // Another tab may have removed the geyser, and then there's nothing to change.
 fn change_geyser<R: Owned, E>(id: Int, change: pure fn(edit Geyser, Minute) -> R fails E) -> R? {

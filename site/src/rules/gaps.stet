@@ -51,14 +51,8 @@ spec fn is_sharp(gap: Gap) -> Bool {
 
 // The gaps that are certain to be single waits, from the oldest to the newest.
 pub fn certain_waits(evidence: Evidence) -> List<Gap> {
-  claim every gap in result { is_single_wait(gap, evidence) }
-
-  // No good wait is thrown away.
-  claim every gap in all(evidence) {
-    if is_single_wait(gap, evidence) and is_sharp(gap) { result.has(gap) }
-  }
-
-  // None is counted twice, and they stay in order, since only the latest are learned from.
+  // Each is a single wait, and no good one is thrown away or counted twice. They stay in order,
+  // since only the latest are learned from.
   claim result == all(evidence).filter(gap => is_single_wait(gap, evidence) and is_sharp(gap))
 
   all(evidence).filter(gap => gap.is_watched(evidence.watches) and not gap.is_rough())

@@ -84,8 +84,6 @@ pub type Pattern {
 }
 
 pub fn Pattern.learn(evidence: Evidence) -> Pattern {
-  claim every gap in result.waits { gaps.is_single_wait(gap, evidence) }
-
   claim result.waits == gaps.certain_waits(evidence)
   claim result.cut == kinds.find_cut(evidence.eruptions)
 
