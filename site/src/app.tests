@@ -1,13 +1,13 @@
 // Tests of the whole page.
 import json { Json }
-import test_tabs { css, open_tab, wait }
-import ./fixtures { beehive, open_with, park_of, today }
+import test_tabs { css, open_blank_tab, open_tab, wait }
+import ./fixtures { beehive, open_with, park_of, today, wait_until }
 import ./rules/entries { Eruption, Minute }
 import ./rules/forecast { Forecast, Window }
 import ./rules/helpers { seen, watched }
 import ./rules/notebook { Line, Notebook, Post }
-import ./screen { headline }
-import ./steps { open_file }
+import ./screen { board, headline }
+import ./steps { add_eruption, add_watch, give_name, open_file }
 
 with test_tabs
 
@@ -114,4 +114,26 @@ test "a thousand eruptions can be pooled into a thousand, as others or as the sa
   expect tab.is_visible(shown)
   tab.click("Pool the notes")
   expect tab.has_text(css(".intro"), seen_then)
+}
+
+// A test's clock starts on March 1, which is yesterday here.
+test "README.md's example gets its first window at any time of day" {
+  (hour, minute, window) = each(
+    (0, 0, "12:58 AM – 1:02 AM"),
+    (8, 30, "9:28 AM – 9:32 AM"),
+    (14, 0, "2:58 PM – 3:02 PM"),
+    (23, 59, "12:57 AM – 1:01 AM"),
+  )
+  tab = open_blank_tab()
+  wait_until(24 + hour, minute)
+  tab.visit("/")
+  tab.click("Start your own")
+  give_name(tab, "Beehive")
+  add_watch(tab, "2027-03-01T09:00", "2027-03-01T12:00")
+  for time in ["09:00", "10:00", "11:00", "12:00"] { add_eruption(tab, "2027-03-01T{time}") }
+  expect headline(tab) == "No window just now"
+  tab.click("It’s erupting!")
+  wait(5s)
+  tab.click("It has stopped")
+  expect board(tab) == "{window}. Learned from 3 watched waits"
 }
