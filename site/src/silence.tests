@@ -16,7 +16,7 @@ fn on_watch() -> BrowserTab {
 }
 
 // How long Ada's watch lasted, as the logbook has it.
-fn hours(tab: BrowserTab) -> Text {
+fn her_hours(tab: BrowserTab) -> Text {
   row = column_in(tab, "Logbook", 1).find("Mar 1, 9:02 AM") else panic("it's listed")
   column(tab, 3)[row]
 }
@@ -72,9 +72,9 @@ test "whoever ends a silent watch during the window can end it at its last press
   press(tab, "End watch")
   expect desk(tab)
     == ["Ada may have left", lapsed[1], "Did they stay? Either answer ends the watch."]
-  expect hours(tab) == "0 min so far"
+  expect her_hours(tab) == "0 min so far"
   press(tab, "End it there")
-  expect hours(tab) == "0 min, to 9:02 AM"
+  expect her_hours(tab) == "0 min, to 9:02 AM"
   start_watching(tab, "Bo")
   time_eruption(tab, 10, 58)
   expect board(tab) == "11:54 AM – 12:02 PM. Learned from 4 watched waits"
@@ -88,7 +88,7 @@ test "a volunteer who ends a silent watch during the window can say that they st
   press(tab, "End watch")
   wait_until(10, minute)
   press(tab, "I never left")
-  expect desk(tab)[0] == "Nobody is on watch" and hours(tab) == kept
+  expect desk(tab)[0] == "Nobody is on watch" and her_hours(tab) == kept
 }
 
 test "ending a watch asks nothing before the window opens, or after a press in it" {
@@ -101,7 +101,7 @@ test "ending a watch asks nothing before the window opens, or after a press in i
 
   wait_until(9, minute)
   press(tab, "End watch")
-  expect desk(tab)[0] == "Nobody is on watch" and hours(tab) == kept
+  expect desk(tab)[0] == "Nobody is on watch" and her_hours(tab) == kept
 }
 
 test "the question is dropped once another tab shows that the volunteer is there" {
