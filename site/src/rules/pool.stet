@@ -170,9 +170,16 @@ fn drafts_for(changes: [Change], entries: Map<Int, Entry>) -> List<Draft> {
 
   in_order = changes.sorted_by(change => change.version.entry.over_at())
   ids = ids_for(in_order)
-  drafts = List
-    .filled_by(in_order.size, index => Draft.of(ids[index], in_order[index].version))
-    .flat_map(draft => sparing_the_desk(draft, entries))
+  as_changed = List.filled_by(in_order.size, index => Draft.of(ids[index], in_order[index].version))
+
+  // A draft that has an entry has it from a change that stands.
+  prove every index, draft in as_changed {
+    version = in_order[index].version
+    changes.has(in_order[index])
+      and (draft.entry is none or version.status == :stands and draft.entry == version.entry)
+  }
+
+  drafts = as_changed.flat_map(draft => sparing_the_desk(draft, entries))
 
   // The line that moves the board is the last, and has to be about the latest eruption. That's how
   // a live watch tells a window that was corrected from one that passed in silence. A watch
